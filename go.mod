@@ -1,0 +1,3 @@
+module shortrec
+
+go 1.23

@@ -1,0 +1,48 @@
+import server/scenarios { CommandResult, run_command }
+
+const files = [
+  ("app/go.mod", "module example.com/cam\n"),
+  ("app/wire/wire.go", "package wire\nfunc Tag(b []byte) byte \{ return b[0] }\n"),
+  ("app/wire/wire_test.go", "not Go"),
+  ("app/testdata/x.go", "not Go"),
+  (
+    "app/trip/trip.go",
+    "package trip\nimport \"example.com/cam/wire\"\nfunc Kind(b []byte) byte \{ return wire.Tag(b) }\n",
+  ),
+  ("other/plan9.go", "//go:build ignore\n\npackage other\n"),
+  ("syntax.go", "package trip\nfunc F( \{\n"),
+  (
+    "types.go",
+    "package trip\nimport \"encoding/binary\"\nvar n string = binary.BigEndian.Uint16(nil)\n",
+  ),
+]
+
+fn with_tool(scene: fn()) {
+  scenarios.run(main, autostart: false, files: files.map(x => (x.0, x.1.bytes)), scene)
+}
+
+test "a folder's packages are read together, without its tests" with scenarios {
+  with_tool(() => {
+    expect run_command("app") == CommandResult { stdout: "Checked 2 functions.\n" }
+  })
+}
+
+test "code that can't be read is never called clean" with scenarios {
+  with_tool(() => {
+    for (path, message) in [
+      ("gone.go", "no such file or folder"),
+      ("syntax.go", "syntax.go:2:9: expected ')'"),
+      ("types.go", "types.go:3:16: cannot use"),
+      ("other", "other/plan9.go wasn't checked"),
+    ] {
+      result = run_command(path)
+      expect result.exit_code == 2 and result.stdout == "" and result.stderr.contains(message)
+    }
+  })
+}
+
+test "a package that wasn't given is named" with scenarios {
+  with_tool(() => {
+    expect run_command("app/trip").stderr.contains("package example.com/cam/wire wasn't given")
+  })
+}
