@@ -69,12 +69,12 @@ pub fn is_weaker(fact: Linear, other: Linear, ranges: [Range]) -> Bool {
     }
   }
 
-  range_of(fact.minus(other), ranges).low >= 0
+  (range_of(fact.minus(other), ranges).low >= 0) catch _ { false }
 }
 
 // Says that `weight * target + sum >= 0`, where the target is the number being bounded.
 data Row { weight: Weight, sum: Linear }
-type Weight = Int where 0 <= it <= 1 << 30
+type Weight = Int where 0 <= it <= 1 << 24
 
 spec fn holds(world: World, row: Row, target: Linear) -> Bool {
   row.weight * world.value(target) + world.value(row.sum) >= 0
@@ -145,12 +145,12 @@ pub fn linked_symbols(facts: [Linear], sum: Linear) -> Set<Symbol> {
 // Reads the answer off the rows that have no symbols left.
 fn best_bound(rows: [Row]) -> Constant {
   claim every world: World, target: Linear {
-    if all_hold(world, rows, target) and world.value(target) >= -(1 << 90) {
+    if all_hold(world, rows, target) and world.value(target) >= -(1 << 100) {
       world.value(target) >= result
     }
   }
 
-  var best: Constant = -(1 << 90)
+  var best: Constant = -(1 << 100)
   for row in rows {
     if not row.sum.terms.is_empty() { continue }
     if row.weight == 0 and row.sum.constant < 0 { return unreachable }

@@ -4,8 +4,8 @@
 pub type Symbol = Size
 
 // These ranges keep a product of two within its type. A sum that leaves them fails with TooLarge.
-pub type Factor = Int where -(1 << 30) <= it <= 1 << 30
-pub type Constant = i128 where -(1 << 90) <= it <= 1 << 90
+pub type Factor = Int where -(1 << 24) <= it <= 1 << 24
+pub type Constant = i128 where -(1 << 100) <= it <= 1 << 100
 
 pub data TooLarge {}
 pub data Term { symbol: Symbol, factor: Factor }

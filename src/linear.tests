@@ -14,6 +14,6 @@ test "equal sums compare as equal, however they were built" (a: SmallSum, b: Sma
 }
 
 test "a sum that's too large fails, and doesn't wrap" {
-  expect of_symbol(0).times(1 << 30).times(2) fails TooLarge {}
-  expect constant(1 << 90).shifted(1) fails TooLarge {}
+  expect of_symbol(0).times(1 << 24).times(2) fails TooLarge {}
+  expect constant(1 << 100).shifted(1) fails TooLarge {}
 }

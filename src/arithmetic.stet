@@ -1,0 +1,174 @@
+// Go's integer arithmetic, on sums. Go wraps around silently, so `n + 2` is only taken to be two
+// more than n where the checks show that it fits its type. Otherwise it gets a symbol of its own.
+import ./code { Kind }
+import ./facts { Range }
+import ./linear { Constant, Factor, Linear }
+import ./state { State }
+import ./symbols { Details, Operation, Symbols, range_of_kind }
+
+// Longer or steeper sums aren't offsets. These limits leave room to add and compare the rest.
+const max_terms = 256
+const max_factor = 1 << 16
+
+pub fn is_manageable(sum: Linear) -> Bool {
+  sum.terms.size <= max_terms and sum.terms.all(term => term.factor.abs() <= max_factor)
+}
+
+pub fn compute(operation: Operation, edit state: State, edit symbols: Symbols) -> Linear {
+  exact = exact_result(operation, edit state, edit symbols) catch _ { none }
+  if exact is some(sum) and is_manageable(sum) and fits(sum, operation.kind, state, symbols) {
+    return sum
+  }
+
+  result = symbol_for(operation, edit symbols)
+  if operation.operator is :remainder and state.implies(operation.right.shifted(-1), symbols) {
+    state.learn(operation.right.minus(result).shifted(-1), symbols)
+    if state.implies(operation.left, symbols) { state.learn(result, symbols) }
+  }
+
+  if operation.operator is :bit_and | :bit_clear and state.implies(operation.left, symbols) {
+    state.learn(result, symbols)
+    state.learn(operation.left.minus(result), symbols)
+  }
+
+  result
+}
+
+fn fits(sum: Linear, kind: Kind, state: State, symbols: Symbols) -> Bool {
+  if kind is :length | :address { return true }  // These aren't Go's own arithmetic.
+  range = range_of_kind(kind)
+  state.implies(sum.shifted(-range.low), symbols)
+    and state.implies(linear.constant(range.high).minus(sum), symbols)
+}
+
+// Returns the result as if nothing wrapped, or none if it isn't a sum.
+fn exact_result(operation: Operation, edit state: State, edit symbols: Symbols) -> Linear? {
+  Operation { operator, left, right, kind } = operation
+  match operator {
+    :convert => left
+    :add => left.plus(right)
+    :subtract => left.minus(right)
+    :multiply => if as_factor(left) is some(by) {
+      right.times(by)
+    } else {
+      left.times(try as_factor(right))
+    }
+    :shift_left => left.times(try power_of_two(right))
+    :shift_right => rounded_down(left, try power_of_two(right), kind, edit state, edit symbols)
+    :divide => quotient(left, try as_divisor(right), kind, edit state, edit symbols)
+    :remainder => {
+      divisor = try as_divisor(right)
+      left.minus(quotient(left, divisor, kind, edit state, edit symbols).times(divisor))
+    }
+    :bit_and | :bit_clear => {
+      // Decoders round a size to a multiple of 4 by `&^ 3` or `& -4`.
+      step = try as_divisor(if operator is :bit_and { right.times(-1) } else { right.shifted(1) })
+      if (step & (step - 1)) != 0 { return none }
+      rounded_down(left, step, kind, edit state, edit symbols).times(step)
+    }
+    :bit_or | :bit_xor => none
+  }
+}
+
+fn as_factor(sum: Linear) -> Factor? { Factor.of(try sum.as_constant()) }
+
+fn as_divisor(sum: Linear) -> Factor? {
+  factor = try as_factor(sum)
+  if 0 < factor <= max_factor { factor } else { none }
+}
+
+fn power_of_two(exponent: Linear) -> Factor? {
+  bits = try as_factor(exponent)
+  if 0 <= bits <= 16 { 1 << bits } else { none }
+}
+
+fn rounded_down(
+  sum: Linear,
+  divisor: Factor,
+  kind: Kind,
+  edit state: State,
+  edit symbols: Symbols,
+) -> Linear {
+  if sum.as_constant() is some(number) { return linear.constant(number.floor_div(divisor)) }
+
+  // `right` is a shift's exponent, as the divisor is a power of two.
+  exponent = linear.constant(u64(divisor).trailing_zeros())
+  result =
+    symbol_for(Operation { operator: :shift_right, left: sum, right: exponent, kind }, edit symbols)
+  learn_between(sum.minus(result.times(divisor)), 0, divisor - 1, edit state, symbols)
+  result
+}
+
+// Go's division rounds toward zero.
+fn quotient(
+  sum: Linear,
+  divisor: Factor,
+  kind: Kind,
+  edit state: State,
+  edit symbols: Symbols,
+) -> Linear {
+  if sum.as_constant() is some(number) { return linear.constant(number / divisor) }
+
+  right = linear.constant(divisor)
+  result = symbol_for(Operation { operator: :divide, left: sum, right, kind }, edit symbols)
+  least_rest = if state.implies(sum, symbols) { 0 } else { 1 - divisor }
+  learn_between(sum.minus(result.times(divisor)), least_rest, divisor - 1, edit state, symbols)
+  result
+}
+
+fn learn_between(sum: Linear, low: Constant, high: Constant, edit state: State, symbols: Symbols) {
+  state.learn(sum.shifted(-low), symbols)
+  state.learn(linear.constant(high).minus(sum), symbols)
+}
+
+fn symbol_for(operation: Operation, edit symbols: Symbols) -> Linear {
+  details = Details {
+    origin: :computed(operation),
+    kind: operation.kind,
+    is_from_record: symbols.is_from_record(operation.left)
+      or symbols.is_from_record(operation.right),
+  }
+
+  range = match ceiling(operation, symbols) {
+    some(high) if high <= operation.kind.high => Range { low: 0, high: Constant(high) }
+    else => range_of_kind(operation.kind)
+  }
+
+  symbols.shared(details, range)
+}
+
+// Returns a number that the result is between zero and, before any wrapping. It can't use a path's
+// facts, since other paths share the result's symbol.
+fn ceiling(operation: Operation, symbols: Symbols) -> i128? {
+  left = natural_ceiling(operation.left, symbols)
+  right = natural_ceiling(operation.right, symbols)
+  least = symbols.range_of(operation.right).low
+  match operation.operator {
+    :add => try left + try right
+    :multiply => (try left).checked_mul(try right)
+    :shift_left => if try right < 63 {
+      (try left).checked_mul(i128(1) << Int(try right))
+    } else {
+      none
+    }
+    :divide => if least >= 0 { (try left) / max(least, 1) } else { none }
+    :shift_right => (try left) >> Int(least.clamp(0, 64))
+    :remainder | :bit_clear | :convert => left
+    :bit_and => if left is some(a) and right is some(b) { min(a, b) } else { left else right }
+    :bit_or | :bit_xor => all_ones(max(try left, try right))
+    :subtract => none
+  }
+}
+
+// Returns the most that a sum can be, or none if it may be negative.
+fn natural_ceiling(sum: Linear, symbols: Symbols) -> i128? {
+  range = symbols.range_of(sum)
+  if range.low >= 0 { range.high } else { none }
+}
+
+// Sets every bit below the highest one.
+fn all_ones(number: i128) -> i128 {
+  var ones: i128 = 0
+  while ones < number { ones = 2 * ones + 1 }
+  ones
+}

@@ -1,0 +1,28 @@
+// What's known on one path through a function.
+import ./facts
+import ./linear { Constant, Linear }
+import ./symbols { Symbols }
+
+pub data State {
+  facts: List<Linear> = [],  // Each is at least zero.
+}
+
+pub fn State.implies(self, goal: Linear, symbols: Symbols) -> Bool {
+  facts.implies(@facts, goal, symbols.ranges)
+}
+
+pub fn State.lowest(self, sum: Linear, symbols: Symbols) -> Constant {
+  facts.lowest(@facts, sum, symbols.ranges)
+}
+
+pub fn State.highest(self, sum: Linear, symbols: Symbols) -> Constant {
+  facts.highest(@facts, sum, symbols.ranges)
+}
+
+// Facts that add nothing are dropped, so a long decoder's list stays short.
+pub fn State.learn(edit self, fact: Linear, symbols: Symbols) {
+  if symbols.range_of(fact).low >= 0 { return }
+  if @facts.any(known => facts.is_weaker(fact, known, symbols.ranges)) { return }
+  @facts.retain(known => not facts.is_weaker(known, fact, symbols.ranges))
+  @facts.push(fact)
+}

@@ -1,0 +1,49 @@
+// The numbers in one function that aren't known, and where each came from. This is shared by all
+// of the function's paths.
+import ./code { Kind, Operator }
+import ./facts { Range }
+import ./linear { Constant, Linear, Symbol }
+
+pub data Operation { operator: Operator, left: Linear, right: Linear, kind: Kind }
+
+pub type Origin =
+  | computed(Operation)  // a result that isn't a sum, or may have wrapped around
+  | unknown
+
+pub data Details { origin: Origin, kind: Kind, is_from_record: Bool = false }
+
+pub type Symbols {
+  pub readonly ranges: List<Range> = [],
+  pub details: List<Details> = [],
+  by_origin: Map<Origin, Symbol> = Map(),
+}
+
+pub fn Symbols.new() -> Symbols { Symbols {} }
+
+pub fn range_of_kind(kind: Kind) -> Range {
+  Range { low: Constant(kind.low), high: Constant(kind.high) }
+}
+
+pub fn Symbols.add(edit self, take details: Details, range: Range) -> Linear {
+  @ranges.push(range)
+  @details.push(details)
+  linear.of_symbol(@details.size - 1)
+}
+
+pub fn Symbols.unknown(edit self, kind: Kind) -> Linear {
+  @add(Details { origin: :unknown, kind }, range_of_kind(kind))
+}
+
+// Gives the same symbol whenever the origin is the same, so that a check on an expression also
+// covers its next use.
+pub fn Symbols.shared(edit self, take details: Details, range: Range) -> Linear {
+  if @by_origin.get(details.origin) is some(symbol) { return linear.of_symbol(symbol) }
+  @by_origin[details.origin] = @details.size
+  @add(details, range)
+}
+
+pub fn Symbols.range_of(self, sum: Linear) -> Range { facts.range_of(sum, @ranges) }
+
+pub fn Symbols.is_from_record(self, sum: Linear) -> Bool {
+  sum.terms.any(term => @details[term.symbol].is_from_record)
+}
