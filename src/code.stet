@@ -1,4 +1,5 @@
-// A Go program, as the checker sees it.
+// A Go program, as the checker sees it. go_reader.go turns each function into a list of small steps
+// on numbered slots, and leaves out whatever can't affect a length.
 
 pub data Position { file: Text, line: Size, column: Size }
 
@@ -36,7 +37,34 @@ pub type Operator =
   | shift_right
   | convert
 
-pub data Function { name: Text, position: Position }
+pub type SlotId = Size
+
+// A variable, a part of one, or a value in the middle of an expression.
+pub data Slot {
+  kind: Kind,
+  text: Text,  // Go for its value (or for a length, its slice), unless that would have effects.
+}
+
+pub type Operand = slot(SlotId) | constant(Int)
+
+pub data Assign { into: SlotId, from: Operand }
+pub data Compute { into: SlotId, operator: Operator, left: Operand, right: Operand }
+
+// A piece of the source.
+pub data Site { position: Position, text: Text }
+
+// Uses the bytes `from..to` of a slice that has `length` of them, or with no `to`, all the rest.
+// `into` gets the length of that piece.
+pub data Read { site: Site, into: SlotId, length: Operand, from: Operand, to: Operand? }
+
+pub type Step =
+  | assign(Assign)
+  | compute(Compute)
+  | unknown(SlotId)  // The slot gets any value of its kind.
+  | release(SlotId)  // This slot and all later ones have gone out of scope.
+  | read(Read)
+
+pub data Function { name: Text, position: Position, slots: List<Slot>, steps: List<Step> }
 
 pub data Program {
   functions: List<Function>,

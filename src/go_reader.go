@@ -3,14 +3,18 @@ package main
 
 import (
 	"go/ast"
+	"go/constant"
 	"go/token"
+	"go/types"
+	"slices"
 
+	"shortrec/src/golang/layout"
 	"shortrec/src/golang/load"
 )
 
-func Read(files []SourceFile) (Program, error) { return ReadWithRoot(files, "") }
+func ReadFiles(files []SourceFile) (Program, error) { return ReadFilesWithRoot(files, "") }
 
-func ReadWithRoot(files []SourceFile, goRoot string) (Program, error) {
+func ReadFilesWithRoot(files []SourceFile, goRoot string) (Program, error) {
 	sources := map[string][]byte{}
 	for _, file := range files {
 		sources[file.Path] = file.Contents
@@ -24,15 +28,399 @@ func ReadWithRoot(files []SourceFile, goRoot string) (Program, error) {
 	for _, file := range source.Files {
 		for _, declaration := range file.Decls {
 			if function, is := declaration.(*ast.FuncDecl); is {
-				at := position(source, function.Name.Pos())
-				program.Functions = append(program.Functions, Function{Name: function.Name.Name, Position: at})
+				program.Functions = append(program.Functions, lower(source, function))
 			}
 		}
 	}
 	return program, nil
 }
 
-func position(source *load.Program, at token.Pos) Position {
-	found := source.Positions.PositionFor(at, false)
+// A lowering turns one function into steps.
+type lowering struct {
+	*load.Program
+	slots     []Slot
+	steps     []Step
+	variables map[types.Object]value
+}
+
+// A value has an operand for each of its type's parts.
+type value []Operand
+
+func lower(source *load.Program, function *ast.FuncDecl) Function {
+	l := &lowering{Program: source, variables: map[types.Object]value{}}
+	parameters := source.TypeOf(function.Name).(*types.Signature).Params()
+	for i := range parameters.Len() {
+		l.declare(parameters.At(i))
+	}
+	l.statement(function.Body)
+	return Function{Name: function.Name.Name, Position: l.position(function.Name.Pos()), Slots: l.slots, Steps: l.steps}
+}
+
+// ---- Slots and steps ----
+
+func (l *lowering) emit(step Step) { l.steps = append(l.steps, step) }
+
+func (l *lowering) position(at token.Pos) Position {
+	found := l.Positions.PositionFor(at, false)
 	return Position{File: found.Filename, Line: found.Line, Column: found.Column}
+}
+
+func (l *lowering) site(e ast.Expr) Site {
+	return Site{Position: l.position(e.Pos()), Text: types.ExprString(e)}
+}
+
+func number(n int) Operand { return OperandConstant{n} }
+
+func slotOf(operand Operand) int { return operand.(OperandSlot).Value }
+
+// slot adds a slot, which holds an unknown value until it's assigned.
+func (l *lowering) slot(kind Kind, text string) Operand {
+	l.slots = append(l.slots, Slot{Kind: kind, Text: text})
+	return OperandSlot{len(l.slots) - 1}
+}
+
+func (l *lowering) slotsFor(t types.Type, text string) (v value) {
+	for _, part := range layout.Parts(t) {
+		if text == "" {
+			part.Path = ""
+		}
+		v = append(v, l.slot(Kind(part.Kind), text+part.Path))
+	}
+	return v
+}
+
+func (l *lowering) unknown(t types.Type) value {
+	v := l.slotsFor(t, "")
+	for _, part := range v {
+		l.emit(StepUnknown{slotOf(part)})
+	}
+	return v
+}
+
+func (l *lowering) unknownPart(kind Kind) Operand {
+	part := l.slot(kind, "")
+	l.emit(StepUnknown{slotOf(part)})
+	return part
+}
+
+func zero(t types.Type) value { return slices.Repeat(value{number(0)}, len(layout.Parts(t))) }
+
+func (l *lowering) assign(to, from value) {
+	for i := range to {
+		l.emit(StepAssign{Assign{Into: slotOf(to[i]), From: from[i]}})
+	}
+}
+
+// snapshot copies a value, so that assigning to the variables that it came from won't change it.
+func (l *lowering) snapshot(v value) value {
+	copied := slices.Clone(v)
+	for i, part := range v {
+		if slot, is := part.(OperandSlot); is {
+			copied[i] = l.slot(l.slots[slot.Value].Kind, "")
+			l.assign(copied[i:i+1], v[i:i+1])
+		}
+	}
+	return copied
+}
+
+func (l *lowering) compute(kind Kind, text string, operator Operator, left, right Operand) Operand {
+	result := l.slot(kind, text)
+	l.emit(StepCompute{Compute{Into: slotOf(result), Operator: operator, Left: left, Right: right}})
+	return result
+}
+
+// plus adds positions, which never wrap around.
+func (l *lowering) plus(a, b Operand) Operand { return l.compute(KindAddress, "", OperatorAdd, a, b) }
+
+// scope releases the slots that are added while lower runs.
+func (l *lowering) scope(lower func()) {
+	first := len(l.slots)
+	lower()
+	if len(l.slots) > first {
+		l.emit(StepRelease{first})
+	}
+}
+
+func (l *lowering) declare(variable types.Object) {
+	l.variables[variable] = l.slotsFor(variable.Type(), variable.Name())
+}
+
+// ---- Statements ----
+
+func (l *lowering) statements(list []ast.Stmt) {
+	for _, each := range list {
+		l.statement(each)
+	}
+}
+
+func (l *lowering) statement(statement ast.Stmt) {
+	switch s := statement.(type) {
+	case nil, *ast.EmptyStmt:
+	case *ast.BlockStmt:
+		l.scope(func() { l.statements(s.List) })
+	case *ast.DeclStmt:
+		for _, spec := range s.Decl.(*ast.GenDecl).Specs {
+			if variables, is := spec.(*ast.ValueSpec); is && s.Decl.(*ast.GenDecl).Tok == token.VAR {
+				l.assignment(namesOf(variables), variables.Values)
+			}
+		}
+	case *ast.AssignStmt:
+		if s.Tok == token.ASSIGN || s.Tok == token.DEFINE {
+			l.assignment(s.Lhs, s.Rhs)
+		} else {
+			l.update(s.Lhs[0], s.Tok-token.ADD_ASSIGN+token.ADD, s.Rhs[0])
+		}
+	case *ast.IncDecStmt:
+		l.update(s.X, map[token.Token]token.Token{token.INC: token.ADD, token.DEC: token.SUB}[s.Tok], nil)
+	case *ast.ExprStmt:
+		l.scope(func() { l.expression(s.X) })
+	default:
+		panic("this statement isn't supported yet")
+	}
+}
+
+func namesOf(variables *ast.ValueSpec) (names []ast.Expr) {
+	for _, name := range variables.Names {
+		names = append(names, name)
+	}
+	return names
+}
+
+func (l *lowering) declareNew(targets ...ast.Expr) {
+	for _, target := range targets {
+		if name, is := target.(*ast.Ident); is && l.Defs[name] != nil {
+			l.declare(l.Defs[name])
+		}
+	}
+}
+
+// assignment gives the targets their zero values if there are no sources.
+func (l *lowering) assignment(targets, sources []ast.Expr) {
+	l.declareNew(targets...)
+	l.scope(func() {
+		var places []place
+		for _, target := range targets {
+			places = append(places, l.place(target))
+		}
+		var values []value
+		for i, place := range places {
+			if len(sources) == 0 {
+				values = append(values, zero(place.t))
+			} else {
+				values = append(values, l.snapshot(l.expressionAs(sources[i], place.t)))
+			}
+		}
+		for i, place := range places {
+			l.store(place, values[i])
+		}
+	})
+}
+
+// update lowers `target op= source`, where no source means 1.
+func (l *lowering) update(target ast.Expr, operator token.Token, source ast.Expr) {
+	l.scope(func() {
+		place, right := l.place(target), value{number(1)}
+		if source != nil {
+			right = l.expression(source)
+		}
+		l.store(place, l.operate(place.t, "", operator, l.load(place), right))
+	})
+}
+
+// ---- Places ----
+
+// A place is where a value is kept.
+type place struct {
+	t     types.Type
+	parts value
+}
+
+func (l *lowering) place(e ast.Expr) place {
+	t := l.TypeOf(e)
+	switch e := ast.Unparen(e).(type) {
+	case *ast.Ident:
+		if parts, is := l.variables[l.ObjectOf(e)]; is {
+			return place{t: t, parts: parts}
+		}
+	case *ast.IndexExpr:
+		l.index(e)
+	default:
+		panic("this expression isn't supported yet")
+	}
+	return place{t: t, parts: l.unknown(t)}
+}
+
+func (l *lowering) load(from place) value { return from.parts }
+
+func (l *lowering) store(to place, v value) { l.assign(to.parts, v) }
+
+// ---- Reads ----
+
+// sequence returns the address and the length of what's indexed or sliced.
+func (l *lowering) sequence(e ast.Expr) (address, length Operand) {
+	t, v := l.TypeOf(e), l.expression(e)
+	if array := layout.Array(t); array != nil {
+		return l.unknownPart(KindAddress), number(int(array.Len()))
+	}
+	if layout.Element(t) == nil {
+		return l.unknownPart(KindAddress), l.unknownPart(KindLength)
+	}
+	return v[0], v[1]
+}
+
+func (l *lowering) integer(e ast.Expr) Operand {
+	if v := l.expression(e); layout.NumberKind(l.TypeOf(e)) != "" {
+		return v[0]
+	}
+	return l.unknownPart(KindInt)
+}
+
+// read returns the length of the piece that's read. If to is nil, that's all the rest.
+func (l *lowering) read(e ast.Expr, length, from, to Operand) Operand {
+	piece := l.slot(KindLength, "")
+	l.emit(StepRead{Read{Site: l.site(e), Into: slotOf(piece), Length: length, From: from, To: to}})
+	return piece
+}
+
+func (l *lowering) index(e *ast.IndexExpr) {
+	_, length := l.sequence(e.X)
+	at := l.integer(e.Index)
+	if layout.MayBeBytes(l.TypeOf(e.X)) {
+		l.read(e, length, at, l.plus(at, number(1)))
+	}
+}
+
+func (l *lowering) slice(e *ast.SliceExpr) value {
+	address, length := l.sequence(e.X)
+	from, to, end := number(0), Operand(nil), length
+	if e.Low != nil {
+		from = l.integer(e.Low)
+	}
+	if e.High != nil {
+		end = l.integer(e.High)
+		to = end
+	}
+
+	address = l.plus(address, from)
+	if !layout.MayBeBytes(l.TypeOf(e.X)) {
+		return value{address, l.compute(KindLength, "", OperatorSubtract, end, from)}
+	}
+	piece := l.read(e, length, from, to)
+	if e.Max != nil {
+		l.read(e, length, end, l.integer(e.Max))
+	}
+	return value{address, piece}
+}
+
+// ---- Expressions ----
+
+func (l *lowering) expression(e ast.Expr) value {
+	e = ast.Unparen(e)
+	t := l.TypeOf(e)
+	if known := l.Types[e].Value; known != nil {
+		return l.constant(known, t)
+	}
+
+	v := l.evaluate(e, t)
+	if len(v) != len(layout.Parts(t)) {
+		return l.unknown(t)
+	}
+	return v
+}
+
+// evaluate may return nil for a value that isn't known.
+func (l *lowering) evaluate(e ast.Expr, t types.Type) value {
+	switch e := e.(type) {
+	case *ast.SliceExpr:
+		return l.slice(e)
+	case *ast.BinaryExpr:
+		return l.operate(t, "", e.Op, l.expression(e.X), l.expression(e.Y))
+	case *ast.CallExpr:
+		if l.Types[e.Fun].IsType() {
+			return l.conversion(e, t)
+		}
+		return l.call(e, t)
+	}
+	return l.load(l.place(e))
+}
+
+func (l *lowering) constant(known constant.Value, t types.Type) value {
+	if layout.IsString(t) && known.Kind() == constant.String {
+		return value{l.unknownPart(KindAddress), number(len(constant.StringVal(known)))}
+	}
+	if known.Kind() == constant.Bool && constant.BoolVal(known) {
+		return value{number(1)}
+	}
+	if known.Kind() == constant.Bool {
+		return value{number(0)}
+	}
+	if n, fits := constant.Int64Val(constant.ToInt(known)); fits && layout.NumberKind(t) != "" {
+		return value{number(int(n))}
+	}
+	return l.unknown(t)
+}
+
+var operators = map[token.Token]Operator{
+	token.ADD: OperatorAdd, token.SUB: OperatorSubtract, token.MUL: OperatorMultiply,
+	token.QUO: OperatorDivide, token.REM: OperatorRemainder,
+	token.AND: OperatorBitAnd, token.OR: OperatorBitOr, token.XOR: OperatorBitXor,
+	token.AND_NOT: OperatorBitClear, token.SHL: OperatorShiftLeft, token.SHR: OperatorShiftRight,
+}
+
+func (l *lowering) operate(t types.Type, text string, operator token.Token, left, right value) value {
+	if kind := layout.NumberKind(t); kind != "" && len(left) == 1 && len(right) == 1 {
+		return value{l.compute(Kind(kind), text, operators[operator], left[0], right[0])}
+	}
+	if layout.IsString(t) && len(left) == 2 && len(right) == 2 {
+		return value{l.unknownPart(KindAddress), l.compute(KindLength, "", OperatorAdd, left[1], right[1])}
+	}
+	return l.unknown(t)
+}
+
+func (l *lowering) expressionAs(e ast.Expr, t types.Type) value {
+	if l.Types[e].IsNil() {
+		return zero(t)
+	}
+	return l.convert(l.expression(e), l.TypeOf(e), t)
+}
+
+// convert does what assigning a value to a variable of another type does.
+func (l *lowering) convert(v value, from, to types.Type) value {
+	if layout.IsInterface(to) && !layout.IsInterface(from) && !layout.IsUnknown(from) {
+		return value{number(1)}
+	}
+	if slices.EqualFunc(layout.Parts(from), layout.Parts(to), layout.Part.IsLike) {
+		return v
+	}
+	return l.unknown(to)
+}
+
+func (l *lowering) conversion(e *ast.CallExpr, to types.Type) value {
+	operand, from := e.Args[0], l.TypeOf(e.Args[0])
+	switch {
+	case layout.NumberKind(from) != "" && layout.NumberKind(to) != "":
+		kind := Kind(layout.NumberKind(to))
+		return value{l.compute(kind, "", OperatorConvert, l.integer(operand), number(0))}
+	case layout.Array(to) != nil && layout.Array(from) == nil && layout.MayBeBytes(from):
+		_, length := l.sequence(operand)
+		l.read(e, length, number(0), number(int(layout.Array(to).Len())))
+		return nil
+	case layout.IsString(from) != layout.IsString(to) && !layout.IsInterface(to) && !l.Types[operand].IsNil():
+		// This makes a copy, whose length is only the same if it has bytes and not runes.
+		if _, length := l.sequence(operand); layout.IsBytes(from) && layout.IsBytes(to) {
+			return value{l.unknownPart(KindAddress), length}
+		}
+		return nil
+	}
+	return l.expressionAs(operand, to)
+}
+
+// ---- Calls ----
+
+func (l *lowering) call(e *ast.CallExpr, t types.Type) value {
+	if name, is := ast.Unparen(e.Fun).(*ast.Ident); is && name.Name == "len" {
+		_, length := l.sequence(e.Args[0])
+		return value{length}
+	}
+	panic("this call isn't supported yet")
 }

@@ -10,8 +10,9 @@ pub data InvalidGo { messages: List<Text> }
 
 pub port GoReader {
   // The standard library's types are read from its source, which comes with the `go` on the PATH.
-  read(files: [SourceFile]) readonly -> Program fails InvalidGo
+  read_files(files: [SourceFile]) readonly -> Program fails InvalidGo
 
   // This is for a Go that's installed outside the system's folders, where the sandbox can't see it.
-  read_with_root(files: [SourceFile], go_root: grants.Readable) readonly -> Program fails InvalidGo
+  read_files_with_root(files: [SourceFile], go_root: grants.Readable) readonly -> Program
+    fails InvalidGo
 }

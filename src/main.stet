@@ -8,6 +8,8 @@ import settings
 import system
 import ./code { Program }
 import ./go_reader { GoReader, SourceFile }
+import ./report
+import ./walk
 
 // Works out how many bytes each Go decoding function needs, and finds the reads that the length
 // checks before them don't cover. Each PATH is a .go file, or a folder to search.
@@ -45,8 +47,8 @@ fn read_sources(operand: cli.File) -> List<SourceFile> {
 
 fn read_program(paths: [cli.File]) -> Program {
   files = paths.flat_map(operand => read_sources(operand))
-  go_root = settings.path("GOROOT") else return GoReader.read(files)
-  GoReader.read_with_root(files, grants.readable(go_root))
+  go_root = settings.path("GOROOT") else return GoReader.read_files(files)
+  GoReader.read_files_with_root(files, grants.readable(go_root))
 }
 
 fn warn(message: Str) { Log.line("shortrec: {system.unquoted_line(message)}") }
@@ -58,8 +60,9 @@ fn run(options: Options) -> u8 {
   }
 
   for warning in program.warnings { warn("warning: {warning}") }
-  io.write_stdout("Checked {program.functions.size.with_noun("function", "functions")}.\n")
-  0
+  findings = program.functions.flat_map(function => walk.walk(function).findings())
+  io.write_stdout(report.text(program, findings))
+  if findings.is_empty() { 0 } else { 1 }
 }
 
 fn main() -> u8 {

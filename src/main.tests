@@ -2,13 +2,10 @@ import server/scenarios { CommandResult, run_command }
 
 const files = [
   ("app/go.mod", "module example.com/cam\n"),
-  ("app/wire/wire.go", "package wire\nfunc Tag(b []byte) byte \{ return b[0] }\n"),
+  ("app/wire/wire.go", "package wire\nfunc Tag(b []byte) \{ _ = b[0] }\n"),
   ("app/wire/wire_test.go", "not Go"),
   ("app/testdata/x.go", "not Go"),
-  (
-    "app/trip/trip.go",
-    "package trip\nimport \"example.com/cam/wire\"\nfunc Kind(b []byte) byte \{ return wire.Tag(b) }\n",
-  ),
+  ("app/trip/trip.go", "package trip\nimport \"example.com/cam/wire\"\nvar Kind = wire.Tag\n"),
   ("other/plan9.go", "//go:build ignore\n\npackage other\n"),
   ("syntax.go", "package trip\nfunc F( \{\n"),
   (
@@ -23,7 +20,14 @@ fn with_tool(scene: fn()) {
 
 test "a folder's packages are read together, without its tests" with scenarios {
   with_tool(() => {
-    expect run_command("app") == CommandResult { stdout: "Checked 2 functions.\n" }
+    expect run_command("app") == CommandResult {
+      exit_code: 1,
+      stdout: """
+        app/wire/wire.go:2:26: uncovered: b[0] can be 1 byte short
+        Checked 1 function, and found 1 uncovered read.
+
+        """,
+    }
   })
 }
 

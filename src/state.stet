@@ -1,10 +1,14 @@
 // What's known on one path through a function.
+import ./code { SlotId }
 import ./facts
 import ./linear { Constant, Linear }
 import ./symbols { Symbols }
 
+pub type Place = slot(SlotId)
+
 pub data State {
-  facts: List<Linear> = [],  // Each is at least zero.
+  values: Map<Place, Linear> = Map(),  // A place that's missing may hold anything.
+  facts: List<Linear> = [],            // Each is at least zero.
 }
 
 pub fn State.implies(self, goal: Linear, symbols: Symbols) -> Bool {
@@ -26,3 +30,5 @@ pub fn State.learn(edit self, fact: Linear, symbols: Symbols) {
   @facts.retain(known => not facts.is_weaker(known, fact, symbols.ranges))
   @facts.push(fact)
 }
+
+pub fn State.release(edit self, first: SlotId) { @values.retain((:slot(slot), _) => slot < first) }

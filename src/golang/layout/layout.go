@@ -1,0 +1,181 @@
+// Package layout splits each Go type into the whole numbers that are tracked for it.
+package layout
+
+import "go/types"
+
+// A Part is one tracked number. A slice has two, and a struct has those of all its fields.
+type Part struct {
+	Kind  string // a case of Kind, in code.stet
+	Path  string // leads to it from the whole value, as in ".header.size"
+	Field string // the last name in the path, if there's one
+}
+
+func (p Part) IsLike(other Part) bool { return p.Kind == other.Kind }
+
+var numberKinds = map[types.BasicKind]string{
+	types.Int: "int", types.Int8: "int8", types.Int16: "int16", types.Int32: "int32", types.Int64: "int64",
+	types.Uint: "uint64", types.Uint8: "uint8", types.Uint16: "uint16", types.Uint32: "uint32",
+	types.Uint64: "uint64", types.Uintptr: "uint64", types.UntypedInt: "int", types.UntypedRune: "int32",
+}
+
+// NumberKind returns "" for a type that isn't an integer.
+func NumberKind(t types.Type) string {
+	if basic, is := Core(t).(*types.Basic); is {
+		return numberKinds[basic.Kind()]
+	}
+	return ""
+}
+
+// Parts is empty for what isn't tracked, such as a float, a map or an array.
+func Parts(t types.Type) []Part {
+	switch core := Core(t).(type) {
+	case *types.Basic:
+		switch {
+		case core.Info()&types.IsInteger != 0:
+			return []Part{{Kind: NumberKind(t)}}
+		case core.Info()&types.IsBoolean != 0:
+			return []Part{{Kind: "flag"}}
+		case core.Info()&types.IsString != 0:
+			return []Part{{Kind: "address"}, {Kind: "length"}}
+		}
+	case *types.Slice:
+		return []Part{{Kind: "address"}, {Kind: "length"}}
+	case *types.Pointer:
+		return []Part{{Kind: "address"}}
+	case *types.Interface:
+		return []Part{{Kind: "flag"}}
+	case *types.Struct:
+		if !IsGeneric(t) {
+			return fieldParts(core, Parts)
+		}
+	}
+	return nil
+}
+
+func fieldParts(record *types.Struct, partsOf func(types.Type) []Part) (parts []Part) {
+	for i := range record.NumFields() {
+		field := record.Field(i)
+		for _, part := range partsOf(field.Type()) {
+			part.Path = "." + field.Name() + part.Path
+			if part.Field == "" {
+				part.Field = field.Name()
+			}
+			parts = append(parts, part)
+		}
+	}
+	return parts
+}
+
+// Offset counts the parts that come before a struct's field.
+func Offset(record *types.Struct, field int) (offset int) {
+	for i := range field {
+		offset += len(Parts(record.Field(i).Type()))
+	}
+	return offset
+}
+
+// IsGeneric reports whether generic code would lay the type out differently from its callers.
+func IsGeneric(t types.Type) bool {
+	if named, is := types.Unalias(t).(*types.Named); is {
+		t = named.Origin()
+	}
+	switch core := Core(t).(type) {
+	case *types.TypeParam:
+		return true
+	case *types.Struct:
+		for i := range core.NumFields() {
+			if IsGeneric(core.Field(i).Type()) {
+				return true
+			}
+		}
+	}
+	return false
+}
+
+// Core is the underlying type. For a type parameter, it's the one that all its types behave like,
+// or else the parameter itself. A type from a package that wasn't given is invalid.
+func Core(t types.Type) types.Type {
+	if t == nil {
+		return types.Typ[types.Invalid]
+	}
+	parameter, is := types.Unalias(t).(*types.TypeParam)
+	if !is {
+		return t.Underlying()
+	}
+
+	var core types.Type = parameter
+	for i, term := range terms(parameter.Constraint()) {
+		if i > 0 && !types.Identical(core, term) && !(IsBytes(core) && IsBytes(term)) {
+			return parameter
+		}
+		if i == 0 || IsString(core) {
+			core = term
+		}
+	}
+	return core
+}
+
+func terms(constraint types.Type) (all []types.Type) {
+	switch t := constraint.Underlying().(type) {
+	case *types.Interface:
+		for i := range t.NumEmbeddeds() {
+			all = append(all, terms(t.EmbeddedType(i))...)
+		}
+	case *types.Union:
+		for i := range t.Len() {
+			all = append(all, terms(t.Term(i).Type())...)
+		}
+	default:
+		all = append(all, t)
+	}
+	return all
+}
+
+func IsString(t types.Type) bool {
+	basic, is := Core(t).(*types.Basic)
+	return is && basic.Info()&types.IsString != 0
+}
+
+// Array returns the array that t is or points to, or nil.
+func Array(t types.Type) *types.Array {
+	if pointer, is := Core(t).(*types.Pointer); is {
+		t = pointer.Elem()
+	}
+	array, _ := Core(t).(*types.Array)
+	return array
+}
+
+// Element returns nil unless t is a slice, a string or an array.
+func Element(t types.Type) types.Type {
+	if slice, is := Core(t).(*types.Slice); is {
+		return slice.Elem()
+	}
+	if array := Array(t); array != nil {
+		return array.Elem()
+	}
+	if IsString(t) {
+		return types.Typ[types.Byte]
+	}
+	return nil
+}
+
+func IsBytes(t types.Type) bool { return NumberKind(Element(t)) == "uint8" }
+
+// MayBeBytes reports whether indexing or slicing a t has to be checked.
+func MayBeBytes(t types.Type) bool {
+	if element := Element(t); element != nil {
+		return IsBytes(t) || IsUnknown(element)
+	}
+	return IsUnknown(t)
+}
+
+func IsInterface(t types.Type) bool {
+	_, is := Core(t).(*types.Interface)
+	return is
+}
+
+// IsUnknown reports whether t could stand for any type.
+func IsUnknown(t types.Type) bool {
+	_, isParameter := Core(t).(*types.TypeParam)
+	return isParameter || Core(t) == types.Typ[types.Invalid]
+}

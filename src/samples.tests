@@ -1,0 +1,24 @@
+// Helpers for tests that check a few lines of Go.
+import ./code { Program }
+import ./go_reader { GoReader, SourceFile }
+import ./walk
+
+const imports = ["bytes", "encoding/binary", "errors", "fmt", "io", "math", "time"]
+
+// The source's first line is line 1 of t.go. It imports the packages that it names.
+pub fn program_of(source: Str) -> Program {
+  used = imports.filter(path => source.contains("{path.cut_last('/').1 else path}."))
+  header = "package trip; {used.map(path => "import \"{path}\"; ").join("")}"
+  GoReader.read_files([SourceFile { path: "t.go", contents: concat([header, source]) }])
+}
+
+// Gives each uncovered read in a function's body, with how far short it can be.
+pub fn uncovered_in(body: Str) -> List<Text> {
+  program = program_of("func Decode(b []byte, n int, flag bool) \{\n{body}\n}")
+  program.functions.flat_map(function => walk.walk(function).findings()).map(finding => {
+    match finding.fault {
+      :runs_past if finding.shortfall < 1 << 20 => "{finding.site.text} by {finding.shortfall}"
+      else => "{finding.site.text} {finding.fault}"
+    }
+  })
+}
