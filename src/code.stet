@@ -57,12 +57,30 @@ pub data Site { position: Position, text: Text }
 // `into` gets the length of that piece.
 pub data Read { site: Site, into: SlotId, length: Operand, from: Operand, to: Operand? }
 
+pub type Label = Size
+pub type Comparison = less | equal
+
+pub data Branch {
+  comparison: Comparison,
+  left: Operand,
+  right: Operand,
+  if_true: Label,
+  if_false: Label,
+}
+
+// A jump only goes forward.
 pub type Step =
   | assign(Assign)
   | compute(Compute)
   | unknown(SlotId)  // The slot gets any value of its kind.
   | release(SlotId)  // This slot and all later ones have gone out of scope.
   | read(Read)
+  | branch(Branch)
+  | fork(Label)  // The program may jump there or go on, by a condition that isn't tracked.
+  | jump(Label)
+  | label(Label)
+  | stop     // The path ends, as at a panic.
+  | restart  // A later goto comes back here, so nothing is known.
 
 pub data Function { name: Text, position: Position, slots: List<Slot>, steps: List<Step> }
 

@@ -10,6 +10,7 @@ import (
 
 	"shortrec/src/golang/layout"
 	"shortrec/src/golang/load"
+	"shortrec/src/golang/usage"
 )
 
 func ReadFiles(files []SourceFile) (Program, error) { return ReadFilesWithRoot(files, "") }
@@ -25,10 +26,11 @@ func ReadFilesWithRoot(files []SourceFile, goRoot string) (Program, error) {
 	}
 
 	program := Program{Warnings: source.Warnings}
+	uses := usage.Find(source)
 	for _, file := range source.Files {
 		for _, declaration := range file.Decls {
 			if function, is := declaration.(*ast.FuncDecl); is {
-				program.Functions = append(program.Functions, lower(source, function))
+				program.Functions = append(program.Functions, lower(source, uses, function))
 			}
 		}
 	}
@@ -38,21 +40,37 @@ func ReadFilesWithRoot(files []SourceFile, goRoot string) (Program, error) {
 // A lowering turns one function into steps.
 type lowering struct {
 	*load.Program
+	usage     *usage.Usage
 	slots     []Slot
 	steps     []Step
 	variables map[types.Object]value
+
+	labelCount int
+	exit       int                  // the label that a return jumps to
+	gotos      map[types.Object]int // the label for each of Go's
+	enclosing  []jumpTargets
+	ownName    types.Object // the Go label of the statement that's about to be lowered
+}
+
+// jumpTargets says where a break or a fallthrough goes.
+type jumpTargets struct {
+	name types.Object
+	end  int
+	next int
 }
 
 // A value has an operand for each of its type's parts.
 type value []Operand
 
-func lower(source *load.Program, function *ast.FuncDecl) Function {
-	l := &lowering{Program: source, variables: map[types.Object]value{}}
+func lower(source *load.Program, uses *usage.Usage, function *ast.FuncDecl) Function {
+	l := &lowering{Program: source, usage: uses, variables: map[types.Object]value{}, gotos: map[types.Object]int{}}
+	l.exit = l.label()
 	parameters := source.TypeOf(function.Name).(*types.Signature).Params()
 	for i := range parameters.Len() {
 		l.declare(parameters.At(i))
 	}
 	l.statement(function.Body)
+	l.emit(StepLabel{l.exit})
 	return Function{Name: function.Name.Name, Position: l.position(function.Name.Pos()), Slots: l.slots, Steps: l.steps}
 }
 
@@ -174,6 +192,17 @@ func (l *lowering) statement(statement ast.Stmt) {
 		l.update(s.X, map[token.Token]token.Token{token.INC: token.ADD, token.DEC: token.SUB}[s.Tok], nil)
 	case *ast.ExprStmt:
 		l.scope(func() { l.expression(s.X) })
+	case *ast.ReturnStmt:
+		l.scope(func() { l.evaluateAll(s.Results...) })
+		l.emit(StepJump{l.exit})
+	case *ast.IfStmt:
+		l.scope(func() { l.ifStatement(s) })
+	case *ast.SwitchStmt:
+		l.scope(func() { l.switchStatement(s) })
+	case *ast.LabeledStmt:
+		l.labeled(s)
+	case *ast.BranchStmt:
+		l.jump(s)
 	default:
 		panic("this statement isn't supported yet")
 	}
@@ -225,6 +254,210 @@ func (l *lowering) update(target ast.Expr, operator token.Token, source ast.Expr
 		}
 		l.store(place, l.operate(place.t, "", operator, l.load(place), right))
 	})
+}
+
+// ---- Branches ----
+
+func (l *lowering) label() int {
+	l.labelCount++
+	return l.labelCount
+}
+
+// choose runs whenTrue or whenFalse, as test jumps to its first label or its second.
+func (l *lowering) choose(test func(ifTrue, ifFalse int), whenTrue, whenFalse func()) {
+	ifTrue, ifFalse, end := l.label(), l.label(), l.label()
+	test(ifTrue, ifFalse)
+	l.emit(StepLabel{ifTrue})
+	whenTrue()
+	l.emit(StepJump{end})
+	l.emit(StepLabel{ifFalse})
+	whenFalse()
+	l.emit(StepLabel{end})
+}
+
+func (l *lowering) ifStatement(s *ast.IfStmt) {
+	l.statement(s.Init)
+	test := func(ifTrue, ifFalse int) { l.condition(s.Cond, ifTrue, ifFalse) }
+	l.choose(test, func() { l.statement(s.Body) }, func() { l.statement(s.Else) })
+}
+
+func (l *lowering) condition(e ast.Expr, ifTrue, ifFalse int) {
+	e = ast.Unparen(e)
+	binary, _ := e.(*ast.BinaryExpr)
+	if not, is := e.(*ast.UnaryExpr); is && not.Op == token.NOT {
+		l.condition(not.X, ifFalse, ifTrue)
+	} else if binary == nil || l.Types[e].Value != nil {
+		l.compare(token.NEQ, l.TypeOf(e), l.expression(e), value{number(0)}, ifTrue, ifFalse)
+	} else if binary.Op == token.LAND || binary.Op == token.LOR {
+		second := l.label()
+		if binary.Op == token.LAND {
+			l.condition(binary.X, second, ifFalse)
+		} else {
+			l.condition(binary.X, ifTrue, second)
+		}
+		l.emit(StepLabel{second})
+		l.condition(binary.Y, ifTrue, ifFalse)
+	} else if l.Types[binary.X].IsNil() {
+		l.compareWith(binary.Op, l.TypeOf(binary.Y), l.expression(binary.Y), binary.X, ifTrue, ifFalse)
+	} else {
+		l.compareWith(binary.Op, l.TypeOf(binary.X), l.expression(binary.X), binary.Y, ifTrue, ifFalse)
+	}
+}
+
+func (l *lowering) compareWith(operator token.Token, t types.Type, left value, right ast.Expr, ifTrue, ifFalse int) {
+	if !l.Types[right].IsNil() || len(left) == 0 {
+		l.compare(operator, t, left, l.expressionAs(right, t), ifTrue, ifFalse)
+		return
+	}
+
+	// Nil is zero in a flag or an address, and a nil slice is empty.
+	if operator == token.NEQ {
+		ifTrue, ifFalse = ifFalse, ifTrue
+	}
+	isNil := l.label()
+	l.branch(ComparisonEqual, left[0], number(0), isNil, ifFalse)
+	l.emit(StepLabel{isNil})
+	l.assumeOrdered(left[len(left)-1], number(0))
+	l.emit(StepJump{ifTrue})
+}
+
+func (l *lowering) compare(operator token.Token, t types.Type, left, right value, ifTrue, ifFalse int) {
+	if operator == token.NEQ || operator == token.GEQ || operator == token.LEQ {
+		ifTrue, ifFalse = ifFalse, ifTrue
+	}
+	if operator == token.GTR || operator == token.LEQ {
+		left, right = right, left
+	}
+	comparison := ComparisonLess
+	if operator == token.EQL || operator == token.NEQ {
+		comparison = ComparisonEqual
+	}
+
+	switch {
+	case layout.NumberKind(t) != "" || layout.IsBool(t):
+		l.branch(comparison, left[0], right[0], ifTrue, ifFalse)
+	case layout.IsString(t) && comparison == ComparisonEqual:
+		// Strings of one length may still differ, but two empty ones can't.
+		sameLength, notEmpty := l.label(), l.label()
+		l.branch(ComparisonEqual, left[1], right[1], sameLength, ifFalse)
+		l.emit(StepLabel{sameLength})
+		l.branch(ComparisonLess, right[1], number(1), ifTrue, notEmpty)
+		l.emit(StepLabel{notEmpty})
+		fallthrough
+	default:
+		l.emit(StepFork{ifTrue})
+		l.emit(StepJump{ifFalse})
+	}
+}
+
+func (l *lowering) branch(comparison Comparison, left, right Operand, ifTrue, ifFalse int) {
+	l.emit(StepBranch{Branch{Comparison: comparison, Left: left, Right: right, IfTrue: ifTrue, IfFalse: ifFalse}})
+}
+
+// assumeOrdered states something that Go guarantees: no operand is more than the next.
+func (l *lowering) assumeOrdered(operands ...Operand) {
+	for i := 1; i < len(operands); i++ {
+		test := func(ifTrue, ifFalse int) { l.branch(ComparisonLess, operands[i], operands[i-1], ifTrue, ifFalse) }
+		l.choose(test, func() { l.emit(StepStop{}) }, func() {})
+	}
+}
+
+// truth gives a condition as a value.
+func (l *lowering) truth(e ast.Expr) value {
+	result := value{l.slot(KindFlag, "")}
+	l.scope(func() {
+		test := func(ifTrue, ifFalse int) { l.condition(e, ifTrue, ifFalse) }
+		l.choose(test, func() { l.assign(result, value{number(1)}) }, func() { l.assign(result, value{number(0)}) })
+	})
+	return result
+}
+
+func (l *lowering) switchStatement(s *ast.SwitchStmt) {
+	name := l.takeName()
+	l.statement(s.Init)
+	var tag value
+	if s.Tag != nil {
+		tag = l.snapshot(l.expression(s.Tag))
+	}
+
+	bodies := make([]int, len(s.Body.List)+1)
+	for i := range bodies {
+		bodies[i] = l.label()
+	}
+	end := bodies[len(bodies)-1]
+	otherwise := end
+	for i, clause := range s.Body.List {
+		if clause.(*ast.CaseClause).List == nil {
+			otherwise = bodies[i]
+		}
+		for _, each := range clause.(*ast.CaseClause).List {
+			next := l.label()
+			if s.Tag == nil {
+				l.condition(each, bodies[i], next)
+			} else {
+				l.compareWith(token.EQL, l.TypeOf(s.Tag), tag, each, bodies[i], next)
+			}
+			l.emit(StepLabel{next})
+		}
+	}
+	l.emit(StepJump{otherwise})
+
+	for i, clause := range s.Body.List {
+		l.emit(StepLabel{bodies[i]})
+		l.body(jumpTargets{name: name, end: end, next: bodies[i+1]}, clause.(*ast.CaseClause).Body)
+		l.emit(StepJump{end})
+	}
+	l.emit(StepLabel{end})
+}
+
+func (l *lowering) body(targets jumpTargets, list []ast.Stmt) {
+	l.enclosing = append(l.enclosing, targets)
+	l.scope(func() { l.statements(list) })
+	l.enclosing = l.enclosing[:len(l.enclosing)-1]
+}
+
+func (l *lowering) takeName() (name types.Object) {
+	name, l.ownName = l.ownName, nil
+	return name
+}
+
+func (l *lowering) gotoLabel(name types.Object) int {
+	if l.gotos[name] == 0 {
+		l.gotos[name] = l.label()
+	}
+	return l.gotos[name]
+}
+
+func (l *lowering) labeled(s *ast.LabeledStmt) {
+	name := l.Defs[s.Label]
+	l.emit(StepLabel{l.gotoLabel(name)})
+	if l.usage.JumpedBackTo[name] {
+		l.emit(StepRestart{})
+	}
+	l.ownName = name
+	l.statement(s.Stmt)
+}
+
+func (l *lowering) jump(s *ast.BranchStmt) {
+	if s.Tok == token.GOTO && l.Uses[s.Label].Pos() < s.Pos() {
+		l.emit(StepStop{})
+		return
+	}
+	if s.Tok == token.GOTO {
+		l.emit(StepJump{l.gotoLabel(l.Uses[s.Label])})
+		return
+	}
+	for _, targets := range slices.Backward(l.enclosing) {
+		if s.Label != nil && targets.name != l.Uses[s.Label] {
+			continue
+		}
+		if s.Tok == token.BREAK {
+			l.emit(StepJump{targets.end})
+		} else {
+			l.emit(StepJump{targets.next})
+		}
+		return
+	}
 }
 
 // ---- Places ----
@@ -334,7 +567,12 @@ func (l *lowering) evaluate(e ast.Expr, t types.Type) value {
 	case *ast.SliceExpr:
 		return l.slice(e)
 	case *ast.BinaryExpr:
+		if operators[e.Op] == "" {
+			return l.truth(e)
+		}
 		return l.operate(t, "", e.Op, l.expression(e.X), l.expression(e.Y))
+	case *ast.UnaryExpr:
+		return l.unary(e, t)
 	case *ast.CallExpr:
 		if l.Types[e.Fun].IsType() {
 			return l.conversion(e, t)
@@ -342,6 +580,23 @@ func (l *lowering) evaluate(e ast.Expr, t types.Type) value {
 		return l.call(e, t)
 	}
 	return l.load(l.place(e))
+}
+
+func (l *lowering) evaluateAll(list ...ast.Expr) {
+	for _, each := range list {
+		l.expression(each)
+	}
+}
+
+func (l *lowering) unary(e *ast.UnaryExpr, t types.Type) value {
+	if e.Op == token.NOT {
+		return l.truth(e)
+	}
+	operand := l.expression(e.X)
+	if e.Op == token.ADD || e.Op == token.SUB {
+		return l.operate(t, "", e.Op, value{number(0)}, operand)
+	}
+	return nil
 }
 
 func (l *lowering) constant(known constant.Value, t types.Type) value {
@@ -389,7 +644,8 @@ func (l *lowering) convert(v value, from, to types.Type) value {
 	if layout.IsInterface(to) && !layout.IsInterface(from) && !layout.IsUnknown(from) {
 		return value{number(1)}
 	}
-	if slices.EqualFunc(layout.Parts(from), layout.Parts(to), layout.Part.IsLike) {
+	isAlike := slices.EqualFunc(layout.Parts(from), layout.Parts(to), layout.Part.IsLike)
+	if isAlike && layout.IsInterface(from) == layout.IsInterface(to) {
 		return v
 	}
 	return l.unknown(to)

@@ -1,10 +1,15 @@
 // What's known on one path through a function.
-import ./code { SlotId }
+import ./code { Comparison, Kind, Slot, SlotId }
 import ./facts
 import ./linear { Constant, Linear }
 import ./symbols { Symbols }
 
 pub type Place = slot(SlotId)
+
+pub fn Place.kind(self, slots: [Slot]) -> Kind {
+  :slot(slot) = self
+  slots[slot].kind
+}
 
 pub data State {
   values: Map<Place, Linear> = Map(),  // A place that's missing may hold anything.
@@ -32,3 +37,31 @@ pub fn State.learn(edit self, fact: Linear, symbols: Symbols) {
 }
 
 pub fn State.release(edit self, first: SlotId) { @values.retain((:slot(slot), _) => slot < first) }
+
+// Returns the path that goes on if these all hold, or none if they can't.
+pub fn State.assuming(self, conditions: [Linear], symbols: Symbols) -> State? {
+  var checks = State { facts: @facts }
+  for condition in conditions {
+    if checks.highest(condition, symbols) < 0 { return none }
+    checks.learn(condition, symbols)
+  }
+
+  State { ..self, facts: checks.facts }
+}
+
+// Returns the ways in which a comparison can have this outcome. Each is a list of facts.
+pub fn ways(
+  comparison: Comparison,
+  left: Linear,
+  right: Linear,
+  outcome: Bool,
+) -> List<List<Linear>> {
+  over = left.minus(right)
+  under = right.minus(left)
+  match (comparison, outcome) {
+    (:less, true) => [[under.shifted(-1)]]
+    (:less, false) => [[over]]
+    (:equal, true) => [[over, under]]
+    (:equal, false) => [[over.shifted(-1)], [under.shifted(-1)]]
+  }
+}

@@ -2,10 +2,14 @@
 // cover.
 import ./arithmetic
 import ./bounds { Demand, Fault, Piece }
-import ./code { Function, Operand, Read, Site, SlotId, Step }
+import ./code { Assign, Branch, Compute, Function, Label, Operand, Read, Site, SlotId }
 import ./linear { Constant, Linear }
-import ./state { State }
+import ./merge
+import ./state { State, ways }
 import ./symbols { Operation, Symbols }
+
+// Paths are followed one by one until there are more than this, and are then merged.
+const max_paths = 8
 
 // A demand that one path doesn't meet.
 pub data Gap {
@@ -15,30 +19,70 @@ pub data Gap {
   shortfall: Constant,  // how far below zero the margin may be
 }
 
-pub data Walk { function: read Function, symbols: Symbols = Symbols.new(), gaps: List<Gap> = [] }
+pub data Walk {
+  function: read Function,
+  symbols: Symbols = Symbols.new(),
+  gaps: List<Gap> = [],
+  waiting: Map<Label, List<State>> = Map(),  // the paths that have jumped ahead
+}
 
 pub fn walk(function: Function) -> Walk {
-  var walk = Walk { function }, state = State {}
-  for at, step in function.steps { walk.apply(at, step, edit state) }
+  var walk = Walk { function }
+  _ = walk.follow(0, function.steps.size, [State {}])
   walk
 }
 
-fn Walk.apply(edit self, at: Size, step: Step, edit state: State) {
-  match step {
-    :assign(assign) => state.values[:slot(assign.into)] = @value(assign.from, edit state)
-    :compute(compute) => {
-      operation = Operation {
-        operator: compute.operator,
-        left: @value(compute.left, edit state),
-        right: @value(compute.right, edit state),
-        kind: @function.slots[compute.into].kind,
+// Takes the paths that reach step `from`, and returns those that go on to step `to`.
+fn Walk.follow(edit self, from: Size, to: Size, take states: List<State>) -> List<State> {
+  for at in from..to {
+    match @function.steps[at] {
+      :assign(assign) => for edit state in states { @assign(assign, edit state) }
+      :compute(compute) => for edit state in states { @compute(compute, edit state) }
+      :unknown(slot) => for edit state in states { _ = @set_unknown(slot, edit state) }
+      :release(first) => for edit state in states { state.release(first) }
+      :read(read) => for edit state in states { @read(at, read, edit state) }
+      :branch(branch) => {
+        for edit state in states { @branch(branch, edit state) }
+        states.clear()
       }
-
-      state.values[:slot(compute.into)] = arithmetic.compute(operation, edit state, edit @symbols)
+      :fork(label) => @waiting.get_or_insert(label, []).extend(states)
+      :jump(label) => @waiting.get_or_insert(label, []).append(states.take())
+      :label(label) => {
+        states.append(@waiting.swap_remove(label) else [])
+        states = merge.thin(states, max_paths, @function.slots, edit @symbols)
+      }
+      :stop => states.clear()
+      :restart => states = [State {}]
     }
-    :unknown(slot) => state.values[:slot(slot)] = @symbols.unknown(@function.slots[slot].kind)
-    :release(first) => state.release(first)
-    :read(read) => @read(at, read, edit state)
+  }
+
+  states
+}
+
+fn Walk.assign(edit self, assign: Assign, edit state: State) {
+  state.values[:slot(assign.into)] = @value(assign.from, edit state)
+}
+
+fn Walk.compute(edit self, compute: Compute, edit state: State) {
+  operation = Operation {
+    operator: compute.operator,
+    left: @value(compute.left, edit state),
+    right: @value(compute.right, edit state),
+    kind: @function.slots[compute.into].kind,
+  }
+
+  state.values[:slot(compute.into)] = arithmetic.compute(operation, edit state, edit @symbols)
+}
+
+fn Walk.branch(edit self, branch: Branch, edit state: State) {
+  left = @value(branch.left, edit state)
+  right = @value(branch.right, edit state)
+  for (outcome, label) in [(true, branch.if_true), (false, branch.if_false)] {
+    for conditions in ways(branch.comparison, left, right, outcome) {
+      if state.assuming(conditions, @symbols) is some(next) {
+        @waiting.get_or_insert(label, []).push(next)
+      }
+    }
   }
 }
 
@@ -51,6 +95,10 @@ fn Walk.value(edit self, operand: Operand, edit state: State) -> Linear {
 
 fn Walk.slot_value(edit self, slot: SlotId, edit state: State) -> Linear {
   if state.values.get(:slot(slot)) is some(known) { return known }
+  @set_unknown(slot, edit state)
+}
+
+fn Walk.set_unknown(edit self, slot: SlotId, edit state: State) -> Linear {
   value = @symbols.unknown(@function.slots[slot].kind)
   state.values[:slot(slot)] = value
   value

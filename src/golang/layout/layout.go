@@ -131,6 +131,11 @@ func terms(constraint types.Type) (all []types.Type) {
 	return all
 }
 
+func IsBool(t types.Type) bool {
+	basic, is := Core(t).(*types.Basic)
+	return is && basic.Info()&types.IsBoolean != 0
+}
+
 func IsString(t types.Type) bool {
 	basic, is := Core(t).(*types.Basic)
 	return is && basic.Info()&types.IsString != 0

@@ -1,0 +1,150 @@
+// Merges paths, keeping only what holds on every one of them.
+import ./code { Slot }
+import ./facts
+import ./linear { Constant, Linear, Symbol, Term }
+import ./state { Place, State }
+import ./symbols { Details, Symbols, range_of_kind }
+
+// Relations grow as the square of this. It only limits what's remembered.
+const max_related = 10
+
+// The value in one place less the value in another, as in `len(b) - offset`. Either may be left
+// out.
+pub data Relation { plus: Place?, minus: Place? }
+
+pub fn Relation.value_in(self, state: State) -> Linear {
+  plus = @plus.map(place => copy state.values[place]) else linear.constant(0)
+  minus = @minus.map(place => copy state.values[place]) else linear.constant(0)
+  plus.minus(minus)
+}
+
+pub fn Relation.lowest_in(self, states: [State], symbols: Symbols) -> Constant {
+  states.map(state => state.lowest(@value_in(state), symbols)).min() else facts.unreachable
+}
+
+// Returns the relations that are worth keeping for places whose values differ among the states.
+pub fn relations(
+  changed: [Place],
+  places: [Place],
+  states: [State],
+  slots: [Slot],
+) -> List<Relation> {
+  var checked = Set<Symbol>()
+  for state in states {
+    for fact in state.facts { checked.extend(fact.terms.map(term => term.symbol)) }
+  }
+
+  partners = places.filter(place => {
+    is_checked =
+      states.any(state => state.values[place].terms.any(term => checked.has(term.symbol)))
+    place.kind(slots) is :length or is_checked or changed.has(place)
+  })
+
+  var found = Set<Relation>()
+  for place in changed {
+    found.extend([Relation { plus: place, minus: none }, Relation { plus: none, minus: place }])
+  }
+
+  for a in likely_sizes(changed, slots) {
+    for b in likely_sizes(partners, slots) {
+      if a != b {
+        found.extend([Relation { plus: a, minus: b }, Relation { plus: b, minus: a }])
+      }
+    }
+  }
+
+  found.into_list()
+}
+
+// Prefers lengths, then ints, and then the places that were added last.
+fn likely_sizes(places: [Place], slots: [Slot]) -> List<Place> {
+  numbers = places.filter(place => place.kind(slots) is not :flag | :address)
+  ranked = numbers.sorted_by(place => (place.kind(slots) is :length, place.kind(slots) is :int))
+  copy ranked.last_items(max_related)
+}
+
+pub fn join(take states: List<State>, slots: [Slot], edit symbols: Symbols) -> State {
+  require states.size > 0
+
+  if states.size == 1 { return states.remove(0) }
+
+  var joined = State {}, changed = List<Place>()
+  for place, value in states[0].values {
+    if not states.all(state => state.values.has(place)) { continue }
+    if states.all(state => state.values[place] == value) {
+      joined.values[place] = value
+    } else {
+      kind = place.kind(slots)
+      is_from_record = states.any(state => symbols.is_from_record(state.values[place]))
+      joined.values[place] =
+        symbols.add(Details { origin: :unknown, kind, is_from_record }, range_of_kind(kind))
+      changed.push(place)
+    }
+  }
+
+  joined.facts = common_facts(states, symbols)
+  for relation in relations(changed, joined.values.keys(), states, slots) {
+    joined.learn(relation.value_in(joined).shifted(-relation.lowest_in(states, symbols)), symbols)
+  }
+
+  joined
+}
+
+// If one path knows `length >= 8` and another `length >= 12`, both know the first.
+fn common_facts(states: [State], symbols: Symbols) -> List<Linear> {
+  var common = List<Linear>(), seen = Set<List<Term>>()
+  for fact in states.flat_map(state => copy state.facts) {
+    if not seen.add(fact.terms) { continue }
+    if states.all(state => state.facts.has(fact)) {
+      common.push(fact)
+    } else if shared_bound(fact, states, symbols) is some(low) {
+      common.push(fact.shifted(-low))
+    }
+  }
+
+  common
+}
+
+// Returns none if the states know no more than the symbols' ranges say.
+fn shared_bound(sum: Linear, states: [State], symbols: Symbols) -> Constant? {
+  floor = symbols.range_of(sum).low
+  var low = facts.unreachable
+  for state in states {
+    low = min(low, state.lowest(sum, symbols))
+    if low <= floor { return none }
+  }
+
+  low
+}
+
+// Merges paths if there are too many. Those that differ in the latest two flags stay apart, as a
+// flag such as `err` or `ok` often says whether a check passed.
+pub fn thin(
+  take states: List<State>,
+  max_paths: Int,
+  slots: [Slot],
+  edit symbols: Symbols,
+) -> List<State> {
+  require max_paths >= 4
+
+  if states.size <= max_paths { return states }
+
+  flags = states[0].values.keys().filter(place => {
+    place.kind(slots) is :flag
+      and 0 < states.count(state => is_clear(place, state, symbols)) < states.size
+  })
+
+  var groups = Map<List<Bool>, List<State>>()
+  for state in take states {
+    key = flags.last_items(2).map(place => is_clear(place, state, symbols))
+    groups.get_or_insert(key, []).push(state)
+  }
+
+  var thinned = List<State>()
+  for (_, group) in groups.into_list() { thinned.push(join(group, slots, edit symbols)) }
+  thinned
+}
+
+fn is_clear(flag: Place, state: State, symbols: Symbols) -> Bool {
+  state.values.get(flag) is some(value) and state.highest(value, symbols) <= 0
+}
