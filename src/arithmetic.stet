@@ -8,7 +8,7 @@ import ./symbols { Details, Operation, Symbols, range_of_kind }
 
 // Longer or steeper sums aren't offsets. These limits leave room to add and compare the rest.
 const max_terms = 256
-const max_factor = 1 << 16
+pub const max_factor = 1 << 16
 
 pub fn is_manageable(sum: Linear) -> Bool {
   sum.terms.size <= max_terms and sum.terms.all(term => term.factor.abs() <= max_factor)
@@ -95,7 +95,7 @@ fn rounded_down(
   exponent = linear.constant(u64(divisor).trailing_zeros())
   result =
     symbol_for(Operation { operator: :shift_right, left: sum, right: exponent, kind }, edit symbols)
-  learn_between(sum.minus(result.times(divisor)), 0, divisor - 1, edit state, symbols)
+  state.learn_within(sum.minus(result.times(divisor)), Range { low: 0, high: divisor - 1 }, symbols)
   result
 }
 
@@ -112,13 +112,12 @@ fn quotient(
   right = linear.constant(divisor)
   result = symbol_for(Operation { operator: :divide, left: sum, right, kind }, edit symbols)
   least_rest = if state.implies(sum, symbols) { 0 } else { 1 - divisor }
-  learn_between(sum.minus(result.times(divisor)), least_rest, divisor - 1, edit state, symbols)
+  state.learn_within(
+    sum.minus(result.times(divisor)),
+    Range { low: least_rest, high: divisor - 1 },
+    symbols,
+  )
   result
-}
-
-fn learn_between(sum: Linear, low: Constant, high: Constant, edit state: State, symbols: Symbols) {
-  state.learn(sum.shifted(-low), symbols)
-  state.learn(linear.constant(high).minus(sum), symbols)
 }
 
 fn symbol_for(operation: Operation, edit symbols: Symbols) -> Linear {

@@ -30,7 +30,7 @@ fn operand(
 ) -> Linear {
   if is_constant { return linear.constant(number) }
   symbol = symbols.unknown(kind)
-  learn_between(symbol, number, number, edit state, symbols)
+  state.learn_within(symbol, Range { low: number, high: number }, symbols)
   symbol
 }
 

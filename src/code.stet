@@ -79,10 +79,17 @@ pub type Step =
   | fork(Label)  // The program may jump there or go on, by a condition that isn't tracked.
   | jump(Label)
   | label(Label)
-  | stop     // The path ends, as at a panic.
-  | restart  // A later goto comes back here, so nothing is known.
+  | repeat(Size)  // The next steps, this many, are a loop's body.
+  | stop          // The path ends, as at a panic.
+  | restart       // A later goto comes back here, so nothing is known.
 
-pub data Function { name: Text, position: Position, slots: List<Slot>, steps: List<Step> }
+pub data Function {
+  name: Text,
+  position: Position,
+  slots: List<Slot>,
+  parameters: List<SlotId>,
+  steps: List<Step>,
+}
 
 pub data Program {
   functions: List<Function>,

@@ -52,11 +52,12 @@ type lowering struct {
 	ownName    types.Object // the Go label of the statement that's about to be lowered
 }
 
-// jumpTargets says where a break or a fallthrough goes.
+// jumpTargets says where a break goes, and a loop's continue or a switch's fallthrough.
 type jumpTargets struct {
-	name types.Object
-	end  int
-	next int
+	name   types.Object
+	end    int
+	next   int
+	isLoop bool
 }
 
 // A value has an operand for each of its type's parts.
@@ -69,9 +70,17 @@ func lower(source *load.Program, uses *usage.Usage, function *ast.FuncDecl) Func
 	for i := range parameters.Len() {
 		l.declare(parameters.At(i))
 	}
+	inputs := slotIDs(len(l.slots))
 	l.statement(function.Body)
 	l.emit(StepLabel{l.exit})
-	return Function{Name: function.Name.Name, Position: l.position(function.Name.Pos()), Slots: l.slots, Steps: l.steps}
+	return Function{Name: function.Name.Name, Position: l.position(function.Name.Pos()), Slots: l.slots, Parameters: inputs, Steps: l.steps}
+}
+
+func slotIDs(count int) (ids []int) {
+	for id := range count {
+		ids = append(ids, id)
+	}
+	return ids
 }
 
 // ---- Slots and steps ----
@@ -199,6 +208,10 @@ func (l *lowering) statement(statement ast.Stmt) {
 		l.scope(func() { l.ifStatement(s) })
 	case *ast.SwitchStmt:
 		l.scope(func() { l.switchStatement(s) })
+	case *ast.ForStmt:
+		l.scope(func() { l.forStatement(s) })
+	case *ast.RangeStmt:
+		l.scope(func() { l.rangeStatement(s) })
 	case *ast.LabeledStmt:
 		l.labeled(s)
 	case *ast.BranchStmt:
@@ -448,7 +461,7 @@ func (l *lowering) jump(s *ast.BranchStmt) {
 		return
 	}
 	for _, targets := range slices.Backward(l.enclosing) {
-		if s.Label != nil && targets.name != l.Uses[s.Label] {
+		if s.Label != nil && targets.name != l.Uses[s.Label] || s.Tok == token.CONTINUE && !targets.isLoop {
 			continue
 		}
 		if s.Tok == token.BREAK {
@@ -458,6 +471,89 @@ func (l *lowering) jump(s *ast.BranchStmt) {
 		}
 		return
 	}
+}
+
+// ---- Loops ----
+
+// loop repeats: begin, which jumps to one of its labels, then the body, and then advance.
+func (l *lowering) loop(name types.Object, begin func(goOn, end int), body *ast.BlockStmt, advance func()) {
+	goOn, next, end := l.label(), l.label(), l.label()
+	start := len(l.steps)
+	l.emit(StepRepeat{})
+	begin(goOn, end)
+	l.emit(StepLabel{goOn})
+	l.body(jumpTargets{name: name, end: end, next: next, isLoop: true}, body.List)
+	l.emit(StepLabel{next})
+	advance()
+	l.steps[start] = StepRepeat{len(l.steps) - start - 1}
+	l.emit(StepLabel{end})
+}
+
+func (l *lowering) forStatement(s *ast.ForStmt) {
+	name := l.takeName()
+	l.statement(s.Init)
+	begin := func(goOn, end int) {
+		if s.Cond != nil {
+			l.condition(s.Cond, goOn, end)
+		}
+	}
+	l.loop(name, begin, s.Body, func() { l.statement(s.Post) })
+}
+
+func (l *lowering) rangeStatement(s *ast.RangeStmt) {
+	name, t := l.takeName(), l.TypeOf(s.X)
+	var count Operand
+	kind := KindInt
+	switch {
+	case layout.NumberKind(t) != "":
+		count, kind = l.integer(s.X), Kind(layout.NumberKind(t))
+	case layout.Element(t) != nil:
+		_, count = l.sequence(s.X)
+	default:
+		l.expression(s.X)
+	}
+	if count != nil {
+		count = l.snapshot(value{count})[0]
+	}
+	index := value{l.slot(kind, "")}
+	l.assign(index, value{number(0)})
+
+	begin := func(_, end int) {
+		var key value
+		if count == nil {
+			l.emit(StepFork{end})
+		} else {
+			inside := l.label()
+			l.branch(ComparisonLess, index[0], count, inside, end)
+			l.emit(StepLabel{inside})
+			key = index
+		}
+		l.declareNew(s.Key, s.Value)
+		l.receive(s.Key, key)
+		l.receive(s.Value, nil)
+	}
+	advance := func() {
+		step := number(1)
+		if layout.IsString(t) { // A character has up to 4 bytes.
+			step = l.plus(step, l.compute(KindUint8, "", OperatorBitAnd, l.unknownPart(KindUint8), number(3)))
+		}
+		l.assign(index, value{l.compute(kind, "", OperatorAdd, index[0], step)})
+	}
+	l.loop(name, begin, s.Body, advance)
+}
+
+// receive stores a number in a target, if there's one. With no number, it stores an unknown value.
+func (l *lowering) receive(target ast.Expr, number value) {
+	if target == nil {
+		return
+	}
+	l.scope(func() {
+		place := l.place(target)
+		if number == nil || layout.NumberKind(place.t) == "" {
+			number = l.unknown(place.t)
+		}
+		l.store(place, number)
+	})
 }
 
 // ---- Places ----

@@ -12,6 +12,8 @@ const max_related = 10
 // out.
 pub data Relation { plus: Place?, minus: Place? }
 
+pub fn Relation.places(self) -> List<Place> { [@plus, @minus].filter_map(place => copy place) }
+
 pub fn Relation.value_in(self, state: State) -> Linear {
   plus = @plus.map(place => copy state.values[place]) else linear.constant(0)
   minus = @minus.map(place => copy state.values[place]) else linear.constant(0)

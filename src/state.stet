@@ -1,6 +1,6 @@
 // What's known on one path through a function.
 import ./code { Comparison, Kind, Slot, SlotId }
-import ./facts
+import ./facts { Range }
 import ./linear { Constant, Linear }
 import ./symbols { Symbols }
 
@@ -34,6 +34,11 @@ pub fn State.learn(edit self, fact: Linear, symbols: Symbols) {
   if @facts.any(known => facts.is_weaker(fact, known, symbols.ranges)) { return }
   @facts.retain(known => not facts.is_weaker(known, fact, symbols.ranges))
   @facts.push(fact)
+}
+
+pub fn State.learn_within(edit self, sum: Linear, range: Range, symbols: Symbols) {
+  @learn(sum.shifted(-range.low), symbols)
+  @learn(linear.constant(range.high).minus(sum), symbols)
 }
 
 pub fn State.release(edit self, first: SlotId) { @values.retain((:slot(slot), _) => slot < first) }

@@ -8,6 +8,7 @@ pub data Operation { operator: Operator, left: Linear, right: Linear, kind: Kind
 
 pub type Origin =
   | computed(Operation)  // a result that isn't a sum, or may have wrapped around
+  | passes               // how many times a loop has gone round
   | unknown
 
 pub data Details { origin: Origin, kind: Kind, is_from_record: Bool = false }

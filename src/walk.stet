@@ -1,12 +1,15 @@
 // Follows every path through a function, and finds the reads that the checks before them don't
 // cover.
+part walk_loops
+
 import ./arithmetic
 import ./bounds { Demand, Fault, Piece }
 import ./code { Assign, Branch, Compute, Function, Label, Operand, Read, Site, SlotId }
-import ./linear { Constant, Linear }
-import ./merge
-import ./state { State, ways }
-import ./symbols { Operation, Symbols }
+import ./facts { Range }
+import ./linear { Constant, Factor, Linear }
+import ./merge { Relation }
+import ./state { Place, State, ways }
+import ./symbols { Details, Operation, Symbols, range_of_kind }
 
 // Paths are followed one by one until there are more than this, and are then merged.
 const max_paths = 8
@@ -24,17 +27,22 @@ pub data Walk {
   symbols: Symbols = Symbols.new(),
   gaps: List<Gap> = [],
   waiting: Map<Label, List<State>> = Map(),  // the paths that have jumped ahead
+  loop_depth: Int = 0,
 }
 
 pub fn walk(function: Function) -> Walk {
-  var walk = Walk { function }
-  _ = walk.follow(0, function.steps.size, [State {}])
+  var walk = Walk { function }, start = State {}
+  for slot in function.parameters { _ = walk.set_unknown(slot, edit start) }
+  _ = walk.follow(0, function.steps.size, [start])
   walk
 }
 
 // Takes the paths that reach step `from`, and returns those that go on to step `to`.
 fn Walk.follow(edit self, from: Size, to: Size, take states: List<State>) -> List<State> {
-  for at in from..to {
+  var next = from
+  while next < to {
+    at = next
+    next += 1
     match @function.steps[at] {
       :assign(assign) => for edit state in states { @assign(assign, edit state) }
       :compute(compute) => for edit state in states { @compute(compute, edit state) }
@@ -50,6 +58,10 @@ fn Walk.follow(edit self, from: Size, to: Size, take states: List<State>) -> Lis
       :label(label) => {
         states.append(@waiting.swap_remove(label) else [])
         states = merge.thin(states, max_paths, @function.slots, edit @symbols)
+      }
+      :repeat(size) => {
+        @repeat(next, next + size, states.take())
+        next += size
       }
       :stop => states.clear()
       :restart => states = [State {}]

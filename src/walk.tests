@@ -73,3 +73,46 @@ test "a size from the record is only trusted once it's checked" {
   expect uncovered_in(`if n >= 0 && n+4 <= len(b) { _ = b[n] }`) == ["b[n] runs_past"]
   expect uncovered_in(`if n >= 0 && n <= len(b)-4 { _ = b[n+3] }`) == []
 }
+
+// Each loop is safe as it stands, and has one uncovered read if LAST is one more.
+test "loops that check what's left are covered, to the byte" {
+  (body, last) = each(
+    (`for i := 0; i < len(b); i++ { _ = b[i+LAST] }`, 0),
+    (`for i := range b { _ = b[i+LAST] }`, 0),
+    (`for i := range string(b) { _ = b[i+LAST] }`, 0),
+    (`for i := range len(b) / 3 { _ = b[3*i+LAST] }`, 2),
+    (`for i := len(b) - 1; i >= 0; i-- { _ = b[i+LAST] }`, 0),
+    (`for len(b) >= 8 { _ = b[LAST]; b = b[8:] }`, 7),
+    (`if len(b)%8 != 0 { return }; for len(b) > 0 { _ = b[LAST]; b = b[8:] }`, 7),
+    (`at := 0; for at+4 <= len(b) { at += 4 }; _ = b[at+LAST:]`, 0),
+    (`for { if len(b) < 2 { break }; _ = b[LAST] }`, 1),
+    (`if n < 0 || n > len(b)/4 { return }; for i := 0; i < n; i++ { _ = b[LAST]; b = b[4:] }`, 3),
+    (`for at := 0; at+2 <= len(b); { size := int(b[at+LAST]); at += 2 + size }`, 1),
+    (
+      `for len(b) >= 2 { k := 2 + int(b[1]); if k > len(b) { return }; _ = b[:k+LAST]; b = b[k:] }`,
+      0,
+    ),
+    (
+      `all: for len(b) > 0 { for range n { if len(b) < 4 { break all }; _ = b[LAST]; b = b[2:]; continue all } }`,
+      3,
+    ),
+  )
+
+  expect uncovered_in(body.replace("LAST", "{last}")) == []
+  expect uncovered_in(body.replace("LAST", "{last + 1}")).size == 1
+}
+
+test "a check before a loop doesn't cover its later passes" {
+  expect uncovered_in(`if len(b) < 8 { return }; for range 2 { b = b[4:] }`) == []
+  expect uncovered_in(`if len(b) < 8 { return }; for range 3 { b = b[4:] }`) == ["b[4:] by 4"]
+  expect uncovered_in(
+    `if len(b) < 8 { return }; for i := range n { if i == 900 { b = nil }; _ = b[0] }`
+  ) == ["b[0] by 1"]
+  expect uncovered_in(`x, y, z := 0, 0, 0; for len(b) > 0 { _ = b[x]; x, y, z = y, z, 1 }`)
+    == ["b[x] by 1"]
+}
+
+test "loops may be nested to any depth" {
+  body = "{"for range n \{ ".repeat(12)}if len(b) > 1 \{ _ = b[1]; b = b[3:] }{" }".repeat(12)}"
+  expect uncovered_in(body) == ["b[3:] by 1"]
+}
