@@ -124,6 +124,7 @@ fn symbol_for(operation: Operation, edit symbols: Symbols) -> Linear {
   details = Details {
     origin: :computed(operation),
     kind: operation.kind,
+    is_input: symbols.is_input(operation.left) and symbols.is_input(operation.right),
     is_from_record: symbols.is_from_record(operation.left)
       or symbols.is_from_record(operation.right),
   }

@@ -57,6 +57,12 @@ pub data Site { position: Position, text: Text }
 // `into` gets the length of that piece.
 pub data Read { site: Site, into: SlotId, length: Operand, from: Operand, to: Operand? }
 
+// A part of a value in memory. The fields are those of memory.Cell.
+pub data Location { base: Operand, offset: Size, field: Text, kind: Kind, byte_order: Text }
+
+pub data Load { into: SlotId, from: Location }
+pub data Store { into: Location, from: Operand }
+
 pub type Label = Size
 pub type Comparison = less | equal
 
@@ -72,8 +78,12 @@ pub data Branch {
 pub type Step =
   | assign(Assign)
   | compute(Compute)
-  | unknown(SlotId)  // The slot gets any value of its kind.
-  | release(SlotId)  // This slot and all later ones have gone out of scope.
+  | unknown(SlotId)   // The slot gets any value of its kind.
+  | release(SlotId)   // This slot and all later ones have gone out of scope.
+  | allocate(SlotId)  // The slot gets the address of a new object.
+  | load(Load)
+  | store(Store)
+  | forget  // Anything in memory may have changed.
   | read(Read)
   | branch(Branch)
   | fork(Label)  // The program may jump there or go on, by a condition that isn't tracked.

@@ -2,6 +2,7 @@
 package main
 
 import (
+	"cmp"
 	"go/ast"
 	"go/constant"
 	"go/token"
@@ -26,24 +27,31 @@ func ReadFilesWithRoot(files []SourceFile, goRoot string) (Program, error) {
 	}
 
 	program := Program{Warnings: source.Warnings}
-	uses := usage.Find(source)
+	shared := &whole{Program: source, usage: usage.Find(source), globals: map[types.Object]int{}}
 	for _, file := range source.Files {
 		for _, declaration := range file.Decls {
 			if function, is := declaration.(*ast.FuncDecl); is {
-				program.Functions = append(program.Functions, lower(source, uses, function))
+				program.Functions = append(program.Functions, shared.lower(function))
 			}
 		}
 	}
 	return program, nil
 }
 
+// whole is what the lowerings of one program share.
+type whole struct {
+	*load.Program
+	usage   *usage.Usage
+	globals map[types.Object]int // the address that stands for each
+}
+
 // A lowering turns one function into steps.
 type lowering struct {
-	*load.Program
-	usage     *usage.Usage
-	slots     []Slot
-	steps     []Step
-	variables map[types.Object]value
+	*whole
+	slots      []Slot
+	parameters []int
+	steps      []Step
+	variables  map[types.Object]place
 
 	labelCount int
 	exit       int                  // the label that a return jumps to
@@ -63,24 +71,39 @@ type jumpTargets struct {
 // A value has an operand for each of its type's parts.
 type value []Operand
 
-func lower(source *load.Program, uses *usage.Usage, function *ast.FuncDecl) Function {
-	l := &lowering{Program: source, usage: uses, variables: map[types.Object]value{}, gotos: map[types.Object]int{}}
+func (w *whole) lower(function *ast.FuncDecl) Function {
+	l := &lowering{whole: w, variables: map[types.Object]place{}, gotos: map[types.Object]int{}}
 	l.exit = l.label()
-	parameters := source.TypeOf(function.Name).(*types.Signature).Params()
-	for i := range parameters.Len() {
-		l.declare(parameters.At(i))
+	for _, parameter := range parametersOf(w.TypeOf(function.Name).(*types.Signature)) {
+		l.declareParameter(parameter)
 	}
-	inputs := slotIDs(len(l.slots))
 	l.statement(function.Body)
 	l.emit(StepLabel{l.exit})
-	return Function{Name: function.Name.Name, Position: l.position(function.Name.Pos()), Slots: l.slots, Parameters: inputs, Steps: l.steps}
+	return Function{
+		Name: function.Name.Name, Position: l.position(function.Name.Pos()),
+		Slots: l.slots, Parameters: l.parameters, Steps: l.steps,
+	}
 }
 
-func slotIDs(count int) (ids []int) {
-	for id := range count {
-		ids = append(ids, id)
+// parametersOf counts a receiver as the first parameter.
+func parametersOf(signature *types.Signature) (all []*types.Var) {
+	if signature.Recv() != nil {
+		all = append(all, signature.Recv())
 	}
-	return ids
+	for i := range signature.Params().Len() {
+		all = append(all, signature.Params().At(i))
+	}
+	return all
+}
+
+func (l *lowering) declareParameter(parameter *types.Var) {
+	passed := l.slotsFor(parameter.Type(), parameter.Name())
+	l.parameters = append(l.parameters, slotsOf(passed)...)
+	l.variables[parameter] = place{t: parameter.Type(), parts: passed, text: parameter.Name()}
+	if l.usage.Addressed[parameter] {
+		l.declare(parameter)
+		l.initialize(l.variables[parameter], passed)
+	}
 }
 
 // ---- Slots and steps ----
@@ -99,6 +122,13 @@ func (l *lowering) site(e ast.Expr) Site {
 func number(n int) Operand { return OperandConstant{n} }
 
 func slotOf(operand Operand) int { return operand.(OperandSlot).Value }
+
+func slotsOf(v value) (ids []int) {
+	for _, part := range v {
+		ids = append(ids, slotOf(part))
+	}
+	return ids
+}
 
 // slot adds a slot, which holds an unknown value until it's assigned.
 func (l *lowering) slot(kind Kind, text string) Operand {
@@ -168,8 +198,21 @@ func (l *lowering) scope(lower func()) {
 	}
 }
 
+func (l *lowering) allocate() Operand {
+	address := l.slot(KindAddress, "")
+	l.emit(StepAllocate{slotOf(address)})
+	return address
+}
+
+// declare keeps a variable in slots, unless something else may change it.
 func (l *lowering) declare(variable types.Object) {
-	l.variables[variable] = l.slotsFor(variable.Type(), variable.Name())
+	home := place{t: variable.Type(), text: variable.Name()}
+	if l.usage.Addressed[variable] {
+		home.address = l.allocate()
+	} else {
+		home.parts = l.slotsFor(home.t, home.text)
+	}
+	l.variables[variable] = home
 }
 
 // ---- Statements ----
@@ -253,7 +296,11 @@ func (l *lowering) assignment(targets, sources []ast.Expr) {
 			}
 		}
 		for i, place := range places {
-			l.store(place, values[i])
+			if name, is := targets[i].(*ast.Ident); is && (l.Defs[name] != nil || name.Name == "_") {
+				l.initialize(place, values[i])
+			} else {
+				l.store(place, values[i])
+			}
 		}
 	})
 }
@@ -558,30 +605,167 @@ func (l *lowering) receive(target ast.Expr, number value) {
 
 // ---- Places ----
 
-// A place is where a value is kept.
+// A place is where a value is kept: at an address if it has one, or else in its parts.
 type place struct {
-	t     types.Type
-	parts value
+	t       types.Type
+	text    string
+	parts   value
+	address Operand
+	field   string
 }
 
 func (l *lowering) place(e ast.Expr) place {
 	t := l.TypeOf(e)
 	switch e := ast.Unparen(e).(type) {
 	case *ast.Ident:
-		if parts, is := l.variables[l.ObjectOf(e)]; is {
-			return place{t: t, parts: parts}
-		}
+		return l.variable(l.ObjectOf(e), t, e.Name)
+	case *ast.StarExpr:
+		target := l.follow(l.place(e.X))
+		target.text = l.spell(e)
+		return target
 	case *ast.IndexExpr:
-		l.index(e)
-	default:
-		panic("this expression isn't supported yet")
+		return l.index(e)
+	case *ast.SelectorExpr:
+		if selection := l.Selections[e]; selection != nil && selection.Kind() == types.FieldVal {
+			field := l.fields(l.place(e.X), selection.Index())
+			field.text = l.spell(e)
+			return field
+		}
+		if l.Selections[e] == nil && l.Uses[e.Sel] != nil {
+			return l.variable(l.Uses[e.Sel], t, l.spell(e))
+		}
+		l.expression(e.X)
+		return l.somewhere(t, "")
 	}
-	return place{t: t, parts: l.unknown(t)}
+	return place{t: t, parts: l.expression(e)}
 }
 
-func (l *lowering) load(from place) value { return from.parts }
+func (l *lowering) somewhere(t types.Type, field string) place {
+	return place{t: t, address: l.unknownPart(KindAddress), field: field}
+}
 
-func (l *lowering) store(to place, v value) { l.assign(to.parts, v) }
+func (l *lowering) variable(object types.Object, t types.Type, text string) place {
+	if home, is := l.variables[object]; is {
+		return home
+	}
+	if _, is := object.(*types.Var); !is {
+		return place{t: t, parts: l.unknown(t)}
+	}
+	if l.globals[object] == 0 {
+		l.globals[object] = (len(l.globals) + 1) << 32
+	}
+	return place{t: t, text: text, address: number(l.globals[object])}
+}
+
+// follow returns what the pointer in a place points to.
+func (l *lowering) follow(pointer place) place {
+	if layout.Pointee(pointer.t) == nil {
+		return l.somewhere(nil, "")
+	}
+	return place{t: layout.Pointee(pointer.t), address: l.snapshot(l.load(pointer))[0]}
+}
+
+// fields selects each field in turn, through pointers where it has to.
+func (l *lowering) fields(p place, path []int) place {
+	for _, index := range path {
+		if layout.Pointee(p.t) != nil {
+			p = l.follow(p)
+		}
+		record := layout.Core(p.t).(*types.Struct)
+		field, offset := record.Field(index), layout.Offset(record, index)
+		switch {
+		case layout.IsGeneric(p.t):
+			p = l.somewhere(field.Type(), field.Name())
+		case p.address != nil:
+			p = place{t: field.Type(), address: l.plus(p.address, number(offset)), field: field.Name()}
+		default:
+			p = place{t: field.Type(), parts: p.parts[offset:][:len(layout.Parts(field.Type()))]}
+		}
+	}
+	return p
+}
+
+func (p place) location(offset int, part layout.Part) Location {
+	return Location{Base: p.address, Offset: offset, Field: cmp.Or(part.Field, p.field), Kind: Kind(part.Kind)}
+}
+
+func (l *lowering) load(from place) value {
+	if from.address == nil {
+		return from.parts
+	}
+	v := l.slotsFor(from.t, from.text)
+	for i, part := range layout.Parts(from.t) {
+		l.emit(StepLoad{Load{Into: slotOf(v[i]), From: from.location(i, part)}})
+	}
+	return v
+}
+
+// initialize stores in a place that's new, so that nothing else can lead to it yet.
+func (l *lowering) initialize(to place, v value) {
+	if to.address == nil {
+		l.assign(to.parts, v)
+		return
+	}
+	for i, part := range layout.Parts(to.t) {
+		l.emit(StepStore{Store{Into: to.location(i, part), From: v[i]}})
+	}
+}
+
+func (l *lowering) store(to place, v value) {
+	// A variable that's in slots can only be seen through slices of its arrays.
+	contents := layout.Contents(to.t)
+	if len(contents) != len(v) && (to.address != nil || layout.HoldsArray(to.t)) {
+		l.overwrite(to.field, contents)
+	}
+	l.initialize(to, v)
+}
+
+// overwrite stores unknown values at an unknown address.
+func (l *lowering) overwrite(field string, contents []layout.Part) {
+	for _, part := range contents {
+		if part.Kind == "" {
+			l.emit(StepForget{})
+		} else {
+			l.emit(StepStore{Store{Into: l.somewhere(nil, field).location(0, part), From: l.unknownPart(Kind(part.Kind))}})
+		}
+	}
+}
+
+func (l *lowering) addressOf(e ast.Expr) value {
+	if literal, is := ast.Unparen(e).(*ast.CompositeLit); is {
+		return l.newObject(l.TypeOf(e), l.expression(literal))
+	}
+	if target := l.place(e); target.address != nil {
+		return value{target.address}
+	}
+	return nil
+}
+
+func (l *lowering) newObject(t types.Type, v value) value {
+	object := place{t: t, address: l.allocate()}
+	l.initialize(object, v)
+	return value{object.address}
+}
+
+// spell returns an expression's text, or "" if a check couldn't safely evaluate it again.
+func (l *lowering) spell(e ast.Expr) string {
+	hasEffects := false
+	ast.Inspect(e, func(node ast.Node) bool {
+		switch n := node.(type) {
+		case *ast.CallExpr:
+			hasEffects = hasEffects || !l.Types[n.Fun].IsType()
+		case *ast.UnaryExpr:
+			hasEffects = hasEffects || n.Op == token.ARROW
+		case *ast.FuncLit, *ast.CompositeLit:
+			hasEffects = true
+		}
+		return !hasEffects
+	})
+	if hasEffects {
+		return ""
+	}
+	return types.ExprString(e)
+}
 
 // ---- Reads ----
 
@@ -611,12 +795,29 @@ func (l *lowering) read(e ast.Expr, length, from, to Operand) Operand {
 	return piece
 }
 
-func (l *lowering) index(e *ast.IndexExpr) {
-	_, length := l.sequence(e.X)
+// advance returns the address of an element.
+func (l *lowering) advance(address, index Operand, element types.Type) Operand {
+	size := len(layout.Parts(element))
+	if size == 0 {
+		return l.unknownPart(KindAddress)
+	}
+	return l.plus(address, l.compute(KindAddress, "", OperatorMultiply, index, number(size)))
+}
+
+func (l *lowering) index(e *ast.IndexExpr) place {
+	t, container := l.TypeOf(e), l.TypeOf(e.X)
+	isByPosition := layout.NumberKind(l.TypeOf(e.Index)) != "" || layout.IsUnknown(l.TypeOf(e.Index))
+	if layout.Element(container) == nil && !(layout.IsUnknown(container) && isByPosition) {
+		l.evaluateAll(e.X, e.Index)
+		return place{t: t, parts: l.unknown(t)}
+	}
+
+	address, length := l.sequence(e.X)
 	at := l.integer(e.Index)
-	if layout.MayBeBytes(l.TypeOf(e.X)) {
+	if layout.MayBeBytes(container) {
 		l.read(e, length, at, l.plus(at, number(1)))
 	}
+	return place{t: t, text: l.spell(e), address: l.advance(address, at, t), field: layout.ElementField}
 }
 
 func (l *lowering) slice(e *ast.SliceExpr) value {
@@ -630,7 +831,7 @@ func (l *lowering) slice(e *ast.SliceExpr) value {
 		to = end
 	}
 
-	address = l.plus(address, from)
+	address = l.advance(address, from, layout.Element(l.TypeOf(e.X)))
 	if !layout.MayBeBytes(l.TypeOf(e.X)) {
 		return value{address, l.compute(KindLength, "", OperatorSubtract, end, from)}
 	}
@@ -674,8 +875,54 @@ func (l *lowering) evaluate(e ast.Expr, t types.Type) value {
 			return l.conversion(e, t)
 		}
 		return l.call(e, t)
+	case *ast.CompositeLit:
+		return l.literal(e, t)
+	case *ast.Ident, *ast.SelectorExpr, *ast.IndexExpr, *ast.StarExpr:
+		return l.load(l.place(e))
 	}
-	return l.load(l.place(e))
+	return nil
+}
+
+func (l *lowering) literal(e *ast.CompositeLit, t types.Type) value {
+	if pointee := layout.Pointee(t); pointee != nil { // Go lets an element leave out its &T.
+		return l.newObject(pointee, l.contents(e, pointee))
+	}
+	return l.contents(e, t)
+}
+
+func (l *lowering) contents(e *ast.CompositeLit, t types.Type) value {
+	record, isStruct := layout.Core(t).(*types.Struct)
+	v, next, size := zero(t), 0, 0
+	for _, element := range e.Elts {
+		if pair, is := element.(*ast.KeyValueExpr); is {
+			element, next = pair.Value, l.keyPosition(pair.Key, record)
+		}
+		if isStruct && !layout.IsGeneric(t) {
+			copy(v[layout.Offset(record, next):], l.expressionAs(element, record.Field(next).Type()))
+		} else {
+			l.scope(func() { l.expression(element) })
+		}
+		next++
+		size = max(size, next)
+	}
+	if _, isSlice := layout.Core(t).(*types.Slice); isSlice {
+		return value{l.allocate(), number(size)}
+	}
+	return v
+}
+
+// keyPosition says which field or element a literal's key names. A map's keys have no position.
+func (l *lowering) keyPosition(key ast.Expr, record *types.Struct) int {
+	for i := 0; record != nil && i < record.NumFields(); i++ {
+		if record.Field(i).Name() == key.(*ast.Ident).Name {
+			return i
+		}
+	}
+	if v := l.expression(key); len(v) == 1 {
+		position, _ := v[0].(OperandConstant)
+		return position.Value
+	}
+	return 0
 }
 
 func (l *lowering) evaluateAll(list ...ast.Expr) {
@@ -687,6 +934,9 @@ func (l *lowering) evaluateAll(list ...ast.Expr) {
 func (l *lowering) unary(e *ast.UnaryExpr, t types.Type) value {
 	if e.Op == token.NOT {
 		return l.truth(e)
+	}
+	if e.Op == token.AND {
+		return l.addressOf(e.X)
 	}
 	operand := l.expression(e.X)
 	if e.Op == token.ADD || e.Op == token.SUB {

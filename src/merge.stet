@@ -2,6 +2,7 @@
 import ./code { Slot }
 import ./facts
 import ./linear { Constant, Linear, Symbol, Term }
+import ./memory
 import ./state { Place, State }
 import ./symbols { Details, Symbols, range_of_kind }
 
@@ -71,6 +72,9 @@ pub fn join(take states: List<State>, slots: [Slot], edit symbols: Symbols) -> S
   if states.size == 1 { return states.remove(0) }
 
   var joined = State {}, changed = List<Place>()
+  for state in states { joined.add_writes_of(state) }
+
+  share_cells(edit states, edit symbols)
   for place, value in states[0].values {
     if not states.all(state => state.values.has(place)) { continue }
     if states.all(state => state.values[place] == value) {
@@ -90,6 +94,14 @@ pub fn join(take states: List<State>, slots: [Slot], edit symbols: Symbols) -> S
   }
 
   joined
+}
+
+// Afterward, the first path has every cell that they all know, and so does each of the others.
+fn share_cells(edit states: List<State>, edit symbols: Symbols) {
+  var first = states.remove(0)
+  for state in states { memory.add_cells_of(state, edit first, edit symbols) }
+  for edit state in states { memory.add_cells_of(first, edit state, edit symbols) }
+  states.insert(0, first)
 }
 
 // If one path knows `length >= 8` and another `length >= 12`, both know the first.

@@ -12,9 +12,13 @@ pub fn program_of(source: Str) -> Program {
   GoReader.read_files([SourceFile { path: "t.go", contents: concat([header, source]) }])
 }
 
+const declarations = `type reader struct { buf []byte; at int; err error }; var kept []byte`
+
 // Gives each uncovered read in a function's body, with how far short it can be.
 pub fn uncovered_in(body: Str) -> List<Text> {
-  program = program_of("func Decode(b []byte, n int, flag bool) \{\n{body}\n}")
+  program = program_of(
+    "func Decode(b []byte, n int, flag bool, r, other *reader) \{\n{body}\n}\n{declarations}"
+  )
   program.functions.flat_map(function => walk.walk(function).findings()).map(finding => {
     match finding.fault {
       :runs_past if finding.shortfall < 1 << 20 => "{finding.site.text} by {finding.shortfall}"

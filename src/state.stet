@@ -2,18 +2,33 @@
 import ./code { Comparison, Kind, Slot, SlotId }
 import ./facts { Range }
 import ./linear { Constant, Linear }
+import ./memory { Cell, Write }
 import ./symbols { Symbols }
 
-pub type Place = slot(SlotId)
+pub type Place = slot(SlotId) | cell(Cell)
 
 pub fn Place.kind(self, slots: [Slot]) -> Kind {
-  :slot(slot) = self
-  slots[slot].kind
+  match self {
+    :slot(slot) => slots[slot].kind
+    :cell(cell) => cell.kind
+  }
 }
 
 pub data State {
   values: Map<Place, Linear> = Map(),  // A place that's missing may hold anything.
   facts: List<Linear> = [],            // Each is at least zero.
+  writes: List<Write> = [],
+  has_forgotten: Bool = false,  // Anything in memory may have been written.
+}
+
+pub fn State.unknown() -> State { State { has_forgotten: true } }
+
+// Returns whether the other path had written anything that this one hadn't.
+pub fn State.add_writes_of(edit self, other: State) -> ignorable Bool {
+  before = (@writes.size, @has_forgotten)
+  for write in other.writes { @writes.push_unique(write) }
+  if other.has_forgotten { @has_forgotten = true }
+  before != (@writes.size, @has_forgotten)
 }
 
 pub fn State.implies(self, goal: Linear, symbols: Symbols) -> Bool {
@@ -41,7 +56,9 @@ pub fn State.learn_within(edit self, sum: Linear, range: Range, symbols: Symbols
   @learn(linear.constant(range.high).minus(sum), symbols)
 }
 
-pub fn State.release(edit self, first: SlotId) { @values.retain((:slot(slot), _) => slot < first) }
+pub fn State.release(edit self, first: SlotId) {
+  @values.retain((place, _) => not (place is :slot(slot) and slot >= first))
+}
 
 // Returns the path that goes on if these all hold, or none if they can't.
 pub fn State.assuming(self, conditions: [Linear], symbols: Symbols) -> State? {

@@ -4,9 +4,12 @@ part walk_loops
 
 import ./arithmetic
 import ./bounds { Demand, Fault, Piece }
-import ./code { Assign, Branch, Compute, Function, Label, Operand, Read, Site, SlotId }
+import ./code {
+  Assign, Branch, Compute, Function, Label, Load, Location, Operand, Read, Site, SlotId, Store,
+}
 import ./facts { Range }
 import ./linear { Constant, Factor, Linear }
+import ./memory { Cell }
 import ./merge { Relation }
 import ./state { Place, State, ways }
 import ./symbols { Details, Operation, Symbols, range_of_kind }
@@ -32,9 +35,14 @@ pub data Walk {
 
 pub fn walk(function: Function) -> Walk {
   var walk = Walk { function }, start = State {}
-  for slot in function.parameters { _ = walk.set_unknown(slot, edit start) }
+  for slot in function.parameters { start.values[:slot(slot)] = walk.parameter(slot) }
   _ = walk.follow(0, function.steps.size, [start])
   walk
+}
+
+fn Walk.parameter(edit self, slot: SlotId) -> Linear {
+  kind = @function.slots[slot].kind
+  @symbols.shared(Details { origin: :parameter(slot), kind, is_input: true }, range_of_kind(kind))
 }
 
 // Takes the paths that reach step `from`, and returns those that go on to step `to`.
@@ -48,6 +56,12 @@ fn Walk.follow(edit self, from: Size, to: Size, take states: List<State>) -> Lis
       :compute(compute) => for edit state in states { @compute(compute, edit state) }
       :unknown(slot) => for edit state in states { _ = @set_unknown(slot, edit state) }
       :release(first) => for edit state in states { state.release(first) }
+      :allocate(slot) => for edit state in states {
+        state.values[:slot(slot)] = @symbols.allocation()
+      }
+      :load(load) => for edit state in states { @load(load, edit state) }
+      :store(store) => for edit state in states { @store(store, edit state) }
+      :forget => for edit state in states { memory.forget(edit state) }
       :read(read) => for edit state in states { @read(at, read, edit state) }
       :branch(branch) => {
         for edit state in states { @branch(branch, edit state) }
@@ -64,7 +78,7 @@ fn Walk.follow(edit self, from: Size, to: Size, take states: List<State>) -> Lis
         next += size
       }
       :stop => states.clear()
-      :restart => states = [State {}]
+      :restart => states = [State.unknown()]
     }
   }
 
@@ -84,6 +98,22 @@ fn Walk.compute(edit self, compute: Compute, edit state: State) {
   }
 
   state.values[:slot(compute.into)] = arithmetic.compute(operation, edit state, edit @symbols)
+}
+
+fn Walk.cell(edit self, location: Location, edit state: State) -> Cell {
+  address = @value(location.base, edit state).shifted(location.offset)
+  Cell { address, field: location.field, kind: location.kind, byte_order: location.byte_order }
+}
+
+fn Walk.load(edit self, load: Load, edit state: State) {
+  cell = @cell(load.from, edit state)
+  state.values[:slot(load.into)] = memory.load(cell, edit state, edit @symbols)
+}
+
+fn Walk.store(edit self, store: Store, edit state: State) {
+  cell = @cell(store.into, edit state)
+  value = @value(store.from, edit state)
+  memory.store(cell, value, edit state, @symbols)
 }
 
 fn Walk.branch(edit self, branch: Branch, edit state: State) {

@@ -22,16 +22,20 @@ data Guess { drifts: Map<Place, Drift>, bounds: Map<Relation, Bound> = Map() }
 fn Walk.repeat(edit self, from: Size, to: Size, take states: List<State>) {
   if states.is_empty() { return }
   if @loop_depth == max_loop_depth {
-    _ = @follow(from, to, [State {}])
+    _ = @follow(from, to, [State.unknown()])
     return
   }
 
-  entry = merge.join(states, @function.slots, edit @symbols)
+  var entry = merge.join(states, @function.slots, edit @symbols)
   var outside = replace(edit @waiting, Map())
   gap_count = @gaps.size
   @loop_depth += 1
 
   var returns = @follow(from, to, [entry])
+  for state in returns { memory.add_cells_of(state, edit entry, edit @symbols) }
+  for state in returns { entry.add_writes_of(state) }
+  for edit state in returns { memory.add_cells_of(entry, edit state, edit @symbols) }
+
   var guess = Guess { drifts: first_drifts(entry, returns) }
   var has_new_drifts = true, is_settled = returns.is_empty()
   while not is_settled {
@@ -43,6 +47,9 @@ fn Walk.repeat(edit self, from: Size, to: Size, take states: List<State>) {
     returns = @follow(from, to, [start])
     has_new_drifts = guess.weaken_drifts(start, returns)
     is_settled = not has_new_drifts and not guess.weaken_bounds(returns, @symbols)
+    for state in returns {
+      if entry.add_writes_of(state) { is_settled = false }
+    }
   }
 
   @loop_depth -= 1

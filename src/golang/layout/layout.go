@@ -1,7 +1,10 @@
 // Package layout splits each Go type into the whole numbers that are tracked for it.
 package layout
 
-import "go/types"
+import (
+	"cmp"
+	"go/types"
+)
 
 // A Part is one tracked number. A slice has two, and a struct has those of all its fields.
 type Part struct {
@@ -57,13 +60,49 @@ func fieldParts(record *types.Struct, partsOf func(types.Type) []Part) (parts []
 		field := record.Field(i)
 		for _, part := range partsOf(field.Type()) {
 			part.Path = "." + field.Name() + part.Path
-			if part.Field == "" {
-				part.Field = field.Name()
-			}
+			part.Field = cmp.Or(part.Field, field.Name())
 			parts = append(parts, part)
 		}
 	}
 	return parts
+}
+
+// ElementField is the field name that all elements of slices and arrays share.
+const ElementField = "[]"
+
+// Contents lists all that a store of the type overwrites, even in arrays and generic structs. A part
+// has no Kind if its type is unknown.
+func Contents(t types.Type) []Part {
+	switch core := Core(t).(type) {
+	case *types.Struct:
+		return fieldParts(core, Contents)
+	case *types.Array:
+		return ElementContents(core.Elem())
+	}
+	if IsUnknown(t) {
+		return []Part{{}}
+	}
+	return Parts(t)
+}
+
+func ElementContents(element types.Type) []Part {
+	parts := Contents(element)
+	for i := range parts {
+		parts[i].Field = cmp.Or(parts[i].Field, ElementField)
+	}
+	return parts
+}
+
+func HoldsArray(t types.Type) bool {
+	if record, is := Core(t).(*types.Struct); is {
+		for i := range record.NumFields() {
+			if HoldsArray(record.Field(i).Type()) {
+				return true
+			}
+		}
+	}
+	_, is := Core(t).(*types.Array)
+	return is
 }
 
 // Offset counts the parts that come before a struct's field.
@@ -141,12 +180,17 @@ func IsString(t types.Type) bool {
 	return is && basic.Info()&types.IsString != 0
 }
 
+// Pointee returns nil unless t is a pointer.
+func Pointee(t types.Type) types.Type {
+	if pointer, is := Core(t).(*types.Pointer); is {
+		return pointer.Elem()
+	}
+	return nil
+}
+
 // Array returns the array that t is or points to, or nil.
 func Array(t types.Type) *types.Array {
-	if pointer, is := Core(t).(*types.Pointer); is {
-		t = pointer.Elem()
-	}
-	array, _ := Core(t).(*types.Array)
+	array, _ := Core(cmp.Or(Pointee(t), t)).(*types.Array)
 	return array
 }
 
