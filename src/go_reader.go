@@ -11,6 +11,7 @@ import (
 
 	"shortrec/src/golang/layout"
 	"shortrec/src/golang/load"
+	"shortrec/src/golang/standard"
 	"shortrec/src/golang/usage"
 )
 
@@ -52,6 +53,7 @@ type lowering struct {
 	parameters []int
 	steps      []Step
 	variables  map[types.Object]place
+	early      map[ast.Expr]value // what evaluateEarly has done
 
 	labelCount int
 	exit       int                  // the label that a return jumps to
@@ -72,7 +74,7 @@ type jumpTargets struct {
 type value []Operand
 
 func (w *whole) lower(function *ast.FuncDecl) Function {
-	l := &lowering{whole: w, variables: map[types.Object]place{}, gotos: map[types.Object]int{}}
+	l := &lowering{whole: w, early: map[ast.Expr]value{}, variables: map[types.Object]place{}, gotos: map[types.Object]int{}}
 	l.exit = l.label()
 	for _, parameter := range parametersOf(w.TypeOf(function.Name).(*types.Signature)) {
 		l.declareParameter(parameter)
@@ -243,7 +245,7 @@ func (l *lowering) statement(statement ast.Stmt) {
 	case *ast.IncDecStmt:
 		l.update(s.X, map[token.Token]token.Token{token.INC: token.ADD, token.DEC: token.SUB}[s.Tok], nil)
 	case *ast.ExprStmt:
-		l.scope(func() { l.expression(s.X) })
+		l.scope(func() { l.evaluateAll(s.X) })
 	case *ast.ReturnStmt:
 		l.scope(func() { l.evaluateAll(s.Results...) })
 		l.emit(StepJump{l.exit})
@@ -279,22 +281,19 @@ func (l *lowering) declareNew(targets ...ast.Expr) {
 	}
 }
 
-// assignment gives the targets their zero values if there are no sources.
 func (l *lowering) assignment(targets, sources []ast.Expr) {
 	l.declareNew(targets...)
 	l.scope(func() {
+		l.evaluateEarly(slices.Concat(targets, sources)...)
 		var places []place
 		for _, target := range targets {
 			places = append(places, l.place(target))
 		}
-		var values []value
-		for i, place := range places {
-			if len(sources) == 0 {
-				values = append(values, zero(place.t))
-			} else {
-				values = append(values, l.snapshot(l.expressionAs(sources[i], place.t)))
-			}
+		var wanted []types.Type
+		for _, place := range places {
+			wanted = append(wanted, place.t)
 		}
+		values := l.valuesAs(sources, wanted)
 		for i, place := range places {
 			if name, is := targets[i].(*ast.Ident); is && (l.Defs[name] != nil || name.Name == "_") {
 				l.initialize(place, values[i])
@@ -305,9 +304,36 @@ func (l *lowering) assignment(targets, sources []ast.Expr) {
 	})
 }
 
+// valuesAs gives a value for each type: from each source, from one source that has several, or if
+// there are no sources, zero.
+func (l *lowering) valuesAs(sources []ast.Expr, wanted []types.Type) (values []value) {
+	if len(sources) == 1 && len(wanted) > 1 {
+		all := l.expression(sources[0])
+		tuple, _ := l.TypeOf(sources[0]).(*types.Tuple)
+		for i, t := range wanted {
+			if tuple == nil {
+				values = append(values, l.unknown(t))
+				continue
+			}
+			size := len(layout.Parts(tuple.At(i).Type()))
+			values, all = append(values, l.convert(all[:size], tuple.At(i).Type(), t)), all[size:]
+		}
+		return values
+	}
+	for i, t := range wanted {
+		if len(sources) == 0 {
+			values = append(values, zero(t))
+		} else {
+			values = append(values, l.snapshot(l.expressionAs(sources[i], t)))
+		}
+	}
+	return values
+}
+
 // update lowers `target op= source`, where no source means 1.
 func (l *lowering) update(target ast.Expr, operator token.Token, source ast.Expr) {
 	l.scope(func() {
+		l.evaluateEarly(target, source)
 		place, right := l.place(target), value{number(1)}
 		if source != nil {
 			right = l.expression(source)
@@ -346,7 +372,8 @@ func (l *lowering) condition(e ast.Expr, ifTrue, ifFalse int) {
 	binary, _ := e.(*ast.BinaryExpr)
 	if not, is := e.(*ast.UnaryExpr); is && not.Op == token.NOT {
 		l.condition(not.X, ifFalse, ifTrue)
-	} else if binary == nil || l.Types[e].Value != nil {
+	} else if binary == nil || !l.isVariable(e) || l.early[e] != nil {
+		l.evaluateEarly(e)
 		l.compare(token.NEQ, l.TypeOf(e), l.expression(e), value{number(0)}, ifTrue, ifFalse)
 	} else if binary.Op == token.LAND || binary.Op == token.LOR {
 		second := l.label()
@@ -357,10 +384,13 @@ func (l *lowering) condition(e ast.Expr, ifTrue, ifFalse int) {
 		}
 		l.emit(StepLabel{second})
 		l.condition(binary.Y, ifTrue, ifFalse)
-	} else if l.Types[binary.X].IsNil() {
-		l.compareWith(binary.Op, l.TypeOf(binary.Y), l.expression(binary.Y), binary.X, ifTrue, ifFalse)
 	} else {
-		l.compareWith(binary.Op, l.TypeOf(binary.X), l.expression(binary.X), binary.Y, ifTrue, ifFalse)
+		left, right := binary.X, binary.Y
+		if l.Types[left].IsNil() {
+			left, right = right, left
+		}
+		l.evaluateEarly(left, right)
+		l.compareWith(binary.Op, l.TypeOf(left), l.expression(left), right, ifTrue, ifFalse)
 	}
 }
 
@@ -437,6 +467,7 @@ func (l *lowering) switchStatement(s *ast.SwitchStmt) {
 	l.statement(s.Init)
 	var tag value
 	if s.Tag != nil {
+		l.evaluateEarly(s.Tag)
 		tag = l.snapshot(l.expression(s.Tag))
 	}
 
@@ -455,6 +486,7 @@ func (l *lowering) switchStatement(s *ast.SwitchStmt) {
 			if s.Tag == nil {
 				l.condition(each, bodies[i], next)
 			} else {
+				l.evaluateEarly(each)
 				l.compareWith(token.EQL, l.TypeOf(s.Tag), tag, each, bodies[i], next)
 			}
 			l.emit(StepLabel{next})
@@ -549,6 +581,7 @@ func (l *lowering) forStatement(s *ast.ForStmt) {
 
 func (l *lowering) rangeStatement(s *ast.RangeStmt) {
 	name, t := l.takeName(), l.TypeOf(s.X)
+	l.evaluateEarly(s.X)
 	var count Operand
 	kind := KindInt
 	switch {
@@ -651,11 +684,36 @@ func (l *lowering) variable(object types.Object, t types.Type, text string) plac
 	if _, is := object.(*types.Var); !is {
 		return place{t: t, parts: l.unknown(t)}
 	}
+	if fixed := l.fixedValue(object); fixed != nil {
+		return place{t: t, parts: fixed}
+	}
 	if l.globals[object] == 0 {
 		l.globals[object] = (len(l.globals) + 1) << 32
 	}
 	return place{t: t, text: text, address: number(l.globals[object])}
 }
+
+// fixedValue knows that a global such as ErrShort isn't nil, and how long a table or a marker is.
+func (l *lowering) fixedValue(global types.Object) value {
+	t, start := global.Type(), l.usage.FixedValue(global)
+	call, _ := start.(*ast.CallExpr)
+	isNewError := call != nil && standard.OutcomeOf(l.usage.Callee(call.Fun)) == standard.NewError
+	if layout.IsInterface(t) && (isNewError || standard.IsErrorValue(global) && !l.usage.Assigned[global]) {
+		return value{number(1)}
+	}
+	if _, isSlice := layout.Core(t).(*types.Slice); !isSlice || !layout.IsBytes(t) {
+		return nil
+	}
+	if literal, is := start.(*ast.CompositeLit); is && !slices.ContainsFunc(literal.Elts, l.isVariable) {
+		return value{l.unknownPart(KindAddress), number(len(literal.Elts))}
+	}
+	if call != nil && l.Types[call.Fun].IsType() && !l.isVariable(call.Args[0]) {
+		return l.conversion(call, t)
+	}
+	return nil
+}
+
+func (l *lowering) isVariable(e ast.Expr) bool { return l.Types[e].Value == nil }
 
 // follow returns what the pointer in a place points to.
 func (l *lowering) follow(pointer place) place {
@@ -753,7 +811,7 @@ func (l *lowering) spell(e ast.Expr) string {
 	ast.Inspect(e, func(node ast.Node) bool {
 		switch n := node.(type) {
 		case *ast.CallExpr:
-			hasEffects = hasEffects || !l.Types[n.Fun].IsType()
+			hasEffects = hasEffects || !l.isPure(n)
 		case *ast.UnaryExpr:
 			hasEffects = hasEffects || n.Op == token.ARROW
 		case *ast.FuncLit, *ast.CompositeLit:
@@ -821,6 +879,7 @@ func (l *lowering) index(e *ast.IndexExpr) place {
 }
 
 func (l *lowering) slice(e *ast.SliceExpr) value {
+	l.evaluateEarly(e.X, e.Low, e.High, e.Max)
 	address, length := l.sequence(e.X)
 	from, to, end := number(0), Operand(nil), length
 	if e.Low != nil {
@@ -846,6 +905,9 @@ func (l *lowering) slice(e *ast.SliceExpr) value {
 
 func (l *lowering) expression(e ast.Expr) value {
 	e = ast.Unparen(e)
+	if v, isDone := l.early[e]; isDone {
+		return v
+	}
 	t := l.TypeOf(e)
 	if known := l.Types[e].Value; known != nil {
 		return l.constant(known, t)
@@ -925,7 +987,37 @@ func (l *lowering) keyPosition(key ast.Expr, record *types.Struct) int {
 	return 0
 }
 
+// evaluateEarly does the calls, slicing and logic in a statement before the rest, as Go's compiler
+// does. So in `r.buf[r.next()]`, r.buf is what the call has left there.
+func (l *lowering) evaluateEarly(list ...ast.Expr) {
+	visit := func(node ast.Node) bool {
+		isEarly := false
+		switch n := node.(type) {
+		case *ast.FuncLit:
+			return false
+		case *ast.CallExpr:
+			isEarly = !l.Types[n.Fun].IsType()
+		case *ast.SliceExpr:
+			isEarly = true
+		case *ast.BinaryExpr:
+			isEarly = n.Op == token.LAND || n.Op == token.LOR
+		case *ast.UnaryExpr:
+			isEarly = n.Op == token.ARROW
+		}
+		if isEarly {
+			l.early[node.(ast.Expr)] = l.expression(node.(ast.Expr))
+		}
+		return !isEarly
+	}
+	for _, each := range list {
+		if each != nil {
+			ast.Inspect(each, visit)
+		}
+	}
+}
+
 func (l *lowering) evaluateAll(list ...ast.Expr) {
+	l.evaluateEarly(list...)
 	for _, each := range list {
 		l.expression(each)
 	}
@@ -1019,10 +1111,190 @@ func (l *lowering) conversion(e *ast.CallExpr, to types.Type) value {
 
 // ---- Calls ----
 
+func (l *lowering) isPure(e *ast.CallExpr) bool {
+	callee := l.usage.Callee(e.Fun)
+	width, isWrite := standard.Width(callee)
+	return l.Types[e.Fun].IsType() || callee == types.Universe.Lookup("len") || width > 0 && !isWrite
+}
+
 func (l *lowering) call(e *ast.CallExpr, t types.Type) value {
-	if name, is := ast.Unparen(e.Fun).(*ast.Ident); is && name.Name == "len" {
-		_, length := l.sequence(e.Args[0])
-		return value{length}
+	l.evaluateEarly(append([]ast.Expr{e.Fun}, e.Args...)...)
+	callee := l.usage.Callee(e.Fun)
+	if _, isTuple := l.TypeOf(firstArgument(e)).(*types.Tuple); isTuple {
+		return l.unknownCall(e, t)
 	}
-	panic("this call isn't supported yet")
+	if builtin, is := callee.(*types.Builtin); is {
+		return l.builtin(builtin.Name(), e, t)
+	}
+	if _, is := callee.(*types.Func); is && standard.IsLibrary(callee) && !l.isMethodExpression(e.Fun) {
+		return l.libraryCall(callee, e, t)
+	}
+	return l.unknownCall(e, t)
+}
+
+func firstArgument(e *ast.CallExpr) ast.Expr {
+	if len(e.Args) == 0 {
+		return nil
+	}
+	return e.Args[0]
+}
+
+// selection returns nil unless e selects a field or a method.
+func (l *lowering) selection(e ast.Expr) *types.Selection {
+	selector, _ := ast.Unparen(e).(*ast.SelectorExpr)
+	return l.Selections[selector]
+}
+
+func (l *lowering) isMethodExpression(e ast.Expr) bool {
+	return l.selection(e) != nil && l.selection(e).Kind() == types.MethodExpr
+}
+
+func (l *lowering) unknownCall(e *ast.CallExpr, t types.Type) value {
+	l.expression(e.Fun)
+	l.evaluateAll(e.Args...)
+	l.emit(StepForget{})
+	return l.unknown(t)
+}
+
+func (l *lowering) builtin(name string, e *ast.CallExpr, t types.Type) value {
+	var first types.Type
+	if len(e.Args) > 0 {
+		first = l.TypeOf(e.Args[0])
+	}
+	length := func(argument int) Operand {
+		_, length := l.sequence(e.Args[argument])
+		return length
+	}
+
+	switch {
+	case name == "len":
+		return l.snapshot(value{length(0)})
+	case name == "cap" && layout.Element(first) != nil:
+		capacity := l.unknownPart(KindLength)
+		l.assumeOrdered(length(0), capacity)
+		return value{capacity}
+	case name == "new" && l.Types[e.Args[0]].IsType():
+		return l.newObject(first, zero(first))
+	case name == "make" && layout.Element(t) != nil:
+		size := l.integer(e.Args[1])
+		l.evaluateAll(e.Args[2:]...)
+		l.assumeOrdered(number(0), size, l.unknownPart(KindLength))
+		return value{l.allocate(), l.compute(KindLength, "", OperatorConvert, size, number(0))}
+	case name == "append" && layout.Element(t) != nil:
+		before, added := length(0), number(len(e.Args)-1)
+		if e.Ellipsis.IsValid() {
+			added = length(1)
+		} else {
+			l.evaluateAll(e.Args[1:]...)
+		}
+		l.overwrite("", layout.ElementContents(layout.Element(t)))
+		return value{l.unknownPart(KindAddress), l.compute(KindLength, "", OperatorAdd, before, added)}
+	case name == "copy" && layout.Element(first) != nil:
+		count := l.extreme(KindInt, false, length(0), length(1))
+		l.overwrite("", layout.ElementContents(layout.Element(first)))
+		return value{count}
+	case (name == "min" || name == "max") && layout.NumberKind(t) != "":
+		best := l.integer(e.Args[0])
+		for _, next := range e.Args[1:] {
+			best = l.extreme(Kind(layout.NumberKind(t)), name == "max", best, l.integer(next))
+		}
+		return l.snapshot(value{best})
+	}
+
+	l.evaluateAll(e.Args...)
+	if name == "panic" {
+		l.emit(StepStop{})
+	} else if name == "clear" || name == "copy" || name == "append" {
+		l.emit(StepForget{})
+	}
+	return nil
+}
+
+func (l *lowering) extreme(kind Kind, isMax bool, a, b Operand) Operand {
+	result := value{l.slot(kind, "")}
+	test := func(ifTrue, ifFalse int) { l.branch(ComparisonLess, a, b, ifTrue, ifFalse) }
+	takeA, takeB := func() { l.assign(result, value{a}) }, func() { l.assign(result, value{b}) }
+	if isMax {
+		takeA, takeB = takeB, takeA
+	}
+	l.choose(test, takeA, takeB)
+	return result[0]
+}
+
+func (l *lowering) libraryCall(callee types.Object, e *ast.CallExpr, t types.Type) value {
+	inputs := e.Args
+	if l.selection(e.Fun) != nil {
+		inputs = append([]ast.Expr{ast.Unparen(e.Fun).(*ast.SelectorExpr).X}, inputs...)
+	}
+	if width, isWrite := standard.Width(callee); width > 0 {
+		l.expression(inputs[0])
+		return l.byteOrderCall(e, t, width, isWrite, l.TypeOf(inputs[0]))
+	}
+
+	var lengths []Operand
+	isInert, writesBytes := true, false
+	for _, input := range inputs {
+		isInert = isInert && standard.IsInert(l.TypeOf(input))
+		if layout.IsBytes(l.TypeOf(input)) {
+			_, length := l.sequence(input)
+			lengths = append(lengths, length)
+			writesBytes = writesBytes || !layout.IsString(l.TypeOf(input))
+		} else {
+			l.expression(input)
+		}
+	}
+	if !isInert {
+		l.emit(StepForget{})
+	} else if writesBytes && !standard.LeavesBytesAlone(callee) {
+		l.overwriteBytes()
+	}
+
+	results := l.unknown(t)
+	l.promise(standard.OutcomeOf(callee), results, lengths)
+	return results
+}
+
+func (l *lowering) overwriteBytes() { l.overwrite("", layout.ElementContents(types.Typ[types.Byte])) }
+
+// byteOrderCall lowers a call such as binary.BigEndian.Uint32(b).
+func (l *lowering) byteOrderCall(e *ast.CallExpr, t types.Type, width int, isWrite bool, order types.Type) value {
+	address, length := l.sequence(e.Args[0])
+	l.evaluateAll(e.Args[1:]...)
+	l.read(e, length, number(0), number(width))
+	if isWrite {
+		l.overwriteBytes()
+		return nil
+	}
+	if !standard.IsInert(order) { // The order is a variable, so the same bytes may give another number.
+		address = l.unknownPart(KindAddress)
+	}
+	kind := Kind(layout.NumberKind(t))
+	result := l.slot(kind, l.spell(e))
+	from := Location{Base: address, Field: layout.ElementField, Kind: kind, ByteOrder: order.String()}
+	l.emit(StepLoad{Load{Into: slotOf(result), From: from}})
+	return value{result}
+}
+
+// promise takes the lengths of the call's byte slices and strings.
+func (l *lowering) promise(outcome standard.Outcome, results value, lengths []Operand) {
+	unless := func(none int, then func()) {
+		test := func(ifTrue, ifFalse int) { l.branch(ComparisonEqual, results[0], number(none), ifTrue, ifFalse) }
+		l.choose(test, func() {}, then)
+	}
+	switch {
+	case outcome == standard.NoReturn:
+		l.emit(StepStop{})
+	case outcome == standard.NewError:
+		l.assign(results, value{number(1)})
+	case outcome == standard.ByteIndex && len(lengths) == 1:
+		l.assumeOrdered(number(0), l.plus(results[0], number(1)), lengths[0])
+	case outcome == standard.PieceIndex && len(lengths) == 2:
+		unless(-1, func() { l.assumeOrdered(number(0), results[0], l.plus(results[0], lengths[1]), lengths[0]) })
+	case outcome == standard.Contains && len(lengths) == 2:
+		unless(0, func() { l.assumeOrdered(lengths[1], lengths[0]) })
+	case outcome == standard.Count && len(lengths) == 1:
+		l.assumeOrdered(number(0), results[0], lengths[0])
+	case outcome == standard.Consumed && len(lengths) == 1:
+		l.assumeOrdered(number(-11), results[1], lengths[0]) // It gives up after 11 bytes.
+	}
 }

@@ -12,7 +12,7 @@ pub fn program_of(source: Str) -> Program {
   GoReader.read_files([SourceFile { path: "t.go", contents: concat([header, source]) }])
 }
 
-const declarations = `type reader struct { buf []byte; at int; err error }; var kept []byte`
+const declarations = `type reader struct { buf []byte; at int; err error }; var kept []byte; var marker = []byte("TRIP")`
 
 // Gives each uncovered read in a function's body, with how far short it can be.
 pub fn uncovered_in(body: Str) -> List<Text> {

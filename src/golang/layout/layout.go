@@ -47,6 +47,12 @@ func Parts(t types.Type) []Part {
 		return []Part{{Kind: "address"}}
 	case *types.Interface:
 		return []Part{{Kind: "flag"}}
+	case *types.Tuple:
+		var parts []Part
+		for i := range core.Len() {
+			parts = append(parts, Parts(core.At(i).Type())...)
+		}
+		return parts
 	case *types.Struct:
 		if !IsGeneric(t) {
 			return fieldParts(core, Parts)

@@ -12,13 +12,21 @@ import (
 
 type Usage struct {
 	Addressed    map[types.Object]bool // variables that a pointer may lead to
+	Assigned     map[types.Object]bool // variables that change after they're declared
 	JumpedBackTo map[types.Object]bool // labels with a goto after them
 
-	source *load.Program
+	source       *load.Program
+	initializers map[types.Object]ast.Expr
 }
 
 func Find(source *load.Program) *Usage {
-	u := &Usage{Addressed: map[types.Object]bool{}, JumpedBackTo: map[types.Object]bool{}, source: source}
+	u := &Usage{
+		Addressed:    map[types.Object]bool{},
+		Assigned:     map[types.Object]bool{},
+		JumpedBackTo: map[types.Object]bool{},
+		source:       source,
+		initializers: map[types.Object]ast.Expr{},
+	}
 	for _, file := range source.Files {
 		ast.Inspect(file, u.visit)
 	}
@@ -27,6 +35,16 @@ func Find(source *load.Program) *Usage {
 
 func (u *Usage) visit(node ast.Node) bool {
 	switch n := node.(type) {
+	case *ast.ValueSpec:
+		for i := 0; i < len(n.Names) && len(n.Names) == len(n.Values); i++ {
+			u.initializers[u.source.Defs[n.Names[i]]] = n.Values[i]
+		}
+	case *ast.AssignStmt:
+		u.assign(n.Lhs...)
+	case *ast.IncDecStmt:
+		u.assign(n.X)
+	case *ast.RangeStmt:
+		u.assign(n.Key, n.Value)
 	case *ast.UnaryExpr:
 		if n.Op == token.AND {
 			u.Addressed[u.root(n.X)] = true
@@ -43,6 +61,45 @@ func (u *Usage) visit(node ast.Node) bool {
 		}
 	}
 	return true
+}
+
+func (u *Usage) assign(targets ...ast.Expr) {
+	for _, target := range targets {
+		u.Assigned[u.root(target)] = true
+	}
+}
+
+// FixedValue returns what a variable starts as, if it never changes. Otherwise it returns nil.
+func (u *Usage) FixedValue(variable types.Object) ast.Expr {
+	if u.Assigned[variable] || u.Addressed[variable] {
+		return nil
+	}
+	return u.initializers[variable]
+}
+
+// Callee returns the function, method or variable that an expression names, or nil.
+func (u *Usage) Callee(e ast.Expr) types.Object {
+	switch e := ast.Unparen(e).(type) {
+	case *ast.Ident:
+		if function, is := u.source.Uses[e].(*types.Func); is {
+			return function.Origin()
+		}
+		return u.source.Uses[e]
+	case *ast.SelectorExpr:
+		return u.Callee(e.Sel)
+	case *ast.IndexExpr:
+		return u.generic(e.X)
+	case *ast.IndexListExpr:
+		return u.generic(e.X)
+	}
+	return nil
+}
+
+func (u *Usage) generic(e ast.Expr) types.Object {
+	if function, is := u.Callee(e).(*types.Func); is {
+		return function
+	}
+	return nil
 }
 
 func TakesPointer(method types.Object) bool {

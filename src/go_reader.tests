@@ -1,0 +1,62 @@
+import ./samples { uncovered_in }
+
+test "encoding/binary needs as many bytes as its number has" {
+  body = """
+    if len(b) < 3 \{ return }
+    _ = binary.BigEndian.Uint16(b[1:])
+    _ = binary.LittleEndian.Uint32(b)
+    var order binary.ByteOrder = binary.BigEndian
+    order.PutUint64(b, 0)
+    """
+
+  expect uncovered_in(body) == ["binary.LittleEndian.Uint32(b) by 1", "order.PutUint64(b, 0) by 5"]
+}
+
+test "a wide size can wrap around, or turn negative" {
+  start = `if len(b) < 8 { return }; size := binary.BigEndian.WIDTH(b); `
+  narrow = start.replace("WIDTH", "Uint32")
+  wide = start.replace("WIDTH", "Uint64")
+  expect uncovered_in(narrow + `if 8+int(size) <= len(b) { _ = b[8:][:size] }`) == []
+  expect uncovered_in(narrow + `if int(8+size) <= len(b) { _ = b[8:][:size] }`)
+    == ["b[8:][:size] runs_past"]
+  expect uncovered_in(wide + `if int(size) <= len(b) { _ = b[:int(size)] }`)
+    == ["b[:int(size)] ends_before"]
+  expect uncovered_in(wide + `if size <= uint64(len(b)) { _ = b[:int(size)] }`) == []
+}
+
+// Each is safe as it stands, and has one uncovered read if LAST is one more.
+test "what Go and its library promise counts as a check" {
+  (body, last) = each(
+    (`_ = make([]byte, 4)[LAST]`, 3),
+    (`_ = append(b, 1, 2)[LAST]`, 1),
+    (`_ = b[:min(len(b), 16)+LAST]`, 0),
+    (`_ = b[copy(kept, b)+LAST:]`, 0),
+    (`if len(b) < 4 { panic("short") }; _ = b[LAST]`, 3),
+    (`if bytes.HasPrefix(b, marker) { _ = b[LAST] }`, 3),
+    (`if i := bytes.IndexByte(b, 0); i >= 0 { _ = b[i+LAST] }`, 0),
+    (`if i := bytes.Index(b, marker); i != -1 { _ = b[i+LAST] }`, 3),
+    (`if _, used := binary.Uvarint(b); used > 0 { _ = b[used+LAST:] }`, 0),
+    (`got, _ := io.ReadFull(nil, b); _ = b[:got+LAST]`, 0),
+    (`var err error; if len(b) < 4 { err = io.EOF }; if err == nil { _ = b[LAST] }`, 3),
+    (
+      `var err error; if len(b) < 4 { err = fmt.Errorf("%d", n) }; if err == nil { _ = b[LAST] }`,
+      3,
+    ),
+  )
+
+  expect uncovered_in(body.replace("LAST", "{last}")) == []
+  expect uncovered_in(body.replace("LAST", "{last + 1}")).size == 1
+}
+
+test "a call undoes the checks on whatever it can reach" {
+  body = `if len(r.buf) < 1 || len(r.buf) < int(r.buf[0]) { return }; CALL; _ = r.buf[:r.buf[0]]`
+  expect uncovered_in(body.replace("CALL", "_ = time.Unix(int64(math.Abs(1)), 0).UTC()")) == []
+  expect uncovered_in(body.replace("CALL", "copy(b, kept)")) == ["r.buf[:r.buf[0]] by 254"]
+  expect uncovered_in(body.replace("CALL", "fmt.Sscan(`x`, &other.buf)")).size == 2
+  expect uncovered_in(body.replace("CALL", "var f func(); f()")).size == 2
+}
+
+test "a field is read after the calls in its statement" {
+  expect uncovered_in(`var f func() int; if len(r.buf) > 0 { _ = int(r.buf[0]) + f() }`)
+    == ["r.buf[0] by 1"]
+}
