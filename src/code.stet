@@ -102,6 +102,7 @@ pub data Function {
 }
 
 pub data Program {
+  file_count: Size,
   functions: List<Function>,
   warnings: List<Text>,  // These name the code that was left out.
 }

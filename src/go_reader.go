@@ -27,14 +27,10 @@ func ReadFilesWithRoot(files []SourceFile, goRoot string) (Program, error) {
 		return Program{}, InvalidGo{Messages: source.Errors}
 	}
 
-	program := Program{Warnings: source.Warnings}
+	program := Program{FileCount: len(source.Files), Warnings: source.Warnings}
 	shared := &whole{Program: source, usage: usage.Find(source), globals: map[types.Object]int{}}
-	for _, file := range source.Files {
-		for _, declaration := range file.Decls {
-			if function, is := declaration.(*ast.FuncDecl); is {
-				program.Functions = append(program.Functions, shared.lower(function))
-			}
-		}
+	for _, function := range shared.usage.Functions {
+		program.Functions = append(program.Functions, shared.lower(function))
 	}
 	return program, nil
 }
@@ -51,9 +47,13 @@ type lowering struct {
 	*whole
 	slots      []Slot
 	parameters []int
+	results    []place
 	steps      []Step
 	variables  map[types.Object]place
 	early      map[ast.Expr]value // what evaluateEarly has done
+
+	hasLateCode   bool // Something may run after a return.
+	iteratorDepth int
 
 	labelCount int
 	exit       int                  // the label that a return jumps to
@@ -73,16 +73,24 @@ type jumpTargets struct {
 // A value has an operand for each of its type's parts.
 type value []Operand
 
-func (w *whole) lower(function *ast.FuncDecl) Function {
-	l := &lowering{whole: w, early: map[ast.Expr]value{}, variables: map[types.Object]place{}, gotos: map[types.Object]int{}}
+func (w *whole) lower(function *usage.Function) Function {
+	l := &lowering{
+		whole: w, variables: map[types.Object]place{}, early: map[ast.Expr]value{}, gotos: map[types.Object]int{},
+	}
 	l.exit = l.label()
-	for _, parameter := range parametersOf(w.TypeOf(function.Name).(*types.Signature)) {
+	for _, variable := range function.Captures {
+		l.declareCaptured(variable)
+	}
+	for _, parameter := range parametersOf(function.Signature) {
 		l.declareParameter(parameter)
+	}
+	for i := range function.Signature.Results().Len() {
+		l.declareResult(function.Signature.Results().At(i))
 	}
 	l.statement(function.Body)
 	l.emit(StepLabel{l.exit})
 	return Function{
-		Name: function.Name.Name, Position: l.position(function.Name.Pos()),
+		Name: function.Name, Position: l.position(function.Position),
 		Slots: l.slots, Parameters: l.parameters, Steps: l.steps,
 	}
 }
@@ -102,9 +110,28 @@ func (l *lowering) declareParameter(parameter *types.Var) {
 	passed := l.slotsFor(parameter.Type(), parameter.Name())
 	l.parameters = append(l.parameters, slotsOf(passed)...)
 	l.variables[parameter] = place{t: parameter.Type(), parts: passed, text: parameter.Name()}
-	if l.usage.Addressed[parameter] {
+	if l.usage.IsInMemory(parameter) {
 		l.declare(parameter)
 		l.initialize(l.variables[parameter], passed)
+	}
+}
+
+// declareCaptured treats a variable around a function literal as one more parameter.
+func (l *lowering) declareCaptured(variable *types.Var) {
+	if !l.usage.IsInMemory(variable) {
+		l.declareParameter(variable)
+		return
+	}
+	address := l.slot(KindAddress, "&"+variable.Name())
+	l.parameters = append(l.parameters, slotOf(address))
+	l.variables[variable] = l.inMemory(variable, address)
+}
+
+func (l *lowering) declareResult(result *types.Var) {
+	l.declare(result)
+	l.results = append(l.results, l.variables[result])
+	if result.Name() != "" {
+		l.initialize(l.variables[result], zero(result.Type()))
 	}
 }
 
@@ -208,13 +235,20 @@ func (l *lowering) allocate() Operand {
 
 // declare keeps a variable in slots, unless something else may change it.
 func (l *lowering) declare(variable types.Object) {
-	home := place{t: variable.Type(), text: variable.Name()}
-	if l.usage.Addressed[variable] {
-		home.address = l.allocate()
+	t, name := variable.Type(), variable.Name()
+	if l.usage.IsInMemory(variable) {
+		l.variables[variable] = l.inMemory(variable, l.allocate())
 	} else {
-		home.parts = l.slotsFor(home.t, home.text)
+		l.variables[variable] = place{t: t, text: name, parts: l.slotsFor(t, name)}
 	}
-	l.variables[variable] = home
+}
+
+func (l *lowering) inMemory(variable types.Object, address Operand) place {
+	home := place{t: variable.Type(), text: variable.Name(), address: address}
+	if !l.usage.Addressed[variable] { // No pointer leads here, so it's like a field of its own.
+		home.field = "var " + variable.Name()
+	}
+	return home
 }
 
 // ---- Statements ----
@@ -247,8 +281,21 @@ func (l *lowering) statement(statement ast.Stmt) {
 	case *ast.ExprStmt:
 		l.scope(func() { l.evaluateAll(s.X) })
 	case *ast.ReturnStmt:
-		l.scope(func() { l.evaluateAll(s.Results...) })
+		l.scope(func() { l.setResults(s.Results) })
 		l.emit(StepJump{l.exit})
+	case *ast.DeferStmt:
+		l.scope(func() { l.evaluateAll(operandsOf(s.Call)...) })
+		l.hasLateCode = true
+		l.emit(StepFork{l.exit}) // The call may recover from a panic.
+	case *ast.GoStmt:
+		l.scope(func() { l.unknownCall(s.Call, nil) })
+	case *ast.SendStmt:
+		l.scope(func() { l.evaluateAll(s.Chan, s.Value) })
+		l.emit(StepForget{})
+	case *ast.TypeSwitchStmt:
+		l.scope(func() { l.typeSwitch(s) })
+	case *ast.SelectStmt:
+		l.selectStatement(s)
 	case *ast.IfStmt:
 		l.scope(func() { l.ifStatement(s) })
 	case *ast.SwitchStmt:
@@ -261,8 +308,6 @@ func (l *lowering) statement(statement ast.Stmt) {
 		l.labeled(s)
 	case *ast.BranchStmt:
 		l.jump(s)
-	default:
-		panic("this statement isn't supported yet")
 	}
 }
 
@@ -289,11 +334,7 @@ func (l *lowering) assignment(targets, sources []ast.Expr) {
 		for _, target := range targets {
 			places = append(places, l.place(target))
 		}
-		var wanted []types.Type
-		for _, place := range places {
-			wanted = append(wanted, place.t)
-		}
-		values := l.valuesAs(sources, wanted)
+		values := l.valuesAs(sources, typesOf(places))
 		for i, place := range places {
 			if name, is := targets[i].(*ast.Ident); is && (l.Defs[name] != nil || name.Name == "_") {
 				l.initialize(place, values[i])
@@ -302,6 +343,23 @@ func (l *lowering) assignment(targets, sources []ast.Expr) {
 			}
 		}
 	})
+}
+
+func (l *lowering) setResults(sources []ast.Expr) {
+	if len(sources) == 0 {
+		return
+	}
+	l.evaluateEarly(sources...)
+	for i, v := range l.valuesAs(sources, typesOf(l.results)) {
+		l.initialize(l.results[i], v)
+	}
+}
+
+func typesOf(places []place) (all []types.Type) {
+	for _, place := range places {
+		all = append(all, place.t)
+	}
+	return all
 }
 
 // valuesAs gives a value for each type: from each source, from one source that has several, or if
@@ -502,6 +560,50 @@ func (l *lowering) switchStatement(s *ast.SwitchStmt) {
 	l.emit(StepLabel{end})
 }
 
+func (l *lowering) typeSwitch(s *ast.TypeSwitchStmt) {
+	name := l.takeName()
+	l.statement(s.Init)
+	switch header := s.Assign.(type) {
+	case *ast.AssignStmt:
+		l.evaluateAll(header.Rhs...)
+	case *ast.ExprStmt:
+		l.evaluateAll(header.X)
+	}
+	l.anyClause(name, s.Body.List, true, func(clause ast.Stmt) []ast.Stmt {
+		if variable := l.Implicits[clause]; variable != nil {
+			l.declare(variable)
+			l.initialize(l.variables[variable], l.unknown(variable.Type()))
+		}
+		return clause.(*ast.CaseClause).Body
+	})
+}
+
+func (l *lowering) selectStatement(s *ast.SelectStmt) {
+	l.anyClause(l.takeName(), s.Body.List, false, func(clause ast.Stmt) []ast.Stmt {
+		l.statement(clause.(*ast.CommClause).Comm)
+		return clause.(*ast.CommClause).Body
+	})
+}
+
+// anyClause takes any one of the clauses. enter begins one, and returns its body.
+func (l *lowering) anyClause(name types.Object, clauses []ast.Stmt, mayTakeNone bool, enter func(ast.Stmt) []ast.Stmt) {
+	end := l.label()
+	for _, clause := range clauses {
+		next := l.label()
+		l.emit(StepFork{next})
+		l.scope(func() { l.body(jumpTargets{name: name, end: end}, enter(clause)) })
+		l.emit(StepJump{end})
+		l.emit(StepLabel{next})
+		if each, is := clause.(*ast.CaseClause); is && each.List == nil {
+			mayTakeNone = false
+		}
+	}
+	if !mayTakeNone {
+		l.emit(StepStop{})
+	}
+	l.emit(StepLabel{end})
+}
+
 func (l *lowering) body(targets jumpTargets, list []ast.Stmt) {
 	l.enclosing = append(l.enclosing, targets)
 	l.scope(func() { l.statements(list) })
@@ -531,6 +633,9 @@ func (l *lowering) labeled(s *ast.LabeledStmt) {
 }
 
 func (l *lowering) jump(s *ast.BranchStmt) {
+	if l.iteratorDepth > 0 { // The iterator goes on after its loop is left.
+		l.emit(StepForget{})
+	}
 	if s.Tok == token.GOTO && l.Uses[s.Label].Pos() < s.Pos() {
 		l.emit(StepStop{})
 		return
@@ -601,6 +706,9 @@ func (l *lowering) rangeStatement(s *ast.RangeStmt) {
 	begin := func(_, end int) {
 		var key value
 		if count == nil {
+			if _, isMap := layout.Core(t).(*types.Map); !isMap { // Other code runs between the passes.
+				l.emit(StepForget{})
+			}
 			l.emit(StepFork{end})
 		} else {
 			inside := l.label()
@@ -618,6 +726,11 @@ func (l *lowering) rangeStatement(s *ast.RangeStmt) {
 			step = l.plus(step, l.compute(KindUint8, "", OperatorBitAnd, l.unknownPart(KindUint8), number(3)))
 		}
 		l.assign(index, value{l.compute(kind, "", OperatorAdd, index[0], step)})
+	}
+	if _, isIterator := layout.Core(t).(*types.Signature); isIterator || layout.IsUnknown(t) {
+		l.hasLateCode = true
+		l.iteratorDepth++
+		defer func() { l.iteratorDepth-- }()
 	}
 	l.loop(name, begin, s.Body, advance)
 }
@@ -668,6 +781,9 @@ func (l *lowering) place(e ast.Expr) place {
 			return l.variable(l.Uses[e.Sel], t, l.spell(e))
 		}
 		l.expression(e.X)
+		if width, _ := standard.Width(l.usage.Callee(e)); width > 0 { // Its calls can't be followed.
+			l.read(e, l.unknownPart(KindLength), number(0), number(width))
+		}
 		return l.somewhere(t, "")
 	}
 	return place{t: t, parts: l.expression(e)}
@@ -913,6 +1029,10 @@ func (l *lowering) expression(e ast.Expr) value {
 		return l.constant(known, t)
 	}
 
+	if l.Types[e].IsType() {
+		return l.unknown(t)
+	}
+
 	v := l.evaluate(e, t)
 	if len(v) != len(layout.Parts(t)) {
 		return l.unknown(t)
@@ -939,6 +1059,8 @@ func (l *lowering) evaluate(e ast.Expr, t types.Type) value {
 		return l.call(e, t)
 	case *ast.CompositeLit:
 		return l.literal(e, t)
+	case *ast.TypeAssertExpr:
+		l.expression(e.X)
 	case *ast.Ident, *ast.SelectorExpr, *ast.IndexExpr, *ast.StarExpr:
 		return l.load(l.place(e))
 	}
@@ -1031,6 +1153,9 @@ func (l *lowering) unary(e *ast.UnaryExpr, t types.Type) value {
 		return l.addressOf(e.X)
 	}
 	operand := l.expression(e.X)
+	if e.Op == token.ARROW { // Another goroutine may have changed anything.
+		l.emit(StepForget{})
+	}
 	if e.Op == token.ADD || e.Op == token.SUB {
 		return l.operate(t, "", e.Op, value{number(0)}, operand)
 	}
@@ -1118,7 +1243,7 @@ func (l *lowering) isPure(e *ast.CallExpr) bool {
 }
 
 func (l *lowering) call(e *ast.CallExpr, t types.Type) value {
-	l.evaluateEarly(append([]ast.Expr{e.Fun}, e.Args...)...)
+	l.evaluateEarly(operandsOf(e)...)
 	callee := l.usage.Callee(e.Fun)
 	if _, isTuple := l.TypeOf(firstArgument(e)).(*types.Tuple); isTuple {
 		return l.unknownCall(e, t)
@@ -1126,11 +1251,14 @@ func (l *lowering) call(e *ast.CallExpr, t types.Type) value {
 	if builtin, is := callee.(*types.Builtin); is {
 		return l.builtin(builtin.Name(), e, t)
 	}
-	if _, is := callee.(*types.Func); is && standard.IsLibrary(callee) && !l.isMethodExpression(e.Fun) {
+	width, _ := standard.Width(callee)
+	if _, is := callee.(*types.Func); is && (standard.IsLibrary(callee) || width > 0) && !l.isMethodExpression(e.Fun) {
 		return l.libraryCall(callee, e, t)
 	}
 	return l.unknownCall(e, t)
 }
+
+func operandsOf(e *ast.CallExpr) []ast.Expr { return append([]ast.Expr{e.Fun}, e.Args...) }
 
 func firstArgument(e *ast.CallExpr) ast.Expr {
 	if len(e.Args) == 0 {
@@ -1150,8 +1278,7 @@ func (l *lowering) isMethodExpression(e ast.Expr) bool {
 }
 
 func (l *lowering) unknownCall(e *ast.CallExpr, t types.Type) value {
-	l.expression(e.Fun)
-	l.evaluateAll(e.Args...)
+	l.evaluateAll(operandsOf(e)...)
 	l.emit(StepForget{})
 	return l.unknown(t)
 }

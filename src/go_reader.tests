@@ -60,3 +60,39 @@ test "a field is read after the calls in its statement" {
   expect uncovered_in(`var f func() int; if len(r.buf) > 0 { _ = int(r.buf[0]) + f() }`)
     == ["r.buf[0] by 1"]
 }
+
+test "a read is found wherever it's written" {
+  body = each(
+    "defer fmt.Println(b[0])",
+    "go fmt.Println(b[0])",
+    "go func() \{ _ = b[0] }()",
+    "var c chan byte; c <- b[0]",
+    "var c chan byte; select \{ case c <- b[0]: default: }",
+    "var c chan byte; select \{ case b[0] = <-c: }",
+    "switch b := any(b).(type) \{ case []byte: _ = b[0] }",
+    "switch any(b[0]).(type) \{ }",
+    "_ = map[byte]bool\{b[0]: true}",
+    "var m map[byte]int; _, flag = m[b[0]]",
+    "var m map[int][]byte; for _, b := range m \{ _ = b[0] }",
+    "var all func(func([]byte) bool); for b := range all \{ _ = b[0] }",
+    "_ = float32(-b[0]) / 2",
+    "b[0]++",
+    "}; var _ = 1; var b []byte; var first = b[0]; func other() \{",
+    "}; func Generic[T ~[]byte | ~string](b T) \{ _ = b[0]",
+    "}; func Generic[T any](b []T) \{ _ = b[0]",
+  )
+
+  expect uncovered_in(body) == ["b[0] by 1"]
+}
+
+test "a byte order can't hide behind a variable or an interface" {
+  expect uncovered_in("get := binary.BigEndian.Uint16; get(b)") == ["binary.BigEndian.Uint16 by 2"]
+  expect uncovered_in("var o interface\{ Uint16([]byte) uint16 }; o.Uint16(b)")
+    == ["o.Uint16(b) by 2"]
+}
+
+test "a closure that changes a slice undoes its check" {
+  body = `var run func(func()); if len(b) < 1 { return }; run(func() { CHANGE }); _ = b[0]`
+  expect uncovered_in(body.replace("CHANGE", "_ = len(b)")) == []
+  expect uncovered_in(body.replace("CHANGE", "b = nil")) == ["b[0] by 1"]
+}

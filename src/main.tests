@@ -24,7 +24,7 @@ test "a folder's packages are read together, without its tests" with scenarios {
       exit_code: 1,
       stdout: """
         app/wire/wire.go:2:26: uncovered: b[0] can be 1 byte short
-        Checked 1 function, and found 1 uncovered read.
+        Checked 2 files, and found 1 uncovered read.
 
         """,
     }

@@ -13,9 +13,9 @@ pub fn text(program: Program, findings: [Finding]) -> Text {
     )
   }
 
-  functions = program.functions.size.with_noun("function", "functions")
+  files = program.file_count.with_noun("file", "files")
   reads = findings.size.with_noun("uncovered read", "uncovered reads")
-  output + "Checked {functions}, and found {reads}.\n"
+  output + "Checked {files}, and found {reads}.\n"
 }
 
 fn problem(finding: Finding) -> Text {

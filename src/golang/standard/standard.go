@@ -19,15 +19,29 @@ func Name(function types.Object) string {
 
 var widths = map[string]int{"Uint16": 2, "Uint32": 4, "Uint64": 8}
 
-// Width returns how many bytes one of encoding/binary's byte order methods reads or writes. For any
-// other function it returns 0.
+// Width returns how many bytes one of encoding/binary's byte order methods reads or writes. So it
+// does for a method of any interface that a byte order may be behind. Otherwise it returns 0.
 func Width(function types.Object) (width int, isWrite bool) {
-	name, isBinary := strings.CutPrefix(Name(function), "encoding/binary.")
-	if !isBinary {
+	method, is := function.(*types.Func)
+	if !is || method.Signature().Recv() == nil {
 		return 0, false
 	}
-	name, isWrite = strings.CutPrefix(name, "Put")
-	return widths[name], isWrite
+	name, isWrite := strings.CutPrefix(method.Name(), "Put")
+	isBinary := strings.HasPrefix(Name(method), "encoding/binary.")
+	if isBinary || types.IsInterface(method.Signature().Recv().Type()) && fitsByteOrder(method, name) {
+		return widths[name], isWrite
+	}
+	return 0, false
+}
+
+func fitsByteOrder(method *types.Func, name string) bool {
+	var kinds []string
+	for _, tuple := range []*types.Tuple{method.Signature().Params(), method.Signature().Results()} {
+		for _, part := range layout.Parts(tuple) {
+			kinds = append(kinds, part.Kind)
+		}
+	}
+	return slices.Equal(kinds, []string{"address", "length", strings.ToLower(name)})
 }
 
 // An Outcome is what a function's documentation promises about its results.

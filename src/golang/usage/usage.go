@@ -11,11 +11,13 @@ import (
 )
 
 type Usage struct {
+	Functions    []*Function
 	Addressed    map[types.Object]bool // variables that a pointer may lead to
 	Assigned     map[types.Object]bool // variables that change after they're declared
 	JumpedBackTo map[types.Object]bool // labels with a goto after them
 
 	source       *load.Program
+	captured     map[types.Object]bool
 	initializers map[types.Object]ast.Expr
 }
 
@@ -25,10 +27,12 @@ func Find(source *load.Program) *Usage {
 		Assigned:     map[types.Object]bool{},
 		JumpedBackTo: map[types.Object]bool{},
 		source:       source,
+		captured:     map[types.Object]bool{},
 		initializers: map[types.Object]ast.Expr{},
 	}
 	for _, file := range source.Files {
 		ast.Inspect(file, u.visit)
+		u.findFunctions(file)
 	}
 	return u
 }
