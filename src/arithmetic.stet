@@ -10,6 +10,9 @@ import ./symbols { Details, Operation, Symbols, range_of_kind }
 const max_terms = 256
 pub const max_factor = 1 << 16
 
+// Each call works an input out again, which would take too long for a checksum.
+const max_input_depth = 8
+
 pub fn is_manageable(sum: Linear) -> Bool {
   sum.terms.size <= max_terms and sum.terms.all(term => term.factor.abs() <= max_factor)
 }
@@ -121,10 +124,14 @@ fn quotient(
 }
 
 fn symbol_for(operation: Operation, edit symbols: Symbols) -> Linear {
+  depth = 1 + max(symbols.depth(operation.left), symbols.depth(operation.right))
   details = Details {
+    depth,
     origin: :computed(operation),
     kind: operation.kind,
-    is_input: symbols.is_input(operation.left) and symbols.is_input(operation.right),
+    is_input: depth <= max_input_depth
+      and symbols.is_input(operation.left)
+      and symbols.is_input(operation.right),
     is_from_record: symbols.is_from_record(operation.left)
       or symbols.is_from_record(operation.right),
   }

@@ -63,6 +63,9 @@ pub data Location { base: Operand, offset: Size, field: Text, kind: Kind, byte_o
 pub data Load { into: SlotId, from: Location }
 pub data Store { into: Location, from: Operand }
 
+// `function` is a position in the program's list. There's an argument for each of its parameters.
+pub data Call { site: Site, function: Size, arguments: List<Operand>, results: List<SlotId> }
+
 pub type Label = Size
 pub type Comparison = less | equal
 
@@ -85,6 +88,7 @@ pub type Step =
   | store(Store)
   | forget  // Anything in memory may have changed.
   | read(Read)
+  | call(Call)
   | branch(Branch)
   | fork(Label)  // The program may jump there or go on, by a condition that isn't tracked.
   | jump(Label)
@@ -96,8 +100,10 @@ pub type Step =
 pub data Function {
   name: Text,
   position: Position,
+  is_exposed: Bool,  // It may be called from somewhere other than the calls in the program.
   slots: List<Slot>,
   parameters: List<SlotId>,
+  results: List<SlotId>,
   steps: List<Step>,
 }
 

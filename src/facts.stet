@@ -237,6 +237,9 @@ fn cancel(lower: Row, upper: Row, symbol: Symbol) -> Row {
   reduced(Row { weight, sum: linear.combine(times_lower, lower.sum, times_upper, upper.sum) })
 }
 
+// Divides a fact by its common factor.
+pub fn tightened(fact: Linear) -> Linear { reduced(Row { weight: 0, sum: fact }).sum }
+
 // Divides a row by its common factor. The symbols are whole numbers, so `4 * n - 1 >= 0` becomes
 // `n - 1 >= 0`, which says more.
 fn reduced(row: Row) -> Row {

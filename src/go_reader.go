@@ -48,6 +48,7 @@ type lowering struct {
 	slots      []Slot
 	parameters []int
 	results    []place
+	firstLocal int // the first slot after the parameters and the results
 	steps      []Step
 	variables  map[types.Object]place
 	early      map[ast.Expr]value // what evaluateEarly has done
@@ -87,12 +88,28 @@ func (w *whole) lower(function *usage.Function) Function {
 	for i := range function.Signature.Results().Len() {
 		l.declareResult(function.Signature.Results().At(i))
 	}
+	l.firstLocal = len(l.slots)
 	l.statement(function.Body)
-	l.emit(StepLabel{l.exit})
+	results := l.finish()
 	return Function{
-		Name: function.Name, Position: l.position(function.Position),
-		Slots: l.slots, Parameters: l.parameters, Steps: l.steps,
+		Name: function.Name, Position: l.position(function.Position), IsExposed: function.IsExposed,
+		Slots: l.slots, Parameters: l.parameters, Results: results, Steps: l.steps,
 	}
+}
+
+// finish returns the slots that hold the results.
+func (l *lowering) finish() (slots []int) {
+	l.emit(StepLabel{l.exit})
+	if l.hasLateCode {
+		l.emit(StepForget{})
+	}
+	for _, result := range l.results {
+		if l.hasLateCode {
+			l.initialize(result, l.unknown(result.t))
+		}
+		slots = append(slots, slotsOf(l.load(result))...)
+	}
+	return slots
 }
 
 // parametersOf counts a receiver as the first parameter.
@@ -281,7 +298,8 @@ func (l *lowering) statement(statement ast.Stmt) {
 	case *ast.ExprStmt:
 		l.scope(func() { l.evaluateAll(s.X) })
 	case *ast.ReturnStmt:
-		l.scope(func() { l.setResults(s.Results) })
+		l.setResults(s.Results)
+		l.emit(StepRelease{l.firstLocal})
 		l.emit(StepJump{l.exit})
 	case *ast.DeferStmt:
 		l.scope(func() { l.evaluateAll(operandsOf(s.Call)...) })
@@ -1245,6 +1263,9 @@ func (l *lowering) isPure(e *ast.CallExpr) bool {
 func (l *lowering) call(e *ast.CallExpr, t types.Type) value {
 	l.evaluateEarly(operandsOf(e)...)
 	callee := l.usage.Callee(e.Fun)
+	if index, isGiven := l.usage.IndexOf[callee]; isGiven && !l.isMethodExpression(e.Fun) {
+		return l.givenCall(index, e, t)
+	}
 	if _, isTuple := l.TypeOf(firstArgument(e)).(*types.Tuple); isTuple {
 		return l.unknownCall(e, t)
 	}
@@ -1281,6 +1302,65 @@ func (l *lowering) unknownCall(e *ast.CallExpr, t types.Type) value {
 	l.evaluateAll(operandsOf(e)...)
 	l.emit(StepForget{})
 	return l.unknown(t)
+}
+
+// givenCall lowers a call of one of the program's own functions.
+func (l *lowering) givenCall(index int, e *ast.CallExpr, t types.Type) value {
+	function := l.usage.Functions[index]
+	var arguments value
+	for _, variable := range function.Captures {
+		if home := l.variables[variable]; home.address != nil {
+			arguments = append(arguments, home.address)
+		} else {
+			arguments = append(arguments, home.parts...)
+		}
+	}
+	if receiver := function.Signature.Recv(); receiver != nil {
+		arguments = append(arguments, l.receiver(ast.Unparen(e.Fun).(*ast.SelectorExpr), receiver.Type())...)
+	}
+	arguments = append(arguments, l.arguments(e, function.Signature)...)
+
+	var declared types.Type = function.Signature.Results()
+	if function.Signature.Results().Len() == 1 {
+		declared = function.Signature.Results().At(0).Type()
+	}
+	results := l.slotsFor(declared, "")
+	l.emit(StepCall{Call{Site: l.site(e), Function: index, Arguments: arguments, Results: slotsOf(results)}})
+	return l.convert(results, declared, t)
+}
+
+func (l *lowering) receiver(method *ast.SelectorExpr, wanted types.Type) value {
+	path := l.Selections[method].Index()
+	p := l.fields(l.place(method.X), path[:len(path)-1])
+	wantsPointer, isPointer := layout.Pointee(wanted) != nil, layout.Pointee(p.t) != nil
+	if wantsPointer && !isPointer {
+		return value{cmp.Or(p.address, l.unknownPart(KindAddress))}
+	}
+	if isPointer && !wantsPointer {
+		p = l.follow(p)
+	}
+	return l.convert(l.load(p), p.t, wanted)
+}
+
+func (l *lowering) arguments(e *ast.CallExpr, signature *types.Signature) value {
+	var wanted []types.Type
+	for i := range signature.Params().Len() {
+		wanted = append(wanted, signature.Params().At(i).Type())
+	}
+	if !signature.Variadic() || e.Ellipsis.IsValid() {
+		return slices.Concat(l.valuesAs(e.Args, wanted)...)
+	}
+
+	count, fixed := len(e.Args), len(wanted)-1
+	if tuple, is := l.TypeOf(firstArgument(e)).(*types.Tuple); is {
+		count = tuple.Len()
+	}
+	extra := number(count - fixed)
+	if count == 1 && layout.IsUnknown(l.TypeOf(e.Args[0])) { // It may be a call that has several results.
+		count, extra = max(fixed, 1), l.unknownPart(KindLength)
+	}
+	wanted = append(wanted[:fixed], slices.Repeat([]types.Type{layout.Element(wanted[fixed])}, count-fixed)...)
+	return append(slices.Concat(l.valuesAs(e.Args, wanted)[:fixed]...), l.unknownPart(KindAddress), extra)
 }
 
 func (l *lowering) builtin(name string, e *ast.CallExpr, t types.Type) value {

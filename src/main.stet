@@ -6,10 +6,10 @@ import grants
 import io
 import settings
 import system
+import ./check
 import ./code { Program }
 import ./go_reader { GoReader, SourceFile }
 import ./report
-import ./walk
 
 // Works out how many bytes each Go decoding function needs, and finds the reads that the length
 // checks before them don't cover. Each PATH is a .go file, or a folder to search.
@@ -60,7 +60,7 @@ fn run(options: Options) -> u8 {
   }
 
   for warning in program.warnings { warn("warning: {warning}") }
-  findings = program.functions.flat_map(function => walk.walk(function).findings())
+  findings = check.check(program).findings
   io.write_stdout(report.text(program, findings))
   if findings.is_empty() { 0 } else { 1 }
 }

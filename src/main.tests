@@ -5,7 +5,10 @@ const files = [
   ("app/wire/wire.go", "package wire\nfunc Tag(b []byte) \{ _ = b[0] }\n"),
   ("app/wire/wire_test.go", "not Go"),
   ("app/testdata/x.go", "not Go"),
-  ("app/trip/trip.go", "package trip\nimport \"example.com/cam/wire\"\nvar Kind = wire.Tag\n"),
+  (
+    "app/trip/trip.go",
+    "package trip\nimport \"example.com/cam/wire\"\nfunc Kind(b []byte) \{ wire.Tag(b[:0]) }\n",
+  ),
   ("other/plan9.go", "//go:build ignore\n\npackage other\n"),
   ("syntax.go", "package trip\nfunc F( \{\n"),
   (
@@ -23,8 +26,9 @@ test "a folder's packages are read together, without its tests" with scenarios {
     expect run_command("app") == CommandResult {
       exit_code: 1,
       stdout: """
+        app/trip/trip.go:3:23: uncovered: wire.Tag(b[:0]) can be 1 byte short, for b[0] at app/wire/wire.go:2:26
         app/wire/wire.go:2:26: uncovered: b[0] can be 1 byte short
-        Checked 2 files, and found 1 uncovered read.
+        Checked 2 files, and found 2 uncovered reads.
 
         """,
     }

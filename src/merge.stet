@@ -143,11 +143,12 @@ pub fn thin(
 
   if states.size <= max_paths { return states }
 
-  flags = states[0].values.keys().filter(place => {
+  var flags = states[0].values.keys().filter(place => {
     place.kind(slots) is :flag
       and 0 < states.count(state => is_clear(place, state, symbols)) < states.size
   })
 
+  flags.sort_by(place => place is :slot(_))
   var groups = Map<List<Bool>, List<State>>()
   for state in take states {
     key = flags.last_items(2).map(place => is_clear(place, state, symbols))

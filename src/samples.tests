@@ -1,7 +1,7 @@
 // Helpers for tests that check a few lines of Go.
+import ./check
 import ./code { Program }
 import ./go_reader { GoReader, SourceFile }
-import ./walk
 
 const imports = ["bytes", "encoding/binary", "errors", "fmt", "io", "math", "time"]
 
@@ -16,10 +16,11 @@ const declarations = `type reader struct { buf []byte; at int; err error }; var 
 
 // Gives each uncovered read in a function's body, with how far short it can be.
 pub fn uncovered_in(body: Str) -> List<Text> {
-  program = program_of(
-    "func Decode(b []byte, n int, flag bool, r, other *reader) \{\n{body}\n}\n{declarations}"
-  )
-  program.functions.flat_map(function => walk.walk(function).findings()).map(finding => {
+  uncovered("func Decode(b []byte, n int, flag bool, r, other *reader) \{\n{body}\n}")
+}
+
+pub fn uncovered(source: Str) -> List<Text> {
+  check.check(program_of("{source}\n{declarations}")).findings.map(finding => {
     match finding.fault {
       :runs_past if finding.shortfall < 1 << 20 => "{finding.site.text} by {finding.shortfall}"
       else => "{finding.site.text} {finding.fault}"

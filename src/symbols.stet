@@ -19,6 +19,7 @@ pub data Details {
   origin: Origin,
   kind: Kind,
   is_input: Bool = false,  // It's settled by what the caller passes.
+  depth: Size = 0,         // how many operations lead to it
   is_from_record: Bool = false,
 }
 
@@ -64,4 +65,8 @@ pub fn Symbols.is_from_record(self, sum: Linear) -> Bool {
 
 pub fn Symbols.is_input(self, sum: Linear) -> Bool {
   sum.terms.all(term => @details[term.symbol].is_input)
+}
+
+pub fn Symbols.depth(self, sum: Linear) -> Size {
+  sum.terms.map(term => @details[term.symbol].depth).max() else 0
 }

@@ -1,43 +1,63 @@
 // Follows every path through a function, and finds the reads that the checks before them don't
 // cover.
-part walk_loops
+part walk_calls, walk_loops
 
 import ./arithmetic
-import ./bounds { Demand, Fault, Piece }
+import ./bounds { Demand, Piece }
+import ./check { Checked }
 import ./code {
-  Assign, Branch, Compute, Function, Label, Load, Location, Operand, Read, Site, SlotId, Store,
+  Assign, Branch, Call, Compute, Function, Kind, Label, Load, Location, Operand, Program, Read,
+  Site, SlotId, Store,
 }
 import ./facts { Range }
-import ./linear { Constant, Factor, Linear }
-import ./memory { Cell }
+import ./finding { Finding, Gap }
+import ./linear { Constant, Factor, Linear, Symbol }
+import ./memory { Cell, Write }
 import ./merge { Relation }
 import ./state { Place, State, ways }
+import ./summary { Need, Summary, SummaryId }
 import ./symbols { Details, Operation, Symbols, range_of_kind }
 
 // Paths are followed one by one until there are more than this, and are then merged.
 const max_paths = 8
 
-// A demand that one path doesn't meet.
-pub data Gap {
-  step: Size,
-  site: Site,
-  demand: Demand,
-  shortfall: Constant,  // how far below zero the margin may be
-}
-
-pub data Walk {
+data Walk {
+  program: read Program,
+  index: Size,
   function: read Function,
-  symbols: Symbols = Symbols.new(),
+  checked: [Checked?],
+  symbols: Symbols,
   gaps: List<Gap> = [],
+  uses: Set<SummaryId> = Set(),
   waiting: Map<Label, List<State>> = Map(),  // the paths that have jumped ahead
   loop_depth: Int = 0,
 }
 
-pub fn walk(function: Function) -> Walk {
-  var walk = Walk { function }, start = State {}
+pub fn summarize(
+  program: Program,
+  index: Size,
+  is_exposed: Bool,
+  assumptions: [Linear],
+  checked: [Checked?],
+  edit symbols: Symbols,
+) -> Summary {
+  function = program.functions[index]
+  var walk = Walk {
+    program,
+    index,
+    function,
+    checked,
+    symbols: replace(edit symbols, Symbols.new()),
+  }
+
+  var start = State { facts: assumptions }
   for slot in function.parameters { start.values[:slot(slot)] = walk.parameter(slot) }
-  _ = walk.follow(0, function.steps.size, [start])
-  walk
+  ends = walk.follow(0, function.steps.size, [start])
+  symbols = take walk.symbols
+  Summary {
+    ..summary.summarize(function, is_exposed, assumptions, walk.gaps, ends, edit symbols),
+    uses: walk.uses,
+  }
 }
 
 fn Walk.parameter(edit self, slot: SlotId) -> Linear {
@@ -63,6 +83,10 @@ fn Walk.follow(edit self, from: Size, to: Size, take states: List<State>) -> Lis
       :store(store) => for edit state in states { @store(store, edit state) }
       :forget => for edit state in states { memory.forget(edit state) }
       :read(read) => for edit state in states { @read(at, read, edit state) }
+      :call(call) => {
+        callers = merge.thin(states.take(), max_paths, @function.slots, edit @symbols)
+        for state in take callers { states.append(@call(at, call, state)) }
+      }
       :branch(branch) => {
         for edit state in states { @branch(branch, edit state) }
         states.clear()
@@ -155,21 +179,19 @@ fn Walk.read(edit self, at: Size, read: Read, edit state: State) {
     to: read.to.map(to => @value(to, edit state)),
   }
 
-  for demand in piece.unmet(state, @symbols) {
-    shortfall = -state.lowest(demand.margin, @symbols)
-    @gaps.push(Gap { step: at, site: read.site, demand, shortfall })
-  }
-
+  for demand in piece.unmet(state, @symbols) { @gaps.push(@gap(at, read.site, demand, state)) }
   state.values[:slot(read.into)] = piece.length()
 }
 
-// An uncovered read, at its worst over all paths.
-pub data Finding { site: Site, fault: Fault, shortfall: Constant }
+fn Walk.gap(self, at: Size, site: Site, demand: Demand, state: State) -> Gap {
+  finding = Finding {
+    function: @index,
+    step: at,
+    site,
+    fault: demand.fault,
+    shortfall: -state.lowest(demand.margin, @symbols),
+    is_sized_by_record: @symbols.is_from_record(demand.margin),
+  }
 
-pub fn Walk.findings(self) -> List<Finding> {
-  @gaps.chunks_by(gap => gap.step).map(gaps => {
-    worst = gaps.max_by(gap => (gap.demand.fault is :runs_past, gap.shortfall))
-      else panic("a chunk isn't empty")
-    Finding { site: worst.site, fault: worst.demand.fault, shortfall: worst.shortfall }
-  })
+  Gap { finding, margin: demand.margin, facts: state.facts }
 }

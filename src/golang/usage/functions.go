@@ -16,6 +16,7 @@ type Function struct {
 	Signature *types.Signature
 	Body      *ast.BlockStmt
 	Captures  []*types.Var // the variables around a literal that it uses
+	IsExposed bool         // It may be run other than by the calls that are followed.
 }
 
 func (u *Usage) findFunctions(file *ast.File) {
@@ -39,7 +40,13 @@ func (u *Usage) findFunctions(file *ast.File) {
 	}
 }
 
-func (u *Usage) add(function *Function) {
+// add takes the name that the function is called by, if it has one.
+func (u *Usage) add(function *Function, name types.Object) {
+	function.IsExposed = true
+	if name != nil {
+		u.IndexOf[name] = len(u.Functions)
+	}
+
 	// A return assigns to the results.
 	for i := range function.Signature.Results().Len() {
 		u.Assigned[function.Signature.Results().At(i)] = true
@@ -59,7 +66,7 @@ func (u *Usage) addDeclared(d *ast.FuncDecl) {
 			}
 		}
 	}
-	u.add(&Function{Name: name, Position: d.Name.Pos(), Signature: signature, Body: d.Body})
+	u.add(&Function{Name: name, Position: d.Name.Pos(), Signature: signature, Body: d.Body}, u.source.Defs[d.Name])
 }
 
 func (u *Usage) addGlobals(globals *ast.ValueSpec) {
@@ -68,23 +75,53 @@ func (u *Usage) addGlobals(globals *ast.ValueSpec) {
 		body.List = append(body.List, &ast.ExprStmt{X: value})
 	}
 	signature := types.NewSignatureType(nil, nil, nil, nil, nil, false)
-	u.add(&Function{Name: globals.Names[0].Name, Position: globals.Pos(), Signature: signature, Body: body})
+	u.add(&Function{Name: globals.Names[0].Name, Position: globals.Pos(), Signature: signature, Body: body}, nil)
 }
 
 func (u *Usage) addLiteral(literal *ast.FuncLit) {
 	signature := u.source.TypeOf(literal).(*types.Signature)
 	function := &Function{Name: "func", Position: literal.Pos(), Signature: signature, Body: literal.Body}
+	capture := func(variable *types.Var) {
+		if variable.Pos() < literal.Pos() && !slices.Contains(function.Captures, variable) {
+			function.Captures = append(function.Captures, variable)
+			u.captured[variable] = true
+		}
+	}
 	ast.Inspect(literal.Body, func(node ast.Node) bool {
 		name, _ := node.(*ast.Ident)
 		if variable, is := u.source.Uses[name].(*types.Var); is && isLocal(variable) {
-			if variable.Pos() < literal.Pos() && !slices.Contains(function.Captures, variable) {
-				function.Captures = append(function.Captures, variable)
-				u.captured[variable] = true
+			capture(variable)
+			if index, isClosure := u.IndexOf[variable]; isClosure { // A call has to pass its captures on.
+				for _, each := range u.Functions[index].Captures {
+					capture(each)
+				}
 			}
 		}
 		return true
 	})
-	u.add(function)
+
+	name := u.literalNames[literal]
+	if name == nil || u.FixedValue(name) == nil {
+		u.add(function, nil)
+		return
+	}
+	function.Name = name.Name()
+	u.add(function, name)
+}
+
+// findExposed marks as helpers the functions that are called, and that are used in no other way.
+func (u *Usage) findExposed() {
+	uses := map[types.Object]int{}
+	for name := range u.source.Uses {
+		uses[u.Callee(name)]++
+	}
+	for name, index := range u.IndexOf {
+		variable, isVariable := name.(*types.Var)
+		isExported := name.Exported() && !(isVariable && isLocal(variable))
+		isInInterface := u.Functions[index].Signature.Recv() != nil && u.inInterfaces[name.Name()]
+		isEntry := !isVariable && name.Name() == "main"
+		u.Functions[index].IsExposed = isExported || isInInterface || isEntry || uses[name] == 0 || uses[name] != u.calls[name]
+	}
 }
 
 func isLocal(variable *types.Var) bool {

@@ -11,6 +11,7 @@ import (
 )
 
 type Usage struct {
+	IndexOf      map[types.Object]int // which of the Functions a name always stands for
 	Functions    []*Function
 	Addressed    map[types.Object]bool // variables that a pointer may lead to
 	Assigned     map[types.Object]bool // variables that change after they're declared
@@ -18,11 +19,18 @@ type Usage struct {
 
 	source       *load.Program
 	captured     map[types.Object]bool
+	calls        map[types.Object]int // how many plain calls name each function
+	inInterfaces map[string]bool
+	literalNames map[ast.Expr]types.Object
 	initializers map[types.Object]ast.Expr
 }
 
 func Find(source *load.Program) *Usage {
 	u := &Usage{
+		IndexOf:      map[types.Object]int{},
+		calls:        map[types.Object]int{},
+		inInterfaces: map[string]bool{},
+		literalNames: map[ast.Expr]types.Object{},
 		Addressed:    map[types.Object]bool{},
 		Assigned:     map[types.Object]bool{},
 		JumpedBackTo: map[types.Object]bool{},
@@ -32,18 +40,39 @@ func Find(source *load.Program) *Usage {
 	}
 	for _, file := range source.Files {
 		ast.Inspect(file, u.visit)
+	}
+	for _, file := range source.Files {
 		u.findFunctions(file)
 	}
+	u.findExposed()
 	return u
 }
 
 func (u *Usage) visit(node ast.Node) bool {
 	switch n := node.(type) {
+	case *ast.CallExpr:
+		selector, _ := ast.Unparen(n.Fun).(*ast.SelectorExpr)
+		if selection := u.source.Selections[selector]; selection == nil || selection.Kind() == types.MethodVal {
+			u.calls[u.Callee(n.Fun)]++
+		}
+	case *ast.DeferStmt: // Neither of these runs when its checks have just been made.
+		u.calls[u.Callee(n.Call.Fun)]--
+	case *ast.GoStmt:
+		u.calls[u.Callee(n.Call.Fun)]--
+	case *ast.InterfaceType:
+		for _, method := range n.Methods.List {
+			for _, name := range method.Names {
+				u.inInterfaces[name.Name] = true
+			}
+		}
 	case *ast.ValueSpec:
 		for i := 0; i < len(n.Names) && len(n.Names) == len(n.Values); i++ {
-			u.initializers[u.source.Defs[n.Names[i]]] = n.Values[i]
+			u.initialize(n.Names[i], n.Values[i])
 		}
 	case *ast.AssignStmt:
+		for i := 0; i < len(n.Lhs) && len(n.Lhs) == len(n.Rhs) && n.Tok == token.DEFINE; i++ {
+			u.initialize(n.Lhs[i].(*ast.Ident), n.Rhs[i])
+		}
 		u.assign(n.Lhs...)
 	case *ast.IncDecStmt:
 		u.assign(n.X)
@@ -65,6 +94,13 @@ func (u *Usage) visit(node ast.Node) bool {
 		}
 	}
 	return true
+}
+
+func (u *Usage) initialize(name *ast.Ident, value ast.Expr) {
+	if variable := u.source.Defs[name]; variable != nil {
+		u.initializers[variable] = value
+		u.literalNames[value] = variable
+	}
 }
 
 func (u *Usage) assign(targets ...ast.Expr) {

@@ -1,0 +1,123 @@
+import ./samples { uncovered }
+
+const word = `func word(b []byte) uint16 { return uint16(b[0])<<8 | uint16(b[1]) }; `
+
+test "a helper's need passes up through its callers" {
+  pair = word + `func pair(b []byte) { word(b); word(b[2:]) }; `
+  expect uncovered(pair + `func Decode(b []byte) { if len(b) >= 5 { pair(b[1:]) } }`) == []
+  expect uncovered(pair + `func Decode(b []byte) { if len(b) >= 4 { pair(b[1:]) } }`)
+    == ["pair(b[1:]) by 1"]
+}
+
+test "a function that anything else may call has to check for itself" {
+  caller = `func Decode(b []byte) { if len(b) > 0 { first(b); t{}.last(b) }; USE }; `
+  helpers =
+    `type t struct{}; func first(b []byte) { _ = b[0] }; func (t) last(b []byte) { _ = b[0] }`
+  expect uncovered(caller.replace("USE", "") + helpers) == []
+  use = each(
+    "_ = first",
+    "defer first(b)",
+    "go first(b)",
+    "_ = t\{}.last",
+    "t.last(t\{}, b)",
+    "var _ interface\{ last([]byte) }",
+  )
+  expect uncovered(caller.replace("USE", use) + helpers) == ["b[0] by 1"]
+}
+
+test "so does one that's never called, or that calls itself" {
+  expect uncovered(`func unused(b []byte) { _ = b[0] }`) == ["b[0] by 1"]
+  expect uncovered(`func ping(b []byte) { pong(b) }; func pong(b []byte) { _ = b[0]; ping(nil) }`)
+    == ["pong(b) by 1"]
+}
+
+// Each is safe as it stands, and has one uncovered read if LAST is one more.
+test "what helpers need and what they guarantee are both exact" {
+  (helper, body, last) = each(
+    (`func at(b []byte, i int) { _ = b[i:i+4] }`, `if len(b) >= 8 { at(b, LAST) }`, 4),
+    (`func at(b []byte, i int) { if i+4 <= len(b) { _ = b[i:i+4] } }`, `at(b, 0-LAST)`, 0),
+    (
+      `func sum(b []byte, n int) { for i := range n { _ = b[2*i+1] } }`,
+      `if len(b) >= 8 { sum(b, LAST) }`,
+      4,
+    ),
+    (
+      `func sum(b []byte) { for i := 0; i < 12; i += 4 { _ = b[i+3] } }`,
+      `if len(b) >= 12 { sum(b[LAST:]) }`,
+      0,
+    ),
+    (`func all(b []byte) { for len(b) > 0 { b = b[8:] } }`, `if len(b)%8 == LAST { all(b) }`, 0),
+    (
+      `func from(b []byte, i int, _ int64) { for i+1 < len(b) { i += 2 + int(b[i]) } }`,
+      `from(b, 0-LAST, -1)`,
+      0,
+    ),
+    (`func fix(b []byte, kind int) { if kind == 2 { _ = b[9] } }`, `fix(b, LAST)`, 1),
+    (
+      `func name(b []byte) { _ = b[1:][:b[0]] }`,
+      `if len(b) > 0 && len(b) > int(b[0])-LAST { name(b) }`,
+      0,
+    ),
+    (
+      `func has(b []byte, i, n int) bool { return i+n <= len(b) }`,
+      `if has(b, 2, 4) { _ = b[LAST] }`,
+      5,
+    ),
+    (
+      `var errShort = errors.New(""); func skip(b []byte) ([]byte, error) { if len(b) < 6 { return nil, errShort }; return b[2:], nil }`,
+      `if rest, err := skip(b); err == nil { _ = rest[LAST] }`,
+      3,
+    ),
+    (
+      `func first[T ~[]byte](b T, _ ...int) { _ = b[0] }`,
+      `if len(b) > 0 { first(b[LAST:], 1, 2) }`,
+      0,
+    ),
+    (
+      "",
+      `if len(b) < 3 { return }; next := func(n int) { b = b[n:] }; two := func() { next(2) }; two(); next(LAST)`,
+      1,
+    ),
+  )
+
+  source = "{helper}\nfunc Decode(b []byte) \{ {body} }"
+  expect uncovered(source.replace("LAST", "{last}")) == []
+  expect uncovered(source.replace("LAST", "{last + 1}")).size == 1
+}
+
+test "a reader's methods use up its bytes" {
+  methods = each(
+    `func (r *reader) left() int { return len(r.buf) }; func (r *reader) skip(n int) { r.buf = r.buf[n:] }`,
+    `func (r *reader) left() int { return len(r.buf) - r.at }; func (r *reader) skip(n int) { _ = r.buf[r.at:r.at+n]; r.at += n }`,
+  )
+
+  source = """
+    {methods}
+    func (r *reader) points() \{ for r.left() >= 6 \{ r.skip(2); r.skip(LAST) } }
+    func Decode(b []byte) \{ r := reader\{buf: b}; if r.left() >= 3 \{ r.skip(3); r.points() } }
+    """
+
+  expect uncovered(source.replace("LAST", "4")) == []
+  expect uncovered(source.replace("LAST", "5")) == ["r.skip(5) by 1"]
+}
+
+test "a reader that remembers its error is followed" {
+  source = """
+    func (r *reader) take(n int) []byte \{
+      if r.err != nil || len(r.buf) < n \{ r.err = io.EOF; return nil }
+      taken := r.buf[:n]; r.buf = r.buf[n:]; return taken
+    }
+    func (r *reader) word() uint16 \{ if b := r.take(2); CHECK \{ return binary.BigEndian.Uint16(b) }; return 0 }
+    func Decode(b []byte) \{ r := &reader\{buf: b}; {"r.word(); ".repeat(20)}r.take(int(r.word())) }
+    """
+
+  expect uncovered(source.replace("CHECK", each("b != nil", "r.err == nil", "len(b) > 0"))) == []
+  expect uncovered(source.replace("CHECK", "true")) == ["binary.BigEndian.Uint16(b) by 2"]
+}
+
+test "a helper can't promise what a deferred call may undo" {
+  helper = `func has(b []byte) (ok bool) { DEFER; return len(b) > 0 }; `
+  source = helper + `func Decode(b []byte) { if has(b) { _ = b[0] } }`
+  expect uncovered(source.replace("DEFER", "")) == []
+  expect uncovered(source.replace("DEFER", `defer func() { ok = true }()`)) == ["b[0] by 1"]
+}

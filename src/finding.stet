@@ -1,0 +1,41 @@
+// Reads that aren't covered.
+import ./bounds { Fault }
+import ./code { Position, Site }
+import ./linear { Constant, Linear }
+
+pub data Finding {
+  function: Size,
+  step: Size,
+  site: Site,  // a read, or a call of a helper
+  fault: Fault,
+  shortfall: Constant,  // how far below zero the margin may be
+  is_sized_by_record: Bool,
+  cause: Site? = none,       // for a call, the read that it leads to
+  caller: Position? = none,  // for a read in a helper, a call that doesn't cover it
+}
+
+// A demand that one path doesn't meet. It's only reported if the callers don't meet it either.
+pub data Gap {
+  finding: Finding,
+  margin: Linear,
+  facts: List<Linear>,
+  culprit: Finding? = none,  // as in summary.Need
+}
+
+pub fn Gap.reported(self) -> Finding {
+  culprit = @culprit else return @finding
+  Finding {
+    ..culprit,
+    shortfall: min(culprit.shortfall, @finding.shortfall),
+    caller: @finding.site.position,
+  }
+}
+
+// Returns the worst finding for each read, in the order that the reads happen.
+pub fn worst_of_each(findings: [Finding]) -> List<Finding> {
+  in_order = findings.sorted_by(finding => (finding.function, finding.step))
+  in_order.chunks_by(finding => (finding.function, finding.step)).map(alike => {
+    worst = alike.max_by(finding => (finding.fault is :runs_past, finding.shortfall))
+    worst else panic("a chunk isn't empty")
+  })
+}

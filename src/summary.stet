@@ -1,0 +1,170 @@
+// What a function's callers have to know about it, in terms of its own symbols.
+import ./bounds { Demand }
+import ./code { Function, Site }
+import ./facts
+import ./finding { Finding, Gap }
+import ./linear { Linear, Symbol }
+import ./merge
+import ./state { Place, State }
+import ./symbols { Symbols }
+
+// Without limits, summaries could double in size at each level of calls. Past these, needs are
+// reported and knowledge is dropped.
+const max_needs = 200
+const max_exits = 4
+const max_exit_cells = 64
+const max_exit_facts = 32
+
+// Something that a read needs, and that the function doesn't check.
+pub data Need {
+  demand: Demand,
+  conditions: List<Linear>,  // The read only happens if these hold.
+  read: Site,
+
+  // If a caller doesn't meet the need, the call is reported, unless it's this instead. That's for
+  // a read that depends on the record, which only the function that makes it can check exactly.
+  culprit: Finding?,
+}
+
+pub data SummaryId { function: Size, variant: Size }
+
+pub data Summary {
+  assumptions: List<Linear>,  // It only applies to calls that meet these.
+  needs: List<Need>,
+  uncovered: List<Finding>,      // No caller can help with these.
+  exits: List<State>,            // the ways in which it returns
+  uses: Set<SummaryId> = Set(),  // the summaries that its own calls were followed through
+}
+
+pub fn summarize(
+  function: Function,
+  is_exposed: Bool,
+  assumptions: [Linear],
+  gaps: [Gap],
+  take ends: List<State>,
+  edit symbols: Symbols,
+) -> Summary {
+  var summary = Summary {
+    assumptions,
+    needs: [],
+    uncovered: [],
+    exits: exits(function, ends, edit symbols),
+  }
+
+  for gap in gaps {
+    need = need_for(gap, assumptions, symbols)
+    is_passed_up = summary.needs.size < max_needs
+      and (gap.culprit is none or symbols.is_input(need.demand.margin))
+    if is_exposed or not is_passed_up { summary.uncovered.push(gap.reported()) }
+    if is_passed_up and not (is_exposed and need.culprit is not none) { summary.add(need) }
+  }
+
+  summary
+}
+
+// Of two plain needs that differ only in their number of bytes, the larger covers both.
+fn Summary.add(edit self, take need: Need) {
+  alike = @needs.find_where(other => {
+    other.demand.margin.terms == need.demand.margin.terms
+      and other.culprit is none
+      and need.culprit is none
+  })
+
+  at = alike else return @needs.push_unique(need)
+  if need.demand.margin.constant < @needs[at].demand.margin.constant { @needs[at] = need }
+}
+
+fn need_for(gap: Gap, assumptions: [Linear], symbols: Symbols) -> Need {
+  read = gap.finding.cause else gap.finding.site
+  margin = for_all_passes(gap.margin, gap.facts, symbols) catch _ { none }
+  if margin is some(settled) and symbols.is_input(settled) {
+    conditions = gap.facts.filter(fact => symbols.is_input(fact) and not assumptions.has(fact))
+    is_plain = conditions.is_empty() and not symbols.is_from_record(settled)
+    culprit = if is_plain { gap.culprit } else { gap.culprit else gap.finding }
+    return Need {
+      demand: Demand { fault: gap.finding.fault, margin: settled },
+      conditions,
+      read,
+      culprit,
+    }
+  }
+
+  demand = Demand { fault: gap.finding.fault, margin: gap.margin }
+  Need { demand, conditions: gap.facts, read, culprit: gap.culprit else gap.finding }
+}
+
+// Returns a margin that doesn't count any loop's passes, and is enough for all of them. For
+// `b[2*i+1]` while `i < n`, that's `len(b) - 2*n`.
+fn for_all_passes(margin: Linear, known: [Linear], symbols: Symbols) -> Linear? {
+  term = margin.terms.last_where(term => symbols.details[term.symbol].origin is :passes)
+    else return margin
+  limit = if term.factor > 0 {
+    linear.of_symbol(term.symbol)
+  } else {
+    facts.tightened(try known.last_where(fact => is_loop_limit(fact, term.symbol, margin, symbols)))
+  }
+
+  // The margin is at least this divided by a positive number, because the limit is at least zero.
+  rest = linear.combine(limit.factor_of(term.symbol).abs(), margin, -term.factor.abs(), limit)
+  for_all_passes(facts.tightened(rest), known, symbols)
+}
+
+// Whether a fact limits the passes by what the caller gives, and not by the slice or a type's
+// range.
+fn is_loop_limit(fact: Linear, passes: Symbol, margin: Linear, symbols: Symbols) -> Bool {
+  fact.factor_of(passes) < 0 and fact.constant.abs() < 1 << 30 and fact.terms.all(term => {
+    details = symbols.details[term.symbol]
+    is_known = details.is_input or (details.origin is :passes and term.symbol <= passes)
+    is_known and not (details.kind is :length and margin.factor_of(term.symbol) > 0)
+  })
+}
+
+fn exits(function: Function, take ends: List<State>, edit symbols: Symbols) -> List<State> {
+  for edit end in ends { keep_visible_values(function, edit end, symbols) }
+  var thinned = merge.thin(ends, max_exits, function.slots, edit symbols)
+  for edit exit in thinned { keep_useful_facts(edit exit, symbols) }
+  thinned
+}
+
+// Keeps the results, and the memory that the caller can get to.
+fn keep_visible_values(function: Function, edit exit: State, symbols: Symbols) {
+  var kept = exit.values.filter((place, _) => place is :slot(slot) and function.results.has(slot))
+  loop {
+    visible = symbols_in(kept)
+    count = kept.size
+    for place, value in exit.values {
+      :cell(cell) = place else continue
+      is_visible = cell.address.terms.all(
+        term => visible.has(term.symbol) or symbols.details[term.symbol].is_input
+      )
+      if is_visible
+          and not cell.is_record_data()
+          and kept.size < function.results.size + max_exit_cells {
+        kept[place] = value
+      }
+    }
+
+    if kept.size == count { break }
+  }
+
+  exit.values = kept
+}
+
+fn keep_useful_facts(edit exit: State, symbols: Symbols) {
+  visible = symbols_in(exit.values)
+  exit.facts.retain(
+    fact => fact.terms.any(
+      term => visible.has(term.symbol) or symbols.details[term.symbol].is_input
+    )
+  )
+  exit.facts.sort_by(fact => {
+    is_about_length = fact.terms.any(term => symbols.details[term.symbol].kind is :length)
+    (not is_about_length, symbols.is_from_record(fact), fact.terms.size)
+  })
+
+  exit.facts.truncate(max_exit_facts)
+}
+
+fn symbols_in(values: Map<Place, Linear>) -> Set<Symbol> {
+  Set.of(values.values().flat_map(value => value.terms.map(term => term.symbol)))
+}

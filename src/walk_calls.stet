@@ -1,0 +1,165 @@
+// A call of a function that was given is followed through its summary.
+part of walk
+
+// Puts one call's values in place of the callee's symbols.
+data Binding {
+  callee: read Function,
+  callee_symbols: read Symbols,
+  arguments: List<Linear>,
+  bound: Map<Symbol, Linear> = Map(),
+}
+
+// The state has to be the caller's from before the call.
+fn Binding.translate(edit self, sum: Linear, edit state: State, edit symbols: Symbols) -> Linear {
+  var total = linear.constant(sum.constant)
+  for term in sum.terms {
+    if not @bound.has(term.symbol) {
+      value = @value_of(term.symbol, edit state, edit symbols)
+      @bound[term.symbol] = value
+    }
+
+    total = linear.combine(1, total, term.factor, @bound[term.symbol])
+  }
+
+  total
+}
+
+fn Binding.value_of(edit self, symbol: Symbol, edit state: State, edit symbols: Symbols) -> Linear {
+  details = @callee_symbols.details[symbol]
+  match details.origin {
+    :parameter(slot) => @arguments[@callee.parameters.find(slot) else panic("it's a parameter")]
+    :loaded(cell) => memory.load(@cell(cell, edit state, edit symbols), edit state, edit symbols)
+    :allocated => symbols.allocation()
+
+    // The callee couldn't tell whether `offset + 4` wraps around, but the caller often can.
+    :computed(operation) if details.is_input => {
+      left = @translate(operation.left, edit state, edit symbols)
+      right = @translate(operation.right, edit state, edit symbols)
+      arithmetic.compute(Operation { ..operation, left, right }, edit state, edit symbols)
+    }
+    :computed(_) | :passes | :unknown => symbols.add(
+      Details { origin: :unknown, kind: details.kind, is_from_record: details.is_from_record },
+      @callee_symbols.ranges[symbol],
+    )
+  }
+}
+
+fn Binding.cell(edit self, cell: Cell, edit state: State, edit symbols: Symbols) -> Cell {
+  Cell { ..cell, address: @translate(cell.address, edit state, edit symbols) }
+}
+
+// Leaves out any fact that grows too large, which is safe as it's only less to go on.
+fn Binding.facts(
+  edit self,
+  facts: [Linear],
+  edit state: State,
+  edit symbols: Symbols,
+) -> List<Linear> {
+  facts.filter_map(fact => @translate(fact, edit state, edit symbols) catch _ { none })
+}
+
+fn Binding.value(
+  edit self,
+  sum: Linear,
+  kind: Kind,
+  edit state: State,
+  edit symbols: Symbols,
+) -> Linear {
+  value: Linear? = @translate(sum, edit state, edit symbols) catch _ { none }
+  if value is some(known) and arithmetic.is_manageable(known) {
+    known
+  } else {
+    symbols.unknown(kind)
+  }
+}
+
+// Returns the paths that come back from the call.
+fn Walk.call(edit self, at: Size, call: Call, take state: State) -> List<State> {
+  // There's no summary yet in a recursion, and then the callee has to do its own checks.
+  callee = @checked[call.function] else {
+    memory.forget(edit state)
+    for slot in call.results { _ = @set_unknown(slot, edit state) }
+    return [state]
+  }
+
+  var binding = Binding {
+    callee: @program.functions[call.function],
+    callee_symbols: callee.symbols,
+    arguments: call.arguments.map(argument => @value(argument, edit state)),
+  }
+
+  variant = callee.summaries.find_where(summary => {
+    summary.assumptions.all(
+      fact => state.implies(binding.value(fact, :int, edit state, edit @symbols), @symbols)
+    )
+  }) else panic("the last summary assumes nothing")
+
+  @uses.add(SummaryId { function: call.function, variant })
+  summary = callee.summaries[variant]
+  for need in summary.needs { @check_need(at, call, need, edit binding, edit state) }
+  summary.exits.filter_map(exit => @leave_by(exit, call, copy binding, copy state))
+}
+
+fn Walk.check_need(
+  edit self,
+  at: Size,
+  call: Call,
+  need: Need,
+  edit binding: Binding,
+  edit state: State,
+) {
+  margin = binding.translate(need.demand.margin, edit state, edit @symbols) catch _ {
+    @symbols.unknown(:int)
+  }
+
+  if state.implies(margin, @symbols) { return }
+
+  conditions = binding.facts(need.conditions, edit state, edit @symbols)
+  reaching = State { facts: state.facts }.assuming(conditions, @symbols) else return
+  if reaching.implies(margin, @symbols) { return }
+
+  var gap = @gap(at, call.site, Demand { fault: need.demand.fault, margin }, reaching)
+  gap.finding.cause = need.read
+  gap.culprit = need.culprit
+  @gaps.push(gap)
+}
+
+// Returns none if this call can't end that way.
+fn Walk.leave_by(
+  edit self,
+  exit: State,
+  call: Call,
+  take binding: Binding,
+  take state: State,
+) -> State? {
+  conditions = binding.facts(exit.facts, edit state, edit @symbols)
+  writes = exit.writes.map(write => {
+    Write {
+      ..write,
+      address: write.address.map(
+        address => binding.value(address, :address, edit state, edit @symbols)
+      ),
+    }
+  })
+
+  var values = List<(Place, Linear)>()
+  for index, slot in call.results {
+    kind = @function.slots[slot].kind
+    result = exit.values.get(:slot(binding.callee.results[index]))
+    value = result.map(sum => binding.value(sum, kind, edit state, edit @symbols))
+    values.push((:slot(slot), value else @symbols.unknown(kind)))
+  }
+
+  for place, value in exit.values {
+    :cell(cell) = place else continue
+    own_cell = binding.cell(cell, edit state, edit @symbols)
+    values.push((:cell(own_cell), binding.value(value, cell.kind, edit state, edit @symbols)))
+  }
+
+  // Everything is translated by now, so memory may change.
+  var after = try state.assuming(conditions, @symbols)
+  if exit.has_forgotten { memory.forget(edit after) }
+  for write in take writes { memory.overwrite(write, edit after, @symbols) }
+  for (place, value) in take values { after.values[place] = value }
+  after
+}
