@@ -24,6 +24,10 @@ pub fn compute(operation: Operation, edit state: State, edit symbols: Symbols) -
   }
 
   result = symbol_for(operation, edit symbols)
+  if exact is some(sum) and is_manageable(sum) and operation.kind is :int | :int64 | :uint64 {
+    symbols.details[result.terms[0].symbol].unwrapped = symbols.unwrapped(sum)
+  }
+
   if operation.operator is :remainder and state.implies(operation.right.shifted(-1), symbols) {
     state.learn(operation.right.minus(result).shifted(-1), symbols)
     if state.implies(operation.left, symbols) { state.learn(result, symbols) }

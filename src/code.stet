@@ -64,7 +64,13 @@ pub data Load { into: SlotId, from: Location }
 pub data Store { into: Location, from: Operand }
 
 // `function` is a position in the program's list. There's an argument for each of its parameters.
-pub data Call { site: Site, function: Size, arguments: List<Operand>, results: List<SlotId> }
+pub data Call {
+  site: Site,
+  function: Size,
+  arguments: List<Operand>,
+  texts: List<Text>,  // Go for each argument, as in a Slot
+  results: List<SlotId>,
+}
 
 pub type Label = Size
 pub type Comparison = less | equal

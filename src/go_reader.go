@@ -8,6 +8,7 @@ import (
 	"go/token"
 	"go/types"
 	"slices"
+	"strings"
 
 	"shortrec/src/golang/layout"
 	"shortrec/src/golang/load"
@@ -219,21 +220,21 @@ func (l *lowering) snapshot(v value) value {
 	copied := slices.Clone(v)
 	for i, part := range v {
 		if slot, is := part.(OperandSlot); is {
-			copied[i] = l.slot(l.slots[slot.Value].Kind, "")
+			copied[i] = l.slot(l.slots[slot.Value].Kind, l.slots[slot.Value].Text)
 			l.assign(copied[i:i+1], v[i:i+1])
 		}
 	}
 	return copied
 }
 
-func (l *lowering) compute(kind Kind, text string, operator Operator, left, right Operand) Operand {
-	result := l.slot(kind, text)
+func (l *lowering) compute(kind Kind, operator Operator, left, right Operand) Operand {
+	result := l.slot(kind, "")
 	l.emit(StepCompute{Compute{Into: slotOf(result), Operator: operator, Left: left, Right: right}})
 	return result
 }
 
 // plus adds positions, which never wrap around.
-func (l *lowering) plus(a, b Operand) Operand { return l.compute(KindAddress, "", OperatorAdd, a, b) }
+func (l *lowering) plus(a, b Operand) Operand { return l.compute(KindAddress, OperatorAdd, a, b) }
 
 // scope releases the slots that are added while lower runs.
 func (l *lowering) scope(lower func()) {
@@ -414,7 +415,7 @@ func (l *lowering) update(target ast.Expr, operator token.Token, source ast.Expr
 		if source != nil {
 			right = l.expression(source)
 		}
-		l.store(place, l.operate(place.t, "", operator, l.load(place), right))
+		l.store(place, l.operate(place.t, operator, l.load(place), right))
 	})
 }
 
@@ -741,9 +742,9 @@ func (l *lowering) rangeStatement(s *ast.RangeStmt) {
 	advance := func() {
 		step := number(1)
 		if layout.IsString(t) { // A character has up to 4 bytes.
-			step = l.plus(step, l.compute(KindUint8, "", OperatorBitAnd, l.unknownPart(KindUint8), number(3)))
+			step = l.plus(step, l.compute(KindUint8, OperatorBitAnd, l.unknownPart(KindUint8), number(3)))
 		}
-		l.assign(index, value{l.compute(kind, "", OperatorAdd, index[0], step)})
+		l.assign(index, value{l.compute(kind, OperatorAdd, index[0], step)})
 	}
 	if _, isIterator := layout.Core(t).(*types.Signature); isIterator || layout.IsUnknown(t) {
 		l.hasLateCode = true
@@ -791,9 +792,7 @@ func (l *lowering) place(e ast.Expr) place {
 		return l.index(e)
 	case *ast.SelectorExpr:
 		if selection := l.Selections[e]; selection != nil && selection.Kind() == types.FieldVal {
-			field := l.fields(l.place(e.X), selection.Index())
-			field.text = l.spell(e)
-			return field
+			return l.fields(l.place(e.X), selection.Index())
 		}
 		if l.Selections[e] == nil && l.Uses[e.Sel] != nil {
 			return l.variable(l.Uses[e.Sel], t, l.spell(e))
@@ -860,6 +859,7 @@ func (l *lowering) follow(pointer place) place {
 // fields selects each field in turn, through pointers where it has to.
 func (l *lowering) fields(p place, path []int) place {
 	for _, index := range path {
+		text := p.text
 		if layout.Pointee(p.t) != nil {
 			p = l.follow(p)
 		}
@@ -872,6 +872,9 @@ func (l *lowering) fields(p place, path []int) place {
 			p = place{t: field.Type(), address: l.plus(p.address, number(offset)), field: field.Name()}
 		default:
 			p = place{t: field.Type(), parts: p.parts[offset:][:len(layout.Parts(field.Type()))]}
+		}
+		if text != "" {
+			p.text = strings.TrimPrefix(text, "*") + "." + field.Name()
 		}
 	}
 	return p
@@ -927,10 +930,20 @@ func (l *lowering) addressOf(e ast.Expr) value {
 	if literal, is := ast.Unparen(e).(*ast.CompositeLit); is {
 		return l.newObject(l.TypeOf(e), l.expression(literal))
 	}
-	if target := l.place(e); target.address != nil {
-		return value{target.address}
+	return value{l.pointerTo(l.place(e))}
+}
+
+func (l *lowering) pointerTo(target place) Operand {
+	if target.address == nil {
+		return l.unknownPart(KindAddress)
 	}
-	return nil
+	text := ""
+	if target.text != "" {
+		text = "&" + target.text
+	}
+	pointer := value{l.slot(KindAddress, text)}
+	l.assign(pointer, value{target.address})
+	return pointer[0]
 }
 
 func (l *lowering) newObject(t types.Type, v value) value {
@@ -993,7 +1006,7 @@ func (l *lowering) advance(address, index Operand, element types.Type) Operand {
 	if size == 0 {
 		return l.unknownPart(KindAddress)
 	}
-	return l.plus(address, l.compute(KindAddress, "", OperatorMultiply, index, number(size)))
+	return l.plus(address, l.compute(KindAddress, OperatorMultiply, index, number(size)))
 }
 
 func (l *lowering) index(e *ast.IndexExpr) place {
@@ -1026,7 +1039,7 @@ func (l *lowering) slice(e *ast.SliceExpr) value {
 
 	address = l.advance(address, from, layout.Element(l.TypeOf(e.X)))
 	if !layout.MayBeBytes(l.TypeOf(e.X)) {
-		return value{address, l.compute(KindLength, "", OperatorSubtract, end, from)}
+		return value{address, l.compute(KindLength, OperatorSubtract, end, from)}
 	}
 	piece := l.read(e, length, from, to)
 	if e.Max != nil {
@@ -1067,7 +1080,7 @@ func (l *lowering) evaluate(e ast.Expr, t types.Type) value {
 		if operators[e.Op] == "" {
 			return l.truth(e)
 		}
-		return l.operate(t, "", e.Op, l.expression(e.X), l.expression(e.Y))
+		return l.operate(t, e.Op, l.expression(e.X), l.expression(e.Y))
 	case *ast.UnaryExpr:
 		return l.unary(e, t)
 	case *ast.CallExpr:
@@ -1175,7 +1188,7 @@ func (l *lowering) unary(e *ast.UnaryExpr, t types.Type) value {
 		l.emit(StepForget{})
 	}
 	if e.Op == token.ADD || e.Op == token.SUB {
-		return l.operate(t, "", e.Op, value{number(0)}, operand)
+		return l.operate(t, e.Op, value{number(0)}, operand)
 	}
 	return nil
 }
@@ -1203,12 +1216,12 @@ var operators = map[token.Token]Operator{
 	token.AND_NOT: OperatorBitClear, token.SHL: OperatorShiftLeft, token.SHR: OperatorShiftRight,
 }
 
-func (l *lowering) operate(t types.Type, text string, operator token.Token, left, right value) value {
+func (l *lowering) operate(t types.Type, operator token.Token, left, right value) value {
 	if kind := layout.NumberKind(t); kind != "" && len(left) == 1 && len(right) == 1 {
-		return value{l.compute(Kind(kind), text, operators[operator], left[0], right[0])}
+		return value{l.compute(Kind(kind), operators[operator], left[0], right[0])}
 	}
 	if layout.IsString(t) && len(left) == 2 && len(right) == 2 {
-		return value{l.unknownPart(KindAddress), l.compute(KindLength, "", OperatorAdd, left[1], right[1])}
+		return value{l.unknownPart(KindAddress), l.compute(KindLength, OperatorAdd, left[1], right[1])}
 	}
 	return l.unknown(t)
 }
@@ -1237,7 +1250,7 @@ func (l *lowering) conversion(e *ast.CallExpr, to types.Type) value {
 	switch {
 	case layout.NumberKind(from) != "" && layout.NumberKind(to) != "":
 		kind := Kind(layout.NumberKind(to))
-		return value{l.compute(kind, "", OperatorConvert, l.integer(operand), number(0))}
+		return value{l.compute(kind, OperatorConvert, l.integer(operand), number(0))}
 	case layout.Array(to) != nil && layout.Array(from) == nil && layout.MayBeBytes(from):
 		_, length := l.sequence(operand)
 		l.read(e, length, number(0), number(int(layout.Array(to).Len())))
@@ -1310,7 +1323,7 @@ func (l *lowering) givenCall(index int, e *ast.CallExpr, t types.Type) value {
 	var arguments value
 	for _, variable := range function.Captures {
 		if home := l.variables[variable]; home.address != nil {
-			arguments = append(arguments, home.address)
+			arguments = append(arguments, l.pointerTo(home))
 		} else {
 			arguments = append(arguments, home.parts...)
 		}
@@ -1325,7 +1338,15 @@ func (l *lowering) givenCall(index int, e *ast.CallExpr, t types.Type) value {
 		declared = function.Signature.Results().At(0).Type()
 	}
 	results := l.slotsFor(declared, "")
-	l.emit(StepCall{Call{Site: l.site(e), Function: index, Arguments: arguments, Results: slotsOf(results)}})
+	call := Call{Site: l.site(e), Function: index, Arguments: arguments, Results: slotsOf(results)}
+	for _, argument := range arguments {
+		text := ""
+		if slot, is := argument.(OperandSlot); is {
+			text = l.slots[slot.Value].Text
+		}
+		call.Texts = append(call.Texts, text)
+	}
+	l.emit(StepCall{call})
 	return l.convert(results, declared, t)
 }
 
@@ -1334,7 +1355,7 @@ func (l *lowering) receiver(method *ast.SelectorExpr, wanted types.Type) value {
 	p := l.fields(l.place(method.X), path[:len(path)-1])
 	wantsPointer, isPointer := layout.Pointee(wanted) != nil, layout.Pointee(p.t) != nil
 	if wantsPointer && !isPointer {
-		return value{cmp.Or(p.address, l.unknownPart(KindAddress))}
+		return value{l.pointerTo(p)}
 	}
 	if isPointer && !wantsPointer {
 		p = l.follow(p)
@@ -1386,7 +1407,7 @@ func (l *lowering) builtin(name string, e *ast.CallExpr, t types.Type) value {
 		size := l.integer(e.Args[1])
 		l.evaluateAll(e.Args[2:]...)
 		l.assumeOrdered(number(0), size, l.unknownPart(KindLength))
-		return value{l.allocate(), l.compute(KindLength, "", OperatorConvert, size, number(0))}
+		return value{l.allocate(), l.compute(KindLength, OperatorConvert, size, number(0))}
 	case name == "append" && layout.Element(t) != nil:
 		before, added := length(0), number(len(e.Args)-1)
 		if e.Ellipsis.IsValid() {
@@ -1395,7 +1416,7 @@ func (l *lowering) builtin(name string, e *ast.CallExpr, t types.Type) value {
 			l.evaluateAll(e.Args[1:]...)
 		}
 		l.overwrite("", layout.ElementContents(layout.Element(t)))
-		return value{l.unknownPart(KindAddress), l.compute(KindLength, "", OperatorAdd, before, added)}
+		return value{l.unknownPart(KindAddress), l.compute(KindLength, OperatorAdd, before, added)}
 	case name == "copy" && layout.Element(first) != nil:
 		count := l.extreme(KindInt, false, length(0), length(1))
 		l.overwrite("", layout.ElementContents(layout.Element(first)))

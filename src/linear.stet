@@ -88,6 +88,11 @@ pub fn Linear.as_constant(self) -> Constant? {
   if @terms.is_empty() { @constant } else { none }
 }
 
+pub fn Linear.as_symbol(self) -> Symbol? {
+  [term] = @terms else return none
+  if term.factor == 1 and @constant == 0 { term.symbol } else { none }
+}
+
 // Returns 0 if the sum doesn't have that symbol.
 pub fn Linear.factor_of(self, symbol: Symbol) -> Factor {
   @terms.first_where(term => term.symbol == symbol)?.factor else 0

@@ -60,9 +60,9 @@ fn run(options: Options) -> u8 {
   }
 
   for warning in program.warnings { warn("warning: {warning}") }
-  findings = check.check(program).findings
-  io.write_stdout(report.text(program, findings))
-  if findings.is_empty() { 0 } else { 1 }
+  results = check.check(program)
+  io.write_stdout(report.text(program, results))
+  if results.findings.is_empty() { 0 } else { 1 }
 }
 
 fn main() -> u8 {

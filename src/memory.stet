@@ -24,7 +24,8 @@ pub data Write { address: Linear?, field: Text, kind: Kind }
 
 fn Write.may_change(self, cell: Cell, symbols: Symbols) -> Bool {
   stored_kind: Kind = if cell.byte_order == "" { cell.kind } else { :uint8 }
-  if @kind != stored_kind or (@field != cell.field and @field != "" and cell.field != "") {
+  is_same_type = range_of_kind(@kind) == range_of_kind(stored_kind)
+  if not is_same_type or (@field != cell.field and @field != "" and cell.field != "") {
     return false
   }
 

@@ -4,7 +4,7 @@ import ./facts
 import ./linear { Constant, Linear, Symbol, Term }
 import ./memory
 import ./state { Place, State }
-import ./symbols { Details, Symbols, range_of_kind }
+import ./symbols { Symbols }
 
 // Relations grow as the square of this. It only limits what's remembered.
 const max_related = 10
@@ -80,10 +80,8 @@ pub fn join(take states: List<State>, slots: [Slot], edit symbols: Symbols) -> S
     if states.all(state => state.values[place] == value) {
       joined.values[place] = value
     } else {
-      kind = place.kind(slots)
-      is_from_record = states.any(state => symbols.is_from_record(state.values[place]))
       joined.values[place] =
-        symbols.add(Details { origin: :unknown, kind, is_from_record }, range_of_kind(kind))
+        symbols.one_of(states.map(state => copy state.values[place]), place.kind(slots))
       changed.push(place)
     }
   }

@@ -1,17 +1,63 @@
 // Puts the results into words.
-import ./code { Program }
+import ./check { Checked, Results }
+import ./code { Function, Program }
 import ./finding { Finding }
+import ./reach { Extent }
+import ./spelling
 
 // Past this, a shortfall only reflects how large a type is.
 const max_shown_shortfall = 1 << 20
 
-pub fn text(program: Program, findings: [Finding]) -> Text {
+pub fn text(program: Program, results: Results) -> Text {
   var output = ""
-  for finding in findings { output.add(finding_line(finding)) }
+  findings = results.findings.group_by(finding => finding.function)
+  for index, function in program.functions {
+    checked = results.functions[index] else panic("every function is checked")
+    if needs_line(function, checked) is some(line) { output.add(line) }
+    for finding in findings.get(index) else [] { output.add(finding_line(finding)) }
+  }
 
   files = program.file_count.with_noun("file", "files")
-  reads = findings.size.with_noun("uncovered read", "uncovered reads")
+  reads = results.findings.size.with_noun("uncovered read", "uncovered reads")
   output + "Checked {files}, and found {reads}.\n"
+}
+
+// Returns none for a function that reads nothing from its caller's bytes.
+fn needs_line(function: Function, checked: Checked) -> Text? {
+  summary = checked.summaries[0]
+  extents = summary.reach.extents(checked.symbols)
+  if extents.is_empty() { return none }
+  amounts = extents.map(amount).join(" and ")
+  "{function.position.shown()}: {function.name} needs {amounts}{who_checks(checked)}\n"
+}
+
+fn amount(extent: Extent) -> Text {
+  size = match extent.sizes {
+    [] => return "a varying number of bytes of {extent.slice}"
+    ["1"] => "1 byte"
+    [one] => "{one} bytes"
+    else => "max({extent.sizes.join(", ")}) bytes"
+  }
+
+  "{size} of {extent.slice}{if extent.varies { " plus a varying number" } else { "" }}"
+}
+
+fn who_checks(checked: Checked) -> Text {
+  summary = checked.summaries[0]
+  if not summary.uncovered.is_empty() { return "" }
+  if summary.needs.is_empty() and summary.assumptions.is_empty() {
+    return ", and checks for them itself"
+  }
+
+  margins = summary.assumptions
+    + summary.needs.filter(need => need.culprit is none).map(need => copy need.demand.margin)
+  plain = margins
+    .map(margin => checked.symbols.unwrapped(margin))
+    .filter(margin => checked.symbols.range_of(margin).low < 0 and margin.constant.abs() < 1 << 40)
+  requirements =
+    Set.of(plain.filter_map(margin => spelling.requirement(margin, checked.symbols))).into_list()
+  if requirements.is_empty() { return ", and relies on its callers' checks" }
+  ", and relies on its callers for {requirements.join(" && ")}"
 }
 
 fn finding_line(finding: Finding) -> Text {

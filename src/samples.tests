@@ -2,6 +2,7 @@
 import ./check
 import ./code { Program }
 import ./go_reader { GoReader, SourceFile }
+import ./report
 
 const imports = ["bytes", "encoding/binary", "errors", "fmt", "io", "math", "time"]
 
@@ -26,4 +27,14 @@ pub fn uncovered(source: Str) -> List<Text> {
       else => "{finding.site.text} {finding.fault}"
     }
   })
+}
+
+// Gives the lines of the report that have this text, without their positions.
+pub fn report_lines(source: Str, wanted: Str) -> List<Text> {
+  program = program_of("{source}\n{declarations}")
+  lines = report.text(program, check.check(program))
+    .lines()
+    .filter(line => line.contains(wanted))
+    .map(line => Text(line))
+  lines.map(line => Text(line.cut(' ').1 else line))
 }

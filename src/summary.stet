@@ -5,6 +5,7 @@ import ./facts
 import ./finding { Finding, Gap }
 import ./linear { Linear, Symbol }
 import ./merge
+import ./reach { Reach }
 import ./state { Place, State }
 import ./symbols { Symbols }
 
@@ -31,8 +32,9 @@ pub data SummaryId { function: Size, variant: Size }
 pub data Summary {
   assumptions: List<Linear>,  // It only applies to calls that meet these.
   needs: List<Need>,
-  uncovered: List<Finding>,      // No caller can help with these.
-  exits: List<State>,            // the ways in which it returns
+  uncovered: List<Finding>,  // No caller can help with these.
+  exits: List<State>,        // the ways in which it returns
+  reach: Reach = Reach {},
   uses: Set<SummaryId> = Set(),  // the summaries that its own calls were followed through
 }
 
@@ -95,7 +97,7 @@ fn need_for(gap: Gap, assumptions: [Linear], symbols: Symbols) -> Need {
 
 // Returns a margin that doesn't count any loop's passes, and is enough for all of them. For
 // `b[2*i+1]` while `i < n`, that's `len(b) - 2*n`.
-fn for_all_passes(margin: Linear, known: [Linear], symbols: Symbols) -> Linear? {
+pub fn for_all_passes(margin: Linear, known: [Linear], symbols: Symbols) -> Linear? {
   term = margin.terms.last_where(term => symbols.details[term.symbol].origin is :passes)
     else return margin
   limit = if term.factor > 0 {

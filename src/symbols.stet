@@ -21,11 +21,16 @@ pub data Details {
   is_input: Bool = false,  // It's settled by what the caller passes.
   depth: Size = 0,         // how many operations lead to it
   is_from_record: Bool = false,
+
+  // These two are only used to word the report.
+  unwrapped: Linear? = none,  // what a 64-bit result is, unless it wraps around
+  slice: Symbol? = none,  // for a length, the length of the caller's slice that it's left over from
 }
 
 pub type Symbols {
   pub readonly ranges: List<Range> = [],
   pub details: List<Details> = [],
+  pub names: Map<Symbol, Text> = Map(),  // Go expressions, as in code.Slot
   by_origin: Map<Origin, Symbol> = Map(),
 }
 
@@ -69,4 +74,47 @@ pub fn Symbols.is_input(self, sum: Linear) -> Bool {
 
 pub fn Symbols.depth(self, sum: Linear) -> Size {
   sum.terms.map(term => @details[term.symbol].depth).max() else 0
+}
+
+// Returns the sum as a person would read it, with `offset + 4` taken to be four more than offset.
+pub fn Symbols.unwrapped(self, sum: Linear) -> Linear {
+  var total = sum
+  for term in sum.terms {
+    plain = @details[term.symbol].unwrapped else continue
+    total = linear.combine(
+      1,
+      total,
+      term.factor,
+      plain.minus(linear.of_symbol(term.symbol)),
+    ) catch _ {
+      return sum
+    }
+  }
+
+  total
+}
+
+// Returns the length of the caller's slice that a length or a margin is what's left of.
+pub fn Symbols.slice_behind(self, sum: Linear) -> Symbol? {
+  term =
+    try sum.terms.first_where(term => term.factor > 0 and @details[term.symbol].kind is :length)
+  if @details[term.symbol].is_input { term.symbol } else { @details[term.symbol].slice }
+}
+
+pub fn Symbols.name(edit self, value: Linear, text: Str) {
+  if text != "" and value.as_symbol() is some(symbol) and not @names.has(symbol) {
+    @names[symbol] = text
+  }
+}
+
+// Returns a symbol for a place that holds one of these values, depending on the path.
+pub fn Symbols.one_of(edit self, values: [Linear], kind: Kind) -> Linear {
+  details = Details {
+    origin: :unknown,
+    kind,
+    is_from_record: values.any(value => @is_from_record(value)),
+    slice: values.filter_map(value => @slice_behind(value)).first(),
+  }
+
+  @add(details, range_of_kind(kind))
 }

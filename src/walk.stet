@@ -7,13 +7,14 @@ import ./bounds { Demand, Piece }
 import ./check { Checked }
 import ./code {
   Assign, Branch, Call, Compute, Function, Kind, Label, Load, Location, Operand, Program, Read,
-  Site, SlotId, Store,
+  Site, Slot, SlotId, Store,
 }
 import ./facts { Range }
 import ./finding { Finding, Gap }
 import ./linear { Constant, Factor, Linear, Symbol }
 import ./memory { Cell, Write }
 import ./merge { Relation }
+import ./reach { Reach }
 import ./state { Place, State, ways }
 import ./summary { Need, Summary, SummaryId }
 import ./symbols { Details, Operation, Symbols, range_of_kind }
@@ -28,6 +29,7 @@ data Walk {
   checked: [Checked?],
   symbols: Symbols,
   gaps: List<Gap> = [],
+  reach: Reach = Reach {},
   uses: Set<SummaryId> = Set(),
   waiting: Map<Label, List<State>> = Map(),  // the paths that have jumped ahead
   loop_depth: Int = 0,
@@ -56,13 +58,17 @@ pub fn summarize(
   symbols = take walk.symbols
   Summary {
     ..summary.summarize(function, is_exposed, assumptions, walk.gaps, ends, edit symbols),
+    reach: walk.reach,
     uses: walk.uses,
   }
 }
 
 fn Walk.parameter(edit self, slot: SlotId) -> Linear {
-  kind = @function.slots[slot].kind
-  @symbols.shared(Details { origin: :parameter(slot), kind, is_input: true }, range_of_kind(kind))
+  Slot { kind, text } = @function.slots[slot]
+  value =
+    @symbols.shared(Details { origin: :parameter(slot), kind, is_input: true }, range_of_kind(kind))
+  @symbols.name(value, text)
+  value
 }
 
 // Takes the paths that reach step `from`, and returns those that go on to step `to`.
@@ -131,7 +137,14 @@ fn Walk.cell(edit self, location: Location, edit state: State) -> Cell {
 
 fn Walk.load(edit self, load: Load, edit state: State) {
   cell = @cell(load.from, edit state)
-  state.values[:slot(load.into)] = memory.load(cell, edit state, edit @symbols)
+  value = memory.load(cell, edit state, edit @symbols)
+  text = @function.slots[load.into].text
+  if is_entry_value(cell, value, @symbols) and not text.contains("[") { @symbols.name(value, text) }
+  state.values[:slot(load.into)] = value
+}
+
+fn is_entry_value(cell: Cell, value: Linear, symbols: Symbols) -> Bool {
+  value.as_symbol() is some(symbol) and symbols.details[symbol].origin == :loaded(cell)
 }
 
 fn Walk.store(edit self, store: Store, edit state: State) {
@@ -180,6 +193,7 @@ fn Walk.read(edit self, at: Size, read: Read, edit state: State) {
   }
 
   for demand in piece.unmet(state, @symbols) { @gaps.push(@gap(at, read.site, demand, state)) }
+  for demand in piece.demands() { @reach.add(demand.margin, state.facts, @symbols) }
   state.values[:slot(read.into)] = piece.length()
 }
 

@@ -5,6 +5,7 @@ part of walk
 data Binding {
   callee: read Function,
   callee_symbols: read Symbols,
+  texts: List<Text>,
   arguments: List<Linear>,
   bound: Map<Symbol, Linear> = Map(),
 }
@@ -28,7 +29,15 @@ fn Binding.value_of(edit self, symbol: Symbol, edit state: State, edit symbols: 
   details = @callee_symbols.details[symbol]
   match details.origin {
     :parameter(slot) => @arguments[@callee.parameters.find(slot) else panic("it's a parameter")]
-    :loaded(cell) => memory.load(@cell(cell, edit state, edit symbols), edit state, edit symbols)
+    :loaded(cell) => {
+      own_cell = @cell(cell, edit state, edit symbols)
+      value = memory.load(own_cell, edit state, edit symbols)
+      if is_entry_value(own_cell, value, symbols) and @own_name(symbol) is some(name) {
+        symbols.name(value, name)
+      }
+
+      value
+    }
     :allocated => symbols.allocation()
 
     // The callee couldn't tell whether `offset + 4` wraps around, but the caller often can.
@@ -37,11 +46,40 @@ fn Binding.value_of(edit self, symbol: Symbol, edit state: State, edit symbols: 
       right = @translate(operation.right, edit state, edit symbols)
       arithmetic.compute(Operation { ..operation, left, right }, edit state, edit symbols)
     }
-    :computed(_) | :passes | :unknown => symbols.add(
-      Details { origin: :unknown, kind: details.kind, is_from_record: details.is_from_record },
-      @callee_symbols.ranges[symbol],
-    )
+    :computed(_) | :passes | :unknown => {
+      whole =
+        details.slice.map(slice => @translate(linear.of_symbol(slice), edit state, edit symbols))
+      slice = if whole is some(length) { symbols.slice_behind(length) } else { none }
+      symbols.add(
+        Details {
+          origin: :unknown,
+          kind: details.kind,
+          is_from_record: details.is_from_record,
+          slice,
+        },
+        @callee_symbols.ranges[symbol],
+      )
+    }
   }
+}
+
+// What the callee knows as `r.buf` is `d.input.buf` to a caller that passed `&d.input` for r.
+fn Binding.own_name(self, symbol: Symbol) -> Text? {
+  name = try @callee_symbols.names.get(symbol)
+  for index, slot in @callee.parameters {
+    (inside, outside) = (@callee.slots[slot].text, @texts[index])
+    if inside == "" or outside == "" { continue }
+    if name == pointee(inside) { return pointee(outside) }
+    if name.strip_prefix("{inside.trim_prefix("&")}.") is some(path) {
+      return "{outside.trim_prefix("&")}.{path}"
+    }
+  }
+
+  none
+}
+
+fn pointee(pointer: Str) -> Text {
+  if pointer.strip_prefix("&") is some(name) { name } else { "*{pointer}" }
 }
 
 fn Binding.cell(edit self, cell: Cell, edit state: State, edit symbols: Symbols) -> Cell {
@@ -85,6 +123,7 @@ fn Walk.call(edit self, at: Size, call: Call, take state: State) -> List<State> 
   var binding = Binding {
     callee: @program.functions[call.function],
     callee_symbols: callee.symbols,
+    texts: call.texts,
     arguments: call.arguments.map(argument => @value(argument, edit state)),
   }
 
@@ -97,6 +136,18 @@ fn Walk.call(edit self, at: Size, call: Call, take state: State) -> List<State> 
   @uses.add(SummaryId { function: call.function, variant })
   summary = callee.summaries[variant]
   for need in summary.needs { @check_need(at, call, need, edit binding, edit state) }
+  for margin in binding.facts(summary.reach.margins, edit state, edit @symbols) {
+    @reach.add(margin, state.facts, @symbols)
+  }
+
+  for length in binding.facts(
+    summary.reach.varying.map(linear.of_symbol),
+    edit state,
+    edit @symbols,
+  ) {
+    if @symbols.slice_behind(length) is some(slice) { @reach.varying.push_unique(slice) }
+  }
+
   summary.exits.filter_map(exit => @leave_by(exit, call, copy binding, copy state))
 }
 

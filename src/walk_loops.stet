@@ -29,6 +29,7 @@ fn Walk.repeat(edit self, from: Size, to: Size, take states: List<State>) {
   var entry = merge.join(states, @function.slots, edit @symbols)
   var outside = replace(edit @waiting, Map())
   gap_count = @gaps.size
+  reach = copy @reach
   @loop_depth += 1
 
   var returns = @follow(from, to, [entry])
@@ -41,9 +42,10 @@ fn Walk.repeat(edit self, from: Size, to: Size, take states: List<State>) {
   while not is_settled {
     if has_new_drifts { @add_bounds(edit guess, entry, returns) }
     @gaps.truncate(gap_count)
+    @reach = copy reach
     @waiting.clear()
 
-    start = @start_of_pass(guess, entry)
+    start = @start_of_pass(guess, entry, returns)
     returns = @follow(from, to, [start])
     has_new_drifts = guess.weaken_drifts(start, returns)
     is_settled = not has_new_drifts and not guess.weaken_bounds(returns, @symbols)
@@ -104,7 +106,7 @@ fn Guess.is_falling(self, relation: Relation) -> Bool {
   }
 }
 
-fn Walk.start_of_pass(edit self, guess: Guess, entry: State) -> State {
+fn Walk.start_of_pass(edit self, guess: Guess, entry: State, returns: [State]) -> State {
   var start = State { ..entry, values: Map() }
   passes = @symbols.add(Details { origin: :passes, kind: :int }, Range { low: 0, high: max_passes })
   for place, drift in guess.drifts {
@@ -113,7 +115,8 @@ fn Walk.start_of_pass(edit self, guess: Guess, entry: State) -> State {
     start.values[place] = match drift {
       :fixed => first
       :by_steps(step) => first.plus(passes.times(step))
-      :free => @symbols.unknown(kind)
+      :free =>
+        @symbols.one_of([first] + returns.filter_map(state => copy state.values.get(place)), kind)
     }
 
     if drift is :by_steps(_) {

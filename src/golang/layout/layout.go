@@ -13,7 +13,9 @@ type Part struct {
 	Field string // the last name in the path, if there's one
 }
 
-func (p Part) IsLike(other Part) bool { return p.Kind == other.Kind }
+func (p Part) IsLike(other Part) bool {
+	return p.Kind == other.Kind || p.Kind+"64" == other.Kind || p.Kind == other.Kind+"64"
+}
 
 var numberKinds = map[types.BasicKind]string{
 	types.Int: "int", types.Int8: "int8", types.Int16: "int16", types.Int32: "int32", types.Int64: "int64",
@@ -24,6 +26,9 @@ var numberKinds = map[types.BasicKind]string{
 // NumberKind returns "" for a type that isn't an integer.
 func NumberKind(t types.Type) string {
 	if basic, is := Core(t).(*types.Basic); is {
+		if basic.Kind() == types.Int && types.Unalias(t) != basic { // A check would have to convert it.
+			return "int64"
+		}
 		return numberKinds[basic.Kind()]
 	}
 	return ""

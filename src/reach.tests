@@ -1,0 +1,38 @@
+import ./samples { report_lines }
+
+fn needs(source: Str) -> List<Text> { report_lines(source, " needs ") }
+
+test "a function needs as many bytes as its reads reach, through reslicing and helpers" {
+  expect needs("""
+    func word(b []byte, at int) uint16 \{ return binary.BigEndian.Uint16(b[at:at+2]) }
+    func pairs(b []byte, n int) \{ for i := range n \{ word(b, 2*i) } }
+    func Decode(b []byte) \{ if len(b) >= 20 \{ b = b[4:]; word(b, 0); pairs(b[2:], 3) } }
+    """)
+    == [
+      "word needs at+2 bytes of b, and relies on its callers for at >= 0 && len(b) >= at+2",
+      "pairs needs 2*n bytes of b, and relies on its callers for len(b) >= 2*n",
+      "Decode needs 12 bytes of b, and checks for them itself",
+    ]
+}
+
+test "a need that depends on the record is said to vary" {
+  expect needs(`func Name(b []byte) { _ = b[3:][:b[2]] }`)
+    == ["Name needs 3 bytes of b plus a varying number"]
+  expect needs(
+    `func All(b []byte) { for len(b) > 1 && len(b) > int(b[1])+1 { b = b[2+int(b[1]):] } }`
+  ) == ["All needs a varying number of bytes of b, and checks for them itself"]
+}
+
+test "a field is named as each function knows it" {
+  expect needs("""
+    type decoder struct \{ input reader }
+    func (r *reader) skip() \{ r.buf = r.buf[4:] }
+    func (d *decoder) both() \{ d.input.skip(); d.input.skip() }
+    func Decode(d *decoder) \{ if len(d.input.buf) > 7 \{ d.both() } }
+    """)
+    == [
+      "reader.skip needs 4 bytes of r.buf, and relies on its callers for len(r.buf) >= 4",
+      "decoder.both needs 8 bytes of d.input.buf, and relies on its callers for len(d.input.buf) >= 8",
+      "Decode needs 8 bytes of d.input.buf, and checks for them itself",
+    ]
+}

@@ -1,0 +1,97 @@
+// Writes sums as Go expressions of type int. Each function returns none if a symbol has no name.
+import ./code { Operator }
+import ./linear { Linear, Symbol }
+import ./symbols { Operation, Symbols }
+
+// Deeper expressions would be too long to read.
+const max_depth_shown = 8
+
+pub fn sum_text(sum: Linear, symbols: Symbols) -> Text? {
+  var text = ""
+  for term in sum.terms.sorted_by(term => term.factor < 0) {
+    if term.factor < 0 { text.add("-") } else if text != "" { text.add("+") }
+    if term.factor.abs() != 1 { text.add("{term.factor.abs()}*") }
+    text.add(try int_text(term.symbol, symbols))
+  }
+
+  if text == "" or sum.constant < 0 { return "{text}{sum.constant}" }
+  if sum.constant > 0 { "{text}+{sum.constant}" } else { text }
+}
+
+// Splits a margin into the two sides of `left >= right`, with no negative terms.
+pub fn sides(margin: Linear) -> (Linear, Linear) {
+  left = Linear { terms: margin.terms.filter(term => term.factor > 0) }
+  if left.terms.is_empty() or margin.constant > 0 and left.terms.size < margin.terms.size {
+    with_constant = left.shifted(margin.constant)
+    return (with_constant, with_constant.minus(margin))
+  }
+
+  (left, left.minus(margin))
+}
+
+pub fn requirement(margin: Linear, symbols: Symbols) -> Text? {
+  (left, right) = sides(margin)
+  "{try sum_text(left, symbols)} >= {try sum_text(right, symbols)}"
+}
+
+fn int_text(symbol: Symbol, symbols: Symbols) -> Text? {
+  details = symbols.details[symbol]
+  text = try own_text(symbol, symbols)
+  match details.kind {
+    :length => "len({text})"
+    :int => if details.origin is :computed(_) { "({text})" } else { text }
+    :flag | :address => none
+    else => "int({text})"
+  }
+}
+
+// The expression has the symbol's own type. For a length, it's the slice.
+pub fn own_text(symbol: Symbol, symbols: Symbols) -> Text? {
+  if symbols.names.get(symbol) is some(name) { return name }
+  details = symbols.details[symbol]
+  :computed(operation) = details.origin else return none
+  if details.depth > max_depth_shown or details.kind is :length | :address { return none }
+  if operation.operator is :convert {
+    return "{operation.kind}({try sum_text(operation.left, symbols)})"
+  }
+
+  // Two names may have types of their own, which Go wouldn't mix.
+  is_by_constant = operation.right.as_constant() is not none
+  left = try operand_text(operation.left, operation, is_by_constant, symbols)
+  right = if is_by_constant or operation.operator is :shift_left | :shift_right {
+    "{try operand_text(operation.right, Operation { ..operation, kind: :int }, true, symbols)}"
+  } else {
+    try operand_text(operation.right, operation, false, symbols)
+  }
+
+  "{left} {sign(operation.operator)} {right}"
+}
+
+fn operand_text(sum: Linear, operation: Operation, may_keep_type: Bool, symbols: Symbols) -> Text? {
+  if may_keep_type and sum.as_constant() is some(number) and operation.kind is :int {
+    return "{number}"
+  }
+
+  if sum.as_symbol() is some(symbol) and (may_keep_type or operation.kind is :int) {
+    if symbols.details[symbol].kind == operation.kind and symbols.names.get(symbol) is some(name) {
+      return name
+    }
+  }
+
+  "{operation.kind}({try sum_text(sum, symbols)})"
+}
+
+table sign(operator: Operator) -> Str {
+  :add         => "+"
+  :subtract    => "-"
+  :multiply    => "*"
+  :divide      => "/"
+  :remainder   => "%"
+  :bit_and     => "&"
+  :bit_or      => "|"
+  :bit_xor     => "^"
+  :bit_clear   => "&^"
+  :shift_left  => "<<"
+  :shift_right => ">>"
+  :convert     => ""
+}
