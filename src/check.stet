@@ -4,7 +4,7 @@ import ./finding { Finding }
 import ./linear { Linear, Symbol }
 import ./summary { Summary, SummaryId }
 import ./symbols { Symbols }
-import ./walk
+import ./walk { Run }
 
 // Far more than any length, and small enough that arithmetic on it doesn't wrap around.
 const max_offset = 1 << 50
@@ -15,7 +15,7 @@ const max_offsets = 8
 // A call uses the first summary whose assumptions it meets. The last has none.
 pub data Checked { symbols: Symbols, summaries: List<Summary> }
 
-pub data Results { functions: List<Checked?>, findings: List<Finding> }
+pub data Results { functions: List<Checked?>, runs: List<Run> }
 
 pub fn check(program: Program) -> Results {
   var functions = List.filled<Checked?>(program.functions.size, none)
@@ -28,7 +28,11 @@ pub fn check(program: Program) -> Results {
     if is_exposed { used.push(SummaryId { function: index, variant: 0 }) }
   }
 
-  Results { findings: finding.worst_of_each(uncovered_in(functions, used)), functions }
+  findings = uncovered_in(functions, used).sorted_by(found => (found.function, found.step))
+  runs = findings
+    .chunks_by(found => found.function)
+    .flat_map(own => walk.runs(program, own[0].function, own, functions))
+  Results { functions, runs }
 }
 
 // Only the summaries that some call from outside may end up in count.

@@ -72,6 +72,13 @@ pub data Call {
   results: List<SlotId>,
 }
 
+// Where a statement starts, or a condition that's evaluated by itself.
+pub data Statement {
+  position: Position,
+  has_room_before: Bool,  // Another statement could go there, as it couldn't before an `else if`.
+  follows_branch: Bool,   // The statement before it may run without it, or it without that one.
+}
+
 pub type Label = Size
 pub type Comparison = less | equal
 
@@ -85,6 +92,7 @@ pub data Branch {
 
 // A jump only goes forward.
 pub type Step =
+  | statement(Statement)
   | assign(Assign)
   | compute(Compute)
   | unknown(SlotId)   // The slot gets any value of its kind.

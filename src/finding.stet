@@ -10,8 +10,9 @@ pub data Finding {
   fault: Fault,
   shortfall: Constant,  // how far below zero the margin may be
   is_sized_by_record: Bool,
-  cause: Site? = none,       // for a call, the read that it leads to
-  caller: Position? = none,  // for a read in a helper, a call that doesn't cover it
+  cause: Site? = none,            // for a call, the read that it leads to
+  callee_margin: Linear? = none,  // for a call, the need that it doesn't meet
+  caller: Position? = none,       // for a read in a helper, a call that doesn't cover it
 }
 
 // A demand that one path doesn't meet. It's only reported if the callers don't meet it either.

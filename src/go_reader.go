@@ -272,8 +272,31 @@ func (l *lowering) inMemory(variable types.Object, address Operand) place {
 // ---- Statements ----
 
 func (l *lowering) statements(list []ast.Stmt) {
+	followsBranch := true
 	for _, each := range list {
+		l.emit(StepStatement{Statement{Position: l.position(each.Pos()), HasRoomBefore: true, FollowsBranch: followsBranch}})
 		l.statement(each)
+		switch each.(type) {
+		case *ast.AssignStmt, *ast.DeclStmt, *ast.ExprStmt, *ast.IncDecStmt:
+			followsBranch = false
+		default:
+			followsBranch = true
+		}
+	}
+}
+
+// markPart marks where a part of a statement starts, if there's such a part.
+func (l *lowering) markPart(part ast.Node, followsBranch bool) {
+	if part != nil {
+		l.emit(StepStatement{Statement{Position: l.position(part.Pos()), FollowsBranch: followsBranch}})
+	}
+}
+
+// header lowers the statement that may come first in an if or a switch, ahead of next.
+func (l *lowering) header(first ast.Stmt, next ast.Node) {
+	if first != nil {
+		l.statement(first)
+		l.markPart(next, false)
 	}
 }
 
@@ -439,9 +462,12 @@ func (l *lowering) choose(test func(ifTrue, ifFalse int), whenTrue, whenFalse fu
 }
 
 func (l *lowering) ifStatement(s *ast.IfStmt) {
-	l.statement(s.Init)
+	l.header(s.Init, s.Cond)
 	test := func(ifTrue, ifFalse int) { l.condition(s.Cond, ifTrue, ifFalse) }
-	l.choose(test, func() { l.statement(s.Body) }, func() { l.statement(s.Else) })
+	l.choose(test, func() { l.statement(s.Body) }, func() {
+		l.markPart(s.Else, true)
+		l.statement(s.Else)
+	})
 }
 
 func (l *lowering) condition(e ast.Expr, ifTrue, ifFalse int) {
@@ -541,7 +567,7 @@ func (l *lowering) truth(e ast.Expr) value {
 
 func (l *lowering) switchStatement(s *ast.SwitchStmt) {
 	name := l.takeName()
-	l.statement(s.Init)
+	l.header(s.Init, s.Tag)
 	var tag value
 	if s.Tag != nil {
 		l.evaluateEarly(s.Tag)
@@ -559,6 +585,7 @@ func (l *lowering) switchStatement(s *ast.SwitchStmt) {
 			otherwise = bodies[i]
 		}
 		for _, each := range clause.(*ast.CaseClause).List {
+			l.markPart(each, true)
 			next := l.label()
 			if s.Tag == nil {
 				l.condition(each, bodies[i], next)
@@ -581,7 +608,7 @@ func (l *lowering) switchStatement(s *ast.SwitchStmt) {
 
 func (l *lowering) typeSwitch(s *ast.TypeSwitchStmt) {
 	name := l.takeName()
-	l.statement(s.Init)
+	l.header(s.Init, s.Assign)
 	switch header := s.Assign.(type) {
 	case *ast.AssignStmt:
 		l.evaluateAll(header.Rhs...)
@@ -599,6 +626,7 @@ func (l *lowering) typeSwitch(s *ast.TypeSwitchStmt) {
 
 func (l *lowering) selectStatement(s *ast.SelectStmt) {
 	l.anyClause(l.takeName(), s.Body.List, false, func(clause ast.Stmt) []ast.Stmt {
+		l.markPart(clause, true)
 		l.statement(clause.(*ast.CommClause).Comm)
 		return clause.(*ast.CommClause).Body
 	})
@@ -648,6 +676,7 @@ func (l *lowering) labeled(s *ast.LabeledStmt) {
 		l.emit(StepRestart{})
 	}
 	l.ownName = name
+	l.markPart(s.Stmt, true)
 	l.statement(s.Stmt)
 }
 
@@ -697,10 +726,14 @@ func (l *lowering) forStatement(s *ast.ForStmt) {
 	l.statement(s.Init)
 	begin := func(goOn, end int) {
 		if s.Cond != nil {
+			l.markPart(s.Cond, true)
 			l.condition(s.Cond, goOn, end)
 		}
 	}
-	l.loop(name, begin, s.Body, func() { l.statement(s.Post) })
+	l.loop(name, begin, s.Body, func() {
+		l.markPart(s.Post, true)
+		l.statement(s.Post)
+	})
 }
 
 func (l *lowering) rangeStatement(s *ast.RangeStmt) {
@@ -735,6 +768,7 @@ func (l *lowering) rangeStatement(s *ast.RangeStmt) {
 			l.emit(StepLabel{inside})
 			key = index
 		}
+		l.markPart(s.Key, true)
 		l.declareNew(s.Key, s.Value)
 		l.receive(s.Key, key)
 		l.receive(s.Value, nil)

@@ -62,7 +62,7 @@ fn run(options: Options) -> u8 {
   for warning in program.warnings { warn("warning: {warning}") }
   results = check.check(program)
   io.write_stdout(report.text(program, results))
-  if results.findings.is_empty() { 0 } else { 1 }
+  if results.runs.is_empty() { 0 } else { 1 }
 }
 
 fn main() -> u8 {

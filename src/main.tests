@@ -27,8 +27,10 @@ test "a folder's packages are read together, without its tests" with scenarios {
       exit_code: 1,
       stdout: """
         app/trip/trip.go:3:23: uncovered: wire.Tag(b[:0]) can be 1 byte short, for b[0] at app/wire/wire.go:2:26
+        app/trip/trip.go:3:23: fix: no length check can protect the read above, as the bounds themselves are wrong
         app/wire/wire.go:2:6: Tag needs 1 byte of b
         app/wire/wire.go:2:26: uncovered: b[0] can be 1 byte short
+        app/wire/wire.go:2:22: fix: to protect the read above, before this statement, reject the record if len(b) < 1
         Checked 2 files, and found 2 uncovered reads.
 
         """,

@@ -4,21 +4,25 @@ import ./code { Function, Program }
 import ./finding { Finding }
 import ./reach { Extent }
 import ./spelling
+import ./walk { Run }
 
 // Past this, a shortfall only reflects how large a type is.
 const max_shown_shortfall = 1 << 20
 
 pub fn text(program: Program, results: Results) -> Text {
   var output = ""
-  findings = results.findings.group_by(finding => finding.function)
+  runs = results.runs.group_by(run => run.findings[0].function)
   for index, function in program.functions {
     checked = results.functions[index] else panic("every function is checked")
     if needs_line(function, checked) is some(line) { output.add(line) }
-    for finding in findings.get(index) else [] { output.add(finding_line(finding)) }
+    for run in runs.get(index) else [] {
+      for finding in run.findings { output.add(finding_line(finding)) }
+      output.add(fix_line(run))
+    }
   }
 
   files = program.file_count.with_noun("file", "files")
-  reads = results.findings.size.with_noun("uncovered read", "uncovered reads")
+  reads = results.runs.sum(run => run.findings.size).with_noun("uncovered read", "uncovered reads")
   output + "Checked {files}, and found {reads}.\n"
 }
 
@@ -66,6 +70,29 @@ fn finding_line(finding: Finding) -> Text {
   if finding.cause is some(read) { line.add(", for {read.text} at {read.position.shown()}") }
   if finding.caller is some(call) { line.add(", when reached from {call.shown()}") }
   line + "\n"
+}
+
+fn fix_line(run: Run) -> Text {
+  reads = if run.findings.size == 1 {
+    "the read above"
+  } else {
+    "the {run.findings.size} reads above"
+  }
+
+  place = if run.start.has_room_before {
+    "before this statement"
+  } else {
+    "before this is evaluated"
+  }
+
+  advice = match run.remedy {
+    :reject_if(condition) => "to protect {reads}, {place}, reject the record if {condition}"
+    :split_statement =>
+      "split this up, so that the size or the slice is in a variable that can be checked"
+    :change_bounds => "no length check can protect {reads}, as the bounds themselves are wrong"
+  }
+
+  "{run.start.position.shown()}: fix: {advice}\n"
 }
 
 fn problem(finding: Finding) -> Text {

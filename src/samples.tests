@@ -21,12 +21,14 @@ pub fn uncovered_in(body: Str) -> List<Text> {
 }
 
 pub fn uncovered(source: Str) -> List<Text> {
-  check.check(program_of("{source}\n{declarations}")).findings.map(finding => {
-    match finding.fault {
-      :runs_past if finding.shortfall < 1 << 20 => "{finding.site.text} by {finding.shortfall}"
-      else => "{finding.site.text} {finding.fault}"
-    }
-  })
+  check.check(program_of("{source}\n{declarations}")).runs
+    .flat_map(run => copy run.findings)
+    .map(finding => {
+      match finding.fault {
+        :runs_past if finding.shortfall < 1 << 20 => "{finding.site.text} by {finding.shortfall}"
+        else => "{finding.site.text} {finding.fault}"
+      }
+    })
 }
 
 // Gives the lines of the report that have this text, without their positions.

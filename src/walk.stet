@@ -1,16 +1,17 @@
 // Follows every path through a function, and finds the reads that the checks before them don't
 // cover.
-part walk_calls, walk_loops
+part walk_calls, walk_loops, walk_runs
 
 import ./arithmetic
 import ./bounds { Demand, Piece }
 import ./check { Checked }
 import ./code {
   Assign, Branch, Call, Compute, Function, Kind, Label, Load, Location, Operand, Program, Read,
-  Site, Slot, SlotId, Store,
+  Site, Slot, SlotId, Statement, Store,
 }
 import ./facts { Range }
 import ./finding { Finding, Gap }
+import ./guard { Guard, Remedy }
 import ./linear { Constant, Factor, Linear, Symbol }
 import ./memory { Cell, Write }
 import ./merge { Relation }
@@ -21,6 +22,9 @@ import ./symbols { Details, Operation, Symbols, range_of_kind }
 
 // Paths are followed one by one until there are more than this, and are then merged.
 const max_paths = 8
+
+// Which values from memory are given the names that they're loaded by.
+type Naming = nothing | fields | everything
 
 data Walk {
   program: read Program,
@@ -33,6 +37,8 @@ data Walk {
   uses: Set<SummaryId> = Set(),
   waiting: Map<Label, List<State>> = Map(),  // the paths that have jumped ahead
   loop_depth: Int = 0,
+  naming: Naming = :fields,
+  is_midway: Bool = false,  // It began at a statement, so every variable is like a parameter.
 }
 
 pub fn summarize(
@@ -78,6 +84,7 @@ fn Walk.follow(edit self, from: Size, to: Size, take states: List<State>) -> Lis
     at = next
     next += 1
     match @function.steps[at] {
+      :statement(_) => {}
       :assign(assign) => for edit state in states { @assign(assign, edit state) }
       :compute(compute) => for edit state in states { @compute(compute, edit state) }
       :unknown(slot) => for edit state in states { _ = @set_unknown(slot, edit state) }
@@ -139,7 +146,9 @@ fn Walk.load(edit self, load: Load, edit state: State) {
   cell = @cell(load.from, edit state)
   value = memory.load(cell, edit state, edit @symbols)
   text = @function.slots[load.into].text
-  if is_entry_value(cell, value, @symbols) and not text.contains("[") { @symbols.name(value, text) }
+  is_named = @naming is :everything
+    or (@naming is :fields and not cell.is_record_data() and not text.contains("["))
+  if is_named and is_entry_value(cell, value, @symbols) { @symbols.name(value, text) }
   state.values[:slot(load.into)] = value
 }
 
@@ -174,6 +183,7 @@ fn Walk.value(edit self, operand: Operand, edit state: State) -> Linear {
 
 fn Walk.slot_value(edit self, slot: SlotId, edit state: State) -> Linear {
   if state.values.get(:slot(slot)) is some(known) { return known }
+  if @is_midway { return @parameter(slot) }
   @set_unknown(slot, edit state)
 }
 
@@ -186,15 +196,18 @@ fn Walk.set_unknown(edit self, slot: SlotId, edit state: State) -> Linear {
 // Nothing is learned from a read, even though the program only goes on if it succeeds. Each has to
 // be covered by checks.
 fn Walk.read(edit self, at: Size, read: Read, edit state: State) {
-  piece = Piece {
+  piece = @piece(read, edit state)
+  for demand in piece.unmet(state, @symbols) { @gaps.push(@gap(at, read.site, demand, state)) }
+  for demand in piece.demands() { @reach.add(demand.margin, state.facts, @symbols) }
+  state.values[:slot(read.into)] = piece.length()
+}
+
+fn Walk.piece(edit self, read: Read, edit state: State) -> Piece {
+  Piece {
     slice_length: @value(read.length, edit state),
     from: @value(read.from, edit state),
     to: read.to.map(to => @value(to, edit state)),
   }
-
-  for demand in piece.unmet(state, @symbols) { @gaps.push(@gap(at, read.site, demand, state)) }
-  for demand in piece.demands() { @reach.add(demand.margin, state.facts, @symbols) }
-  state.values[:slot(read.into)] = piece.length()
 }
 
 fn Walk.gap(self, at: Size, site: Site, demand: Demand, state: State) -> Gap {

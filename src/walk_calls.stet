@@ -111,6 +111,17 @@ fn Binding.value(
   }
 }
 
+fn Walk.bind(edit self, call: Call, callee: Checked, edit state: State) -> Binding {
+  from self, callee
+
+  Binding {
+    callee: @program.functions[call.function],
+    callee_symbols: callee.symbols,
+    texts: if @naming is :nothing { call.texts.map(_ => "") } else { call.texts },
+    arguments: call.arguments.map(argument => @value(argument, edit state)),
+  }
+}
+
 // Returns the paths that come back from the call.
 fn Walk.call(edit self, at: Size, call: Call, take state: State) -> List<State> {
   // There's no summary yet in a recursion, and then the callee has to do its own checks.
@@ -120,13 +131,7 @@ fn Walk.call(edit self, at: Size, call: Call, take state: State) -> List<State> 
     return [state]
   }
 
-  var binding = Binding {
-    callee: @program.functions[call.function],
-    callee_symbols: callee.symbols,
-    texts: call.texts,
-    arguments: call.arguments.map(argument => @value(argument, edit state)),
-  }
-
+  var binding = @bind(call, callee, edit state)
   variant = callee.summaries.find_where(summary => {
     summary.assumptions.all(
       fact => state.implies(binding.value(fact, :int, edit state, edit @symbols), @symbols)
@@ -171,6 +176,7 @@ fn Walk.check_need(
 
   var gap = @gap(at, call.site, Demand { fault: need.demand.fault, margin }, reaching)
   gap.finding.cause = need.read
+  gap.finding.callee_margin = need.demand.margin
   gap.culprit = need.culprit
   @gaps.push(gap)
 }

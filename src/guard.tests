@@ -1,0 +1,77 @@
+import ./samples { report_lines, uncovered }
+
+const helpers = """
+  func word(b []byte) uint16 \{ return binary.BigEndian.Uint16(b) }
+  func (r *reader) next(n int) []byte \{ taken := r.buf[:n]; r.buf = r.buf[n:]; return taken }
+  func callBoth() \{ word(make([]byte, 2)); new(reader).next(0) }
+  """
+
+fn source_of(body: Str) -> Text {
+  "func Decode(b []byte, at, n int, r *reader) \{\n{body}\n}\n{helpers}"
+}
+
+fn checks_for(body: Str) -> List<Text> {
+  report_lines(source_of(body), "fix: ").map(line => Text(line.cut_text("record if ").1 else line))
+}
+
+// Each case has what comes before the run, the run, and its check.
+test "one check protects a whole run, and asks for no more than it needs" {
+  (before, run, check) = each(
+    ("", "_ = b[0]; _ = b[7]; _ = b[2:4]", "len(b) < 8"),
+    ("", "b = b[4:]; word(b); b = b[2:]; word(b[1:])", "len(b) < 9"),
+    ("", "r.next(2); word(r.next(2)); r.next(1)", "len(r.buf) < 5"),
+    ("", "if b[0] == 1 && b[1] == 2 \{ return }", "len(b) < 2"),
+    ("", "_ = b[1:1+int(b[0])]", "len(b) < 1 || len(b) < int(b[0])+1"),
+    ("size := uint16(n)", "_ = b[:size]; word(b[size:])", "len(b) < int(size)+2"),
+    ("size := uint8(n)", "_ = b[2:size+2]", "int(size + 2) < 2 || len(b) < int(size + 2)"),
+    ("size := uint8(n)", "_ = b[:4*int(size&15)]", "len(b) < 4*int(size & 15)"),
+    ("", "_ = b[len(b)-4:]", "len(b) < 4"),
+    ("var name [16]byte; size := uint8(n)", "_ = name[:size]", "16 < int(size)"),
+    ("", "_ = b[at:at+4]", "at < 0 || len(b)-4 < at"),
+    ("if at < 0 || at+4 > len(b) \{ return }", "_ = b[at]", "len(b)-1 < at"),
+    ("", "_ = b[at:at+n]", "at < 0 || len(b) < at || n < 0 || len(b) < n || len(b) < at+n"),
+    (
+      "size := uint64(n)",
+      "_ = b[:8+size]",
+      "uint64(len(b)) < uint64(size) || len(b)-8 < int(size)",
+    ),
+  )
+
+  expect checks_for("{before}; {run}") == [check]
+  expect uncovered(source_of("{before}; if {check} \{ return }; {run}")) == []
+}
+
+test "a run ends at a branch, and where a later statement reads a size" {
+  expect checks_for("if b[0] == 0 \{ return }; _ = b[9]") == ["len(b) < 1", "len(b) < 10"]
+  expect checks_for("_ = b[0]; size := int(b[1]); _ = b[2:2+size]; _ = b[2+size]")
+    == ["len(b) < 2", "len(b) < size+3"]
+
+  expect checks_for("for i := range 9 \{ word(b[2*i:]) }") == ["len(b) < 2*i+2"]
+}
+
+test "where no check would do, the report says so" {
+  expect checks_for("r.next(int(word(r.next(2))))") == [
+    "len(r.buf) < 2",
+    "fix: split this up, so that the size or the slice is in a variable that can be checked",
+  ]
+
+  expect checks_for("word(b[:1])") == [
+    "len(b) < 1",
+    "fix: no length check can protect the read above, as the bounds themselves are wrong",
+  ]
+}
+
+test "a read that depends on the record is fixed in its helper, and not at the call" {
+  source = """
+    func name(b []byte) []byte \{
+      size := int(b[0])
+      return b[1:][:size]
+    }
+    func Decode(b []byte) \{ if len(b) > 4 \{ name(b) } }
+    """
+
+  expect report_lines(source, "t.go:3:") == [
+    "uncovered: b[1:][:size] can be 251 bytes short, by a size from the record, when reached from t.go:5:41",
+    "fix: to protect the read above, before this statement, reject the record if len(b) < size+1",
+  ]
+}

@@ -1,0 +1,119 @@
+// Groups a function's uncovered reads into runs that one check can protect. Each run is followed
+// again from its first statement with nothing known, so that what its reads need comes out in terms
+// of the variables that are there.
+part of walk
+
+// No length or 32-bit size comes near this, so it's a sign of an unchecked 64-bit number.
+const huge_shortfall = 1 << 60
+
+pub data Run {
+  start: Statement,
+  findings: List<Finding>,  // the worst for each read
+  remedy: Remedy,
+}
+
+// The findings have to be in the order of their steps.
+pub fn runs(program: Program, index: Size, findings: [Finding], checked: [Checked?]) -> List<Run> {
+  reads = findings.chunks_by(found => found.step).map(alike => copy alike)
+  var found = List<Run>(), done = 0
+  while done < reads.size {
+    var walk = Walk {
+      program,
+      index,
+      function: program.functions[index],
+      checked,
+      symbols: Symbols.new(),
+      is_midway: true,
+    }
+
+    run = walk.longest_run(reads[done..])
+    done += run.findings.size
+    found.push(run)
+  }
+
+  found
+}
+
+// Each item of `reads` has the findings for one step. The run has at least the first.
+fn Walk.longest_run(edit self, reads: [List<Finding>]) -> Run {
+  steps = @function.steps
+  first = steps[..reads[0][0].step].find_last_where(step => step is :statement(_))
+    else panic("a read is in a statement")
+  :statement(start) = steps[first] else panic("it was just found")
+
+  var states: List<State> = [State {}], guard = Guard {}, count = 0
+  @naming = :everything
+  for at in first + 1..steps.size {
+    if count == reads.size { break }
+    if at == reads[count][0].step {
+      guard = @extended(guard, reads[count], edit states) else break
+      count += 1
+    }
+
+    match steps[at] {
+      :statement(next) if next.follows_branch => break
+      :repeat(_) | :restart => break
+      :statement(_) => @naming = :nothing
+      else => {}
+    }
+
+    states = @follow(at, at + 1, states)
+
+    // A check can only read the record where the statement would have read the same bytes.
+    has_moved_on =
+      steps[at] is :branch(_) | :fork(_) or states.any(state => not state.writes.is_empty())
+    if @naming is :everything and has_moved_on { @naming = :fields }
+  }
+
+  findings = finding.worst_of_each(reads[..max(count, 1)].flat_map(alike => copy alike))
+  Run {
+    start,
+    findings,
+    remedy: if count == 0 { :split_statement } else { guard.remedy(@symbols) },
+  }
+}
+
+// Returns a guard that protects one more read, or none if its needs can't be written at the start.
+fn Walk.extended(edit self, guard: Guard, findings: [Finding], edit states: List<State>) -> Guard? {
+  var wider = copy guard
+  may_overflow = findings.any(found => found.shortfall > huge_shortfall)
+  for edit state in states {
+    (failed, all) = @margins(findings, edit state)
+
+    // If the bounds may have wrapped around, so may those that seem to be covered.
+    has_wrapped = may_overflow and all.any(margin => @symbols.unwrapped(margin) != margin)
+    margins = if has_wrapped { all + failed } else { failed }
+    if not wider.add(margins.map(margin => @symbols.unwrapped(margin)), may_overflow, @symbols) {
+      return none
+    }
+  }
+
+  // A read that no length would help is a run by itself, so that it doesn't spoil the others'
+  // check.
+  if not guard.is_empty() and (wider.is_hopeless() or guard.is_hopeless()) { return none }
+  wider
+}
+
+// Returns the margins that a step's findings are about, and then all of that step's margins.
+fn Walk.margins(edit self, findings: [Finding], edit state: State) -> (List<Linear>, List<Linear>) {
+  match @function.steps[findings[0].step] {
+    :read(read) => {
+      demands = @piece(read, edit state).demands()
+      failed = demands.filter(demand => findings.any(found => found.fault == demand.fault))
+      (failed.map(demand => copy demand.margin), demands.map(demand => copy demand.margin))
+    }
+    :call(call) => {
+      callee = @checked[call.function] else panic("only a summary has needs")
+      var binding = @bind(call, callee, edit state)
+      failed = findings.filter_map(found => copy found.callee_margin)
+      all = callee.summaries[0].needs
+        .filter(need => need.culprit is none)
+        .map(need => copy need.demand.margin)
+      (
+        failed.map(margin => binding.value(margin, :int, edit state, edit @symbols)),
+        all.map(margin => binding.value(margin, :int, edit state, edit @symbols)),
+      )
+    }
+    else => panic("only reads and calls have findings")
+  }
+}
