@@ -23,6 +23,10 @@ pub fn compute(operation: Operation, edit state: State, edit symbols: Symbols) -
     return sum
   }
 
+  if exact is some(sum) and sum.as_constant() is some(number) {
+    return wrapped(number, operation.kind)
+  }
+
   result = symbol_for(operation, edit symbols)
   if exact is some(sum) and is_manageable(sum) and operation.kind is :int | :int64 | :uint64 {
     symbols.details[result.terms[0].symbol].unwrapped = symbols.unwrapped(sum)
@@ -39,6 +43,10 @@ pub fn compute(operation: Operation, edit state: State, edit symbols: Symbols) -
   }
 
   result
+}
+
+fn wrapped(number: Constant, kind: Kind) -> Linear {
+  linear.constant(Constant(kind.low + (number - kind.low).floor_mod(kind.high - kind.low + 1)))
 }
 
 fn fits(sum: Linear, kind: Kind, state: State, symbols: Symbols) -> Bool {
@@ -65,7 +73,13 @@ fn exact_result(operation: Operation, edit state: State, edit symbols: Symbols) 
     :divide => quotient(left, try as_divisor(right), kind, edit state, edit symbols)
     :remainder => {
       divisor = try as_divisor(right)
-      left.minus(quotient(left, divisor, kind, edit state, edit symbols).times(divisor))
+      rest = left.minus(quotient(left, divisor, kind, edit state, edit symbols).times(divisor))
+      if rest.as_constant() is not none { return rest }
+
+      // As a symbol, it has a small range and can be written as the code has it.
+      result = symbol_for(operation, edit symbols)
+      state.learn_within(rest.minus(result), Range { low: 0, high: 0 }, symbols)
+      result
     }
     :bit_and | :bit_clear => {
       // Decoders round a size to a multiple of 4 by `&^ 3` or `& -4`.
@@ -141,6 +155,12 @@ fn symbol_for(operation: Operation, edit symbols: Symbols) -> Linear {
   }
 
   range = match ceiling(operation, symbols) {
+    _ if operation.operator is :remainder and as_divisor(operation.right) is some(divisor) => {
+      Range {
+        low: if symbols.range_of(operation.left).low >= 0 { 0 } else { 1 - divisor },
+        high: divisor - 1,
+      }
+    }
     some(high) if high <= operation.kind.high => Range { low: 0, high: Constant(high) }
     else => range_of_kind(operation.kind)
   }

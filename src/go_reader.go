@@ -255,7 +255,9 @@ func (l *lowering) allocate() Operand {
 func (l *lowering) declare(variable types.Object) {
 	t, name := variable.Type(), variable.Name()
 	if l.usage.IsInMemory(variable) {
-		l.variables[variable] = l.inMemory(variable, l.allocate())
+		address := l.slot(KindAddress, "&"+name)
+		l.emit(StepAllocate{slotOf(address)})
+		l.variables[variable] = l.inMemory(variable, address)
 	} else {
 		l.variables[variable] = place{t: t, text: name, parts: l.slotsFor(t, name)}
 	}

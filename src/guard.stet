@@ -38,24 +38,31 @@ pub fn Guard.add(edit self, margins: [Linear], may_overflow: Bool, symbols: Symb
   true
 }
 
-// `len(b) < at+size` overflows if either is huge, so each is first kept from 0 to the length.
+fn wide_terms(margin: Linear, symbols: Symbols) -> List<Term> {
+  margin.terms.filter(term => symbols.ranges[term.symbol].high > 1 << 56)
+}
+
+// `len(b) < at+size` overflows if either is huge, so each is first kept from 0 to the length. One
+// that's added to the length has no natural limit, and gets one that no real offset comes near.
 fn limits_for(margin: Linear, symbols: Symbols) -> List<Linear> {
-  subtracted = margin.terms.filter(term => term.factor < 0)
-  if subtracted is [only]
-      and only.factor == -1
-      and symbols.details[only.symbol].kind is not :uint64 {
-    return []
+  if symbols.range_of(margin).low >= 0 { return [] }
+  wide = wide_terms(margin, symbols)
+  is_simple =
+    wide.all(term => term.factor.abs() == 1 and symbols.details[term.symbol].kind is not :uint64)
+  is_comparison = margin.terms.size == 2
+    and margin.constant == 0
+    and margin.terms[0].factor == -margin.terms[1].factor
+  if is_simple and (wide.size == 1 or is_comparison) { return [] }
+
+  added = margin.terms.filter(term => term.factor > 0)
+  is_length_known = added.all(term => not wide.has(term))
+  room = if is_length_known {
+    Linear { terms: added, constant: max(margin.constant, 0) }
+  } else {
+    linear.constant(spelling.far)
   }
 
-  lengths =
-    margin.terms.filter(term => term.factor > 0 and symbols.details[term.symbol].kind is :length)
-  room = Linear { terms: lengths, constant: max(margin.constant, 0) }
-  subtracted
-    .filter(term => symbols.details[term.symbol].kind is :int | :int64 | :uint64)
-    .flat_map(term => {
-      size = linear.of_symbol(term.symbol)
-      if room == linear.constant(0) { [size] } else { [size, room.minus(size)] }
-    })
+  wide.flat_map(term => [linear.of_symbol(term.symbol), room.minus(linear.of_symbol(term.symbol))])
 }
 
 // A uint64 may turn negative as an int, so `len(b) - size` is compared without converting it.
@@ -79,11 +86,23 @@ fn Guard.clause(self, margin: Linear, symbols: Symbols) -> Text? {
     return "uint64({try spelling.sum_text(left, symbols)}) < uint64({size})"
   }
 
-  // A constant is safe beside a length, and not beside a number that may be huge.
-  if @may_overflow and right.terms is [Term { factor: 1, .. }] and not left.terms.is_empty() {
-    (left, right) = (left.shifted(-right.constant), Linear { terms: right.terms })
-  } else if right.terms.is_empty() and not left.terms.is_empty() {
-    (left, right) = (Linear { terms: left.terms }, linear.constant(-margin.constant))
+  // If the read's own bound is known not to overflow, it's kept together on the right.
+  lengths = Linear {
+    terms: left.terms.filter(term => symbols.details[term.symbol].kind is :length),
+  }
+
+  if not @may_overflow and not lengths.terms.is_empty() and lengths.terms != left.terms {
+    (left, right) = (lengths, lengths.minus(margin))
+  }
+
+  // A number that may be huge stands alone on its side, where nothing is added to it.
+  if @may_overflow and wide_terms(margin, symbols) is [wide] and wide.factor.abs() == 1 {
+    alone = linear.of_symbol(wide.symbol)
+    (left, right) = if wide.factor > 0 {
+      (alone, alone.minus(margin))
+    } else {
+      (alone.plus(margin), alone)
+    }
   }
 
   "{try spelling.sum_text(left, symbols)} < {try spelling.sum_text(right, symbols)}"

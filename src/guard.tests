@@ -25,6 +25,8 @@ test "one check protects a whole run, and asks for no more than it needs" {
     ("size := uint16(n)", "_ = b[:size]; word(b[size:])", "len(b) < int(size)+2"),
     ("size := uint8(n)", "_ = b[2:size+2]", "int(size + 2) < 2 || len(b) < int(size + 2)"),
     ("size := uint8(n)", "_ = b[:4*int(size&15)]", "len(b) < 4*int(size & 15)"),
+    ("", "size := b[0] * 0; _ = b[size-1]", "len(b) < 256"),
+    ("", "_ = b[at-n:]", "at < 0 || 1<<40 < at || n < 0 || 1<<40 < n || at < n || n+len(b) < at"),
     ("", "_ = b[len(b)-4:]", "len(b) < 4"),
     ("var name [16]byte; size := uint8(n)", "_ = name[:size]", "16 < int(size)"),
     ("", "_ = b[at:at+4]", "at < 0 || len(b)-4 < at"),
@@ -74,4 +76,14 @@ test "a read that depends on the record is fixed in its helper, and not at the c
     "uncovered: b[1:][:size] can be 251 bytes short, by a size from the record, when reached from t.go:5:41",
     "fix: to protect the read above, before this statement, reject the record if len(b) < size+1",
   ]
+}
+
+test "a field isn't named through a pointer that has moved" {
+  source = """
+    func swapped(r, q *reader) \{ r, q = q, r; _ = r.buf[0] }
+    func Decode(r, q *reader) \{ _ = q.buf[1]; swapped(r, q); _ = r.buf[2] }
+    """
+
+  expect report_lines(source, "fix: ").map(line => Text(line.cut_text("record if ").1 else line))
+    == ["len(q.buf) < 2 || len(r.buf) < 3"]
 }

@@ -57,7 +57,9 @@ fn who_checks(checked: Checked) -> Text {
     + summary.needs.filter(need => need.culprit is none).map(need => copy need.demand.margin)
   plain = margins
     .map(margin => checked.symbols.unwrapped(margin))
-    .filter(margin => checked.symbols.range_of(margin).low < 0 and margin.constant.abs() < 1 << 40)
+    .filter(
+      margin => checked.symbols.range_of(margin).low < 0 and margin.constant.abs() < spelling.far
+    )
   requirements =
     Set.of(plain.filter_map(margin => spelling.requirement(margin, checked.symbols))).into_list()
   if requirements.is_empty() { return ", and relies on its callers' checks" }

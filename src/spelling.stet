@@ -6,7 +6,12 @@ import ./symbols { Operation, Symbols }
 // Deeper expressions would be too long to read.
 const max_depth_shown = 8
 
+// A terabyte, which is further than any offset in a record.
+pub const far = 1 << 40
+
 pub fn sum_text(sum: Linear, symbols: Symbols) -> Text? {
+  if sum.as_constant() == far { return "1<<40" }
+
   var text = ""
   for term in sum.terms.sorted_by(term => term.factor < 0) {
     if term.factor < 0 { text.add("-") } else if text != "" { text.add("+") }
@@ -51,6 +56,15 @@ pub fn own_text(symbol: Symbol, symbols: Symbols) -> Text? {
   details = symbols.details[symbol]
   :computed(operation) = details.origin else return none
   if details.depth > max_depth_shown or details.kind is :length | :address { return none }
+
+  // Go works out constants as it compiles, and refuses those that overflow or divide by zero.
+  if operation.right.as_constant() is some(number) {
+    if operation.left.as_constant() is not none { return none }
+    if number <= 0 and operation.operator is :divide | :remainder | :shift_left | :shift_right {
+      return none
+    }
+  }
+
   if operation.operator is :convert {
     return "{operation.kind}({try sum_text(operation.left, symbols)})"
   }

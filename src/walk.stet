@@ -23,9 +23,6 @@ import ./symbols { Details, Operation, Symbols, range_of_kind }
 // Paths are followed one by one until there are more than this, and are then merged.
 const max_paths = 8
 
-// Which values from memory are given the names that they're loaded by.
-type Naming = nothing | fields | everything
-
 data Walk {
   program: read Program,
   index: Size,
@@ -35,10 +32,10 @@ data Walk {
   gaps: List<Gap> = [],
   reach: Reach = Reach {},
   uses: Set<SummaryId> = Set(),
-  waiting: Map<Label, List<State>> = Map(),  // the paths that have jumped ahead
+  waiting: Map<Label, List<List<State>>> = Map(),  // the paths from each jump ahead
   loop_depth: Int = 0,
-  naming: Naming = :fields,
-  is_midway: Bool = false,  // It began at a statement, so every variable is like a parameter.
+  is_midway: Bool = false,    // It began at a statement, so every variable is like a parameter.
+  is_at_start: Bool = false,  // Nothing has changed since then, so any expression can be a name.
 }
 
 pub fn summarize(
@@ -96,20 +93,11 @@ fn Walk.follow(edit self, from: Size, to: Size, take states: List<State>) -> Lis
       :store(store) => for edit state in states { @store(store, edit state) }
       :forget => for edit state in states { memory.forget(edit state) }
       :read(read) => for edit state in states { @read(at, read, edit state) }
-      :call(call) => {
-        callers = merge.thin(states.take(), max_paths, @function.slots, edit @symbols)
-        for state in take callers { states.append(@call(at, call, state)) }
-      }
-      :branch(branch) => {
-        for edit state in states { @branch(branch, edit state) }
-        states.clear()
-      }
-      :fork(label) => @waiting.get_or_insert(label, []).extend(states)
-      :jump(label) => @waiting.get_or_insert(label, []).append(states.take())
-      :label(label) => {
-        states.append(@waiting.swap_remove(label) else [])
-        states = merge.thin(states, max_paths, @function.slots, edit @symbols)
-      }
+      :call(call) => states = @call(at, call, states)
+      :branch(branch) => @branch(branch, states.take())
+      :fork(label) => @send(label, copy states)
+      :jump(label) => @send(label, states.take())
+      :label(label) => states = @arrive(label, states)
       :repeat(size) => {
         @repeat(next, next + size, states.take())
         next += size
@@ -120,6 +108,26 @@ fn Walk.follow(edit self, from: Size, to: Size, take states: List<State>) -> Lis
   }
 
   states
+}
+
+// Merging forgets things, so it's put off while it can be. It then seldom comes between a check and
+// the read that follows it.
+fn Walk.arrive(edit self, label: Label, take states: List<State>) -> List<State> {
+  var sources = @waiting.swap_remove(label) else []
+  sources.push(states)
+  is_meeting = sources.count(source => not source.is_empty()) > 1
+  var all = List<State>()
+  for source in take sources { all.append(source) }
+  merge.thin(
+    all,
+    if is_meeting { max_paths } else { 4 * max_paths },
+    @function.slots,
+    edit @symbols,
+  )
+}
+
+fn Walk.send(edit self, label: Label, take states: List<State>) {
+  @waiting.get_or_insert(label, []).push(states)
 }
 
 fn Walk.assign(edit self, assign: Assign, edit state: State) {
@@ -146,10 +154,20 @@ fn Walk.load(edit self, load: Load, edit state: State) {
   cell = @cell(load.from, edit state)
   value = memory.load(cell, edit state, edit @symbols)
   text = @function.slots[load.into].text
-  is_named = @naming is :everything
-    or (@naming is :fields and not cell.is_record_data() and not text.contains("["))
-  if is_named and is_entry_value(cell, value, @symbols) { @symbols.name(value, text) }
+  if is_entry_value(cell, value, @symbols)
+      and (@is_at_start or is_lasting_name(text, cell, @symbols)) {
+    @symbols.name(value, text)
+  }
+
   state.values[:slot(load.into)] = value
+}
+
+// `r.buf` only names what was in a cell at the start if r still points where it did then.
+fn is_lasting_name(text: Str, cell: Cell, symbols: Symbols) -> Bool {
+  if cell.is_record_data() or text.contains("[") { return false }
+  [term] = cell.address.terms else return cell.address.terms.is_empty()
+  pointer = symbols.names.get(term.symbol) else return false
+  text == pointee(pointer) or text.starts_with("{pointer.trim_prefix("&")}.")
 }
 
 fn is_entry_value(cell: Cell, value: Linear, symbols: Symbols) -> Bool {
@@ -162,15 +180,18 @@ fn Walk.store(edit self, store: Store, edit state: State) {
   memory.store(cell, value, edit state, @symbols)
 }
 
-fn Walk.branch(edit self, branch: Branch, edit state: State) {
-  left = @value(branch.left, edit state)
-  right = @value(branch.right, edit state)
+fn Walk.branch(edit self, branch: Branch, take states: List<State>) {
   for (outcome, label) in [(true, branch.if_true), (false, branch.if_false)] {
-    for conditions in ways(branch.comparison, left, right, outcome) {
-      if state.assuming(conditions, @symbols) is some(next) {
-        @waiting.get_or_insert(label, []).push(next)
+    var taken = List<State>()
+    for edit state in states {
+      left = @value(branch.left, edit state)
+      right = @value(branch.right, edit state)
+      for conditions in ways(branch.comparison, left, right, outcome) {
+        if state.assuming(conditions, @symbols) is some(next) { taken.push(next) }
       }
     }
+
+    @send(label, taken)
   }
 }
 

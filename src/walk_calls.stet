@@ -32,7 +32,9 @@ fn Binding.value_of(edit self, symbol: Symbol, edit state: State, edit symbols: 
     :loaded(cell) => {
       own_cell = @cell(cell, edit state, edit symbols)
       value = memory.load(own_cell, edit state, edit symbols)
-      if is_entry_value(own_cell, value, symbols) and @own_name(symbol) is some(name) {
+      if is_entry_value(own_cell, value, symbols)
+          and @own_name(symbol) is some(name)
+          and is_lasting_name(name, own_cell, symbols) {
         symbols.name(value, name)
       }
 
@@ -117,43 +119,67 @@ fn Walk.bind(edit self, call: Call, callee: Checked, edit state: State) -> Bindi
   Binding {
     callee: @program.functions[call.function],
     callee_symbols: callee.symbols,
-    texts: if @naming is :nothing { call.texts.map(_ => "") } else { call.texts },
+    texts: call.texts,
     arguments: call.arguments.map(argument => @value(argument, edit state)),
   }
 }
 
 // Returns the paths that come back from the call.
-fn Walk.call(edit self, at: Size, call: Call, take state: State) -> List<State> {
+fn Walk.call(edit self, at: Size, call: Call, take states: List<State>) -> List<State> {
   // There's no summary yet in a recursion, and then the callee has to do its own checks.
   callee = @checked[call.function] else {
-    memory.forget(edit state)
-    for slot in call.results { _ = @set_unknown(slot, edit state) }
-    return [state]
+    for edit state in states {
+      memory.forget(edit state)
+      for slot in call.results { _ = @set_unknown(slot, edit state) }
+    }
+
+    return states
   }
 
-  var binding = @bind(call, callee, edit state)
   variant = callee.summaries.find_where(summary => {
-    summary.assumptions.all(
-      fact => state.implies(binding.value(fact, :int, edit state, edit @symbols), @symbols)
-    )
+    states.all(state => @meets(summary.assumptions, call, callee, state))
   }) else panic("the last summary assumes nothing")
 
-  @uses.add(SummaryId { function: call.function, variant })
+  if not states.is_empty() { @uses.add(SummaryId { function: call.function, variant }) }
   summary = callee.summaries[variant]
-  for need in summary.needs { @check_need(at, call, need, edit binding, edit state) }
-  for margin in binding.facts(summary.reach.margins, edit state, edit @symbols) {
+  for edit state in states {
+    var binding = @bind(call, callee, edit state)
+    for need in summary.needs { @check_need(at, call, need, edit binding, edit state) }
+    @add_reach(summary.reach, edit binding, edit state)
+  }
+
+  if summary.exits.size > 1 {
+    states = merge.thin(states, max_paths, @function.slots, edit @symbols)
+  }
+
+  var returned = List<State>()
+  for edit state in states {
+    for exit in summary.exits {
+      binding = @bind(call, callee, edit state)
+      if @leave_by(exit, call, binding, copy state) is some(after) { returned.push(after) }
+    }
+  }
+
+  returned
+}
+
+fn Walk.meets(edit self, assumptions: [Linear], call: Call, callee: Checked, state: State) -> Bool {
+  if assumptions.is_empty() { return true }
+  var trial = copy state
+  var binding = @bind(call, callee, edit trial)
+  translated = binding.facts(assumptions, edit trial, edit @symbols)
+  translated.size == assumptions.size and translated.all(fact => trial.implies(fact, @symbols))
+}
+
+fn Walk.add_reach(edit self, reach: Reach, edit binding: Binding, edit state: State) {
+  for margin in binding.facts(reach.margins, edit state, edit @symbols) {
     @reach.add(margin, state.facts, @symbols)
   }
 
-  for length in binding.facts(
-    summary.reach.varying.map(linear.of_symbol),
-    edit state,
-    edit @symbols,
-  ) {
-    if @symbols.slice_behind(length) is some(slice) { @reach.varying.push_unique(slice) }
+  lengths = binding.facts(reach.varying.map(linear.of_symbol), edit state, edit @symbols)
+  for slice in lengths.filter_map(length => @symbols.slice_behind(length)) {
+    @reach.varying.push_unique(slice)
   }
-
-  summary.exits.filter_map(exit => @leave_by(exit, call, copy binding, copy state))
 }
 
 fn Walk.check_need(

@@ -42,7 +42,7 @@ fn Walk.longest_run(edit self, reads: [List<Finding>]) -> Run {
   :statement(start) = steps[first] else panic("it was just found")
 
   var states: List<State> = [State {}], guard = Guard {}, count = 0
-  @naming = :everything
+  @is_at_start = true
   for at in first + 1..steps.size {
     if count == reads.size { break }
     if at == reads[count][0].step {
@@ -53,7 +53,7 @@ fn Walk.longest_run(edit self, reads: [List<Finding>]) -> Run {
     match steps[at] {
       :statement(next) if next.follows_branch => break
       :repeat(_) | :restart => break
-      :statement(_) => @naming = :nothing
+      :statement(_) => @is_at_start = false
       else => {}
     }
 
@@ -62,7 +62,7 @@ fn Walk.longest_run(edit self, reads: [List<Finding>]) -> Run {
     // A check can only read the record where the statement would have read the same bytes.
     has_moved_on =
       steps[at] is :branch(_) | :fork(_) or states.any(state => not state.writes.is_empty())
-    if @naming is :everything and has_moved_on { @naming = :fields }
+    if has_moved_on { @is_at_start = false }
   }
 
   findings = finding.worst_of_each(reads[..max(count, 1)].flat_map(alike => copy alike))
