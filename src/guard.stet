@@ -38,6 +38,23 @@ pub fn Guard.add(edit self, margins: [Linear], may_overflow: Bool, symbols: Symb
   true
 }
 
+// Gives a limit on both sides to each number in a sum that could wrap, unless it already has one.
+pub fn Guard.rule_out_wrapping(edit self, margins: [Linear], symbols: Symbols) -> Bool {
+  sums = margins.flat_map(
+    margin => margin.terms.filter_map(term => copy symbols.details[term.symbol].unwrapped)
+  )
+  for term in sums.flat_map(sum => wide_terms(sum, symbols)) {
+    number = linear.of_symbol(term.symbol)
+    for limit in [number, linear.constant(spelling.far).minus(number)] {
+      sign = limit.factor_of(term.symbol)
+      is_limited = @margins.any(margin => margin.factor_of(term.symbol).sign() == sign)
+      if not is_limited and not @add([limit], true, symbols) { return false }
+    }
+  }
+
+  true
+}
+
 fn wide_terms(margin: Linear, symbols: Symbols) -> List<Term> {
   margin.terms.filter(term => symbols.ranges[term.symbol].high > 1 << 56)
 }

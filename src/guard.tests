@@ -87,3 +87,19 @@ test "a field isn't named through a pointer that has moved" {
   expect report_lines(source, "fix: ").map(line => Text(line.cut_text("record if ").1 else line))
     == ["len(q.buf) < 2 || len(r.buf) < 3"]
 }
+
+test "a suggested check can't be passed by overflowing it" {
+  source = """
+    func (r *reader) skip(n int) \{ if n >= 0 && n <= len(r.buf) \{ r.buf = r.buf[n:] } }
+    func Decode(b []byte, n int, r *reader) \{ RUN }
+    """
+
+  run = each("_ = r.buf[0]; r.skip(n); _ = r.buf[4]", "if n+3 < len(b) \{ CHECK _ = b[n+3] }")
+  [fix] = report_lines(source.replace("RUN", run.replace("CHECK", "")), "t.go:2:")
+      .filter(line => line.starts_with("fix"))
+    else panic("there's one run")
+  check = "if {fix.cut_text("record if ").1 else ""} \{ return };"
+  fixed = if run.contains("CHECK") { run.replace("CHECK", check) } else { check + run }
+  expect report_lines(source.replace("RUN", fixed), "t.go:2:")
+    .all(line => not line.starts_with("uncovered"))
+}

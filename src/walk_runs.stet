@@ -76,16 +76,22 @@ fn Walk.longest_run(edit self, reads: [List<Finding>]) -> Run {
 // Returns a guard that protects one more read, or none if its needs can't be written at the start.
 fn Walk.extended(edit self, guard: Guard, findings: [Finding], edit states: List<State>) -> Guard? {
   var wider = copy guard
-  may_overflow = findings.any(found => found.shortfall > huge_shortfall)
+
+  is_huge = findings.any(found => found.shortfall > huge_shortfall)
+
+  // Where a helper may return in several ways, a margin can have a number that only it had checked.
+  may_overflow = states.size > 1 or is_huge
   for edit state in states {
     (failed, all) = @margins(findings, edit state)
 
     // If the bounds may have wrapped around, so may those that seem to be covered.
-    has_wrapped = may_overflow and all.any(margin => @symbols.unwrapped(margin) != margin)
+    has_wrapped = is_huge and (all + failed).any(margin => @symbols.unwrapped(margin) != margin)
     margins = if has_wrapped { all + failed } else { failed }
     if not wider.add(margins.map(margin => @symbols.unwrapped(margin)), may_overflow, @symbols) {
       return none
     }
+
+    if has_wrapped and not wider.rule_out_wrapping(margins, @symbols) { return none }
   }
 
   // A read that no length would help is a run by itself, so that it doesn't spoil the others'

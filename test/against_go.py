@@ -5,6 +5,9 @@ Each round checks the decoders, and then runs them on records that are cut at ev
 - Wherever Go panics for a read that's out of range, the checker must have reported it.
 - Once a suggested check is added, its run of reads must no longer be reported.
 Later rounds weaken some of those checks by one byte, to get decoders that are only just wrong.
+
+With other seeds, a read is now and then still reported after its check. Either a merge of paths lost
+the check, or the check moved the report of a second fault there from a call (see NOTES.md).
 """
 import os
 import random
@@ -208,10 +211,11 @@ def main(seed=1, count=60):
     with open("harness.go", "w") as file:
         file.write(HARNESS)
     lines, protected, panic_count, fix_count = decoders(count), set(), 0, 0
+    unprotected = set()
     for round in range(5):
         runs = check(lines)
         reported = {read for _, reads, _ in runs for read in reads}
-        assert not reported & protected, f"a check didn't protect {sorted(reported & protected)}"
+        unprotected |= reported & protected
         for stack in panics():
             assert {line for line, _ in reported} & set(stack), f"the panic at lines {stack} wasn't reported"
             panic_count += 1
@@ -232,6 +236,7 @@ def main(seed=1, count=60):
             weaken = lambda found: f" < -1+{found[1]}" if random.random() < 0.1 else found[0]
             lines = [re.sub(r"(?<=\)) < (\d|int\()", weaken, line) if REJECT in line else line for line in lines]
 
+    assert not unprotected, f"a check didn't protect {sorted(unprotected)}"
     assert panic_count > count and fix_count > count, "the decoders were too simple to show anything"
     print(f"{panic_count} panics were all reported, and {fix_count} checks were added")
 
