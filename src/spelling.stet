@@ -92,7 +92,12 @@ fn operand_text(sum: Linear, operation: Operation, may_keep_type: Bool, symbols:
     }
   }
 
-  "{operation.kind}({try sum_text(sum, symbols)})"
+  text = try sum_text(sum, symbols)
+  if operation.kind is :int and sum.as_symbol() is not none {
+    text
+  } else {
+    "{operation.kind}({text})"
+  }
 }
 
 table sign(operator: Operator) -> Str {
