@@ -178,10 +178,12 @@ fn cheapest_symbol(rows: [Row]) -> Symbol? {
 }
 
 // Returns rows that follow from these, and don't mention the symbol.
-fn eliminate(rows: [Row], symbol: Symbol, ranges: [Range]) -> List<Row> {
+fn eliminate(take rows: List<Row>, symbol: Symbol, ranges: [Range]) -> List<Row> {
   claim if succeeds {
     every world: World, target: Linear {
-      if fits(world, ranges) and all_hold(world, rows, target) { all_hold(world, result, target) }
+      if fits(world, ranges) and all_hold(world, old rows, target) {
+        all_hold(world, result, target)
+      }
     }
   }
 
@@ -190,15 +192,17 @@ fn eliminate(rows: [Row], symbol: Symbol, ranges: [Range]) -> List<Row> {
   to_high = Row { weight: 0, sum: linear.constant(ranges[symbol].high).minus(alone) }
   below = rows.filter(row => row.sum.factor_of(symbol) > 0) + [from_low]
   above = rows.filter(row => row.sum.factor_of(symbol) < 0) + [to_high]
-  var kept = rows.filter(row => row.sum.factor_of(symbol) == 0)
+  var kept = rows.into_filtered(row => row.sum.factor_of(symbol) == 0)
   for lower in below {
     invariant every world: World, target: Linear {
-      if fits(world, ranges) and all_hold(world, rows, target) { all_hold(world, kept, target) }
+      if fits(world, ranges) and all_hold(world, old rows, target) { all_hold(world, kept, target) }
     }
 
     for upper in above {
       invariant every world: World, target: Linear {
-        if fits(world, ranges) and all_hold(world, rows, target) { all_hold(world, kept, target) }
+        if fits(world, ranges) and all_hold(world, old rows, target) {
+          all_hold(world, kept, target)
+        }
       }
 
       row = cancel(lower, upper, symbol) catch _ { continue }

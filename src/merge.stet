@@ -3,7 +3,7 @@ import ./code { Slot }
 import ./facts
 import ./linear { Constant, Linear, Symbol, Term }
 import ./memory
-import ./state { Place, State }
+import ./state { Place, State, symbols_in }
 import ./symbols { Symbols }
 
 // Relations grow as the square of this. It only limits what's remembered.
@@ -66,6 +66,27 @@ fn likely_sizes(places: [Place], slots: [Slot]) -> List<Place> {
   copy ranked.last_items(max_related)
 }
 
+// A bound on a pair that's this low only comes from the ranges of their types.
+pub fn is_pointless(relation: Relation, low: Constant) -> Bool {
+  relation.places().size == 2 and low < -(1 << 40)
+}
+
+// Every fact that ties two symbols together slows the later steps, so a pair's bound is left out if
+// it follows from the bounds on each.
+pub fn learn_bounds(lows: Map<Relation, Constant>, edit state: State, symbols: Symbols) {
+  for relation, low in lows {
+    if relation.places().size == 2 {
+      halves = [Relation { ..relation, minus: none }, Relation { ..relation, plus: none }]
+      apart = halves.sum(
+        half => i128(copy lows.get(half) else symbols.range_of(half.value_in(state)).low)
+      )
+      if low <= apart or is_pointless(relation, low) { continue }
+    }
+
+    state.learn(relation.value_in(state).shifted(-low), symbols)
+  }
+}
+
 pub fn join(take states: List<State>, slots: [Slot], edit symbols: Symbols) -> State {
   require states.size > 0
 
@@ -86,10 +107,13 @@ pub fn join(take states: List<State>, slots: [Slot], edit symbols: Symbols) -> S
     }
   }
 
-  joined.facts = common_facts(states, symbols)
-  for relation in relations(changed, joined.values.keys(), states, slots) {
-    joined.learn(relation.value_in(joined).shifted(-relation.lowest_in(states, symbols)), symbols)
-  }
+  joined.facts = common_facts(states, symbols_in(joined.values), symbols)
+  related = relations(changed, joined.values.keys(), states, slots)
+  learn_bounds(
+    Map.of(related, relation => (copy relation, relation.lowest_in(states, symbols))),
+    edit joined,
+    symbols,
+  )
 
   joined
 }
@@ -102,11 +126,17 @@ fn share_cells(edit states: List<State>, edit symbols: Symbols) {
   states.insert(0, first)
 }
 
-// If one path knows `length >= 8` and another `length >= 12`, both know the first.
-fn common_facts(states: [State], symbols: Symbols) -> List<Linear> {
+// If one path knows `length >= 8` and another `length >= 12`, both know the first. Facts about
+// numbers that the function can't get at any more are dropped.
+fn common_facts(states: [State], in_use: Set<Symbol>, symbols: Symbols) -> List<Linear> {
   var common = List<Linear>(), seen = Set<List<Term>>()
   for fact in states.flat_map(state => copy state.facts) {
-    if not seen.add(fact.terms) { continue }
+    is_useful = fact.terms.all(term => {
+      details = symbols.details[term.symbol]
+      in_use.has(term.symbol) or details.is_input or details.origin is :computed(_) | :passes
+    })
+
+    if not is_useful or not seen.add(fact.terms) { continue }
     if states.all(state => state.facts.has(fact)) {
       common.push(fact)
     } else if shared_bound(fact, states, symbols) is some(low) {

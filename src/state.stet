@@ -1,9 +1,11 @@
 // What's known on one path through a function.
 import ./code { Comparison, Kind, Slot, SlotId }
 import ./facts { Range }
-import ./linear { Constant, Linear }
+import ./linear { Constant, Linear, Symbol }
 import ./memory { Cell, Write }
 import ./symbols { Symbols }
+
+const max_stored_terms = 8
 
 pub type Place = slot(SlotId) | cell(Cell)
 
@@ -56,6 +58,26 @@ pub fn State.learn_within(edit self, sum: Linear, range: Range, symbols: Symbols
   @learn(linear.constant(range.high).minus(sum), symbols)
 }
 
+// After each sized field, an offset has one more term, and the work grows as the cube of that. So a
+// long sum is given a symbol of its own, which takes its place in all that the path knows.
+pub fn State.shortened(edit self, take sum: Linear, kind: Kind, edit symbols: Symbols) -> Linear {
+  if sum.terms.size <= max_stored_terms { return sum }
+
+  range = Range { low: @lowest(sum, symbols), high: @highest(sum, symbols) }
+  short = symbols.one_of([sum], kind)
+  zero = sum.minus(short)
+  for edit fact in @facts { fact = with_fewest_terms(fact, zero) }
+  for _, edit value in @values { value = with_fewest_terms(value, zero) }
+  @learn_within(short, range, symbols)
+  short
+}
+
+// Adding or subtracting something that's zero leaves the value as it was.
+fn with_fewest_terms(take sum: Linear, zero: Linear) -> Linear {
+  [sum, sum.minus(zero), sum.plus(zero)].min_by(each => each.terms.size)
+    else panic("there are three")
+}
+
 pub fn State.release(edit self, first: SlotId) {
   @values.retain((place, _) => not (place is :slot(slot) and slot >= first))
 }
@@ -86,4 +108,8 @@ pub fn ways(
     (:equal, true) => [[over, under]]
     (:equal, false) => [[over.shifted(-1)], [under.shifted(-1)]]
   }
+}
+
+pub fn symbols_in(values: Map<Place, Linear>) -> Set<Symbol> {
+  Set.of(values.values().flat_map(value => value.terms.map(term => term.symbol)))
 }

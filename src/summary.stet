@@ -6,7 +6,7 @@ import ./finding { Finding, Gap }
 import ./linear { Linear, Symbol }
 import ./merge
 import ./reach { Reach }
-import ./state { Place, State }
+import ./state { State, symbols_in }
 import ./symbols { Symbols }
 
 // Without limits, summaries could double in size at each level of calls. Past these, needs are
@@ -165,8 +165,4 @@ fn keep_useful_facts(edit exit: State, symbols: Symbols) {
   })
 
   exit.facts.truncate(max_exit_facts)
-}
-
-fn symbols_in(values: Map<Place, Linear>) -> Set<Symbol> {
-  Set.of(values.values().flat_map(value => value.terms.map(term => term.symbol)))
 }

@@ -131,7 +131,8 @@ fn Walk.send(edit self, label: Label, take states: List<State>) {
 }
 
 fn Walk.assign(edit self, assign: Assign, edit state: State) {
-  state.values[:slot(assign.into)] = @value(assign.from, edit state)
+  state.values[:slot(assign.into)] =
+    @stored(assign.from, @function.slots[assign.into].kind, edit state)
 }
 
 fn Walk.compute(edit self, compute: Compute, edit state: State) {
@@ -176,7 +177,7 @@ fn is_entry_value(cell: Cell, value: Linear, symbols: Symbols) -> Bool {
 
 fn Walk.store(edit self, store: Store, edit state: State) {
   cell = @cell(store.into, edit state)
-  value = @value(store.from, edit state)
+  value = @stored(store.from, store.into.kind, edit state)
   memory.store(cell, value, edit state, @symbols)
 }
 
@@ -200,6 +201,11 @@ fn Walk.value(edit self, operand: Operand, edit state: State) -> Linear {
     :constant(number) => linear.constant(number)
     :slot(slot) => @slot_value(slot, edit state)
   }
+}
+
+fn Walk.stored(edit self, operand: Operand, kind: Kind, edit state: State) -> Linear {
+  value = @value(operand, edit state)
+  if @is_midway { value } else { state.shortened(value, kind, edit @symbols) }
 }
 
 fn Walk.slot_value(edit self, slot: SlotId, edit state: State) -> Linear {

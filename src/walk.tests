@@ -116,3 +116,8 @@ test "loops may be nested to any depth" {
   body = "{"for range n \{ ".repeat(12)}if len(b) > 1 \{ _ = b[1]; b = b[3:] }{" }".repeat(12)}"
   expect uncovered_in(body) == ["b[3:] by 1"]
 }
+
+test "an offset stays exact after many sized fields" {
+  field = `if len(b) <= at { return }; n = int(b[at]); if at+1+n > len(b) { return }; _ = b[at+1:at+1+n]; at += 1+n; `
+  expect uncovered_in("at := 0; {field.repeat(30)} _ = b[at:]; _ = b[at]") == ["b[at] by 1"]
+}

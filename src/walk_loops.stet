@@ -16,6 +16,10 @@ type Drift = fixed | by_steps(Factor) | free
 
 data Bound { low: Constant, retreats: Int = 0 }
 
+fn Bound.is_kept(self, relation: Relation) -> Bool {
+  @retreats <= max_retreats and not merge.is_pointless(relation, @low)
+}
+
 data Guess { drifts: Map<Place, Drift>, bounds: Map<Relation, Bound> = Map() }
 
 // Follows the loop whose body is the steps `from..to`. Its paths only leave by jumps.
@@ -124,12 +128,12 @@ fn Walk.start_of_pass(edit self, guess: Guess, entry: State, returns: [State]) -
     }
   }
 
+  var lows = Map<Relation, Constant>()
   for relation, bound in guess.bounds {
-    if bound.retreats <= max_retreats {
-      start.learn(relation.value_in(start).shifted(-bound.low), @symbols)
-    }
+    if bound.is_kept(relation) { lows[relation] = bound.low }
   }
 
+  merge.learn_bounds(lows, edit start, @symbols)
   start
 }
 
@@ -159,7 +163,7 @@ fn Guess.weaken_drifts(edit self, start: State, returns: [State]) -> Bool {
 fn Guess.weaken_bounds(edit self, returns: [State], symbols: Symbols) -> Bool {
   var has_changed = false
   for relation, edit bound in @bounds {
-    if bound.retreats > max_retreats { continue }
+    if not bound.is_kept(relation) { continue }
     low = relation.lowest_in(returns, symbols)
     if low >= bound.low { continue }
     bound = Bound { low: min(low, 0), retreats: bound.retreats + 1 }
