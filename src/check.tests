@@ -121,3 +121,10 @@ test "a helper can't promise what a deferred call may undo" {
   expect uncovered(source.replace("DEFER", "")) == []
   expect uncovered(source.replace("DEFER", `defer func() { ok = true }()`)) == ["b[0] by 1"]
 }
+
+test "a read that always happens is the caller's to check, and one that may not is the helper's" {
+  source = `func fix(b []byte) (n int) { if b[0] != 2 { BODY }; _ = b[5]; return }; func Decode(b []byte) { fix(b[:1]) }`
+  expect uncovered(source.replace("BODY", "n++")) == ["b[:1] by 1", "fix(b[:1]) by 5"]
+  expect uncovered(source.replace("BODY", "_ = b[9]"))
+    == ["b[9] by 9", "b[:1] by 1", "fix(b[:1]) by 5"]
+}

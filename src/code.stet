@@ -121,6 +121,21 @@ pub data Function {
   steps: List<Step>,
 }
 
+// Says for each step whether a jump passes over it.
+pub fn Function.skippable_steps(self) -> List<Bool> {
+  var ahead = Set<Label>()
+  @steps.map(step => {
+    match step {
+      :branch(branch) => ahead.extend([branch.if_true, branch.if_false])
+      :fork(label) | :jump(label) => { ahead.add(label) }
+      :label(label) => { ahead.swap_remove(label) }
+      else => {}
+    }
+
+    not ahead.is_empty()
+  })
+}
+
 pub data Program {
   file_count: Size,
   functions: List<Function>,

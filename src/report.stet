@@ -63,7 +63,13 @@ fn who_checks(checked: Checked) -> Text {
   requirements =
     Set.of(plain.filter_map(margin => spelling.requirement(margin, checked.symbols))).into_list()
   if requirements.is_empty() { return ", and relies on its callers' checks" }
-  ", and relies on its callers for {requirements.join(" && ")}"
+  more = if summary.needs.any(need => need.culprit is not none) {
+    ", and in some cases more"
+  } else {
+    ""
+  }
+
+  ", and relies on its callers for {requirements.join(" && ")}{more}"
 }
 
 fn finding_line(finding: Finding) -> Text {

@@ -66,16 +66,17 @@ pub fn State.shortened(edit self, take sum: Linear, kind: Kind, edit symbols: Sy
   range = Range { low: @lowest(sum, symbols), high: @highest(sum, symbols) }
   short = symbols.one_of([sum], kind)
   zero = sum.minus(short)
-  for edit fact in @facts { fact = with_fewest_terms(fact, zero) }
-  for _, edit value in @values { value = with_fewest_terms(value, zero) }
+  for edit fact in @facts { shorten(edit fact, zero) }
+  for _, edit value in @values { shorten(edit value, zero) }
   @learn_within(short, range, symbols)
   short
 }
 
 // Adding or subtracting something that's zero leaves the value as it was.
-fn with_fewest_terms(take sum: Linear, zero: Linear) -> Linear {
-  [sum, sum.minus(zero), sum.plus(zero)].min_by(each => each.terms.size)
-    else panic("there are three")
+fn shorten(edit sum: Linear, zero: Linear) {
+  for other in take [sum.minus(zero), sum.plus(zero)] {
+    if other.terms.size < sum.terms.size { sum = other }
+  }
 }
 
 pub fn State.release(edit self, first: SlotId) {

@@ -11,7 +11,8 @@ import ./symbols { Symbols }
 
 // Without limits, summaries could double in size at each level of calls. Past these, needs are
 // reported and knowledge is dropped.
-const max_needs = 200
+const max_conditional_needs = 100
+const max_needs = 400
 const max_exits = 4
 const max_exit_cells = 64
 const max_exit_facts = 32
@@ -53,10 +54,20 @@ pub fn summarize(
     exits: exits(function, ends, edit symbols),
   }
 
-  for gap in gaps {
-    need = need_for(gap, assumptions, symbols)
-    is_passed_up = summary.needs.size < max_needs
-      and (gap.culprit is none or symbols.is_input(need.demand.margin))
+  skippable = function.skippable_steps()
+  for draft in drafts(gaps, assumptions, symbols) {
+    gap = draft.gap
+    var need = draft.need(skippable[gap.finding.step], symbols)
+    is_settled = symbols.is_input(need.demand.margin)
+
+    // A plain need asks for more than a conditional one, but any number of them merge into one.
+    if summary.needs.size >= max_conditional_needs
+        and is_settled
+        and not symbols.is_from_record(need.demand.margin) {
+      need = Need { ..need, conditions: [], culprit: none }
+    }
+
+    is_passed_up = summary.needs.size < max_needs and (gap.culprit is none or is_settled)
     if is_exposed or not is_passed_up { summary.uncovered.push(gap.reported()) }
     if is_passed_up and not (is_exposed and need.culprit is not none) { summary.add(need) }
   }
@@ -76,23 +87,50 @@ fn Summary.add(edit self, take need: Need) {
   if need.demand.margin.constant < @needs[at].demand.margin.constant { @needs[at] = need }
 }
 
-fn need_for(gap: Gap, assumptions: [Linear], symbols: Symbols) -> Need {
-  read = gap.finding.cause else gap.finding.site
-  margin = for_all_passes(gap.margin, gap.facts, symbols) catch _ { none }
-  if margin is some(settled) and symbols.is_input(settled) {
+// A need on its way to being worked out, from one gap or from several that are alike.
+data Draft { gap: Gap, margin: Linear, conditions: List<Linear>, has_lost_conditions: Bool = false }
+
+// Paths that differ only in what the record holds ask the same of the caller, so they're merged.
+fn drafts(gaps: [Gap], assumptions: [Linear], symbols: Symbols) -> List<Draft> {
+  var all = List<Draft>(), positions = Map<(Size, Linear, Linear?, List<Linear>), Size>()
+  for gap in gaps {
+    settled = for_all_passes(gap.margin, gap.facts, symbols) catch _ { none }
+    margin = settled else gap.margin
+    if not symbols.is_input(margin) {
+      all.push(Draft { gap, margin: gap.margin, conditions: gap.facts })
+      continue
+    }
+
     conditions = gap.facts.filter(fact => symbols.is_input(fact) and not assumptions.has(fact))
-    is_plain = conditions.is_empty() and not symbols.is_from_record(settled)
-    culprit = if is_plain { gap.culprit } else { gap.culprit else gap.finding }
-    return Need {
-      demand: Demand { fault: gap.finding.fault, margin: settled },
-      conditions,
-      read,
-      culprit,
+    key = (
+      gap.finding.step,
+      copy margin,
+      copy gap.finding.callee_margin,
+      conditions.filter(fact => not symbols.is_from_record(fact)),
+    )
+    if positions.get(key) is some(at) and all[at].gap.finding.fault == gap.finding.fault {
+      edit draft = all[at]
+      if draft.conditions != conditions { draft.has_lost_conditions = true }
+      draft.conditions.retain(fact => conditions.has(fact))
+      draft.gap.finding.shortfall = max(draft.gap.finding.shortfall, gap.finding.shortfall)
+    } else {
+      positions[key] = all.size
+      all.push(Draft { gap, margin, conditions })
     }
   }
 
-  demand = Demand { fault: gap.finding.fault, margin: gap.margin }
-  Need { demand, conditions: gap.facts, read, culprit: gap.culprit else gap.finding }
+  all
+}
+
+fn Draft.need(self, is_skippable: Bool, symbols: Symbols) -> Need {
+  is_always_needed = @conditions.is_empty() and not (is_skippable and @has_lost_conditions)
+  is_plain = is_always_needed and symbols.is_input(@margin) and not symbols.is_from_record(@margin)
+  Need {
+    demand: Demand { fault: @gap.finding.fault, margin: @margin },
+    conditions: @conditions,
+    read: @gap.finding.cause else @gap.finding.site,
+    culprit: if is_plain { @gap.culprit } else { @gap.culprit else @gap.finding },
+  }
 }
 
 // Returns a margin that doesn't count any loop's passes, and is enough for all of them. For

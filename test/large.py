@@ -1,0 +1,46 @@
+#!/usr/bin/env python3
+"""Runs the built program on shapes of code whose paths or summaries could grow exponentially.
+
+Each is safe but for its last read, which is one byte short.
+"""
+import os
+import subprocess
+import time
+
+
+def decoder(length, body):
+    return f"func Decode(b []byte) (sum int) {{\nif len(b) < {length} {{ return }}\n{body}\nreturn\n}}\n"
+
+
+def lines(count, line):
+    return "\n".join(line(i) for i in range(count))
+
+
+SHAPES = {
+    "5,000 fields": decoder(5000, lines(5001, lambda i: f"sum ^= int(b[{i}])")),
+    "1,000 optional fields": decoder(
+        2001, "at := 1\n" + lines(1000, lambda i: f"if b[{i}] > 9 {{ sum ^= int(b[at]); at += 2 }}") + "\n_ = b[at]"
+    ),
+    "500 sized fields": decoder(
+        0, lines(500, lambda _: "if len(b) < 1 || len(b) <= int(b[0]) { return }; b = b[1+int(b[0]):]") + "\n_ = b[0]"
+    ),
+    "1,000 kinds of record": decoder(
+        2, "switch int(b[0])<<8 + int(b[1]) {\n" + lines(1000, lambda i: f"case {3 * i}: sum = int(b[1])") + "\n}\n_ = b[2]"
+    ),
+    "a chain of 5,000 helpers": "func f5000(b []byte) { _ = b[0] }\n"
+    + lines(5000, lambda i: f"func f{i}(b []byte) {{ f{i + 1}(b[1:]) }}") + "\n" + decoder(5000, "f0(b)"),
+    "helpers that call the next twice, 40 deep": "func f40(b []byte) int { if b[0] > 9 { return 1 }; return int(b[0]) }\n"
+    + lines(40, lambda i: f"func f{i}(b []byte) int {{ return f{i + 1}(b) ^ f{i + 1}(b[{1 << (39 - i)}:]) }}")
+    + "\n" + decoder((1 << 40) - 1, "f0(b)"),
+    "loops 10 deep": decoder(0, "for len(b) >= 2 { b = b[1+int(b[1]&1):]\n" * 10 + "}" * 10 + "\n_ = b[len(b):][0]"),
+}
+
+for name, source in SHAPES.items():
+    with open("large.go", "w") as file:
+        file.write("package trip\n" + source)
+    start = time.monotonic()
+    result = subprocess.run([os.environ["PROGRAM"], "large.go"], capture_output=True, text=True, timeout=60)
+    print(f"{name}: {time.monotonic() - start:.1f} s")
+    assert result.returncode == 1, result.stderr
+    assert result.stdout.endswith("found 1 uncovered read.\n"), result.stdout[-2000:]
+    assert "can be 1 byte short" in result.stdout, result.stdout[-2000:]
