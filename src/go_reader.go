@@ -25,7 +25,7 @@ func ReadFilesWithRoot(files []SourceFile, goRoot string) (Program, error) {
 	}
 	source := load.Read(sources, goRoot)
 	if len(source.Errors) > 0 {
-		return Program{}, InvalidGo{Messages: source.Errors}
+		return Program{}, InvalidGo{Messages: append(source.Warnings, source.Errors...)}
 	}
 
 	program := Program{FileCount: len(source.Files), Warnings: source.Warnings}

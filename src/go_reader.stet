@@ -5,7 +5,7 @@ import ./code { Program }
 // A .go file or a go.mod. The .go files of one folder make a package.
 pub data SourceFile { path: Text, contents: List<u8> }
 
-// Each message is a syntax error or a type error, with its position.
+// The messages are syntax errors and type errors, after any warnings that may explain them.
 pub data InvalidGo { messages: List<Text> }
 
 pub port GoReader {

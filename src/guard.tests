@@ -3,7 +3,8 @@ import ./samples { report_lines, uncovered }
 const helpers = """
   func word(b []byte) uint16 \{ return binary.BigEndian.Uint16(b) }
   func (r *reader) next(n int) []byte \{ taken := r.buf[:n]; r.buf = r.buf[n:]; return taken }
-  func callBoth() \{ word(make([]byte, 2)); new(reader).next(0) }
+  func skip(b []byte) []byte \{ if len(b) < 4 \{ return nil }; return b[4:] }
+  func callAll() \{ word(make([]byte, 2)); new(reader).next(0) }
   """
 
 fn source_of(body: Str) -> Text {
@@ -27,6 +28,7 @@ test "one check protects a whole run, and asks for no more than it needs" {
     ("size := uint8(n)", "_ = b[:4*int(size&15)]", "len(b) < 4*int(size & 15)"),
     ("", "size := b[0] * 0; _ = b[size-1]", "len(b) < 256"),
     ("", "_ = b[at-n:]", "at < 0 || 1<<40 < at || n < 0 || 1<<40 < n || at < n || n+len(b) < at"),
+    ("", "word(skip(b))", "len(b) < 6"),
     ("", "_ = b[len(b)-4:]", "len(b) < 4"),
     ("var name [16]byte; size := uint8(n)", "_ = name[:size]", "16 < int(size)"),
     ("", "_ = b[at:at+4]", "at < 0 || len(b)-4 < at"),

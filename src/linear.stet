@@ -8,6 +8,13 @@ pub type Factor = Int where -(1 << 24) <= it <= 1 << 24
 pub type Constant = i128 where -(1 << 100) <= it <= 1 << 100
 
 pub data TooLarge {}
+
+TooLarge is Shown {
+  fn text(self) -> LogLine {
+    "the code has an offset with factors that are too large to follow"
+  }
+}
+
 pub data Term { symbol: Symbol, factor: Factor }
 
 // `combine` keeps the terms in order of their symbols and drops those that cancel, so equal sums

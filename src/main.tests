@@ -10,6 +10,14 @@ const files = [
     "package trip\nimport \"example.com/cam/wire\"\nfunc Kind(b []byte) \{ wire.Tag(b[:0]) }\n",
   ),
   ("other/plan9.go", "//go:build ignore\n\npackage other\n"),
+  (
+    "safe.go",
+    "package trip\nfunc Tag(b []byte) byte \{ if len(b) == 0 \{ return 0 }; return b[0] }\n",
+  ),
+  (
+    "foreign.go",
+    "package trip\nimport \"example.com/sd\"\nfunc Tag() \{ b := sd.Read(); _ = b[0] }\n",
+  ),
   ("syntax.go", "package trip\nfunc F( \{\n"),
   (
     "types.go",
@@ -55,5 +63,26 @@ test "code that can't be read is never called clean" with scenarios {
 test "a package that wasn't given is named" with scenarios {
   with_tool(() => {
     expect run_command("app/trip").stderr.contains("package example.com/cam/wire wasn't given")
+  })
+}
+
+test "what may be bytes from such a package is still checked" with scenarios {
+  with_tool(() => {
+    result = run_command("foreign.go")
+    expect result.exit_code == 1 and result.stdout.contains("uncovered: b[0]")
+  })
+}
+
+test "the exit code is 0 only if every read is covered" with scenarios {
+  with_tool(() => {
+    expect run_command("safe.go") == CommandResult {
+      stdout: """
+        safe.go:2:6: Tag needs 1 byte of b, and makes its own checks
+        Checked 1 file, and found 0 uncovered reads.
+
+        """,
+    }
+
+    expect run_command("").exit_code == 2
   })
 }

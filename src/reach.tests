@@ -11,7 +11,7 @@ test "a function needs as many bytes as its reads reach, through reslicing and h
     == [
       "word needs at+2 bytes of b, and relies on its callers for at >= 0 && len(b) >= at+2",
       "pairs needs 2*n bytes of b, and relies on its callers for len(b) >= 2*n",
-      "Decode needs 12 bytes of b, and checks for them itself",
+      "Decode needs 12 bytes of b, and makes its own checks",
     ]
 }
 
@@ -20,7 +20,7 @@ test "a need that depends on the record is said to vary" {
     == ["Name needs 3 bytes of b plus a varying number"]
   expect needs(
     `func All(b []byte) { for len(b) > 1 && len(b) > int(b[1])+1 { b = b[2+int(b[1]):] } }`
-  ) == ["All needs a varying number of bytes of b, and checks for them itself"]
+  ) == ["All needs a varying number of bytes of b, and makes its own checks"]
 }
 
 test "a field is named as each function knows it" {
@@ -33,6 +33,6 @@ test "a field is named as each function knows it" {
     == [
       "reader.skip needs 4 bytes of r.buf, and relies on its callers for len(r.buf) >= 4",
       "decoder.both needs 8 bytes of d.input.buf, and relies on its callers for len(d.input.buf) >= 8",
-      "Decode needs 8 bytes of d.input.buf, and checks for them itself",
+      "Decode needs 8 bytes of d.input.buf, and makes its own checks",
     ]
 }

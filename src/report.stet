@@ -50,7 +50,7 @@ fn who_checks(checked: Checked) -> Text {
   summary = checked.summaries[0]
   if not summary.uncovered.is_empty() { return "" }
   if summary.needs.is_empty() and summary.assumptions.is_empty() {
-    return ", and checks for them itself"
+    return ", and makes its own checks"
   }
 
   margins = summary.assumptions

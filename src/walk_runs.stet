@@ -77,12 +77,18 @@ fn Walk.longest_run(edit self, reads: [List<Finding>]) -> Run {
 fn Walk.extended(edit self, guard: Guard, findings: [Finding], edit states: List<State>) -> Guard? {
   var wider = copy guard
 
+  has_one_path = states.size == 1
   is_huge = findings.any(found => found.shortfall > huge_shortfall)
 
   // Where a helper may return in several ways, a margin can have a number that only it had checked.
-  may_overflow = states.size > 1 or is_huge
+  may_overflow = not has_one_path or is_huge
+  var dead_ends = List<State>()
   for edit state in states {
     (failed, all) = @margins(findings, edit state)
+    if not has_one_path and failed.any(margin => @symbols.range_of(margin).high < 0) {
+      dead_ends.push(State { facts: state.facts })
+      continue
+    }
 
     // If the bounds may have wrapped around, so may those that seem to be covered.
     has_wrapped = is_huge and (all + failed).any(margin => @symbols.unwrapped(margin) != margin)
@@ -93,6 +99,9 @@ fn Walk.extended(edit self, guard: Guard, findings: [Finding], edit states: List
 
     if has_wrapped and not wider.rule_out_wrapping(margins, @symbols) { return none }
   }
+
+  // A path that always fails, as when a helper returns nil, has to be one that the check rules out.
+  if dead_ends.any(state => state.assuming(wider.margins, @symbols) is not none) { return none }
 
   // A read that no length would help is a run by itself, so that it doesn't spoil the others'
   // check.

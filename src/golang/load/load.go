@@ -66,7 +66,7 @@ func Read(sources map[string][]byte, goRoot string) *Program {
 		return p
 	}
 	if len(p.Files) == 0 {
-		p.Errors = append(p.Warnings, "there are no Go files to check")
+		p.Errors = []string{"there are no Go files to check"}
 	}
 	for _, folder := range slices.Sorted(maps.Keys(p.folders)) {
 		p.check(folder)

@@ -1,0 +1,57 @@
+#!/bin/sh
+# Runs the built program, $PROGRAM, on real files, and with each way of finding Go's library.
+set -eu
+
+mkdir -p app/wire
+echo 'module example.com/cam' > app/go.mod
+cat > app/wire/wire.go <<'END'
+package wire
+
+func Skip(b []byte, n uint8) []byte {
+	if len(b) < int(n) {
+		return nil
+	}
+	return b[n:]
+}
+END
+cat > app/trip.go <<'END'
+package trip
+
+import (
+	"encoding/binary"
+
+	"example.com/cam/wire"
+)
+
+func Speed(b []byte) uint16 {
+	if len(b) < 5 {
+		return 0
+	}
+	return binary.BigEndian.Uint16(wire.Skip(b, 4))
+}
+END
+cat > expected <<'END'
+app/trip.go:9:6: Speed needs 6 bytes of b
+app/trip.go:13:9: uncovered: binary.BigEndian.Uint16(wire.Skip(b, 4)) can be 1 byte short
+app/trip.go:13:2: fix: to protect the read above, before this statement, reject the record if len(b) < 6
+app/wire/wire.go:3:6: Skip needs int(n) bytes of b, and makes its own checks
+Checked 2 files, and found 1 uncovered read.
+END
+
+expect_exit() {
+  wanted=$1
+  shift
+  code=0
+  "$@" > out 2> err || code=$?
+  [ "$code" = "$wanted" ] || { echo "$*: exit code $code, not $wanted: $(cat err)"; exit 1; }
+}
+
+expect_exit 1 env -u GOROOT "$PROGRAM" app
+diff expected out
+expect_exit 1 env GOROOT="$(go env GOROOT)" "$PROGRAM" app/
+diff expected out
+expect_exit 2 env GOROOT=app "$PROGRAM" app
+grep -q 'set GOROOT' err
+
+sed 's/len(b) < 5/len(b) < 6/' app/trip.go > fixed && mv fixed app/trip.go
+expect_exit 0 "$PROGRAM" app
