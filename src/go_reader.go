@@ -627,6 +627,7 @@ func (l *lowering) typeSwitch(s *ast.TypeSwitchStmt) {
 }
 
 func (l *lowering) selectStatement(s *ast.SelectStmt) {
+	l.emit(StepForget{}) // The calls in every case are made, whichever is chosen.
 	l.anyClause(l.takeName(), s.Body.List, false, func(clause ast.Stmt) []ast.Stmt {
 		l.markPart(clause, true)
 		l.statement(clause.(*ast.CommClause).Comm)

@@ -96,3 +96,12 @@ test "a closure that changes a slice undoes its check" {
   expect uncovered_in(body.replace("CHANGE", "_ = len(b)")) == []
   expect uncovered_in(body.replace("CHANGE", "b = nil")) == ["b[0] by 1"]
 }
+
+test "a select makes the calls of the cases that it doesn't choose" {
+  body = `var c chan int; var f func() int; if len(r.buf) > 0 { select { case c <- f(): default: _ = r.buf[0] } }`
+  expect uncovered_in(body) == ["r.buf[0] by 1"]
+}
+
+test "a type parameter that may be an array has no fixed length" {
+  expect uncovered_in(`}; func Generic[T ~[4]byte | ~[]byte](b T) { _ = b[3]`) == ["b[3] by 4"]
+}

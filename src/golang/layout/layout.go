@@ -155,7 +155,7 @@ func Core(t types.Type) types.Type {
 
 	var core types.Type = parameter
 	for i, term := range terms(parameter.Constraint()) {
-		if i > 0 && !types.Identical(core, term) && !(IsBytes(core) && IsBytes(term)) {
+		if i > 0 && !types.Identical(core, term) && !(isByteRun(core) && isByteRun(term)) {
 			return parameter
 		}
 		if i == 0 || IsString(core) {
@@ -164,6 +164,8 @@ func Core(t types.Type) types.Type {
 	}
 	return core
 }
+
+func isByteRun(t types.Type) bool { return IsBytes(t) && Array(t) == nil }
 
 func terms(constraint types.Type) (all []types.Type) {
 	switch t := constraint.Underlying().(type) {
