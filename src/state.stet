@@ -1,7 +1,7 @@
 // What's known on one path through a function.
 import ./code { Comparison, Kind, Slot, SlotId }
-import ./facts { Range }
-import ./linear { Constant, Linear, Symbol }
+import ./facts { Range, passes }
+import ./linear { Constant, Linear, Symbol, World }
 import ./memory { Cell, Write }
 import ./symbols { Symbols }
 
@@ -47,6 +47,9 @@ pub fn State.highest(self, sum: Linear, symbols: Symbols) -> Constant {
 
 // Facts that add nothing are dropped, so a long decoder's list stays short.
 pub fn State.learn(edit self, fact: Linear, symbols: Symbols) {
+  // Nothing is learned that isn't so.
+  claim every known in @facts { known == fact or (old @facts).has(known) }
+
   if symbols.range_of(fact).low >= 0 { return }
   if @facts.any(known => facts.is_weaker(fact, known, symbols.ranges)) { return }
   @facts.retain(known => not facts.is_weaker(known, fact, symbols.ranges))
@@ -85,13 +88,31 @@ pub fn State.release(edit self, first: SlotId) {
 
 // Returns the path that goes on if these all hold, or none if they can't.
 pub fn State.assuming(self, conditions: [Linear], symbols: Symbols) -> State? {
+  // A path that some run takes is never dropped, and what it knows is true of that run.
+  claim if succeeds {
+    every world: World {
+      if passes(world, @facts, symbols.ranges) and passes(world, conditions, symbols.ranges) {
+        result is some(next) and passes(world, next.facts, symbols.ranges)
+      }
+    }
+  }
+
   var checks = State { facts: @facts }
   for condition in conditions {
+    invariant every known in checks.facts { @facts.has(known) or conditions.has(known) }
+
     if checks.highest(condition, symbols) < 0 { return none }
     checks.learn(condition, symbols)
   }
 
   State { ..self, facts: checks.facts }
+}
+
+spec fn is_true(world: World, comparison: Comparison, left: Linear, right: Linear) -> Bool {
+  match comparison {
+    :less => world.value(left) < world.value(right)
+    :equal => world.value(left) == world.value(right)
+  }
 }
 
 // Returns the ways in which a comparison can have this outcome. Each is a list of facts.
@@ -101,6 +122,14 @@ pub fn ways(
   right: Linear,
   outcome: Bool,
 ) -> List<List<Linear>> {
+  claim if succeeds {
+    every world: World {
+      (is_true(world, comparison, left, right) == outcome) == any way in result {
+        every fact in way { world.value(fact) >= 0 }
+      }
+    }
+  }
+
   over = left.minus(right)
   under = right.minus(left)
   match (comparison, outcome) {
