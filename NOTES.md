@@ -3,8 +3,9 @@
 ## Open questions
 SPEC.md is a short brief, so these were decided without the owner.
 
-- **Who has to check: a function or its callers?** Any function that outside code may call has to check for itself, since it may be given a record of any length. That's one that is exported, is used as a value, may be called through an interface, calls itself, or is never called. Every other function is a helper, and its callers may check for it.
+- **Who has to check: a function or its callers?** Any function that outside code may call has to check for itself, since it may be given a record of any length. That's one that is exported (even from an internal package), is used as a value, is deferred or started by `go`, may be called through an interface, is called recursively, or is never called. Every other function is a helper, and its callers may check for it.
 - **Are the decoders built for 64 bits?** It's assumed that they are. Where `int` has 32 bits, `int(aUint32)` can be negative, and that isn't reported.
+- **Should `make([]byte, size)` with an unchecked size be reported?** It isn't, as it reads nothing.
 
 ## Rules that must always hold
 1. A read is called safe only if the checks on every path to it guarantee enough bytes.
@@ -12,4 +13,17 @@ SPEC.md is a short brief, so these were decided without the owner.
 3. A size read from the record is never trusted unchecked, even where arithmetic on it wraps around.
 4. What a helper needs is never lost: a caller covers it, or it's reported.
 5. Adding the suggested check protects its whole run of reads.
-6. Code that couldn't be read is never reported as clean.
+6. Code that couldn't be read is an error, and a file or a package that was left out is named in a warning.
+
+## Other rules
+- A read is an index or a slice of bytes, of a string or of a byte array, a conversion to an array, or one of encoding/binary's `UintN` and `PutUintN`. A write such as `b[3] = 0` counts too. Other slices aren't checked, and nor is what any other function that wasn't given needs.
+- Slicing past the length is uncovered even if the capacity allows it, since those bytes aren't the record's.
+- An earlier read is no check. After an uncovered `b[7]`, `b[0]` is reported too, in the same run. A `recover` is no check either.
+- A run is the uncovered reads in consecutive statements, up to a branch, a loop, or a read whose size isn't known where the run starts. A check covers the whole of a condition, even a part that `&&` or `||` may skip.
+- An unmet need is reported at the outermost call. But if the read is conditional, or its size is in the record, it's reported in the helper, where the check can be exact. So adding a check to a helper can move a report from its caller into it.
+- Where a 64-bit number may overflow a suggested check, the check first requires it to be from 0 to the slice's length, or to 1<<40.
+- Paths are merged when there are many, and loops more than four deep forget the checks outside them. That can cause needless reports, on rare occasions even after the suggested check is added, but never hides one.
+- Nothing is assumed about a struct that an exported method is given, so `r.buf[r.at]` needs `r.at` checked for being negative.
+- It's assumed that no other goroutine changes a record during a check and its read, that `unsafe` isn't used to change a slice, that a loop ends within 2^56 passes, that readers keep io.Reader's rules, and that code which wasn't given assigns to no global that the given code never assigns to.
+- A folder's search leaves out _test.go files, testdata, vendor, names that start with `.` or `_`, and links to folders. Files that Go wouldn't build on this machine are left out with a warning. Warnings don't change the exit code.
+- Unused variables and imports are allowed. Any other type error stops the run, even one that's due to a package that wasn't given.
