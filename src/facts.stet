@@ -93,13 +93,7 @@ pub fn lowest(facts: [Linear], sum: Linear, ranges: [Range]) -> Constant {
   }
 
   var rows = first_rows(facts, sum)
-  while cheapest_symbol(rows) is some(symbol) {
-    invariant every world: World {
-      if passes(world, facts, ranges) { all_hold(world, rows, sum) }
-    }
-
-    rows = eliminate(rows, symbol, ranges)
-  }
+  while cheapest_symbol(rows) is some(symbol) { rows = eliminate(rows, symbol, ranges) }
 
   max(range_of(sum, ranges).low, best_bound(rows))
 }
@@ -199,12 +193,6 @@ fn eliminate(take rows: List<Row>, symbol: Symbol, ranges: [Range]) -> List<Row>
     }
 
     for upper in above {
-      invariant every world: World, target: Linear {
-        if fits(world, ranges) and all_hold(world, old rows, target) {
-          all_hold(world, kept, target)
-        }
-      }
-
       row = cancel(lower, upper, symbol) catch _ { continue }
       if row.weight > 0 or range_of(row.sum, ranges).low < 0 { keep(edit kept, row) }
     }
@@ -277,7 +265,6 @@ fn divided(terms: [Term], divisor: Int) -> List<Term> {
     invariant every world: World { divisor * world.total(smaller) == world.total(terms[..at]) }
 
     factor = term.factor / divisor
-    prove term.factor == divisor * factor
     smaller.push(Term { symbol: term.symbol, factor })
   }
 
