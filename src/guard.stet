@@ -6,6 +6,7 @@ import ./symbols { Symbols }
 pub type Remedy =
   | reject_if(Text)  // a Go condition
   | split_statement  // The size is worked out in the same statement that uses it.
+  | fix_earlier      // The read only fails if its slice or its bounds are already wrong.
   | change_bounds    // The read would be out of range in a record of any length.
 
 // The check passes if all the margins are at least zero. They're tested in order, since a later one
@@ -90,7 +91,7 @@ fn is_unsigned_limit(margin: Linear, symbols: Symbols) -> Bool {
 
 pub fn Guard.remedy(self, symbols: Symbols) -> Remedy {
   if @is_hopeless() { return :change_bounds }
-  if @is_empty() { return :split_statement }
+  if @is_empty() { return :fix_earlier }
   :reject_if(
     @margins.map(margin => @clause(margin, symbols) else panic("add checks the names")).join(" || ")
   )

@@ -105,3 +105,10 @@ test "a suggested check can't be passed by overflowing it" {
   expect report_lines(source.replace("RUN", fixed), "t.go:2:")
     .all(line => not line.starts_with("uncovered"))
 }
+
+test "a read that only fails because of an earlier one says so" {
+  expect checks_for("b = b[4:]; if n > 0 \{ _ = b[0:] }") == [
+    "len(b) < 4",
+    "fix: no check is missing here, so start with the uncovered reads that lead to this one",
+  ]
+}

@@ -97,6 +97,8 @@ fn fix_line(run: Run) -> Text {
     :reject_if(condition) => "to protect {reads}, {place}, reject the record if {condition}"
     :split_statement =>
       "split this up, so that the size or the slice is in a variable that can be checked"
+    :fix_earlier =>
+      "no check is missing here, so start with the uncovered reads that lead to this one"
     :change_bounds => "no length check can protect {reads}, as the bounds themselves are wrong"
   }
 

@@ -6,8 +6,9 @@ Each round checks the decoders, and then runs them on records that are cut at ev
 - Once a suggested check is added, its run of reads must no longer be reported.
 Later rounds weaken some of those checks by one byte, to get decoders that are only just wrong.
 
-With other seeds, a read is now and then still reported after its check. Either a merge of paths lost
-the check, or the check moved the report of a second fault there from a call (see NOTES.md).
+With other seeds, a read is now and then still reported after its check. A merge of paths lost the
+check, or it uses a length from a read that's still uncovered, or the check moved the report of a
+second fault there from a call (see NOTES.md). A panic that isn't reported is always a bug.
 """
 import os
 import random
