@@ -1,12 +1,5 @@
 # Notes
 
-## Open questions
-SPEC.md is a short brief, so these were decided without the owner.
-
-- **Who has to check: a function or its callers?** Any function that outside code may call has to check for itself, since it may be given a record of any length. That's one that is exported (even from an internal package), is used as a value, is deferred or started by `go`, may be called through an interface, is called recursively, or is never called. Every other function is a helper, and its callers may check for it.
-- **Are the decoders built for 64 bits?** It's assumed that they are. Where `int` has 32 bits, `int(aUint32)` can be negative, and that isn't reported.
-- **Should `make([]byte, size)` with an unchecked size be reported?** It isn't, as it reads nothing.
-
 ## Rules that must always hold
 1. A read is called safe only if the checks on every path to it guarantee enough bytes.
 2. Dropping bytes from the front of a slice lowers its known length by exactly that many.
@@ -16,7 +9,8 @@ SPEC.md is a short brief, so these were decided without the owner.
 6. Code that couldn't be read is an error, and a file or a package that was left out is named in a warning.
 
 ## Other rules
-- A read is an index or a slice of bytes, of a string or of a byte array, a conversion to an array, or one of encoding/binary's `UintN` and `PutUintN`. A write such as `b[3] = 0` counts too. Other slices aren't checked, and nor is what any other function that wasn't given needs.
+- Any function that outside code may call has to check for itself, since it may be given a record of any length. That's one that is exported (even from an internal package), is used as a value, is deferred or started by `go`, may be called through an interface, is called recursively, or is never called. Every other function is a helper, and its callers may check for it.
+- A read is an index or a slice of bytes, of a string or of a byte array, a conversion to an array, or one of encoding/binary's `UintN` and `PutUintN`. A write such as `b[3] = 0` counts too. Making a buffer isn't a read, even if its size is unchecked. Other slices aren't checked, and nor is what any other function that wasn't given needs.
 - Slicing past the length is uncovered even if the capacity allows it, since those bytes aren't the record's.
 - An earlier read is no check. After an uncovered `b[7]`, `b[0]` is reported too, in the same run. What follows an uncovered `b = b[4:]` is measured from the checks before that. A `recover` is no check either.
 - A run is the uncovered reads in consecutive statements, up to a branch, a loop, or a read whose size isn't known where the run starts. A check covers the whole of a condition, even a part that `&&` or `||` may skip.

@@ -25,6 +25,8 @@ It exits with 0 if every read is covered, 1 if any isn't, and 2 if the code can'
 
 Give it a whole module, with its go.mod, so that it can follow helpers from one package to another. It reads the standard library's types from your Go installation. If that isn't found, or is outside the system's folders, set GOROOT to what `go env GOROOT` prints.
 
+Decoders are taken to be built for 64 bits. Where `int` has 32, `int(aUint32)` can be negative, and that isn't reported.
+
 It errs on the side of reporting, so a read that's safe for a reason that it can't follow is reported too. NOTES.md says what counts as a read, and what's assumed.
 
 ## What's proved

@@ -16,6 +16,12 @@ test "strings and arrays of bytes are checked too, and other slices aren't" {
   expect uncovered_in("var xs []int; _ = xs[3]") == []
 }
 
+test "making a buffer of an unchecked size isn't a read, and an int has 64 bits" {
+  start = `if len(b) < 4 { return }; size := int(binary.BigEndian.Uint32(b)); `
+  expect uncovered_in(start + `_ = make([]byte, size)`) == []
+  expect uncovered_in(start + `if size <= len(b) { _ = b[:size] }`) == []
+}
+
 test "all the values of an assignment are taken before any is stored" {
   expect uncovered_in(`x, y := "a", "abc"; x, y = y, x; _ = x[2]; _ = y[2]`) == ["y[2] by 2"]
 }
