@@ -1,4 +1,4 @@
-import ./samples { report_lines }
+import ./samples { report_lines, uncovered }
 
 fn needs(source: Str) -> List<Text> { report_lines(source, " needs ") }
 
@@ -35,4 +35,54 @@ test "a field is named as each function knows it" {
       "decoder.both needs 8 bytes of d.input.buf, and relies on its callers for len(d.input.buf) >= 8",
       "Decode needs 8 bytes of d.input.buf, and makes its own checks",
     ]
+}
+
+const stamp = """
+  func stamp(b []byte, version int) uint64 \{
+    if version == 1 \{ return uint64(binary.BigEndian.Uint32(b)) }
+    return binary.BigEndian.Uint64(b)
+  }
+
+  """
+
+test "a helper's read only counts toward the calls that can reach it" {
+  expect needs(
+    stamp + """
+      func DecodeV1(b []byte) uint64 \{ if len(b) < 4 \{ return 0 }; return stamp(b, 1) }
+      func DecodeV2(b []byte) uint64 \{ if len(b) < 8 \{ return 0 }; return stamp(b, 2) }
+      func DecodeAny(b []byte, version int) uint64 \{ if len(b) < 8 \{ return 0 }; return stamp(b, version) }
+      """
+  )
+    == [
+      "stamp needs 8 bytes of b, and relies on its callers' checks",
+      "DecodeV1 needs 4 bytes of b, and makes its own checks",
+      "DecodeV2 needs 8 bytes of b, and makes its own checks",
+      "DecodeAny needs 8 bytes of b, and makes its own checks",
+    ]
+}
+
+test "a width is followed through one helper to the next" {
+  expect needs("""
+    func field(b []byte, width int) uint64 \{
+      switch width \{
+      case 1: return uint64(b[0])
+      case 2: return uint64(binary.BigEndian.Uint16(b))
+      }
+      return binary.BigEndian.Uint64(b)
+    }
+    func tagged(b []byte, width int) uint64 \{ return field(b, 1) + field(b[1:], width) }
+    func DecodeSpeed(b []byte) uint64 \{ if len(b) < 3 \{ return 0 }; return tagged(b, 2) }
+    """)
+    == [
+      "field needs 8 bytes of b, and relies on its callers' checks",
+      "tagged needs 9 bytes of b, and relies on its callers for len(b) >= 1, and in some cases more",
+      "DecodeSpeed needs 3 bytes of b, and makes its own checks",
+    ]
+}
+
+test "a decoder that checks for too little is told what its own branch needs" {
+  source =
+    stamp + `func DecodeV1(b []byte) uint64 { if len(b) < 2 { return 0 }; return stamp(b, 1) }`
+  expect uncovered(source) == ["binary.BigEndian.Uint32(b) by 2"]
+  expect report_lines(source, "DecodeV1") == ["DecodeV1 needs 4 bytes of b"]
 }
