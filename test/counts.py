@@ -1,0 +1,123 @@
+#!/usr/bin/env python3
+"""Compares the byte counts with Go itself, on random decoders: counts.py [SEED [DECODERS]].
+
+Go runs each decoder with no check, to find the least size of record that it never runs past. For
+a decoder of a fixed size, the count has to be exactly that. A check for that size has to cover it,
+and a check for one byte fewer has to be reported.
+"""
+import os
+import random
+import re
+import subprocess
+import sys
+
+HARNESS = """package main
+
+import ("fmt"; "math/rand")
+
+func fits(decode func([]byte, int, bool), b []byte, version int, wide bool) (ok bool) {
+	defer func() { ok = recover() == nil }()
+	decode(b, version, wide)
+	return
+}
+
+func main() {
+	random, record := rand.New(rand.NewSource(1)), make([]byte, 1<<16)
+	for _, decode := range decoders {
+		size := 0
+		for i := range 200 {
+			for j := range 200 { record[j] = byte(random.Intn(4)) }
+			for !fits(decode, record[:size:size], i%5-1, i%2 == 0) { size++ }
+		}
+		fmt.Println(size)
+	}
+}
+"""
+
+PARAMETERS = "b []byte, version int, wide bool"
+
+
+def pick(*choices):
+    choice = random.choice(choices)
+    return choice() if callable(choice) else choice
+
+
+def field():
+    size = random.randint(1, 9)
+    return pick(f"_ = b[{size - 1}]; b = b[{size}:]", f"b = b[{size}:]", f"_ = b[{size}]")
+
+
+# These split the versions into 4 ranges, so there are never more than the 8 paths that stay apart.
+def condition():
+    version = f"version {pick('==', '==', '!=', '<=', '>')} {pick(1, 2)}"
+    return pick(version, version, "wide", "!wide", f"{version} {pick('&&', '||')} wide")
+
+
+def call(helpers):
+    return f"b = {random.choice(helpers)}(b, {pick('version', 'version', 0, 1, 2, 3)}, {pick('wide', '!wide', 'true', 'false')})"
+
+
+def fixed_size(helpers, depth=2):
+    inner = lambda: fixed_size(helpers, depth - 1)
+    plain = [field, lambda: call(helpers) if helpers else field()]
+    nested = [
+        lambda: f"if {condition()} {{ {inner()} }} else {{ {inner()} }}",
+        lambda: f"if {condition()} {{ {inner()}; return b }}",
+        lambda: f"switch version {{ case 1: {inner()}; case 2: {inner()}; default: {inner()} }}",
+    ]
+    return "; ".join(pick(*plain, *(nested if depth > 0 else [])) for _ in range(random.randint(1, 1 + depth)))
+
+
+def decoders(count, body):
+    """Returns a line for each decoder and its helpers, with CHECK where its check goes."""
+    lines = []
+    for i in range(count):
+        names = [f"inner{i}", f"middle{i}", f"outer{i}"]
+        helpers = [f"func {name}({PARAMETERS}) []byte {{ {body(names[:depth])}; return b }}" for depth, name in enumerate(names)]
+        start = pick("", "", lambda: f"if {condition()} {{ return }}; ")
+        lines.append(f"{'; '.join(helpers)}; func Decode{i}({PARAMETERS}) {{ CHECK; {start}{call(names[2:])}; _ = b[0] }}")
+    return lines
+
+
+def write(lines, sizes):
+    checked = [line.replace("CHECK", f"if len(b) < {size} {{ return }}") for line, size in zip(lines, sizes)]
+    with open("decoders.go", "w") as file:
+        file.write("package main; " + "\n".join(checked) + "\n")
+
+
+def real_sizes(lines):
+    write(lines, [0] * len(lines))
+    names = ", ".join(f"Decode{i}" for i in range(len(lines)))
+    with open("harness.go", "w") as file:
+        file.write(f"{HARNESS}var decoders = []func([]byte, int, bool){{{names}}}\n")
+    result = subprocess.run(["go", "run", "decoders.go", "harness.go"], capture_output=True, text=True, timeout=100)
+    assert result.returncode == 0, result.stderr
+    return [int(size) for size in result.stdout.split()]
+
+
+def check(lines, sizes):
+    """Returns for each decoder what it's said to need, and whether a read is reported."""
+    # A helper that's never called has to check for itself, which isn't the point here.
+    never_run = lambda i: f"; func _() {{ if false {{ inner{i}(nil, 0, true); middle{i}(nil, 0, true) }} }}"
+    write([line + never_run(i) for i, line in enumerate(lines)], sizes)
+    result = subprocess.run([os.environ["PROGRAM"], "decoders.go"], capture_output=True, text=True)
+    assert result.returncode in (0, 1), result.stderr
+    needs = dict(re.findall(r"Decode(\d+) needs ([^,\n]*)", result.stdout))
+    reported = set(re.findall(r"^decoders.go:(\d+):\d+: uncovered", result.stdout, re.M))
+    return [(needs.get(str(i), ""), str(i + 1) in reported) for i in range(len(lines))]
+
+
+def main(seed=1, count=200):
+    random.seed(seed)
+    lines = decoders(count, fixed_size)
+    sizes = real_sizes(lines)
+    wrong = []
+    for missing in [0, 1]:
+        for line, size, found in zip(lines, sizes, check(lines, [size - missing for size in sizes])):
+            if found != (f"{size} byte{'s' * (size != 1)} of b", missing > 0):
+                wrong.append(f"needs {size} and checks for {size - missing}, but got {found}: {line}")
+    assert not wrong, f"{len(wrong)} of {2 * count} answers are wrong. One {min(wrong, key=len)}"
+    print(f"{count} decoders of a fixed size were counted exactly")
+
+
+main(*map(int, sys.argv[1:]))
