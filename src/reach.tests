@@ -86,3 +86,31 @@ test "a decoder that checks for too little is told what its own branch needs" {
   expect uncovered(source) == ["binary.BigEndian.Uint32(b) by 2"]
   expect report_lines(source, "DecodeV1") == ["DecodeV1 needs 4 bytes of b"]
 }
+
+// Each helper reads 8 bytes for some arguments, and otherwise 2.
+test "a call is charged by whatever settles the helper's branch" {
+  (helper, call, size) = each(
+    (`if wide { _ = b[7] }`, `pick(b, n, false, r)`, 2),
+    (`if wide { _ = b[7] }`, `if !flag { pick(b, n, flag, r) }`, 2),
+    (`if wide { _ = b[7] }`, `pick(b, n, flag, r)`, 8),
+    (`if kind != 1 { _ = b[7] }`, `if n == 1 { pick(b, n, flag, r) }`, 2),
+    (`if kind == 1 { _ = b[7] }`, `if n != 1 { pick(b, n, flag, r) }`, 2),
+    (`if kind == 1 { _ = b[7] }`, `if n != 2 { pick(b, n, flag, r) }`, 8),
+    (`if kind > 1 { _ = b[7] }`, `if b[0] <= 1 { pick(b, int(b[0]), flag, r) }`, 2),
+    (`if b[0] == 3 { _ = b[7] }`, `if b[0] == 4 { pick(b, n, flag, r) }`, 2),
+    (`if b[0] == 3 { _ = b[7] }`, `if b[0] == 4 { b[0] = 3; pick(b, n, flag, r) }`, 8),
+    (`if r.at == 3 { _ = b[7] }`, `r.at = 4; pick(b, n, flag, r)`, 2),
+    (`kind++; if kind == 2 { _ = b[7] }`, `pick(b, 1, flag, r)`, 8),
+    (`if uint8(kind) == 1 { _ = b[7] }`, `pick(b, 257, flag, r)`, 8),
+    (`for range kind { _ = b[7] }`, `pick(b, 0, flag, r)`, 2),
+    (`if kind == 2 { _ = b[b[0]] }`, `pick(b, 1, flag, r)`, 2),
+  )
+
+  source = """
+    func pick(b []byte, kind int, wide bool, r *reader) \{ _ = b[1]; {helper} }
+    func Decode(b []byte, n int, flag bool, r *reader) \{ if len(b) < 300 \{ return }; {call} }
+    """
+
+  expect report_lines(source, "Decode needs")
+    == ["Decode needs {size} bytes of b, and makes its own checks"]
+}

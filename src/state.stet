@@ -1,5 +1,6 @@
 // What's known on one path through a function.
 import ./code { Comparison, Kind, Slot, SlotId }
+import ./conditions { Conditions }
 import ./facts { Range, passes }
 import ./linear { Constant, Linear, Symbol, World }
 import ./memory { Cell, Write }
@@ -43,6 +44,26 @@ pub fn State.lowest(self, sum: Linear, symbols: Symbols) -> Constant {
 
 pub fn State.highest(self, sum: Linear, symbols: Symbols) -> Constant {
   facts.highest(@facts, sum, symbols.ranges)
+}
+
+// Returns what holds whenever this path is taken.
+pub fn State.conditions(self, symbols: Symbols) -> Conditions {
+  var all = Conditions {}
+  for fact in @facts {
+    all.add_fact(fact, symbols) catch _ {}
+
+    // What the caller passes has a limit of its own, as `i < n` is only true if n is positive.
+    given = Linear {
+      ..fact,
+      terms: fact.terms.filter(term => symbols.details[term.symbol].is_input),
+    }
+
+    if given != fact {
+      all.add_fact(given.shifted(symbols.range_of(fact.minus(given)).high), symbols) catch _ {}
+    }
+  }
+
+  all
 }
 
 // Facts that add nothing are dropped, so a long decoder's list stays short.

@@ -72,6 +72,14 @@ pub fn Symbols.is_input(self, sum: Linear) -> Bool {
   sum.terms.all(term => @details[term.symbol].is_input)
 }
 
+// Whether the caller chooses it apart from the record, as it does a version or a width.
+pub fn Symbols.is_setting(self, sum: Linear) -> Bool {
+  sum.terms.all(term => {
+    details = @details[term.symbol]
+    details.is_input and not details.is_from_record and details.kind is not :length | :address
+  })
+}
+
 pub fn Symbols.depth(self, sum: Linear) -> Size {
   sum.terms.map(term => @details[term.symbol].depth).max() else 0
 }

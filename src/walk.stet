@@ -9,13 +9,14 @@ import ./code {
   Assign, Branch, Call, Compute, Function, Kind, Label, Load, Location, Operand, Program, Read,
   Site, Slot, SlotId, Statement, Store,
 }
+import ./conditions { Conditions, overlap }
 import ./facts { Range }
 import ./finding { Finding, Gap }
 import ./guard { Guard, Remedy }
-import ./linear { Constant, Factor, Linear, Symbol }
+import ./linear { Constant, Factor, Linear, Symbol, Term }
 import ./memory { Cell, Write }
 import ./merge { Relation }
-import ./reach { Reach }
+import ./reach { Distance, Reach, distance_of }
 import ./state { Place, State, ways }
 import ./summary { Need, Summary, SummaryId }
 import ./symbols { Details, Operation, Symbols, range_of_kind }
@@ -225,7 +226,11 @@ fn Walk.set_unknown(edit self, slot: SlotId, edit state: State) -> Linear {
 fn Walk.read(edit self, at: Size, read: Read, edit state: State) {
   piece = @piece(read, edit state)
   for demand in piece.unmet(state, @symbols) { @gaps.push(@gap(at, read.site, demand, state)) }
-  for demand in piece.demands() { @reach.add(demand.margin, state.facts, @symbols) }
+  for demand in piece.demands() {
+    distance = distance_of(demand.margin, state.facts, @symbols) else continue
+    @reach.add(distance, state.conditions(@symbols), @symbols)
+  }
+
   state.values[:slot(read.into)] = piece.length()
 }
 

@@ -171,14 +171,60 @@ fn Walk.meets(edit self, assumptions: [Linear], call: Call, callee: Checked, sta
   translated.size == assumptions.size and translated.all(fact => trial.implies(fact, @symbols))
 }
 
+// Counts the callee's reads, but only those that this call can get to.
 fn Walk.add_reach(edit self, reach: Reach, edit binding: Binding, edit state: State) {
-  for margin in binding.facts(reach.margins, edit state, edit @symbols) {
-    @reach.add(margin, state.facts, @symbols)
+  cases = reach.cases.filter_map(case => {
+    distance = try @own_distance(case.distance, edit binding, edit state)
+    (distance, copy case.conditions)
+  })
+
+  if cases.is_empty() { return }
+
+  // Working out a condition mustn't change what the path knows.
+  var trial = copy state, trial_binding = copy binding
+  var sums = Map<List<Term>, (Linear, Range)>()
+  for terms in Set.of(cases.flat_map(case => case.1.allowed.keys())) {
+    sums[terms] = {
+      sum = trial_binding.translate(Linear { terms }, edit trial, edit @symbols)
+      (sum, Range { low: trial.lowest(sum, @symbols), high: trial.highest(sum, @symbols) })
+    } catch _ {
+      continue
+    }
   }
 
-  lengths = binding.facts(reach.varying.map(linear.of_symbol), edit state, edit @symbols)
-  for slice in lengths.filter_map(length => @symbols.slice_behind(length)) {
-    @reach.varying.push_unique(slice)
+  own = state.conditions(@symbols)
+  for (distance, conditions) in cases {
+    is_ruled_out = conditions.allowed.any((terms, ranges) => {
+      sums.get(terms) is some((_, possible)) and overlap(ranges, [possible]).is_empty()
+    })
+
+    if is_ruled_out { continue }
+    var both = copy own
+    for terms, ranges in conditions.allowed {
+      if sums.get(terms) is some((sum, _)) {
+        both.narrow(sum, ranges, @symbols) catch _ {}
+      }
+    }
+
+    @reach.add(distance, both, @symbols)
+  }
+}
+
+fn Walk.own_distance(
+  edit self,
+  distance: Distance,
+  edit binding: Binding,
+  edit state: State,
+) -> Distance? {
+  match distance {
+    :fixed(margin) => {
+      own = binding.translate(margin, edit state, edit @symbols) catch _ { return none }
+      distance_of(own, state.facts, @symbols)
+    }
+    :varying(slice) => {
+      length = binding.translate(linear.of_symbol(slice), edit state, edit @symbols)
+      :varying(try @symbols.slice_behind(length))
+    }
   }
 }
 
