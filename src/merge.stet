@@ -87,6 +87,15 @@ pub fn learn_bounds(lows: Map<Relation, Constant>, edit state: State, symbols: S
   }
 }
 
+// Whether merging these paths would lose the exact value of a length or an offset.
+pub fn differ_in_position(states: [State], slots: [Slot]) -> Bool {
+  first = states.first() else return false
+  first.values.any((place, value) => {
+    place.kind(slots) is :length | :int
+      and states.any(state => state.values.get(place) is some(other) and other != value)
+  })
+}
+
 pub fn join(take states: List<State>, slots: [Slot], edit symbols: Symbols) -> State {
   require states.size > 0
 

@@ -114,3 +114,15 @@ test "a call is charged by whatever settles the helper's branch" {
   expect report_lines(source, "Decode needs")
     == ["Decode needs {size} bytes of b, and makes its own checks"]
 }
+
+test "a helper that takes a width moves on by exactly that width" {
+  expect needs("""
+    func field(b []byte, width int) []byte \{
+      switch width \{ case 1: return b[1:]; case 2: return b[2:]; case 4: return b[4:] }
+      return b[8:]
+    }
+    func Decode(b []byte) \{ if len(b) >= 7 \{ _ = field(field(b, 4), 2)[0] } }
+    """)
+      .last()
+    == "Decode needs 7 bytes of b, and makes its own checks"
+}

@@ -14,6 +14,7 @@ import ./symbols { Symbols }
 const max_conditional_needs = 100
 const max_needs = 400
 const max_exits = 4
+const max_chosen_exits = 8
 const max_exit_cells = 64
 const max_exit_facts = 32
 
@@ -161,9 +162,21 @@ fn is_loop_limit(fact: Linear, passes: Symbol, margin: Linear, symbols: Symbols)
 
 fn exits(function: Function, take ends: List<State>, edit symbols: Symbols) -> List<State> {
   for edit end in ends { keep_visible_values(function, edit end, symbols) }
-  var thinned = merge.thin(ends, max_exits, function.slots, edit symbols)
+  stay_apart = merge.differ_in_position(ends, function.slots) and is_chosen_by_caller(ends, symbols)
+  limit = if stay_apart { max_chosen_exits } else { max_exits }
+  var thinned = merge.thin(ends, limit, function.slots, edit symbols)
   for edit exit in thinned { keep_useful_facts(edit exit, symbols) }
   thinned
+}
+
+// Whether a version or a width settles the exit, but for giving up on a short record. Most calls
+// then rule out most of the exits, and merging them would lose how far each one has moved on.
+fn is_chosen_by_caller(ends: [State], symbols: Symbols) -> Bool {
+  groups = ends.group_by(
+    end => end.facts.filter(fact => fact.terms.size == 1 and symbols.is_setting(fact))
+  )
+  groups.all((_, alike) => alike.size <= 2)
+    and ends.all(end => end.facts.all(fact => symbols.is_input(fact)))
 }
 
 // Keeps the results, and the memory that the caller can get to.

@@ -173,7 +173,9 @@ fn Walk.meets(edit self, assumptions: [Linear], call: Call, callee: Checked, sta
 
 // Counts the callee's reads, but only those that this call can get to.
 fn Walk.add_reach(edit self, reach: Reach, edit binding: Binding, edit state: State) {
-  cases = reach.cases.filter_map(case => {
+  // The report lists slices as they're first met, and those with a fixed count come first.
+  in_order = reach.cases.sorted_by(case => case.distance is :varying(_))
+  cases = in_order.filter_map(case => {
     distance = try @own_distance(case.distance, edit binding, edit state)
     (distance, copy case.conditions)
   })
