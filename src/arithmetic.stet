@@ -58,6 +58,8 @@ fn fits(sum: Linear, kind: Kind, state: State, symbols: Symbols) -> Bool {
 
 // Returns the result as if nothing wrapped, or none if it isn't a sum.
 fn exact_result(operation: Operation, edit state: State, edit symbols: Symbols) -> Linear? {
+  if constant_bits(operation) is some(bits) { return linear.constant(bits) }
+
   Operation { operator, left, right, kind } = operation
   match operator {
     :convert => left
@@ -88,6 +90,20 @@ fn exact_result(operation: Operation, edit state: State, edit symbols: Symbols) 
       rounded_down(left, step, kind, edit state, edit symbols).times(step)
     }
     :bit_or | :bit_xor => none
+  }
+}
+
+// A helper's test such as `flags&4 != 0` is settled if the caller passes a number.
+fn constant_bits(operation: Operation) -> Int? {
+  left = try Int.of(try operation.left.as_constant())
+  right = try Int.of(try operation.right.as_constant())
+  match operation.operator {
+    :bit_and => left & right
+    :bit_or => left | right
+    :bit_xor => left ^ right
+    :bit_clear => left & ~right
+    :shift_right if right >= 0 => left >> min(right, 63)
+    else => none
   }
 }
 

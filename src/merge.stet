@@ -1,5 +1,6 @@
 // Merges paths, keeping only what holds on every one of them.
 import ./code { Slot }
+import ./conditions { Conditions }
 import ./facts
 import ./linear { Constant, Linear, Symbol, Term }
 import ./memory
@@ -117,6 +118,7 @@ pub fn join(take states: List<State>, slots: [Slot], edit symbols: Symbols) -> S
   }
 
   joined.facts = common_facts(states, symbols_in(joined.values), symbols)
+  joined.holes = common_holes(states, symbols)
   related = relations(changed, joined.values.keys(), states, slots)
   learn_bounds(
     Map.of(related, relation => (copy relation, relation.lowest_in(states, symbols))),
@@ -154,6 +156,13 @@ fn common_facts(states: [State], in_use: Set<Symbol>, symbols: Symbols) -> List<
   }
 
   common
+}
+
+// `version != 1` is two paths, and no fact holds on both.
+fn common_holes(states: [State], symbols: Symbols) -> Conditions {
+  var all = states[0].conditions(symbols)
+  for state in states[1..] { all = all.either(state.conditions(symbols), symbols) }
+  Conditions { allowed: all.allowed.filter((_, ranges) => ranges.size > 1) }
 }
 
 // Returns none if the states know no more than the symbols' ranges say.

@@ -102,6 +102,9 @@ test "a call is charged by whatever settles the helper's branch" {
     (`if r.at == 3 { _ = b[7] }`, `r.at = 4; pick(b, n, flag, r)`, 2),
     (`kind++; if kind == 2 { _ = b[7] }`, `pick(b, 1, flag, r)`, 8),
     (`if uint8(kind) == 1 { _ = b[7] }`, `pick(b, 257, flag, r)`, 8),
+    (`if kind&2 != 0 { _ = b[7] }`, `pick(b, 5, flag, r)`, 2),
+    (`if kind>>24 != 0 { _ = b[7] }`, `pick(b, 5, flag, r)`, 2),
+    (`if kind&2 != 0 { _ = b[7] }`, `if n&2 == 0 { pick(b, n, flag, r) }`, 2),
     (`for range kind { _ = b[7] }`, `pick(b, 0, flag, r)`, 2),
     (`if kind == 2 { _ = b[b[0]] }`, `pick(b, 1, flag, r)`, 2),
   )
@@ -125,4 +128,21 @@ test "a helper that takes a width moves on by exactly that width" {
     """)
       .last()
     == "Decode needs 7 bytes of b, and makes its own checks"
+}
+
+test "a version that's ruled out stays so where paths are merged" {
+  merged = each(
+    `for range b[0] { r.at++ }`,
+    [0, 1, 2, 3].map(at => "if b[0]>>{at} == 1 \{ r.at++ }").join("; "),
+  )
+  source = """
+    func pick(b []byte, kind int, r *reader) \{ if kind == 1 || kind == 7 \{ return }; {merged}; _ = b[7] }
+    func only(b []byte, kind int) \{ if kind == 2 \{ _ = b[7] } }
+    func Seven(b []byte, r *reader) \{ _ = b[1]; pick(b, 7, r) }
+    func Six(b []byte, r *reader) \{ _ = b[1]; pick(b, 6, r) }
+    func NotTwo(b []byte, kind int, r *reader) \{ if kind != 2 \{ {merged}; only(b[1:], kind) } }
+    """
+
+  expect needs(source)[2..].map(line => Text(line.cut(',').0))
+    == ["Seven needs 2 bytes of b", "Six needs 8 bytes of b", "NotTwo needs 1 byte of b"]
 }

@@ -20,6 +20,7 @@ pub fn Place.kind(self, slots: [Slot]) -> Kind {
 pub data State {
   values: Map<Place, Linear> = Map(),  // A place that's missing may hold anything.
   facts: List<Linear> = [],            // Each is at least zero.
+  holes: Conditions = Conditions {},   // what merged paths all ruled out, such as version 1
   writes: List<Write> = [],
   has_forgotten: Bool = false,  // Anything in memory may have been written.
 }
@@ -48,7 +49,7 @@ pub fn State.highest(self, sum: Linear, symbols: Symbols) -> Constant {
 
 // Returns what holds whenever this path is taken.
 pub fn State.conditions(self, symbols: Symbols) -> Conditions {
-  var all = Conditions {}
+  var all = @holes
   for fact in @facts {
     all.add_fact(fact, symbols) catch _ {}
 
