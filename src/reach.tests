@@ -146,3 +146,64 @@ test "a version that's ruled out stays so where paths are merged" {
   expect needs(source)[2..].map(line => Text(line.cut(',').0))
     == ["Seven needs 2 bytes of b", "Six needs 8 bytes of b", "NotTwo needs 1 byte of b"]
 }
+
+// A motion record is three 2-byte axes and a byte of flags.
+test "what follows a loop of fixed length is counted exactly" {
+  (body, last_read) = each(
+    (`for i := 0; i < 3; i++ { axes[i] = binary.BigEndian.Uint16(b); b = b[2:] }`, "b[0]"),
+    (
+      `at := 0; for i := range axes { axes[i] = binary.BigEndian.Uint16(b[at:]); at += 2 }`,
+      "b[at]",
+    ),
+  )
+
+  source = """
+    func DecodeMotion(b []byte) (axes [3]uint16, flags byte) \{
+      if len(b) < SIZE \{ return }
+      {body}
+      flags = {last_read}
+      return
+    }
+    """
+
+  expect needs(source.replace("SIZE", "7"))
+    == ["DecodeMotion needs 7 bytes of b, and makes its own checks"]
+  expect needs(source.replace("SIZE", "6")) == ["DecodeMotion needs 7 bytes of b"]
+  expect uncovered(source.replace("SIZE", "6")) == ["{last_read} by 1"]
+}
+
+test "a helper with such a loop moves on by exactly its size" {
+  source = """
+    func axes(b []byte) (v [3]uint16, rest []byte) \{
+      for i := range v \{ v[i] = binary.BigEndian.Uint16(b); b = b[2:] }
+      return v, b
+    }
+    func DecodeSensors(b []byte) (push, turn [3]uint16) \{
+      if len(b) < 12 \{ return }
+      push, b = axes(b)
+      turn, b = axes(b)
+      return
+    }
+    """
+
+  expect needs(source) == [
+    "axes needs 6 bytes of b, and relies on its callers for len(b) >= 6",
+    "DecodeSensors needs 12 bytes of b, and makes its own checks",
+  ]
+
+  expect uncovered(source.replace("< 12", "< 11")) == ["axes(b) by 1"]
+}
+
+test "a loop whose count is in the record still varies" {
+  expect needs("""
+    func DecodeSpeeds(b []byte) (speeds []uint16, flags byte) \{
+      if len(b) < 1 || len(b) < 2+2*int(b[0]) \{ return }
+      count := int(b[0])
+      b = b[1:]
+      for i := 0; i < count; i++ \{ speeds = append(speeds, binary.BigEndian.Uint16(b)); b = b[2:] }
+      flags = b[0]
+      return
+    }
+    """)
+    == ["DecodeSpeeds needs 1 byte of b plus a varying number, and makes its own checks"]
+}
