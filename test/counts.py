@@ -22,7 +22,7 @@ func fits(decode func([]byte, int, bool), b []byte, version int, wide bool) (ok 
 }
 
 func main() {
-	random, record := rand.New(rand.NewSource(1)), make([]byte, 1<<16)
+	random, record := rand.New(rand.NewSource(1)), make([]byte, 1<<20)
 	for _, decode := range decoders {
 		size := 0
 		for i := range 200 {
@@ -57,9 +57,29 @@ def call(helpers):
     return f"b = {random.choice(helpers)}(b, {pick('version', 'version', 0, 1, 2, 3)}, {pick('wide', '!wide', 'true', 'false')})"
 
 
+def counted(body):
+    passes, step = pick(0, 1, 2, 3, 3, 5, 40), pick(1, 2, 3)
+    return pick(
+        f"for range {passes} {{ {body} }}",
+        f"for range [{passes}]int{{}} {{ {body} }}",
+        f"for i := 1; i {pick('<', '<=')} {passes * step}; i += {step} {{ {body} }}",
+        f"for i := {pick('int', 'uint8')}(0); i != {passes * step}; i += {step} {{ {body} }}",
+        f"for i := {pick('int', 'uint')}({passes}); i {pick('>', '!=')} 0; i-- {{ {body} }}",
+        f"for i := 0; ; i++ {{ {body}; if i {pick('==', '>=')} {passes} {{ break }} }}",
+    )
+
+
+def loop(depth=1):
+    size = random.randint(1, 4)
+    return pick(
+        lambda: counted(pick(field, lambda: loop(0) if depth > 0 else field())),
+        lambda: f"{{ at := 0; {counted(f'_ = b[at+{size - 1}]; at += {size}')}; b = b[at:] }}",
+    )
+
+
 def fixed_size(helpers, depth=2):
     inner = lambda: fixed_size(helpers, depth - 1)
-    plain = [field, lambda: call(helpers) if helpers else field()]
+    plain = [field, lambda: call(helpers) if helpers else field(), lambda: pick(field, loop)]
     nested = [
         lambda: f"if {condition()} {{ {inner()} }} else {{ {inner()} }}",
         lambda: f"if {condition()} {{ {inner()}; return b }}",
