@@ -1,4 +1,4 @@
-import ./samples { uncovered }
+import ./samples { report_lines, uncovered }
 
 const word = `func word(b []byte) uint16 { return uint16(b[0])<<8 | uint16(b[1]) }; `
 
@@ -127,4 +127,15 @@ test "a read that always happens is the caller's to check, and one that may not 
   expect uncovered(source.replace("BODY", "n++")) == ["b[:1] by 1", "fix(b[:1]) by 5"]
   expect uncovered(source.replace("BODY", "_ = b[9]"))
     == ["b[9] by 9", "b[:1] by 1", "fix(b[:1]) by 5"]
+}
+
+test "a read after a fixed loop is as plain as it would be with the passes written out" {
+  source = """
+    func motion(b []byte) \{ for range 3 \{ b = b[2:] }; _ = b[0] }
+    func Decode(b []byte) \{ if len(b) >= 6 \{ motion(b) } }
+    """
+
+  expect uncovered(source) == ["motion(b) by 1"]
+  expect report_lines(source, "motion needs")
+    == ["motion needs 7 bytes of b, and relies on its callers for len(b) >= 7"]
 }

@@ -36,7 +36,8 @@ fn whole_range(terms: [Term], symbols: Symbols) -> List<Range> {
 }
 
 pub fn Conditions.add_fact(edit self, fact: Linear, symbols: Symbols) {
-  @narrow(fact, [Range { low: 0, high: symbols.range_of(fact).high }], symbols)
+  sum = facts.tightened(fact)
+  @narrow(sum, [Range { low: 0, high: symbols.range_of(sum).high }], symbols)
 }
 
 // Returns the conditions on the sums that pass a test.
@@ -67,6 +68,21 @@ pub fn Conditions.differs_in_one_sum(self, other: Conditions) -> Bool {
   @allowed.size == other.allowed.size
     and @allowed.all((terms, _) => other.allowed.has(terms))
     and @allowed.count((terms, ranges) => other.allowed[terms] != ranges) == 1
+}
+
+// Whether together they leave no hole, and tie no sum to another, so that plain facts can say it
+// all.
+pub fn make_one_range(take parts: List<Conditions>, symbols: Symbols) -> Bool {
+  while parts.pop() is some(last) {
+    if parts.is_empty() { return last.allowed.all((_, ranges) => ranges.size == 1) }
+    at = parts.find_last_where(
+      part => part.includes(last) or last.includes(part) or part.differs_in_one_sum(last)
+    ) else return false
+    joined = parts.remove(at).either(last, symbols)
+    parts.push(joined)
+  }
+
+  true
 }
 
 pub fn overlap(a: [Range], b: [Range]) -> List<Range> {

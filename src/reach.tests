@@ -207,3 +207,20 @@ test "a loop whose count is in the record still varies" {
     """)
     == ["DecodeSpeeds needs 1 byte of b plus a varying number, and makes its own checks"]
 }
+
+test "a fixed loop keeps the versions apart" {
+  source = """
+    func record(b []byte, version int) \{
+      passes := 3
+      if version == 1 \{ b = b[4:] } else \{ b = b[8:]; passes = 100 }
+      for range passes \{ b = b[2:] }
+      _ = b[0]
+    }
+    func DecodeV1(b []byte) \{ if len(b) >= 11 \{ record(b, 1) } }
+    """
+
+  expect needs(source) == [
+    "record needs 209 bytes of b, and relies on its callers' checks",
+    "DecodeV1 needs 11 bytes of b, and makes its own checks",
+  ]
+}

@@ -4,6 +4,7 @@ import ./conditions { Conditions }
 import ./facts { Range, passes }
 import ./linear { Constant, Linear, Symbol, World }
 import ./memory { Cell, Write }
+import ./spelling
 import ./symbols { Symbols }
 
 const max_stored_terms = 8
@@ -101,6 +102,23 @@ pub fn State.shortened(edit self, take sum: Linear, kind: Kind, edit symbols: Sy
 fn shorten(edit sum: Linear, zero: Linear) {
   for other in take [sum.minus(zero), sum.plus(zero)] {
     if other.terms.size < sum.terms.size { sum = other }
+  }
+}
+
+// If a symbol can only be one number on this path, puts that number in its place.
+pub fn State.pin(edit self, unknown: Linear, symbols: Symbols) {
+  symbol = unknown.as_symbol() else return
+  number = @lowest(unknown, symbols)
+  if @highest(unknown, symbols) != number { return }
+
+  zero = unknown.shifted(-number)
+  for _, edit value in @values { value = value.minus(zero.times(value.factor_of(symbol))) }
+  about = @facts.filter(fact => fact.factor_of(symbol) != 0)
+  @facts.retain(fact => fact.factor_of(symbol) == 0)
+
+  // A bound that's this far off only comes from the range of a type.
+  for fact in about.filter(fact => fact.constant.abs() < spelling.far) {
+    @learn(fact.minus(zero.times(fact.factor_of(symbol))), symbols)
   }
 }
 

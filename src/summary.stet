@@ -56,7 +56,9 @@ pub fn summarize(
   }
 
   skippable = function.skippable_steps()
-  for draft in drafts(gaps, assumptions, symbols) {
+  var all_drafts = drafts(gaps, assumptions, symbols)
+  for edit draft in all_drafts {
+    draft.conditions.retain(fact => not summary.asks_for(fact, symbols))
     gap = draft.gap
     var need = draft.need(skippable[gap.finding.step], symbols)
     is_settled = symbols.is_input(need.demand.margin)
@@ -74,6 +76,15 @@ pub fn summarize(
   }
 
   summary
+}
+
+// Getting through a loop shows that the slice had enough bytes for it. Callers have to see to that
+// anyway, so it doesn't make the reads after the loop conditional.
+fn Summary.asks_for(self, fact: Linear, symbols: Symbols) -> Bool {
+  if symbols.slice_behind(fact) is none { return false }
+  plain =
+    @needs.filter_map(need => if need.culprit is none { copy need.demand.margin } else { none })
+  facts.implies(plain, fact, symbols.ranges)
 }
 
 // Of two plain needs that differ only in their number of bytes, the larger covers both.

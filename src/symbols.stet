@@ -2,7 +2,7 @@
 // of the function's paths.
 import ./code { Kind, Operator, SlotId }
 import ./facts { Range }
-import ./linear { Constant, Linear, Symbol }
+import ./linear { Constant, Factor, Linear, Symbol }
 import ./memory { Cell }
 
 pub data Operation { operator: Operator, left: Linear, right: Linear, kind: Kind }
@@ -14,6 +14,15 @@ pub type Origin =
   | computed(Operation)  // a result that isn't a sum, or may have wrapped around
   | passes               // how many times a loop has gone round
   | unknown
+
+// Says that `step * passes <= room` for a loop's passes, unless the room is negative.
+pub data Limit { step: Step, room: Linear }
+type Step = Factor where it > 0
+
+pub fn Limit.last_pass(self) -> Constant? {
+  room = try @room.as_constant()
+  if room >= 0 { room / @step } else { none }
+}
 
 pub data Details {
   origin: Origin,

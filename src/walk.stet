@@ -1,6 +1,6 @@
 // Follows every path through a function, and finds the reads that the checks before them don't
 // cover.
-part walk_calls, walk_loops, walk_runs
+part walk_calls, walk_loops, walk_passes, walk_runs
 
 import ./arithmetic
 import ./bounds { Demand, Piece }
@@ -9,7 +9,7 @@ import ./code {
   Assign, Branch, Call, Compute, Function, Kind, Label, Load, Location, Operand, Program, Read,
   Site, Slot, SlotId, Statement, Store,
 }
-import ./conditions { Conditions, overlap }
+import ./conditions { Conditions, make_one_range, overlap }
 import ./facts { Range }
 import ./finding { Finding, Gap }
 import ./guard { Guard, Remedy }
@@ -17,9 +17,9 @@ import ./linear { Constant, Factor, Linear, Symbol, Term }
 import ./memory { Cell, Write }
 import ./merge { Relation }
 import ./reach { Distance, Reach, distance_of }
-import ./state { Place, State, ways }
+import ./state { Place, State, symbols_in, ways }
 import ./summary { Need, Summary, SummaryId }
-import ./symbols { Details, Operation, Symbols, range_of_kind }
+import ./symbols { Details, Limit, Operation, Symbols, range_of_kind }
 
 // Paths are followed one by one until there are more than this, and are then merged.
 const max_paths = 8

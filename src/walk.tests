@@ -118,6 +118,33 @@ test "a check before a loop doesn't cover its later passes" {
     == ["b[x] by 1"]
 }
 
+test "a loop that may be left early guarantees nothing about the passes that it skipped" {
+  loop_with = `for i := 0; i < 3; i++ { LEAVE; if len(b) < 2*i+2 { return } }; _ = b[5]`
+  leave = each(
+    "if flag \{ break }",
+    "if i == n \{ break }",
+    "if flag \{ continue }",
+    "if flag \{ i++; continue }",
+  )
+  expect uncovered_in(loop_with.replace("LEAVE", leave)).size == 1
+
+  counting_down = `at := 6; for range 3 { LEAVE; at -= 2 }; if len(b) > 0 { _ = b[at] }`
+  expect uncovered_in(counting_down.replace("LEAVE", "")) == []
+  expect uncovered_in(counting_down.replace("LEAVE", "if flag \{ break }")) == ["b[at] by 6"]
+}
+
+test "a loop that only seems to be fixed isn't trusted to end" {
+  header = each(
+    "i := 0; i != 3; i += 2",
+    "i := 4; i != 3; i++",
+    "i := 0; i < 3 || flag; i++",
+    "i := uint8(0); i <= 255; i++",
+    "i := 0; i < 3; i += n",
+  )
+
+  expect uncovered_in("if len(b) < 1000 \{ return }; for {header} \{ b = b[2:] }") == ["b[2:] by 2"]
+}
+
 test "loops may be nested to any depth" {
   body = "{"for range n \{ ".repeat(12)}if len(b) > 1 \{ _ = b[1]; b = b[3:] }{" }".repeat(12)}"
   expect uncovered_in(body) == ["b[3:] by 1"]

@@ -20,7 +20,22 @@ fn Bound.is_kept(self, relation: Relation) -> Bool {
   @retreats <= max_retreats and not merge.is_pointless(relation, @low)
 }
 
-data Guess { drifts: Map<Place, Drift>, bounds: Map<Relation, Bound> = Map() }
+data Guess {
+  drifts: Map<Place, Drift>,
+  bounds: Map<Relation, Bound> = Map(),
+  last_pass: Constant? = none,  // No path comes back from this pass. The first is 0.
+}
+
+// What a walk had found at some point, so that it can go back and try again.
+data Mark { gap_count: Size, reach: Reach }
+
+fn Walk.mark(self) -> Mark { Mark { gap_count: @gaps.size, reach: @reach } }
+
+fn Walk.rewind(edit self, mark: Mark) {
+  @gaps.truncate(mark.gap_count)
+  @reach = mark.reach
+  @waiting.clear()
+}
 
 // Follows the loop whose body is the steps `from..to`. Its paths only leave by jumps.
 fn Walk.repeat(edit self, from: Size, to: Size, take states: List<State>) {
@@ -30,40 +45,98 @@ fn Walk.repeat(edit self, from: Size, to: Size, take states: List<State>) {
     return
   }
 
-  var entry = merge.join(states, @function.slots, edit @symbols)
-  var outside = replace(edit @waiting, Map())
-  gap_count = @gaps.size
-  reach = copy @reach
+  outside = replace(edit @waiting, Map())
+  before = @mark()
   @loop_depth += 1
 
+  entry = merge.join(states, @function.slots, edit @symbols)
+  limit = @follow_passes(from, to, entry)
+  if @loop_depth == 1 and limit is some(known) and @is_worth_parting(states, entry, known) {
+    @rewind(before)
+    for state in take states {
+      earlier = replace(edit @waiting, Map())
+      _ = @follow_passes(from, to, state)
+      @add_waiting(earlier)
+    }
+  }
+
+  @loop_depth -= 1
+  @add_waiting(outside)
+}
+
+// Puts paths that were set aside ahead of those that are waiting now.
+fn Walk.add_waiting(edit self, take earlier: Map<Label, List<List<State>>>) {
+  for (label, leaving) in replace(edit @waiting, Map()).into_list() {
+    earlier.get_or_insert(label, []).append(leaving)
+  }
+
+  @waiting = earlier
+}
+
+// Whether the loop is fixed on each path, and merging them blurred their offsets or their versions.
+// It isn't worth the time if their offsets weren't known to begin with.
+fn Walk.is_worth_parting(self, states: [State], entry: State, limit: Limit) -> Bool {
+  if states.size == 1 or states.size > max_paths { return false }
+
+  var numbers = Set<Symbol>()
+  for place, merged in entry.values {
+    values = states.filter_map(state => copy state.values.get(place))
+    if values.all(value => value.terms.is_empty()) {
+      numbers.extend(merged.terms.map(term => term.symbol))
+    }
+
+    kind = place.kind(@function.slots)
+    may_be_offset = kind is :length or (kind is :int and not @symbols.is_from_record(merged))
+    if may_be_offset and not values.all(value => @symbols.is_setting(value.minus(values[0]))) {
+      return false
+    }
+  }
+
+  if not limit.room.terms.all(term => numbers.has(term.symbol)) { return false }
+  settings = states.map(state => state.conditions(@symbols).only(sum => @symbols.is_setting(sum)))
+  merge.differ_in_position(states, @function.slots) or not make_one_range(settings, @symbols)
+}
+
+// Nothing may be waiting at first. Returns a limit on the passes, if it finds one.
+fn Walk.follow_passes(edit self, from: Size, to: Size, take entry: State) -> Limit? {
+  before = @mark()
   var returns = @follow(from, to, [entry])
+  if returns.is_empty() { return Limit { step: 1, room: linear.constant(0) } }
   for state in returns { memory.add_cells_of(state, edit entry, edit @symbols) }
   for state in returns { entry.add_writes_of(state) }
   for edit state in returns { memory.add_cells_of(entry, edit state, edit @symbols) }
 
   var guess = Guess { drifts: first_drifts(entry, returns) }
-  var has_new_drifts = true, is_settled = returns.is_empty()
-  while not is_settled {
+  var has_new_drifts = true, has_guessed_last = false
+  loop {
     if has_new_drifts { @add_bounds(edit guess, entry, returns) }
-    @gaps.truncate(gap_count)
-    @reach = copy reach
-    @waiting.clear()
+    @rewind(before)
 
-    start = @start_of_pass(guess, entry, returns)
+    passes = @symbols.add(
+      Details { origin: :passes, kind: :int },
+      Range { low: 0, high: guess.last_pass.map(last => last + 1) else max_passes },
+    )
+
+    start = @start_of_pass(guess, passes, entry, returns)
     returns = @follow(from, to, [start])
+    if not has_guessed_last and @likely_last_pass(passes, returns) is some(last) {
+      guess.last_pass = last
+      has_guessed_last = true
+      continue
+    }
+
     has_new_drifts = guess.weaken_drifts(start, returns)
-    is_settled = not has_new_drifts and not guess.weaken_bounds(returns, @symbols)
+    var is_settled = not has_new_drifts and not guess.weaken_bounds(returns, @symbols)
+    if guess.weaken_last_pass(passes, returns, @symbols) { is_settled = false }
     for state in returns {
       if entry.add_writes_of(state) { is_settled = false }
     }
-  }
 
-  @loop_depth -= 1
-  for (label, leaving) in replace(edit @waiting, Map()).into_list() {
-    outside.get_or_insert(label, []).append(leaving)
+    if not is_settled { continue }
+    last = guess.last_pass else return @limit_from_before(passes, entry, returns)
+    @pin_passes(passes, last)
+    return Limit { step: 1, room: linear.constant(last) }
   }
-
-  @waiting = outside
 }
 
 // Guesses that every pass does what the first one did.
@@ -110,9 +183,14 @@ fn Guess.is_falling(self, relation: Relation) -> Bool {
   }
 }
 
-fn Walk.start_of_pass(edit self, guess: Guess, entry: State, returns: [State]) -> State {
+fn Walk.start_of_pass(
+  edit self,
+  guess: Guess,
+  passes: Linear,
+  entry: State,
+  returns: [State],
+) -> State {
   var start = State { ..entry, values: Map() }
-  passes = @symbols.add(Details { origin: :passes, kind: :int }, Range { low: 0, high: max_passes })
   for place, drift in guess.drifts {
     kind = place.kind(@function.slots)
     first = entry.values[place]
@@ -134,6 +212,10 @@ fn Walk.start_of_pass(edit self, guess: Guess, entry: State, returns: [State]) -
   }
 
   merge.learn_bounds(lows, edit start, @symbols)
+
+  // This comes last, as summary.for_all_passes goes by the latest fact. The symbol's range is one
+  // wider, or the fact would be dropped for adding nothing.
+  if guess.last_pass is some(last) { start.facts.push(linear.constant(last).minus(passes)) }
   start
 }
 
