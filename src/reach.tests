@@ -224,3 +224,23 @@ test "a fixed loop keeps the versions apart" {
     "DecodeV1 needs 11 bytes of b, and makes its own checks",
   ]
 }
+
+test "a helper's loop is fixed for a caller that gives it a constant" {
+  (helper, argument) = each(
+    (`count int) []byte { for range count { b = b[2:] }`, "3"),
+    (`size uint8) []byte { for i := 0; i < int(size); i += 2 { b = b[2:] }`, "5"),
+    (`into []uint16) []byte { for range into { b = b[2:] }`, "new([3]uint16)[:]"),
+    (`count int) []byte { b = skip(b, count)`, "3"),
+  )
+
+  source = """
+    func Skip(b []byte, count uint8) \{ if len(b) > 2*int(count) \{ skip(b, int(count)) } }
+    func skip(b []byte, count int) []byte \{ for i := 0; i < count; i++ \{ b = b[2:] }; return b }
+    func axes(b []byte, {helper}; return b }
+    func Decode(b []byte) \{ if len(b) >= SIZE \{ _ = axes(b, {argument})[0] } }
+    """
+
+  expect needs(source.replace("SIZE", "7")).last()
+    == "Decode needs 7 bytes of b, and makes its own checks"
+  expect uncovered(source.replace("SIZE", "6")) == ["axes(b, {argument})[0] by 1"]
+}

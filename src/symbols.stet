@@ -39,7 +39,8 @@ pub data Details {
 pub type Symbols {
   pub readonly ranges: List<Range> = [],
   pub details: List<Details> = [],
-  pub names: Map<Symbol, Text> = Map(),  // Go expressions, as in code.Slot
+  pub names: Map<Symbol, Text> = Map(),    // Go expressions, as in code.Slot
+  pub limits: Map<Symbol, Limit> = Map(),  // for loops' passes, which a caller may settle
   by_origin: Map<Origin, Symbol> = Map(),
 }
 

@@ -52,15 +52,23 @@ fn Binding.value_of(edit self, symbol: Symbol, edit state: State, edit symbols: 
       whole =
         details.slice.map(slice => @translate(linear.of_symbol(slice), edit state, edit symbols))
       slice = if whole is some(length) { symbols.slice_behind(length) } else { none }
-      symbols.add(
+      limit = @callee_symbols.limits.get(symbol)
+        .map(own => Limit { ..own, room: @value(own.room, :int, edit state, edit symbols) })
+
+      var range = copy @callee_symbols.ranges[symbol]
+      if limit?.last_pass() is some(last) { range.high = min(range.high, last) }
+      value = symbols.add(
         Details {
           origin: :unknown,
           kind: details.kind,
           is_from_record: details.is_from_record,
           slice,
         },
-        @callee_symbols.ranges[symbol],
+        range,
       )
+
+      if limit is some(known) { symbols.limits[value.terms[0].symbol] = known }
+      value
     }
   }
 }
@@ -292,5 +300,13 @@ fn Walk.leave_by(
   if exit.has_forgotten { memory.forget(edit after) }
   for write in take writes { memory.overwrite(write, edit after, @symbols) }
   for (place, value) in take values { after.values[place] = value }
+
+  // A loop is fixed for this call if it was given a constant for its count.
+  for _, value in binding.bound {
+    if value.as_symbol() is some(symbol) and @symbols.limits.get(symbol)?.last_pass() is not none {
+      after.pin(value, @symbols)
+    }
+  }
+
   after
 }

@@ -133,7 +133,12 @@ fn Walk.follow_passes(edit self, from: Size, to: Size, take entry: State) -> Lim
     }
 
     if not is_settled { continue }
-    last = guess.last_pass else return @limit_from_before(passes, entry, returns)
+    last = guess.last_pass else {
+      limit = try @limit_from_before(passes, entry, returns)
+      @symbols.limits[passes.terms[0].symbol] = limit
+      return limit
+    }
+
     @pin_passes(passes, last)
     return Limit { step: 1, room: linear.constant(last) }
   }

@@ -52,7 +52,8 @@ fn Guess.weaken_last_pass(edit self, passes: Linear, returns: [State], symbols: 
 fn Walk.limit_from_before(self, passes: Linear, entry: State, returns: [State]) -> Limit? {
   known = symbols_in(entry.values)
   @likely_limits(passes).first_where(limit => {
-    limit.room.terms.all(term => known.has(term.symbol)) and @is_limit(limit, passes, returns)
+    limit.room.terms.all(term => known.has(term.symbol) or @symbols.details[term.symbol].is_input)
+      and @is_limit(limit, passes, returns)
   })
 }
 

@@ -35,6 +35,11 @@ func main() {
 """
 
 PARAMETERS = "b []byte, version int, wide bool"
+SHARED = (
+    "func skip(b []byte, count int) []byte { for range count { b = b[3:] }; return b }; "
+    "func skipTagged(b []byte, count int) []byte { return skip(b[1:], count) }; "
+    "func _() { if false { skipTagged(nil, 0) } }; "
+)
 
 
 def pick(*choices):
@@ -72,6 +77,7 @@ def counted(body):
 def loop(depth=1):
     size = random.randint(1, 4)
     return pick(
+        f"b = {pick('skip', 'skipTagged')}(b, {pick(0, 1, 3, 40)})",
         lambda: counted(pick(field, lambda: loop(0) if depth > 0 else field())),
         lambda: f"{{ at := 0; {counted(f'_ = b[at+{size - 1}]; at += {size}')}; b = b[at:] }}",
     )
@@ -102,7 +108,7 @@ def decoders(count, body):
 def write(lines, sizes):
     checked = [line.replace("CHECK", f"if len(b) < {size} {{ return }}") for line, size in zip(lines, sizes)]
     with open("decoders.go", "w") as file:
-        file.write("package main; " + "\n".join(checked) + "\n")
+        file.write("package main; " + SHARED + "\n".join(checked) + "\n")
 
 
 def real_sizes(lines):
