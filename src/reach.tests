@@ -244,3 +244,32 @@ test "a helper's loop is fixed for a caller that gives it a constant" {
     == "Decode needs 7 bytes of b, and makes its own checks"
   expect uncovered(source.replace("SIZE", "6")) == ["axes(b, {argument})[0] by 1"]
 }
+
+test "a fixed loop may move on by a width that its caller gives" {
+  body = each(
+    `for range 3 { b = b[width:] }`,
+    `at := 0; for range 3 { _ = b[at:at+width]; at += width }; b = b[at:]`,
+    `for range 3 { if width == 2 { b = b[2:] } else { b = b[8:] } }`,
+  )
+
+  source = """
+    func axes(b []byte, width int) []byte \{ {body}; return b }
+    func Decode(b []byte) \{ if len(b) >= SIZE \{ _ = axes(b, 2)[0] } }
+    """
+
+  expect needs(source.replace("SIZE", "7")).last()
+    == "Decode needs 7 bytes of b, and makes its own checks"
+  expect uncovered(source.replace("SIZE", "6")) == ["axes(b, 2)[0] by 1"]
+}
+
+test "a loop whose count or step is in the record varies, even if it has a limit" {
+  body = each(
+    `for range 3 { if b[0] > 9 { b = b[2:] } else { b = b[1:] } }`,
+    `for range 3 { b = b[b[0]:] }`,
+    `for range b[0] & 3 { b = b[2:] }`,
+    `for i, count := 0, int(b[0]); i < count && i < 8; i++ { b = b[2:] }`,
+    `for b[0] != 0 { b = b[2:] }`,
+  )
+
+  expect needs("func Decode(b []byte) \{ {body}; _ = b[0] }")[0].contains("a varying number")
+}

@@ -68,6 +68,11 @@ pub fn State.conditions(self, symbols: Symbols) -> Conditions {
   all
 }
 
+// Returns the facts that compare a version or a width with a number.
+pub fn State.settings(self, symbols: Symbols) -> List<Linear> {
+  @facts.filter(fact => fact.terms.size == 1 and symbols.is_setting(fact))
+}
+
 // Facts that add nothing are dropped, so a long decoder's list stays short.
 pub fn State.learn(edit self, fact: Linear, symbols: Symbols) {
   // Nothing is learned that isn't so.

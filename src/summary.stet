@@ -87,12 +87,14 @@ fn Summary.asks_for(self, fact: Linear, symbols: Symbols) -> Bool {
   facts.implies(plain, fact, symbols.ranges)
 }
 
-// Of two plain needs that differ only in their number of bytes, the larger covers both.
+// Of two needs that differ only in their number of bytes, the larger covers both.
 fn Summary.add(edit self, take need: Need) {
   alike = @needs.find_where(other => {
     other.demand.margin.terms == need.demand.margin.terms
-      and other.culprit is none
-      and need.culprit is none
+      and other.culprit.map(found => (found.step, found.fault))
+        == need.culprit.map(found => (found.step, found.fault))
+      and (need.culprit is none
+        or (other.read == need.read and other.conditions == need.conditions))
   })
 
   at = alike else return @needs.push_unique(need)
@@ -183,9 +185,7 @@ fn exits(function: Function, take ends: List<State>, edit symbols: Symbols) -> L
 // Whether a version or a width settles the exit, but for giving up on a short record. Most calls
 // then rule out most of the exits, and merging them would lose how far each one has moved on.
 fn is_chosen_by_caller(ends: [State], symbols: Symbols) -> Bool {
-  groups = ends.group_by(
-    end => end.facts.filter(fact => fact.terms.size == 1 and symbols.is_setting(fact))
-  )
+  groups = ends.group_by(end => end.settings(symbols))
   groups.all((_, alike) => alike.size <= 2)
     and ends.all(end => end.facts.all(fact => symbols.is_input(fact)))
 }

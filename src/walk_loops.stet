@@ -8,6 +8,9 @@ const max_loop_depth = 4
 // No program runs long enough to pass this, so a loop's counter doesn't wrap around.
 const max_passes = 1 << 56
 
+// A fixed loop whose step the caller chooses is followed pass by pass, if it has no more than this.
+const max_written_out = 16
+
 // How often a bound may be lowered before it's given up.
 const max_retreats = 2
 
@@ -98,8 +101,9 @@ fn Walk.is_worth_parting(self, states: [State], entry: State, limit: Limit) -> B
 }
 
 // Nothing may be waiting at first. Returns a limit on the passes, if it finds one.
-fn Walk.follow_passes(edit self, from: Size, to: Size, take entry: State) -> Limit? {
+fn Walk.follow_passes(edit self, from: Size, to: Size, first: State) -> Limit? {
   before = @mark()
+  var entry = first
   var returns = @follow(from, to, [entry])
   if returns.is_empty() { return Limit { step: 1, room: linear.constant(0) } }
   for state in returns { memory.add_cells_of(state, edit entry, edit @symbols) }
@@ -107,6 +111,7 @@ fn Walk.follow_passes(edit self, from: Size, to: Size, take entry: State) -> Lim
   for edit state in returns { memory.add_cells_of(entry, edit state, edit @symbols) }
 
   var guess = Guess { drifts: first_drifts(entry, returns) }
+  has_chosen_steps = @has_chosen_steps(guess, entry, returns)
   var has_new_drifts = true, has_guessed_last = false
   loop {
     if has_new_drifts { @add_bounds(edit guess, entry, returns) }
@@ -139,7 +144,14 @@ fn Walk.follow_passes(edit self, from: Size, to: Size, take entry: State) -> Lim
       return limit
     }
 
-    @pin_passes(passes, last)
+    if has_chosen_steps and last <= max_written_out and @loop_depth <= 2 {
+      @rewind(before)
+      var states: List<State> = [first]
+      for _ in 0..=Int(last) { states = @follow(from, to, states) }
+    } else {
+      @pin_passes(passes, last)
+    }
+
     return Limit { step: 1, room: linear.constant(last) }
   }
 }

@@ -70,3 +70,18 @@ fn Walk.pin_passes(edit self, passes: Linear, last: Constant) {
     }
   }
 }
+
+// Whether the first pass moves on by a width or by version. Such a step isn't a constant, so no sum
+// says where an unknown pass starts.
+fn Walk.has_chosen_steps(self, guess: Guess, entry: State, returns: [State]) -> Bool {
+  groups = returns.group_by(state => state.settings(@symbols))
+  guess.drifts.any((place, drift) => {
+    drift is :free and place.kind(@function.slots) is :length | :int and groups.all((_, alike) => {
+      after = alike[0].values[place]
+      alike.all(state => state.values[place] == after)
+        and @symbols.is_setting(
+          @symbols.unwrapped(after).minus(@symbols.unwrapped(entry.values[place]))
+        )
+    })
+  })
+}

@@ -78,6 +78,7 @@ def loop(depth=1):
     size = random.randint(1, 4)
     return pick(
         f"b = {pick('skip', 'skipTagged')}(b, {pick(0, 1, 3, 40)})",
+        lambda: f"for range {pick(2, 3, 16)} {{ if {condition()} {{ {field()} }} else {{ {field()} }} }}" if depth > 0 else field(),
         lambda: counted(pick(field, lambda: loop(0) if depth > 0 else field())),
         lambda: f"{{ at := 0; {counted(f'_ = b[at+{size - 1}]; at += {size}')}; b = b[at:] }}",
     )
