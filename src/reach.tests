@@ -273,3 +273,28 @@ test "a loop whose count or step is in the record varies, even if it has a limit
 
   expect needs("func Decode(b []byte) \{ {body}; _ = b[0] }")[0].contains("a varying number")
 }
+
+// Each reads further than the 2 bytes that it starts with.
+test "a count varies if the record is read after the checker has lost sight of it" {
+  body = each(
+    `again: b = b[2:]; if b[0] > 0 { goto again }`,
+    `for range 2 { for range 2 { for range 2 { for range 2 { for range 2 { b = b[1:] } } } } }`,
+    `if b[0] > 0 { Decode(b[2:], c, log) }`,
+    `r := &reader{buf: b}; log(); _ = r.buf[7]`,
+    `_ = bytes.TrimPrefix(b, marker)[7]`,
+    `_ = [][]byte{b}[0][7]`,
+    `_ = any(b).([]byte)[7]`,
+    `m := map[int][]byte{}; m[0] = b; _ = m[0][7]`,
+    `x := c; for i := 0; i < len(c); i++ { _ = x[7]; x = x[1:]; if i == 2 { x = b } }`,
+    `for i, j := 0, 0; i < len(c); i, j = i+2, j+1 { _ = b[j] }`,
+  )
+
+  source = "func Decode(b, c []byte, log func()) \{ _ = b[1]; {body} }"
+  expect needs(source)[0].starts_with("Decode needs 2 bytes of b plus a varying number")
+}
+
+test "a read of some other slice doesn't make a count vary" {
+  body = each(`_ = fmt.Sprint(b[0])[0]`, `log(); _ = r.buf[7]`, `_ = fmt.Sprint(b)`)
+  source = "func Decode(b []byte, r *reader, log func()) \{ _ = b[1]; {body} }"
+  expect not needs(source)[0].contains("varying")
+}
