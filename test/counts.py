@@ -3,7 +3,8 @@
 
 Go runs each decoder with no check, to find the least size of record that it never runs past. For
 a decoder of a fixed size, the count has to be exactly that. A check for that size has to cover it,
-and a check for one byte fewer has to be reported.
+and a check for one byte fewer has to be reported. For any other decoder, a count that isn't said
+to vary can't be too small, and nor can a check that's said to cover it.
 """
 import os
 import random
@@ -22,12 +23,14 @@ func fits(decode func([]byte, int, bool), b []byte, version int, wide bool) (ok 
 }
 
 func main() {
-	random, record := rand.New(rand.NewSource(1)), make([]byte, 1<<20)
+	random, record := rand.New(rand.NewSource(1)), make([]byte, 1<<24)
 	for _, decode := range decoders {
 		size := 0
 		for i := range 200 {
 			for j := range 200 { record[j] = byte(random.Intn(4)) }
-			for !fits(decode, record[:size:size], i%5-1, i%2 == 0) { size++ }
+			for step := 1 << 12; step > 0; step /= 2 {
+				for !fits(decode, record[:size+step-1:size+step-1], i%5-1, i%2 == 0) { size += step }
+			}
 		}
 		fmt.Println(size)
 	}
@@ -36,6 +39,7 @@ func main() {
 
 PARAMETERS = "b []byte, version int, wide bool"
 SHARED = (
+    'import ("bytes"; "runtime"); var _, _ = bytes.TrimPrefix, runtime.KeepAlive; '
     "func skip(b []byte, count int) []byte { for range count { b = b[3:] }; return b }; "
     "func skipTagged(b []byte, count int) []byte { return skip(b[1:], count) }; "
     "func _() { if false { skipTagged(nil, 0) } }; "
@@ -95,6 +99,29 @@ def fixed_size(helpers, depth=2):
     return "; ".join(pick(*plain, *(nested if depth > 0 else [])) for _ in range(random.randint(1, 1 + depth)))
 
 
+def any_size(helpers, depth=2, in_loop=False):
+    inner = lambda looping=in_loop: any_size(helpers, depth - 1, looping)
+    test = lambda: pick(condition, "b[0] > 1", "b[1]&1 == 0", "version&2 == 0")
+    label = f"again{random.getrandbits(40)}"
+    plain = [field, field, loop, lambda: call(helpers) if helpers else field()] * 2 + [
+        lambda: f"if {test()} {{ {pick('return b', *(['break', 'continue'] * 2 if in_loop else []))} }}",
+        lambda: pick("version++", "version = int(b[0])", "wide = !wide", "b = b[b[0]:]", "b = skip(b, version)"),
+        lambda: pick(
+            "b = bytes.TrimPrefix(b, nil)",
+            "b = any(b).([]byte)",
+            "{ kept := &b; runtime.KeepAlive(kept); b = *kept }",
+            f"{{ n := 0; {label}: {field()}; if n++; n < 3 {{ goto {label} }} }}",
+        ),
+    ]
+    nested = [
+        lambda: f"if {test()} {{ {inner()} }} else {{ {inner()} }}",
+        lambda: f"for range {pick(2, 3, 'version', 'b[0]')} {{ {inner(True)} }}",
+        lambda: f"for i := 0; i < 3; i++ {{ if {test()} {{ i++ }}; {inner(True)} }}",
+        lambda: f"for i := 0; i != 3; i++ {{ if i == version {{ {inner(True)} }}; {field()} }}",
+    ]
+    return "; ".join(pick(*plain, *(nested * 2 if depth > 0 else [])) for _ in range(random.randint(1, 2)))
+
+
 def decoders(count, body):
     """Returns a line for each decoder and its helpers, with CHECK where its check goes."""
     lines = []
@@ -143,8 +170,18 @@ def main(seed=1, count=200):
         for line, size, found in zip(lines, sizes, check(lines, [size - missing for size in sizes])):
             if found != (f"{size} byte{'s' * (size != 1)} of b", missing > 0):
                 wrong.append(f"needs {size} and checks for {size - missing}, but got {found}: {line}")
-    assert not wrong, f"{len(wrong)} of {2 * count} answers are wrong. One {min(wrong, key=len)}"
-    print(f"{count} decoders of a fixed size were counted exactly")
+
+    lines = decoders(3 * count, any_size)
+    sizes, fixed = real_sizes(lines), 0
+    for line, size, (needs, is_reported) in zip(lines, sizes, check(lines, [size - 1 for size in sizes])):
+        said = re.fullmatch(r"(\d+) bytes? of b", needs)
+        fixed += said is not None
+        if not is_reported or (said and int(said[1]) < size):
+            wrong.append(f"needs {size} and checks for {size - 1}, but got {(needs, is_reported)}: {line}")
+
+    assert not wrong, f"{len(wrong)} of {5 * count} answers are wrong. One {min(wrong, key=len)}"
+    assert fixed > count, "too many counts varied to show anything"
+    print(f"{count} decoders of a fixed size were counted exactly, and {fixed} other counts were enough")
 
 
 main(*map(int, sys.argv[1:]))
