@@ -100,7 +100,8 @@ pub type Step =
   | allocate(SlotId)  // The slot gets the address of a new object.
   | load(Load)
   | store(Store)
-  | forget  // Anything in memory may have changed.
+  | forget          // Anything in memory may have changed.
+  | escape(SlotId)  // The slice of this length goes where it isn't followed, and may come back.
   | read(Read)
   | call(Call)
   | branch(Branch)

@@ -236,6 +236,15 @@ func (l *lowering) compute(kind Kind, operator Operator, left, right Operand) Op
 // plus adds positions, which never wrap around.
 func (l *lowering) plus(a, b Operand) Operand { return l.compute(KindAddress, OperatorAdd, a, b) }
 
+// escape says that a value is handed to something that isn't followed, such as a map or the library.
+func (l *lowering) escape(v value) {
+	for _, part := range v {
+		if slot, is := part.(OperandSlot); is && l.slots[slot.Value].Kind == KindLength {
+			l.emit(StepEscape{slot.Value})
+		}
+	}
+}
+
 // scope releases the slots that are added while lower runs.
 func (l *lowering) scope(lower func()) {
 	first := len(l.slots)
@@ -380,6 +389,9 @@ func (l *lowering) assignment(targets, sources []ast.Expr) {
 		}
 		values := l.valuesAs(sources, typesOf(places))
 		for i, place := range places {
+			if _, isElement := ast.Unparen(targets[i]).(*ast.IndexExpr); isElement {
+				l.escape(values[i])
+			}
 			if name, is := targets[i].(*ast.Ident); is && (l.Defs[name] != nil || name.Name == "_") {
 				l.initialize(place, values[i])
 			} else {
@@ -1152,7 +1164,7 @@ func (l *lowering) contents(e *ast.CompositeLit, t types.Type) value {
 		if isStruct && !layout.IsGeneric(t) {
 			copy(v[layout.Offset(record, next):], l.expressionAs(element, record.Field(next).Type()))
 		} else {
-			l.scope(func() { l.expression(element) })
+			l.scope(func() { l.escape(l.expression(element)) })
 		}
 		next++
 		size = max(size, next)
@@ -1209,7 +1221,7 @@ func (l *lowering) evaluateEarly(list ...ast.Expr) {
 func (l *lowering) evaluateAll(list ...ast.Expr) {
 	l.evaluateEarly(list...)
 	for _, each := range list {
-		l.expression(each)
+		l.escape(l.expression(each))
 	}
 }
 
@@ -1273,12 +1285,14 @@ func (l *lowering) expressionAs(e ast.Expr, t types.Type) value {
 // convert does what assigning a value to a variable of another type does.
 func (l *lowering) convert(v value, from, to types.Type) value {
 	if layout.IsInterface(to) && !layout.IsInterface(from) && !layout.IsUnknown(from) {
+		l.escape(v)
 		return value{number(1)}
 	}
 	isAlike := slices.EqualFunc(layout.Parts(from), layout.Parts(to), layout.Part.IsLike)
 	if isAlike && layout.IsInterface(from) == layout.IsInterface(to) {
 		return v
 	}
+	l.escape(v)
 	return l.unknown(to)
 }
 
@@ -1418,7 +1432,9 @@ func (l *lowering) arguments(e *ast.CallExpr, signature *types.Signature) value 
 		count, extra = max(fixed, 1), l.unknownPart(KindLength)
 	}
 	wanted = append(wanted[:fixed], slices.Repeat([]types.Type{layout.Element(wanted[fixed])}, count-fixed)...)
-	return append(slices.Concat(l.valuesAs(e.Args, wanted)[:fixed]...), l.unknownPart(KindAddress), extra)
+	values := l.valuesAs(e.Args, wanted)
+	l.escape(slices.Concat(values[fixed:]...))
+	return append(slices.Concat(values[:fixed]...), l.unknownPart(KindAddress), extra)
 }
 
 func (l *lowering) builtin(name string, e *ast.CallExpr, t types.Type) value {
@@ -1503,9 +1519,10 @@ func (l *lowering) libraryCall(callee types.Object, e *ast.CallExpr, t types.Typ
 		if layout.IsBytes(l.TypeOf(input)) {
 			_, length := l.sequence(input)
 			lengths = append(lengths, length)
+			l.escape(value{length})
 			writesBytes = writesBytes || !layout.IsString(l.TypeOf(input))
 		} else {
-			l.expression(input)
+			l.escape(l.expression(input))
 		}
 	}
 	if !isInert {

@@ -70,7 +70,13 @@ pub fn load(cell: Cell, edit state: State, edit symbols: Symbols) -> Linear {
     return value
   }
 
-  details = Details { origin: :unknown, kind: cell.kind, is_from_record: cell.is_record_data() }
+  details = Details {
+    origin: :unknown,
+    kind: cell.kind,
+    is_from_record: cell.is_record_data(),
+    is_stray: true,
+  }
+
   value = symbols.add(details, range_of_kind(cell.kind))
   state.values[:cell(cell)] = value
   value

@@ -17,6 +17,7 @@ const max_cases = 128
 pub type Distance =
   | fixed(Linear)    // a margin in terms of what the caller passes, as in `len(b) - offset - 4`
   | varying(Symbol)  // It reads further into this slice for some records.
+  | stray            // It reads a slice that it can't trace, which may be any that has escaped.
 
 // Whether a count that has this distance gains nothing from the other.
 fn Distance.covers(self, other: Distance) -> Bool {
@@ -35,16 +36,20 @@ fn Case.covers(self, other: Case) -> Bool {
 
 pub data Reach { cases: List<Case> = [] }
 
-// Returns none for a margin that isn't about one of the caller's slices.
-pub fn distance_of(read_margin: Linear, facts: [Linear], symbols: Symbols) -> Distance? {
+// Returns nothing for a margin that can't be about one of the caller's slices.
+pub fn distances(read_margin: Linear, facts: [Linear], symbols: Symbols) -> List<Distance> {
   margin = symbols.unwrapped(read_margin)
-  slice = try symbols.slice_behind(margin)
+  stray: List<Distance> = if symbols.is_stray(margin) { [:stray] } else { [] }
+  slice = symbols.slice_behind(margin) else return stray
   settled = summary.for_all_passes(margin, facts, symbols) catch _ { none }
-  if settled is some(fixed) and symbols.is_input(fixed) and not symbols.is_from_record(fixed) {
-    return :fixed(fixed)
+  if settled is some(fixed)
+      and symbols.is_input(fixed)
+      and not symbols.is_from_record(fixed)
+      and fixed.factor_of(slice) <= max(margin.factor_of(slice), 1) {
+    return stray + [:fixed(fixed)]
   }
 
-  :varying(slice)
+  stray + [:varying(slice)]
 }
 
 pub fn Reach.add(edit self, distance: Distance, conditions: Conditions, symbols: Symbols) {
@@ -110,6 +115,7 @@ pub data Extent {
 pub fn Reach.extents(self, symbols: Symbols) -> List<Extent> {
   furthest = @margins()
   varying = @cases.filter_map(case => if case.distance is :varying(slice) { slice } else { none })
+  has_stray = @cases.any(case => case.distance is :stray)
   slices = Set.of(furthest.filter_map(margin => symbols.slice_behind(margin)) + varying)
     .into_list()
     .sorted()
@@ -119,8 +125,9 @@ pub fn Reach.extents(self, symbols: Symbols) -> List<Extent> {
       .map(margin => linear.of_symbol(slice).minus(margin))
       .filter(size => symbols.range_of(size).high > 0)
     texts = sizes.filter_map(size => spelling.sum_text(size, symbols))
-    varies = varying.has(slice) or texts.size < sizes.size
+    var varies = varying.has(slice) or texts.size < sizes.size
     if texts.is_empty() and not varies { return none }
+    if has_stray and symbols.has_escaped(slice) { varies = true }
     Extent { slice: try symbols.names.get(slice), sizes: texts, varies }
   })
 }

@@ -31,16 +31,18 @@ pub data Details {
   depth: Size = 0,         // how many operations lead to it
   is_from_record: Bool = false,
 
-  // These two are only used to word the report.
+  // These are only used to word the report.
   unwrapped: Linear? = none,  // what a 64-bit result is, unless it wraps around
   slice: Symbol? = none,  // for a length, the length of the caller's slice that it's left over from
+  is_stray: Bool = false,  // for a length, that it may be of any slice that has escaped
 }
 
 pub type Symbols {
   pub readonly ranges: List<Range> = [],
   pub details: List<Details> = [],
-  pub names: Map<Symbol, Text> = Map(),    // Go expressions, as in code.Slot
-  pub limits: Map<Symbol, Limit> = Map(),  // for loops' passes, which a caller may settle
+  pub names: Map<Symbol, Text> = Map(),       // Go expressions, as in code.Slot
+  pub limits: Map<Symbol, Limit> = Map(),     // for loops' passes, which a caller may settle
+  pub readonly escaped: Set<Symbol> = Set(),  // the caller's slices that it has lost sight of
   by_origin: Map<Origin, Symbol> = Map(),
 }
 
@@ -57,7 +59,7 @@ pub fn Symbols.add(edit self, take details: Details, range: Range) -> Linear {
 }
 
 pub fn Symbols.unknown(edit self, kind: Kind) -> Linear {
-  @add(Details { origin: :unknown, kind }, range_of_kind(kind))
+  @add(Details { origin: :unknown, kind, is_stray: true }, range_of_kind(kind))
 }
 
 pub fn Symbols.allocation(edit self) -> Linear {
@@ -119,6 +121,22 @@ pub fn Symbols.slice_behind(self, sum: Linear) -> Symbol? {
   if @details[term.symbol].is_input { term.symbol } else { @details[term.symbol].slice }
 }
 
+pub fn Symbols.is_stray(self, sum: Linear) -> Bool {
+  sum.terms.any(
+    term => term.factor > 0
+      and @details[term.symbol] is Details { kind: :length, is_stray: true, .. }
+  )
+}
+
+pub fn Symbols.escape(edit self, length: Linear) {
+  if @slice_behind(length) is some(slice) { @escaped.add(slice) }
+}
+
+// Whether a stray length may be what's left of this slice. Any code may reach one that's in memory.
+pub fn Symbols.has_escaped(self, slice: Symbol) -> Bool {
+  @escaped.has(slice) or @details[slice].origin is :loaded(_)
+}
+
 pub fn Symbols.name(edit self, value: Linear, text: Str) {
   if text != "" and value.as_symbol() is some(symbol) and not @names.has(symbol) {
     @names[symbol] = text
@@ -127,11 +145,15 @@ pub fn Symbols.name(edit self, value: Linear, text: Str) {
 
 // Returns a symbol for a place that holds one of these values, depending on the path.
 pub fn Symbols.one_of(edit self, values: [Linear], kind: Kind) -> Linear {
+  slices = values.filter_map(value => @slice_behind(value))
+  is_mixed = kind is :length and slices.any(slice => slice != slices[0])
+  if is_mixed { @escaped.extend(slices) }
   details = Details {
     origin: :unknown,
     kind,
     is_from_record: values.any(value => @is_from_record(value)),
-    slice: values.filter_map(value => @slice_behind(value)).first(),
+    slice: slices.first(),
+    is_stray: is_mixed or values.any(value => @is_stray(value)),
   }
 
   @add(details, range_of_kind(kind))

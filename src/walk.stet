@@ -16,7 +16,7 @@ import ./guard { Guard, Remedy }
 import ./linear { Constant, Factor, Linear, Symbol, Term }
 import ./memory { Cell, Write }
 import ./merge { Relation }
-import ./reach { Distance, Reach, distance_of }
+import ./reach { Distance, Reach, distances }
 import ./state { Place, State, symbols_in, ways }
 import ./summary { Need, Summary, SummaryId }
 import ./symbols { Details, Limit, Operation, Symbols, range_of_kind }
@@ -93,6 +93,9 @@ fn Walk.follow(edit self, from: Size, to: Size, take states: List<State>) -> Lis
       :load(load) => for edit state in states { @load(load, edit state) }
       :store(store) => for edit state in states { @store(store, edit state) }
       :forget => for edit state in states { memory.forget(edit state) }
+      :escape(slot) => for state in states {
+        if state.values.get(:slot(slot)) is some(length) { @symbols.escape(length) }
+      }
       :read(read) => for edit state in states { @read(at, read, edit state) }
       :call(call) => states = @call(at, call, states)
       :branch(branch) => @branch(branch, states.take())
@@ -104,11 +107,22 @@ fn Walk.follow(edit self, from: Size, to: Size, take states: List<State>) -> Lis
         next += size
       }
       :stop => states.clear()
-      :restart => states = [State.unknown()]
+      :restart => states = [@start_over(states)]
     }
   }
 
   states
+}
+
+// Returns a path that knows nothing, to stand for these and whatever they may lead to.
+fn Walk.start_over(edit self, states: [State]) -> State {
+  for state in states {
+    for place, value in state.values {
+      if place.kind(@function.slots) is :length { @symbols.escape(value) }
+    }
+  }
+
+  State.unknown()
 }
 
 // Merging forgets things, so it's put off while it can be. It then seldom comes between a check and
@@ -179,6 +193,7 @@ fn is_entry_value(cell: Cell, value: Linear, symbols: Symbols) -> Bool {
 fn Walk.store(edit self, store: Store, edit state: State) {
   cell = @cell(store.into, edit state)
   value = @stored(store.from, store.into.kind, edit state)
+  if cell.kind is :length { @symbols.escape(value) }
   memory.store(cell, value, edit state, @symbols)
 }
 
@@ -227,8 +242,9 @@ fn Walk.read(edit self, at: Size, read: Read, edit state: State) {
   piece = @piece(read, edit state)
   for demand in piece.unmet(state, @symbols) { @gaps.push(@gap(at, read.site, demand, state)) }
   for demand in piece.demands() {
-    distance = distance_of(demand.margin, state.facts, @symbols) else continue
-    @reach.add(distance, state.conditions(@symbols), @symbols)
+    for distance in distances(demand.margin, state.facts, @symbols) {
+      @reach.add(distance, state.conditions(@symbols), @symbols)
+    }
   }
 
   state.values[:slot(read.into)] = piece.length()

@@ -63,6 +63,7 @@ fn Binding.value_of(edit self, symbol: Symbol, edit state: State, edit symbols: 
           kind: details.kind,
           is_from_record: details.is_from_record,
           slice,
+          is_stray: details.is_stray or (whole is some(length) and symbols.is_stray(length)),
         },
         range,
       )
@@ -137,6 +138,13 @@ fn Walk.call(edit self, at: Size, call: Call, take states: List<State>) -> List<
   // There's no summary yet in a recursion, and then the callee has to do its own checks.
   callee = @checked[call.function] else {
     for edit state in states {
+      for argument in call.arguments {
+        if argument is :slot(slot) and @function.slots[slot].kind is :length {
+          @symbols.escape(@value(argument, edit state))
+        }
+      }
+
+      @reach.add(:stray, state.conditions(@symbols), @symbols)
       memory.forget(edit state)
       for slot in call.results { _ = @set_unknown(slot, edit state) }
     }
@@ -181,11 +189,17 @@ fn Walk.meets(edit self, assumptions: [Linear], call: Call, callee: Checked, sta
 
 // Counts the callee's reads, but only those that this call can get to.
 fn Walk.add_reach(edit self, reach: Reach, edit binding: Binding, edit state: State) {
+  for slice in binding.callee_symbols.escaped {
+    if binding.callee_symbols.details[slice].origin is :parameter(_) {
+      @symbols.escape(binding.translate(linear.of_symbol(slice), edit state, edit @symbols))
+    }
+  }
+
   // The report lists slices as they're first met, and those with a fixed count come first.
   in_order = reach.cases.sorted_by(case => case.distance is :varying(_))
-  cases = in_order.filter_map(case => {
-    distance = try @own_distance(case.distance, edit binding, edit state)
-    (distance, copy case.conditions)
+  cases = in_order.flat_map(case => {
+    @own_distances(case.distance, edit binding, edit state)
+      .map(distance => (copy distance, copy case.conditions))
   })
 
   if cases.is_empty() { return }
@@ -220,21 +234,28 @@ fn Walk.add_reach(edit self, reach: Reach, edit binding: Binding, edit state: St
   }
 }
 
-fn Walk.own_distance(
+fn Walk.own_distances(
   edit self,
   distance: Distance,
   edit binding: Binding,
   edit state: State,
-) -> Distance? {
+) -> List<Distance> {
   match distance {
     :fixed(margin) => {
-      own = binding.translate(margin, edit state, edit @symbols) catch _ { return none }
-      distance_of(own, state.facts, @symbols)
+      own = binding.translate(margin, edit state, edit @symbols) catch _ {
+        slice = binding.callee_symbols.slice_behind(margin) else return []
+        return @own_distances(:varying(slice), edit binding, edit state)
+      }
+
+      distances(own, state.facts, @symbols)
     }
     :varying(slice) => {
       length = binding.translate(linear.of_symbol(slice), edit state, edit @symbols)
-      :varying(try @symbols.slice_behind(length))
+      var own: List<Distance> = if @symbols.is_stray(length) { [:stray] } else { [] }
+      if @symbols.slice_behind(length) is some(whole) { own.push(:varying(whole)) }
+      own
     }
+    :stray => [:stray]
   }
 }
 

@@ -44,7 +44,7 @@ fn Walk.rewind(edit self, mark: Mark) {
 fn Walk.repeat(edit self, from: Size, to: Size, take states: List<State>) {
   if states.is_empty() { return }
   if @loop_depth == max_loop_depth {
-    _ = @follow(from, to, [State.unknown()])
+    _ = @follow(from, to, [@start_over(states)])
     return
   }
 
@@ -138,6 +138,7 @@ fn Walk.follow_passes(edit self, from: Size, to: Size, first: State) -> Limit? {
     }
 
     if not is_settled { continue }
+    @note_other_slices(start, returns)
     last = guess.last_pass else {
       limit = try @limit_from_before(passes, entry, returns)
       @symbols.limits[passes.terms[0].symbol] = limit
@@ -234,6 +235,22 @@ fn Walk.start_of_pass(
   // wider, or the fact would be dropped for adding nothing.
   if guess.last_pass is some(last) { start.facts.push(linear.constant(last).minus(passes)) }
   start
+}
+
+// The next pass may begin with a different slice in some place than any that was tried.
+fn Walk.note_other_slices(edit self, start: State, returns: [State]) {
+  for state in returns {
+    for place, before in start.values {
+      if place.kind(@function.slots) is not :length { continue }
+      after = state.values.get(place) else continue
+      is_other =
+        @symbols.slice_behind(after) is some(slice) and @symbols.slice_behind(before) != slice
+      if is_other { @symbols.escape(after) }
+      if (is_other or @symbols.is_stray(after)) and not @symbols.is_stray(before) {
+        @reach.add(:stray, state.conditions(@symbols), @symbols)
+      }
+    }
+  }
 }
 
 // Returns whether any drift was wrong.

@@ -102,7 +102,6 @@ def fixed_size(helpers, depth=2):
 def any_size(helpers, depth=2, in_loop=False):
     inner = lambda looping=in_loop: any_size(helpers, depth - 1, looping)
     test = lambda: pick(condition, "b[0] > 1", "b[1]&1 == 0", "version&2 == 0")
-    label = f"again{random.getrandbits(40)}"
     plain = [field, field, loop, lambda: call(helpers) if helpers else field()] * 2 + [
         lambda: f"if {test()} {{ {pick('return b', *(['break', 'continue'] * 2 if in_loop else []))} }}",
         lambda: pick("version++", "version = int(b[0])", "wide = !wide", "b = b[b[0]:]", "b = skip(b, version)"),
@@ -110,7 +109,7 @@ def any_size(helpers, depth=2, in_loop=False):
             "b = bytes.TrimPrefix(b, nil)",
             "b = any(b).([]byte)",
             "{ kept := &b; runtime.KeepAlive(kept); b = *kept }",
-            f"{{ n := 0; {label}: {field()}; if n++; n < 3 {{ goto {label} }} }}",
+            "{{ n := 0; {0}: {1}; if n++; n < 3 {{ goto {0} }} }}".format(f"again{random.getrandbits(40)}", field()),
         ),
     ]
     nested = [
