@@ -49,3 +49,9 @@ test "a loop keeps track of fields" {
   body = `r.at = 0; for r.at+4 <= len(r.buf) { _ = r.buf[r.at+3]; r.at += 4 }; _ = r.buf[r.at:]; _ = r.buf[r.at]`
   expect uncovered_in(body) == ["r.buf[r.at] by 1"]
 }
+
+test "a fixed loop may forget a field in a later pass" {
+  expect uncovered_in(
+    `r.at = 0; for i := range 3 { if i == 1 { fmt.Print(r) }; n++ }; _ = b[r.at:]`
+  ).size == 1
+}

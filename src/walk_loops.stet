@@ -127,6 +127,7 @@ fn Walk.follow_passes(edit self, from: Size, to: Size, first: State) -> Limit? {
     if not has_guessed_last and @likely_last_pass(passes, returns) is some(last) {
       guess.last_pass = last
       has_guessed_last = true
+      has_new_drifts = false
       continue
     }
 
