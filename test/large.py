@@ -32,6 +32,16 @@ SHAPES = {
     "helpers that call the next twice, 40 deep": "func f40(b []byte) int { if b[0] > 9 { return 1 }; return int(b[0]) }\n"
     + lines(40, lambda i: f"func f{i}(b []byte) int {{ return f{i + 1}(b) ^ f{i + 1}(b[{1 << (39 - i)}:]) }}")
     + "\n" + decoder((1 << 40) - 1, "f0(b)"),
+    "1,000 fixed loops": decoder(6000, lines(1000, lambda _: "for range 3 { b = b[2:] }") + "\n_ = b[0]"),
+    "fixed loops 4 deep, of 64 billion passes": decoder(
+        64 * 10**9, "for range 1000000 {\n" + "for range 40 {\n" * 3 + "b = b[1:]" + "}" * 4 + "\n_ = b[0]"
+    ),
+    "a helper with 1,000 versions": "func f(b []byte, version int) { if len(b) < 1000 { return }\nswitch version {\n"
+    + lines(1000, lambda i: f"case {3 * i}: _ = b[{i}]") + "\n} }\n"
+    + decoder(1, lines(1000, lambda i: f"f(b, {i})") + "\n_ = b[1]"),
+    "helpers that each test another bit, 40 deep": "func f40(b []byte, bits int) { if len(b) > 0 { _ = b[0] } }\n"
+    + lines(40, lambda i: f"func f{i}(b []byte, bits int) {{ if len(b) < 2 {{ return }}; if bits&{1 << i} != 0 {{ f{i + 1}(b[2:], bits) }} else {{ f{i + 1}(b[1:], bits) }} }}")
+    + "\n" + decoder(1, "f0(b, 5)\n_ = b[1]"),
     "loops 10 deep": decoder(0, "for len(b) >= 2 { b = b[1+int(b[1]&1):]\n" * 10 + "}" * 10 + "\n_ = b[len(b):][0]"),
 }
 
