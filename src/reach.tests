@@ -298,3 +298,14 @@ test "a read of some other slice doesn't make a count vary" {
   source = "func Decode(b []byte, r *reader, log func()) \{ _ = b[1]; {body} }"
   expect not needs(source)[0].contains("varying")
 }
+
+test "a fixed loop may start from an offset that its caller gives" {
+  expect needs("""
+    func axes(b []byte, at int) int \{ for range 3 \{ _ = b[at:at+2]; at += 2 }; return at }
+    func Decode(b []byte) \{ if len(b) >= 13 \{ _ = b[axes(b, axes(b, 0))] } }
+    """)
+    == [
+      "axes needs at+6 bytes of b, and relies on its callers for at >= 0 && len(b) >= at+6",
+      "Decode needs 13 bytes of b, and makes its own checks",
+    ]
+}

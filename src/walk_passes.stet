@@ -76,12 +76,13 @@ fn Walk.pin_passes(edit self, passes: Linear, last: Constant) {
 fn Walk.has_chosen_steps(self, guess: Guess, entry: State, returns: [State]) -> Bool {
   groups = returns.group_by(state => state.settings(@symbols))
   guess.drifts.any((place, drift) => {
-    drift is :free and place.kind(@function.slots) is :length | :int and groups.all((_, alike) => {
-      after = alike[0].values[place]
-      alike.all(state => state.values[place] == after)
-        and @symbols.is_setting(
-          @symbols.unwrapped(after).minus(@symbols.unwrapped(entry.values[place]))
-        )
-    })
+    if drift is not :free or place.kind(@function.slots) is not :length | :int { return false }
+    before = @symbols.unwrapped(entry.values[place])
+    steps = Set.of(returns.map(state => @symbols.unwrapped(state.values[place]).minus(before)))
+    steps.all(step => @symbols.is_setting(step))
+      and (steps.size > 1 or steps.any(step => step.as_constant() is none))
+      and groups.all(
+        (_, alike) => alike.all(state => state.values[place] == alike[0].values[place])
+      )
   })
 }
