@@ -112,19 +112,40 @@ fn shorten(edit sum: Linear, zero: Linear) {
 
 // If a symbol can only be one number on this path, puts that number in its place.
 pub fn State.pin(edit self, unknown: Linear, symbols: Symbols) {
+  // What the path then knows is true of every run that takes it.
+  claim if succeeds {
+    every world: World {
+      if passes(world, old @facts, symbols.ranges) { passes(world, @facts, symbols.ranges) }
+    }
+  }
+
   symbol = unknown.as_symbol() else return
   number = @lowest(unknown, symbols)
   if @highest(unknown, symbols) != number { return }
 
   zero = unknown.shifted(-number)
-  for _, edit value in @values { value = value.minus(zero.times(value.factor_of(symbol))) }
+  for _, edit value in @values { value = without(symbol, value, zero) }
   about = @facts.filter(fact => fact.factor_of(symbol) != 0)
   @facts.retain(fact => fact.factor_of(symbol) == 0)
+  for fact in about {
+    invariant every world: World {
+      if passes(world, old @facts, symbols.ranges) { passes(world, @facts, symbols.ranges) }
+    }
 
-  // A bound that's this far off only comes from the range of a type.
-  for fact in about.filter(fact => fact.constant.abs() < spelling.far) {
-    @learn(fact.minus(zero.times(fact.factor_of(symbol))), symbols)
+    // A bound that's this far off only comes from the range of a type.
+    if fact.constant.abs() < spelling.far { @learn(without(symbol, fact, zero), symbols) }
   }
+}
+
+// Cancels a symbol with a multiple of something that's zero, in which its factor is one.
+fn without(symbol: Symbol, sum: Linear, zero: Linear) -> Linear {
+  claim if succeeds {
+    every world: World {
+      if world.value(zero) == 0 { world.value(result) == world.value(sum) }
+    }
+  }
+
+  linear.combine(1, sum, -sum.factor_of(symbol), zero)
 }
 
 pub fn State.release(edit self, first: SlotId) {
