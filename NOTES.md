@@ -1,17 +1,23 @@
 # Notes
 
+## Open questions
+- **Should a count include the reads of a function that's deferred, started by `go`, or called through a value or an interface?** It doesn't, and isn't said to vary for them. Such a function checks for itself, and has its own line. So a decoder that reads one byte and then dispatches through a table is said to need 1 byte.
+
 ## Rules that must always hold
-1. A read is called safe only if the checks on every path to it guarantee enough bytes.
+1. A read is called safe only if the checks on every path to it guarantee enough bytes, also after a loop that may be left early.
 2. Dropping bytes from the front of a slice lowers its known length by exactly that many.
 3. A size read from the record is never trusted unchecked, even where arithmetic on it wraps around.
 4. What a helper needs is never lost: a caller covers it, or it's reported.
 5. Adding the suggested check protects its whole run of reads.
 6. Code that couldn't be read is an error, and a file or a package that was left out is named in a warning.
+7. A count that isn't said to vary is never less than the reads can really reach.
 
 ## Other rules
+- A caller that passes on a value that it knows nothing about needs the largest of the helper's counts. The helper's own line always gives its longest path.
+- After a fixed loop, a check for the whole size covers what follows, and a check for one byte fewer is reported.
 - Any function that outside code may call has to check for itself, since it may be given a record of any length. That's one that is exported (even from an internal package), is used as a value, is deferred or started by `go`, may be called through an interface, is called recursively, or is never called. Every other function is a helper, and its callers may check for it.
 - A read is an index or a slice of bytes, of a string or of a byte array, a conversion to an array, or one of encoding/binary's `UintN` and `PutUintN`. A write such as `b[3] = 0` counts too. Making a buffer isn't a read, even if its size is unchecked. Other slices aren't checked, and nor is what any other function that wasn't given needs.
-- Slicing past the length is uncovered even if the capacity allows it, since those bytes aren't the record's.
+- Slicing past the length is uncovered even if the capacity allows it, since those bytes aren't the record's. Extending a piece such as `b[:4]` in that way doesn't add to the count.
 - An earlier read is no check. After an uncovered `b[7]`, `b[0]` is reported too, in the same run. What follows an uncovered `b = b[4:]` is measured from the checks before that. A `recover` is no check either.
 - A run is the uncovered reads in consecutive statements, up to a branch, a loop, or a read whose size isn't known where the run starts. A check covers the whole of a condition, even a part that `&&` or `||` may skip.
 - An unmet need is reported at the outermost call. But if the read is conditional, or its size is in the record, it's reported in the helper, where the check can be exact. So adding a check to a helper can move a report from its caller into it.

@@ -17,7 +17,7 @@ examples/trip.go:35:6: DecodeSpeeds needs 1 byte of b plus a varying number, and
 Checked 1 file, and found 3 uncovered reads.
 ```
 
-- **needs** is how far a function's reads reach into each slice that it's given, on its longest path.
+- **needs** is how far a function's reads reach into each slice that it's given, on its longest path. A helper's read only counts toward the calls that can reach it. What follows a loop of fixed length is counted exactly.
 - **uncovered** is a read, or a call of a helper, that some path reaches without enough bytes guaranteed.
 - **fix** is the check that would protect the run of reads above it, and where it goes.
 
@@ -29,16 +29,34 @@ Decoders are taken to be built for 64 bits. Where `int` has 32, `int(aUint32)` c
 
 It errs on the side of reporting, so a read that's safe for a reason that it can't follow is reported too. NOTES.md says what counts as a read, and what's assumed.
 
+## Limits of the counts
+Where it can't tell whether a helper's read is reached, it counts the read. It goes by whole numbers and true-or-false values, whether they're constants or settled by the caller's own branches. It can't tell if:
+- the branch is on a string's contents or a float, or on what comes back from code that wasn't given
+- the helper tests some bits of a number that isn't a constant, and the caller hasn't made the same test
+- the number has been through more than 8 operations that may wrap around
+- the branch ties two numbers together, and its paths have since been merged, as they are past 8 paths or at a loop that isn't fixed
+- a function's reads fall into more than 128 cases by its arguments, or more than 32 by what's in the record.
+
+Where it can't tell how far a loop went, it says "plus a varying number". A loop is fixed if it counts in even steps to a constant, and each pass moves on by the same number of bytes. The constant may come from a caller, and so may the number of bytes, in a loop of up to 16 passes. If such a loop may be left early, the count is for its longest path. The number is said to vary:
+- if the count of passes or the step comes from the record
+- for a read after a loop whose count is a parameter, unless the function that reads has passed a constant for it, or has the loop itself and knows that the count isn't negative
+- for a loop over a string or a map, a counter that's doubled or shifted, a backward `goto`, a recursion, or loops more than four deep
+- past 65,536 bytes in one pass, a billion passes, or 16 different sums for one function
+- if paths with different offsets were merged, or a slice is read that can't be traced and may be the record, such as one that comes back from the library.
+
+A count covers the function's own reads, and those of the functions that it calls by name. One that it defers, starts by `go`, or calls through a value or an interface has only its own line.
+
 ## What's proved
 These are about one path, on which each length, offset and size is a sum of unknown numbers.
 - A read is only called safe if its bounds are inside the slice for all numbers that pass the path's checks.
 - Dropping bytes from the front lowers the known length by exactly that many, and `b[from:to]` has exactly `to - from`.
 - A comparison gives exactly the facts that it states, and neither outcome is ruled out if some numbers would lead to it.
+- Putting a loop's number of passes in place of its unknown leaves the path's facts true. Finding that number is only tested.
 
 ## What's only tested
 Everything that feeds those proofs, and all that's made of their answers: turning Go into steps, arithmetic that wraps around, stores through pointers, merging paths, loops, passing helpers' needs to their callers, the byte counts and the suggested checks. So "on every path" and "a size from the record is never trusted unchecked" are tested, and not proved.
 
-test/against_go.py runs random decoders in Go itself, on records that are cut at every length. Each panic has to be one that was reported, and each suggested check has to clear its run. test/large.py tries very long and deep code.
+test/against_go.py runs random decoders in Go itself, on records that are cut at every length. Each panic has to be one that was reported, and each suggested check has to clear its run. test/counts.py has Go find the least record that each random decoder fits in. For one of a fixed size, the count has to be exactly that, and so does the least check that covers it. For any other, neither may be less, unless the count is said to vary. test/large.py tries very long and deep code.
 
 ## The code
 | Files in src/ | What they do |
@@ -48,4 +66,4 @@ test/against_go.py runs random decoders in Go itself, on records that are cut at
 | state, symbols, arithmetic, memory, merge | What one path knows, and how that changes |
 | walk and its parts | Follow a function's branches, loops and calls, and group its uncovered reads |
 | check, summary | Work from helpers up to their callers |
-| reach, guard, spelling, report | Byte counts, suggested checks and the report's words |
+| reach, conditions, guard, spelling, report | Byte counts and when they apply, suggested checks and the report's words |

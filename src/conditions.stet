@@ -1,5 +1,6 @@
 // When a path is taken, as the ranges that sums are in. Unlike facts, these can say "version isn't
-// 1" or "kind is 2 or 7". Only the byte counts use them, and leaving one out only counts more.
+// 1" or "kind is 2 or 7". No read is called safe on their word, and leaving one out only counts
+// more.
 import ./facts { Range }
 import ./linear { Constant, Linear, Term, TooLarge }
 import ./symbols { Symbols }
