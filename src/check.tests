@@ -1,4 +1,4 @@
-import ./samples { report_lines, uncovered }
+import ./samples { report_lines, uncovered, uncovered_lines }
 
 const word = `func word(b []byte) uint16 { return uint16(b[0])<<8 | uint16(b[1]) }; `
 
@@ -138,4 +138,101 @@ test "a read after a fixed loop is as plain as it would be with the passes writt
   expect uncovered(source) == ["motion(b) by 1"]
   expect report_lines(source, "motion needs")
     == ["motion needs 7 bytes of b, and relies on its callers for len(b) >= 7"]
+}
+
+// The body of each case reads the 2 bytes after the tag.
+const tagged = """
+  func field(b []byte) (speed, heading, height uint16) \{
+    switch b[0] \{
+    case 1: speed = binary.BigEndian.Uint16(b[1:])
+    case 2: heading = binary.BigEndian.Uint16(b[1:])
+    case 3: height = binary.BigEndian.Uint16(b[1:])
+    }
+    return
+  }
+
+  """
+
+test "each tag's read is reported with its check, though they all need the same size" {
+  source = tagged + `func Decode(b []byte) { if len(b) < 1 { return }; field(b) }`
+  read =
+    "uncovered: binary.BigEndian.Uint16(b[1:]) can be 2 bytes short, when reached from t.go:9:51"
+  fix = "fix: to protect the read above, before this statement, reject the record if len(b) < 3"
+  expect uncovered_lines(source) == [3, 4, 5]
+  expect report_lines(source, "t.go") == [
+    "field needs 3 bytes of b, and relies on its callers for len(b) >= 1, and in some cases more",
+    read,
+    fix,
+    read,
+    fix,
+    read,
+    fix,
+    "Decode needs 3 bytes of b",
+  ]
+}
+
+test "so it is if the decoder passes the tag" {
+  helper = tagged
+    .replace("(b []byte)", "(kind byte, b []byte)")
+    .replace("b[0]", "kind")
+    .replace("b[1:]", "b")
+  decoder = `func Decode(b []byte) { if len(b) < 1 { return }; field(b[0], b[1:]) }`
+  expect uncovered_lines(helper + decoder) == [3, 4, 5]
+}
+
+test "so it is if each branch calls a helper of its own" {
+  expect uncovered("""
+    func speed(b []byte) uint32 \{ return binary.BigEndian.Uint32(b) }
+    func height(b []byte) uint32 \{ return binary.LittleEndian.Uint32(b) }
+    func field(b []byte) uint32 \{ if b[0] == 1 \{ return speed(b[1:]) }; return height(b[1:]) }
+    func Decode(b []byte) uint32 \{ if len(b) < 1 \{ return 0 }; return field(b) }
+    """)
+    == ["speed(b[1:]) by 4", "height(b[1:]) by 4"]
+}
+
+test "a check for one tag leaves just the others reported" {
+  call = each("field(b)", "outer(b)")
+  source = tagged + """
+    func outer(b []byte) \{ field(b) }
+    func Decode(b []byte) \{ if len(b) < 1 || b[0] == 2 && len(b) < 3 \{ return }; {call} }
+    func _() \{ outer(make([]byte, 3)) }
+    """
+
+  expect uncovered_lines(source) == [3, 5]
+}
+
+test "a plain read and a conditional one that end at the same byte are both reported" {
+  body = each("maybe(b); always(b)", "always(b); maybe(b)")
+  expect uncovered("""
+    func maybe(b []byte) \{ if b[0] > 9 \{ _ = b[3] } }
+    func always(b []byte) \{ _ = b[1:4] }
+    func both(b []byte) \{ {body} }
+    func Decode(b []byte) \{ if len(b) > 0 \{ both(b) } }
+    """)
+    == ["b[3] by 3", "both(b) by 3"]
+}
+
+test "so are two calls that are at the same place in helpers of the same shape" {
+  expect uncovered_lines(
+    word + """
+      func speed(b []byte) \{ if b[0] == 1 \{ word(b) } }
+      func height(b []byte) \{ if b[0] == 1 \{ word(b) } }
+      func both(b []byte) \{ speed(b); height(b) }
+      func Decode(b []byte) \{ if len(b) > 0 \{ both(b) } }
+      """
+  ) == [1, 2]
+}
+
+test "every read is reported in a helper with a case for each tag, however often it's called" {
+  cases = List.filled_by(256, tag => "case {tag}: binary.BigEndian.Uint16(b[1:])\n").join("")
+  source = """
+    func field(b []byte) \{ switch b[0] \{
+    {cases}} }
+    func fields(b []byte) \{ {"b = b[1:]; field(b); ".repeat(each(1, 9))} }
+    func Decode(b []byte) \{ if len(b) >= SIZE \{ fields(b[len(b)-SIZE:]) } }
+    """
+  calls = source.count("field(b);")
+  expect uncovered_lines(source.replace("SIZE", "{calls + 3}")) == []
+  expect uncovered_lines(source.replace("SIZE", "{calls + 2}"))
+    == List.filled_by(256, tag => tag + 2)
 }

@@ -31,6 +31,12 @@ pub fn uncovered(source: Str) -> List<Text> {
     })
 }
 
+// Gives the number of the line that each uncovered read is reported at.
+pub fn uncovered_lines(source: Str) -> List<Int> {
+  check.check(program_of(source)).runs
+    .flat_map(run => run.findings.map(finding => Int(finding.site.position.line)))
+}
+
 // Gives the lines of the report that have this text, without their positions.
 pub fn report_lines(source: Str, wanted: Str) -> List<Text> {
   program = program_of("{source}\n{declarations}")
