@@ -56,7 +56,7 @@ These are about one path, on which each length, offset and size is a sum of unkn
 ## What's only tested
 Everything that feeds those proofs, and all that's made of their answers: turning Go into steps, arithmetic that wraps around, stores through pointers, merging paths, loops, passing helpers' needs to their callers, the byte counts and the suggested checks. So "on every path" and "a size from the record is never trusted unchecked" are tested, and not proved.
 
-test/against_go.py runs random decoders in Go itself, on records that are cut at every length. Each panic has to be one that was reported, and each suggested check has to clear its run. test/counts.py has Go find the least record that each random decoder fits in. For one of a fixed size, the count has to be exactly that, and so does the least check that covers it. For any other, neither may be less, unless the count is said to vary. test/large.py tries very long and deep code.
+test/against_go.py runs random decoders in Go itself, on records that are cut at every length. Each panic has to be one that was reported, and each suggested check has to clear its run. test/counts.py has Go find the least record that each random decoder fits in. For one of a fixed size, the count has to be exactly that, and so does the least check that covers it. For any other, neither may be less, unless the count is said to vary. test/first_report.py checks random decoders whole and then a read at a time, so that no read can hide another. test/large.py tries very long and deep code.
 
 ## The code
 | Files in src/ | What they do |

@@ -15,6 +15,14 @@ pub data Finding {
   caller: Position? = none,       // for a read in a helper, a call that doesn't cover it
 }
 
+// What a finding asks for, and where. Two that differ in this can't stand for each other, since the
+// report and its checks have to have both.
+pub data Subject { function: Size, step: Size, fault: Fault, callee_margin: Linear? }
+
+pub fn Finding.subject(self) -> Subject {
+  Subject { function: @function, step: @step, fault: @fault, callee_margin: @callee_margin }
+}
+
 // A demand that one path doesn't meet. It's only reported if the callers don't meet it either.
 pub data Gap {
   finding: Finding,

@@ -2,7 +2,7 @@
 import ./bounds { Demand }
 import ./code { Function, Site }
 import ./facts
-import ./finding { Finding, Gap }
+import ./finding { Finding, Gap, Subject }
 import ./linear { Linear, Symbol }
 import ./merge
 import ./reach { Reach }
@@ -10,9 +10,9 @@ import ./state { State, symbols_in }
 import ./symbols { Symbols }
 
 // Without limits, summaries could double in size at each level of calls. Past these, needs are
-// reported and knowledge is dropped.
-const max_conditional_needs = 100
-const max_needs = 400
+// reported and knowledge is dropped. The first leaves room for a few reads under each of 256 tags.
+const max_conditional_needs = 1000
+const max_needs = 4000
 const max_exits = 4
 const max_chosen_exits = 8
 const max_exit_cells = 64
@@ -64,9 +64,10 @@ pub fn summarize(
     is_settled = symbols.is_input(need.demand.margin)
 
     // A plain need asks for more than a conditional one, but any number of them merge into one.
-    if summary.needs.size >= max_conditional_needs
+    if summary.is_crowded()
         and is_settled
-        and not symbols.is_from_record(need.demand.margin) {
+        and not symbols.is_from_record(need.demand.margin)
+        and summary.find_alike(need) is none {
       need = Need { ..need, conditions: [], culprit: none }
     }
 
@@ -87,26 +88,35 @@ fn Summary.asks_for(self, fact: Linear, symbols: Symbols) -> Bool {
   facts.implies(plain, fact, symbols.ranges)
 }
 
-// Of two needs that differ only in their number of bytes, the larger covers both.
-fn Summary.add(edit self, take need: Need) {
-  alike = @needs.find_where(other => {
+fn Summary.is_crowded(self) -> Bool { @needs.size >= max_conditional_needs }
+
+// Finds a need that this one can merge with. They have to be reported at the same place, and while
+// there's room, to differ only in their number of bytes.
+fn Summary.find_alike(self, need: Need) -> Size? {
+  @needs.find_last_where(other => {
     other.demand.margin.terms == need.demand.margin.terms
-      and other.culprit.map(found => (found.step, found.fault))
-        == need.culprit.map(found => (found.step, found.fault))
+      and other.culprit?.subject() == need.culprit?.subject()
       and (need.culprit is none
+        or @is_crowded()
         or (other.read == need.read and other.conditions == need.conditions))
   })
+}
 
-  at = alike else return @needs.push_unique(need)
+// Of two needs that are alike, the larger covers both.
+fn Summary.add(edit self, take need: Need) {
+  at = @find_alike(need) else return @needs.push(need)
+  conditions = need.conditions.filter(fact => @needs[at].conditions.has(fact))
   if need.demand.margin.constant < @needs[at].demand.margin.constant { @needs[at] = need }
+  @needs[at].conditions = conditions
 }
 
 // A need on its way to being worked out, from one gap or from several that are alike.
 data Draft { gap: Gap, margin: Linear, conditions: List<Linear>, has_lost_conditions: Bool = false }
 
-// Paths that differ only in what the record holds ask the same of the caller, so they're merged.
+// Paths to one read that differ only in what the record holds ask the same of the caller, so
+// they're merged. One call may lead to many reads, which each have their own culprit.
 fn drafts(gaps: [Gap], assumptions: [Linear], symbols: Symbols) -> List<Draft> {
-  var all = List<Draft>(), positions = Map<(Size, Linear, Linear?, List<Linear>), Size>()
+  var all = List<Draft>(), positions = Map<(Subject, Subject?, Linear, List<Linear>), Size>()
   for gap in gaps {
     settled = for_all_passes(gap.margin, gap.facts, symbols) catch _ { none }
     margin = settled else gap.margin
@@ -117,12 +127,12 @@ fn drafts(gaps: [Gap], assumptions: [Linear], symbols: Symbols) -> List<Draft> {
 
     conditions = gap.facts.filter(fact => symbols.is_input(fact) and not assumptions.has(fact))
     key = (
-      gap.finding.step,
+      gap.finding.subject(),
+      gap.culprit?.subject(),
       copy margin,
-      copy gap.finding.callee_margin,
       conditions.filter(fact => not symbols.is_from_record(fact)),
     )
-    if positions.get(key) is some(at) and all[at].gap.finding.fault == gap.finding.fault {
+    if positions.get(key) is some(at) {
       edit draft = all[at]
       if draft.conditions != conditions { draft.has_lost_conditions = true }
       draft.conditions.retain(fact => conditions.has(fact))

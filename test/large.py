@@ -1,7 +1,7 @@
 #!/usr/bin/env python3
 """Runs the built program on shapes of code whose paths or summaries could grow exponentially.
 
-Each is safe but for its last read, which is one byte short.
+Each is safe but for its last reads, which are one byte short. There's one, unless READS has more.
 """
 import os
 import subprocess
@@ -42,8 +42,12 @@ SHAPES = {
     "helpers that each test another bit, 40 deep": "func f40(b []byte, bits int) { if len(b) > 0 { _ = b[0] } }\n"
     + lines(40, lambda i: f"func f{i}(b []byte, bits int) {{ if len(b) < 2 {{ return }}; if bits&{1 << i} != 0 {{ f{i + 1}(b[2:], bits) }} else {{ f{i + 1}(b[1:], bits) }} }}")
     + "\n" + decoder(1, "f0(b, 5)\n_ = b[1]"),
+    "256 tags, read at 200 offsets": "func f(b []byte) { switch b[0] {\n" + lines(256, lambda i: f"case {i}: _ = b[2]")
+    + "\n} }\nfunc g(b []byte) {\n" + lines(200, lambda i: f"f(b[{i}:])") + "\n}\n" + decoder(201, "g(b)"),
     "loops 10 deep": decoder(0, "for len(b) >= 2 { b = b[1+int(b[1]&1):]\n" * 10 + "}" * 10 + "\n_ = b[len(b):][0]"),
 }
+
+READS = {"helpers that call the next twice, 40 deep": "2 uncovered reads", "256 tags, read at 200 offsets": "256 uncovered reads"}
 
 for name, source in SHAPES.items():
     with open("large.go", "w") as file:
@@ -52,5 +56,5 @@ for name, source in SHAPES.items():
     result = subprocess.run([os.environ["PROGRAM"], "large.go"], capture_output=True, text=True, timeout=60)
     print(f"{name}: {time.monotonic() - start:.1f} s")
     assert result.returncode == 1, result.stderr
-    assert result.stdout.endswith("found 1 uncovered read.\n"), result.stdout[-2000:]
+    assert result.stdout.endswith(f"found {READS.get(name, '1 uncovered read')}.\n"), result.stdout[-2000:]
     assert "can be 1 byte short" in result.stdout, result.stdout[-2000:]
