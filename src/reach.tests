@@ -309,3 +309,43 @@ test "a fixed loop may start from an offset that its caller gives" {
       "Decode needs 13 bytes of b, and makes its own checks",
     ]
 }
+
+test "a method knows the constant that it's called on" {
+  expect report_lines(
+    """
+      type Version uint8
+      const ( V1 Version = 1; V2 Version = 2 )
+      func (v Version) stamp(b []byte) uint64 \{
+        if v == V1 \{ return uint64(binary.BigEndian.Uint32(b)) }
+        return binary.BigEndian.Uint64(b)
+      }
+      func DecodeV1(b []byte) uint64 \{ if len(b) < 4 \{ return 0 }; return V1.stamp(b) }
+      func DecodeV2(b []byte) uint64 \{ if len(b) < 8 \{ return 0 }; return V2.stamp(b) }
+      """,
+    "t.go",
+  )
+    == [
+      "Version.stamp needs 8 bytes of b, and relies on its callers' checks",
+      "DecodeV1 needs 4 bytes of b, and makes its own checks",
+      "DecodeV2 needs 8 bytes of b, and makes its own checks",
+    ]
+}
+
+test "a check against the size that a constant's method returns is believed" {
+  expect report_lines(
+    """
+      type Kind uint8
+      const ( Speed Kind = 1; Place Kind = 2 )
+      func (k Kind) size() int \{ if k == Speed \{ return 2 }; return 8 }
+      func DecodePlace(b []byte) \{ if len(b) < Place.size() \{ return }; binary.BigEndian.Uint64(b) }
+      func DecodeWrongly(b []byte) \{ if len(b) < Speed.size() \{ return }; binary.BigEndian.Uint64(b) }
+      """,
+    "t.go",
+  )
+    == [
+      "DecodePlace needs 8 bytes of b, and makes its own checks",
+      "DecodeWrongly needs 8 bytes of b",
+      "uncovered: binary.BigEndian.Uint64(b) can be 6 bytes short",
+      "fix: to protect the read above, before this statement, reject the record if len(b) < 8",
+    ]
+}
