@@ -1,4 +1,4 @@
-import ./samples { uncovered_in }
+import ./samples { report_lines, uncovered_in }
 
 test "encoding/binary needs as many bytes as its number has" {
   body = """
@@ -104,4 +104,36 @@ test "a select makes the calls of the cases that it doesn't choose" {
 
 test "a type parameter that may be an array has no fixed length" {
   expect uncovered_in(`}; func Generic[T ~[4]byte | ~[]byte](b T) { _ = b[3]`) == ["b[3] by 4"]
+}
+
+test "a constant gives the same answer as a variable that holds it, wherever it's used" {
+  (type_name, value, size) = each(
+    ("uint8", "3", "int(k)"),
+    ("int", "-3", "-int(k)"),
+    ("bool", "true", "width(bool(k))"),
+    ("string", `"abc"`, "len(k)"),
+  )
+
+  use = each(
+    "X.read(b)",
+    "_ = b[X.size()]",
+    "if len(b) > X.size() \{ _ = b[3] }",
+    "for range X.size() \{ b = b[1:] }",
+    "X.same().read(b)",
+    "read(X, b)",
+    "wrapper\{X}.read(b)",
+  )
+
+  constant = each("K", "(K)", "kind({value})")
+  source = """
+    type kind {type_name}; const K kind = {value}; type wrapper struct \{ kind }
+    func width(wide bool) int \{ if wide \{ return 3 }; return 9 }
+    func (k kind) size() int \{ return {size} }; func (k kind) same() kind \{ return k }
+    func (k kind) read(b []byte) \{ read(k, b) }; func read(k kind, b []byte) \{ _ = b[k.size()] }
+    func Decode(b []byte) \{ v := K; if len(b) < 4 \{ return }; {use}; if false \{ v.read(b) } }
+    """
+
+  answer = report_lines(source.replace("X", "v"), "t.go")
+  expect not answer.any(line => line.starts_with("uncovered"))
+  expect report_lines(source.replace("X", constant), "t.go") == answer
 }
