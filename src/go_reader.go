@@ -830,6 +830,9 @@ type place struct {
 
 func (l *lowering) place(e ast.Expr) place {
 	t := l.TypeOf(e)
+	if !l.isVariable(e) {
+		return place{t: t, parts: l.expression(e)}
+	}
 	switch e := ast.Unparen(e).(type) {
 	case *ast.Ident:
 		return l.variable(l.ObjectOf(e), t, e.Name)
