@@ -349,3 +349,40 @@ test "a check against the size that a constant's method returns is believed" {
       "fix: to protect the read above, before this statement, reject the record if len(b) < 8",
     ]
 }
+
+test "a decoder that hands the rest of its record to a function from a table varies" {
+  expect needs("""
+    var decoders = map[byte]func([]byte) uint64\{1: place}
+    func place(b []byte) uint64 \{ if len(b) < 8 \{ return 0 }; return binary.BigEndian.Uint64(b) }
+    func Decode(b []byte) uint64 \{
+      if len(b) < 1 \{ return 0 }
+      if decode := decoders[b[0]]; decode != nil \{ return decode(b[1:]) }
+      return 0
+    }
+    func DecodeSlot(b []byte) uint64 \{
+      if len(b) < 9 \{ return 0 }
+      if decode := decoders[b[0]]; decode != nil \{ return decode(b[1:9]) }
+      return 0
+    }
+    """)
+    == [
+      "place needs 8 bytes of b, and makes its own checks",
+      "Decode needs 1 byte of b plus a varying number, and makes its own checks",
+      "DecodeSlot needs 9 bytes of b, and makes its own checks",
+    ]
+}
+
+test "so does one that hands it to an interface, unless that can only be outside code" {
+  expect needs("""
+    type Body interface\{ Decode(b []byte) }
+    type Speed struct\{ Value uint16 }
+    func (s *Speed) Decode(b []byte) \{ if len(b) >= 2 \{ s.Value = binary.BigEndian.Uint16(b) } }
+    func Decode(b []byte, body Body) \{ if len(b) >= 4 \{ body.Decode(b[4:]) } }
+    func Forward(b []byte, out io.Writer) \{ if len(b) >= 4 \{ out.Write(b[4:]) } }
+    """)
+    == [
+      "Speed.Decode needs 2 bytes of b, and makes its own checks",
+      "Decode needs 4 bytes of b plus a varying number, and makes its own checks",
+      "Forward needs 4 bytes of b, and makes its own checks",
+    ]
+}
