@@ -4,7 +4,8 @@
 Go runs each decoder with no check, to find the least size of record that it never runs past. For
 a decoder of a fixed size, the count has to be exactly that. A check for that size has to cover it,
 and a check for one byte fewer has to be reported. For any other decoder, a count that isn't said
-to vary can't be too small, and nor can a check that's said to cover it.
+to vary can't be too small, and nor can a check that's said to cover it. That goes for the count of
+one that hands its record on too, however the function that reads it is called.
 """
 import os
 import random
@@ -39,11 +40,34 @@ func main() {
 
 PARAMETERS = "b []byte, version int, wide bool"
 SHARED = (
-    'import ("bytes"; "runtime"); var _, _ = bytes.TrimPrefix, runtime.KeepAlive; '
+    'import ("bytes"; "io"; "runtime"); var _, _, _ = bytes.TrimPrefix, io.EOF, runtime.KeepAlive; '
     "func skip(b []byte, count int) []byte { for range count { b = b[3:] }; return b }; "
     "func skipTagged(b []byte, count int) []byte { return skip(b[1:], count) }; "
     "func _() { if false { skipTagged(nil, 0) } }; "
 )
+
+# These check nothing, so that Go panics wherever they're handed too little.
+RECEIVERS = """
+type record []byte
+type cursor struct { buf []byte }
+type sink struct{}
+type body interface { decode([]byte) }
+func far(b []byte) { _ = b[7] }
+func farIn(c *cursor) { _ = c.buf[7] }
+func farKept() { _ = kept[7] }
+func (r record) last() { _ = r[7] }
+func (r record) all(yield func([]byte) bool) { yield(r) }
+func (c *cursor) last() { _ = c.buf[7] }
+func (sink) decode(b []byte) { _ = b[7] }
+func (sink) Write(b []byte) (int, error) { _ = b[7]; return len(b), nil }
+func run(f func()) { f() }
+func with[T any](f func(T), argument T) { f(argument) }
+func later(b []byte) func() { return func() { _ = b[7] } }
+func wait(done chan any) { if problem := <-done; problem != nil { panic(problem) } }
+func work(b []byte, done chan any) { defer func() { done <- recover() }(); _ = b[7] }
+var table, cursors, steps = []func([]byte){far}, []func(*cursor){farIn}, []func(){farKept}
+var kept []byte
+"""
 
 
 def pick(*choices):
@@ -121,6 +145,24 @@ def any_size(helpers, depth=2, in_loop=False):
     return "; ".join(pick(*plain, *(nested * 2 if depth > 0 else [])) for _ in range(random.randint(1, 2)))
 
 
+def handed(piece):
+    return pick(
+        "table[0](@)", "defer far(@)", "body(sink{}).decode(@)", "io.Writer(sink{}).Write(@)", "sink.decode(sink{}, @)",
+        "{ done := make(chan any); go work(@, done); wait(done) }", "{ f := sink{}.decode; f(@) }", "with(far, @)",
+        "{ p := @; defer func() { _ = p[7] }() }", "{ p := @; run(func() { _ = p[7] }) }", "later(@)()",
+        "{ var p []byte; f := func() { _ = p[7] }; defer f(); p = @ }", "run(record(@).last)", "defer record(@).last()",
+        "for p := range record(@).all { _ = p[7] }", "interface{ last() }(record(@)).last()",
+        "cursors[0](&cursor{@})", "defer (&cursor{@}).last()", "interface{ last() }(&cursor{@}).last()",
+        "kept = @; steps[0]()", "bytes.NewBuffer(append(@, 0)).WriteTo(sink{})",
+    ).replace("@", piece)
+
+
+def handing(helpers):
+    """Only the innermost helper hands anything on, so that one way can't make up for another."""
+    step = call(helpers[-1:]) if helpers else handed(pick("b", "b[1:]", "b[2:]", "b[1:9]"))
+    return pick(f"_ = b[0]; {step}", f"b = b[1:]; {step}", f"_ = b[0]; if {condition()} {{ {step} }}")
+
+
 def decoders(count, body):
     """Returns a line for each decoder and its helpers, with CHECK where its check goes."""
     lines = []
@@ -135,7 +177,7 @@ def decoders(count, body):
 def write(lines, sizes):
     checked = [line.replace("CHECK", f"if len(b) < {size} {{ return }}") for line, size in zip(lines, sizes)]
     with open("decoders.go", "w") as file:
-        file.write("package main; " + SHARED + "\n".join(checked) + "\n")
+        file.write("package main; " + SHARED + "\n".join(checked) + RECEIVERS)
 
 
 def real_sizes(lines):
@@ -178,7 +220,13 @@ def main(seed=1, count=200):
         if not is_reported or (said and int(said[1]) < size):
             wrong.append(f"needs {size} and checks for {size - 1}, but got {(needs, is_reported)}: {line}")
 
-    assert not wrong, f"{len(wrong)} of {5 * count} answers are wrong. One {min(wrong, key=len)}"
+    lines = decoders(count, handing)
+    sizes = real_sizes(lines)
+    for line, size, (needs, _) in zip(lines, sizes, check(lines, sizes)):
+        if "varying" not in needs and needs != f"{size} byte{'s' * (size != 1)} of b":
+            wrong.append(f"needs {size}, but got {needs!r}: {line}")
+
+    assert not wrong, f"{len(wrong)} of {6 * count} answers are wrong. One {min(wrong, key=len)}"
     assert fixed > count, "too many counts varied to show anything"
     print(f"{count} decoders of a fixed size were counted exactly, and {fixed} other counts were enough")
 
