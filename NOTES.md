@@ -1,7 +1,7 @@
 # Notes
 
 ## Open questions
-- **Should a count include the reads of a function that's deferred, started by `go`, or called through a value or an interface?** It doesn't, and isn't said to vary for them. Such a function checks for itself, and has its own line. So a decoder that reads one byte and then dispatches through a table is said to need 1 byte.
+None.
 
 ## Rules that must always hold
 1. A read is called safe only if the checks on every path to it guarantee enough bytes, also after a loop that may be left early.
@@ -10,7 +10,7 @@
 4. What a helper needs is never lost: a caller covers it, or it's reported, itself or at a call that leads to it. Another read's report never hides it.
 5. Adding the suggested check protects its whole run of reads.
 6. Code that couldn't be read is an error, and a file or a package that was left out is named in a warning.
-7. A count that isn't said to vary is never less than the reads can really reach.
+7. A count that isn't said to vary is never less than the reads in the given code can really reach, however they're called.
 
 ## Other rules
 - A caller that passes on a value that it knows nothing about needs the largest of the helper's counts. The helper's own line always gives its longest path.

@@ -72,6 +72,13 @@ pub data Call {
   results: List<SlotId>,
 }
 
+// A call that isn't followed, since it's deferred, started by `go`, or made through a value or an
+// interface. What it runs has to check for itself, so this only matters to the byte counts.
+pub data HandOver {
+  functions: List<Size>,  // It may run any of these.
+  pieces: List<Operand>,  // the lengths of the byte slices that it passes
+}
+
 // Where a statement starts, or a condition that's evaluated by itself.
 pub data Statement {
   position: Position,
@@ -104,6 +111,7 @@ pub type Step =
   | escape(SlotId)  // The slice of this length goes where it isn't followed, and may come back.
   | read(Read)
   | call(Call)
+  | hand_over(HandOver)
   | branch(Branch)
   | fork(Label)  // The program may jump there or go on, by a condition that isn't tracked.
   | jump(Label)

@@ -337,7 +337,7 @@ func (l *lowering) statement(statement ast.Stmt) {
 		l.emit(StepRelease{l.firstLocal})
 		l.emit(StepJump{l.exit})
 	case *ast.DeferStmt:
-		l.scope(func() { l.evaluateAll(operandsOf(s.Call)...) })
+		l.scope(func() { l.handOverCall(s.Call, l.evaluateAll(operandsOf(s.Call)...)[1:]) })
 		l.hasLateCode = true
 		l.emit(StepFork{l.exit}) // The call may recover from a panic.
 	case *ast.GoStmt:
@@ -1221,11 +1221,14 @@ func (l *lowering) evaluateEarly(list ...ast.Expr) {
 	}
 }
 
-func (l *lowering) evaluateAll(list ...ast.Expr) {
+func (l *lowering) evaluateAll(list ...ast.Expr) (values []value) {
 	l.evaluateEarly(list...)
 	for _, each := range list {
-		l.escape(l.expression(each))
+		v := l.expression(each)
+		l.escape(v)
+		values = append(values, v)
 	}
+	return values
 }
 
 func (l *lowering) unary(e *ast.UnaryExpr, t types.Type) value {
@@ -1366,9 +1369,30 @@ func (l *lowering) isMethodExpression(e ast.Expr) bool {
 }
 
 func (l *lowering) unknownCall(e *ast.CallExpr, t types.Type) value {
-	l.evaluateAll(operandsOf(e)...)
+	l.handOverCall(e, l.evaluateAll(operandsOf(e)...)[1:])
 	l.emit(StepForget{})
 	return l.unknown(t)
+}
+
+// handOverCall says which of the program's functions may get the arguments of a call that isn't followed.
+func (l *lowering) handOverCall(e *ast.CallExpr, arguments []value) {
+	handOver := HandOver{Functions: l.usage.Callees(e.Fun)}
+	for i, argument := range arguments {
+		handOver.Pieces = append(handOver.Pieces, lengthsIn(argument, l.TypeOf(e.Args[i]), layout.MayBeBytes)...)
+	}
+	if len(handOver.Functions) > 0 {
+		l.emit(StepHandOver{handOver})
+	}
+}
+
+// lengthsIn returns the lengths of a value's slices and strings, of the types that are wanted.
+func lengthsIn(v value, t types.Type, isWanted func(types.Type) bool) (lengths []Operand) {
+	for i, part := range layout.Parts(t) {
+		if part.Of != nil && isWanted(part.Of) {
+			lengths = append(lengths, v[i])
+		}
+	}
+	return lengths
 }
 
 // givenCall lowers a call of one of the program's own functions.
@@ -1516,18 +1540,20 @@ func (l *lowering) libraryCall(callee types.Object, e *ast.CallExpr, t types.Typ
 	}
 
 	var lengths []Operand
+	var values []value
 	isInert, writesBytes := true, false
 	for _, input := range inputs {
 		isInert = isInert && standard.IsInert(l.TypeOf(input))
 		if layout.IsBytes(l.TypeOf(input)) {
-			_, length := l.sequence(input)
-			lengths = append(lengths, length)
+			address, length := l.sequence(input)
+			lengths, values = append(lengths, length), append(values, value{address, length})
 			l.escape(value{length})
 			writesBytes = writesBytes || !layout.IsString(l.TypeOf(input))
 		} else {
-			l.escape(l.expression(input))
+			values = append(values, l.evaluateAll(input)...)
 		}
 	}
+	l.handOverCall(e, values[len(values)-len(e.Args):])
 	if !isInert {
 		l.emit(StepForget{})
 	} else if writesBytes && !standard.LeavesBytesAlone(callee) {
@@ -1546,6 +1572,7 @@ func (l *lowering) byteOrderCall(e *ast.CallExpr, t types.Type, width int, isWri
 	address, length := l.sequence(e.Args[0])
 	l.evaluateAll(e.Args[1:]...)
 	l.read(e, length, number(0), number(width))
+	l.handOverCall(e, []value{{address, length}})
 	if isWrite {
 		l.overwriteBytes()
 		return nil

@@ -52,6 +52,14 @@ pub fn distances(read_margin: Linear, facts: [Linear], symbols: Symbols) -> List
   stray + [:varying(slice)]
 }
 
+// For reads that may go anywhere in a piece of this length. One with a fixed end gives nothing, as
+// cutting it out was a read that far.
+pub fn to_the_end(length: Linear, symbols: Symbols) -> List<Distance> {
+  stray: List<Distance> = if symbols.is_stray(length) { [:stray] } else { [] }
+  slice = symbols.slice_behind(length) else return stray
+  stray + [:varying(slice)]
+}
+
 pub fn Reach.add(edit self, distance: Distance, conditions: Conditions, symbols: Symbols) {
   if conditions.is_impossible() { return }
   kept = conditions.only(sum => {

@@ -386,3 +386,104 @@ test "so does one that hands it to an interface, unless that can only be outside
       "Forward needs 4 bytes of b, and makes its own checks",
     ]
 }
+
+// Gives what Decode needs, where it checks for 9 bytes and reads the first before its body.
+fn count_of(declarations: Str, body: Str) -> Text {
+  source = """
+    {declarations}
+    func Decode(b []byte, r *reader, out io.Writer) \{ if len(b) < 9 \{ return }; _ = b[0]; {body} }
+    """
+
+  line = report_lines(source, "Decode needs").last() else panic("Decode reads b")
+  Text(line.trim_prefix("Decode needs ").cut(',').0)
+}
+
+const varies = "1 byte of b plus a varying number"
+
+// Each has a function that reads, which ends in {...}, and a statement that hands it PIECE.
+test "the rest of a record makes a count vary however it's handed on, and a fixed piece doesn't" {
+  (declarations, body) = each(
+    (`func far(p []byte) {...}`, `defer far(PIECE)`),
+    (`func far(p []byte) {...}`, `go far(PIECE)`),
+    (`func far(p []byte) {...}`, `f := far; f(PIECE)`),
+    (`func far(p []byte) {...}; var t = struct{ f func([]byte) }{far}`, `t.f(PIECE)`),
+    (`func Far(p []byte) {...}; var f func([]byte)`, `f(PIECE)`),
+    (`func far[T ~[]byte](p T) {...}; var t = []func([]byte){far[[]byte]}`, `t[0](PIECE)`),
+    (`var t = []func(int, ...[]byte){func(int, ...[]byte) {}}`, `t[0](1, nil, PIECE)`),
+    (
+      `func far(p []byte) {...}; func with[T any](f func([]T), all []T) { f(all) }`,
+      `with(far, PIECE)`,
+    ),
+    (`func far(p []byte) {...}; func pass(p []byte) { defer far(p) }`, `pass(PIECE)`),
+    (`func far(reader) {}`, `go far(reader{buf: PIECE})`),
+    ("", `defer func(p []byte) {...}(PIECE)`),
+    (`type t struct{}; func (t) far(p []byte) {...}`, `t.far(t{}, PIECE)`),
+    (
+      `type t struct{}; func (t) far(p []byte) {...}; var all = []func(t, []byte){t.far}`,
+      `all[0](t{}, PIECE)`,
+    ),
+    (
+      `type t struct{}; func (t) far(p []byte) {...}; var all = []func([]byte){t{}.far}`,
+      `all[0](PIECE)`,
+    ),
+    (`type t struct{}; func (*t) Write(p []byte) (n int, err error) {...}`, `out.Write(PIECE)`),
+    (
+      `type t struct{}; func (t) Write(p []byte) (n int, err error) {...}; var w struct{ io.Writer }`,
+      `w.Write(PIECE)`,
+    ),
+    (
+      `type t struct{}; func (t) Write(p []byte) (n int, err error) {...}; type both struct{ t; io.Closer }; var w io.WriteCloser`,
+      `w.Write(PIECE)`,
+    ),
+    (
+      `type t[T any] struct{}; func (t[T]) far(p []byte) (v T) {...}; var i interface{ far([]byte) int }`,
+      `i.far(PIECE)`,
+    ),
+    (
+      `type t struct{}; func (t) far(p []byte) {...}; func with[T interface{ far([]byte) }](v T, p []byte) { v.far(p) }`,
+      `with(t{}, PIECE)`,
+    ),
+  )
+
+  (piece, count) = each(("b[1:]", varies), ("b[1:9]", "9 bytes of b"))
+  reads = `{ if len(p) > 7 { _ = p[7] }; return }`
+
+  // It makes no difference that outside code has had the whole record.
+  own_body = "out.(*bytes.Buffer).Write(b); {body.replace("PIECE", piece)}"
+  expect count_of(declarations.replace("\{...}", reads), own_body.replace("\{...}", reads)) == count
+}
+
+test "a call adds nothing if it can't be of a function that was given" {
+  (declarations, body) = each(
+    (`func far(p []byte) {}; var f func([]byte)`, `far(nil); defer far(nil); f(b)`),
+    (`func Far(p []byte) int { return 0 }; var f func([]byte)`, `f(b)`),
+    (`func Far(p []byte) (int, error) { return 0, nil }`, `write := out.Write; write(b)`),
+    (`func Far(p []byte) []byte { return p }`, `defer bytes.ToUpper(b); go bytes.ToLower(b)`),
+    (`var f func([]byte)`, `defer func([]byte) {}(nil); f(b)`),
+    (`type t struct{}; func (t) Write(p []byte) {}`, `out.Write(b)`),
+    (
+      `type t struct{}; func (t) Write(p []byte) (int, error) { return 0, nil }; var w io.WriteCloser`,
+      `w.Write(b); new(bytes.Buffer).Write(b)`,
+    ),
+  )
+
+  expect count_of(declarations, body) == "1 byte of b"
+}
+
+test "a helper's dispatch goes up to the calls that can reach it, and adds no uncovered read" {
+  source = """
+    var table = []func([]byte)\{far}
+    func far(p []byte) \{ _ = p[7] }
+    func body(p []byte, version int, samples []int) \{ if version == 2 \{ table[0](p); go keep(samples) } }
+    func keep([]int) \{}
+    func V1(b []byte) \{ if len(b) > 0 \{ body(b[1:], 1, nil) } }
+    func V2(b []byte) \{ if len(b) > 0 \{ body(b[1:], 2, nil) } }
+    """
+
+  expect uncovered(source) == ["p[7] by 8"]
+  expect needs(source)[1..] == [
+    "body needs a varying number of bytes of p, and makes its own checks",
+    "V1 needs 1 byte of b, and makes its own checks",
+    "V2 needs 1 byte of b plus a varying number, and makes its own checks",
+  ]
+}

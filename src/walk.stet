@@ -6,8 +6,8 @@ import ./arithmetic
 import ./bounds { Demand, Piece }
 import ./check { Checked }
 import ./code {
-  Assign, Branch, Call, Compute, Function, Kind, Label, Load, Location, Operand, Program, Read,
-  Site, Slot, SlotId, Statement, Store,
+  Assign, Branch, Call, Compute, Function, HandOver, Kind, Label, Load, Location, Operand, Program,
+  Read, Site, Slot, SlotId, Statement, Store,
 }
 import ./conditions { Conditions, make_one_range, overlap }
 import ./facts { Range }
@@ -98,6 +98,7 @@ fn Walk.follow(edit self, from: Size, to: Size, take states: List<State>) -> Lis
       }
       :read(read) => for edit state in states { @read(at, read, edit state) }
       :call(call) => states = @call(at, call, states)
+      :hand_over(hand_over) => for edit state in states { @hand_over(hand_over, edit state) }
       :branch(branch) => @branch(branch, states.take())
       :fork(label) => @send(label, copy states)
       :jump(label) => @send(label, states.take())

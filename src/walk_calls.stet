@@ -251,11 +251,18 @@ fn Walk.own_distances(
     }
     :varying(slice) => {
       length = binding.translate(linear.of_symbol(slice), edit state, edit @symbols)
-      var own: List<Distance> = if @symbols.is_stray(length) { [:stray] } else { [] }
-      if @symbols.slice_behind(length) is some(whole) { own.push(:varying(whole)) }
-      own
+      reach.to_the_end(length, @symbols)
     }
     :stray => [:stray]
+  }
+}
+
+fn Walk.hand_over(edit self, hand_over: HandOver, edit state: State) {
+  for piece in hand_over.pieces {
+    length = @value(piece, edit state)
+    for distance in reach.to_the_end(length, @symbols) {
+      @reach.add(distance, state.conditions(@symbols), @symbols)
+    }
   }
 }
 

@@ -11,6 +11,8 @@ type Part struct {
 	Kind  string // a case of Kind, in code.stet
 	Path  string // leads to it from the whole value, as in ".header.size"
 	Field string // the last name in the path, if there's one
+
+	Of types.Type // for a length, its slice or string
 }
 
 func (p Part) IsLike(other Part) bool {
@@ -44,10 +46,10 @@ func Parts(t types.Type) []Part {
 		case core.Info()&types.IsBoolean != 0:
 			return []Part{{Kind: "flag"}}
 		case core.Info()&types.IsString != 0:
-			return []Part{{Kind: "address"}, {Kind: "length"}}
+			return []Part{{Kind: "address"}, {Kind: "length", Of: t}}
 		}
 	case *types.Slice:
-		return []Part{{Kind: "address"}, {Kind: "length"}}
+		return []Part{{Kind: "address"}, {Kind: "length", Of: t}}
 	case *types.Pointer:
 		return []Part{{Kind: "address"}}
 	case *types.Interface:

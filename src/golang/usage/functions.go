@@ -17,6 +17,9 @@ type Function struct {
 	Body      *ast.BlockStmt
 	Captures  []*types.Var // the variables around a literal that it uses
 	IsExposed bool         // It may be run other than by the calls that are followed.
+
+	method  *types.Func // nil unless it's a method
+	isValue bool        // The given code, or code outside it, may use it as a value.
 }
 
 func (u *Usage) findFunctions(file *ast.File) {
@@ -66,7 +69,12 @@ func (u *Usage) addDeclared(d *ast.FuncDecl) {
 			}
 		}
 	}
-	u.add(&Function{Name: name, Position: d.Name.Pos(), Signature: signature, Body: d.Body}, u.source.Defs[d.Name])
+	function := &Function{Name: name, Position: d.Name.Pos(), Signature: signature, Body: d.Body}
+	if signature.Recv() != nil {
+		function.method = u.source.Defs[d.Name].(*types.Func)
+		u.methods[d.Name.Name] = append(u.methods[d.Name.Name], len(u.Functions))
+	}
+	u.add(function, u.source.Defs[d.Name])
 }
 
 func (u *Usage) addGlobals(globals *ast.ValueSpec) {
@@ -100,8 +108,10 @@ func (u *Usage) addLiteral(literal *ast.FuncLit) {
 		return true
 	})
 
+	u.literals[literal] = len(u.Functions)
 	name := u.literalNames[literal]
 	if name == nil || u.FixedValue(name) == nil {
+		function.isValue = !u.called[literal]
 		u.add(function, nil)
 		return
 	}
@@ -120,7 +130,9 @@ func (u *Usage) findExposed() {
 		isExported := name.Exported() && !(isVariable && isLocal(variable))
 		isInInterface := u.Functions[index].Signature.Recv() != nil && u.inInterfaces[name.Name()]
 		isEntry := !isVariable && name.Name() == "main"
-		u.Functions[index].IsExposed = isExported || isInInterface || isEntry || uses[name] == 0 || uses[name] != u.calls[name]
+		function := u.Functions[index]
+		function.isValue = isExported || isInInterface || uses[name] != u.calls[name]
+		function.IsExposed = function.isValue || isEntry || uses[name] == 0 || u.runLate[name]
 	}
 }
 

@@ -19,10 +19,18 @@ type Usage struct {
 
 	source       *load.Program
 	captured     map[types.Object]bool
-	calls        map[types.Object]int // how many plain calls name each function
+	calls        map[types.Object]int // how many calls name each function
+	called       map[ast.Expr]bool
+	runLate      map[types.Object]bool
 	inInterfaces map[string]bool
 	literalNames map[ast.Expr]types.Object
 	initializers map[types.Object]ast.Expr
+
+	// These say which of the Functions a call may run.
+	literals  map[*ast.FuncLit]int
+	methods   map[string][]int
+	embedders []types.Type
+	found     map[target][]int
 }
 
 func Find(source *load.Program) *Usage {
@@ -37,6 +45,11 @@ func Find(source *load.Program) *Usage {
 		source:       source,
 		captured:     map[types.Object]bool{},
 		initializers: map[types.Object]ast.Expr{},
+		called:       map[ast.Expr]bool{},
+		runLate:      map[types.Object]bool{},
+		literals:     map[*ast.FuncLit]int{},
+		methods:      map[string][]int{},
+		found:        map[target][]int{},
 	}
 	for _, file := range source.Files {
 		ast.Inspect(file, u.visit)
@@ -51,14 +64,19 @@ func Find(source *load.Program) *Usage {
 func (u *Usage) visit(node ast.Node) bool {
 	switch n := node.(type) {
 	case *ast.CallExpr:
+		u.called[ast.Unparen(n.Fun)] = true
 		selector, _ := ast.Unparen(n.Fun).(*ast.SelectorExpr)
 		if selection := u.source.Selections[selector]; selection == nil || selection.Kind() == types.MethodVal {
 			u.calls[u.Callee(n.Fun)]++
 		}
 	case *ast.DeferStmt: // Neither of these runs when its checks have just been made.
-		u.calls[u.Callee(n.Call.Fun)]--
+		u.runLate[u.Callee(n.Call.Fun)] = true
 	case *ast.GoStmt:
-		u.calls[u.Callee(n.Call.Fun)]--
+		u.runLate[u.Callee(n.Call.Fun)] = true
+	case *ast.TypeSpec:
+		u.noteEmbedder(u.source.TypeOf(n.Name))
+	case *ast.StructType:
+		u.noteEmbedder(u.source.TypeOf(n))
 	case *ast.InterfaceType:
 		for _, method := range n.Methods.List {
 			for _, name := range method.Names {
