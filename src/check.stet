@@ -1,5 +1,7 @@
 // Checks a whole program, helpers first, so that each one's needs are known at its calls.
+import graph { Graph }
 import ./code { Program }
+import ./conditions { Conditions }
 import ./finding { Finding }
 import ./linear { Linear, Symbol }
 import ./summary { Summary, SummaryId }
@@ -15,19 +17,28 @@ const max_offsets = 8
 // A call uses the first summary whose assumptions it meets. The last has none.
 pub data Checked { symbols: Symbols, summaries: List<Summary> }
 
+// Whether it may read a slice that isn't one of its arguments, as through a pointer or a global.
+pub fn Checked.reads_elsewhere(self) -> Bool {
+  @summaries.any(summary => summary.reach.goes_past_parameters(@symbols))
+}
+
 pub data Results { functions: List<Checked?>, runs: List<Run> }
 
 pub fn check(program: Program) -> Results {
   var functions = List.filled<Checked?>(program.functions.size, none)
-  var used = List<SummaryId>()
   (order, recursive) = helpers_first(program)
-  for index in order {
-    is_exposed = program.functions[index].is_exposed or recursive.has(index)
-    checked = check_function(program, index, is_exposed, functions)
-    functions[index] = checked
-    if is_exposed { used.push(SummaryId { function: index, variant: 0 }) }
+  exposed =
+    Set.of(order.filter(index => program.functions[index].is_exposed or recursive.has(index)))
+  for circle in circles(program, order) {
+    for index in circle {
+      checked = check_function(program, index, exposed.has(index), functions)
+      functions[index] = checked
+    }
+
+    close_circle(program, Set.of(circle), edit functions)
   }
 
+  used = exposed.keys().map(function => SummaryId { function, variant: 0 })
   findings = uncovered_in(functions, used).sorted_by(found => (found.function, found.step))
   runs = findings
     .chunks_by(found => found.function)
@@ -81,6 +92,41 @@ fn visit(
 
   is_done[index] = true
   order.push(index)
+}
+
+// Groups the functions that may run each other, in any way. A group comes after those that it runs,
+// and keeps its own functions in the order that they were given.
+fn circles(program: Program, order: [Size]) -> List<List<Size>> {
+  calls = Graph.of(program.functions, (edges, function) => {
+    for step in function.steps {
+      if step is :call(call) { edges.add(call.function) }
+      if step is :hand_over(hand_over) { edges.add_all(hand_over.functions) }
+    }
+  })
+
+  labels = calls.strongly_connected_components().labels
+  order.sorted_by(index => labels[index]).chunks_by(index => labels[index]).map(own => copy own)
+}
+
+// A hand-over within a circle may have been passed before its function was checked. If that turns
+// out to read elsewhere, so do all the others, since each may run it.
+fn close_circle(program: Program, circle: Set<Size>, edit functions: List<Checked?>) {
+  var handed_to = Set<Size>()
+  for index in circle {
+    for step in program.functions[index].steps {
+      if step is :hand_over(hand_over) {
+        handed_to.extend(hand_over.functions.filter(other => circle.has(other)))
+      }
+    }
+  }
+
+  if not handed_to.any(index => functions[index]?.reads_elsewhere() == true) { return }
+  for index in circle {
+    edit checked = functions[index] else panic("the circle has been checked")
+    for edit summary in checked.summaries {
+      summary.reach.add(:stray, Conditions {}, checked.symbols)
+    }
+  }
 }
 
 // A helper that loops from an offset that it's given can only be shown safe if the offset isn't

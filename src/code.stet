@@ -77,6 +77,10 @@ pub data Call {
 pub data HandOver {
   functions: List<Size>,  // It may run any of these.
   pieces: List<Operand>,  // the lengths of the byte slices that it passes
+
+  // The lengths of whatever else they may get, such as a string or a receiver's bytes. These are
+  // only taken for records if one of the functions reads something.
+  others: List<Operand>,
 }
 
 // Where a statement starts, or a condition that's evaluated by itself.

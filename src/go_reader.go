@@ -1378,21 +1378,36 @@ func (l *lowering) unknownCall(e *ast.CallExpr, t types.Type) value {
 func (l *lowering) handOverCall(e *ast.CallExpr, arguments []value) {
 	handOver := HandOver{Functions: l.usage.Callees(e.Fun)}
 	for i, argument := range arguments {
-		handOver.Pieces = append(handOver.Pieces, lengthsIn(argument, l.TypeOf(e.Args[i]), layout.MayBeBytes)...)
+		pieces, texts := lengthsIn(argument, l.TypeOf(e.Args[i]))
+		handOver.Pieces, handOver.Others = append(handOver.Pieces, pieces...), append(handOver.Others, texts...)
 	}
+	if _, isNamed := l.usage.IndexOf[l.usage.Callee(e.Fun)]; !isNamed && slices.ContainsFunc(handOver.Functions, l.hasBytesInReceiver) {
+		handOver.Others = append(handOver.Others, l.unknownPart(KindLength))
+	}
+	l.handOver(handOver)
+}
+
+func (l *lowering) handOver(handOver HandOver) {
 	if len(handOver.Functions) > 0 {
 		l.emit(StepHandOver{handOver})
 	}
 }
 
-// lengthsIn returns the lengths of a value's slices and strings, of the types that are wanted.
-func lengthsIn(v value, t types.Type, isWanted func(types.Type) bool) (lengths []Operand) {
+func (l *lowering) hasBytesInReceiver(function int) bool {
+	receiver := l.usage.Functions[function].Signature.Recv()
+	return receiver != nil && slices.ContainsFunc(layout.Parts(receiver.Type()), layout.Part.IsOfBytes)
+}
+
+// lengthsIn returns the lengths of a value's byte slices, and those of its strings.
+func lengthsIn(v value, t types.Type) (pieces, texts []Operand) {
 	for i, part := range layout.Parts(t) {
-		if part.Of != nil && isWanted(part.Of) {
-			lengths = append(lengths, v[i])
+		if part.IsOfBytes() && layout.IsString(part.Of) {
+			texts = append(texts, v[i])
+		} else if part.IsOfBytes() {
+			pieces = append(pieces, v[i])
 		}
 	}
-	return lengths
+	return pieces, texts
 }
 
 // givenCall lowers a call of one of the program's own functions.

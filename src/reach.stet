@@ -113,6 +113,18 @@ fn Reach.margins(self) -> List<Linear> {
   margins
 }
 
+pub fn Reach.goes_past_parameters(self, symbols: Symbols) -> Bool {
+  @cases.any(case => {
+    slice: Symbol? = match case.distance {
+      :fixed(margin) => symbols.slice_behind(margin)
+      :varying(whole) => whole
+      :stray => return true
+    }
+
+    slice is some(length) and symbols.details[length].origin is not :parameter(_)
+  })
+}
+
 // How many bytes of one slice a function's reads need.
 pub data Extent {
   slice: Text,

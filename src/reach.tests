@@ -487,3 +487,54 @@ test "a helper's dispatch goes up to the calls that can reach it, and adds no un
     "V2 needs 1 byte of b plus a varying number, and makes its own checks",
   ]
 }
+
+// Each has a function with the body {...}, and a statement that lets it get at PIECE.
+test "a count varies if such a function reads a record that it finds in some other way" {
+  (declarations, body) = each(
+    (`func far(own *reader) { p := own.buf; {...} }`, `go far(&reader{buf: PIECE})`),
+    (
+      `func (own *reader) far() { p := own.buf; {...} }`,
+      `own := reader{buf: PIECE}; defer own.far()`,
+    ),
+    (`func far() { p := kept; {...} }; var t = []func(){far}`, `kept = PIECE; t[0]()`),
+    (
+      `func far(c chan []byte) { p := <-c; {...} }`,
+      `c := make(chan []byte); go far(c); c <- PIECE`,
+    ),
+    (`func far(v any) { p := v.([]byte); {...} }`, `v := any(PIECE); defer far(v)`),
+    (`func far(p string) {...}`, `defer far(string(PIECE))`),
+    (`type t []byte; func (p t) far() {...}`, `interface{ far() }(t(PIECE)).far()`),
+    (
+      `func near(own *reader) { defer far(own) }; func far(own *reader) { p := own.buf; {...} }`,
+      `near(&reader{buf: PIECE})`,
+    ),
+    (
+      `var t []func(*reader); func near(own *reader) { t[0](own) }; func Far(own *reader) { near(own); p := own.buf; {...} }`,
+      `near(&reader{buf: PIECE})`,
+    ),
+  )
+
+  (piece, inside, count) = each(
+    ("b[1:]", `{ if len(p) > 7 { _ = p[7] } }`, varies),
+    ("b[1:9]", `{ if len(p) > 7 { _ = p[7] } }`, "9 bytes of b"),
+    ("b[1:]", `{ _ = len(p) }`, "1 byte of b"),
+  )
+
+  own_body = body.replace("PIECE", piece).replace("\{...}", inside)
+  expect count_of(declarations.replace("\{...}", inside), own_body) == count
+}
+
+test "a reader's count varies if it's handed on itself, and not for a fixed piece of it" {
+  expect needs("""
+    var whole = []func(*reader)\{rest}; var slots []func([]byte)
+    func rest(r *reader) \{ _ = r.buf[7] }
+    func Slot(b []byte) \{ slots[b[0]](b[1:9]); fmt.Println(b) }
+    func Whole(r *reader, _ int) \{ whole[r.buf[0]](r) }
+    func Part(r *reader, _ int) \{ slots[r.buf[0]](r.buf[1:9]) }
+    """)[1..]
+    == [
+      "Slot needs 9 bytes of b",
+      "Whole needs 1 byte of r.buf plus a varying number",
+      "Part needs 9 bytes of r.buf",
+    ]
+}

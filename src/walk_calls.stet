@@ -258,12 +258,20 @@ fn Walk.own_distances(
 }
 
 fn Walk.hand_over(edit self, hand_over: HandOver, edit state: State) {
-  for piece in hand_over.pieces {
+  // One that has no summary yet is in this function's circle, which check.close_circle sees to.
+  reads_elsewhere = hand_over.functions.any(index => @checked[index]?.reads_elsewhere() == true)
+  may_read = hand_over.functions.any(index => {
+    callee = @checked[index] else return true
+    callee.summaries.any(summary => not summary.reach.cases.is_empty())
+  })
+
+  var found: List<Distance> = if reads_elsewhere { [:stray] } else { [] }
+  for piece in if may_read { hand_over.pieces + hand_over.others } else { hand_over.pieces } {
     length = @value(piece, edit state)
-    for distance in reach.to_the_end(length, @symbols) {
-      @reach.add(distance, state.conditions(@symbols), @symbols)
-    }
+    found.append(reach.to_the_end(length, @symbols))
   }
+
+  for distance in found { @reach.add(distance, state.conditions(@symbols), @symbols) }
 }
 
 fn Walk.check_need(

@@ -19,6 +19,9 @@ func (p Part) IsLike(other Part) bool {
 	return p.Kind == other.Kind || p.Kind+"64" == other.Kind || p.Kind == other.Kind+"64"
 }
 
+// IsOfBytes reports whether the part is the length of something whose reads are checked.
+func (p Part) IsOfBytes() bool { return p.Of != nil && MayBeBytes(p.Of) }
+
 var numberKinds = map[types.BasicKind]string{
 	types.Int: "int", types.Int8: "int8", types.Int16: "int16", types.Int32: "int32", types.Int64: "int64",
 	types.Uint: "uint64", types.Uint8: "uint8", types.Uint16: "uint16", types.Uint32: "uint32",
