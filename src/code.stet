@@ -73,7 +73,8 @@ pub data Call {
 }
 
 // A call that isn't followed, since it's deferred, started by `go`, or made through a value or an
-// interface. What it runs has to check for itself, so this only matters to the byte counts.
+// interface, maybe by outside code. What it runs has to check for itself, so this only matters to
+// the byte counts.
 pub data HandOver {
   functions: List<Size>,  // It may run any of these.
   pieces: List<Operand>,  // the lengths of the byte slices that it passes

@@ -113,11 +113,16 @@ func (l *lowering) finish() (slots []int) {
 	return slots
 }
 
-// parametersOf counts a receiver as the first parameter.
-func parametersOf(signature *types.Signature) (all []*types.Var) {
-	if signature.Recv() != nil {
-		all = append(all, signature.Recv())
+func receiverOf(signature *types.Signature) []*types.Var {
+	if signature.Recv() == nil {
+		return nil
 	}
+	return []*types.Var{signature.Recv()}
+}
+
+// parametersOf counts a receiver as the first parameter.
+func parametersOf(signature *types.Signature) []*types.Var {
+	all := receiverOf(signature)
 	for i := range signature.Params().Len() {
 		all = append(all, signature.Params().At(i))
 	}
@@ -796,6 +801,7 @@ func (l *lowering) rangeStatement(s *ast.RangeStmt) {
 		l.assign(index, value{l.compute(kind, OperatorAdd, index[0], step)})
 	}
 	if _, isIterator := layout.Core(t).(*types.Signature); isIterator || layout.IsUnknown(t) {
+		l.handOverCall(&ast.CallExpr{Fun: s.X}, nil)
 		l.hasLateCode = true
 		l.iteratorDepth++
 		defer func() { l.iteratorDepth-- }()
@@ -835,6 +841,9 @@ func (l *lowering) place(e ast.Expr) place {
 	}
 	switch e := ast.Unparen(e).(type) {
 	case *ast.Ident:
+		if index, isFunction := l.usage.IndexOf[l.Uses[e]]; isFunction {
+			l.bindCaptures(index)
+		}
 		return l.variable(l.ObjectOf(e), t, e.Name)
 	case *ast.StarExpr:
 		target := l.follow(l.place(e.X))
@@ -849,7 +858,7 @@ func (l *lowering) place(e ast.Expr) place {
 		if l.Selections[e] == nil && l.Uses[e.Sel] != nil {
 			return l.variable(l.Uses[e.Sel], t, l.spell(e))
 		}
-		l.expression(e.X)
+		l.bindReceiver(e, l.expression(e.X))
 		if width, _ := standard.Width(l.usage.Callee(e)); width > 0 { // Its calls can't be followed.
 			l.read(e, l.unknownPart(KindLength), number(0), number(width))
 		}
@@ -1144,6 +1153,10 @@ func (l *lowering) evaluate(e ast.Expr, t types.Type) value {
 		return l.literal(e, t)
 	case *ast.TypeAssertExpr:
 		l.expression(e.X)
+	case *ast.FuncLit:
+		if index, isNamed := l.usage.Literal(e); !isNamed {
+			l.bindCaptures(index)
+		}
 	case *ast.Ident, *ast.SelectorExpr, *ast.IndexExpr, *ast.StarExpr:
 		return l.load(l.place(e))
 	}
@@ -1374,42 +1387,6 @@ func (l *lowering) unknownCall(e *ast.CallExpr, t types.Type) value {
 	return l.unknown(t)
 }
 
-// handOverCall says which of the program's functions may get the arguments of a call that isn't followed.
-func (l *lowering) handOverCall(e *ast.CallExpr, arguments []value) {
-	handOver := HandOver{Functions: l.usage.Callees(e.Fun)}
-	for i, argument := range arguments {
-		pieces, texts := lengthsIn(argument, l.TypeOf(e.Args[i]))
-		handOver.Pieces, handOver.Others = append(handOver.Pieces, pieces...), append(handOver.Others, texts...)
-	}
-	if _, isNamed := l.usage.IndexOf[l.usage.Callee(e.Fun)]; !isNamed && slices.ContainsFunc(handOver.Functions, l.hasBytesInReceiver) {
-		handOver.Others = append(handOver.Others, l.unknownPart(KindLength))
-	}
-	l.handOver(handOver)
-}
-
-func (l *lowering) handOver(handOver HandOver) {
-	if len(handOver.Functions) > 0 {
-		l.emit(StepHandOver{handOver})
-	}
-}
-
-func (l *lowering) hasBytesInReceiver(function int) bool {
-	receiver := l.usage.Functions[function].Signature.Recv()
-	return receiver != nil && slices.ContainsFunc(layout.Parts(receiver.Type()), layout.Part.IsOfBytes)
-}
-
-// lengthsIn returns the lengths of a value's byte slices, and those of its strings.
-func lengthsIn(v value, t types.Type) (pieces, texts []Operand) {
-	for i, part := range layout.Parts(t) {
-		if part.IsOfBytes() && layout.IsString(part.Of) {
-			texts = append(texts, v[i])
-		} else if part.IsOfBytes() {
-			pieces = append(pieces, v[i])
-		}
-	}
-	return pieces, texts
-}
-
 // givenCall lowers a call of one of the program's own functions.
 func (l *lowering) givenCall(index int, e *ast.CallExpr, t types.Type) value {
 	function := l.usage.Functions[index]
@@ -1624,4 +1601,78 @@ func (l *lowering) promise(outcome standard.Outcome, results value, lengths []Op
 	case outcome == standard.Consumed && len(lengths) == 1:
 		l.assumeOrdered(number(-11), results[1], lengths[0]) // It gives up after 11 bytes.
 	}
+}
+
+// ---- Calls that aren't followed ----
+
+func (l *lowering) handOver(functions []int, pieces, others []Operand) {
+	if len(functions) > 0 {
+		l.emit(StepHandOver{HandOver{Functions: functions, Pieces: pieces, Others: others}})
+	}
+}
+
+// handOverCall says which of the program's functions a call may run, and what they get.
+func (l *lowering) handOverCall(e *ast.CallExpr, arguments []value) {
+	var pieces, others []Operand
+	for i, argument := range arguments {
+		bytes, texts := lengthsIn(argument, l.TypeOf(e.Args[i]))
+		pieces, others = append(pieces, bytes...), append(others, texts...)
+	}
+	callees := l.usage.Callees(e.Fun)
+	if _, isNamed := l.usage.IndexOf[l.usage.Callee(e.Fun)]; !isNamed {
+		others = append(others, l.unseen(callees, receiverOf)...)
+	}
+	l.handOver(callees, pieces, others)
+
+	for _, argument := range e.Args {
+		callbacks := l.usage.Callbacks(argument)
+		l.handOver(callbacks, nil, l.unseen(callbacks, parametersOf))
+	}
+}
+
+// unseen gives an unknown length if any of the functions takes bytes that the call doesn't show.
+func (l *lowering) unseen(functions []int, hidden func(*types.Signature) []*types.Var) []Operand {
+	for _, function := range functions {
+		for _, parameter := range hidden(l.usage.Functions[function].Signature) {
+			if slices.ContainsFunc(layout.Parts(parameter.Type()), layout.Part.IsOfBytes) {
+				return []Operand{l.unknownPart(KindLength)}
+			}
+		}
+	}
+	return nil
+}
+
+// bindCaptures hands over a closure's variables where it becomes a value, as that may be called anywhere.
+func (l *lowering) bindCaptures(function int) {
+	captures := l.usage.Functions[function].Captures
+	var lengths []Operand
+	for _, variable := range captures {
+		if home := l.variables[variable]; home.address == nil { // It has to load any other.
+			bytes, texts := lengthsIn(home.parts, home.t)
+			lengths = slices.Concat(lengths, bytes, texts)
+		}
+	}
+	if len(captures) > 0 {
+		l.handOver([]int{function}, nil, lengths)
+	}
+}
+
+// bindReceiver does the same for a method's value.
+func (l *lowering) bindReceiver(method *ast.SelectorExpr, receiver value) {
+	if index, isGiven := l.usage.IndexOf[l.usage.Callee(method)]; isGiven && !l.isMethodExpression(method) {
+		bytes, texts := lengthsIn(receiver, l.TypeOf(method.X))
+		l.handOver([]int{index}, nil, append(bytes, texts...))
+	}
+}
+
+// lengthsIn returns the lengths of a value's byte slices, and those of its strings.
+func lengthsIn(v value, t types.Type) (bytes, texts []Operand) {
+	for i, part := range layout.Parts(t) {
+		if part.IsOfBytes() && layout.IsString(part.Of) {
+			texts = append(texts, v[i])
+		} else if part.IsOfBytes() {
+			bytes = append(bytes, v[i])
+		}
+	}
+	return bytes, texts
 }

@@ -460,6 +460,8 @@ test "a call adds nothing if it can't be of a function that was given" {
     (`func Far(p []byte) (int, error) { return 0, nil }`, `write := out.Write; write(b)`),
     (`func Far(p []byte) []byte { return p }`, `defer bytes.ToUpper(b); go bytes.ToLower(b)`),
     (`var f func([]byte)`, `defer func([]byte) {}(nil); f(b)`),
+    (`type t struct{}; func (t) Far(p []byte) { _ = p[7] }`, `fmt.Println(t{}, b)`),
+    ("", `near := func() { _ = b[0] }; near()`),
     (`type t struct{}; func (t) Write(p []byte) {}`, `out.Write(b)`),
     (
       `type t struct{}; func (t) Write(p []byte) (int, error) { return 0, nil }; var w io.WriteCloser`,
@@ -502,6 +504,19 @@ test "a count varies if such a function reads a record that it finds in some oth
       `c := make(chan []byte); go far(c); c <- PIECE`,
     ),
     (`func far(v any) { p := v.([]byte); {...} }`, `v := any(PIECE); defer far(v)`),
+    ("", `p := PIECE; defer func() {...}()`),
+    ("", `p := PIECE; func() {...}()`),
+    ("", `var p []byte; far := func() {...}; defer far(); p = PIECE`),
+    (`func run(f func()) { f() }`, `p := PIECE; far := func() {...}; run(far)`),
+    ("", `p := PIECE; time.AfterFunc(1, func() {...})`),
+    (`func later(p []byte) func() { return func() {...} }`, `later(PIECE)`),
+    (`type t []byte; func (p t) far() {...}`, `time.AfterFunc(1, t(PIECE).far)`),
+    (`func far(func() bool) { p := kept; {...} }`, `kept = PIECE; for range far {}`),
+    (
+      `type t struct{}; func (t) Write(p []byte) (n int, err error) { {...}; return }`,
+      `io.Copy(t{}, bytes.NewReader(PIECE))`,
+    ),
+    (`type t []byte; func (p t) String() string { {...}; return "" }`, `fmt.Println(t(PIECE))`),
     (`func far(p string) {...}`, `defer far(string(PIECE))`),
     (`type t []byte; func (p t) far() {...}`, `interface{ far() }(t(PIECE)).far()`),
     (
@@ -537,4 +552,10 @@ test "a reader's count varies if it's handed on itself, and not for a fixed piec
       "Whole needs 1 byte of r.buf plus a varying number",
       "Part needs 9 bytes of r.buf",
     ]
+}
+
+test "the body of a loop over an iterator may be what a call runs" {
+  declarations = `var yield func([]byte) bool; func far(all func(func([]byte) bool)) { for p := range all { _ = p[7] } }`
+  expect count_of(declarations, "yield(b[1:])") == varies
+  expect count_of(declarations, "yield(b[1:9])") == "9 bytes of b"
 }

@@ -77,6 +77,12 @@ func OutcomeOf(function types.Object) Outcome {
 	return Anything
 }
 
+// CalledBack lists the methods through which the library passes bytes to a value that it's given, or
+// has the value read its own.
+var CalledBack = strings.Fields(`Error Format GobDecode GobEncode Less MarshalBinary MarshalJSON MarshalText
+	Read ReadAt ReadByte ReadFrom Scan String UnmarshalBinary UnmarshalJSON UnmarshalText UnmarshalXML
+	Write WriteAt WriteString WriteTo`)
+
 // IsErrorValue reports whether a variable is one of the library's errors, such as io.EOF.
 func IsErrorValue(variable types.Object) bool {
 	return IsLibrary(variable) && (strings.HasPrefix(variable.Name(), "Err") || variable.Name() == "EOF")

@@ -6,6 +6,7 @@ import (
 	"slices"
 
 	"shortrec/src/golang/layout"
+	"shortrec/src/golang/standard"
 )
 
 // A target is something that a call may look for: a function of a type, or a type's method.
@@ -50,6 +51,24 @@ func (u *Usage) Callees(e ast.Expr) []int {
 	return slices.Concat(u.methods[selector.Sel.Name], u.find(target{}))
 }
 
+// Callbacks returns which of the Functions may be run by outside code that's passed e.
+func (u *Usage) Callbacks(e ast.Expr) (found []int) {
+	t := u.source.TypeOf(e)
+	if layout.IsUnknown(t) {
+		return nil
+	}
+	if _, is := layout.Core(t).(*types.Signature); is {
+		found = slices.Clone(u.Callees(e))
+	}
+	for _, name := range standard.CalledBack {
+		object, _, _ := types.LookupFieldOrMethod(t, false, nil, name)
+		if method, is := object.(*types.Func); is {
+			found = append(found, u.find(target{t, method})...)
+		}
+	}
+	return found
+}
+
 func (u *Usage) find(wanted target) []int {
 	found, isKnown := u.found[wanted]
 	if !isKnown {
@@ -57,38 +76,40 @@ func (u *Usage) find(wanted target) []int {
 			found = u.valuesOf(wanted.t)
 		} else if isAbstract(wanted.method) {
 			found = u.implementations(wanted.t, wanted.method)
+		} else if index, is := u.IndexOf[wanted.method.Origin()]; is {
+			found = []int{index}
 		}
 		u.found[wanted] = found
 	}
 	return found
 }
 
-// valuesOf returns the functions that a value of this type may be.
+// valuesOf returns the functions that a value of this type may be, or may be a loop's body in.
 func (u *Usage) valuesOf(t types.Type) (found []int) {
 	signature, _ := layout.Core(t).(*types.Signature)
+	fits := func(own *types.Signature) bool { return layout.IsUnknown(t) || isLike(own, signature, 0) }
 	for index, function := range u.Functions {
-		if function.isValue && (layout.IsUnknown(t) || signature != nil && u.mayHaveType(index, signature)) {
+		isIt := function.isValue && (fits(function.Signature) || takesReceiver(signature, function.method))
+		if isIt || slices.ContainsFunc(function.yields, fits) {
 			found = append(found, index)
 		}
 	}
 	return found
 }
 
-// A method's value may take its receiver first, as T.Decode does.
-func (u *Usage) mayHaveType(index int, signature *types.Signature) bool {
-	function := u.Functions[index]
-	if !areAlike(function.Signature.Results(), signature.Results(), 0) {
-		return false
-	}
-	if areAlike(function.Signature.Params(), signature.Params(), 0) {
-		return true
-	}
-	if function.method == nil || !areAlike(function.Signature.Params(), signature.Params(), 1) {
+// takesReceiver reports whether a value such as T.Decode may have this type, and run this method.
+func takesReceiver(signature *types.Signature, method *types.Func) bool {
+	if method == nil || !isLike(method.Signature(), signature, 1) {
 		return false
 	}
 	receiver := signature.Params().At(0).Type()
-	method := methodOf(receiver, function.method)
-	return layout.IsUnknown(receiver) || method != nil && (isAbstract(method) || method.Origin() == function.method)
+	return layout.IsUnknown(receiver) || mayRun(receiver, method)
+}
+
+// mayRun reports whether t's method of the same name is this one, or is left to an interface.
+func mayRun(t types.Type, method *types.Func) bool {
+	own := methodOf(t, method)
+	return own != nil && (isAbstract(own) || own.Origin() == method)
 }
 
 // implementations returns what an interface's method may be. It's called on a t, which is that
@@ -99,11 +120,8 @@ func (u *Usage) implementations(t types.Type, method *types.Func) (found []int) 
 	}
 	for _, index := range u.methods[method.Name()] {
 		own := u.Functions[index].method
-		mayHold := func(embedder types.Type) bool {
-			promoted := methodOf(embedder, method)
-			return promoted != nil && (isAbstract(promoted) || promoted.Origin() == own) && mayImplement(embedder, t)
-		}
-		if isLike(own, method) && (mayImplement(own.Signature().Recv().Type(), t) || slices.ContainsFunc(u.embedders, mayHold)) {
+		mayBe := func(holder types.Type) bool { return mayRun(holder, own) && mayImplement(holder, t) }
+		if isLike(own.Signature(), method.Signature(), 0) && (mayBe(own.Signature().Recv().Type()) || slices.ContainsFunc(u.embedders, mayBe)) {
 			found = append(found, index)
 		}
 	}
@@ -125,7 +143,8 @@ func (u *Usage) noteEmbedder(t types.Type) {
 func mayImplement(t, abstract types.Type) bool {
 	methods := abstract.Underlying().(*types.Interface)
 	for i := range methods.NumMethods() {
-		if own := methodOf(t, methods.Method(i)); own == nil || !isLike(own, methods.Method(i)) {
+		own := methodOf(t, methods.Method(i))
+		if own == nil || !isLike(own.Signature(), methods.Method(i).Signature(), 0) {
 			return false
 		}
 	}
@@ -141,12 +160,11 @@ func methodOf(t types.Type, namesake *types.Func) *types.Func {
 
 func isAbstract(method *types.Func) bool { return types.IsInterface(method.Signature().Recv().Type()) }
 
-func isLike(a, b *types.Func) bool {
-	x, y := a.Signature(), b.Signature()
-	return a.Id() == b.Id() && areAlike(x.Params(), y.Params(), 0) && areAlike(x.Results(), y.Results(), 0)
+// isLike reports whether two functions may have the same type, but for some of b's first parameters.
+func isLike(a, b *types.Signature, skipped int) bool {
+	return a != nil && b != nil && areAlike(a.Params(), b.Params(), skipped) && areAlike(a.Results(), b.Results(), 0)
 }
 
-// areAlike reports whether two lists may have the same types, once some of b's first are skipped.
 func areAlike(a, b *types.Tuple, skipped int) bool {
 	if a.Len()+skipped != b.Len() {
 		return false

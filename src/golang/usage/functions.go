@@ -18,8 +18,9 @@ type Function struct {
 	Captures  []*types.Var // the variables around a literal that it uses
 	IsExposed bool         // It may be run other than by the calls that are followed.
 
-	method  *types.Func // nil unless it's a method
-	isValue bool        // The given code, or code outside it, may use it as a value.
+	method  *types.Func        // nil unless it's a method
+	isValue bool               // The given code, or code outside it, may use it as a value.
+	yields  []*types.Signature // what an iterator calls to run the body of each of its loops
 }
 
 func (u *Usage) findFunctions(file *ast.File) {
@@ -54,6 +55,15 @@ func (u *Usage) add(function *Function, name types.Object) {
 	for i := range function.Signature.Results().Len() {
 		u.Assigned[function.Signature.Results().At(i)] = true
 	}
+	ast.Inspect(function.Body, func(node ast.Node) bool {
+		if loop, is := node.(*ast.RangeStmt); is {
+			if iterator, is := layout.Core(u.source.TypeOf(loop.X)).(*types.Signature); is {
+				yield, _ := layout.Core(iterator.Params().At(0).Type()).(*types.Signature)
+				function.yields = append(function.yields, yield)
+			}
+		}
+		return true
+	})
 	u.Functions = append(u.Functions, function)
 }
 
@@ -134,6 +144,12 @@ func (u *Usage) findExposed() {
 		function.isValue = isExported || isInInterface || uses[name] != u.calls[name]
 		function.IsExposed = function.isValue || isEntry || uses[name] == 0 || u.runLate[name]
 	}
+}
+
+// Literal returns which of the Functions a literal is, and whether a variable always stands for it.
+func (u *Usage) Literal(literal *ast.FuncLit) (index int, isNamed bool) {
+	_, isNamed = u.IndexOf[u.literalNames[literal]]
+	return u.literals[literal], isNamed
 }
 
 func isLocal(variable *types.Var) bool {
