@@ -18,6 +18,17 @@ const files = [
     "foreign.go",
     "package trip\nimport \"example.com/sd\"\nfunc Tag() \{ b := sd.Read(); _ = b[0] }\n",
   ),
+  (
+    "bodies.go",
+    """
+      package trip
+      import "example.com/sd"
+      type speed struct\{}
+      func (speed) Decode(b []byte) \{}
+      func Read(b []byte, body sd.Body) \{ if len(b) > 3 \{ body.Decode(b[4:]) } }
+      func Save(b []byte, card sd.Card) \{ if len(b) > 3 \{ card.Write(b[4:]); sd.Decode(b) } }
+      """,
+  ),
   ("syntax.go", "package trip\nfunc F( \{\n"),
   (
     "types.go",
@@ -70,6 +81,14 @@ test "what may be bytes from such a package is still checked" with scenarios {
   with_tool(() => {
     result = run_command("foreign.go")
     expect result.exit_code == 1 and result.stdout.contains("uncovered: b[0]")
+  })
+}
+
+test "a type from such a package may be an interface" with scenarios {
+  with_tool(() => {
+    output = run_command("bodies.go").stdout
+    expect output.contains("Read needs 4 bytes of b plus a varying number,")
+    expect output.contains("Save needs 4 bytes of b,")
   })
 }
 

@@ -44,6 +44,15 @@ SHAPES = {
     + "\n" + decoder(1, "f0(b, 5)\n_ = b[1]"),
     "256 tags, read at 200 offsets": "func f(b []byte) { switch b[0] {\n" + lines(256, lambda i: f"case {i}: _ = b[2]")
     + "\n} }\nfunc g(b []byte) {\n" + lines(200, lambda i: f"f(b[{i}:])") + "\n}\n" + decoder(201, "g(b)"),
+    "1,000 dispatches to any of 1,000 functions": "var table []func([]byte)\n"
+    + lines(1000, lambda i: f"func F{i}(b []byte) {{ if len(b) > {i} {{ table[b[{i}]](b[1:]) }} }}")
+    + "\n" + decoder(1000, lines(1000, lambda i: f"table[b[{i}]](b[{i}:])") + "\n_ = b[1000]"),
+    "1,000 interfaces over 1,000 embedding types": lines(
+        1000, lambda i: f"type t{i} struct {{ error }}; func (t{i}) Read(b []byte) {{ if len(b) > 0 {{ _ = b[0] }} }}"
+    ) + "\n" + decoder(1, lines(1000, lambda i: f"interface {{ Read([]byte); error }}(t{i}{{}}).Read(b)") + "\n_ = b[1]"),
+    "1,000 interfaces that no type fits": lines(
+        1000, lambda i: f"type t{i} struct {{ error }}; func (t{i}) Read(b []byte) {{}}; var v{i} interface {{ Read([]byte); Close() }}"
+    ) + "\n" + decoder(1, lines(1000, lambda i: f"v{i}.Read(b)") + "\n_ = b[1]"),
     "loops 10 deep": decoder(0, "for len(b) >= 2 { b = b[1+int(b[1]&1):]\n" * 10 + "}" * 10 + "\n_ = b[len(b):][0]"),
 }
 

@@ -44,11 +44,18 @@ func (u *Usage) Callees(e ast.Expr) []int {
 		return u.find(target{t: u.source.TypeOf(e)})
 	}
 
-	// It's from a package that wasn't given, so it may be an interface's method or a field.
+	// It's from a package that wasn't given, so it may be an interface's method, or a field that the
+	// given code has set.
 	if _, is := u.Callee(selector.X).(*types.PkgName); is {
 		return nil
 	}
-	return slices.Concat(u.methods[selector.Sel.Name], u.find(target{}))
+	found := slices.Clone(u.methods[selector.Sel.Name])
+	for index, function := range u.Functions {
+		if function.isValue {
+			found = append(found, index)
+		}
+	}
+	return found
 }
 
 // Callbacks returns which of the Functions may be run by outside code that's passed e.
@@ -89,7 +96,7 @@ func (u *Usage) valuesOf(t types.Type) (found []int) {
 	signature, _ := layout.Core(t).(*types.Signature)
 	fits := func(own *types.Signature) bool { return layout.IsUnknown(t) || isLike(own, signature, 0) }
 	for index, function := range u.Functions {
-		isIt := function.isValue && (fits(function.Signature) || takesReceiver(signature, function.method))
+		isIt := (function.isValue || function.isPublic) && (fits(function.Signature) || takesReceiver(signature, function.method))
 		if isIt || slices.ContainsFunc(function.yields, fits) {
 			found = append(found, index)
 		}
@@ -103,12 +110,10 @@ func takesReceiver(signature *types.Signature, method *types.Func) bool {
 		return false
 	}
 	receiver := signature.Params().At(0).Type()
-	return layout.IsUnknown(receiver) || mayRun(receiver, method)
-}
-
-// mayRun reports whether t's method of the same name is this one, or is left to an interface.
-func mayRun(t types.Type, method *types.Func) bool {
-	own := methodOf(t, method)
+	if layout.IsUnknown(receiver) {
+		return true
+	}
+	own := methodOf(receiver, method)
 	return own != nil && (isAbstract(own) || own.Origin() == method)
 }
 
@@ -118,10 +123,18 @@ func (u *Usage) implementations(t types.Type, method *types.Func) (found []int) 
 	if !types.IsInterface(t) {
 		t = method.Signature().Recv().Type()
 	}
+
+	// An embedder may have the method from a given type, or from another interface.
+	promoted, leavesItOpen := map[*types.Func]bool{}, false
+	for _, embedder := range u.embedders {
+		if own := methodOf(embedder, method); own != nil && mayImplement(embedder, t) {
+			promoted[own.Origin()], leavesItOpen = true, leavesItOpen || isAbstract(own)
+		}
+	}
 	for _, index := range u.methods[method.Name()] {
 		own := u.Functions[index].method
-		mayBe := func(holder types.Type) bool { return mayRun(holder, own) && mayImplement(holder, t) }
-		if isLike(own.Signature(), method.Signature(), 0) && (mayBe(own.Signature().Recv().Type()) || slices.ContainsFunc(u.embedders, mayBe)) {
+		mayBeBehind := leavesItOpen || promoted[own] || mayImplement(own.Signature().Recv().Type(), t)
+		if mayBeBehind && isLike(own.Signature(), method.Signature(), 0) {
 			found = append(found, index)
 		}
 	}

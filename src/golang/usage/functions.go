@@ -18,9 +18,10 @@ type Function struct {
 	Captures  []*types.Var // the variables around a literal that it uses
 	IsExposed bool         // It may be run other than by the calls that are followed.
 
-	method  *types.Func        // nil unless it's a method
-	isValue bool               // The given code, or code outside it, may use it as a value.
-	yields  []*types.Signature // what an iterator calls to run the body of each of its loops
+	method   *types.Func        // nil unless it's a method
+	isValue  bool               // The given code uses it as a value.
+	isPublic bool               // Outside code or an interface may make a value of it.
+	yields   []*types.Signature // what an iterator calls to run the body of each of its loops
 }
 
 func (u *Usage) findFunctions(file *ast.File) {
@@ -141,8 +142,8 @@ func (u *Usage) findExposed() {
 		isInInterface := u.Functions[index].Signature.Recv() != nil && u.inInterfaces[name.Name()]
 		isEntry := !isVariable && name.Name() == "main"
 		function := u.Functions[index]
-		function.isValue = isExported || isInInterface || uses[name] != u.calls[name]
-		function.IsExposed = function.isValue || isEntry || uses[name] == 0 || u.runLate[name]
+		function.isValue, function.isPublic = uses[name] != u.calls[name], isExported || isInInterface
+		function.IsExposed = function.isValue || function.isPublic || isEntry || uses[name] == 0 || u.runLate[name]
 	}
 }
 
