@@ -1,7 +1,7 @@
 # Notes
 
 ## Open questions
-None.
+- **Should a count vary if the record is only left for code that runs later?** It doesn't, where a function stores it or sends it on a channel, and neither calls nor starts the reader. Nor does it where the library finds a given method by itself, as in a field of what `json.Unmarshal` fills. Rule 7 isn't taken to cover those reads.
 
 ## Rules that must always hold
 1. A read is called safe only if the checks on every path to it guarantee enough bytes, also after a loop that may be left early.
@@ -14,6 +14,8 @@ None.
 
 ## Other rules
 - A caller that passes on a value that it knows nothing about needs the largest of the helper's counts. The helper's own line always gives its longest path.
+- A method that's called on a constant gives the same answer as on a variable that holds it.
+- A function that only hands a byte slice to a call that isn't followed gets a line too, for "a varying number of bytes".
 - After a fixed loop, a check for the whole size covers what follows, and a check for one byte fewer is reported.
 - Any function that outside code may call has to check for itself, since it may be given a record of any length. That's one that is exported (even from an internal package), is used as a value, is deferred or started by `go`, may be called through an interface, is called recursively, or is never called. Every other function is a helper, and its callers may check for it.
 - A read is an index or a slice of bytes, of a string or of a byte array, a conversion to an array, or one of encoding/binary's `UintN` and `PutUintN`. A write such as `b[3] = 0` counts too. Making a buffer isn't a read, even if its size is unchecked. Other slices aren't checked, and nor is what any other function that wasn't given needs.

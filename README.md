@@ -44,7 +44,18 @@ Where it can't tell how far a loop went, it says "plus a varying number". A loop
 - past 65,536 bytes in one pass, a billion passes, or 16 different sums for one function
 - if paths with different offsets were merged, or a slice is read that can't be traced and may be the record, such as one that comes back from the library.
 
-A count covers the function's own reads, and those of the functions that it calls by name. One that it defers, starts by `go`, or calls through a value or an interface has only its own line.
+## Calls that aren't followed
+A count covers the function's own reads, and those of the functions that it calls by name. One that it defers, starts by `go`, or calls through a value or an interface checks for itself, and has its own line. If it's handed the rest of a record, the count gets "plus a varying number", and so do those of its callers. That adds no uncovered read. There are two exceptions:
+- A piece with a fixed end, such as `b[1:9]`, adds nothing beyond that end.
+- A call adds nothing if it can't be of any function that was given, as with a writer from outside.
+
+Which functions a call could be of goes by their types, and not by what's really in a table. A value may be any function of its type that's exported or used as a value. An interface may hold any given type that has its methods. A method of a type from a package that wasn't given may be any method of that name, or any function that's used as a value.
+
+A record may also be handed on as a string, in a closure or a receiver, behind a pointer, or in a global. Then the count only varies if one of those functions reads something. That has these limits:
+- It can't tell which record such a function finds in memory. So every count varies whose record is in memory or has gone to other code, even if this call only got a fixed piece.
+- A closure or a method's value counts where it's made, whether or not it's called.
+- Outside code is taken to call the functions that it's passed, and well-known methods of its arguments, such as `Write`, `String` and `UnmarshalJSON`. What it finds in their fields, behind an `any` or by an earlier call isn't counted.
+- A record that's stored, or sent on a channel, for code that the function neither calls nor starts isn't counted.
 
 ## What's proved
 These are about one path, on which each length, offset and size is a sum of unknown numbers.
@@ -54,14 +65,14 @@ These are about one path, on which each length, offset and size is a sum of unkn
 - Putting a loop's number of passes in place of its unknown leaves the path's facts true. Finding that number is only tested.
 
 ## What's only tested
-Everything that feeds those proofs, and all that's made of their answers: turning Go into steps, arithmetic that wraps around, stores through pointers, merging paths, loops, passing helpers' needs to their callers, the byte counts and the suggested checks. So "on every path" and "a size from the record is never trusted unchecked" are tested, and not proved.
+Everything that feeds those proofs, and all that's made of their answers: turning Go into steps, arithmetic that wraps around, stores through pointers, merging paths, loops, passing helpers' needs to their callers, finding what a call may run, the byte counts and the suggested checks. So "on every path" and "a size from the record is never trusted unchecked" are tested, and not proved.
 
-test/against_go.py runs random decoders in Go itself, on records that are cut at every length. Each panic has to be one that was reported, and each suggested check has to clear its run. test/counts.py has Go find the least record that each random decoder fits in. For one of a fixed size, the count has to be exactly that, and so does the least check that covers it. For any other, neither may be less, unless the count is said to vary. test/first_report.py checks random decoders whole and then a read at a time, so that no read can hide another. test/large.py tries very long and deep code.
+test/against_go.py runs random decoders in Go itself, on records that are cut at every length. Each panic has to be one that was reported, and each suggested check has to clear its run. test/counts.py has Go find the least record that each random decoder fits in. For one of a fixed size, the count has to be exactly that, and so does the least check that covers it. For any other, neither may be less, unless the count is said to vary, however the record is handed on. test/first_report.py checks random decoders whole and then a read at a time, so that no read can hide another. test/large.py tries very long and deep code.
 
 ## The code
 | Files in src/ | What they do |
 |-|-|
-| go_reader.go, golang/ | Parse and type-check, and turn each function into the steps of code.stet |
+| go_reader.go, golang/ | Parse and type-check, find what each call may run, and turn each function into the steps of code.stet |
 | linear, facts, bounds | Sums, what follows from checks, and what a read demands |
 | state, symbols, arithmetic, memory, merge | What one path knows, and how that changes |
 | walk and its parts | Follow a function's branches, loops and calls, and group its uncovered reads |
