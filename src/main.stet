@@ -31,22 +31,56 @@ fn is_source(path: Str) -> Bool {
   (is_go or path == "go.mod" or path.ends_with("/go.mod")) and not is_ignored(path)
 }
 
+fn is_folder(path: Path) -> Bool { io.stat(path)?.kind == :folder }
+
+// What goes before a name in this folder.
+fn prefix_for(folder: Str) -> Text {
+  if folder.trim_suffix("/") == "." { "" } else { "{folder.trim_suffix("/")}/" }
+}
+
 fn read_sources(operand: cli.File) -> List<SourceFile> {
   path = operand.path()
-  if io.stat(path)?.kind != :folder {
+  if not is_folder(path) {
     return [SourceFile { path: operand.text(), contents: io.read(path) }]
   }
 
-  folder = operand.text().trim_suffix("/")
-  prefix = if folder == "." { "" } else { "{folder}/" }
+  prefix = prefix_for(operand.text())
   entries = io.walk(path, below => not is_ignored(below))
   entries
     .filter(entry => entry.stat.kind != :folder and is_source(entry.name))
     .map(entry => SourceFile { path: "{prefix}{entry.name}", contents: io.read(entry.path) })
 }
 
+// Makes ./a.go and a.go compare as equal.
+fn tidied(path: Str) -> Text {
+  path.split('/').filter(name => name != "" and name != ".").join("/")
+}
+
+// A file that's given by name may have helpers that the rest of its package calls with no check.
+fn warn_of_siblings(operands: [cli.File], files: [SourceFile]) {
+  given = Set.of(files.map(file => tidied(file.path)))
+  var searched = Set<Text>()
+  for operand in operands {
+    folder = operand.setting().parent_folder()
+    if is_folder(operand.path()) or not searched.add(tidied(folder)) { continue }
+    entries = io.list("{folder}") catch e {
+      warn("warning: the rest of {operand.text()}'s package may have been left out: {e.unquoted()}")
+      continue
+    }
+
+    for entry in entries {
+      path = prefix_for(folder) + entry.name
+      is_go = entry.stat.kind != :folder and entry.name != "go.mod" and is_source(entry.name)
+      if is_go and not given.has(tidied(path)) {
+        warn("warning: {path} wasn't checked, as it wasn't given with the rest of its package")
+      }
+    }
+  }
+}
+
 fn read_program(paths: [cli.File]) -> Program {
   files = paths.flat_map(operand => read_sources(operand))
+  warn_of_siblings(paths, files)
   go_root = settings.path("GOROOT") else return GoReader.read_files(files)
   GoReader.read_files_with_root(files, grants.readable(go_root))
 }

@@ -11,7 +11,7 @@ const files = [
   ),
   ("other/plan9.go", "//go:build ignore\n\npackage other\n"),
   (
-    "safe.go",
+    "safe/safe.go",
     "package trip\nfunc Tag(b []byte) byte \{ if len(b) == 0 \{ return 0 }; return b[0] }\n",
   ),
   (
@@ -29,6 +29,15 @@ const files = [
       func Save(b []byte, card sd.Card) \{ if len(b) > 3 \{ card.Write(b[4:]); sd.Decode(b) } }
       """,
   ),
+  (
+    "split/a.go",
+    "package trip\nfunc last(b []byte) \{ _ = b[7] }\nfunc A(b []byte) \{ if len(b) > 7 \{ last(b) } }\n",
+  ),
+  ("split/b.go", "package trip\nfunc B(b []byte) \{ last(b) }\n"),
+  ("split/b_test.go", "not Go"),
+  ("split/_draft.go", "not Go"),
+  ("split/go.mod", "module example.com/split\n"),
+  ("split/old.go/notes.txt", "not Go"),
   ("syntax.go", "package trip\nfunc F( \{\n"),
   (
     "types.go",
@@ -77,6 +86,35 @@ test "a package that wasn't given is named" with scenarios {
   })
 }
 
+fn left_out(path: Str) -> Text {
+  "shortrec: warning: {path} wasn't checked, as it wasn't given with the rest of its package\n"
+}
+
+test "so is a file that wasn't given with the rest of its package" with scenarios {
+  with_tool(() => {
+    helper = run_command("split/a.go")
+    expect helper.exit_code == 0 and helper.stderr == left_out("split/b.go")
+
+    caller = run_command("split/b.go")
+    expect caller.exit_code == 2 and caller.stderr.starts_with(left_out("split/a.go"))
+    expect run_command("bodies.go").stderr.starts_with(left_out("foreign.go"))
+  })
+}
+
+test "a whole package gets no warning, however its files are named" with scenarios {
+  with_tool(() => {
+    for paths in [
+      "split",
+      "split/a.go split/b.go",
+      "./split/a.go split//b.go",
+      "split/a.go split/",
+    ] {
+      result = run_command(paths)
+      expect result.exit_code == 1 and result.stderr == ""
+    }
+  })
+}
+
 test "what may be bytes from such a package is still checked" with scenarios {
   with_tool(() => {
     result = run_command("foreign.go")
@@ -94,9 +132,9 @@ test "a type from such a package may be an interface" with scenarios {
 
 test "the exit code is 0 only if every read is covered" with scenarios {
   with_tool(() => {
-    expect run_command("safe.go") == CommandResult {
+    expect run_command("safe/safe.go") == CommandResult {
       stdout: """
-        safe.go:2:6: Tag needs 1 byte of b, and makes its own checks
+        safe/safe.go:2:6: Tag needs 1 byte of b, and makes its own checks
         Checked 1 file, and found 0 uncovered reads.
 
         """,

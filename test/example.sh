@@ -55,3 +55,10 @@ grep -q 'set GOROOT' err
 
 sed 's/len(b) < 5/len(b) < 6/' app/trip.go > fixed && mv fixed app/trip.go
 expect_exit 0 "$PROGRAM" app
+
+# A file's package is looked for wherever it is, and not only below the working folder.
+mkdir elsewhere
+echo 'package wire' > app/wire/more.go
+cd elsewhere
+expect_exit 0 "$PROGRAM" ../app/wire/wire.go
+grep -q "warning: ../app/wire/more.go wasn't checked" err
