@@ -28,6 +28,6 @@
 - Paths are merged when there are many, and loops more than four deep forget the checks outside them. That can cause needless reports, on rare occasions even after the suggested check is added, but never hides one.
 - Nothing is assumed about a struct that an exported method is given, so `r.buf[r.at]` needs `r.at` checked for being negative.
 - It's assumed that no other goroutine changes a record during a check and its read, that `unsafe` isn't used to change a slice, that a loop ends within 2^56 passes, that readers keep io.Reader's rules, and that code which wasn't given assigns to no global that the given code never assigns to.
-- A folder's search leaves out _test.go files, testdata, vendor, names that start with `.` or `_`, and links to folders. Files that Go wouldn't build on this machine are left out with a warning. Warnings don't change the exit code.
+- A folder's search leaves out _test.go files, testdata, vendor, and names that start with `.` or `_`, which Go doesn't count as part of the code either. Links other than .go files and go.mod, and files that Go wouldn't build on this machine, are left out with a warning. Warnings don't change the exit code.
 - A file that's given by name is checked without the rest of its package. Each other .go file that a search of its folder would find is named in a warning.
 - Unused variables and imports are allowed. Any other type error stops the run, even one that's due to a package that wasn't given.

@@ -26,9 +26,12 @@ fn is_ignored(path: Str) -> Bool {
   })
 }
 
+fn is_go_file(path: Str) -> Bool {
+  path.ends_with(".go") or path == "go.mod" or path.ends_with("/go.mod")
+}
+
 fn is_source(path: Str) -> Bool {
-  is_go = path.ends_with(".go") and not path.ends_with("_test.go")
-  (is_go or path == "go.mod" or path.ends_with("/go.mod")) and not is_ignored(path)
+  is_go_file(path) and not path.ends_with("_test.go") and not is_ignored(path)
 }
 
 fn is_folder(path: Path) -> Bool { io.stat(path)?.kind == :folder }
@@ -46,6 +49,13 @@ fn read_sources(operand: cli.File) -> List<SourceFile> {
 
   prefix = prefix_for(operand.text())
   entries = io.walk(path, below => not is_ignored(below))
+  for entry in entries {
+    // Only following it would show whether it's to a folder.
+    if entry.stat.kind == :link and not is_ignored(entry.name) and not is_go_file(entry.name) {
+      warn("warning: {prefix}{entry.name} wasn't searched, as it's a link")
+    }
+  }
+
   entries
     .filter(entry => entry.stat.kind != :folder and is_source(entry.name))
     .map(entry => SourceFile { path: "{prefix}{entry.name}", contents: io.read(entry.path) })

@@ -38,6 +38,8 @@ const files = [
   ("split/_draft.go", "not Go"),
   ("split/go.mod", "module example.com/split\n"),
   ("split/old.go/notes.txt", "not Go"),
+  ("unused.go", "package trip\nvar n int = `declared and not used`\n"),
+  ("missing.go", "package trip\nvar n int = `the package wasn't given`\n"),
   ("syntax.go", "package trip\nfunc F( \{\n"),
   (
     "types.go",
@@ -72,6 +74,8 @@ test "code that can't be read is never called clean" with scenarios {
       ("gone.go", "no such file or folder"),
       ("syntax.go", "syntax.go:2:9: expected ')'"),
       ("types.go", "types.go:3:16: cannot use"),
+      ("unused.go", "unused.go:2:13: cannot use"),
+      ("missing.go", "missing.go:2:13: cannot use"),
       ("other", "other/plan9.go wasn't checked"),
     ] {
       result = run_command(path)

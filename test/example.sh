@@ -56,6 +56,14 @@ grep -q 'set GOROOT' err
 sed 's/len(b) < 5/len(b) < 6/' app/trip.go > fixed && mv fixed app/trip.go
 expect_exit 0 "$PROGRAM" app
 
+# A link that may be to a package is named.
+mkdir app/testdata shared
+ln -s testdata app/inside
+ln -s ../shared app/outside
+ln -s trip.go app/trip_test.go
+expect_exit 0 "$PROGRAM" app
+printf "shortrec: warning: app/%s wasn't searched, as it's a link\n" inside outside | diff - err
+
 # A file's package is looked for wherever it is, and not only below the working folder.
 mkdir elsewhere
 echo 'package wire' > app/wire/more.go

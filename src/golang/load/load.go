@@ -121,9 +121,10 @@ func (p *Program) check(folder string) *types.Package {
 		FakeImportC: true,
 		Error: func(err error) {
 			// An unused name doesn't change what the code does, and a missing package gets a warning.
-			message := err.(types.Error).Msg
-			isHarmless := strings.Contains(message, "and not used") || strings.Contains(message, notGiven)
-			if !isHarmless {
+			found := err.(types.Error)
+			isUnused := found.Soft && strings.Contains(found.Msg, "and not used")
+			isMissing := strings.HasPrefix(found.Msg, "could not import") && strings.Contains(found.Msg, notGiven)
+			if !isUnused && !isMissing {
 				p.Errors = append(p.Errors, err.Error())
 			}
 		},
