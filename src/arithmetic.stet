@@ -170,18 +170,32 @@ fn symbol_for(operation: Operation, edit symbols: Symbols) -> Linear {
       or symbols.is_from_record(operation.right),
   }
 
-  range = match ceiling(operation, symbols) {
-    _ if operation.operator is :remainder and as_divisor(operation.right) is some(divisor) => {
-      Range {
-        low: if symbols.range_of(operation.left).low >= 0 { 0 } else { 1 - divisor },
-        high: divisor - 1,
-      }
+  symbols.shared(details, range_for(operation, symbols))
+}
+
+// A helper may only divide `size - 8` once it has checked the size, but its callers work that out
+// on all of their paths. So the range of a quotient can't rest on its operand's type, or tying the
+// two together would teach them that the check passes.
+fn range_for(operation: Operation, symbols: Symbols) -> Range {
+  left = symbols.range_of(operation.left)
+  match (operation.operator, divisor_of(operation)) {
+    (:remainder, some(by)) => Range { low: if left.low >= 0 { 0 } else { 1 - by }, high: by - 1 }
+    (:divide, some(by)) => Range { low: left.low / by, high: left.high / by }
+    (_, some(by)) => Range { low: left.low.floor_div(by), high: left.high.floor_div(by) }
+    _ if ceiling(operation, symbols) is some(high) and high <= operation.kind.high => {
+      Range { low: 0, high: Constant(high) }
     }
-    some(high) if high <= operation.kind.high => Range { low: 0, high: Constant(high) }
     else => range_of_kind(operation.kind)
   }
+}
 
-  symbols.shared(details, range)
+// Returns none unless it divides by a constant that's followed exactly.
+fn divisor_of(operation: Operation) -> Factor? {
+  match operation.operator {
+    :divide | :remainder => as_divisor(operation.right)
+    :shift_right => power_of_two(operation.right)
+    else => none
+  }
 }
 
 // Returns a number that the result is between zero and, before any wrapping. It can't use a path's

@@ -85,6 +85,21 @@ test "what helpers need and what they guarantee are both exact" {
   expect uncovered(source.replace("LAST", "{last + 1}")).size == 1
 }
 
+test "a helper's arithmetic doesn't teach its caller that the helper's own check passes" {
+  kind = each("uint8", "uint32", "uint64")
+  scaled = each("/ 4", ">> 2", "&^ 3", "% 4")
+  source = """
+    func points(b []byte, size {kind}) \{ if size >= 8 \{ _ = b[(size-8) {scaled}] } }
+    func Decode(b []byte, size {kind}) \{
+      if len(b) < 200 || size > 200 \{ return }
+      points(b, size)
+      _ = b[int(size)-1]
+    }
+    """
+
+  expect uncovered(source) == ["b[int(size) - 1] starts_before"]
+}
+
 test "a reader's methods use up its bytes" {
   methods = each(
     `func (r *reader) left() int { return len(r.buf) }; func (r *reader) skip(n int) { r.buf = r.buf[n:] }`,

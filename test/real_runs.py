@@ -1,0 +1,112 @@
+#!/usr/bin/env python3
+"""Checks that no real run is ever ruled out: real_runs.py [SEED [DECODERS]].
+
+A false belief only shows as a panic if some read happens to rest on it. So Go runs random decoders,
+and notes all their variables at many points. For some of those moments, a read that always fails is
+then put at that point, behind a test that every variable is just what it was. Each has to be
+reported, whatever merges, loops, stores, calls and wrapping came before it.
+"""
+import os
+import random
+import re
+import subprocess
+import sys
+
+from decoders import HARNESS, decoders, pick
+
+NUMBERS = ["n", "at", "int(size)", "int(wide)", "len(b)", "len(c)", "len(r.buf)", "len(q.buf)", "r.at", "q.at"]
+FLAGS = ["ok", "r.failed", "c == nil"]
+SLICES = ["b", "r.buf"]
+
+NOTES = """package main
+import "fmt"
+var extremes = map[[3]int]int{}
+func flag(is bool) int { if is { return 1 }; return 0 }
+func first(b []byte) int { if len(b) == 0 { return -1 }; return int(b[0]) }
+
+// note prints the values if one of them is the least or the most that it has been at this point.
+func note(point int, values ...int) {
+	isNew := false
+	for i, value := range values {
+		if least, is := extremes[[3]int{point, i, 0}]; !is || value < least { extremes[[3]int{point, i, 0}], isNew = value, true }
+		if most, is := extremes[[3]int{point, i, 1}]; !is || value > most { extremes[[3]int{point, i, 1}], isNew = value, true }
+	}
+	if isNew { fmt.Println("at", point, values) }
+}
+"""
+
+
+def narrow_arithmetic():
+    """Arithmetic that's only in range on the path that does it, which a caller may not take."""
+    kind, step = pick("uint8", "int8", "uint16", "uint32", "uint64"), pick("2", "4", "8")
+    test, moved = pick(("k >= 8", "k - 8"), ("k < 30", "k * 4"), ("k < 100", "k + 20"), ("k <= 9", "9 - k"))
+    scaled = pick(f"/ {step}", f"% {step}", ">> 1", f"&^ ({step} - 1)", "| 1", "^ 5")
+    use = pick("at = {}", "r.at = {}", "_ = b[{}]").format(f"int(({moved}) {scaled})")
+    return f"if k := {kind}({pick('n', 'n', 'r.at', 'len(b)')}); {test} {{ {use} }}"
+
+
+def with_points(lines):
+    """Puts a None before some statements. The parameter p keeps a helper's probes from merging."""
+    marked, is_inside = [], False
+    for previous, line in zip([""] + lines, lines):
+        line = re.sub(r"(func (inner|outer|Decode)\d+\()", r"\1p bool, ", line)
+        line = re.sub(r"(= (inner|outer)\d+\()", r"\1p, ", line).replace("[]func(", "[]func(bool, ")
+        is_inside = previous.startswith("var size") or is_inside and not line.startswith(("func ", "var "))
+        if is_inside and not line.startswith(("}", "case", "default")) and not previous.startswith("drop :="):
+            if random.random() < 0.1:
+                marked.append(narrow_arithmetic())
+            if random.random() < 0.5:
+                marked.append(None)
+        marked.append(line)
+    return marked
+
+
+def write(name, text):
+    with open(name, "w") as file:
+        file.write(text + "\n")
+
+
+def moments(lines):
+    """Returns the values that Go saw at each point, by its position among the lines."""
+    values = ", ".join(NUMBERS + [f"flag({each})" for each in FLAGS] + [f"first({each})" for each in SLICES])
+    write("decoders.go", "\n".join(line or f"note({point}, {values})" for point, line in enumerate(lines)))
+    write("harness.go", HARNESS.replace("decode(b,", "decode(true, b,"))
+    write("notes.go", NOTES)
+    result = subprocess.run(["go", "run", "decoders.go", "harness.go", "notes.go"], capture_output=True, text=True)
+    assert result.returncode == 0, result.stderr
+    seen = {}
+    for point, numbers in re.findall(r"^at (\d+) \[(.*)\]", result.stdout, re.M):
+        seen.setdefault(int(point), []).append([int(number) for number in numbers.split()])
+    return seen
+
+
+def probe(values):
+    """A branch that the checker can't decide, and that doesn't come back to disturb what follows."""
+    numbers, flags, firsts = values[: len(NUMBERS)], values[len(NUMBERS) : -len(SLICES)], values[-len(SLICES) :]
+    tests = ["p"] + [f"{each} == {value}" for each, value in zip(NUMBERS, numbers)]
+    tests += [each if value else f"!({each})" for each, value in zip(FLAGS, flags)]
+    tests += [f"{each}[0] == {value}" for each, value in zip(SLICES, firsts) if value >= 0]
+    steps = "".join(f"if !({test}) {{ panic(0) }}; " for test in tests)
+    return f"if fuel < 0 {{ {steps}var none []byte; _ = none[0]; panic(0) }}"
+
+
+def main(seed=1, count=40):
+    random.seed(seed)
+    lines = with_points(decoders(count))
+    seen, probed = moments(lines), []
+    for point, line in enumerate(lines):
+        choices = seen.get(point, [])
+        probed += [line] if line else map(probe, random.sample(choices, min(len(choices), 6)))
+
+    os.makedirs("probed", exist_ok=True)
+    write("probed/decoders.go", "\n".join(probed))
+    result = subprocess.run([os.environ["PROGRAM"], "probed"], capture_output=True, text=True)
+    assert result.returncode == 1, result.stderr
+    reported = {int(line) for line in re.findall(r"^probed/decoders.go:(\d+):\d+: uncovered: none\[0\]", result.stdout, re.M)}
+    probes = {number + 1 for number, line in enumerate(probed) if "none[0]" in line}
+    assert len(probes) > 10 * count, "too few points were reached to show anything"
+    assert probes <= reported, f"real runs were ruled out at lines {sorted(probes - reported)} of probed/decoders.go"
+    print(f"{len(probes)} moments of real runs were all allowed for")
+
+
+main(*map(int, sys.argv[1:]))
