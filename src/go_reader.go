@@ -1325,7 +1325,7 @@ func (l *lowering) conversion(e *ast.CallExpr, to types.Type) value {
 		_, length := l.sequence(operand)
 		l.read(e, length, number(0), number(int(layout.Array(to).Len())))
 		return nil
-	case layout.IsString(from) != layout.IsString(to) && !layout.IsInterface(to) && !l.Types[operand].IsNil():
+	case mayCopy(from, to) && !layout.IsInterface(to) && !l.Types[operand].IsNil():
 		// This makes a copy, whose length is only the same if it has bytes and not runes.
 		if _, length := l.sequence(operand); layout.IsBytes(from) && layout.IsBytes(to) {
 			return value{l.unknownPart(KindAddress), length}
@@ -1333,6 +1333,11 @@ func (l *lowering) conversion(e *ast.CallExpr, to types.Type) value {
 		return nil
 	}
 	return l.expressionAs(operand, to)
+}
+
+// mayCopy reports whether a conversion may be between a string and something else.
+func mayCopy(from, to types.Type) bool {
+	return layout.IsString(from) != layout.IsString(to) || layout.IsStringOrSlice(from) || layout.IsStringOrSlice(to)
 }
 
 // ---- Calls ----
@@ -1565,6 +1570,9 @@ func (l *lowering) byteOrderCall(e *ast.CallExpr, t types.Type, width int, isWri
 	l.evaluateAll(e.Args[1:]...)
 	l.read(e, length, number(0), number(width))
 	l.handOverCall(e, []value{{address, length}})
+	if len(l.usage.Callees(e.Fun)) > 0 { // One of the program's own methods may do anything else too.
+		l.emit(StepForget{})
+	}
 	if isWrite {
 		l.overwriteBytes()
 		return nil

@@ -91,6 +91,20 @@ test "a byte order can't hide behind a variable or an interface" {
     == ["o.Uint16(b) by 2"]
 }
 
+test "a byte order that's one of the program's own may undo a check" {
+  body =
+    `var o interface{ Uint16([]byte) uint16 }; if len(r.buf) > 1 { o.Uint16(r.buf); _ = r.buf[0] }`
+  expect uncovered_in(body) == []
+  expect uncovered_in(body + ` }; func (r *reader) Uint16([]byte) uint16 { r.buf = nil; return 0`)
+    == ["r.buf[0] by 1"]
+}
+
+test "a conversion is a copy if a type parameter may be a string" {
+  body = `}; func Generic[T TYPES](t T, b []byte) { if len(t) > 0 && len(b) > 0 { c := []byte(t); c[0] = 0; _ = b[t[0]] }`
+  expect uncovered_in(body.replace("TYPES", "~[]byte")) == []
+  expect uncovered_in(body.replace("TYPES", "~string | ~[]byte")) == ["b[t[0]] by 255"]
+}
+
 test "a closure that changes a slice undoes its check" {
   body = `var run func(func()); if len(b) < 1 { return }; run(func() { CHANGE }); _ = b[0]`
   expect uncovered_in(body.replace("CHANGE", "_ = len(b)")) == []

@@ -4,6 +4,7 @@ package layout
 import (
 	"cmp"
 	"go/types"
+	"slices"
 )
 
 // A Part is one tracked number. A slice has two, and a struct has those of all its fields.
@@ -196,6 +197,12 @@ func IsBool(t types.Type) bool {
 func IsString(t types.Type) bool {
 	basic, is := Core(t).(*types.Basic)
 	return is && basic.Info()&types.IsString != 0
+}
+
+// IsStringOrSlice reports whether t is a type parameter that allows both. Its Core is the slice.
+func IsStringOrSlice(t types.Type) bool {
+	parameter, is := types.Unalias(t).(*types.TypeParam)
+	return is && IsBytes(t) && !IsString(t) && slices.ContainsFunc(terms(parameter.Constraint()), IsString)
 }
 
 // Pointee returns nil unless t is a pointer.
