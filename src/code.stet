@@ -102,6 +102,14 @@ pub data Branch {
   if_false: Label,
 }
 
+pub data Loop {
+  size: Size,  // The next steps, this many, are its body.
+
+  // Go gives each pass its own copy of a loop's variables, though they have one address here. So a
+  // pointer that's kept from one pass to the next can't be trusted to lead to them.
+  has_addressed_variable: Bool,
+}
+
 // A jump only goes forward.
 pub type Step =
   | statement(Statement)
@@ -121,9 +129,9 @@ pub type Step =
   | fork(Label)  // The program may jump there or go on, by a condition that isn't tracked.
   | jump(Label)
   | label(Label)
-  | repeat(Size)  // The next steps, this many, are a loop's body.
-  | stop          // The path ends, as at a panic.
-  | restart       // A later goto comes back here, so nothing is known.
+  | repeat(Loop)
+  | stop     // The path ends, as at a panic.
+  | restart  // A later goto comes back here, so nothing is known.
 
 pub data Function {
   name: Text,

@@ -727,8 +727,9 @@ func (l *lowering) jump(s *ast.BranchStmt) {
 
 // ---- Loops ----
 
-// loop repeats: begin, which jumps to one of its labels, then the body, and then advance.
-func (l *lowering) loop(name types.Object, begin func(goOn, end int), body *ast.BlockStmt, advance func()) {
+// loop repeats: begin, which jumps to one of its labels, then the body, and then advance. first is
+// the statement that has declared its variables, if there's one.
+func (l *lowering) loop(name types.Object, first ast.Stmt, begin func(goOn, end int), body *ast.BlockStmt, advance func()) {
 	goOn, next, end := l.label(), l.label(), l.label()
 	start := len(l.steps)
 	l.emit(StepRepeat{})
@@ -737,8 +738,15 @@ func (l *lowering) loop(name types.Object, begin func(goOn, end int), body *ast.
 	l.body(jumpTargets{name: name, end: end, next: next, isLoop: true}, body.List)
 	l.emit(StepLabel{next})
 	advance()
-	l.steps[start] = StepRepeat{len(l.steps) - start - 1}
+	l.steps[start] = StepRepeat{Loop{Size: len(l.steps) - start - 1, HasAddressedVariable: l.declaresAddressed(first)}}
 	l.emit(StepLabel{end})
+}
+
+func (l *lowering) declaresAddressed(s ast.Stmt) bool {
+	assignment, is := s.(*ast.AssignStmt)
+	return is && assignment.Tok == token.DEFINE && slices.ContainsFunc(assignment.Lhs, func(name ast.Expr) bool {
+		return l.usage.Addressed[l.Defs[name.(*ast.Ident)]]
+	})
 }
 
 func (l *lowering) forStatement(s *ast.ForStmt) {
@@ -750,7 +758,7 @@ func (l *lowering) forStatement(s *ast.ForStmt) {
 			l.condition(s.Cond, goOn, end)
 		}
 	}
-	l.loop(name, begin, s.Body, func() {
+	l.loop(name, s.Init, begin, s.Body, func() {
 		l.markPart(s.Post, true)
 		l.statement(s.Post)
 	})
@@ -806,7 +814,7 @@ func (l *lowering) rangeStatement(s *ast.RangeStmt) {
 		l.iteratorDepth++
 		defer func() { l.iteratorDepth-- }()
 	}
-	l.loop(name, begin, s.Body, advance)
+	l.loop(name, nil, begin, s.Body, advance)
 }
 
 // receive stores a number in a target, if there's one. With no number, it stores an unknown value.

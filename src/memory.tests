@@ -55,3 +55,12 @@ test "a fixed loop may forget a field in a later pass" {
     `r.at = 0; for i := range 3 { if i == 1 { fmt.Print(r) }; n++ }; _ = b[r.at:]`
   ).size == 1
 }
+
+test "a pointer to a loop's variable stays with the pass that took it" {
+  expect uncovered_in("""
+    if len(b) < 1 \{ return }
+    p, at := new(int), 0
+    for i, k := 1, 0; k < 2; i, k = i-1, k+1 \{ if k == 1 \{ _ = b[*p] }; p = &i; at += int(uint8(n)) }
+    """).size
+    == 1
+}

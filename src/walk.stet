@@ -103,9 +103,9 @@ fn Walk.follow(edit self, from: Size, to: Size, take states: List<State>) -> Lis
       :fork(label) => @send(label, copy states)
       :jump(label) => @send(label, states.take())
       :label(label) => states = @arrive(label, states)
-      :repeat(size) => {
-        @repeat(next, next + size, states.take())
-        next += size
+      :repeat(body) => {
+        @repeat(next, next + body.size, states.take())
+        next += body.size
       }
       :stop => states.clear()
       :restart => states = [@start_over(states)]

@@ -111,7 +111,8 @@ fn Walk.follow_passes(edit self, from: Size, to: Size, first: State) -> Limit? {
   for edit state in returns { memory.add_cells_of(entry, edit state, edit @symbols) }
 
   var guess = Guess { drifts: first_drifts(entry, returns) }
-  has_chosen_steps = @has_chosen_steps(guess, entry, returns)
+  :repeat(body) = @function.steps[from - 1] else panic("a loop's body follows it")
+  has_chosen_steps = not body.has_addressed_variable and @has_chosen_steps(guess, entry, returns)
   var has_new_drifts = true, has_guessed_last = false
   loop {
     if has_new_drifts { @add_bounds(edit guess, entry, returns) }
