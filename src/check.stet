@@ -3,7 +3,7 @@ import graph { Graph }
 import ./code { Program }
 import ./conditions { Conditions }
 import ./finding { Finding }
-import ./linear { Linear, Symbol }
+import ./linear { Linear, Symbol, Term }
 import ./summary { Summary, SummaryId }
 import ./symbols { Symbols }
 import ./walk { Run }
@@ -40,9 +40,12 @@ pub fn check(program: Program) -> Results {
 
   used = exposed.keys().map(function => SummaryId { function, variant: 0 })
   findings = uncovered_in(functions, used).sorted_by(found => (found.function, found.step))
-  runs = findings
-    .chunks_by(found => found.function)
-    .flat_map(own => walk.runs(program, own[0].function, own, functions))
+  behind = behind_calls(program, functions, findings).group_by(found => found.function)
+  runs = findings.chunks_by(found => found.function).flat_map(own => {
+    index = own[0].function
+    walk.runs(program, index, own, behind.get(index) else [], functions)
+  })
+
   Results { functions, runs }
 }
 
@@ -59,6 +62,26 @@ fn uncovered_in(functions: [Checked?], take waiting: List<SummaryId>) -> List<Fi
   }
 
   findings
+}
+
+// Returns the gaps in helpers that the findings at their calls stand for.
+fn behind_calls(program: Program, functions: [Checked?], findings: [Finding]) -> List<Finding> {
+  var waiting = copy findings, behind = List<Finding>(), seen = Set<(Size, List<Term>)>()
+  while waiting.pop() is some(found) {
+    :call(call) = program.functions[found.function].steps[found.step] else continue
+    margin = found.callee_margin else continue
+    if not seen.add((call.function, copy margin.terms)) { continue }
+    callee = functions[call.function] else panic("only a summary has needs")
+    for summary in callee.summaries {
+      for gap in summary.passed_up {
+        if gap.terms != margin.terms { continue }
+        behind.push(gap.finding)
+        waiting.push(gap.finding)
+      }
+    }
+  }
+
+  behind
 }
 
 // Also returns the functions that are called before their turn, which only happens in a recursion.

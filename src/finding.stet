@@ -40,11 +40,8 @@ pub fn Gap.reported(self) -> Finding {
   }
 }
 
-// Returns the worst finding for each read, in the order that the reads happen.
-pub fn worst_of_each(findings: [Finding]) -> List<Finding> {
-  in_order = findings.sorted_by(finding => (finding.function, finding.step))
-  in_order.chunks_by(finding => (finding.function, finding.step)).map(alike => {
-    worst = alike.max_by(finding => (finding.fault is :runs_past, finding.shortfall))
-    worst else panic("a chunk isn't empty")
-  })
+// Returns the finding to report, of those for one read.
+pub fn worst_of(findings: [Finding]) -> Finding {
+  worst = findings.max_by(finding => (finding.fault is :runs_past, finding.shortfall))
+  worst else panic("a reported read has a finding")
 }

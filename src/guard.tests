@@ -80,6 +80,25 @@ test "a read that depends on the record is fixed in its helper, and not at the c
   ]
 }
 
+test "a helper's check also rules out what's reported of the same read at a call" {
+  source = """
+    func item(b []byte, at int8) \{ size := b[0]
+      CHECK _ = b[at:size] }
+    func outer(b []byte, at int8) \{ item(b, at) }
+    func Decode(b []byte, at int8) \{ if len(b) > 0 \{ outer(b, AT) } }
+    """
+
+  (at, check) = each(
+    ("at", "int(at) < 0 || int(size) < int(at) || len(b) < int(size)"),
+    ("at&63", "int(size) < int(at) || len(b) < int(size)"),
+  )
+
+  called = source.replace("AT", at)
+  expect report_lines(called.replace("CHECK", ""), "fix: ").first()
+    == "fix: to protect the read above, before this statement, reject the record if {check}"
+  expect uncovered(called.replace("CHECK", "if {check} \{ return };")) == []
+}
+
 test "a field isn't named through a pointer that has moved" {
   source = """
     func swapped(r, q *reader) \{ r, q = q, r; _ = r.buf[0] }

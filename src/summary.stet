@@ -3,7 +3,7 @@ import ./bounds { Demand }
 import ./code { Function, Site }
 import ./facts
 import ./finding { Finding, Gap, Subject }
-import ./linear { Linear, Symbol }
+import ./linear { Linear, Symbol, Term }
 import ./merge
 import ./reach { Reach }
 import ./state { State, symbols_in }
@@ -29,6 +29,9 @@ pub data Need {
   culprit: Finding?,
 }
 
+// A gap that's reported at a call, if at all. It became part of the need that has these terms.
+pub data PassedUp { terms: List<Term>, finding: Finding }
+
 pub data SummaryId { function: Size, variant: Size }
 
 pub data Summary {
@@ -36,6 +39,7 @@ pub data Summary {
   needs: List<Need>,
   uncovered: List<Finding>,  // No caller can help with these.
   exits: List<State>,        // the ways in which it returns
+  passed_up: List<PassedUp> = [],
   reach: Reach = Reach {},
   uses: Set<SummaryId> = Set(),  // the summaries that its own calls were followed through
 }
@@ -73,6 +77,10 @@ pub fn summarize(
 
     is_passed_up = summary.needs.size < max_needs and (gap.culprit is none or is_settled)
     if is_exposed or not is_passed_up { summary.uncovered.push(gap.reported()) }
+    if is_passed_up and not is_exposed and need.culprit is none {
+      summary.passed_up.push(PassedUp { terms: need.demand.margin.terms, finding: gap.finding })
+    }
+
     if is_passed_up and not (is_exposed and need.culprit is not none) { summary.add(need) }
   }
 

@@ -12,9 +12,26 @@ pub data Run {
   remedy: Remedy,
 }
 
-// The findings have to be in the order of their steps.
-pub fn runs(program: Program, index: Size, findings: [Finding], checked: [Checked?]) -> List<Run> {
-  reads = findings.chunks_by(found => found.step).map(alike => copy alike)
+// What's wrong with one read or call.
+data Faults {
+  worst: Finding,  // of those that are reported there
+  all: List<Finding>,
+}
+
+// The findings have to be in the order of their steps. A read may have other faults, which are
+// reported `at_calls` of this function. Its check has to rule those out too.
+pub fn runs(
+  program: Program,
+  index: Size,
+  findings: [Finding],
+  at_calls: [Finding],
+  checked: [Checked?],
+) -> List<Run> {
+  others = at_calls.group_by(found => found.step)
+  reads = findings.chunks_by(found => found.step).map(alike => {
+    Faults { worst: finding.worst_of(alike), all: alike + (others.get(alike[0].step) else []) }
+  })
+
   var found = List<Run>(), done = 0
   while done < reads.size {
     var walk = Walk {
@@ -34,10 +51,10 @@ pub fn runs(program: Program, index: Size, findings: [Finding], checked: [Checke
   found
 }
 
-// Each item of `reads` has the findings for one step. The run has at least the first.
-fn Walk.longest_run(edit self, reads: [List<Finding>]) -> Run {
+// The run has at least the first read.
+fn Walk.longest_run(edit self, reads: [Faults]) -> Run {
   steps = @function.steps
-  first = steps[..reads[0][0].step].find_last_where(step => step is :statement(_))
+  first = steps[..reads[0].worst.step].find_last_where(step => step is :statement(_))
     else panic("a read is in a statement")
   :statement(start) = steps[first] else panic("it was just found")
 
@@ -45,8 +62,8 @@ fn Walk.longest_run(edit self, reads: [List<Finding>]) -> Run {
   @is_at_start = true
   for at in first + 1..steps.size {
     if count == reads.size { break }
-    if at == reads[count][0].step {
-      guard = @extended(guard, reads[count], edit states) else break
+    if at == reads[count].worst.step {
+      guard = @extended(guard, reads[count].all, edit states) else break
       count += 1
     }
 
@@ -65,7 +82,7 @@ fn Walk.longest_run(edit self, reads: [List<Finding>]) -> Run {
     if has_moved_on { @is_at_start = false }
   }
 
-  findings = finding.worst_of_each(reads[..max(count, 1)].flat_map(alike => copy alike))
+  findings = reads[..max(count, 1)].map(faults => copy faults.worst)
   Run {
     start,
     findings,

@@ -22,17 +22,17 @@ REJECT = 'panic("rejected")'
 
 
 def check(lines):
-    """Returns each run as its line, its reads and its check. A read is its line and its text."""
+    """Returns each run as its position, its reads and its check. A read is its line and its text."""
     with open("decoders.go", "w") as file:
         file.write("\n".join(lines) + "\n")
     result = subprocess.run([os.environ["PROGRAM"], "decoders.go"], capture_output=True, text=True)
     assert result.returncode in (0, 1), result.stderr
     runs, reads = [], []
-    for line, kind, rest in re.findall(r"^decoders.go:(\d+):\d+: (uncovered|fix): (.*)", result.stdout, re.M):
+    for line, column, kind, rest in re.findall(r"^decoders.go:(\d+):(\d+): (uncovered|fix): (.*)", result.stdout, re.M):
         if kind == "uncovered":
             reads.append((int(line), rest.split(" can ")[0]))
         else:
-            runs.append((int(line), reads, rest.partition("before this statement, reject the record if ")[2]))
+            runs.append(((int(line), int(column)), reads, rest.partition("before this statement, reject the record if ")[2]))
             reads = []
     return runs
 
@@ -59,15 +59,14 @@ def main(seed=1, count=60):
 
         # A check goes on its statement's own line, so that the numbers of the lines stay the same.
         protected, checks = set(), {}
-        for line, reads, fix in runs:
+        for position, reads, fix in runs:
             if fix:
-                checks[line] = checks.get(line, "") + f"if {fix} {{ {REJECT} }}; "
+                checks[position] = checks.get(position, "") + f"if {fix} {{ {REJECT} }}; "
                 protected.update(reads)
                 fix_count += 1
         protected -= {read for _, reads, fix in runs if not fix for read in reads}
-        for line, added in checks.items():
-            earlier, _, statement = lines[line - 1].rpartition(f"{REJECT} }}; ")
-            lines[line - 1] = earlier + _ + added + statement
+        for (line, column), added in sorted(checks.items(), reverse=True):
+            lines[line - 1] = lines[line - 1][: column - 1] + added + lines[line - 1][column - 1 :]
         if round >= 2:
             protected = set()
             weaken = lambda found: f" < -1+{found[1]}" if random.random() < 0.1 else found[0]
