@@ -64,3 +64,11 @@ test "a pointer to a loop's variable stays with the pass that took it" {
     """).size
     == 1
 }
+
+test "a field's check survives a merge of paths on which its pointer differs" {
+  many_paths = `if n&1 != 0 { n++ }; `.repeat(5)
+  body = "if flag \{ r, other = other, r }; if len(r.buf) < 4 \{ return }; {many_paths}"
+  expect uncovered_in(body + "_ = r.buf[3]; _ = r.buf[4]") == ["r.buf[4] by 1"]
+  expect uncovered_in(body + "_ = other.buf[0]") == ["other.buf[0] by 1"]
+  expect uncovered_in(body + "other.buf = nil; _ = r.buf[0]") == ["r.buf[0] by 1"]
+}

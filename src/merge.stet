@@ -3,7 +3,7 @@ import ./code { Slot }
 import ./conditions { Conditions }
 import ./facts
 import ./linear { Constant, Linear, Symbol, Term }
-import ./memory
+import ./memory { Cell }
 import ./state { Place, State, symbols_in }
 import ./symbols { Symbols }
 
@@ -106,15 +106,25 @@ pub fn join(take states: List<State>, slots: [Slot], edit symbols: Symbols) -> S
   for state in states { joined.add_writes_of(state) }
 
   share_cells(edit states, edit symbols)
-  for place, value in states[0].values {
+  var places = states[0].values.keys(), done = 0
+  listed = places.size
+  while done < places.size {
+    place = copy places[done]
+    done += 1
     if not states.all(state => state.values.has(place)) { continue }
+    value = copy states[0].values[place]
     if states.all(state => state.values[place] == value) {
       joined.values[place] = value
-    } else {
-      joined.values[place] =
-        symbols.one_of(states.map(state => copy state.values[place]), place.kind(slots))
-      changed.push(place)
+      continue
     }
+
+    merged = symbols.one_of(states.map(state => copy state.values[place]), place.kind(slots))
+    if place.kind(slots) is :address and done <= listed {
+      places.append(share_fields(place, merged, edit states, edit symbols))
+    }
+
+    joined.values[place] = merged
+    changed.push(place)
   }
 
   joined.facts = common_facts(states, symbols_in(joined.values), symbols)
@@ -135,6 +145,37 @@ fn share_cells(edit states: List<State>, edit symbols: Symbols) {
   for state in states { memory.add_cells_of(state, edit first, edit symbols) }
   for edit state in states { memory.add_cells_of(first, edit state, edit symbols) }
   states.insert(0, first)
+}
+
+// A pointer that leads somewhere else on each path still has its fields' checks. This lists each
+// field that all the paths know at the `merged` pointer too, and returns those places.
+fn share_fields(
+  pointer: Place,
+  merged: Linear,
+  edit states: List<State>,
+  edit symbols: Symbols,
+) -> List<Place> {
+  first = copy states[0].values[pointer]
+  var shared = List<Place>()
+  for place in states[0].values.keys() {
+    :cell(cell) = place else continue
+    if first.terms.is_empty() or cell.address.terms != first.terms or cell.is_record_data() {
+      continue
+    }
+
+    offset = cell.address.minus(first)
+    values = states.filter_map(state => {
+      own = Cell { ..cell, address: state.values[pointer].plus(offset) }
+      memory.known_value(own, state, edit symbols)
+    })
+
+    if values.size < states.size { continue }
+    field: Place = :cell(Cell { ..cell, address: merged.plus(offset) })
+    for at, edit state in states { state.values[field] = values[at] }
+    shared.push(field)
+  }
+
+  shared
 }
 
 // If one path knows `length >= 8` and another `length >= 12`, both know the first. Facts about
