@@ -129,6 +129,7 @@ pub type Step =
   | fork(Label)  // The program may jump there or go on, by a condition that isn't tracked.
   | jump(Label)
   | label(Label)
+  | rejoin(Label)  // a label where paths meet in the middle of an expression
   | repeat(Loop)
   | stop     // The path ends, as at a panic.
   | restart  // A later goto comes back here, so nothing is known.
@@ -150,7 +151,7 @@ pub fn Function.skippable_steps(self) -> List<Bool> {
     match step {
       :branch(branch) => ahead.extend([branch.if_true, branch.if_false])
       :fork(label) | :jump(label) => { ahead.add(label) }
-      :label(label) => { ahead.swap_remove(label) }
+      :label(label) | :rejoin(label) => { ahead.swap_remove(label) }
       else => {}
     }
 

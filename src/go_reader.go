@@ -468,8 +468,14 @@ func (l *lowering) label() int {
 	return l.labelCount
 }
 
-// choose runs whenTrue or whenFalse, as test jumps to its first label or its second.
+// choose runs whenTrue or whenFalse, as test jumps to its first label or its second. It's for a part
+// of an expression.
 func (l *lowering) choose(test func(ifTrue, ifFalse int), whenTrue, whenFalse func()) {
+	l.emit(StepRejoin{l.part(test, whenTrue, whenFalse)})
+}
+
+// part does all but the last step of a choice, and returns the label at which its paths meet.
+func (l *lowering) part(test func(ifTrue, ifFalse int), whenTrue, whenFalse func()) int {
 	ifTrue, ifFalse, end := l.label(), l.label(), l.label()
 	test(ifTrue, ifFalse)
 	l.emit(StepLabel{ifTrue})
@@ -477,16 +483,17 @@ func (l *lowering) choose(test func(ifTrue, ifFalse int), whenTrue, whenFalse fu
 	l.emit(StepJump{end})
 	l.emit(StepLabel{ifFalse})
 	whenFalse()
-	l.emit(StepLabel{end})
+	return end
 }
 
 func (l *lowering) ifStatement(s *ast.IfStmt) {
 	l.header(s.Init, s.Cond)
 	test := func(ifTrue, ifFalse int) { l.condition(s.Cond, ifTrue, ifFalse) }
-	l.choose(test, func() { l.statement(s.Body) }, func() {
+	end := l.part(test, func() { l.statement(s.Body) }, func() {
 		l.markPart(s.Else, true)
 		l.statement(s.Else)
 	})
+	l.emit(StepLabel{end})
 }
 
 func (l *lowering) condition(e ast.Expr, ifTrue, ifFalse int) {

@@ -99,6 +99,13 @@ test "a helper's check also rules out what's reported of the same read at a call
   expect uncovered(called.replace("CHECK", "if {check} \{ return };")) == []
 }
 
+test "a choice in the middle of a run doesn't lose its check" {
+  paths = "if n&1 != 0 \{ at++ }; if n&2 != 0 \{ at += 2 }; if n&4 != 0 \{ b = b[:0] }"
+  check = "if at < 0 || at > 99 || n < 0 || n > 99 || len(b) < at+n \{ return }"
+  choice = each("r.at = min(r.at, 9)", "_ = r.at < 9")
+  expect uncovered(source_of("{paths}; {check}; {choice}; _ = b[at+n:]")) == []
+}
+
 test "a field isn't named through a pointer that has moved" {
   source = """
     func swapped(r, q *reader) \{ r, q = q, r; _ = r.buf[0] }

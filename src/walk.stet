@@ -102,7 +102,8 @@ fn Walk.follow(edit self, from: Size, to: Size, take states: List<State>) -> Lis
       :branch(branch) => @branch(branch, states.take())
       :fork(label) => @send(label, copy states)
       :jump(label) => @send(label, states.take())
-      :label(label) => states = @arrive(label, states)
+      :label(label) => states = @arrive(label, false, states)
+      :rejoin(label) => states = @arrive(label, true, states)
       :repeat(body) => {
         @repeat(next, next + body.size, states.take())
         next += body.size
@@ -127,11 +128,16 @@ fn Walk.start_over(edit self, states: [State]) -> State {
 }
 
 // Merging forgets things, so it's put off while it can be. It then seldom comes between a check and
-// the read that follows it.
-fn Walk.arrive(edit self, label: Label, take states: List<State>) -> List<State> {
+// the reads that follow it, even if they have a `min` or a comparison among them.
+fn Walk.arrive(
+  edit self,
+  label: Label,
+  is_in_expression: Bool,
+  take states: List<State>,
+) -> List<State> {
   var sources = @waiting.swap_remove(label) else []
   sources.push(states)
-  is_meeting = sources.count(source => not source.is_empty()) > 1
+  is_meeting = not is_in_expression and sources.count(source => not source.is_empty()) > 1
   var all = List<State>()
   for source in take sources { all.append(source) }
   merge.thin(
