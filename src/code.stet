@@ -125,6 +125,7 @@ pub type Step =
   | read(Read)
   | call(Call)
   | hand_over(HandOver)
+  | may_run(List<Size>)  // Whatever these functions write may have changed.
   | branch(Branch)
   | fork(Label)  // The program may jump there or go on, by a condition that isn't tracked.
   | jump(Label)

@@ -1585,8 +1585,8 @@ func (l *lowering) byteOrderCall(e *ast.CallExpr, t types.Type, width int, isWri
 	l.evaluateAll(e.Args[1:]...)
 	l.read(e, length, number(0), number(width))
 	l.handOverCall(e, []value{{address, length}})
-	if len(l.usage.Callees(e.Fun)) > 0 { // One of the program's own methods may do anything else too.
-		l.emit(StepForget{})
+	if callees := l.usage.Callees(e.Fun); len(callees) > 0 { // The program's own methods may do more.
+		l.emit(StepMayRun{callees})
 	}
 	if isWrite {
 		l.overwriteBytes()

@@ -95,7 +95,9 @@ test "a byte order that's one of the program's own may undo a check" {
   body =
     `var o interface{ Uint16([]byte) uint16 }; if len(r.buf) > 1 { o.Uint16(r.buf); _ = r.buf[0] }`
   expect uncovered_in(body) == []
-  expect uncovered_in(body + ` }; func (r *reader) Uint16([]byte) uint16 { r.buf = nil; return 0`)
+  with_method = body + ` }; func (r *reader) Uint16([]byte) uint16 { CHANGE; return 0`
+  expect uncovered_in(with_method.replace("CHANGE", "r.at++")) == []
+  expect uncovered_in(with_method.replace("CHANGE", each("r.buf = nil", "fmt.Sscan(`x`, r)")))
     == ["r.buf[0] by 1"]
 }
 

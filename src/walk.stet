@@ -99,6 +99,7 @@ fn Walk.follow(edit self, from: Size, to: Size, take states: List<State>) -> Lis
       :read(read) => for edit state in states { @read(at, read, edit state) }
       :call(call) => states = @call(at, call, states)
       :hand_over(hand_over) => for edit state in states { @hand_over(hand_over, edit state) }
+      :may_run(functions) => for edit state in states { @may_run(functions, edit state) }
       :branch(branch) => @branch(branch, states.take())
       :fork(label) => @send(label, copy states)
       :jump(label) => @send(label, states.take())

@@ -274,6 +274,19 @@ fn Walk.hand_over(edit self, hand_over: HandOver, edit state: State) {
   for distance in found { @reach.add(distance, state.conditions(@symbols), @symbols) }
 }
 
+fn Walk.may_run(self, functions: [Size], edit state: State) {
+  for index in functions {
+    callee = @checked[index] else return memory.forget(edit state)
+    plain = callee.summaries.last() else panic("the last summary assumes nothing")
+    for exit in plain.exits {
+      if exit.has_forgotten { return memory.forget(edit state) }
+      for write in exit.writes {
+        memory.overwrite(Write { ..write, address: none }, edit state, @symbols)
+      }
+    }
+  }
+}
+
 fn Walk.check_need(
   edit self,
   at: Size,
