@@ -20,6 +20,7 @@ pub fn is_manageable(sum: Linear) -> Bool {
 pub fn compute(operation: Operation, edit state: State, edit symbols: Symbols) -> Linear {
   exact = exact_result(operation, edit state, edit symbols) catch _ { none }
   if exact is some(sum) and is_manageable(sum) and fits(sum, operation.kind, state, symbols) {
+    tie_to_earlier(operation, sum, edit state, symbols)
     return sum
   }
 
@@ -42,7 +43,23 @@ pub fn compute(operation: Operation, edit state: State, edit symbols: Symbols) -
     state.learn(operation.left.minus(result), symbols)
   }
 
+  // Where the operands' ranges already give the result one, another fact would only cost time.
+  if operation.operator is :bit_or | :bit_xor
+      and ceiling(operation, symbols) is none
+      and state.implies(operation.left, symbols)
+      and state.implies(operation.right, symbols) {
+    state.learn(result, symbols)
+    state.learn(operation.left.plus(operation.right).minus(result), symbols)
+  }
+
   result
+}
+
+// A check may have been made on `size + 2` before it was known to fit, and it's still of use.
+fn tie_to_earlier(operation: Operation, sum: Linear, edit state: State, symbols: Symbols) {
+  symbol = symbols.find(:computed(operation)) else return
+  if state.facts.all(fact => fact.factor_of(symbol) == 0) { return }
+  state.learn_within(sum.minus(linear.of_symbol(symbol)), Range { low: 0, high: 0 }, symbols)
 }
 
 fn wrapped(number: Constant, kind: Kind) -> Linear {

@@ -74,6 +74,8 @@ pub fn Symbols.shared(edit self, take details: Details, range: Range) -> Linear 
   @add(details, range)
 }
 
+pub fn Symbols.find(self, origin: Origin) -> Symbol? { copy @by_origin.get(origin) }
+
 pub fn Symbols.range_of(self, sum: Linear) -> Range { facts.range_of(sum, @ranges) }
 
 pub fn Symbols.is_from_record(self, sum: Linear) -> Bool {

@@ -80,6 +80,16 @@ test "a size from the record is only trusted once it's checked" {
   expect uncovered_in(`if n >= 0 && n <= len(b)-4 { _ = b[n+3] }`) == []
 }
 
+test "a check still counts once its sum is known not to wrap" {
+  body = `size := uint8(n); if len(b) <= int(size+6) || size > 99 { return }; _ = b[size+6]; _ = b[size+7]`
+  expect uncovered_in(body) == ["b[size + 7] by 1"]
+}
+
+test "setting bits in a checked number doesn't make it huge" {
+  body = `if len(b) < 1 { return }; b = b[1:]; if len(b) < (len(b)|1)+1 { return }; _ = b[len(b)|1]`
+  expect uncovered_in(body) == []
+}
+
 // Each loop is safe as it stands, and has one uncovered read if LAST is one more.
 test "loops that check what's left are covered, to the byte" {
   (body, last) = each(

@@ -55,6 +55,7 @@ def main(seed=1, count=60):
         unprotected |= reported & protected
         for stack in panics():
             assert {line for line, _ in reported} & set(stack), f"the panic at lines {stack} wasn't reported"
+            assert {line for line, _ in reported - protected} & set(stack), f"a check let lines {stack} panic"
             panic_count += 1
 
         # A check goes on its statement's own line, so that the numbers of the lines stay the same.
@@ -72,7 +73,7 @@ def main(seed=1, count=60):
             weaken = lambda found: f" < -1+{found[1]}" if random.random() < 0.1 else found[0]
             lines = [re.sub(r"(?<=\)) < (\d|int\()", weaken, line) if REJECT in line else line for line in lines]
 
-    assert not unprotected, f"a check didn't protect {sorted(unprotected)}"
+    assert not unprotected, f"no panic got past a check, but these are still reported: {sorted(unprotected)}"
     assert panic_count > count and fix_count > count, "the decoders were too simple to show anything"
     print(f"{panic_count} panics were all reported, and {fix_count} checks were added")
 
