@@ -8,7 +8,7 @@
 2. Dropping bytes from the front of a slice lowers its known length by exactly that many.
 3. A size read from the record is never trusted unchecked, even where arithmetic on it wraps around.
 4. What a helper needs is never lost: a caller covers it, or it's reported, itself or at a call that leads to it. Another read's report never hides it.
-5. Adding the suggested check protects its whole run of reads.
+5. Adding the suggested check protects its whole run of reads, so that none of them can be out of range.
 6. Code that couldn't be read is an error, and a file or a package that was left out is named in a warning.
 7. A count that isn't said to vary is never less than the reads in the given code can really reach, however they're called.
 
@@ -22,10 +22,10 @@
 - Slicing past the length is uncovered even if the capacity allows it, since those bytes aren't the record's. Extending a piece such as `b[:4]` in that way doesn't add to the count.
 - An earlier read is no check. After an uncovered `b[7]`, `b[0]` is reported too, in the same run. What follows an uncovered `b = b[4:]` is measured from the checks before that. A `recover` is no check either.
 - A run is the uncovered reads in consecutive statements, up to a branch, a loop, or a read whose size isn't known where the run starts. A check covers the whole of a condition, even a part that `&&` or `||` may skip.
-- An unmet need is reported at the outermost call, where one line stands for all the plain reads of that call. But if the read is conditional, or its size is in the record, it's reported in the helper, where the check can be exact. So adding a check to a helper can move a report from its caller into it.
+- An unmet need is reported at the outermost call, where one line stands for all the plain reads of that call. But if the read is conditional, or its size is in the record, it's reported in the helper, where the check can be exact. So adding a check to a helper can move the report of another read, into it or out to a call. A check for a read also rules out those of its faults that are reported at a call.
 - Once a function has 1,000 needs, a further conditional read is reported at the call like a plain one, and its condition no longer excuses it. Past 4,000, a need is reported whatever the callers check.
 - Where a 64-bit number may overflow a suggested check, the check first requires it to be from 0 to the slice's length, or to 1<<40.
-- Paths are merged when there are many, and loops more than four deep forget the checks outside them. That can cause needless reports, on rare occasions even after the suggested check is added, but never hides one.
+- Paths are merged when there are many, and loops more than four deep forget the checks outside them. That can cause needless reports, but never hides one. On rare occasions, a read is needlessly reported even after its suggested check is added, for that reason or as an earlier read is still uncovered.
 - Nothing is assumed about a struct that an exported method is given, so `r.buf[r.at]` needs `r.at` checked for being negative.
 - It's assumed that no other goroutine changes a record during a check and its read, that `unsafe` isn't used to change a slice, that a loop ends within 2^56 passes, that readers keep io.Reader's rules, and that code which wasn't given assigns to no global that the given code never assigns to.
 - A folder's search leaves out _test.go files, testdata, vendor, and names that start with `.` or `_`, which Go doesn't count as part of the code either. Links other than .go files and go.mod, and files that Go wouldn't build on this machine, are left out with a warning. Warnings don't change the exit code.

@@ -106,6 +106,14 @@ test "a choice in the middle of a run doesn't lose its check" {
   expect uncovered(source_of("{paths}; {check}; {choice}; _ = b[at+n:]")) == []
 }
 
+test "a helper's check counts though an earlier read can never succeed" {
+  expect uncovered("""
+    func item(b []byte, n int) \{ _ = b[len(b)]; if len(b) >= 2*n+1 \{ _ = b[n*2] } }
+    func Decode(b []byte) \{ item(b, 4) }
+    """)
+    == ["item(b, 4) by 1"]
+}
+
 test "a field isn't named through a pointer that has moved" {
   source = """
     func swapped(r, q *reader) \{ r, q = q, r; _ = r.buf[0] }

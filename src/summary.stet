@@ -91,8 +91,13 @@ pub fn summarize(
 // anyway, so it doesn't make the reads after the loop conditional.
 fn Summary.asks_for(self, fact: Linear, symbols: Symbols) -> Bool {
   if symbols.slice_behind(fact) is none { return false }
-  plain =
-    @needs.filter_map(need => if need.culprit is none { copy need.demand.margin } else { none })
+
+  // Anything would follow from a need that can't be met.
+  plain = @needs.filter_map(need => {
+    margin = need.demand.margin
+    if need.culprit is none and not margin.terms.is_empty() { copy margin } else { none }
+  })
+
   facts.implies(plain, fact, symbols.ranges)
 }
 

@@ -1,5 +1,5 @@
 #!/usr/bin/env python3
-"""Checks that no real run is ever ruled out: real_runs.py [SEED [DECODERS]].
+"""Checks that no real run is ever ruled out: real_runs.py [SEED...].
 
 A false belief only shows as a panic if some read happens to rest on it. So Go runs random decoders,
 and notes all their variables at many points. For some of those moments, a read that always fails is
@@ -90,7 +90,7 @@ def probe(values):
     return f"if fuel < 0 {{ {steps}var none []byte; _ = none[0]; panic(0) }}"
 
 
-def main(seed=1, count=40):
+def compare(seed, count=40):
     random.seed(seed)
     lines = with_points(decoders(count))
     seen, probed = moments(lines), []
@@ -105,8 +105,9 @@ def main(seed=1, count=40):
     reported = {int(line) for line in re.findall(r"^probed/decoders.go:(\d+):\d+: uncovered: none\[0\]", result.stdout, re.M)}
     probes = {number + 1 for number, line in enumerate(probed) if "none[0]" in line}
     assert len(probes) > 10 * count, "too few points were reached to show anything"
-    assert probes <= reported, f"real runs were ruled out at lines {sorted(probes - reported)} of probed/decoders.go"
-    print(f"{len(probes)} moments of real runs were all allowed for")
+    assert probes <= reported, f"seed {seed}: real runs were ruled out at lines {sorted(probes - reported)} of probed/decoders.go"
+    print(f"seed {seed}: {len(probes)} moments of real runs were all allowed for")
 
 
-main(*map(int, sys.argv[1:]))
+for seed in sys.argv[1:] or [1, 2, 3, 6]:
+    compare(int(seed))
