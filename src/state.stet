@@ -85,6 +85,12 @@ pub fn State.learn(edit self, fact: Linear, symbols: Symbols) {
 }
 
 pub fn State.learn_within(edit self, sum: Linear, range: Range, symbols: Symbols) {
+  claim every world: World {
+    if passes(world, old @facts, symbols.ranges) and range.low <= world.value(sum) <= range.high {
+      passes(world, @facts, symbols.ranges)
+    }
+  }
+
   @learn(sum.shifted(-range.low), symbols)
   @learn(linear.constant(range.high).minus(sum), symbols)
 }

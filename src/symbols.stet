@@ -1,8 +1,9 @@
 // The numbers in one function that aren't known, and where each came from. This is shared by all
 // of the function's paths.
+import ./arithmetic { stands_for }
 import ./code { Kind, Operator, SlotId }
-import ./facts { Range }
-import ./linear { Constant, Factor, Linear, Symbol }
+import ./facts { Range, fits }
+import ./linear { Constant, Factor, Linear, Symbol, World }
 import ./memory { Cell }
 
 pub data Operation { operator: Operator, left: Linear, right: Linear, kind: Kind }
@@ -46,6 +47,13 @@ pub type Symbols {
   by_origin: Map<Origin, Symbol> = Map(),
 }
 
+// Whether each result's symbol has the number that its operation gives in this run.
+pub spec fn Symbols.are_right_in(self, world: World) -> Bool {
+  every origin, symbol in @by_origin {
+    if origin is :computed(operation) { world.number(symbol) == stands_for(world, operation) }
+  }
+}
+
 pub fn Symbols.new() -> Symbols { Symbols {} }
 
 pub fn range_of_kind(kind: Kind) -> Range {
@@ -55,7 +63,7 @@ pub fn range_of_kind(kind: Kind) -> Range {
 pub fn Symbols.add(edit self, take details: Details, range: Range) -> Linear {
   @ranges.push(range)
   @details.push(details)
-  linear.of_symbol(@details.size - 1)
+  linear.of_symbol(@ranges.size - 1)
 }
 
 pub fn Symbols.unknown(edit self, kind: Kind) -> Linear {
@@ -69,12 +77,35 @@ pub fn Symbols.allocation(edit self) -> Linear {
 // Gives the same symbol whenever the origin is the same, so that a check on an expression also
 // covers its next use.
 pub fn Symbols.shared(edit self, take details: Details, range: Range) -> Linear {
+  claim every world: World {
+    if @are_right_in(world) {
+      (old self).are_right_in(world)
+        and if (old details).origin is :computed(operation) {
+          world.value(result) == stands_for(world, operation)
+        }
+    }
+  }
+
+  claim every world: World {
+    if fits(world, old @ranges) and range.low <= world.value(result) <= range.high {
+      fits(world, @ranges)
+    }
+  }
+
   if @by_origin.get(details.origin) is some(symbol) { return linear.of_symbol(symbol) }
-  @by_origin[details.origin] = @details.size
+  @by_origin[details.origin] = @ranges.size
   @add(details, range)
 }
 
-pub fn Symbols.find(self, origin: Origin) -> Symbol? { copy @by_origin.get(origin) }
+pub fn Symbols.result_of(self, operation: Operation) -> Symbol? {
+  claim if result is some(symbol) {
+    every world: World {
+      if @are_right_in(world) { world.number(symbol) == stands_for(world, operation) }
+    }
+  }
+
+  copy @by_origin.get(:computed(operation))
+}
 
 pub fn Symbols.range_of(self, sum: Linear) -> Range { facts.range_of(sum, @ranges) }
 
