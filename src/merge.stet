@@ -1,8 +1,8 @@
 // Merges paths, keeping only what holds on every one of them.
 import ./code { Slot }
 import ./conditions { Conditions }
-import ./facts
-import ./linear { Constant, Linear, Symbol, Term }
+import ./facts { passes }
+import ./linear { Constant, Linear, Symbol, Term, World }
 import ./memory { Cell }
 import ./state { Place, State, symbols_in }
 import ./symbols { Symbols }
@@ -16,13 +16,40 @@ pub data Relation { plus: Place?, minus: Place? }
 
 pub fn Relation.places(self) -> List<Place> { [@plus, @minus].filter_map(place => copy place) }
 
+spec fn number_at(world: World, place: Place?, state: State) -> Int {
+  known = place else return 0
+  if state.values.get(known) is some(value) { world.value(value) } else { 0 }
+}
+
+pub spec fn Relation.number_in(self, world: World, state: State) -> Int {
+  number_at(world, @plus, state) - number_at(world, @minus, state)
+}
+
+pub spec fn Relation.is_listed_in(self, state: State) -> Bool {
+  (if @plus is some(place) { state.values.has(place) })
+    and (if @minus is some(place) { state.values.has(place) })
+}
+
 pub fn Relation.value_in(self, state: State) -> Linear {
+  claim @is_listed_in(state)
+  claim if succeeds {
+    every world: World { world.value(result) == @number_in(world, state) }
+  }
+
   plus = @plus.map(place => copy state.values[place]) else linear.constant(0)
   minus = @minus.map(place => copy state.values[place]) else linear.constant(0)
   plus.minus(minus)
 }
 
 pub fn Relation.lowest_in(self, states: [State], symbols: Symbols) -> Constant {
+  claim if succeeds {
+    every world: World {
+      every state in states {
+        if passes(world, state.facts, symbols.ranges) { @number_in(world, state) >= result }
+      }
+    }
+  }
+
   states.map(state => state.lowest(@value_in(state), symbols)).min() else facts.unreachable
 }
 
@@ -72,9 +99,22 @@ pub fn is_pointless(relation: Relation, low: Constant) -> Bool {
   relation.places().size == 2 and low < -(1 << 40)
 }
 
+pub spec fn are_bounds(world: World, lows: Map<Relation, Constant>, state: State) -> Bool {
+  every relation, low in lows {
+    if relation.is_listed_in(state) { relation.number_in(world, state) >= low }
+  }
+}
+
 // Every fact that ties two symbols together slows the later steps, so a pair's bound is left out if
 // it follows from the bounds on each.
 pub fn learn_bounds(lows: Map<Relation, Constant>, edit state: State, symbols: Symbols) {
+  claim identical(state.values, old state.values)
+  claim every world: World {
+    if passes(world, old state.facts, symbols.ranges) and are_bounds(world, lows, old state) {
+      passes(world, state.facts, symbols.ranges)
+    }
+  }
+
   for relation, low in lows {
     if relation.places().size == 2 {
       halves = [Relation { ..relation, minus: none }, Relation { ..relation, plus: none }]
@@ -111,32 +151,107 @@ pub fn join(take states: List<State>, slots: [Slot], edit symbols: Symbols) -> S
   while done < places.size {
     place = copy places[done]
     done += 1
-    if not states.all(state => state.values.has(place)) { continue }
-    value = copy states[0].values[place]
-    if states.all(state => state.values[place] == value) {
-      joined.values[place] = value
-      continue
-    }
-
-    merged = symbols.one_of(states.map(state => copy state.values[place]), place.kind(slots))
+    merged = merged_value(place, states, slots, edit symbols) else continue
+    joined.values[place] = merged
+    if merged == states[0].values[place] { continue }
+    changed.push(place)
     if place.kind(slots) is :address and done <= listed {
       places.append(share_fields(place, merged, edit states, edit symbols))
     }
+  }
 
-    joined.values[place] = merged
-    changed.push(place)
+  joined.holes = common_holes(states, symbols)
+  learn_shared(states, changed, slots, edit joined, symbols)
+  joined
+}
+
+// Returns none unless every path knows what's in the place.
+fn merged_value(place: Place, states: [State], slots: [Slot], edit symbols: Symbols) -> Linear? {
+  // One path's value is never taken for another's. If they differ, the symbol is a new one.
+  claim if result is some(merged) {
+    every path in states {
+      path.values.get(place) is some(own)
+        and (own == merged or merged.as_symbol() == (old symbols.ranges).size)
+    }
+  }
+
+  if not states.all(state => state.values.has(place)) { return none }
+  first = states[0].values[place]
+  if states.all(state => state.values[place] == first) { return first }
+  symbols.one_of(states.map(state => copy state.values[place]), place.kind(slots))
+}
+
+// Whether each place of the merged path has the number that it had on this one.
+spec fn carries_on(world: World, joined: State, path: State) -> Bool {
+  every place, value in joined.values {
+    path.values.get(place) is some(own) and world.value(own) == world.value(value)
+  }
+}
+
+fn learn_shared(
+  states: [State],
+  changed: [Place],
+  slots: [Slot],
+  edit joined: State,
+  symbols: Symbols,
+) {
+  // The harm that must never happen: a check that only some paths made is taken to cover the rest.
+  claim if succeeds {
+    every world: World {
+      every path in states {
+        if passes(world, path.facts, symbols.ranges) and carries_on(world, old joined, path) {
+          passes(world, joined.facts, symbols.ranges)
+        }
+      }
+    }
   }
 
   joined.facts = common_facts(states, symbols_in(joined.values), symbols)
-  joined.holes = common_holes(states, symbols)
   related = relations(changed, joined.values.keys(), states, slots)
-  learn_bounds(
-    Map.of(related, relation => (copy relation, relation.lowest_in(states, symbols))),
-    edit joined,
-    symbols,
-  )
+  lows = lowest_bounds(related, states, symbols)
+  prove every world: World {
+    every path in states {
+      if passes(world, path.facts, symbols.ranges) and carries_on(world, joined, path) {
+        are_bounds(world, lows, joined)
+      }
+    }
+  } by {
+    carries_bounds(lows, joined, states)
+  }
 
-  joined
+  learn_bounds(lows, edit joined, symbols)
+}
+
+proof fn carries_bounds(lows: Map<Relation, Constant>, joined: State, states: [State]) {
+  claim every world: World {
+    every path in states {
+      every relation, _ in lows {
+        if carries_on(world, joined, path) and relation.is_listed_in(joined) {
+          relation.number_in(world, joined) == relation.number_in(world, path)
+        }
+      }
+    }
+  }
+}
+
+fn lowest_bounds(
+  related: [Relation],
+  states: [State],
+  symbols: Symbols,
+) -> Map<Relation, Constant> {
+  claim if succeeds {
+    every world: World {
+      every path in states {
+        every relation, low in result {
+          if passes(world, path.facts, symbols.ranges) { relation.number_in(world, path) >= low }
+        }
+      }
+    }
+  }
+
+  var lows = Map<Relation, Constant>()
+  for relation in related { lows[relation] = relation.lowest_in(states, symbols) }
+  lows
 }
 
 // Afterward, the first path has every cell that they all know, and so does each of the others.
@@ -181,6 +296,14 @@ fn share_fields(
 // If one path knows `length >= 8` and another `length >= 12`, both know the first. Facts about
 // numbers that the function can't get at any more are dropped.
 fn common_facts(states: [State], in_use: Set<Symbol>, symbols: Symbols) -> List<Linear> {
+  claim if succeeds {
+    every world: World {
+      every state in states {
+        if passes(world, state.facts, symbols.ranges) { passes(world, result, symbols.ranges) }
+      }
+    }
+  }
+
   var common = List<Linear>(), seen = Set<List<Term>>()
   for fact in states.flat_map(state => copy state.facts) {
     is_useful = fact.terms.all(term => {
@@ -208,6 +331,14 @@ fn common_holes(states: [State], symbols: Symbols) -> Conditions {
 
 // Returns none if the states know no more than the symbols' ranges say.
 fn shared_bound(sum: Linear, states: [State], symbols: Symbols) -> Constant? {
+  claim if succeeds and result is some(low) {
+    every world: World {
+      every state in states {
+        if passes(world, state.facts, symbols.ranges) { world.value(sum) >= low }
+      }
+    }
+  }
+
   floor = symbols.range_of(sum).low
   var low = facts.unreachable
   for state in states {

@@ -77,6 +77,7 @@ pub fn State.settings(self, symbols: Symbols) -> List<Linear> {
 pub fn State.learn(edit self, fact: Linear, symbols: Symbols) {
   // Nothing is learned that isn't so.
   claim every known in @facts { known == fact or (old @facts).has(known) }
+  claim identical(@values, old @values)
 
   if symbols.range_of(fact).low >= 0 { return }
   if @facts.any(known => facts.is_weaker(fact, known, symbols.ranges)) { return }
