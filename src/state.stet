@@ -86,6 +86,7 @@ pub fn State.learn(edit self, fact: Linear, symbols: Symbols) {
 }
 
 pub fn State.learn_within(edit self, sum: Linear, range: Range, symbols: Symbols) {
+  claim identical(@values, old @values)
   claim every world: World {
     if passes(world, old @facts, symbols.ranges) and range.low <= world.value(sum) <= range.high {
       passes(world, @facts, symbols.ranges)

@@ -13,7 +13,8 @@ import ./conditions { Conditions, make_one_range, overlap }
 import ./facts { Range }
 import ./finding { Finding, Gap }
 import ./guard { Guard, Remedy }
-import ./linear { Constant, Factor, Linear, Symbol, Term }
+import ./integers { is_of_kind }
+import ./linear { Constant, Factor, Linear, Symbol, Term, World }
 import ./memory { Cell, Write }
 import ./merge { Relation }
 import ./reach { Distance, Reach, distances }

@@ -179,6 +179,10 @@ fn first_drifts(entry: State, returns: [State]) -> Map<Place, Drift> {
 }
 
 fn step_between(before: Linear, after: Linear) -> Factor? {
+  claim if result is some(step) {
+    every world: World { world.value(after) == world.value(before) + step }
+  }
+
   if before.terms != after.terms { return none }
   step = after.constant - before.constant
   if step.abs() <= arithmetic.max_factor { Factor(step) } else { none }
@@ -186,6 +190,15 @@ fn step_between(before: Linear, after: Linear) -> Factor? {
 
 // Guesses that what holds on entry, such as `len(b) - offset >= 0`, holds on every pass.
 fn Walk.add_bounds(self, edit guess: Guess, entry: State, returns: [State]) {
+  claim if succeeds {
+    every world: World {
+      if facts.passes(world, entry.facts, @symbols.ranges)
+          and (old guess).has_bounds_in(world, entry) {
+        guess.has_bounds_in(world, entry)
+      }
+    }
+  }
+
   places = guess.drifts.keys()
   changed = places.filter(place => guess.drifts[place] is not :fixed)
   for relation in merge.relations(changed, places, returns, @function.slots) {
@@ -220,23 +233,69 @@ fn Walk.start_of_pass(
       :free =>
         @symbols.one_of([first] + returns.filter_map(state => copy state.values.get(place)), kind)
     }
+  }
+
+  guess.teach(passes, @function.slots, edit start, @symbols)
+  start
+}
+
+// Whether a run keeps the bounds that the guess still has.
+spec fn Guess.has_bounds_in(self, world: World, state: State) -> Bool {
+  every relation, bound in @bounds {
+    if bound.is_kept(relation) { relation.number_in(world, state) >= bound.low }
+  }
+}
+
+fn Guess.teach(self, passes: Linear, slots: [Slot], edit start: State, symbols: Symbols) {
+  // A pass knows no more than what held before the loop, the guess, and the ranges of Go's types.
+  claim if succeeds {
+    every world: World {
+      if facts.passes(world, old start.facts, symbols.ranges)
+          and @has_bounds_in(world, old start)
+          and (if @last_pass is some(last) { world.value(passes) <= last })
+          and are_typed(world, old start.values, slots) {
+        facts.passes(world, start.facts, symbols.ranges)
+      }
+    }
+  }
+
+  for place, drift in @drifts {
+    invariant identical(start.values, old start.values)
+    invariant every world: World {
+      if facts.passes(world, old start.facts, symbols.ranges)
+          and are_typed(world, old start.values, slots) {
+        facts.passes(world, start.facts, symbols.ranges)
+      }
+    }
 
     if drift is :by_steps(_) {
-      start.learn_within(copy start.values[place], range_of_kind(kind), @symbols)
+      start.learn_within(copy start.values[place], range_of_kind(place.kind(slots)), symbols)
     }
   }
 
   var lows = Map<Relation, Constant>()
-  for relation, bound in guess.bounds {
+  for relation, bound in @bounds {
+    invariant every world: World {
+      if @has_bounds_in(world, old start) { merge.are_bounds(world, lows, start) }
+    }
+
     if bound.is_kept(relation) { lows[relation] = bound.low }
   }
 
-  merge.learn_bounds(lows, edit start, @symbols)
+  merge.learn_bounds(lows, edit start, symbols)
 
   // This comes last, as summary.for_all_passes goes by the latest fact. The symbol's range is one
   // wider, or the fact would be dropped for adding nothing.
-  if guess.last_pass is some(last) { start.facts.push(linear.constant(last).minus(passes)) }
-  start
+  if @last_pass is some(last) { start.facts.push(linear.constant(last).minus(passes)) }
+}
+
+spec fn are_typed(world: World, values: Map<Place, Linear>, slots: [Slot]) -> Bool {
+  every place, value in values {
+    match place {
+      :slot(id) => if slots.get(id) is some(slot) { is_of_kind(world.value(value), slot.kind) }
+      :cell(cell) => is_of_kind(world.value(value), cell.kind)
+    }
+  }
 }
 
 // The next pass may begin with a different slice in some place than any that was tried.
@@ -255,20 +314,43 @@ fn Walk.note_other_slices(edit self, start: State, returns: [State]) {
   }
 }
 
-// Returns whether any drift was wrong.
-fn Guess.weaken_drifts(edit self, start: State, returns: [State]) -> Bool {
-  before = copy @drifts
-  @drifts.retain((place, _) => returns.all(state => state.values.has(place)))
-  for place in @drifts.keys() {
-    step = match @drifts[place] {
-      :fixed => 0
-      :by_steps(step) => step
-      :free => continue
-    }
+// Whether a pass from `start` to `end` has moved the place as its drift says.
+spec fn has_drifted(world: World, place: Place, drift: Drift, start: State, end: State) -> Bool {
+  if drift is :free { return true }
+  before = start.values.get(place) else return false
+  after = end.values.get(place) else return false
+  world.value(after) - world.value(before) == if drift is :by_steps(step) { step } else { 0 }
+}
 
-    if returns.any(state => step_between(start.values[place], state.values[place]) != step) {
-      @drifts[place] = :free
+fn Drift.is_right(self, place: Place, start: State, ends: [State]) -> Bool {
+  claim if result {
+    every world: World {
+      every end in ends { has_drifted(world, place, self, start, end) }
     }
+  }
+
+  step = match self {
+    :fixed => 0
+    :by_steps(step) => step
+    :free => return true
+  }
+
+  ends.all(end => step_between(start.values[place], end.values[place]) == step)
+}
+
+// Returns whether any drift was wrong.
+fn Guess.weaken_drifts(edit self, start: State, ends: [State]) -> Bool {
+  claim result == (@drifts != old @drifts)
+  claim every world: World {
+    every place, drift in @drifts {
+      every end in ends { has_drifted(world, place, drift, start, end) }
+    }
+  }
+
+  before = copy @drifts
+  @drifts.retain((place, _) => ends.all(state => state.values.has(place)))
+  for place, edit drift in @drifts {
+    if not drift.is_right(place, start, ends) { drift = :free }
   }
 
   drifts = @drifts
@@ -278,11 +360,25 @@ fn Guess.weaken_drifts(edit self, start: State, returns: [State]) -> Bool {
 
 // Returns whether any bound was wrong. A bound tries zero before anything lower, since "the offset
 // is inside the slice" is the usual thing that a loop keeps true.
-fn Guess.weaken_bounds(edit self, returns: [State], symbols: Symbols) -> Bool {
+fn Guess.weaken_bounds(edit self, ends: [State], symbols: Symbols) -> Bool {
+  // The harm that must never happen: a bound that one pass can break is trusted in the next.
+  claim if succeeds and not result {
+    every world: World {
+      every end in ends {
+        if facts.passes(world, end.facts, symbols.ranges) { (old self).has_bounds_in(world, end) }
+      }
+    }
+  }
+
+  // What held on entry still does.
+  claim every world: World, entry: State {
+    if (old self).has_bounds_in(world, entry) { @has_bounds_in(world, entry) }
+  }
+
   var has_changed = false
   for relation, edit bound in @bounds {
     if not bound.is_kept(relation) { continue }
-    low = relation.lowest_in(returns, symbols)
+    low = relation.lowest_in(ends, symbols)
     if low >= bound.low { continue }
     bound = Bound { low: min(low, 0), retreats: bound.retreats + 1 }
     has_changed = true

@@ -21,10 +21,20 @@ fn Walk.likely_limits(self, passes: Linear) -> List<Limit> {
 }
 
 // Whether no path comes back from the last pass that a limit allows.
-fn Walk.is_limit(self, limit: Limit, passes: Linear, returns: [State]) -> Bool {
+fn Walk.is_limit(self, limit: Limit, passes: Linear, ends: [State]) -> Bool {
+  claim if succeeds and result {
+    every world: World {
+      every end in ends {
+        if facts.passes(world, end.facts, @symbols.ranges) {
+          not (0 <= world.value(limit.room) - limit.step * world.value(passes) < limit.step)
+        }
+      }
+    }
+  }
+
   left = limit.room.minus(passes.times(limit.step))
   is_last = [left, linear.constant(limit.step - 1).minus(left)]
-  returns.all(state => state.assuming(is_last, @symbols) is none)
+  ends.all(state => state.assuming(is_last, @symbols) is none)
 }
 
 // This is only a guess, so it may go by the holes, where `i != 3` is left after an inner loop.
@@ -41,9 +51,19 @@ fn Walk.likely_last_pass(self, passes: Linear, returns: [State]) -> Constant? {
 }
 
 // Returns whether the last pass was wrong.
-fn Guess.weaken_last_pass(edit self, passes: Linear, returns: [State], symbols: Symbols) -> Bool {
+fn Guess.weaken_last_pass(edit self, passes: Linear, ends: [State], symbols: Symbols) -> Bool {
+  claim if succeeds and not result and old @last_pass is some(last) {
+    every world: World {
+      every end in ends {
+        if facts.passes(world, end.facts, symbols.ranges) { world.value(passes) < last }
+      }
+    }
+  }
+
+  claim if succeeds and result { @last_pass is none }
+
   last = @last_pass else return false
-  if returns.all(state => state.highest(passes, symbols) < last) { return false }
+  if ends.all(state => state.highest(passes, symbols) < last) { return false }
   @last_pass = none
   true
 }
