@@ -230,14 +230,20 @@ fn cancel(lower: Row, upper: Row, symbol: Symbol) -> Row {
 }
 
 // Divides a fact by its common factor.
-pub fn tightened(fact: Linear) -> Linear { reduced(Row { weight: 0, sum: fact }).sum }
+pub fn tightened(fact: Linear) -> Linear {
+  claim every world: World { (world.value(result) >= 0) == (world.value(fact) >= 0) }
+
+  reduced(Row { weight: 0, sum: fact }).sum
+}
 
 // Divides a row by its common factor. The symbols are whole numbers, so `4 * n - 1 >= 0` becomes
 // `n - 1 >= 0`, which says more.
 fn reduced(row: Row) -> Row {
   claim every world: World, target: Linear {
-    if holds(world, row, target) { holds(world, result, target) }
+    holds(world, row, target) == holds(world, result, target)
   }
+
+  claim if row.weight == 0 { result.weight == 0 }
 
   divisor = common_factor(row)
   if divisor <= 1 { return row }

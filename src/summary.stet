@@ -3,7 +3,7 @@ import ./bounds { Demand }
 import ./code { Function, Site }
 import ./facts
 import ./finding { Finding, Gap, Subject }
-import ./linear { Linear, Symbol, Term }
+import ./linear { Linear, Symbol, Term, World }
 import ./merge
 import ./reach { Reach }
 import ./state { State, symbols_in }
@@ -29,6 +29,26 @@ pub data Need {
   culprit: Finding?,
 }
 
+spec fn all_hold(world: World, conditions: [Linear]) -> Bool {
+  every fact in conditions { world.value(fact) >= 0 }
+}
+
+// Whether a run that gets to a read, as it does if the conditions hold, has enough bytes for it.
+pub spec fn is_met(world: World, conditions: [Linear], margin: Linear) -> Bool {
+  if all_hold(world, conditions) { world.value(margin) >= 0 }
+}
+
+spec fn are_met(world: World, needs: [Need]) -> Bool {
+  every need in needs { is_met(world, need.conditions, need.demand.margin) }
+}
+
+// No loop goes round a negative number of times.
+spec fn counts_passes(world: World, symbols: Symbols) -> Bool {
+  every symbol, details in symbols.details {
+    if details.origin is :passes { world.number(symbol) >= 0 }
+  }
+}
+
 // A gap that's reported at a call, if at all. It became part of the need that has these terms.
 pub data PassedUp { terms: List<Term>, finding: Finding }
 
@@ -44,6 +64,17 @@ pub data Summary {
   uses: Set<SummaryId> = Set(),  // the summaries that its own calls were followed through
 }
 
+// Whether a gap is reported, or else is closed in every call that meets the needs. Outside code
+// meets none.
+pub spec fn Summary.deals_with(self, gap: Gap, is_exposed: Bool, symbols: Symbols) -> Bool {
+  (any found in @uncovered { is_reported_alike(found, gap.culprit else gap.finding) })
+    or (not is_exposed and every world: World {
+      if counts_passes(world, symbols) and are_met(world, @needs) {
+        is_met(world, gap.facts, gap.margin)
+      }
+    })
+}
+
 pub fn summarize(
   function: Function,
   is_exposed: Bool,
@@ -52,6 +83,11 @@ pub fn summarize(
   take ends: List<State>,
   edit symbols: Symbols,
 ) -> Summary {
+  // The harm that must never happen: a read is neither reported nor left for the callers to cover.
+  claim if succeeds {
+    every gap in gaps { result.deals_with(gap, is_exposed, symbols) }
+  }
+
   var summary = Summary {
     assumptions,
     needs: [],
@@ -60,31 +96,56 @@ pub fn summarize(
   }
 
   skippable = function.skippable_steps()
-  var all_drafts = drafts(gaps, assumptions, symbols)
-  for edit draft in all_drafts {
-    draft.conditions.retain(fact => not summary.asks_for(fact, symbols))
-    gap = draft.gap
-    var need = draft.need(skippable[gap.finding.step], symbols)
-    is_settled = symbols.is_input(need.demand.margin)
-
-    // A plain need asks for more than a conditional one, but any number of them merge into one.
-    if summary.is_crowded()
-        and is_settled
-        and not symbols.is_from_record(need.demand.margin)
-        and summary.find_alike(need) is none {
-      need = Need { ..need, conditions: [], culprit: none }
+  all = drafts(gaps, assumptions, symbols)
+  for at, draft in all {
+    invariant every gap in gaps {
+      every done in all[..at] {
+        if done.covers(gap, symbols) { summary.deals_with(gap, is_exposed, symbols) }
+      }
     }
 
-    is_passed_up = summary.needs.size < max_needs and (gap.culprit is none or is_settled)
-    if is_exposed or not is_passed_up { summary.uncovered.push(gap.reported()) }
-    if is_passed_up and not is_exposed and need.culprit is none {
-      summary.passed_up.push(PassedUp { terms: need.demand.margin.terms, finding: gap.finding })
-    }
-
-    if is_passed_up and not (is_exposed and need.culprit is not none) { summary.add(need) }
+    summary.take_on(draft, is_exposed, skippable[draft.gap.finding.step], symbols)
   }
 
   summary
+}
+
+// Passes a need up to the callers, or reports it, or both.
+fn Summary.take_on(
+  edit self,
+  take draft: Draft,
+  is_exposed: Bool,
+  is_skippable: Bool,
+  symbols: Symbols,
+) {
+  claim if succeeds {
+    every gap: Gap {
+      if (old self).deals_with(gap, is_exposed, symbols) or (old draft).covers(gap, symbols) {
+        @deals_with(gap, is_exposed, symbols)
+      }
+    }
+  }
+
+  draft.conditions.retain(fact => not @asks_for(fact, symbols))
+  gap = draft.gap
+  var need = draft.need(is_skippable, symbols)
+  is_settled = symbols.is_input(need.demand.margin)
+
+  // A plain need asks for more than a conditional one, but any number of them merge into one.
+  if @is_crowded()
+      and is_settled
+      and not symbols.is_from_record(need.demand.margin)
+      and @find_alike(need) is none {
+    need = Need { ..need, conditions: [], culprit: none }
+  }
+
+  is_passed_up = @needs.size < max_needs and (gap.culprit is none or is_settled)
+  if is_exposed or not is_passed_up { @uncovered.push(gap.reported()) }
+  if is_passed_up and not is_exposed and need.culprit is none {
+    @passed_up.push(PassedUp { terms: need.demand.margin.terms, finding: gap.finding })
+  }
+
+  if is_passed_up and not (is_exposed and need.culprit is not none) { @add(need) }
 }
 
 // Getting through a loop shows that the slice had enough bytes for it. Callers have to see to that
@@ -106,6 +167,10 @@ fn Summary.is_crowded(self) -> Bool { @needs.size >= max_conditional_needs }
 // Finds a need that this one can merge with. They have to be reported at the same place, and while
 // there's room, to differ only in their number of bytes.
 fn Summary.find_alike(self, need: Need) -> Size? {
+  claim if result is some(at) {
+    at < @needs.size and @needs[at].demand.margin.terms == need.demand.margin.terms
+  }
+
   @needs.find_last_where(other => {
     other.demand.margin.terms == need.demand.margin.terms
       and other.culprit?.subject() == need.culprit?.subject()
@@ -117,6 +182,13 @@ fn Summary.find_alike(self, need: Need) -> Size? {
 
 // Of two needs that are alike, the larger covers both.
 fn Summary.add(edit self, take need: Need) {
+  claim identical(@uncovered, old @uncovered)
+  claim every world: World {
+    if are_met(world, @needs) {
+      are_met(world, old @needs) and is_met(world, old need.conditions, old need.demand.margin)
+    }
+  }
+
   at = @find_alike(need) else return @needs.push(need)
   conditions = need.conditions.filter(fact => @needs[at].conditions.has(fact))
   if need.demand.margin.constant < @needs[at].demand.margin.constant { @needs[at] = need }
@@ -126,37 +198,82 @@ fn Summary.add(edit self, take need: Need) {
 // A need on its way to being worked out, from one gap or from several that are alike.
 data Draft { gap: Gap, margin: Linear, conditions: List<Linear>, has_lost_conditions: Bool = false }
 
+spec fn is_reported_alike(a: Finding, b: Finding) -> Bool {
+  a.function == b.function and a.step == b.step
+}
+
+// Whether it's reported where the gap would be, and meeting it closes the gap.
+spec fn Draft.covers(self, gap: Gap, symbols: Symbols) -> Bool {
+  is_reported_alike(@gap.culprit else @gap.finding, gap.culprit else gap.finding)
+    and every world: World {
+      if counts_passes(world, symbols) and is_met(world, @conditions, @margin) {
+        is_met(world, gap.facts, gap.margin)
+      }
+    }
+}
+
 // Paths to one read that differ only in what the record holds ask the same of the caller, so
 // they're merged. One call may lead to many reads, which each have their own culprit.
 fn drafts(gaps: [Gap], assumptions: [Linear], symbols: Symbols) -> List<Draft> {
+  claim every gap in gaps {
+    any draft in result { draft.covers(gap, symbols) }
+  }
+
   var all = List<Draft>(), positions = Map<(Subject, Subject?, Linear, List<Linear>), Size>()
-  for gap in gaps {
-    settled = for_all_passes(gap.margin, gap.facts, symbols) catch _ { none }
-    margin = settled else gap.margin
-    if not symbols.is_input(margin) {
+  for done, gap in gaps {
+    invariant every earlier in gaps[..done] {
+      any draft in all { draft.covers(earlier, symbols) }
+    }
+
+    invariant every key, at in positions {
+      at < all.size
+        and key.0 == all[at].gap.finding.subject()
+        and key.1 == all[at].gap.culprit?.subject()
+        and key.2 == all[at].margin
+    }
+
+    draft = settled_draft(gap, assumptions, symbols) else {
       all.push(Draft { gap, margin: gap.margin, conditions: gap.facts })
       continue
     }
 
-    conditions = gap.facts.filter(fact => symbols.is_input(fact) and not assumptions.has(fact))
     key = (
       gap.finding.subject(),
       gap.culprit?.subject(),
-      copy margin,
-      conditions.filter(fact => not symbols.is_from_record(fact)),
+      copy draft.margin,
+      draft.conditions.filter(fact => not symbols.is_from_record(fact)),
     )
+
     if positions.get(key) is some(at) {
-      edit draft = all[at]
-      if draft.conditions != conditions { draft.has_lost_conditions = true }
-      draft.conditions.retain(fact => conditions.has(fact))
-      draft.gap.finding.shortfall = max(draft.gap.finding.shortfall, gap.finding.shortfall)
+      all[at].absorb(draft)
     } else {
       positions[key] = all.size
-      all.push(Draft { gap, margin, conditions })
+      all.push(draft)
     }
   }
 
   all
+}
+
+// Returns none if the margin can't be put in terms of what the caller passes.
+fn settled_draft(gap: Gap, assumptions: [Linear], symbols: Symbols) -> Draft? {
+  claim if result is some(draft) { draft.gap == gap and draft.covers(gap, symbols) }
+
+  settled = for_all_passes(gap.margin, gap.facts, symbols) catch _ { none }
+  margin = settled else gap.margin
+  if not symbols.is_input(margin) { return none }
+  conditions = gap.facts.filter(fact => symbols.is_input(fact) and not assumptions.has(fact))
+  Draft { gap, margin, conditions }
+}
+
+fn Draft.absorb(edit self, other: Draft) {
+  claim @margin == old @margin and @gap.culprit == old @gap.culprit
+  claim @gap.finding.subject() == (old self).gap.finding.subject()
+  claim every fact in @conditions { (old @conditions).has(fact) and other.conditions.has(fact) }
+
+  if @conditions != other.conditions { @has_lost_conditions = true }
+  @conditions.retain(fact => other.conditions.has(fact))
+  @gap.finding.shortfall = max(@gap.finding.shortfall, other.gap.finding.shortfall)
 }
 
 fn Draft.need(self, is_skippable: Bool, symbols: Symbols) -> Need {
@@ -173,6 +290,14 @@ fn Draft.need(self, is_skippable: Bool, symbols: Symbols) -> Need {
 // Returns a margin that doesn't count any loop's passes, and is enough for all of them. For
 // `b[2*i+1]` while `i < n`, that's `len(b) - 2*n`.
 pub fn for_all_passes(margin: Linear, known: [Linear], symbols: Symbols) -> Linear? {
+  claim if succeeds and result is some(enough) {
+    every world: World {
+      if counts_passes(world, symbols) and all_hold(world, known) and world.value(enough) >= 0 {
+        world.value(margin) >= 0
+      }
+    }
+  }
+
   term = margin.terms.last_where(term => symbols.details[term.symbol].origin is :passes)
     else return margin
   limit = if term.factor > 0 {
@@ -182,7 +307,9 @@ pub fn for_all_passes(margin: Linear, known: [Linear], symbols: Symbols) -> Line
   }
 
   // The margin is at least this divided by a positive number, because the limit is at least zero.
-  rest = linear.combine(limit.factor_of(term.symbol).abs(), margin, -term.factor.abs(), limit)
+  times = limit.factor_of(term.symbol).abs()
+  if times == 0 { panic("a loop's limit has its passes in it") }
+  rest = linear.combine(times, margin, -term.factor.abs(), limit)
   for_all_passes(facts.tightened(rest), known, symbols)
 }
 
