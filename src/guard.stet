@@ -1,5 +1,6 @@
 // Builds the length check that protects a run of reads.
-import ./linear { Linear, Term }
+import ./facts { passes }
+import ./linear { Linear, Term, World }
 import ./spelling
 import ./symbols { Symbols }
 
@@ -19,9 +20,26 @@ pub fn Guard.is_hopeless(self) -> Bool { @margins.any(margin => margin.terms.is_
 
 // Returns false if a margin has something in it that has no name.
 pub fn Guard.add(edit self, margins: [Linear], may_overflow: Bool, symbols: Symbols) -> Bool {
+  // A record that passes the check has these margins, and all that it had before.
+  claim if succeeds and result {
+    every world: World {
+      if passes(world, @margins, symbols.ranges) {
+        passes(world, margins, symbols.ranges) and passes(world, old @margins, symbols.ranges)
+      }
+    }
+  }
+
   if may_overflow { @may_overflow = true }
   limits = if may_overflow { margins.flat_map(margin => limits_for(margin, symbols)) } else { [] }
-  for margin in limits + margins {
+  wanted = limits + margins
+  for done, margin in wanted {
+    invariant every world: World {
+      if passes(world, @margins, symbols.ranges) {
+        passes(world, wanted[..done], symbols.ranges)
+          and passes(world, old @margins, symbols.ranges)
+      }
+    }
+
     if symbols.range_of(margin).low >= 0 { continue }
     if spelling.sum_text(margin, symbols) is none { return false }
     alike = @margins.find_where(other => {

@@ -29,7 +29,7 @@ pub data Need {
   culprit: Finding?,
 }
 
-spec fn all_hold(world: World, conditions: [Linear]) -> Bool {
+pub spec fn all_hold(world: World, conditions: [Linear]) -> Bool {
   every fact in conditions { world.value(fact) >= 0 }
 }
 

@@ -10,10 +10,33 @@ data Binding {
   bound: Map<Symbol, Linear> = Map(),
 }
 
+// Whether the callee's run is the one that this run of the caller starts.
+spec fn Binding.links(self, caller: World, callee: World) -> Bool {
+  every symbol, value in @bound { callee.number(symbol) == caller.value(value) }
+}
+
+spec fn Binding.keeps(self, earlier: Binding) -> Bool {
+  every symbol, value in earlier.bound { @bound.get(symbol) == value }
+}
+
 // The state has to be the caller's from before the call.
 fn Binding.translate(edit self, sum: Linear, edit state: State, edit symbols: Symbols) -> Linear {
+  claim @keeps(old self)
+  claim if succeeds {
+    every caller: World, callee: World {
+      if @links(caller, callee) { caller.value(result) == callee.value(sum) }
+    }
+  }
+
   var total = linear.constant(sum.constant)
-  for term in sum.terms {
+  for at, term in sum.terms {
+    invariant @keeps(old self)
+    invariant every caller: World, callee: World {
+      if @links(caller, callee) {
+        caller.value(total) == callee.total(sum.terms[..at]) + sum.constant
+      }
+    }
+
     if not @bound.has(term.symbol) {
       value = @value_of(term.symbol, edit state, edit symbols)
       @bound[term.symbol] = value
@@ -26,6 +49,8 @@ fn Binding.translate(edit self, sum: Linear, edit state: State, edit symbols: Sy
 }
 
 fn Binding.value_of(edit self, symbol: Symbol, edit state: State, edit symbols: Symbols) -> Linear {
+  claim @keeps(old self)
+
   details = @callee_symbols.details[symbol]
   match details.origin {
     :parameter(slot) => @arguments[@callee.parameters.find(slot) else panic("it's a parameter")]
@@ -94,6 +119,8 @@ fn pointee(pointer: Str) -> Text {
 }
 
 fn Binding.cell(edit self, cell: Cell, edit state: State, edit symbols: Symbols) -> Cell {
+  claim @keeps(old self)
+
   Cell { ..cell, address: @translate(cell.address, edit state, edit symbols) }
 }
 
@@ -104,7 +131,26 @@ fn Binding.facts(
   edit state: State,
   edit symbols: Symbols,
 ) -> List<Linear> {
-  facts.filter_map(fact => @translate(fact, edit state, edit symbols) catch _ { none })
+  claim @keeps(old self)
+  claim every caller: World, callee: World {
+    if @links(caller, callee) and summary.all_hold(callee, facts) {
+      summary.all_hold(caller, result)
+    }
+  }
+
+  var own = List<Linear>()
+  for fact in facts {
+    invariant @keeps(old self)
+    invariant every caller: World, callee: World {
+      if @links(caller, callee) and summary.all_hold(callee, facts) {
+        summary.all_hold(caller, own)
+      }
+    }
+
+    own.push(@translate(fact, edit state, edit symbols) catch _ { continue })
+  }
+
+  own
 }
 
 fn Binding.value(
@@ -114,6 +160,8 @@ fn Binding.value(
   edit state: State,
   edit symbols: Symbols,
 ) -> Linear {
+  claim @keeps(old self)
+
   value: Linear? = @translate(sum, edit state, edit symbols) catch _ { none }
   if value is some(known) and arithmetic.is_manageable(known) {
     known
@@ -295,16 +343,23 @@ fn Walk.check_need(
   edit binding: Binding,
   edit state: State,
 ) {
-  margin = binding.translate(need.demand.margin, edit state, edit @symbols) catch _ {
-    @symbols.unknown(:int)
+  // The harm that must never happen: a call leaves no gap, though its helper can run short.
+  claim if succeeds and @gaps.size == (old @gaps).size {
+    every caller: World, callee: World {
+      if binding.links(caller, callee) and facts.passes(caller, state.facts, @symbols.ranges) {
+        summary.is_met(callee, need.conditions, need.demand.margin)
+      }
+    }
   }
 
-  if state.implies(margin, @symbols) { return }
+  own: Linear? = binding.translate(need.demand.margin, edit state, edit @symbols) catch _ { none }
+  if own is some(margin) and state.implies(margin, @symbols) { return }
 
   conditions = binding.facts(need.conditions, edit state, edit @symbols)
   reaching = State { facts: state.facts }.assuming(conditions, @symbols) else return
-  if reaching.implies(margin, @symbols) { return }
+  if own is some(margin) and reaching.implies(margin, @symbols) { return }
 
+  margin = own else @symbols.unknown(:int)
   var gap = @gap(at, call.site, Demand { fault: need.demand.fault, margin }, reaching)
   gap.finding.cause = need.read
   gap.finding.callee_margin = need.demand.margin
