@@ -28,12 +28,16 @@ pub data State {
 
 pub fn State.unknown() -> State { State { has_forgotten: true } }
 
-// Returns whether the other path had written anything that this one hadn't.
-pub fn State.add_writes_of(edit self, other: State) -> ignorable Bool {
-  before = (@writes.size, @has_forgotten)
+// Whether this path allows for every store that the other has made.
+pub fn State.has_writes_of(self, other: State) -> Bool {
+  (@has_forgotten or not other.has_forgotten) and other.writes.all(write => @writes.has(write))
+}
+
+pub fn State.add_writes_of(edit self, other: State) {
+  claim @has_writes_of(other) and @has_writes_of(old self)
+
   for write in other.writes { @writes.push_unique(write) }
   if other.has_forgotten { @has_forgotten = true }
-  before != (@writes.size, @has_forgotten)
 }
 
 pub fn State.implies(self, goal: Linear, symbols: Symbols) -> Bool {
@@ -88,8 +92,9 @@ pub fn State.learn(edit self, fact: Linear, symbols: Symbols) {
 pub fn State.learn_within(edit self, sum: Linear, range: Range, symbols: Symbols) {
   claim identical(@values, old @values)
   claim every world: World {
-    if passes(world, old @facts, symbols.ranges) and range.low <= world.value(sum) <= range.high {
-      passes(world, @facts, symbols.ranges)
+    if (every fact in old @facts { world.value(fact) >= 0 })
+        and range.low <= world.value(sum) <= range.high {
+      every fact in @facts { world.value(fact) >= 0 }
     }
   }
 
@@ -100,6 +105,16 @@ pub fn State.learn_within(edit self, sum: Linear, range: Range, symbols: Symbols
 // After each sized field, an offset has one more term, and the work grows as the cube of that. So a
 // long sum is given a symbol of its own, which takes its place in all that the path knows.
 pub fn State.shortened(edit self, take sum: Linear, kind: Kind, edit symbols: Symbols) -> Linear {
+  // With the sum's number for its symbol, the facts stay true and the values stay as they were.
+  claim if succeeds {
+    every world: World {
+      if world.value(result) == world.value(old sum)
+          and passes(world, old @facts, old symbols.ranges) {
+        (every fact in @facts { world.value(fact) >= 0 }) and are_same(world, old @values, @values)
+      }
+    }
+  }
+
   if sum.terms.size <= max_stored_terms { return sum }
 
   range = Range { low: @lowest(sum, symbols), high: @highest(sum, symbols) }
@@ -111,8 +126,18 @@ pub fn State.shortened(edit self, take sum: Linear, kind: Kind, edit symbols: Sy
   short
 }
 
+spec fn are_same(world: World, before: Map<Place, Linear>, after: Map<Place, Linear>) -> Bool {
+  every place, value in after {
+    before.get(place) is some(own) and world.value(own) == world.value(value)
+  }
+}
+
 // Adding or subtracting something that's zero leaves the value as it was.
 fn shorten(edit sum: Linear, zero: Linear) {
+  claim every world: World {
+    if world.value(zero) == 0 { world.value(sum) == world.value(old sum) }
+  }
+
   for other in take [sum.minus(zero), sum.plus(zero)] {
     if other.terms.size < sum.terms.size { sum = other }
   }

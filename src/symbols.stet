@@ -21,6 +21,10 @@ pub data Limit { step: Step, room: Linear }
 type Step = Factor where it > 0
 
 pub fn Limit.last_pass(self) -> Constant? {
+  claim if result is some(last) {
+    @room.terms.is_empty() and 0 <= @step * last <= @room.constant < @step * (last + 1)
+  }
+
   room = try @room.as_constant()
   if room >= 0 { room / @step } else { none }
 }

@@ -132,14 +132,9 @@ fn Walk.follow_passes(edit self, from: Size, to: Size, first: State) -> Limit? {
       continue
     }
 
-    has_new_drifts = guess.weaken_drifts(start, returns)
-    var is_settled = not has_new_drifts and not guess.weaken_bounds(returns, @symbols)
-    if guess.weaken_last_pass(passes, returns, @symbols) { is_settled = false }
-    for state in returns {
-      if entry.add_writes_of(state) { is_settled = false }
-    }
-
-    if not is_settled { continue }
+    verdict = guess.weaken(start, passes, returns, edit entry, @symbols)
+    has_new_drifts = verdict is :wrong_drifts
+    if verdict is not :right { continue }
     @note_other_slices(start, returns)
     last = guess.last_pass else {
       limit = try @limit_from_before(passes, entry, returns)
@@ -314,6 +309,40 @@ fn Walk.note_other_slices(edit self, start: State, returns: [State]) {
   }
 }
 
+type Verdict = right | wrong_drifts | wrong
+
+// Holds the guess up to the paths that come back from a pass, and gives up what they break.
+fn Guess.weaken(
+  edit self,
+  start: State,
+  passes: Linear,
+  ends: [State],
+  edit entry: State,
+  symbols: Symbols,
+) -> Verdict {
+  // The harm that must never happen: what one pass can undo is trusted in the next.
+  claim if succeeds and result is :right {
+    every world: World {
+      every end in ends {
+        if facts.passes(world, end.facts, symbols.ranges) {
+          (old entry).has_writes_of(end)
+            and (old self).has_bounds_in(world, end)
+            and (if old @last_pass is some(last) { world.value(passes) < last })
+            and every place, drift in old @drifts { has_drifted(world, place, drift, start, end) }
+        }
+      }
+    }
+  }
+
+  has_new_drifts = @weaken_drifts(start, ends)
+  has_new_bounds = not has_new_drifts and @weaken_bounds(ends, symbols)
+  has_no_last = @weaken_last_pass(passes, ends, symbols)
+  has_new_writes = ends.any(end => not entry.has_writes_of(end))
+  for end in ends { entry.add_writes_of(end) }
+  if has_new_drifts { return :wrong_drifts }
+  if has_new_bounds or has_no_last or has_new_writes { :wrong } else { :right }
+}
+
 // Whether a pass from `start` to `end` has moved the place as its drift says.
 spec fn has_drifted(world: World, place: Place, drift: Drift, start: State, end: State) -> Bool {
   if drift is :free { return true }
@@ -340,7 +369,8 @@ fn Drift.is_right(self, place: Place, start: State, ends: [State]) -> Bool {
 
 // Returns whether any drift was wrong.
 fn Guess.weaken_drifts(edit self, start: State, ends: [State]) -> Bool {
-  claim result == (@drifts != old @drifts)
+  claim @last_pass == old @last_pass
+  claim if not result { @drifts == old @drifts and identical(@bounds, old @bounds) }
   claim every world: World {
     every place, drift in @drifts {
       every end in ends { has_drifted(world, place, drift, start, end) }
@@ -353,15 +383,16 @@ fn Guess.weaken_drifts(edit self, start: State, ends: [State]) -> Bool {
     if not drift.is_right(place, start, ends) { drift = :free }
   }
 
+  if @drifts == before { return false }
   drifts = @drifts
   @bounds.retain((relation, _) => relation.places().all(place => drifts.has(place)))
-  @drifts != before
+  true
 }
 
 // Returns whether any bound was wrong. A bound tries zero before anything lower, since "the offset
 // is inside the slice" is the usual thing that a loop keeps true.
 fn Guess.weaken_bounds(edit self, ends: [State], symbols: Symbols) -> Bool {
-  // The harm that must never happen: a bound that one pass can break is trusted in the next.
+  claim @last_pass == old @last_pass
   claim if succeeds and not result {
     every world: World {
       every end in ends {
