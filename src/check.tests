@@ -130,6 +130,52 @@ test "a reader that remembers its error is followed" {
   expect uncovered(source.replace("CHECK", "true")) == ["binary.BigEndian.Uint16(b) by 2"]
 }
 
+test "a helper that may change anything undoes its caller's checks" {
+  source = """
+    var hook func()
+    func step(r *reader, n int) \{ BODY }
+    func Decode(r *reader, n int) \{ if len(r.buf) > 0 \{ step(r, n); _ = r.buf[0] } }
+    """
+
+  expect uncovered(source.replace("BODY", "r.at++")) == []
+  many_paths = "if n&1 != 0 \{ n++ }; ".repeat(4)
+  body = each(
+    "hook()",
+    "if n < 0 \{ n++ } else \{ hook() }; {many_paths}",
+    "for i := range n \{ if i == 5 \{ hook() } }",
+  )
+  expect uncovered(source.replace("BODY", body)) == ["r.buf[0] by 1"]
+}
+
+test "so does a call in a recursion" {
+  expect uncovered("""
+    func Decode(r *reader, n int) \{
+      if n == 0 \{ r.buf = nil; return }
+      if len(r.buf) > 0 \{ Decode(r, n-1); _ = r.buf[0] }
+    }
+    """)
+    == ["r.buf[0] by 1"]
+}
+
+test "an offset has to be in range on every path to a helper that relies on that" {
+  source = """
+    func from(b []byte, i int) \{ for i+1 < len(b) \{ i += 2 + int(b[i]) } }
+    func Decode(b []byte, flag bool) \{ at := 0; if flag \{ at = FIRST } else \{ at = SECOND }; from(b, at) }
+    """
+
+  expect uncovered(source.replace("FIRST", "1").replace("SECOND", "2")) == []
+  (first, second) = each(("1", "-1"), ("-1", "1"))
+  expect uncovered(source.replace("FIRST", first).replace("SECOND", second)).size == 1
+}
+
+test "two objects that a helper makes are apart" {
+  expect uncovered("""
+    func fresh(b []byte) *reader \{ return &reader\{buf: b} }
+    func Decode(b []byte) \{ r, q := fresh(nil), fresh([]byte\{1}); _ = q.buf[0]; _ = r.buf[0] }
+    """)
+    == ["r.buf[0] by 1"]
+}
+
 test "a helper can't promise what a deferred call may undo" {
   helper = `func has(b []byte) (ok bool) { DEFER; return len(b) > 0 }; `
   source = helper + `func Decode(b []byte) { if has(b) { _ = b[0] } }`

@@ -50,6 +50,12 @@ test "a loop keeps track of fields" {
   expect uncovered_in(body) == ["r.buf[r.at] by 1"]
 }
 
+test "a store in a later pass undoes a check for the passes after it" {
+  body = `if len(b) < 1 || len(b) <= int(b[0]) { return }; for i := range n { _ = b[b[0]]; if i == 5 { CHANGE } }`
+  expect uncovered_in(body.replace("CHANGE", "r.at++")) == []
+  expect uncovered_in(body.replace("CHANGE", "b[0] = 255")) == ["b[b[0]] by 255"]
+}
+
 test "a fixed loop may forget a field in a later pass" {
   expect uncovered_in(
     `r.at = 0; for i := range 3 { if i == 1 { fmt.Print(r) }; n++ }; _ = b[r.at:]`
@@ -69,6 +75,9 @@ test "a field's check survives a merge of paths on which its pointer differs" {
   many_paths = `if n&1 != 0 { n++ }; `.repeat(5)
   body = "if flag \{ r, other = other, r }; if len(r.buf) < 4 \{ return }; {many_paths}"
   expect uncovered_in(body + "_ = r.buf[3]; _ = r.buf[4]") == ["r.buf[4] by 1"]
+  expect uncovered_in(
+    "if len(r.buf) < 4 \{ return }; if flag \{ r = other }; {many_paths}_ = r.buf[0]"
+  ) == ["r.buf[0] by 1"]
   expect uncovered_in(body + "_ = other.buf[0]") == ["other.buf[0] by 1"]
   expect uncovered_in(body + "other.buf = nil; _ = r.buf[0]") == ["r.buf[0] by 1"]
 }

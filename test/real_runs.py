@@ -12,7 +12,7 @@ import re
 import subprocess
 import sys
 
-from decoders import HARNESS, decoders, pick
+from decoders import HARNESS, condition, decoders, named_slice, pick, simple
 
 NUMBERS = ["n", "at", "int(size)", "int(wide)", "len(b)", "len(c)", "len(r.buf)", "len(q.buf)", "r.at", "q.at"]
 FLAGS = ["ok", "r.failed", "c == nil"]
@@ -36,6 +36,30 @@ func note(point int, values ...int) {
 """
 
 
+HELPERS = [
+    "var hooks = []func(*reader){func(r *reader) { r.at, r.buf = 7, r.buf[:len(r.buf)/2] }}",
+    "func fresh(b []byte) *reader { return &reader{buf: b} }",
+    "func skip(b []byte, at int) int { for at < len(b) { tick(); at += 1 + int(b[at]) }; return at }",
+    "func drain(r *reader, k int) int { if k <= 0 { r.at = 5; return 0 }; r.at = 1; drain(r, k-1); return r.at }",
+]
+
+
+def rare_statement():
+    """What the decoders never have by themselves."""
+    late = lambda: f"if i == {pick(0, 1, 2)} {{ {pick(lambda: simple([]).replace('drop()', 'n++'), 'hooks[0](r)', 'break')} }}"
+    return pick(
+        narrow_arithmetic, narrow_arithmetic, narrow_arithmetic,
+        lambda: f"if {condition(0)} {{ hooks[0]({pick('r', 'q')}) }}",
+        lambda: f"{pick('r', 'q')} = fresh({named_slice()})",
+        lambda: f"r, q = fresh(b), fresh({named_slice()})",
+        lambda: f"at = skip({named_slice()}, {pick('at', 'n', '1')})",
+        lambda: f"n = drain({pick('r', 'q')}, {pick(0, 1, 2)})",
+        lambda: f"if len(b) > 9 {{ at = {' + '.join(f'int(b[{i}]&1)' for i in range(10))} }}",
+        lambda: f"for i := 0; i {pick('<', '!=')} 3; i++ {{ tick(); {late()}; at += {pick('2', 'n')}; {late().replace('break', 'i++')} }}",
+        lambda: "for range 2 { " * 5 + simple([]).replace("drop()", "n++") + " }" * 5,
+    )
+
+
 def narrow_arithmetic():
     """Arithmetic that's only in range on the path that does it, which a caller may not take."""
     kind, step = pick("uint8", "int8", "uint16", "uint32", "uint64"), pick("2", "4", "8")
@@ -46,19 +70,21 @@ def narrow_arithmetic():
 
 
 def with_points(lines):
-    """Puts a None before some statements. The parameter p keeps a helper's probes from merging."""
+    """Puts a None before some statements. A probe's index comes from p, as if from a record, so
+    that it's reported itself and not along with others at a call.
+    """
     marked, is_inside = [], False
     for previous, line in zip([""] + lines, lines):
-        line = re.sub(r"(func (inner|outer|Decode)\d+\()", r"\1p bool, ", line)
-        line = re.sub(r"(= (inner|outer)\d+\()", r"\1p, ", line).replace("[]func(", "[]func(bool, ")
+        line = re.sub(r"(func (inner|outer|Decode)\d+\()", r"\1p []byte, ", line)
+        line = re.sub(r"(= (inner|outer)\d+\()", r"\1p, ", line).replace("[]func(", "[]func([]byte, ")
         is_inside = previous.startswith("var size") or is_inside and not line.startswith(("func ", "var "))
         if is_inside and not line.startswith(("}", "case", "default")) and not previous.startswith("drop :="):
-            if random.random() < 0.1:
-                marked.append(narrow_arithmetic())
+            if random.random() < 0.2:
+                marked.append(rare_statement())
             if random.random() < 0.5:
                 marked.append(None)
         marked.append(line)
-    return marked
+    return marked + HELPERS
 
 
 def write(name, text):
@@ -70,7 +96,7 @@ def moments(lines):
     """Returns the values that Go saw at each point, by its position among the lines."""
     values = ", ".join(NUMBERS + [f"flag({each})" for each in FLAGS] + [f"first({each})" for each in SLICES])
     write("decoders.go", "\n".join(line or f"note({point}, {values})" for point, line in enumerate(lines)))
-    write("harness.go", HARNESS.replace("decode(b,", "decode(true, b,"))
+    write("harness.go", HARNESS.replace("decode(b,", "decode(nil, b,"))
     write("notes.go", NOTES)
     result = subprocess.run(["go", "run", "decoders.go", "harness.go", "notes.go"], capture_output=True, text=True)
     assert result.returncode == 0, result.stderr
@@ -83,11 +109,11 @@ def moments(lines):
 def probe(values):
     """A branch that the checker can't decide, and that doesn't come back to disturb what follows."""
     numbers, flags, firsts = values[: len(NUMBERS)], values[len(NUMBERS) : -len(SLICES)], values[-len(SLICES) :]
-    tests = ["p"] + [f"{each} == {value}" for each, value in zip(NUMBERS, numbers)]
+    tests = [f"{each} == {value}" for each, value in zip(NUMBERS, numbers)]
     tests += [each if value else f"!({each})" for each, value in zip(FLAGS, flags)]
     tests += [f"{each}[0] == {value}" for each, value in zip(SLICES, firsts) if value >= 0]
     steps = "".join(f"if !({test}) {{ panic(0) }}; " for test in tests)
-    return f"if fuel < 0 {{ {steps}var none []byte; _ = none[0]; panic(0) }}"
+    return f"if fuel < 0 {{ {steps}var none []byte; _ = none[p[0]]; panic(0) }}"
 
 
 def compare(seed, count=40):
@@ -102,8 +128,8 @@ def compare(seed, count=40):
     write("probed/decoders.go", "\n".join(probed))
     result = subprocess.run([os.environ["PROGRAM"], "probed"], capture_output=True, text=True)
     assert result.returncode == 1, result.stderr
-    reported = {int(line) for line in re.findall(r"^probed/decoders.go:(\d+):\d+: uncovered: none\[0\]", result.stdout, re.M)}
-    probes = {number + 1 for number, line in enumerate(probed) if "none[0]" in line}
+    reported = {int(line) for line in re.findall(r"^probed/decoders.go:(\d+):\d+: uncovered: none\[", result.stdout, re.M)}
+    probes = {number + 1 for number, line in enumerate(probed) if "none[" in line}
     assert len(probes) > 10 * count, "too few points were reached to show anything"
     assert probes <= reported, f"seed {seed}: real runs were ruled out at lines {sorted(probes - reported)} of probed/decoders.go"
     print(f"seed {seed}: {len(probes)} moments of real runs were all allowed for")
