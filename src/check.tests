@@ -168,6 +168,42 @@ test "an offset has to be in range on every path to a helper that relies on that
   expect uncovered(source.replace("FIRST", first).replace("SECOND", second)).size == 1
 }
 
+test "what a helper's helper needs of an offset isn't lost" {
+  source = """
+    func from(b []byte, i int) \{ for i+1 < len(b) \{ i += 2 + int(b[i]) } }
+    func after(b []byte, i int) \{ from(b, i) }
+    func Decode(b []byte) \{ after(b, AT) }
+    """
+
+  expect uncovered(source.replace("AT", "1")) == []
+  expect uncovered(source.replace("AT", "-1")).size == 1
+}
+
+test "a helper that writes to the record undoes a check on a size in it" {
+  source = """
+    func mark(b []byte, r *reader) \{ CHANGE }
+    func Decode(b []byte, r *reader) \{
+      if len(b) < 1 \{ return }
+      b[0] = 0; mark(b, r); _ = b[b[0]]
+    }
+    """
+
+  expect uncovered(source.replace("CHANGE", "r.at++")) == []
+  expect uncovered(source.replace("CHANGE", each("b[0] = 255", "copy(b, kept)")))
+    == ["b[b[0]] by 255"]
+}
+
+test "a helper's loop is only limited by a count that really ends it" {
+  source = """
+    func passes(n int, f float64) (at int) \{ for i := 0; GOES_ON; i++ \{ at++ }; return }
+    func Decode(b []byte, f float64) \{ if len(b) > 3 \{ _ = b[passes(COUNT, f)] } }
+    """
+
+  expect uncovered(source.replace("GOES_ON", "i < n").replace("COUNT", "3")) == []
+  (goes_on, count) = each(("i < n || f > 0", "3"), ("i != n && f > 0", "-1"))
+  expect uncovered(source.replace("GOES_ON", goes_on).replace("COUNT", count)).size == 1
+}
+
 test "two objects that a helper makes are apart" {
   expect uncovered("""
     func fresh(b []byte) *reader \{ return &reader\{buf: b} }
