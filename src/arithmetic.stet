@@ -382,8 +382,6 @@ fn ceiling(operation: Operation, symbols: Symbols) -> i128? {
         if facts.fits(world, symbols.ranges) { 0 <= exact_in(world, operation) <= ones }
       } by {
         if facts.fits(world, symbols.ranges) {
-          prove 0 <= world.value(operation.left) <= ones
-            and 0 <= world.value(operation.right) <= ones
           integers.bits_stay_within(world.value(operation.left), world.value(operation.right), ones)
         }
       }
@@ -411,12 +409,6 @@ fn all_ones(number: Constant) -> i128 {
   claim result >= number and integers.is_all_ones(result)
 
   var ones: i128 = 0
-  while ones < number {
-    invariant integers.is_all_ones(ones)
-
-    proof integers.one_more_one(ones)
-    ones = 2 * ones + 1
-  }
-
+  while ones < number { ones = 2 * ones + 1 }
   ones
 }

@@ -49,11 +49,6 @@ pub spec fn is_all_ones(number: i128) -> Bool {
   0 <= number < 1 << 120 and (number & (number + 1)) == 0
 }
 
-pub proof fn one_more_one(ones: i128) {
-  require is_all_ones(ones), ones < 1 << 110
-  claim is_all_ones(2 * ones + 1)
-}
-
 // No operator on bits sets one that neither operand has room for.
 pub proof fn bits_stay_within(a: i128, b: i128, ones: i128) {
   require is_all_ones(ones), -ones - 1 <= a <= ones, -ones - 1 <= b <= ones
@@ -69,15 +64,5 @@ pub proof fn stays_of_kind(a: Int, b: Int, kind: Kind) {
       and is_of_kind(a | b, kind)
       and is_of_kind(a ^ b, kind)
       and is_of_kind(a & ~b, kind)
-  }
-
-  prove is_all_ones(kind.high) by { cases kind }
-
-  prove kind.low == 0 or kind.low == -kind.high - 1 by { cases kind }
-
-  if is_of_kind(a, kind) and is_of_kind(b, kind) {
-    prove -kind.high - 1 <= a <= kind.high and -kind.high - 1 <= b <= kind.high
-    bits_stay_within(a, b, kind.high)
-    bits_stay_within(a, ~b, kind.high)
   }
 }

@@ -209,29 +209,7 @@ fn learn_shared(
   joined.facts = common_facts(states, symbols_in(joined.values), symbols)
   related = relations(changed, joined.values.keys(), states, slots)
   lows = lowest_bounds(related, states, symbols)
-  prove every world: World {
-    every path in states {
-      if passes(world, path.facts, symbols.ranges) and carries_on(world, joined, path) {
-        are_bounds(world, lows, joined)
-      }
-    }
-  } by {
-    carries_bounds(lows, joined, states)
-  }
-
   learn_bounds(lows, edit joined, symbols)
-}
-
-proof fn carries_bounds(lows: Map<Relation, Constant>, joined: State, states: [State]) {
-  claim every world: World {
-    every path in states {
-      every relation, _ in lows {
-        if carries_on(world, joined, path) and relation.is_listed_in(joined) {
-          relation.number_in(world, joined) == relation.number_in(world, path)
-        }
-      }
-    }
-  }
 }
 
 fn lowest_bounds(

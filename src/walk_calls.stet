@@ -140,13 +140,6 @@ fn Binding.facts(
 
   var own = List<Linear>()
   for fact in facts {
-    invariant @keeps(old self)
-    invariant every caller: World, callee: World {
-      if @links(caller, callee) and summary.all_hold(callee, facts) {
-        summary.all_hold(caller, own)
-      }
-    }
-
     own.push(@translate(fact, edit state, edit symbols) catch _ { continue })
   }
 

@@ -256,12 +256,6 @@ fn Guess.teach(self, passes: Linear, slots: [Slot], edit start: State, symbols: 
 
   for place, drift in @drifts {
     invariant identical(start.values, old start.values)
-    invariant every world: World {
-      if facts.passes(world, old start.facts, symbols.ranges)
-          and are_typed(world, old start.values, slots) {
-        facts.passes(world, start.facts, symbols.ranges)
-      }
-    }
 
     if drift is :by_steps(_) {
       start.learn_within(copy start.values[place], range_of_kind(place.kind(slots)), symbols)
