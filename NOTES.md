@@ -2,6 +2,7 @@
 
 ## Open questions
 - **Should a count vary if the record is only left for code that runs later?** It doesn't, where a function stores it or sends it on a channel, and neither calls nor starts the reader. Nor does it where the library finds a given method by itself, as in a field of what `json.Unmarshal` fills. Rule 7 isn't taken to cover those reads.
+- **Should a helper have to check for itself if part of its package wasn't given?** It doesn't. The files that were left out are named in a warning, and the exit code can still be 0.
 
 ## Rules that must always hold
 1. A read is called safe only if the checks on every path to it guarantee enough bytes, also after a loop that may be left early.
@@ -27,7 +28,7 @@
 - Where a 64-bit number may overflow a suggested check, the check first requires it to be from 0 to the slice's length, or to 1<<40.
 - Paths are merged when there are many, and loops more than four deep forget the checks outside them. That can cause needless reports, but never hides one. On rare occasions, a read is needlessly reported even after its suggested check is added, for that reason or as an earlier read is still uncovered.
 - Nothing is assumed about a struct that an exported method is given, so `r.buf[r.at]` needs `r.at` checked for being negative.
-- It's assumed that no other goroutine changes a record during a check and its read, that `unsafe` isn't used to change a slice, that a loop ends within 2^56 passes, that readers keep io.Reader's rules, and that code which wasn't given assigns to no global that the given code never assigns to.
+- It's assumed that no other goroutine changes a record during a check and its read, that `unsafe` isn't used to change a slice, that no slice is longer than 2^48, that a loop ends within 2^56 passes, that readers keep io.Reader's rules, and that code which wasn't given assigns to no global that the given code never assigns to.
 - A folder's search leaves out _test.go files, testdata, vendor, and names that start with `.` or `_`, which Go doesn't count as part of the code either. Links other than .go files and go.mod, and files that Go wouldn't build on this machine, are left out with a warning. Warnings don't change the exit code.
 - A file that's given by name is checked without the rest of its package. Each other .go file that a search of its folder would find is named in a warning.
 - Unused variables and imports are allowed. Any other type error stops the run, even one that's due to a package that wasn't given.

@@ -30,6 +30,11 @@ pub fn State.unknown() -> State { State { has_forgotten: true } }
 
 // Whether this path allows for every store that the other has made.
 pub fn State.has_writes_of(self, other: State) -> Bool {
+  claim if result and other.has_forgotten { @has_forgotten }
+  claim if result {
+    every write in other.writes { @writes.has(write) }
+  }
+
   (@has_forgotten or not other.has_forgotten) and other.writes.all(write => @writes.has(write))
 }
 
