@@ -122,8 +122,11 @@ pub fn compute(operation: Operation, edit state: State, edit symbols: Symbols) -
     state.learn(operation.left.minus(result), symbols)
   }
 
-  // Where the operands' ranges already give the result one, another fact would only cost time.
-  if operation.operator is :bit_or | :bit_xor
+  // A checksum's long chain of such facts would only cost time, and so would one that the operands'
+  // ranges already give.
+  if operation.operator is :bit_or
+      and operation.right.as_constant() is not none
+      and symbols.depth(operation.left) == 0
       and ceiling(operation, symbols) is none
       and state.implies(operation.left, symbols)
       and state.implies(operation.right, symbols) {

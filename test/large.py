@@ -18,6 +18,9 @@ def lines(count, line):
 
 SHAPES = {
     "5,000 fields": decoder(5000, lines(5001, lambda i: f"sum ^= int(b[{i}])")),
+    "a checksum of 3,000 bytes": decoder(
+        3000, "sum = len(b) - 1\n" + lines(3001, lambda i: f"sum {'|^'[i % 2]}= int(b[{i}]); sum |= 1")
+    ),
     "1,000 optional fields": decoder(
         2001, "at := 1\n" + lines(1000, lambda i: f"if b[{i}] > 9 {{ sum ^= int(b[at]); at += 2 }}") + "\n_ = b[at]"
     ),
