@@ -1,4 +1,4 @@
-import ./samples { report_lines, uncovered_in }
+import ./samples { report_lines, uncovered, uncovered_in }
 
 test "encoding/binary needs as many bytes as its number has" {
   body = """
@@ -152,4 +152,16 @@ test "a constant gives the same answer as a variable that holds it, wherever it'
   answer = report_lines(source.replace("X", "v"), "t.go")
   expect not answer.any(line => line.starts_with("uncovered"))
   expect report_lines(source.replace("X", constant), "t.go") == answer
+}
+
+test "a read is found beside a name from a package that wasn't given" {
+  body = each(
+    `_ = make(sd.Points, binary.BigEndian.Uint16(b))`,
+    `_ = map[sd.Tag]func([]byte){sd.Speed: func(b []byte) { _ = b[7] }}`,
+    `if len(b) > 3 { for _, b = range sd.All {}; _ = b[3] }`,
+    `if len(b) > 3 { r.kind(b) }; sd.Must(r).kind(b) }; func (*reader) kind(b []byte) { _ = b[3]`,
+  )
+
+  expect uncovered(`import "example.com/sd"; func Decode(b []byte, r *reader) {` + body + "}").size
+    == 1
 }
