@@ -342,7 +342,7 @@ func (l *lowering) statement(statement ast.Stmt) {
 		l.emit(StepRelease{l.firstLocal})
 		l.emit(StepJump{l.exit})
 	case *ast.DeferStmt:
-		l.scope(func() { l.handOverCall(s.Call, l.evaluateAll(operandsOf(s.Call)...)[1:]) })
+		l.scope(func() { l.unfollowed(s.Call) })
 		l.hasLateCode = true
 		l.emit(StepFork{l.exit}) // The call may recover from a panic.
 	case *ast.GoStmt:
@@ -1052,7 +1052,10 @@ func (l *lowering) spell(e ast.Expr) string {
 
 // sequence returns the address and the length of what's indexed or sliced.
 func (l *lowering) sequence(e ast.Expr) (address, length Operand) {
-	t, v := l.TypeOf(e), l.expression(e)
+	return l.asSequence(l.expression(e), l.TypeOf(e))
+}
+
+func (l *lowering) asSequence(v value, t types.Type) (address, length Operand) {
 	if array := layout.Array(t); array != nil {
 		return l.unknownPart(KindAddress), number(int(array.Len()))
 	}
@@ -1161,7 +1164,7 @@ func (l *lowering) evaluate(e ast.Expr, t types.Type) value {
 		return l.unary(e, t)
 	case *ast.CallExpr:
 		if l.Types[e.Fun].IsType() {
-			return l.conversion(e, t)
+			return l.conversion(e, l.TypeOf(e.Fun))
 		}
 		return l.call(e, t)
 	case *ast.CompositeLit:
@@ -1200,10 +1203,13 @@ func (l *lowering) contents(e *ast.CompositeLit, t types.Type) value {
 		next++
 		size = max(size, next)
 	}
-	if _, isSlice := layout.Core(t).(*types.Slice); isSlice {
-		return value{l.allocate(), number(size)}
+	if _, isSlice := layout.Core(t).(*types.Slice); !isSlice {
+		return v
 	}
-	return v
+	if l.HasUnknownKey(e) {
+		return value{l.allocate(), l.unknownPart(KindLength)}
+	}
+	return value{l.allocate(), number(size)}
 }
 
 // keyPosition says which field or element a literal's key names. A map's keys have no position.
@@ -1336,7 +1342,7 @@ func (l *lowering) conversion(e *ast.CallExpr, to types.Type) value {
 	case layout.NumberKind(from) != "" && layout.NumberKind(to) != "":
 		kind := Kind(layout.NumberKind(to))
 		return value{l.compute(kind, OperatorConvert, l.integer(operand), number(0))}
-	case layout.Array(to) != nil && layout.Array(from) == nil && layout.MayBeBytes(from):
+	case layout.Array(to) != nil && layout.Array(from) == nil && layout.MayBeBytes(l.writtenType(operand)):
 		_, length := l.sequence(operand)
 		l.read(e, length, number(0), number(int(layout.Array(to).Len())))
 		return nil
@@ -1348,6 +1354,14 @@ func (l *lowering) conversion(e *ast.CallExpr, to types.Type) value {
 		return nil
 	}
 	return l.expressionAs(operand, to)
+}
+
+// writtenType knows a conversion's type even if its operand has none, as in unsafe.Pointer(C.buffer).
+func (l *lowering) writtenType(e ast.Expr) types.Type {
+	if call, is := ast.Unparen(e).(*ast.CallExpr); is && l.Types[call.Fun].IsType() {
+		return l.TypeOf(call.Fun)
+	}
+	return l.TypeOf(e)
 }
 
 // mayCopy reports whether a conversion may be between a string and something else.
@@ -1402,9 +1416,40 @@ func (l *lowering) isMethodExpression(e ast.Expr) bool {
 }
 
 func (l *lowering) unknownCall(e *ast.CallExpr, t types.Type) value {
-	l.handOverCall(e, l.evaluateAll(operandsOf(e)...)[1:])
+	l.unfollowed(e)
 	l.emit(StepForget{})
 	return l.unknown(t)
+}
+
+// unfollowed lowers the operands of a call that isn't followed, and hands them over.
+func (l *lowering) unfollowed(e *ast.CallExpr) {
+	arguments := l.evaluateAll(operandsOf(e)...)[1:]
+	if size := l.possibleRead(e); size != nil {
+		_, length := l.asSequence(arguments[0], l.TypeOf(e.Args[0]))
+		l.read(e, length, number(0), size)
+	}
+	l.handOverCall(e, arguments)
+}
+
+// possibleRead returns how far a call reads into its first argument, if it's a byte order's or a
+// conversion to an array, but a package that wasn't given hides that. Otherwise it returns nil.
+func (l *lowering) possibleRead(e *ast.CallExpr) Operand {
+	if t := l.TypeOf(firstArgument(e)); len(e.Args) == 0 || !layout.MayBeBytes(t) || layout.IsString(t) {
+		return nil
+	}
+	function := ast.Unparen(e.Fun)
+	if pointer, is := function.(*ast.StarExpr); is {
+		function = ast.Unparen(pointer.X)
+	}
+	if array, is := function.(*ast.ArrayType); is && array.Len != nil {
+		return l.unknownPart(KindLength)
+	}
+	if method, is := function.(*ast.SelectorExpr); is && l.usage.IsOnUnknownValue(method) {
+		if width := standard.WidthByName(method.Sel.Name, len(e.Args)); width > 0 {
+			return number(width)
+		}
+	}
+	return nil
 }
 
 // givenCall lowers a call of one of the program's own functions.

@@ -13,7 +13,7 @@ const sd = """
 
 // Gives the lines of t.go that have an uncovered read. The first of these is line 1.
 fn uncovered_lines(lines: [Text], is_sd_given: Bool) -> Set<Int> {
-  header = `package trip; import ("encoding/binary"; "example.com/sd"); `
+  header = `package trip; import ("encoding/binary"; "unsafe"; "example.com/sd"); `
   var files: List<SourceFile> = [
     SourceFile { path: "t.go", contents: concat([header, lines.join("\n")]) },
   ]
@@ -99,6 +99,12 @@ test "a missing package's values and sizes may undo a check" {
     `p := map[sd.Tag]*[]byte{sd.Speed: &b}; *p[sd.Speed] = nil; _ = b[3]`,
     `for at := range []int{sd.Last: 1} { _ = b[at] }`,
   ])
+}
+
+test "what can't be a read isn't taken for one" {
+  body = `_ = sd.Order.Uint64("key"); _ = sd.Uint64(b); _ = (*[8]byte)(unsafe.Pointer(sd.At))`
+  lines = [decoder(0, body)]
+  expect uncovered_lines(lines, false).is_empty()
 }
 
 test "an array whose length rests on a missing package may be refused, but is never guessed at" {

@@ -131,6 +131,11 @@ func (p *Program) check(folder string) *types.Package {
 	}
 	// The prefix keeps a folder that's named bytes from passing for the standard package.
 	p.packages[folder], _ = config.Check("./"+folder, p.Positions, p.folders[folder], p.Info)
+	for _, file := range p.folders[folder] {
+		if len(p.Errors) == 0 {
+			p.checkSkipped(p.packages[folder], file)
+		}
+	}
 	return p.packages[folder]
 }
 

@@ -34,6 +34,15 @@ func Width(function types.Object) (width int, isWrite bool) {
 	return 0, false
 }
 
+// WidthByName is like Width, for a method that's only known by its name and how many arguments it has.
+func WidthByName(method string, argumentCount int) int {
+	name, isWrite := strings.CutPrefix(method, "Put")
+	if isWrite && argumentCount == 2 || !isWrite && argumentCount == 1 {
+		return widths[name]
+	}
+	return 0
+}
+
 func fitsByteOrder(method *types.Func, name string) bool {
 	var kinds []string
 	for _, tuple := range []*types.Tuple{method.Signature().Params(), method.Signature().Results()} {

@@ -46,7 +46,7 @@ func (u *Usage) Callees(e ast.Expr) []int {
 
 	// It's from a package that wasn't given, so it may be an interface's method, or a field that the
 	// given code has set.
-	if _, is := u.Callee(selector.X).(*types.PkgName); is {
+	if !u.IsOnUnknownValue(selector) {
 		return nil
 	}
 	found := slices.Clone(u.methods[selector.Sel.Name])

@@ -101,6 +101,9 @@ func (u *Usage) visit(node ast.Node) bool {
 			u.Addressed[u.root(n.X)] = true
 		}
 	case *ast.SelectorExpr:
+		if u.IsOnUnknownValue(n) { // That value may be of any type, as if it were an interface.
+			u.inInterfaces[n.Sel.Name] = true
+		}
 		if selection := u.source.Selections[n]; selection != nil && selection.Kind() == types.MethodVal {
 			if TakesPointer(selection.Obj()) && layout.Pointee(selection.Recv()) == nil {
 				u.Addressed[u.root(n.X)] = true
@@ -151,6 +154,12 @@ func (u *Usage) Callee(e ast.Expr) types.Object {
 		return u.generic(e.X)
 	}
 	return nil
+}
+
+// IsOnUnknownValue reports whether e selects from a value whose type is in a package that wasn't given.
+func (u *Usage) IsOnUnknownValue(e *ast.SelectorExpr) bool {
+	_, isInPackage := u.Callee(e.X).(*types.PkgName)
+	return u.source.Uses[e.Sel] == nil && !isInPackage
 }
 
 func (u *Usage) generic(e ast.Expr) types.Object {
