@@ -1,5 +1,11 @@
 import server/scenarios { CommandResult, run_command }
 
+const header_reader = """
+  package trip
+  import "example.com/cam/wire"
+  func Speed(b []byte) \{ if len(b) >= wire.HeaderSize \{ _ = b[7] } }
+  """
+
 const files = [
   ("app/go.mod", "module example.com/cam\n"),
   ("app/wire/wire.go", "package wire\nfunc Tag(b []byte) \{ _ = b[0] }\n"),
@@ -38,6 +44,12 @@ const files = [
   ("split/_draft.go", "not Go"),
   ("split/go.mod", "module example.com/split\n"),
   ("split/old.go/notes.txt", "not Go"),
+  ("copies/new/go.mod", "module example.com/cam\n"),
+  ("copies/new/trip.go", header_reader),
+  ("copies/new/wire/wire.go", "package wire\nconst HeaderSize = 4\n"),
+  ("copies/old/go.mod", "module example.com/cam\n"),
+  ("copies/old/trip.go", header_reader),
+  ("copies/old/wire/wire.go", "package wire\nconst HeaderSize = 8\n"),
   ("unused.go", "package trip\nvar n int = `declared and not used`\n"),
   ("missing.go", "package trip\nvar n int = `the package wasn't given`\n"),
   ("syntax.go", "package trip\nfunc F( \{\n"),
@@ -117,6 +129,17 @@ test "a whole package gets no warning, however its files are named" with scenari
       expect result.exit_code == 1 and result.stderr == ""
     }
   })
+}
+
+test "a module isn't checked against another copy of itself" with scenarios {
+  with_tool(() => {
+    result = run_command("copies")
+    expect result.exit_code == 1 and result.stdout.contains("copies/new/trip.go:3:60: uncovered")
+  })
+}
+
+test "a file that's given twice is checked once" with scenarios {
+  with_tool(() => { expect run_command("safe ./safe/safe.go").exit_code == 0 })
 }
 
 test "what may be bytes from such a package is still checked" with scenarios {
