@@ -134,7 +134,7 @@ test "a whole package gets no warning, however its files are named" with scenari
 test "a module isn't checked against another copy of itself" with scenarios {
   with_tool(() => {
     result = run_command("copies")
-    expect result.exit_code == 1 and result.stdout.contains("copies/new/trip.go:3:60: uncovered")
+    expect result.exit_code == 1 and result.stdout.contains("copies/new/trip.go:3:59: uncovered")
   })
 }
 

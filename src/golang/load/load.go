@@ -25,11 +25,12 @@ type Program struct {
 	Errors    []string
 	Warnings  []string
 
-	library  *library
-	folders  map[string][]*ast.File
-	modules  map[string]string // from a module's path to its folder
-	packages map[string]*types.Package
-	missing  map[string]bool
+	library      *library
+	folders      map[string][]*ast.File
+	modules      map[string]string   // from a folder to the module that its go.mod names
+	byImportPath map[string][]string // the folders of the packages that are in modules
+	packages     map[string]*types.Package
+	missing      map[string]string // why each import can't be followed
 }
 
 // Read takes each file's contents by its path.
@@ -42,11 +43,12 @@ func Read(sources map[string][]byte, goRoot string) *Program {
 			Implicits:  map[ast.Node]types.Object{},
 			Selections: map[*ast.SelectorExpr]*types.Selection{},
 		},
-		Positions: token.NewFileSet(),
-		folders:   map[string][]*ast.File{},
-		modules:   map[string]string{},
-		packages:  map[string]*types.Package{},
-		missing:   map[string]bool{},
+		Positions:    token.NewFileSet(),
+		folders:      map[string][]*ast.File{},
+		modules:      map[string]string{},
+		byImportPath: map[string][]string{},
+		packages:     map[string]*types.Package{},
+		missing:      map[string]string{},
 	}
 	library, err := openLibrary(goRoot)
 	if err != nil {
@@ -55,9 +57,14 @@ func Read(sources map[string][]byte, goRoot string) *Program {
 	}
 	p.library = library
 
+	seen := map[string][]byte{}
 	for _, name := range slices.Sorted(maps.Keys(sources)) {
+		if earlier, is := seen[path.Clean(name)]; is && bytes.Equal(earlier, sources[name]) {
+			continue // It was given twice, as a.go and ./a.go.
+		}
+		seen[path.Clean(name)] = sources[name]
 		if path.Base(name) == "go.mod" {
-			p.modules[modulePath(sources[name])] = path.Dir(name)
+			p.modules[path.Dir(name)] = modulePath(sources[name])
 		} else {
 			p.parse(name, sources[name])
 		}
@@ -68,23 +75,15 @@ func Read(sources map[string][]byte, goRoot string) *Program {
 	if len(p.Files) == 0 {
 		p.Errors = []string{"there are no Go files to check"}
 	}
+	p.findImportPaths()
 	for _, folder := range slices.Sorted(maps.Keys(p.folders)) {
 		p.check(folder)
 	}
 	for _, name := range slices.Sorted(maps.Keys(p.missing)) {
 		p.Warnings = append(p.Warnings,
-			fmt.Sprintf("package %s wasn't given, so what its functions need isn't known", name))
+			fmt.Sprintf("package %s %s, so what its functions need isn't known", name, p.missing[name]))
 	}
 	return p
-}
-
-func modulePath(goMod []byte) string {
-	for _, line := range strings.Split(string(goMod), "\n") {
-		if words := strings.Fields(line); len(words) >= 2 && words[0] == "module" {
-			return strings.Trim(words[1], `"`)
-		}
-	}
-	return ""
 }
 
 func (p *Program) parse(name string, source []byte) {
@@ -116,7 +115,7 @@ func (p *Program) check(folder string) *types.Package {
 	}
 	p.packages[folder] = nil
 	config := types.Config{
-		Importer:    importerFunc(p.importPackage),
+		Importer:    importerFunc(func(name string) (*types.Package, error) { return p.importPackage(name, folder) }),
 		Sizes:       sizes,
 		FakeImportC: true,
 		Error: func(err error) {
@@ -141,19 +140,20 @@ func (p *Program) check(folder string) *types.Package {
 
 const notGiven = "the package wasn't given"
 
-func (p *Program) importPackage(name string) (*types.Package, error) {
-	for _, module := range slices.Sorted(maps.Keys(p.modules)) {
-		below, isInside := strings.CutPrefix(name+"/", module+"/")
-		if folder := path.Join(p.modules[module], below); isInside && p.folders[folder] != nil {
-			if checked := p.check(folder); checked != nil {
-				return checked, nil
-			}
-			return nil, fmt.Errorf("import cycle")
+func (p *Program) importPackage(name, importer string) (*types.Package, error) {
+	folders := p.candidates(name, importer)
+	if len(folders) == 1 {
+		if checked := p.check(folders[0]); checked != nil {
+			return checked, nil
 		}
+		return nil, fmt.Errorf("import cycle")
 	}
 	if standard, err := p.library.importPackage(name); err == nil {
 		return standard, nil
 	}
-	p.missing[name] = true
+	p.missing[name] = "wasn't given"
+	if len(folders) > 1 {
+		p.missing[name] = "was given more than once"
+	}
 	return nil, fmt.Errorf(notGiven)
 }
