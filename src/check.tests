@@ -25,6 +25,17 @@ test "a function that anything else may call has to check for itself" {
   expect uncovered(caller.replace("USE", use) + helpers) == ["b[0] by 1"]
 }
 
+test "so does one that C may call" {
+  source = """
+    import "C"
+    //export first
+    func first(s string) \{ _ = s[0] }
+    func Decode(s string) \{ if len(s) > 0 \{ first(s) } }
+    """
+
+  expect uncovered(source) == ["s[0] by 1"]
+}
+
 test "so does one that's never called, or that calls itself" {
   expect uncovered(`func unused(b []byte) { _ = b[0] }`) == ["b[0] by 1"]
   expect uncovered(`func ping(b []byte) { pong(b) }; func pong(b []byte) { _ = b[0]; ping(nil) }`)
