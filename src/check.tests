@@ -36,6 +36,30 @@ test "so does one that C may call" {
   expect uncovered(source) == ["s[0] by 1"]
 }
 
+test "so does any that a directive lets other code call, and no other" {
+  (comment, line) = each(
+    ("//export first", 3),
+    ("//go:linkname first", 3),
+    ("//go:linkname first example.com/sd.first", 3),
+    ("//go:linkname other example.com/cam.first", 3),
+    ("//go:linkname other example.com/cam.t.last", 4),
+    ("//go:linkname other example.com/cam.(*t).last", 4),
+    ("// export first", 0),
+    ("//go:noinline first", 0),
+    ("//export firsts", 0),
+  )
+
+  source = """
+    import _ "unsafe"; type t struct\{}; func other(b []byte)
+    {comment}
+    func first(b []byte) \{ _ = b[0] }
+    func (t) last(b []byte) \{ _ = b[0] }
+    func Decode(b []byte) \{ if len(b) > 0 \{ first(b); t\{}.last(b) } }
+    """
+
+  expect uncovered_lines(source) == if line == 0 { List<Int>() } else { List.filled(1, line) }
+}
+
 test "so does one that's never called, or that calls itself" {
   expect uncovered(`func unused(b []byte) { _ = b[0] }`) == ["b[0] by 1"]
   expect uncovered(`func ping(b []byte) { pong(b) }; func pong(b []byte) { _ = b[0]; ping(nil) }`)
