@@ -18,7 +18,7 @@
 - A method that's called on a constant gives the same answer as on a variable that holds it.
 - A function that only hands a byte slice to a call that isn't followed gets a line too, for "a varying number of bytes".
 - After a fixed loop, a check for the whole size covers what follows, and a check for one byte fewer is reported.
-- Any function that outside code may call has to check for itself, since it may be given a record of any length. That's one that is exported (even from an internal package), is used as a value, is deferred or started by `go`, may be called through an interface, is called recursively, or is never called. Every other function is a helper, and its callers may check for it.
+- Any function that outside code may call has to check for itself, since it may be given a record of any length. That's one that is exported (even from an internal package, or by `//export` or `//go:linkname`), is used as a value, is deferred or started by `go`, may be called through an interface, is called recursively, or is never called. Every other function is a helper, and its callers may check for it.
 - A read is an index or a slice of bytes, of a string or of a byte array, a conversion to an array, or one of encoding/binary's `UintN` and `PutUintN`. A write such as `b[3] = 0` counts too. Making a buffer isn't a read, even if its size is unchecked. Other slices aren't checked, and nor is what any other function that wasn't given needs.
 - Slicing past the length is uncovered even if the capacity allows it, since those bytes aren't the record's. Extending a piece such as `b[:4]` in that way doesn't add to the count.
 - An earlier read is no check. After an uncovered `b[7]`, `b[0]` is reported too, in the same run. What follows an uncovered `b = b[4:]` is measured from the checks before that. A `recover` is no check either.

@@ -97,7 +97,7 @@ func (p *Program) parse(name string, source []byte) {
 		return
 	}
 
-	file, err := parser.ParseFile(p.Positions, name, source, parser.SkipObjectResolution)
+	file, err := parser.ParseFile(p.Positions, name, source, parser.SkipObjectResolution|parser.ParseComments)
 	if err != nil {
 		for _, each := range err.(scanner.ErrorList) {
 			p.Errors = append(p.Errors, each.Error())

@@ -5,6 +5,7 @@ import (
 	"go/token"
 	"go/types"
 	"slices"
+	"strings"
 
 	"shortrec/src/golang/layout"
 )
@@ -130,6 +131,19 @@ func (u *Usage) addLiteral(literal *ast.FuncLit) {
 	u.add(function, name)
 }
 
+// noteDirectives finds the names that C or another package may call, though Go doesn't export them.
+func (u *Usage) noteDirectives(file *ast.File) {
+	for _, group := range file.Comments {
+		for _, comment := range group.List {
+			if words := strings.Fields(comment.Text); words[0] == "//export" || words[0] == "//go:linkname" {
+				for _, name := range words[1:] {
+					u.inDirectives[name[strings.LastIndex(name, ".")+1:]] = true
+				}
+			}
+		}
+	}
+}
+
 // findExposed marks as helpers the functions that are called, and that are used in no other way.
 func (u *Usage) findExposed() {
 	uses := map[types.Object]int{}
@@ -138,7 +152,7 @@ func (u *Usage) findExposed() {
 	}
 	for name, index := range u.IndexOf {
 		variable, isVariable := name.(*types.Var)
-		isExported := name.Exported() && !(isVariable && isLocal(variable))
+		isExported := (name.Exported() || u.inDirectives[name.Name()]) && !(isVariable && isLocal(variable))
 		isInInterface := u.Functions[index].Signature.Recv() != nil && u.inInterfaces[name.Name()]
 		isEntry := !isVariable && name.Name() == "main"
 		function := u.Functions[index]

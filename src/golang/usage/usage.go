@@ -23,6 +23,7 @@ type Usage struct {
 	called       map[ast.Expr]bool
 	runLate      map[types.Object]bool
 	inInterfaces map[string]bool
+	inDirectives map[string]bool
 	literalNames map[ast.Expr]types.Object
 	initializers map[types.Object]ast.Expr
 
@@ -38,6 +39,7 @@ func Find(source *load.Program) *Usage {
 		IndexOf:      map[types.Object]int{},
 		calls:        map[types.Object]int{},
 		inInterfaces: map[string]bool{},
+		inDirectives: map[string]bool{},
 		literalNames: map[ast.Expr]types.Object{},
 		Addressed:    map[types.Object]bool{},
 		Assigned:     map[types.Object]bool{},
@@ -53,6 +55,7 @@ func Find(source *load.Program) *Usage {
 	}
 	for _, file := range source.Files {
 		ast.Inspect(file, u.visit)
+		u.noteDirectives(file)
 	}
 	for _, file := range source.Files {
 		u.findFunctions(file)
