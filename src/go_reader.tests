@@ -61,6 +61,35 @@ test "a field is read after the calls in its statement" {
     == ["r.buf[0] by 1"]
 }
 
+test "it may also be read before them, so a later call doesn't cover it" {
+  fill = ` }; func (r *reader) fill() int { r.buf, name = make([]byte, 8), "12345678"; return 0`
+  read = each(
+    `_ = map[byte]int{r.buf[0]: 1}, r.fill()`,
+    `_ = first([]byte(name), r.fill()), 0 }; func first(b []byte, _ int) byte { return b[0]`,
+  )
+
+  expect uncovered_in("_, " + read + fill + ` }; var name string; func _() {`).size == 1
+}
+
+test "a range loop finds both its targets before it stores to either" {
+  expect uncovered_in(`if len(b) > 0 { at := 9; for at, b[at] = range []byte{1} {} }`)
+    == ["b[at] by 9"]
+}
+
+test "a range loop's variable may be shared by its passes, as it was before Go 1.22" {
+  body = """
+    var one [1]byte; var first *int; at := 0
+    for i := range [3]int\{} \{ p := &i; if at == 0 \{ first = p }; at += 1 + int(uint8(n)) }
+    _ = one[*first]
+    """
+
+  expect uncovered_in(body).size == 1
+}
+
+test "a conversion to one of several arrays needs the longest" {
+  expect uncovered_in(`}; func Id[T [4]byte | [8]byte](b []byte) { _ = T(b)`) == ["T(b) by 8"]
+}
+
 test "a read is found wherever it's written" {
   body = each(
     "defer fmt.Println(b[0])",
