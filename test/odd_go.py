@@ -1,0 +1,96 @@
+#!/usr/bin/env python3
+"""Compares the checker with Go itself, on the corners of the language that random decoders miss.
+
+Each case is one line, which Go runs under its old rules for loop variables and under its new ones.
+If that panics for a read that's out of range, the line has to be reported.
+"""
+import os
+import re
+import subprocess
+
+PRELUDE = """package main
+type reader struct { buf []byte; text string; at int }
+type pair struct { a, b int }
+func (r *reader) fill() int { r.buf, r.text, r.at = make([]byte, 8), "12345678", 0; return 0 }
+func (r *reader) drain() int { r.buf, r.text, r.at = nil, "", 9; return 0 }"""
+
+HARNESS = """package main
+import ("fmt"; "runtime"; "strings")
+func try(line int, run func(*reader, []byte, uint8)) {
+	defer func() {
+		if failure, is := recover().(runtime.Error); is && !strings.Contains(failure.Error(), "nil") { fmt.Println(line) }
+	}()
+	run(&reader{}, make([]byte, 4), 1)
+}
+func main() { for line, run := range cases { try(line, run) } }
+"""
+
+# What's read may be taken before a later call in its statement, or after it.
+PIECES = ["r.buf", "r.buf[:len(r.buf)]", "[]byte(r.text)", "append(r.buf)", "string(r.buf)", "r.text + r.text", "(*r).text"]
+AROUND = [
+    "X", "int(X) + 1", "X == 1", "any(X)", "any(X).(byte)", "pair{int(X), 1}", "any(pair{int(X), 1})", "&pair{int(X), 1}",
+    "[]byte{X}", "map[byte]int{X: 1}", "map[int]byte{1: X}", "map[byte]int(nil)[X]", "map[int]int(nil)[int(X)]",
+    "map[pair]int(nil)[pair{int(X), 1}]", "string(rune(X))", "pair{int(X), 1} == pair{}", "max(X, 1)", "float64(X)",
+]
+
+
+def orders():
+    for before, call in [("", "r.fill()"), ("r.fill(); ", "r.drain()")]:
+        for piece in PIECES:
+            yield f"{before}first#({piece}, {call}) }}; func first#[T string | []byte](b T, _ int) {{ _ = b[0]"
+        for around in AROUND:
+            yield f"{before}func(any, int) {{}}({around.replace('X', 'r.buf[0]')}, {call})"
+            yield f"{before}_, _ = {around.replace('X', 'r.buf[0]')}, {call}"
+
+
+def assignments():
+    """The targets' indexes are worked out before any of them is stored to."""
+    for targets in ["at, b[at]", "r.at, b[r.at]", "*p, b[at]"]:
+        for source in ["0, 1", "func() (int, byte) { return 0, 1 }()", "range []byte{1}", "range map[int]byte{0: 1}"]:
+            statement = f"for {targets} = {source} {{}}" if source.startswith("range") else f"{targets} = {source}"
+            yield f"if len(b) < 4 {{ return }}; at := 9; r.at = 9; p := &at; _ = p; {statement}"
+
+
+def conversions():
+    for shape in ["[N]byte", "*[N]byte"]:
+        for sizes in [[8], [2, 8], [8, 2]]:
+            terms = " | ".join("~" + shape.replace("N", str(size)) for size in sizes)
+            call = f"if len(b) >= 4 {{ convert#[{shape.replace('N', '8')}](b) }}"
+            yield f"{call} }}; func convert#[T {terms}](b []byte) {{ _ = T(b)"
+
+
+def loop_variables():
+    """A pointer to the first pass's variable leads to the last pass's too, before Go 1.22."""
+    for header in ["i := 0; i < 3; i++", "i := range [3]int{}", "i, _ := range []int{1, 2, 3}"]:
+        for step in ["1", "1 + int(width)"]:
+            for index in ["*first", "*first - 2"]:
+                body = f"p := &i; if at == 0 {{ first = p }}; at += {step}"
+                yield f"var one [1]byte; var first *int; at := 0; for {header} {{ {body} }}; _ = one[{index}]"
+
+
+bodies = [*orders(), *assignments(), *conversions(), *loop_variables()]
+lines, cases = PRELUDE.split("\n"), {}
+for body in bodies:
+    line = len(lines) + 1
+    cases[line] = body
+    lines.append(f"func Case#(r *reader, b []byte, width uint8) {{ {body} }}".replace("#", str(line)))
+lines.append("var cases = map[int]func(*reader, []byte, uint8){" + ", ".join(f"{line}: Case{line}" for line in cases) + "}")
+
+os.makedirs("odd", exist_ok=True)
+os.chdir("odd")
+for version in ["1.21", "1.23"]:
+    files = {"cases.go": "\n".join(lines), "harness.go": HARNESS, "go.mod": f"module odd\ngo {version}"}
+    for name, text in files.items():
+        with open(name, "w") as file:
+            file.write(text + "\n")
+    run = subprocess.run(["go", "run", "."], capture_output=True, text=True)
+    assert run.returncode == 0, run.stderr
+    result = subprocess.run([os.environ["PROGRAM"], "."], capture_output=True, text=True)
+    assert result.returncode == 1, result.stderr
+
+    panicked = {int(line) for line in run.stdout.split()}
+    reported = {int(line) for line in re.findall(r"^cases.go:(\d+):\d+: uncovered", result.stdout, re.M)}
+    missed = [cases[line] for line in sorted(panicked - reported)]
+    assert not missed, f"these {len(missed)} panic in Go {version}, and weren't reported:\n" + "\n".join(missed)
+    assert len(panicked) > len(cases) / 3, "too few cases panicked to show anything"
+    print(f"Go {version}: {len(panicked)} of {len(cases)} cases panicked, and all were reported")
