@@ -734,9 +734,9 @@ func (l *lowering) jump(s *ast.BranchStmt) {
 
 // ---- Loops ----
 
-// loop repeats: begin, which jumps to one of its labels, then the body, and then advance. first is
-// the statement that has declared its variables, if there's one.
-func (l *lowering) loop(name types.Object, first ast.Stmt, begin func(goOn, end int), body *ast.BlockStmt, advance func()) {
+// loop repeats: begin, which jumps to one of its labels, then the body, and then advance. targets are
+// what its header assigns to, and may declare.
+func (l *lowering) loop(name types.Object, targets []ast.Expr, begin func(goOn, end int), body *ast.BlockStmt, advance func()) {
 	goOn, next, end := l.label(), l.label(), l.label()
 	start := len(l.steps)
 	l.emit(StepRepeat{})
@@ -745,15 +745,13 @@ func (l *lowering) loop(name types.Object, first ast.Stmt, begin func(goOn, end 
 	l.body(jumpTargets{name: name, end: end, next: next, isLoop: true}, body.List)
 	l.emit(StepLabel{next})
 	advance()
-	l.steps[start] = StepRepeat{Loop{Size: len(l.steps) - start - 1, HasAddressedVariable: l.declaresAddressed(first)}}
+	l.steps[start] = StepRepeat{Loop{Size: len(l.steps) - start - 1, HasAddressedVariable: slices.ContainsFunc(targets, l.declaresAddressed)}}
 	l.emit(StepLabel{end})
 }
 
-func (l *lowering) declaresAddressed(s ast.Stmt) bool {
-	assignment, is := s.(*ast.AssignStmt)
-	return is && assignment.Tok == token.DEFINE && slices.ContainsFunc(assignment.Lhs, func(name ast.Expr) bool {
-		return l.usage.Addressed[l.Defs[name.(*ast.Ident)]]
-	})
+func (l *lowering) declaresAddressed(target ast.Expr) bool {
+	name, _ := target.(*ast.Ident)
+	return l.Defs[name] != nil && l.usage.Addressed[l.Defs[name]]
 }
 
 func (l *lowering) forStatement(s *ast.ForStmt) {
@@ -765,7 +763,11 @@ func (l *lowering) forStatement(s *ast.ForStmt) {
 			l.condition(s.Cond, goOn, end)
 		}
 	}
-	l.loop(name, s.Init, begin, s.Body, func() {
+	var targets []ast.Expr
+	if first, is := s.Init.(*ast.AssignStmt); is {
+		targets = first.Lhs
+	}
+	l.loop(name, targets, begin, s.Body, func() {
 		l.markPart(s.Post, true)
 		l.statement(s.Post)
 	})
@@ -790,6 +792,7 @@ func (l *lowering) rangeStatement(s *ast.RangeStmt) {
 	index := value{l.slot(kind, "")}
 	l.assign(index, value{number(0)})
 
+	targets := slices.DeleteFunc([]ast.Expr{s.Key, s.Value}, func(target ast.Expr) bool { return target == nil })
 	begin := func(_, end int) {
 		var key value
 		if count == nil {
@@ -804,9 +807,8 @@ func (l *lowering) rangeStatement(s *ast.RangeStmt) {
 			key = index
 		}
 		l.markPart(s.Key, true)
-		l.declareNew(s.Key, s.Value)
-		l.receive(s.Key, key)
-		l.receive(s.Value, nil)
+		l.declareNew(targets...)
+		l.scope(func() { l.receive(targets, key) })
 	}
 	advance := func() {
 		step := number(1)
@@ -821,21 +823,24 @@ func (l *lowering) rangeStatement(s *ast.RangeStmt) {
 		l.iteratorDepth++
 		defer func() { l.iteratorDepth-- }()
 	}
-	l.loop(name, nil, begin, s.Body, advance)
+	l.loop(name, targets, begin, s.Body, advance)
 }
 
-// receive stores a number in a target, if there's one. With no number, it stores an unknown value.
-func (l *lowering) receive(target ast.Expr, number value) {
-	if target == nil {
-		return
+// receive stores a pass's key and element in those targets that the loop has. The key may be nil for
+// one that isn't known.
+func (l *lowering) receive(targets []ast.Expr, key value) {
+	l.evaluateEarly(targets...)
+	var places []place
+	for _, target := range targets {
+		places = append(places, l.place(target))
 	}
-	l.scope(func() {
-		place := l.place(target)
-		if number == nil || layout.NumberKind(place.t) == "" {
-			number = l.unknown(place.t)
+	for i, place := range places {
+		if i == 0 && key != nil && layout.NumberKind(place.t) != "" {
+			l.store(place, key)
+		} else {
+			l.store(place, l.unknown(place.t))
 		}
-		l.store(place, number)
-	})
+	}
 }
 
 // ---- Places ----
