@@ -1347,9 +1347,9 @@ func (l *lowering) conversion(e *ast.CallExpr, to types.Type) value {
 	case layout.NumberKind(from) != "" && layout.NumberKind(to) != "":
 		kind := Kind(layout.NumberKind(to))
 		return value{l.compute(kind, OperatorConvert, l.integer(operand), number(0))}
-	case layout.Array(to) != nil && layout.Array(from) == nil && layout.MayBeBytes(l.writtenType(operand)):
+	case l.isConversionToArray(e):
 		_, length := l.sequence(operand)
-		l.read(e, length, number(0), number(int(layout.Array(to).Len())))
+		l.read(e, length, number(0), number(int(layout.LongestArray(to).Len())))
 		return nil
 	case mayCopy(from, to) && !layout.IsInterface(to) && !l.Types[operand].IsNil():
 		// This makes a copy, whose length is only the same if it has bytes and not runes.
@@ -1359,6 +1359,14 @@ func (l *lowering) conversion(e *ast.CallExpr, to types.Type) value {
 		return nil
 	}
 	return l.expressionAs(operand, to)
+}
+
+func (l *lowering) isConversionToArray(e *ast.CallExpr) bool {
+	if !l.Types[e.Fun].IsType() || layout.LongestArray(l.TypeOf(e.Fun)) == nil {
+		return false
+	}
+	from := l.writtenType(e.Args[0])
+	return layout.Array(from) == nil && layout.MayBeBytes(from) && !types.Identical(from, l.TypeOf(e.Fun))
 }
 
 // writtenType knows a conversion's type even if its operand has none, as in unsafe.Pointer(C.buffer).

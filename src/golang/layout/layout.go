@@ -219,6 +219,21 @@ func Array(t types.Type) *types.Array {
 	return array
 }
 
+// LongestArray is like Array, but also allows for a type parameter that may be one of several.
+func LongestArray(t types.Type) *types.Array {
+	parameter, is := Core(t).(*types.TypeParam)
+	if !is {
+		return Array(t)
+	}
+	var longest *types.Array
+	for _, term := range terms(parameter.Constraint()) {
+		if array := Array(term); array != nil && (longest == nil || array.Len() > longest.Len()) {
+			longest = array
+		}
+	}
+	return longest
+}
+
 // Element returns nil unless t is a slice, a string or an array.
 func Element(t types.Type) types.Type {
 	if slice, is := Core(t).(*types.Slice); is {
