@@ -105,8 +105,8 @@ pub data Branch {
 pub data Loop {
   size: Size,  // The next steps, this many, are its body.
 
-  // Each pass has its own copy of a loop's variables since Go 1.22, and they were shared before. So a
-  // pointer that's kept from one pass to the next may lead to them, and may not.
+  // Each pass has its own copy of a loop's variables since Go 1.22, and they were shared before. So
+  // a pointer that's kept from one pass to the next may lead to them, and may not.
   has_addressed_variable: Bool,
 }
 

@@ -53,6 +53,8 @@ type lowering struct {
 	steps      []Step
 	variables  map[types.Object]place
 	early      map[ast.Expr]value // what evaluateEarly has done
+	sooner     map[ast.Expr]value // a read's operands, as they were before a later call
+	previewed  ast.Expr           // the read whose operands are being put there
 
 	hasLateCode   bool // Something may run after a return.
 	iteratorDepth int
@@ -77,7 +79,8 @@ type value []Operand
 
 func (w *whole) lower(function *usage.Function) Function {
 	l := &lowering{
-		whole: w, variables: map[types.Object]place{}, early: map[ast.Expr]value{}, gotos: map[types.Object]int{},
+		whole: w, variables: map[types.Object]place{}, gotos: map[types.Object]int{},
+		early: map[ast.Expr]value{}, sooner: map[ast.Expr]value{},
 	}
 	l.exit = l.label()
 	for _, variable := range function.Captures {
@@ -1104,7 +1107,7 @@ func (l *lowering) index(e *ast.IndexExpr) place {
 	address, length := l.sequence(e.X)
 	at := l.integer(e.Index)
 	if layout.MayBeBytes(container) {
-		l.read(e, length, at, l.plus(at, number(1)))
+		l.atEitherTime(e, value{length, at}, func(v value) { l.read(e, v[0], v[1], l.plus(v[1], number(1))) })
 	}
 	return place{t: t, text: l.spell(e), address: l.advance(address, at, t), field: layout.ElementField}
 }
@@ -1234,13 +1237,21 @@ func (l *lowering) keyPosition(key ast.Expr, record *types.Struct) int {
 // evaluateEarly does the calls, slicing and logic in a statement before the rest, as Go's compiler
 // does. So in `r.buf[r.next()]`, r.buf is what the call has left there.
 func (l *lowering) evaluateEarly(list ...ast.Expr) {
+	var reads []ast.Expr // These are left for later.
 	visit := func(node ast.Node) bool {
 		isEarly := false
 		switch n := node.(type) {
 		case *ast.FuncLit:
 			return false
 		case *ast.CallExpr:
-			isEarly = !l.Types[n.Fun].IsType()
+			isEarly = !l.Types[n.Fun].IsType() || l.isConversionFromString(n)
+			if l.isConversionToArray(n) {
+				reads = append(reads, n)
+			}
+		case *ast.IndexExpr:
+			if layout.MayBeBytes(l.TypeOf(n.X)) {
+				reads = append(reads, n)
+			}
 		case *ast.SliceExpr:
 			isEarly = true
 		case *ast.BinaryExpr:
@@ -1248,16 +1259,81 @@ func (l *lowering) evaluateEarly(list ...ast.Expr) {
 		case *ast.UnaryExpr:
 			isEarly = n.Op == token.ARROW
 		}
-		if isEarly {
-			l.early[node.(ast.Expr)] = l.expression(node.(ast.Expr))
+		if !isEarly {
+			return true
 		}
-		return !isEarly
+		e := node.(ast.Expr)
+		if _, isDone := l.early[e]; !isDone && len(reads) > 0 && l.hasGivenCall(e) {
+			reads = l.previewBefore(e, reads)
+		}
+		l.early[e] = l.expression(e)
+		return false
 	}
 	for _, each := range list {
 		if each != nil {
 			ast.Inspect(each, visit)
 		}
 	}
+}
+
+func (l *lowering) isConversionFromString(e *ast.CallExpr) bool {
+	_, isToSlice := layout.Core(l.TypeOf(e.Fun)).(*types.Slice)
+	return isToSlice && layout.IsString(l.TypeOf(e.Args[0]))
+}
+
+// Only a call that's followed can make a read seem safer than it was.
+func (l *lowering) hasGivenCall(e ast.Expr) bool {
+	for node := range ast.Preorder(e) {
+		if call, is := node.(*ast.CallExpr); is {
+			if _, isGiven := l.usage.IndexOf[l.usage.Callee(call.Fun)]; isGiven {
+				return true
+			}
+		}
+	}
+	return false
+}
+
+// previewBefore notes the operands of the reads that stand before a call, and returns the other reads.
+// Go may make those before the call after all, as it does in a map's literal.
+func (l *lowering) previewBefore(call ast.Expr, reads []ast.Expr) (others []ast.Expr) {
+	isLoad := func(step Step) bool { _, is := step.(StepLoad); return is }
+	for _, read := range reads {
+		if read.End() > call.Pos() {
+			others = append(others, read)
+			continue
+		}
+		start := len(l.steps)
+		l.previewed = read
+		l.place(read)
+		l.previewed = nil
+		if !slices.ContainsFunc(l.steps[start:], isLoad) { // No call can change them.
+			l.steps = l.steps[:start]
+			delete(l.sooner, read)
+		}
+	}
+	return others
+}
+
+// atEitherTime makes a read with the operands that it has now, or with those that were noted sooner.
+func (l *lowering) atEitherTime(e ast.Expr, operands value, read func(value)) {
+	if l.previewed != nil {
+		if l.previewed == e {
+			l.sooner[e] = operands
+		}
+		return
+	}
+	if sooner, is := l.sooner[e]; is {
+		operands = l.snapshot(operands)
+		either := func(ifTrue, ifFalse int) { l.emit(StepFork{ifTrue}); l.emit(StepJump{ifFalse}) }
+		l.choose(either, func() {}, func() {
+			for i, operand := range operands {
+				if _, isSlot := operand.(OperandSlot); isSlot {
+					l.assign(operands[i:i+1], sooner[i:i+1])
+				}
+			}
+		})
+	}
+	read(operands)
 }
 
 func (l *lowering) evaluateAll(list ...ast.Expr) (values []value) {
@@ -1349,7 +1425,8 @@ func (l *lowering) conversion(e *ast.CallExpr, to types.Type) value {
 		return value{l.compute(kind, OperatorConvert, l.integer(operand), number(0))}
 	case l.isConversionToArray(e):
 		_, length := l.sequence(operand)
-		l.read(e, length, number(0), number(int(layout.LongestArray(to).Len())))
+		size := number(int(layout.LongestArray(to).Len()))
+		l.atEitherTime(e, value{length}, func(v value) { l.read(e, v[0], number(0), size) })
 		return nil
 	case mayCopy(from, to) && !layout.IsInterface(to) && !l.Types[operand].IsNil():
 		// This makes a copy, whose length is only the same if it has bytes and not runes.
