@@ -81,3 +81,17 @@ test "a field's check survives a merge of paths on which its pointer differs" {
   expect uncovered_in(body + "_ = other.buf[0]") == ["other.buf[0] by 1"]
   expect uncovered_in(body + "other.buf = nil; _ = r.buf[0]") == ["r.buf[0] by 1"]
 }
+
+test "a long offset into a new object doesn't make the record seem new too" {
+  body = """
+    if len(b) < 3000 \{ return }
+    at := int(b[1]) + int(b[2]) + int(b[3]) + int(b[4]) + int(b[5]) + int(b[6]) + int(b[7])
+    size, out := &b[at], make([]byte, 3000)
+    end := &out[at+int(b[8])]
+    if *size > 3 \{ return }
+    b[0] = 200
+    *end = [4]byte\{}[*size]
+    """
+
+  expect uncovered_in(body) == ["[4]byte\{}[*size] by 252"]
+}
