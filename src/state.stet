@@ -122,13 +122,19 @@ pub fn State.shortened(edit self, take sum: Linear, kind: Kind, edit symbols: Sy
 
   if sum.terms.size <= max_stored_terms { return sum }
 
-  range = Range { low: @lowest(sum, symbols), high: @highest(sum, symbols) }
-  short = symbols.one_of([sum], kind)
-  zero = sum.minus(short)
+  // A new object's symbol marks the addresses that are in it, so it mustn't spread to other values.
+  object = Linear {
+    terms: sum.terms.filter(term => symbols.details[term.symbol].origin is :allocated),
+  }
+
+  long = sum.minus(object)
+  range = Range { low: @lowest(long, symbols), high: @highest(long, symbols) }
+  short = symbols.one_of([long], if object.terms.is_empty() { kind } else { :int })
+  zero = long.minus(short)
   for edit fact in @facts { shorten(edit fact, zero) }
   for _, edit value in @values { shorten(edit value, zero) }
   @learn_within(short, range, symbols)
-  short
+  object.plus(short)
 }
 
 spec fn are_same(world: World, before: Map<Place, Linear>, after: Map<Place, Linear>) -> Bool {
