@@ -1,3 +1,6 @@
+import ./check
+import ./go_reader { GoReader, SourceFile }
+import ./report
 import ./samples { report_lines, uncovered }
 
 const helpers = """
@@ -145,4 +148,36 @@ test "a read that only fails because of an earlier one says so" {
     "len(b) < 4",
     "fix: no check is missing here, so start with the uncovered reads that lead to this one",
   ]
+}
+
+// Gives the advice for each of a body's runs. It may use a reader from another package.
+fn advice_across_packages(body: Str) -> List<Text> {
+  wire = `package wire; type Reader struct { buf []byte; Rest []byte }; `
+    + `func (r *Reader) Kind() { _ = r.buf[0] }; func (r *Reader) Last() { _ = r.Rest[0] }`
+  trip = `package trip; import "cam/wire"; type reader struct { buf []byte; in wire.Reader }; `
+    + `func (r *reader) kind() { _ = r.buf[0] }; func (r *reader) inner() { r.in.Kind() }; `
+    + `func _(r *reader) { if false { r.kind(); r.inner() } }; `
+    + `func Decode(b, c []byte, size uint8, r *reader, p **reader, w *wire.Reader) {`
+    + body
+    + "}"
+
+  files = [("go.mod", Text("module cam")), ("wire/w.go", wire), ("t.go", trip)]
+  program =
+    GoReader.read_files(files.map(((path, text)) => SourceFile { path, contents: concat([text]) }))
+  report.text(program, check.check(program))
+    .lines()
+    .filter_map(line => if line.starts_with("t.go") { line.cut_text("fix: ").1 } else { none })
+    .map(advice => Text(advice))
+}
+
+test "a check isn't offered in words that mean something else where it would go" {
+  (body, wrong) = each(
+    (`last := func() { _ = b[7] }; { b := c; last() }`, "len(b) < 8"),
+    (`len := int(size); _ = b[:len]`, "len(b) < len"),
+    (`w.Kind()`, "len(w.buf) < 1"),
+    (`(*p).kind()`, "len(*p.buf) < 1"),
+  )
+
+  [advice] = advice_across_packages(body) else panic("there's one run")
+  expect not advice.ends_with("reject the record if {wrong}")
 }
