@@ -181,3 +181,31 @@ test "a check isn't offered in words that mean something else where it would go"
   [advice] = advice_across_packages(body) else panic("there's one run")
   expect not advice.ends_with("reject the record if {wrong}")
 }
+
+test "a suggested check compiles and protects its run, or else says which name is hidden" {
+  hider = each("", "b", "c", "r", "len", "int", "uint8")
+  (statement, is_private) = each(
+    ("_ = c[:size+2]", false),
+    ("last()", false),
+    ("next()", false),
+    ("_ = (*p).buf[0]", false),
+    ("_ = (**p).buf[0]", false),
+    ("(*p).kind()", false),
+    ("w.Last()", false),
+    ("w.Kind()", true),
+    ("(*p).inner()", true),
+  )
+
+  closures =
+    `last := func() { _ = b[size+2] }; next := func() { r.kind() }; if false { last(); next() }`
+  declaration = if hider == "" { Text("") } else { "{hider} := append(c, 0)" }
+  body = "{closures}; \{ {declaration}; CHECK; {statement} }"
+  [advice] = advice_across_packages(body.replace("CHECK", "")) else panic("there's one run")
+  if advice.cut_text("reject the record if ").1 is some(condition) {
+    expect advice_across_packages(body.replace("CHECK", "if {condition} \{ return }")) == []
+  } else if is_private {
+    expect advice.contains(" is hidden or private")
+  } else {
+    expect advice.contains("but {hider} is hidden or private")
+  }
+}
