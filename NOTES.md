@@ -26,6 +26,7 @@
 - A run is the uncovered reads in consecutive statements, up to a branch, a loop, or a read whose size isn't known where the run starts. A check covers the whole of a condition, even a part that `&&` or `||` may skip.
 - An unmet need is reported at the outermost call, where one line stands for all the plain reads of that call. But if the read is conditional, or its size is in the record, it's reported in the helper, where the check can be exact. So adding a check to a helper can move the report of another read, into it or out to a call. A check for a read also rules out those of its faults that are reported at a call.
 - Once a function has 1,000 needs, a further conditional read is reported at the call like a plain one, and its condition no longer excuses it. Past 4,000, a need is reported whatever the callers check.
+- If a check needs a name that's hidden where it would go, or a field that's private to another package, the fix gives the check and says which name that is.
 - Where a 64-bit number may overflow a suggested check, the check first requires it to be from 0 to the slice's length, or to 1<<40.
 - Paths are merged when there are many, and loops more than four deep forget the checks outside them. That can cause needless reports, but never hides one. On rare occasions, a read is needlessly reported even after its suggested check is added, for that reason or as an earlier read is still uncovered.
 - Nothing is assumed about a struct that an exported method is given, so `r.buf[r.at]` needs `r.at` checked for being negative.

@@ -70,6 +70,7 @@ pub data Call {
   arguments: List<Operand>,
   texts: List<Text>,  // Go for each argument, as in a Slot
   results: List<SlotId>,
+  hidden: List<Text>,  // a closure's variables whose names mean something else at this call
 }
 
 // A call that isn't followed, since it's deferred, started by `go`, or made through a value or an
@@ -89,6 +90,7 @@ pub data Statement {
   position: Position,
   has_room_before: Bool,  // Another statement could go there, as it couldn't before an `else if`.
   follows_branch: Bool,   // The statement before it may run without it, or it without that one.
+  hidden: List<Text>,     // names such as `len` and `int` that mean something else here
 }
 
 pub type Label = Size
@@ -138,6 +140,7 @@ pub type Step =
 pub data Function {
   name: Text,
   position: Position,
+  folder: Text,      // Functions of one package have the same.
   is_exposed: Bool,  // It may be called from somewhere other than the calls in the program.
   slots: List<Slot>,
   parameters: List<SlotId>,

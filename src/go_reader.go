@@ -7,6 +7,7 @@ import (
 	"go/constant"
 	"go/token"
 	"go/types"
+	"path"
 	"slices"
 	"strings"
 
@@ -46,6 +47,7 @@ type whole struct {
 // A lowering turns one function into steps.
 type lowering struct {
 	*whole
+	names      *types.Scope
 	slots      []Slot
 	parameters []int
 	results    []place
@@ -79,7 +81,7 @@ type value []Operand
 
 func (w *whole) lower(function *usage.Function) Function {
 	l := &lowering{
-		whole: w, variables: map[types.Object]place{}, gotos: map[types.Object]int{},
+		whole: w, names: function.Scope, variables: map[types.Object]place{}, gotos: map[types.Object]int{},
 		early: map[ast.Expr]value{}, sooner: map[ast.Expr]value{},
 	}
 	l.exit = l.label()
@@ -95,8 +97,9 @@ func (w *whole) lower(function *usage.Function) Function {
 	l.firstLocal = len(l.slots)
 	l.statement(function.Body)
 	results := l.finish()
+	position := l.position(function.Position)
 	return Function{
-		Name: function.Name, Position: l.position(function.Position), IsExposed: function.IsExposed,
+		Name: function.Name, Position: position, Folder: path.Dir(position.File), IsExposed: function.IsExposed,
 		Slots: l.slots, Parameters: l.parameters, Results: results, Steps: l.steps,
 	}
 }
@@ -293,7 +296,7 @@ func (l *lowering) inMemory(variable types.Object, address Operand) place {
 func (l *lowering) statements(list []ast.Stmt) {
 	followsBranch := true
 	for _, each := range list {
-		l.emit(StepStatement{Statement{Position: l.position(each.Pos()), HasRoomBefore: true, FollowsBranch: followsBranch}})
+		l.mark(each.Pos(), true, followsBranch)
 		l.statement(each)
 		switch each.(type) {
 		case *ast.AssignStmt, *ast.DeclStmt, *ast.ExprStmt, *ast.IncDecStmt:
@@ -307,8 +310,27 @@ func (l *lowering) statements(list []ast.Stmt) {
 // markPart marks where a part of a statement starts, if there's such a part.
 func (l *lowering) markPart(part ast.Node, followsBranch bool) {
 	if part != nil {
-		l.emit(StepStatement{Statement{Position: l.position(part.Pos()), FollowsBranch: followsBranch}})
+		l.mark(part.Pos(), false, followsBranch)
 	}
+}
+
+// A suggested check may use any of these.
+var builtInNames = strings.Fields("len int int8 int16 int32 int64 uint8 uint16 uint32 uint64")
+
+func (l *lowering) mark(at token.Pos, hasRoomBefore, followsBranch bool) {
+	start := Statement{Position: l.position(at), HasRoomBefore: hasRoomBefore, FollowsBranch: followsBranch}
+	scope := l.names.Innermost(at)
+	for _, name := range builtInNames {
+		if isHidden(types.Universe.Lookup(name), scope, at) {
+			start.Hidden = append(start.Hidden, name)
+		}
+	}
+	l.emit(StepStatement{start})
+}
+
+func isHidden(object types.Object, scope *types.Scope, at token.Pos) bool {
+	_, meant := scope.LookupParent(object.Name(), at)
+	return meant != object
 }
 
 // header lowers the statement that may come first in an if or a switch, ahead of next.
@@ -943,7 +965,7 @@ func (l *lowering) follow(pointer place) place {
 // fields selects each field in turn, through pointers where it has to.
 func (l *lowering) fields(p place, path []int) place {
 	for _, index := range path {
-		text := p.text
+		text := selectable(p)
 		if layout.Pointee(p.t) != nil {
 			p = l.follow(p)
 		}
@@ -958,10 +980,19 @@ func (l *lowering) fields(p place, path []int) place {
 			p = place{t: field.Type(), parts: p.parts[offset:][:len(layout.Parts(field.Type()))]}
 		}
 		if text != "" {
-			p.text = strings.TrimPrefix(text, "*") + "." + field.Name()
+			p.text = text + "." + field.Name()
 		}
 	}
 	return p
+}
+
+// selectable returns a place's text as it goes before a field's name. Go follows one pointer by itself.
+func selectable(p place) string {
+	target, isFollowed := strings.CutPrefix(p.text, "*")
+	if isFollowed && (layout.Pointee(p.t) != nil || strings.ContainsAny(target[:1], "*&")) {
+		return "(" + p.text + ")"
+	}
+	return target
 }
 
 func (p place) location(offset int, part layout.Part) Location {
@@ -1570,6 +1601,11 @@ func (l *lowering) givenCall(index int, e *ast.CallExpr, t types.Type) value {
 			text = l.slots[slot.Value].Text
 		}
 		call.Texts = append(call.Texts, text)
+	}
+	for _, variable := range function.Captures {
+		if isHidden(variable, l.names.Innermost(e.Pos()), e.Pos()) {
+			call.Hidden = append(call.Hidden, variable.Name())
+		}
 	}
 	l.emit(StepCall{call})
 	return l.convert(results, declared, t)

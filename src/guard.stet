@@ -6,9 +6,10 @@ import ./symbols { Symbols }
 
 pub type Remedy =
   | reject_if(Text)  // a Go condition
+  | unhide(condition: Text, name: Text)  // The condition has a name that can't be used there.
   | split_statement  // The size is worked out in the same statement that uses it.
-  | fix_earlier      // The read only fails if its slice or its bounds are already wrong.
-  | change_bounds    // The read would be out of range in a record of any length.
+  | fix_earlier  // The read only fails if its slice or its bounds are already wrong.
+  | change_bounds  // The read would be out of range in a record of any length.
 
 // The check passes if all the margins are at least zero. They're tested in order, since a later one
 // may read a byte that an earlier one protects.
@@ -107,12 +108,14 @@ fn is_unsigned_limit(margin: Linear, symbols: Symbols) -> Bool {
   right.as_symbol() is some(symbol) and symbols.details[symbol].kind is :uint64
 }
 
-pub fn Guard.remedy(self, symbols: Symbols) -> Remedy {
+pub fn Guard.remedy(self, hidden: [Text], symbols: Symbols) -> Remedy {
   if @is_hopeless() { return :change_bounds }
   if @is_empty() { return :fix_earlier }
-  :reject_if(
+  condition =
     @margins.map(margin => @clause(margin, symbols) else panic("add checks the names")).join(" || ")
-  )
+  name =
+    hidden.first_where(name => spelling.mentions(condition, name)) else return :reject_if(condition)
+  :unhide(condition, name)
 }
 
 fn Guard.clause(self, margin: Linear, symbols: Symbols) -> Text? {

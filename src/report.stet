@@ -95,6 +95,9 @@ fn fix_line(run: Run) -> Text {
 
   advice = match run.remedy {
     :reject_if(condition) => "to protect {reads}, {place}, reject the record if {condition}"
+    :unhide(condition, name) =>
+      "the check is {condition}, but {name} is hidden or private here, so "
+        + "rename what hides it, or check in the function that's called"
     :split_statement =>
       "split this up, so that the size or the slice is in a variable that can be checked"
     :fix_earlier =>

@@ -39,6 +39,15 @@ pub fn requirement(margin: Linear, symbols: Symbols) -> Text? {
   "{try sum_text(left, symbols)} >= {try sum_text(right, symbols)}"
 }
 
+const punctuation = ascii_set(" ()[]+-*/%&|^<>:,")
+
+// Whether Go has a variable such as `r`, or a field such as `r.buf`, and not just its letters.
+pub fn mentions(go: Str, name: Str) -> Bool {
+  words = " {go.split_in(punctuation).filter(word => word != "").join(" ")} "
+  wanted = name.split_in(punctuation).filter(word => word != "").join(" ")
+  words.contains(" {wanted} ") or words.contains(" {wanted}.")
+}
+
 fn int_text(symbol: Symbol, symbols: Symbols) -> Text? {
   details = symbols.details[symbol]
   text = try own_text(symbol, symbols)

@@ -46,6 +46,7 @@ pub type Symbols {
   pub readonly ranges: List<Range> = [],
   pub details: List<Details> = [],
   pub names: Map<Symbol, Text> = Map(),       // Go expressions, as in code.Slot
+  pub private_names: Set<Text> = Set(),       // those that only another package may use
   pub limits: Map<Symbol, Limit> = Map(),     // for loops' passes, which a caller may settle
   pub readonly escaped: Set<Symbol> = Set(),  // the caller's slices that it has lost sight of
   by_origin: Map<Origin, Symbol> = Map(),

@@ -2,6 +2,7 @@
 // cover.
 part walk_calls, walk_loops, walk_passes, walk_runs
 
+import unicode
 import ./arithmetic
 import ./bounds { Demand, Piece }
 import ./check { Checked }
@@ -192,7 +193,7 @@ fn is_lasting_name(text: Str, cell: Cell, symbols: Symbols) -> Bool {
   if cell.is_record_data() or text.contains("[") { return false }
   [term] = cell.address.terms else return cell.address.terms.is_empty()
   pointer = symbols.names.get(term.symbol) else return false
-  text == pointee(pointer) or text.starts_with("{pointer.trim_prefix("&")}.")
+  text == pointee(pointer) or text.starts_with(field_prefix(pointer))
 }
 
 fn is_entry_value(cell: Cell, value: Linear, symbols: Symbols) -> Bool {

@@ -5,6 +5,7 @@ part of walk
 data Binding {
   callee: read Function,
   callee_symbols: read Symbols,
+  is_across_packages: Bool,
   texts: List<Text>,
   arguments: List<Linear>,
   bound: Map<Symbol, Linear> = Map(),
@@ -61,6 +62,7 @@ fn Binding.value_of(edit self, symbol: Symbol, edit state: State, edit symbols: 
           and @own_name(symbol) is some(name)
           and is_lasting_name(name, own_cell, symbols) {
         symbols.name(value, name)
+        if @is_private(symbol) { symbols.private_names.add(name) }
       }
 
       value
@@ -106,9 +108,7 @@ fn Binding.own_name(self, symbol: Symbol) -> Text? {
     (inside, outside) = (@callee.slots[slot].text, @texts[index])
     if inside == "" or outside == "" { continue }
     if name == pointee(inside) { return pointee(outside) }
-    if name.strip_prefix("{inside.trim_prefix("&")}.") is some(path) {
-      return "{outside.trim_prefix("&")}.{path}"
-    }
+    if name.strip_prefix(field_prefix(inside)) is some(path) { return field_prefix(outside) + path }
   }
 
   none
@@ -116,6 +116,23 @@ fn Binding.own_name(self, symbol: Symbol) -> Text? {
 
 fn pointee(pointer: Str) -> Text {
   if pointer.strip_prefix("&") is some(name) { name } else { "*{pointer}" }
+}
+
+// What goes before the name of a field that's behind this pointer.
+fn field_prefix(pointer: Str) -> Text {
+  base = pointer.trim_prefix("&")
+  if base.starts_with("*") { "({base})." } else { "{base}." }
+}
+
+// Whether the caller may not use the name that it has for one of the callee's symbols.
+fn Binding.is_private(self, symbol: Symbol) -> Bool {
+  name = @callee_symbols.names.get(symbol) else return false
+  has_private_field = name.split('.').list()[1..].any(field => not starts_in_capitals(field))
+  @callee_symbols.private_names.has(name) or (@is_across_packages and has_private_field)
+}
+
+fn starts_in_capitals(name: Str) -> Bool {
+  name.char_list().first() is some(first) and unicode.is_upper(first)
 }
 
 fn Binding.cell(edit self, cell: Cell, edit state: State, edit symbols: Symbols) -> Cell {
@@ -169,6 +186,7 @@ fn Walk.bind(edit self, call: Call, callee: Checked, edit state: State) -> Bindi
   Binding {
     callee: @program.functions[call.function],
     callee_symbols: callee.symbols,
+    is_across_packages: @program.functions[call.function].folder != @function.folder,
     texts: call.texts,
     arguments: call.arguments.map(argument => @value(argument, edit state)),
   }

@@ -41,6 +41,7 @@ func Read(sources map[string][]byte, goRoot string) *Program {
 			Defs:       map[*ast.Ident]types.Object{},
 			Uses:       map[*ast.Ident]types.Object{},
 			Implicits:  map[ast.Node]types.Object{},
+			Scopes:     map[ast.Node]*types.Scope{},
 			Selections: map[*ast.SelectorExpr]*types.Selection{},
 		},
 		Positions:    token.NewFileSet(),

@@ -16,6 +16,7 @@ type Function struct {
 	Position  token.Pos
 	Signature *types.Signature
 	Body      *ast.BlockStmt
+	Scope     *types.Scope // holds all of the body
 	Captures  []*types.Var // the variables around a literal that it uses
 	IsExposed bool         // It may be run other than by the calls that are followed.
 
@@ -33,7 +34,7 @@ func (u *Usage) findFunctions(file *ast.File) {
 		case *ast.GenDecl:
 			for _, spec := range d.Specs {
 				if globals, is := spec.(*ast.ValueSpec); is && d.Tok == token.VAR {
-					u.addGlobals(globals)
+					u.addGlobals(globals, u.source.Scopes[file])
 				}
 			}
 		}
@@ -81,7 +82,7 @@ func (u *Usage) addDeclared(d *ast.FuncDecl) {
 			}
 		}
 	}
-	function := &Function{Name: name, Position: d.Name.Pos(), Signature: signature, Body: d.Body}
+	function := &Function{Name: name, Position: d.Name.Pos(), Signature: signature, Body: d.Body, Scope: u.source.Scopes[d.Type]}
 	if signature.Recv() != nil {
 		function.method = u.source.Defs[d.Name].(*types.Func)
 		u.methods[d.Name.Name] = append(u.methods[d.Name.Name], len(u.Functions))
@@ -89,18 +90,20 @@ func (u *Usage) addDeclared(d *ast.FuncDecl) {
 	u.add(function, u.source.Defs[d.Name])
 }
 
-func (u *Usage) addGlobals(globals *ast.ValueSpec) {
+func (u *Usage) addGlobals(globals *ast.ValueSpec, file *types.Scope) {
 	body := &ast.BlockStmt{}
 	for _, value := range globals.Values {
 		body.List = append(body.List, &ast.ExprStmt{X: value})
 	}
 	signature := types.NewSignatureType(nil, nil, nil, nil, nil, false)
-	u.add(&Function{Name: globals.Names[0].Name, Position: globals.Pos(), Signature: signature, Body: body}, nil)
+	u.add(&Function{Name: globals.Names[0].Name, Position: globals.Pos(), Signature: signature, Body: body, Scope: file}, nil)
 }
 
 func (u *Usage) addLiteral(literal *ast.FuncLit) {
 	signature := u.source.TypeOf(literal).(*types.Signature)
-	function := &Function{Name: "func", Position: literal.Pos(), Signature: signature, Body: literal.Body}
+	function := &Function{
+		Name: "func", Position: literal.Pos(), Signature: signature, Body: literal.Body, Scope: u.source.Scopes[literal.Type],
+	}
 	capture := func(variable *types.Var) {
 		if variable.Pos() < literal.Pos() && !slices.Contains(function.Captures, variable) {
 			function.Captures = append(function.Captures, variable)
