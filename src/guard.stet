@@ -11,6 +11,14 @@ pub type Remedy =
   | fix_earlier  // The read only fails if its slice or its bounds are already wrong.
   | change_bounds  // The read would be out of range in a record of any length.
 
+// The names that can't be used where a check goes.
+pub data Hidden { built_in: List<Text>, values: List<Text> = [] }
+
+fn Hidden.first_in(self, condition: Str) -> Text? {
+  called = @built_in.first_where(name => spelling.calls(condition, name))
+  copy (called else @values.first_where(name => spelling.mentions(condition, name)))
+}
+
 // The check passes if all the margins are at least zero. They're tested in order, since a later one
 // may read a byte that an earlier one protects.
 pub data Guard { margins: List<Linear> = [], may_overflow: Bool = false }
@@ -108,13 +116,12 @@ fn is_unsigned_limit(margin: Linear, symbols: Symbols) -> Bool {
   right.as_symbol() is some(symbol) and symbols.details[symbol].kind is :uint64
 }
 
-pub fn Guard.remedy(self, hidden: [Text], symbols: Symbols) -> Remedy {
+pub fn Guard.remedy(self, hidden: Hidden, symbols: Symbols) -> Remedy {
   if @is_hopeless() { return :change_bounds }
   if @is_empty() { return :fix_earlier }
   condition =
     @margins.map(margin => @clause(margin, symbols) else panic("add checks the names")).join(" || ")
-  name =
-    hidden.first_where(name => spelling.mentions(condition, name)) else return :reject_if(condition)
+  name = hidden.first_in(condition) else return :reject_if(condition)
   :unhide(condition, name)
 }
 

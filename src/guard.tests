@@ -209,3 +209,8 @@ test "a suggested check compiles and protects its run, or else says which name i
     expect advice.contains("but {hider} is hidden or private")
   }
 }
+
+test "a check may use a variable that's named len, so long as it doesn't call len" {
+  expect checks_for("var name [16]byte; len := uint8(n); if n > 0 \{ _ = name[:len] }")
+    == ["16 < int(len)"]
+}

@@ -41,11 +41,22 @@ pub fn requirement(margin: Linear, symbols: Symbols) -> Text? {
 
 const punctuation = ascii_set(" ()[]+-*/%&|^<>:,")
 
+fn words_of(go: Str) -> Text {
+  go.split_in(punctuation).filter(word => word != "").join(" ")
+}
+
 // Whether Go has a variable such as `r`, or a field such as `r.buf`, and not just its letters.
 pub fn mentions(go: Str, name: Str) -> Bool {
-  words = " {go.split_in(punctuation).filter(word => word != "").join(" ")} "
-  wanted = name.split_in(punctuation).filter(word => word != "").join(" ")
-  words.contains(" {wanted} ") or words.contains(" {wanted}.")
+  words = " {words_of(go)} "
+  words.contains(" {words_of(name)} ") or words.contains(" {words_of(name)}.")
+}
+
+// Whether Go calls a function such as `len`, or converts to a type such as `int`.
+pub fn calls(go: Str, name: Str) -> Bool {
+  go.split('(')
+    .list()
+    .reversed()[1..]
+    .any(before => before.split_in(punctuation).list().last() == name)
 }
 
 fn int_text(symbol: Symbol, symbols: Symbols) -> Text? {

@@ -13,7 +13,7 @@ import ./code {
 import ./conditions { Conditions, make_one_range, overlap }
 import ./facts { Range }
 import ./finding { Finding, Gap }
-import ./guard { Guard, Remedy }
+import ./guard { Guard, Hidden, Remedy }
 import ./integers { is_of_kind }
 import ./linear { Constant, Factor, Linear, Symbol, Term, World }
 import ./memory { Cell, Write }

@@ -59,11 +59,11 @@ fn Walk.longest_run(edit self, reads: [Faults]) -> Run {
   :statement(start) = steps[first] else panic("it was just found")
 
   var states: List<State> = [State {}], guard = Guard {}, count = 0
-  var hidden = copy start.hidden
+  var hidden = Hidden { built_in: start.hidden }
   @is_at_start = true
   for at in first + 1..steps.size {
     if count == reads.size { break }
-    if steps[at] is :call(call) { hidden.extend(call.hidden) }
+    if steps[at] is :call(call) { hidden.values.extend(call.hidden) }
     if at == reads[count].worst.step {
       guard = @extended(guard, reads[count].all, edit states) else break
       count += 1
@@ -84,7 +84,7 @@ fn Walk.longest_run(edit self, reads: [Faults]) -> Run {
     if has_moved_on { @is_at_start = false }
   }
 
-  hidden.extend(@symbols.private_names.keys())
+  hidden.values.extend(@symbols.private_names.keys())
   findings = reads[..max(count, 1)].map(faults => copy faults.worst)
   Run {
     start,
