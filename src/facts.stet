@@ -52,13 +52,23 @@ pub fn implies(facts: [Linear], goal: Linear, ranges: [Range]) -> Bool {
     }
   }
 
-  // Most goals follow from one fact or none, which is much quicker to see.
+  plainly_implies(facts, goal, ranges) or lowest(facts, goal, ranges) >= 0
+}
+
+// Most goals follow from one fact or none, which is much quicker to see.
+pub fn plainly_implies(facts: [Linear], goal: Linear, ranges: [Range]) -> Bool {
+  claim if succeeds and result {
+    every world: World {
+      if passes(world, facts, ranges) { world.value(goal) >= 0 }
+    }
+  }
+
   if range_of(goal, ranges).low >= 0 { return true }
   for fact in facts {
     if is_weaker(goal, fact, ranges) { return true }
   }
 
-  lowest(facts, goal, ranges) >= 0
+  false
 }
 
 // Whether `fact` is never less than `other`, so that it adds nothing once `other` is known.

@@ -50,7 +50,9 @@ pub fn Relation.lowest_in(self, states: [State], symbols: Symbols) -> Constant {
     }
   }
 
-  states.map(state => state.lowest(@value_in(state), symbols)).min() else facts.unreachable
+  var low = facts.unreachable
+  for state in states { low = state.lowest_up_to(low, @value_in(state), symbols) }
+  low
 }
 
 // Returns the relations that are worth keeping for places whose values differ among the states.
@@ -320,7 +322,7 @@ fn shared_bound(sum: Linear, states: [State], symbols: Symbols) -> Constant? {
   floor = symbols.range_of(sum).low
   var low = facts.unreachable
   for state in states {
-    low = min(low, state.lowest(sum, symbols))
+    low = state.lowest_up_to(low, sum, symbols)
     if low <= floor { return none }
   }
 

@@ -53,6 +53,19 @@ pub fn State.lowest(self, sum: Linear, symbols: Symbols) -> Constant {
   facts.lowest(@facts, sum, symbols.ranges)
 }
 
+// The lesser of the limit and the sum's lowest. Most of the paths in a merge plainly keep the bound
+// that the earlier ones gave, and then there's nothing to work out.
+pub fn State.lowest_up_to(self, limit: Constant, sum: Linear, symbols: Symbols) -> Constant {
+  claim if succeeds {
+    result <= limit and every world: World {
+      if passes(world, @facts, symbols.ranges) { world.value(sum) >= result }
+    }
+  }
+
+  if facts.plainly_implies(@facts, sum.shifted(-limit), symbols.ranges) { return limit }
+  min(limit, @lowest(sum, symbols))
+}
+
 pub fn State.highest(self, sum: Linear, symbols: Symbols) -> Constant {
   facts.highest(@facts, sum, symbols.ranges)
 }
