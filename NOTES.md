@@ -3,6 +3,9 @@
 ## Open questions
 - **Should a count vary if the record is only left for code that runs later?** It doesn't, where a function stores it or sends it on a channel, and neither calls nor starts the reader. Nor does it where the library finds a given method by itself, as in a field of what `json.Unmarshal` fills. Rule 7 isn't taken to cover those reads.
 - **Should a helper have to check for itself if part of its package wasn't given?** It doesn't. The files that were left out are named in a warning, and the exit code can still be 0.
+- **Should a number from the record be checked where it sizes a buffer, or indexes a table that isn't of bytes?** It isn't, so `names[b[0]]` and `make([]int, count)` pass. The spec's "never trusted unchecked" is taken to be about reads of bytes.
+- **Should a check skip what its condition skips?** It doesn't. For `b[0] == 2 && b[20] == 1` it asks every record for 21 bytes.
+- REVIEWS.md has the other gaps that are left for the owner to decide.
 
 ## Rules that must always hold
 1. A read is called safe only if the checks on every path to it guarantee enough bytes, also after a loop that may be left early.
@@ -30,8 +33,8 @@
 - Where a 64-bit number may overflow a suggested check, the check first requires it to be from 0 to the slice's length, or to 1<<40.
 - Paths are merged when there are many, and loops more than four deep forget the checks outside them. That can cause needless reports, but never hides one. On rare occasions, a read is needlessly reported even after its suggested check is added, for that reason or as an earlier read is still uncovered.
 - Nothing is assumed about a struct that an exported method is given, so `r.buf[r.at]` needs `r.at` checked for being negative.
-- It's assumed that no other goroutine changes a record during a check and its read, that `unsafe` isn't used to change a slice, that no slice is longer than 2^48, that a loop ends within 2^56 passes, that readers keep io.Reader's rules, and that code which wasn't given assigns to no global that the given code never assigns to.
-- A folder's search leaves out _test.go files, testdata, vendor, and names that start with `.` or `_`, which Go doesn't count as part of the code either. Links other than .go files and go.mod, and files that Go wouldn't build on this machine, are left out with a warning. Warnings don't change the exit code.
+- It's assumed that no other goroutine changes a record during a check and its read, that `unsafe` isn't used to change a slice, that no slice is longer than 2^48, that a loop ends within 2^56 passes, that readers keep io.Reader's rules, that a library call such as `log.Print("x")` or `flag.Parse()` doesn't change what was checked through something that an earlier call gave it, and that code which wasn't given assigns to no global that the given code never assigns to.
+- A folder's search leaves out _test.go files, testdata, vendor, and names that start with `.` or `_`, which Go doesn't count as part of the code either. Links other than .go files and go.mod, and files that Go wouldn't build on this machine, are left out with a warning. A .go link that leads out of the folder is an error, unless it's given by name. Warnings don't change the exit code.
 - An import leads to the importer's own module first, and never to another copy of that module. If two other modules that were given both have the package, it's left out with a warning. `replace` lines aren't read.
 - A file that's given by name is checked without the rest of its package. Each other .go file that a search of its folder would find is named in a warning.
 - Unused variables and imports are allowed. Any other type error stops the run, even one that's due to a package that wasn't given. So does an array whose length comes from such a package's keys, as in `[...]int{sd.Last: 1}`.

@@ -58,7 +58,7 @@ A record may also be handed on as a string, in a closure or a receiver, behind a
 - A record that's stored, or sent on a channel, for code that the function neither calls nor starts isn't counted.
 
 ## What's proved
-Each length, offset and size is tracked as a sum of unknown numbers, and a path knows facts about them. The proofs show that these steps never rule out a run that can happen. They don't show that a safe read is called safe, which is only tested.
+Each length, offset and size is tracked as a sum of unknown numbers, and a path knows facts about them. The proofs show that these steps never rule out a run that can happen. They don't show that a safe read is called safe, which is only tested. Nor do they show that the steps are a true account of the Go code, so a report with no uncovered reads isn't itself a proof.
 
 On one path:
 - A read is only called safe if its bounds are inside the slice for all numbers that pass the path's checks.
@@ -66,27 +66,29 @@ On one path:
 - A comparison gives exactly the facts that it states, and neither outcome is ruled out if some numbers would lead to it.
 - Integer arithmetic is only taken for a sum if that's Go's own answer, at every width, even where it wraps around. Any other result gets an unknown whose range holds Go's answer. Arithmetic teaches the path nothing false, even when a caller works out a helper's arithmetic for operands that the helper would have turned away. What Go's answer is comes from src/integers.stet. Sums of lengths and of addresses are taken not to wrap.
 - Giving a long sum an unknown of its own, or putting a loop's number of passes in place of its unknown, leaves the path's facts true. Finding that number is only tested.
-- After a store, a path has forgotten every other value that the store may have landed on, through any pointer. It's assumed that fields of different names or types are apart, and that a new object is apart from the caller's memory and from other new ones.
+- After a store, a path has forgotten every other value that the store may have landed on, through any pointer. It's assumed that fields of different names or types are apart, and that a new object is apart from the caller's memory and from other new ones. Telling which object a pointer leads into is only tested.
 
 Across paths and calls:
 - **Merging.** A merged path's facts hold of each run that any of its paths allowed. A value is only kept if all of them have it, and otherwise gets a new unknown. Choosing the paths to merge, and lining up their memory, is only tested.
 - **Loops.** A guess at what holds on every pass is only accepted if each path that comes round again keeps its bounds, steps and last pass, and has stored nothing new. A pass's facts are only those from before the loop, the guess and the ranges of Go's types. Running the passes until a guess is accepted, the values that a pass starts with, and deep or written-out loops are only tested.
 - **A helper's needs.** Each read that a function leaves open is put down to be reported, or else is in range whenever the function's needs are met. If outside code may call the function, it's always put down. A call only passes a need if the caller's facts meet it, in the caller's own terms. Which of the caller's values each of the helper's stands for, what a call returns and changes, and gathering the reports are only tested.
-- **A suggested check** has, as sums, every margin that was asked of it. Choosing those margins, and writing them as Go that doesn't overflow, is only tested.
+- **A suggested check** has, as sums, every margin that was asked of it. Choosing those margins, and writing them as Go that compiles there and doesn't overflow, is only tested.
 
 ## What's only tested
-Turning Go into steps, the walk that takes each path through the proved steps, finding what a call may run and what outside code may call, the byte counts, the report's words and the warnings. So "on every path" and "a size from the record is never trusted unchecked" are proved a step at a time, and tested as a whole.
+Finding the packages that imports mean, turning Go into steps, the walk that takes each path through the proved steps, finding what a call may run and what outside code may call, the byte counts, the report's words and the warnings. So "on every path" and "a size from the record is never trusted unchecked" are proved a step at a time, and tested as a whole.
 
 - test/real_runs.py has Go note every variable of random decoders as they run. The checker may not have ruled out any of those moments, which shows a false belief even where no read rests on it.
 - test/against_go.py runs random decoders in Go itself, on records that are cut at every length. Each panic has to be one that was reported, and after a suggested check, its run may neither panic nor be reported. Of 200 seeds, none had a panic get past a check. In 15 of them, which is about one check in 5,000, something was still reported in the run's place, for the reasons in NOTES.md.
 - test/counts.py has Go find the least record that each random decoder fits in. For one of a fixed size, the count has to be exactly that, and so does the least check that covers it. For any other, neither may be less, unless the count is said to vary, however the record is handed on.
 - test/first_report.py checks random decoders whole and then a read at a time, so that no read can hide another.
+- test/odd_go.py has Go run what the random decoders lack, such as reads beside calls and the old rule for loop variables. Each panic has to be reported.
+- src/missing.tests checks that leaving out a package hides no read, and src/modules.tests that a module is never checked against another copy of itself.
 - test/large.py tries very long and deep code.
 
 ## The code
 | Files in src/ | What they do |
 |-|-|
-| go_reader.go, golang/ | Parse and type-check, find what each call may run, and turn each function into the steps of code.stet |
+| go_reader.go, golang/ | Parse, resolve imports and type-check, find what each call may run, and turn each function into the steps of code.stet |
 | linear, facts, bounds | Sums, what follows from checks, and what a read demands |
 | integers | What Go's operators give, for the proofs |
 | state, symbols, arithmetic, memory, merge | What one path knows, and how that changes |
