@@ -1,41 +1,39 @@
 # Notes
 
 ## Open questions
-- **Should a count vary if the record is only left for code that runs later?** It doesn't, where a function stores it or sends it on a channel, and neither calls nor starts the reader. Nor does it where the library finds a given method by itself, as in a field of what `json.Unmarshal` fills. Rule 7 isn't taken to cover those reads.
-- **Should a helper have to check for itself if part of its package wasn't given?** It doesn't. The files that were left out are named in a warning, and the exit code can still be 0.
-- **Should a number from the record be checked where it sizes a buffer, or indexes a table that isn't of bytes?** It isn't, so `names[b[0]]` and `make([]int, count)` pass. The spec's "never trusted unchecked" is taken to be about reads of bytes.
-- **Should a check skip what its condition skips?** It doesn't. For `b[0] == 2 && b[20] == 1` it asks every record for 21 bytes.
-- REVIEWS.md has the other gaps that are left for the owner to decide.
+There are none.
 
 ## Rules that must always hold
 1. A read is called safe only if the checks on every path to it guarantee enough bytes, also after a loop that may be left early.
 2. Dropping bytes from the front of a slice lowers its known length by exactly that many.
-3. A size read from the record is never trusted unchecked, even where arithmetic on it wraps around.
+3. A size read from the record is never trusted unchecked in a read of bytes, even where arithmetic on it wraps around. A number from the record that sizes a buffer, or indexes a table that isn't of bytes, isn't checked.
 4. What a helper needs is never lost: a caller covers it, or it's reported, itself or at a call that leads to it. Another read's report never hides it.
 5. Adding the suggested check protects its whole run of reads, so that none of them can be out of range.
-6. Code that couldn't be read is an error, and a file or a package that was left out is named in a warning.
-7. A count that isn't said to vary is never less than the reads in the given code can really reach, however they're called.
+6. Code that couldn't be read is an error, and a file or a package that was left out is named in a warning. For the rest of a named file's package, the warning names the folder.
+7. A count that isn't said to vary is never less than the reads in the given code can really reach, however they're called. That leaves out a record that's only stored or sent on a channel, and a method that the library finds by itself.
+8. A suggested check never asks a record for the bytes of a read that `&&` or `||` would have skipped for it, and never evaluates what they would have skipped.
+9. The checker reads only what its arguments name, and Go's own library.
 
 ## Other rules
 - A caller that passes on a value that it knows nothing about needs the largest of the helper's counts. The helper's own line always gives its longest path.
 - A method that's called on a constant gives the same answer as on a variable that holds it.
 - A function that only hands a byte slice to a call that isn't followed gets a line too, for "a varying number of bytes".
 - After a fixed loop, a check for the whole size covers what follows, and a check for one byte fewer is reported.
-- Any function that outside code may call has to check for itself, since it may be given a record of any length. That's one that is exported (even from an internal package, or by `//export` or `//go:linkname`), is used as a value, is deferred or started by `go`, may be called through an interface, is called recursively, or is never called. Every other function is a helper, and its callers may check for it.
+- Any function that outside code may call has to check for itself, since it may be given a record of any length. That's one that is exported (even from an internal package, or by `//export` or `//go:linkname`), is used as a value, is deferred or started by `go`, may be called through an interface, is called recursively, or is never called. Every other function is a helper, and its callers may check for it, even if part of its package wasn't given.
 - A read is an index or a slice of bytes, of a string or of a byte array, a conversion to an array, or one of encoding/binary's `UintN` and `PutUintN`. A write such as `b[3] = 0` counts too. Making a buffer isn't a read, even if its size is unchecked. Other slices aren't checked, and nor is what any other function that wasn't given needs.
 - Slicing past the length is uncovered even if the capacity allows it, since those bytes aren't the record's. Extending a piece such as `b[:4]` in that way doesn't add to the count.
 - Go may make a read before or after a later call in its statement, as in `f(r.buf[0], r.fill())`, so it has to be covered at both times.
 - An earlier read is no check. After an uncovered `b[7]`, `b[0]` is reported too, in the same run. What follows an uncovered `b = b[4:]` is measured from the checks before that. A `recover` is no check either.
-- A run is the uncovered reads in consecutive statements, up to a branch, a loop, or a read whose size isn't known where the run starts. A check covers the whole of a condition, even a part that `&&` or `||` may skip.
+- A run is the uncovered reads in consecutive statements, up to a branch, a loop, or a read whose size isn't known where the run starts. A part that `&&` or `||` may skip is like the body of an `if`: its uncovered reads and calls share no run with those outside it, and their check goes at its start.
 - An unmet need is reported at the outermost call, where one line stands for all the plain reads of that call. But if the read is conditional, or its size is in the record, it's reported in the helper, where the check can be exact. So adding a check to a helper can move the report of another read, into it or out to a call. A check for a read also rules out those of its faults that are reported at a call.
 - Once a function has 1,000 needs, a further conditional read is reported at the call like a plain one, and its condition no longer excuses it. Past 4,000, a need is reported whatever the callers check.
 - If a check needs a name that's hidden where it would go, or a field that's private to another package, the fix gives the check and says which name that is.
 - Where a 64-bit number may overflow a suggested check, the check first requires it to be from 0 to the slice's length, or to 1<<40.
-- Paths are merged when there are many, and loops more than four deep forget the checks outside them. That can cause needless reports, but never hides one. On rare occasions, a read is needlessly reported even after its suggested check is added, for that reason or as an earlier read is still uncovered.
+- Paths are merged when there are many, and loops more than four deep forget the checks outside them. That can cause needless reports, but never hides one. On rare occasions, a read is needlessly reported even after its suggested check is added, for that reason or as an earlier read is still uncovered. That's acceptable, and so is taking about half a minute on a very large decoder.
 - Nothing is assumed about a struct that an exported method is given, so `r.buf[r.at]` needs `r.at` checked for being negative.
-- It's assumed that no other goroutine changes a record during a check and its read, that `unsafe` isn't used to change a slice, that no slice is longer than 2^48, that a loop ends within 2^56 passes, that readers keep io.Reader's rules, that a library call such as `log.Print("x")` or `flag.Parse()` doesn't change what was checked through something that an earlier call gave it, and that code which wasn't given assigns to no global that the given code never assigns to.
+- It's assumed that decoders are built for 64 bits, that no other goroutine changes a record during a check and its read, that `unsafe` isn't used to change a slice, that no slice is longer than 2^48, that a loop ends within 2^56 passes, that readers keep io.Reader's rules, that logging, or another library call such as `flag.Parse()`, doesn't undo a check through something that an earlier call gave it, and that code which wasn't given assigns to no global that the given code never assigns to.
 - A folder's search leaves out _test.go files, testdata, vendor, and names that start with `.` or `_`, which Go doesn't count as part of the code either. Links other than .go files and go.mod, and files that Go wouldn't build on this machine, are left out with a warning. A .go link that leads out of the folder is an error, unless it's given by name. Warnings don't change the exit code.
 - An import leads to the importer's own module first, and never to another copy of that module. If two other modules that were given both have the package, it's left out with a warning. `replace` lines aren't read.
-- A file that's given by name is checked without the rest of its package. Each other .go file that a search of its folder would find is named in a warning.
+- A file that's given by name is checked without the rest of its package. Nothing beside it is looked at. Its folder gets one warning, as it was first spelled, unless that folder is searched too.
 - Unused variables and imports are allowed. Any other type error stops the run, even one that's due to a package that wasn't given. So does an array whose length comes from such a package's keys, as in `[...]int{sd.Last: 1}`.
 - A value that comes from a package that wasn't given may be of any type. A method that's called on it may be any given method of that name, which then has to check for itself, and its `UintN` or `PutUintN` is taken for a byte order's.

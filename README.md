@@ -25,9 +25,16 @@ It exits with 0 if every read is covered, 1 if any isn't, and 2 if the code can'
 
 Give it a whole module, with its go.mod, so that it can follow helpers from one package to another. If you name single files, it warns of the rest of their package, which may call their helpers with no check. It reads the standard library's types from your Go installation. If that isn't found, or is outside the system's folders, set GOROOT to what `go env GOROOT` prints.
 
-Decoders are taken to be built for 64 bits. Where `int` has 32, `int(aUint32)` can be negative, and that isn't reported.
+## Limits
+- **Only reads of bytes are checked.** A number from the record that sizes a buffer, as in `make([]Point, count)`, or indexes a table that isn't of bytes, as in `kinds[b[0]]`, isn't checked. Exit code 0 says nothing of those, though they may panic or use up the memory.
+- **Warnings don't change the exit code.** A helper needn't check for itself because part of its package wasn't given, so the code can be 0 though a file that was left out calls it with no check.
+- Decoders are taken to be built for 64 bits. Where `int` has 32, `int(aUint32)` can be negative, and that isn't reported.
+- A type error that's due to a missing package stops the run, and so does a .go link that leads out of the folder. Give that package too, or name that file in place of its folder.
+- Logging is assumed not to undo a check, as it could after `log.SetOutput(r)`.
+- It errs on the side of reporting, so a read that's safe for a reason that it can't follow is reported too. On rare occasions, that happens even after a suggested check is added.
+- A very large decoder takes a while. Go's x86 instruction decoder takes about half a minute.
 
-It errs on the side of reporting, so a read that's safe for a reason that it can't follow is reported too. NOTES.md says what counts as a read, and what's assumed.
+NOTES.md says what counts as a read, and what else is assumed.
 
 ## Limits of the counts
 Where it can't tell whether a helper's read is reached, it counts the read. It goes by whole numbers and true-or-false values, whether they're constants or settled by the caller's own branches. It can't tell if:
@@ -54,8 +61,8 @@ Which functions a call could be of goes by their types, and not by what's really
 A record may also be handed on as a string, in a closure or a receiver, behind a pointer, or in a global. Then the count only varies if one of those functions reads something. That has these limits:
 - It can't tell which record such a function finds in memory. So every count varies whose record is in memory or has gone to other code, even if this call only got a fixed piece.
 - A closure or a method's value counts where it's made, whether or not it's called.
-- Outside code is taken to call the functions that it's passed, and well-known methods of its arguments, such as `Write`, `String` and `UnmarshalJSON`. What it finds in their fields, behind an `any` or by an earlier call isn't counted.
-- A record that's stored, or sent on a channel, for code that the function neither calls nor starts isn't counted.
+- Outside code is taken to call the functions that it's passed, and well-known methods of its arguments, such as `Write`, `String` and `UnmarshalJSON`. A method that the library finds by itself, in their fields, behind an `any` or by an earlier call, isn't counted.
+- A record that's only stored, or sent on a channel, for code that the function neither calls nor starts isn't counted.
 
 ## What's proved
 Each length, offset and size is tracked as a sum of unknown numbers, and a path knows facts about them. The proofs show that these steps never rule out a run that can happen. They don't show that a safe read is called safe, which is only tested. Nor do they show that the steps are a true account of the Go code, so a report with no uncovered reads isn't itself a proof.

@@ -164,3 +164,13 @@ test "an offset stays exact after many sized fields" {
   field = `if len(b) <= at { return }; n = int(b[at]); if at+1+n > len(b) { return }; _ = b[at+1:at+1+n]; at += 1+n; `
   expect uncovered_in("at := 0; {field.repeat(30)} _ = b[at:]; _ = b[at]") == ["b[at] by 1"]
 }
+
+test "a number from the record may size a buffer or index another table, unchecked" {
+  expect uncovered_in("""
+    kinds, rest := []string\{"drive", "park"}, make(chan []byte)
+    if len(b) < 5 \{ return }
+    rest <- b[5:]
+    _, _ = kinds[b[0]], make([]reader, binary.BigEndian.Uint32(b[1:]))
+    """)
+    == []
+}
