@@ -23,7 +23,7 @@ Checked 1 file, and found 3 uncovered reads.
 
 It exits with 0 if every read is covered, 1 if any isn't, and 2 if the code can't be read or doesn't compile.
 
-Give it a whole module, with its go.mod, so that it can follow helpers from one package to another. If you name single files, it warns of the rest of their package, which may call their helpers with no check. It reads the standard library's types from your Go installation. If that isn't found, or is outside the system's folders, set GOROOT to what `go env GOROOT` prints.
+Give it a whole module, with its go.mod, so that it can follow helpers from one package to another. If you name single files, it doesn't look beside them, and warns once for each of their folders that the rest of the package may call their helpers. It reads only what its arguments name, and the standard library's types from your Go installation. If that isn't found, or is outside the system's folders, set GOROOT to what `go env GOROOT` prints.
 
 ## Limits
 - **Only reads of bytes are checked.** A number from the record that sizes a buffer, as in `make([]Point, count)`, or indexes a table that isn't of bytes, as in `kinds[b[0]]`, isn't checked. Exit code 0 says nothing of those, though they may panic or use up the memory.

@@ -41,14 +41,9 @@ fn prefix_for(folder: Str) -> Text {
   if folder.trim_suffix("/") == "." { "" } else { "{folder.trim_suffix("/")}/" }
 }
 
-fn read_sources(operand: cli.File) -> List<SourceFile> {
-  path = operand.path()
-  if not is_folder(path) {
-    return [SourceFile { path: operand.text(), contents: io.read(path) }]
-  }
-
-  prefix = prefix_for(operand.text())
-  entries = io.walk(path, below => not is_ignored(below))
+fn search(folder: cli.File) -> List<SourceFile> {
+  prefix = prefix_for(folder.text())
+  entries = io.walk(folder.path(), below => not is_ignored(below))
   for entry in entries {
     // Only following it would show whether it's to a folder.
     if entry.stat.kind == :link and not is_ignored(entry.name) and not is_go_file(entry.name) {
@@ -61,36 +56,54 @@ fn read_sources(operand: cli.File) -> List<SourceFile> {
     .map(entry => SourceFile { path: "{prefix}{entry.name}", contents: io.read(entry.path) })
 }
 
-// Makes ./a.go and a.go compare as equal.
+// Spells a file's folder as the path does.
+fn folder_of(file: Str) -> Text {
+  (folder, some(_)) = file.cut_last('/') else return "."
+  if folder == "" { "/" } else { folder }
+}
+
+// Makes ./wire/, wire and app/../wire compare as equal, as they do when packages are put together.
 fn tidied(path: Str) -> Text {
-  path.split('/').filter(name => name != "" and name != ".").join("/")
+  var names = List<Str>()
+  for name in path.split('/') {
+    if name == ".." and names.last() is some(last) and last != ".." {
+      _ = names.pop()
+    } else if name != "" and name != "." {
+      names.push(name)
+    }
+  }
+
+  if path.starts_with("/") { "/{names.join("/")}" } else { names.join("/") }
+}
+
+fn go_folders(files: [SourceFile]) -> List<Text> {
+  files.filter_map(file => if file.path.ends_with(".go") { folder_of(file.path) } else { none })
 }
 
 // A file that's given by name may have helpers that the rest of its package calls with no check.
-fn warn_of_siblings(operands: [cli.File], files: [SourceFile]) {
-  given = Set.of(files.map(file => tidied(file.path)))
-  var searched = Set<Text>()
-  for operand in operands {
-    folder = operand.setting().parent_folder()
-    if is_folder(operand.path()) or not searched.add(tidied(folder)) { continue }
-    entries = io.list("{folder}") catch e {
-      warn("warning: the rest of {operand.text()}'s package may have been left out: {e.unquoted()}")
-      continue
-    }
-
-    for entry in entries {
-      path = prefix_for(folder) + entry.name
-      is_go = entry.stat.kind != :folder and entry.name != "go.mod" and is_source(entry.name)
-      if is_go and not given.has(tidied(path)) {
-        warn("warning: {path} wasn't checked, as it wasn't given with the rest of its package")
-      }
-    }
+fn warn_of_named_files(named: [SourceFile], found: [SourceFile]) {
+  var seen = Set.of(go_folders(found).map(folder => tidied(folder)))
+  for folder in go_folders(named) {
+    if not seen.add(tidied(folder)) { continue }
+    warn(
+      "warning: only the named files in {folder} were checked, "
+        + "and the rest of their package may call their helpers"
+    )
   }
 }
 
 fn read_program(paths: [cli.File]) -> Program {
-  files = paths.flat_map(operand => read_sources(operand))
-  warn_of_siblings(paths, files)
+  var named = List<SourceFile>(), found = List<SourceFile>()
+  for operand in paths {
+    if is_folder(operand.path()) {
+      found.append(search(operand))
+    } else {
+      named.push(SourceFile { path: operand.text(), contents: io.read(operand.path()) })
+    }
+  }
+
+  warn_of_named_files(named, found)
+  files = named + found
   go_root = settings.path("GOROOT") else return GoReader.read_files(files)
   GoReader.read_files_with_root(files, grants.readable(go_root))
 }

@@ -47,6 +47,7 @@ const files = [
   ("copies/new/go.mod", "module example.com/cam\n"),
   ("copies/new/trip.go", header_reader),
   ("copies/new/wire/wire.go", "package wire\nconst HeaderSize = 4\n"),
+  ("copies/new/_extra/extra.go", "package extra\n"),
   ("copies/old/go.mod", "module example.com/cam\n"),
   ("copies/old/trip.go", header_reader),
   ("copies/old/wire/wire.go", "package wire\nconst HeaderSize = 8\n"),
@@ -102,34 +103,49 @@ test "a package that wasn't given is named" with scenarios {
   })
 }
 
-fn left_out(path: Str) -> Text {
-  "shortrec: warning: {path} wasn't checked, as it wasn't given with the rest of its package\n"
+fn only_named(folder: Str) -> Text {
+  "shortrec: warning: only the named files in {folder} were checked, "
+    + "and the rest of their package may call their helpers\n"
 }
 
-test "so is a file that wasn't given with the rest of its package" with scenarios {
+test "so is the folder of a file that's given by name" with scenarios {
   with_tool(() => {
     helper = run_command("split/a.go")
-    expect helper.exit_code == 0 and helper.stderr == left_out("split/b.go")
+    expect helper.exit_code == 0 and helper.stderr == only_named("split")
 
     caller = run_command("split/b.go")
-    expect caller.exit_code == 2 and caller.stderr.starts_with(left_out("split/a.go"))
-    expect run_command("bodies.go").stderr.starts_with(left_out("foreign.go"))
+    expect caller.exit_code == 2 and caller.stderr.starts_with(only_named("split"))
+    expect run_command("bodies.go").stderr.starts_with(only_named("."))
   })
 }
 
-test "a whole package gets no warning, however its files are named" with scenarios {
+test "each such folder is named once, as it was first spelled" with scenarios {
   with_tool(() => {
-    for paths in [
-      "split",
-      "split/a.go split/b.go",
-      "./split/a.go split//b.go",
-      "split/a.go split/",
+    for (paths, folders) in [
+      ("split/a.go split/b.go", "split"),
+      ("./split/a.go split//b.go split/go.mod", "./split"),
+      ("split/a.go safe/safe.go safe/../split/b.go", "split safe"),
+      ("safe split/a.go", "split"),
+      ("copies copies/new/_extra/extra.go", "copies/new/_extra"),
     ] {
+      expect run_command(paths).stderr == folders.words().map(folder => only_named(folder)).join("")
+    }
+
+    expect run_command("split/go.mod safe").stderr == ""
+  })
+}
+
+test "a folder that's searched gets no warning, though its files are named too" with scenarios {
+  with_tool(() => {
+    for paths in ["split", "split/a.go split/", "split ./split/b.go", "app app/wire/wire.go"] {
       result = run_command(paths)
       expect result.exit_code == 1 and result.stderr == ""
     }
   })
 }
+
+expect folder_of("/trip.go") == "/" and tidied("/wire") != tidied("wire")
+expect tidied("../../wire") != tidied("wire")
 
 test "a module isn't checked against another copy of itself" with scenarios {
   with_tool(() => {
@@ -165,6 +181,7 @@ test "the exit code is 0 only if every read is covered" with scenarios {
         Checked 1 file, and found 0 uncovered reads.
 
         """,
+      stderr: only_named("safe"),
     }
 
     expect run_command("").exit_code == 2

@@ -64,9 +64,15 @@ ln -s trip.go app/trip_test.go
 expect_exit 0 "$PROGRAM" app
 printf "shortrec: warning: app/%s wasn't searched, as it's a link\n" inside outside | diff - err
 
-# A file's package is looked for wherever it is, and not only below the working folder.
+# A file that's named is read wherever it is, and nothing beside it is.
 mkdir elsewhere
-echo 'package wire' > app/wire/more.go
+echo 'not Go' > app/wire/more.go
 cd elsewhere
 expect_exit 0 "$PROGRAM" ../app/wire/wire.go
-grep -q "warning: ../app/wire/more.go wasn't checked" err
+echo 'shortrec: warning: only the named files in ../app/wire were checked, and the rest of their package may call their helpers' | diff - err
+
+# A .go link that leads out of a folder is only followed if it's named.
+mkdir linked
+ln -s ../../app/wire/wire.go linked/wire.go
+expect_exit 2 "$PROGRAM" linked
+expect_exit 0 "$PROGRAM" linked/wire.go
