@@ -60,3 +60,9 @@ test "a file counts once, however its path is spelled" {
   program = GoReader.read_files(files)
   expect program.file_count == 2 and check.check(program).runs.is_empty()
 }
+
+test "an import can't have the checker read outside Go's library" {
+  name = each("../src/bytes", "bytes/../../src/bytes")
+  program = GoReader.read_files([source("t.go", "package trip; import _ \"{name}\"")])
+  expect program.warnings == ["package {name} wasn't given, so what its functions need isn't known"]
+}
