@@ -60,6 +60,9 @@ func (l *library) importPackage(name string) (*types.Package, error) {
 	if known := l.packages[name]; known != nil {
 		return known, nil
 	}
+	if !filepath.IsLocal(name) {
+		return nil, errors.New("the path leads out of the library")
+	}
 	found, err := l.system.ImportDir(filepath.Join(l.system.GOROOT, "src", name), 0)
 	if err != nil {
 		return nil, err
