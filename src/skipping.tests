@@ -1,0 +1,145 @@
+// A part of an expression that `&&` or `||` may skip gets its own checks.
+import ./check
+import ./go_reader { GoReader, SourceFile }
+import ./report
+
+// The source starts at line 3 of trip.go.
+fn report_of(source: Str) -> Text {
+  contents = concat(["package trip\n\n", source])
+  program = GoReader.read_files([SourceFile { path: "trip.go", contents }])
+  report.text(program, check.check(program))
+}
+
+test "a record of another kind isn't asked for the bytes that && skips" {
+  source = """
+    func HasFix(b []byte) bool \{
+    \tif len(b) < 1 \{
+    \t\treturn false
+    \t}
+    \tif b[0] == 2 && b[20] == 1 \{
+    \t\treturn true
+    \t}
+    \treturn false
+    }
+    """
+
+  expect report_of(source) == """
+    trip.go:3:6: HasFix needs 21 bytes of b
+    trip.go:7:18: uncovered: b[20] can be 20 bytes short
+    trip.go:7:18: fix: to protect the read above, before this is evaluated, reject the record if len(b) < 21
+    Checked 1 file, and found 1 uncovered read.
+
+    """
+}
+
+test "a check doesn't come before the test for nil" {
+  source = """
+    type Reader struct\{ buf []byte }
+
+    func Stopped(r *Reader) bool \{
+    \treturn r != nil && r.buf[3] == 0
+    }
+    """
+
+  expect report_of(source) == """
+    trip.go:5:6: Stopped needs 4 bytes of r.buf
+    trip.go:6:21: uncovered: r.buf[3] can be 4 bytes short
+    trip.go:6:21: fix: to protect the read above, before this is evaluated, reject the record if len(r.buf) < 4
+    Checked 1 file, and found 1 uncovered read.
+
+    """
+}
+
+test "reads only share a run within one part" {
+  source = """
+    func Parked(b []byte) (byte, bool) \{
+    \tversion := b[0]
+    \tif b[1] == 2 && b[8] == b[9] && b[20] == 1 \{
+    \t\treturn version, true
+    \t}
+    \treturn version, false
+    }
+    """
+
+  expect report_of(source) == """
+    trip.go:3:6: Parked needs 21 bytes of b
+    trip.go:4:13: uncovered: b[0] can be 1 byte short
+    trip.go:5:5: uncovered: b[1] can be 2 bytes short
+    trip.go:4:2: fix: to protect the 2 reads above, before this statement, reject the record if len(b) < 2
+    trip.go:5:18: uncovered: b[8] can be 9 bytes short
+    trip.go:5:26: uncovered: b[9] can be 10 bytes short
+    trip.go:5:18: fix: to protect the 2 reads above, before this is evaluated, reject the record if len(b) < 10
+    trip.go:5:34: uncovered: b[20] can be 21 bytes short
+    trip.go:5:34: fix: to protect the read above, before this is evaluated, reject the record if len(b) < 21
+    Checked 1 file, and found 5 uncovered reads.
+
+    """
+}
+
+test "a helper's call in a part is checked there" {
+  source = """
+    import "encoding/binary"
+
+    func speed(b []byte) uint16 \{
+    \treturn binary.BigEndian.Uint16(b[4:])
+    }
+
+    func Idle(b []byte) bool \{
+    \tif len(b) < 1 \{
+    \t\treturn false
+    \t}
+    \tidle := b[0] == 0 || speed(b) == 0
+    \treturn idle
+    }
+    """
+
+  expect report_of(source) == """
+    trip.go:5:6: speed needs 6 bytes of b, and relies on its callers for len(b) >= 6
+    trip.go:9:6: Idle needs 6 bytes of b
+    trip.go:13:23: uncovered: speed(b) can be 5 bytes short, for binary.BigEndian.Uint16(b[4:]) at trip.go:6:9
+    trip.go:13:23: fix: to protect the read above, before this is evaluated, reject the record if len(b) < 6
+    Checked 1 file, and found 1 uncovered read.
+
+    """
+}
+
+test "so is a part within a helper" {
+  source = """
+    func hasFix(b []byte) bool \{
+    \treturn b[0] == 2 && b[20] == 1
+    }
+
+    func Decode(b []byte) bool \{
+    \tif len(b) < 1 \{
+    \t\treturn false
+    \t}
+    \treturn hasFix(b)
+    }
+    """
+
+  expect report_of(source) == """
+    trip.go:3:6: hasFix needs 21 bytes of b, and relies on its callers for len(b) >= 1, and in some cases more
+    trip.go:4:22: uncovered: b[20] can be 20 bytes short, when reached from trip.go:11:9
+    trip.go:4:22: fix: to protect the read above, before this is evaluated, reject the record if len(b) < 21
+    trip.go:7:6: Decode needs 21 bytes of b
+    Checked 1 file, and found 1 uncovered read.
+
+    """
+}
+
+test "a check in the condition covers the part after it" {
+  source = """
+    func HasFix(b []byte) bool \{
+    \tif len(b) < 1 \{
+    \t\treturn false
+    \t}
+    \treturn b[0] == 2 && len(b) >= 21 && b[20] == 1
+    }
+    """
+
+  expect report_of(source) == """
+    trip.go:3:6: HasFix needs 21 bytes of b, and makes its own checks
+    Checked 1 file, and found 0 uncovered reads.
+
+    """
+}
