@@ -1,0 +1,146 @@
+#!/usr/bin/env python3
+"""Has Go judge the checks that are suggested around && and ||: skipping.py [SEED [DECODERS]].
+
+In these random decoders, only && and || can keep a read from happening. So once the suggested checks
+are added, a decoder has to reject exactly the records that it used to panic for.
+- It may not reject a record that it had no trouble with, nor panic for one.
+- It may not panic for any other, or be reported again, unless it was told to split a statement up.
+"""
+import os
+import random
+import re
+import subprocess
+import sys
+
+HARNESS = """package main
+
+import ("fmt"; "math/rand"; "runtime")
+
+func outcome(run func()) (letter string) {
+	defer func() {
+		failure := recover()
+		if _, is := failure.(runtime.Error); is { letter = "p" } else if failure != nil { letter = "r" }
+	}()
+	run()
+	return "."
+}
+
+// Prints a line for each decoder, with a letter for each record: it panicked, was rejected or was fine.
+func main() {
+	random := rand.New(rand.NewSource(1))
+	record := func() []byte {
+		b := make([]byte, random.Intn(20))
+		for i := range b { b[i] = byte(random.Intn(3)) }
+		return b
+	}
+	for _, decode := range decoders {
+		line := ""
+		for range 1000 {
+			b, r, q := record(), &reader{record()}, &reader{record()}
+			if random.Intn(3) == 0 { q = nil }
+			kind, level := byte(random.Intn(3)), random.Float64()
+			line += outcome(func() { decode(b, kind, level, r, q) })
+		}
+		fmt.Println(line)
+	}
+}
+"""
+
+PRELUDE = """package main
+type reader struct { buf []byte }
+func (r *reader) skip() bool { r.buf = r.buf[2:]; return true }
+func both(a, b bool) bool { return a == b }
+func reject() bool { panic("rejected") }""".split("\n")
+
+PARAMETERS = "b []byte, kind byte, level float64, r, q *reader"
+
+
+def pick(*choices):
+    choice = random.choice(choices)
+    return choice() if callable(choice) else choice
+
+
+def operand(helpers):
+    """The checker can't follow a test of `level`, which is a float."""
+    read = lambda name: f"{name}[{random.randrange(12)}] {pick('==', '!=')} 1"
+    call = lambda: f"{random.choice(helpers)}({pick('b', 'b', 'b[2:]')}, {pick('kind', 'b[0]')}, level, r, q)"
+    return pick(
+        lambda: read("b"), lambda: read("b"), lambda: read("r.buf"), "b[b[0]+4] == 1", "r.skip()",
+        lambda: pick(f"(q != nil && {read('q.buf')})", f"(q == nil || {read('q.buf')})"),
+        "kind == 1", "level < 0.3", "level > 0.6", *[call] * 3 * bool(helpers),
+    )
+
+
+def condition(helpers, depth=2):
+    if depth == 0 or random.random() < 0.3:
+        return operand(helpers)
+    left, right = condition(helpers, depth - 1), condition(helpers, depth - 1)
+    return pick("{} && {}", "{} || {}", "{} && ({})", "{} || !({})", "both({}, {})").format(left, right)
+
+
+def function(name, helpers):
+    forms = ["ok = {}", "ok = {}", "if {} {{ ok = !ok }}", "for {} {{ break }}", "switch {{ case {}: }}"]
+    body = [pick(*forms).format(condition(helpers, pick(0, 1, 2))) for _ in range(random.randint(0, 2))]
+    return [f"func {name}({PARAMETERS}) (ok bool) {{", *body, f"return {condition(helpers, 1)}", "}"]
+
+
+def decoder(number):
+    inner, outer = f"inner{number}", f"outer{number}"
+    main = function(f"Decode{number}", [inner, outer])
+    main.insert(1, f"if len(b) < {pick(0, 0, 3, 8)} {{ return }}")
+    return function(inner, []) + function(outer, [inner]) + main
+
+
+def check(lines):
+    """Returns each fix as its line, its column and its advice."""
+    with open("decoders.go", "w") as file:
+        file.write("\n".join(lines) + "\n")
+    result = subprocess.run([os.environ["PROGRAM"], "decoders.go"], capture_output=True, text=True)
+    assert result.returncode in (0, 1), result.stderr
+    fixes = re.findall(r"^decoders.go:(\d+):(\d+): fix: (.*)", result.stdout, re.M)
+    return [(int(line), int(column), advice) for line, column, advice in fixes]
+
+
+def outcomes():
+    result = subprocess.run(["go", "run", "decoders.go", "harness.go"], capture_output=True, text=True)
+    assert result.returncode == 0, result.stderr
+    return result.stdout.split()
+
+
+def main(seed=1, count=300):
+    random.seed(seed)
+    lines, owners = list(PRELUDE), [None] * len(PRELUDE)
+    for number in range(count):
+        lines += decoder(number)
+        owners += [number] * (len(lines) - len(owners))
+    names = ", ".join(f"Decode{number}" for number in range(count))
+    with open("harness.go", "w") as file:
+        file.write(f"{HARNESS}var decoders = []func({PARAMETERS}) bool{{{names}}}\n")
+
+    fixes, before = check(lines), outcomes()
+    checks, unfinished = {}, set()
+    for line, column, advice in fixes:
+        place, _, test = advice.partition(", reject the record if ")
+        if test:
+            added = f"if {test} {{ reject() }}; " if place.endswith("statement") else f"(!({test}) || reject()) && "
+            checks[line, column] = checks.get((line, column), "") + added
+        elif advice.startswith("split"):
+            unfinished.add(owners[line - 1])
+    for (line, column), added in sorted(checks.items(), reverse=True):
+        lines[line - 1] = lines[line - 1][: column - 1] + added + lines[line - 1][column - 1 :]
+    reported, after = {owners[line - 1] for line, _, _ in check(lines)}, outcomes()
+
+    changes = [set(zip(*both)) for both in zip(before, after)]
+    for harm, numbers in {
+        "reject a good record": {number for number in range(count) if (".", "r") in changes[number]},
+        "panic for a good record": {number for number in range(count) if (".", "p") in changes[number]},
+        "still panic": {number for number in range(count) if "p" in after[number]} - unfinished,
+        "are still reported": reported - unfinished,
+    }.items():
+        sources = ["\n".join(line for line, owner in zip(lines, owners) if owner == number) for number in numbers]
+        assert not sources, f"with their checks, {len(sources)} of {count} decoders {harm}, such as:\n{min(sources, key=len)}"
+    assert len(checks) > count and len(unfinished) < count / 4, "too few checks were suggested to show anything"
+    print(f"{len(checks)} checks rejected only what would have panicked, and {len(unfinished)} decoders need splitting up")
+
+
+main(*map(int, sys.argv[1:]))
