@@ -93,6 +93,9 @@ pub data Statement {
   hidden: List<Text>,     // names such as `len` and `int` that mean something else here
 }
 
+// The right side of `&&` or `||`, which may be skipped. Its steps are the next ones, up to `end`.
+pub data Part { start: Statement, end: Size }
+
 pub type Label = Size
 pub type Comparison = less | equal
 
@@ -115,6 +118,7 @@ pub data Loop {
 // A jump only goes forward.
 pub type Step =
   | statement(Statement)
+  | skippable(Part)
   | assign(Assign)
   | compute(Compute)
   | unknown(SlotId)   // The slot gets any value of its kind.

@@ -318,6 +318,10 @@ func (l *lowering) markPart(part ast.Node, followsBranch bool) {
 var builtInNames = strings.Fields("len int int8 int16 int32 int64 uint8 uint16 uint32 uint64")
 
 func (l *lowering) mark(at token.Pos, hasRoomBefore, followsBranch bool) {
+	l.emit(StepStatement{l.start(at, hasRoomBefore, followsBranch)})
+}
+
+func (l *lowering) start(at token.Pos, hasRoomBefore, followsBranch bool) Statement {
 	start := Statement{Position: l.position(at), HasRoomBefore: hasRoomBefore, FollowsBranch: followsBranch}
 	scope := l.names.Innermost(at)
 	for _, name := range builtInNames {
@@ -325,7 +329,7 @@ func (l *lowering) mark(at token.Pos, hasRoomBefore, followsBranch bool) {
 			start.Hidden = append(start.Hidden, name)
 		}
 	}
-	l.emit(StepStatement{start})
+	return start
 }
 
 func isHidden(object types.Object, scope *types.Scope, at token.Pos) bool {
@@ -537,7 +541,7 @@ func (l *lowering) condition(e ast.Expr, ifTrue, ifFalse int) {
 			l.condition(binary.X, ifTrue, second)
 		}
 		l.emit(StepLabel{second})
-		l.condition(binary.Y, ifTrue, ifFalse)
+		l.skippable(binary.Y, ifTrue, ifFalse)
 	} else {
 		left, right := binary.X, binary.Y
 		if l.Types[left].IsNil() {
@@ -546,6 +550,14 @@ func (l *lowering) condition(e ast.Expr, ifTrue, ifFalse int) {
 		l.evaluateEarly(left, right)
 		l.compareWith(binary.Op, l.TypeOf(left), l.expression(left), right, ifTrue, ifFalse)
 	}
+}
+
+// skippable lowers the right side of && or ||.
+func (l *lowering) skippable(e ast.Expr, ifTrue, ifFalse int) {
+	first := len(l.steps)
+	l.emit(StepSkippable{})
+	l.condition(e, ifTrue, ifFalse)
+	l.steps[first] = StepSkippable{Part{Start: l.start(e.Pos(), false, true), End: len(l.steps)}}
 }
 
 func (l *lowering) compareWith(operator token.Token, t types.Type, left value, right ast.Expr, ifTrue, ifFalse int) {

@@ -24,7 +24,7 @@ test "one check protects a whole run, and asks for no more than it needs" {
     ("", "_ = b[0]; _ = b[7]; _ = b[2:4]", "len(b) < 8"),
     ("", "b = b[4:]; word(b); b = b[2:]; word(b[1:])", "len(b) < 9"),
     ("", "r.next(2); word(r.next(2)); r.next(1)", "len(r.buf) < 5"),
-    ("", "if b[0] == 1 && b[1] == 2 \{ return }", "len(b) < 2"),
+    ("", "if b[0] == b[1] && n == 2 \{ return }", "len(b) < 2"),
     ("", "_ = b[1:1+int(b[0])]", "len(b) < 1 || len(b) < int(b[0])+1"),
     ("size := uint16(n)", "_ = b[:size]; word(b[size:])", "len(b) < int(size)+2"),
     ("size := uint8(n)", "_ = b[2:size+2]", "int(size + 2) < 2 || len(b) < int(size + 2)"),

@@ -143,3 +143,32 @@ test "a check in the condition covers the part after it" {
 
     """
 }
+
+// Gives each fix as the first few characters at its place, and its check or else its first word.
+fn fixes_in(source: Str) -> List<Text> {
+  lines = "package trip\n\n{source}".lines().map(line => Text(line))
+  report_of(source).lines().filter_map(line => {
+    (position, some(advice)) = line.cut_text(": fix: ") else return none
+    [_, row, column] = position.split(':').list() else panic("a position has three parts")
+    code = lines[(try row.to_int()) - 1][(try column.to_int()) - 1..]
+    "{code.first_bytes(6)}: {advice.cut_text("record if ").1 else advice.cut(' ').0}"
+  })
+}
+
+fn decoder(body: Str) -> Text {
+  "func Decode(b []byte, ok bool, r *reader) \{ {body} }; type reader struct \{ buf []byte }\n"
+}
+
+test "what follows a part is checked before its own statement" {
+  expect fixes_in(decoder("_, _ = ok && b[5] == 1, b[2]"))
+    == ["b[5] =: len(b) < 6", "_, _ =: len(b) < 3"]
+  expect fixes_in(decoder("_ = b[0]; ok = ok || !(b[5] == 1); _ = b[2]"))
+    == ["_ = b[: len(b) < 1", "!(b[5]: len(b) < 6", "_ = b[: len(b) < 3"]
+  expect fixes_in(decoder("_ = ok && (b[7] == 1 && b[9] == 1) == (b[2] == 1)"))
+    == ["(b[7] : len(b) < 8", "b[9] =: len(b) < 10", "(b[7] : len(b) < 3"]
+}
+
+test "a part with no uncovered read doesn't end a run" {
+  expect fixes_in(decoder("_ = b[0]; ok = len(b) > 5 && b[5] == 1; _ = b[2]"))
+    == ["_ = b[: len(b) < 3"]
+}

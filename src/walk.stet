@@ -7,8 +7,8 @@ import ./arithmetic
 import ./bounds { Demand, Piece }
 import ./check { Checked }
 import ./code {
-  Assign, Branch, Call, Compute, Function, HandOver, Kind, Label, Load, Location, Operand, Program,
-  Read, Site, Slot, SlotId, Statement, Store,
+  Assign, Branch, Call, Compute, Function, HandOver, Kind, Label, Load, Location, Operand, Part,
+  Program, Read, Site, Slot, SlotId, Statement, Store,
 }
 import ./conditions { Conditions, make_one_range, overlap }
 import ./facts { Range }
@@ -84,7 +84,7 @@ fn Walk.follow(edit self, from: Size, to: Size, take states: List<State>) -> Lis
     at = next
     next += 1
     match @function.steps[at] {
-      :statement(_) => {}
+      :statement(_) | :skippable(_) => {}
       :assign(assign) => for edit state in states { @assign(assign, edit state) }
       :compute(compute) => for edit state in states { @compute(compute, edit state) }
       :unknown(slot) => for edit state in states { _ = @set_unknown(slot, edit state) }

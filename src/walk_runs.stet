@@ -51,17 +51,28 @@ pub fn runs(
   found
 }
 
+// Finds the step that a read's check goes at. That begins the innermost part that `&&` or `||` may
+// skip along with the read, or else its statement, whose run may go on to any later step.
+fn Walk.part_around(self, read: Size) -> (Size, Part) {
+  for at, step in reverse @function.steps[..read] {
+    match step {
+      :skippable(own) if read < own.end => return (at, own)
+      :statement(start) => return (at, Part { start, end: @function.steps.size })
+      else => {}
+    }
+  }
+
+  panic("a read is in a statement")
+}
+
 // The run has at least the first read.
 fn Walk.longest_run(edit self, reads: [Faults]) -> Run {
   steps = @function.steps
-  first = steps[..reads[0].worst.step].find_last_where(step => step is :statement(_))
-    else panic("a read is in a statement")
-  :statement(start) = steps[first] else panic("it was just found")
-
+  (first, Part { start, end }) = @part_around(reads[0].worst.step)
   var states: List<State> = [State {}], guard = Guard {}, count = 0
   var hidden = Hidden { built_in: start.hidden }
   @is_at_start = true
-  for at in first + 1..steps.size {
+  for at in first + 1..end {
     if count == reads.size { break }
     if steps[at] is :call(call) { hidden.values.extend(call.hidden) }
     if at == reads[count].worst.step {
@@ -71,6 +82,7 @@ fn Walk.longest_run(edit self, reads: [Faults]) -> Run {
 
     match steps[at] {
       :statement(next) if next.follows_branch => break
+      :skippable(inner) if reads[count].worst.step < inner.end => break
       :repeat(_) | :restart => break
       :statement(_) => @is_at_start = false
       else => {}

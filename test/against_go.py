@@ -24,7 +24,7 @@ FOLDER = os.getcwd()
 
 
 def check(lines):
-    """Returns each run as its position, its reads and its check. A read is its line and its text.
+    """Returns each run as its position, its reads and the code to add. A read is its line and its text.
 
     Also returns, for each of those that's a call, the read that it's reported for.
     """
@@ -39,7 +39,13 @@ def check(lines):
             if cause := re.search(r", for (.*?) at decoders.go:(\d+)", rest):
                 causes[reads[-1]] = (int(cause[2]), cause[1])
         else:
-            runs.append(((int(line), int(column)), reads, rest.partition("before this statement, reject the record if ")[2]))
+            place, _, test = rest.partition(", reject the record if ")
+            fix = ""
+            if place.endswith("before this statement"):
+                fix = f"if {test} {{ {REJECT} }}; "
+            elif test and lines[int(line) - 1][: int(column) - 1].endswith(("&& ", "|| ")):
+                fix = f"(!({test}) || reject()) && "
+            runs.append(((int(line), int(column)), reads, fix))
             reads = []
     return runs, causes
 
@@ -56,7 +62,8 @@ def compare(seed, count=60):
     random.seed(seed)
     with open("harness.go", "w") as file:
         file.write(HARNESS)
-    lines, protected, panic_count, fix_count = decoders(count), set(), 0, 0
+    lines = decoders(count) + [f"func reject() bool {{ {REJECT} }}"]
+    protected, panic_count, fix_count = set(), 0, 0
     unprotected, reported = set(), set()
     for round in range(5):
         runs, causes = check(lines)
@@ -74,7 +81,7 @@ def compare(seed, count=60):
         protected, checks = set(), {}
         for position, reads, fix in runs:
             if fix:
-                checks[position] = checks.get(position, "") + f"if {fix} {{ {REJECT} }}; "
+                checks[position] = checks.get(position, "") + fix
                 protected.update(reads)
                 fix_count += 1
         protected -= {read for _, reads, fix in runs if not fix for read in reads}
@@ -83,7 +90,7 @@ def compare(seed, count=60):
         if round >= 2:
             protected = set()
             weaken = lambda found: f" < -1+{found[1]}" if random.random() < 0.1 else found[0]
-            lines = [re.sub(r"(?<=\)) < (\d|int\()", weaken, line) if REJECT in line else line for line in lines]
+            lines = [re.sub(r"(?<=\)) < (\d|int\()", weaken, line) if "reject" in line else line for line in lines]
 
     assert not unprotected, f"seed {seed}: no panic got past a check, but these are still reported: {sorted(unprotected)}"
     assert panic_count > count and fix_count > count, "the decoders were too simple to show anything"
