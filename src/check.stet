@@ -4,6 +4,7 @@ import ./code { Program }
 import ./conditions { Conditions }
 import ./finding { Finding }
 import ./linear { Linear, Symbol, Term }
+import ./skipping { Shares }
 import ./summary { Summary, SummaryId }
 import ./symbols { Symbols }
 import ./walk { Run }
@@ -15,7 +16,11 @@ const max_offset = 1 << 50
 const max_offsets = 8
 
 // A call uses the first summary whose assumptions it meets. The last has none.
-pub data Checked { symbols: Symbols, summaries: List<Summary> }
+pub data Checked {
+  symbols: Symbols,
+  summaries: List<Summary>,
+  shares: Map<Linear, Shares> = Map(),  // by the margin of the need that they make up
+}
 
 // Whether it may read a slice that isn't one of its arguments, as through a pointer or a global.
 pub fn Checked.reads_elsewhere(self) -> Bool {
@@ -31,7 +36,8 @@ pub fn check(program: Program) -> Results {
     Set.of(order.filter(index => program.functions[index].is_exposed or recursive.has(index)))
   for circle in circles(program, order) {
     for index in circle {
-      checked = check_function(program, index, exposed.has(index), functions)
+      var checked = check_function(program, index, exposed.has(index), functions)
+      checked.shares = skipping.shares_of(checked, program, functions)
       functions[index] = checked
     }
 
@@ -42,8 +48,7 @@ pub fn check(program: Program) -> Results {
   findings = uncovered_in(functions, used).sorted_by(found => (found.function, found.step))
   behind = behind_calls(program, functions, findings).group_by(found => found.function)
   runs = findings.chunks_by(found => found.function).flat_map(own => {
-    index = own[0].function
-    walk.runs(program, index, own, behind.get(index) else [], functions)
+    walk.runs(program, own, behind.get(own[0].function) else [], functions)
   })
 
   Results { functions, runs }
@@ -73,10 +78,10 @@ fn behind_calls(program: Program, functions: [Checked?], findings: [Finding]) ->
     if not seen.add((call.function, copy margin.terms)) { continue }
     callee = functions[call.function] else panic("only a summary has needs")
     for summary in callee.summaries {
-      for gap in summary.passed_up {
-        if gap.terms != margin.terms { continue }
-        behind.push(gap.finding)
-        waiting.push(gap.finding)
+      for passed in summary.passed_up {
+        if passed.margin.terms != margin.terms { continue }
+        behind.push(passed.gap.finding)
+        waiting.push(passed.gap.finding)
       }
     }
   }

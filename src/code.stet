@@ -51,7 +51,11 @@ pub data Assign { into: SlotId, from: Operand }
 pub data Compute { into: SlotId, operator: Operator, left: Operand, right: Operand }
 
 // A piece of the source.
-pub data Site { position: Position, text: Text }
+pub data Site {
+  position: Position,
+  text: Text,
+  is_skippable: Bool,  // It's in a Part, or for a finding, a call on the way to it is.
+}
 
 // Uses the bytes `from..to` of a slice that has `length` of them, or with no `to`, all the rest.
 // `into` gets the length of that piece.

@@ -58,8 +58,9 @@ type lowering struct {
 	sooner     map[ast.Expr]value // a read's operands, as they were before a later call
 	previewed  ast.Expr           // the read whose operands are being put there
 
-	hasLateCode   bool // Something may run after a return.
-	iteratorDepth int
+	hasLateCode    bool // Something may run after a return.
+	iteratorDepth  int
+	skippableDepth int
 
 	labelCount int
 	exit       int                  // the label that a return jumps to
@@ -174,7 +175,7 @@ func (l *lowering) position(at token.Pos) Position {
 }
 
 func (l *lowering) site(e ast.Expr) Site {
-	return Site{Position: l.position(e.Pos()), Text: types.ExprString(e)}
+	return Site{Position: l.position(e.Pos()), Text: types.ExprString(e), IsSkippable: l.skippableDepth > 0}
 }
 
 func number(n int) Operand { return OperandConstant{n} }
@@ -556,7 +557,9 @@ func (l *lowering) condition(e ast.Expr, ifTrue, ifFalse int) {
 func (l *lowering) skippable(e ast.Expr, ifTrue, ifFalse int) {
 	first := len(l.steps)
 	l.emit(StepSkippable{})
+	l.skippableDepth++
 	l.condition(e, ifTrue, ifFalse)
+	l.skippableDepth--
 	l.steps[first] = StepSkippable{Part{Start: l.start(e.Pos(), false, true), End: len(l.steps)}}
 }
 

@@ -4,7 +4,7 @@ import ./code { Function, Program }
 import ./finding { Finding }
 import ./reach { Extent }
 import ./spelling
-import ./walk { Run }
+import ./walk { Fix }
 
 // Past this, a shortfall only reflects how large a type is.
 const max_shown_shortfall = 1 << 20
@@ -17,7 +17,7 @@ pub fn text(program: Program, results: Results) -> Text {
     if needs_line(function, checked) is some(line) { output.add(line) }
     for run in runs.get(index) else [] {
       for finding in run.findings { output.add(finding_line(finding)) }
-      output.add(fix_line(run))
+      for fix in run.fixes { output.add(fix_line(fix, run.findings.size)) }
     }
   }
 
@@ -80,20 +80,15 @@ fn finding_line(finding: Finding) -> Text {
   line + "\n"
 }
 
-fn fix_line(run: Run) -> Text {
-  reads = if run.findings.size == 1 {
-    "the read above"
-  } else {
-    "the {run.findings.size} reads above"
-  }
-
-  place = if run.start.has_room_before {
+fn fix_line(fix: Fix, count: Size) -> Text {
+  reads = if count == 1 { "the read above" } else { "the {count} reads above" }
+  place = if fix.start.has_room_before {
     "before this statement"
   } else {
     "before this is evaluated"
   }
 
-  advice = match run.remedy {
+  advice = match fix.remedy {
     :reject_if(condition) => "to protect {reads}, {place}, reject the record if {condition}"
     :unhide(condition, name) =>
       "the check is {condition}, but {name} is hidden or private here, so "
@@ -105,7 +100,7 @@ fn fix_line(run: Run) -> Text {
     :change_bounds => "no length check can protect {reads}, as the bounds themselves are wrong"
   }
 
-  "{run.start.position.shown()}: fix: {advice}\n"
+  "{fix.start.position.shown()}: fix: {advice}\n"
 }
 
 fn problem(finding: Finding) -> Text {

@@ -172,3 +172,46 @@ test "a part with no uncovered read doesn't end a run" {
   expect fixes_in(decoder("_ = b[0]; ok = len(b) > 5 && b[5] == 1; _ = b[2]"))
     == ["_ = b[: len(b) < 3"]
 }
+
+// Nothing that a caller passes says what `valid` returns.
+const unforeseen = """
+  var valid func() bool
+  func tail(b []byte) bool \{ return valid() && b[20] == 1 }
+  func mixed(b []byte) bool \{ _ = b[3]; return valid() && b[9] == 1 || tail(b) }
+  func pairs(b []byte, n uint8) \{ for i := 0; i < int(n); i += 2 \{ whole(b[i:]) } }
+  func whole(b []byte) bool \{ _ = b[3]; return tail(b) }
+  func _(b []byte) \{ if false \{ mixed(b); pairs(b, 0) } }
+  """
+
+test "a part's read that's reported at a call is still checked in its helper" {
+  expect report_of(decoder("tail(b)") + unforeseen).lines()[1..3] == [
+    "trip.go:3:45: uncovered: tail(b) can be 21 bytes short, for b[20] at trip.go:5:46",
+    "trip.go:5:46: fix: to protect the read above, before this is evaluated, reject the record if len(b) < 21",
+  ]
+}
+
+test "the call's own check only asks for what's always read, and a covered part gets none" {
+  expect fixes_in(decoder("_ = b[0]; mixed(b[1:]); _ = b[1]") + unforeseen) == [
+    "_ = b[: len(b) < 1",
+    "mixed(: len(b) < 5",
+    "b[20] : len(b) < 21",
+    "b[9] =: len(b) < 10",
+    "_ = b[: len(b) < 2",
+  ]
+
+  expect fixes_in(decoder("if len(b) >= 10 \{ mixed(b) }") + unforeseen) == ["b[20] : len(b) < 21"]
+  expect fixes_in(decoder("if len(b) >= 8 \{ pairs(b, 8) }") + unforeseen)
+    == ["pairs(: len(b) < 11", "b[20] : len(b) < 21"]
+}
+
+test "that holds where a helper has too many needs to keep their conditions" {
+  cases = List.filled_by(1000, at => "case {at}: _ = b[0]").join("; ")
+  helpers = """
+    func last(b []byte, n int) bool \{ if n == 5000 \{ _ = b[20] }; return true }
+    func middle(b []byte, n int, ok bool) bool \{ return ok && last(b, n) }
+    func all(b []byte, n int, ok bool) \{ switch n \{ {cases}; default: middle(b, n, ok) } }
+    """
+
+  expect fixes_in(decoder("if len(b) > 0 \{ all(b, len(r.buf), ok) }") + helpers)
+    == ["_ = b[: len(b) < 21"]
+}

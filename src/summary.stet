@@ -49,8 +49,8 @@ spec fn counts_passes(world: World, symbols: Symbols) -> Bool {
   }
 }
 
-// A gap that's reported at a call, if at all. It became part of the need that has these terms.
-pub data PassedUp { terms: List<Term>, finding: Finding }
+// A gap that's reported at a call, if at all. It became part of the need with this margin's terms.
+pub data PassedUp { margin: Linear, gap: Gap }
 
 pub data SummaryId { function: Size, variant: Size }
 
@@ -141,8 +141,8 @@ fn Summary.take_on(
 
   is_passed_up = @needs.size < max_needs and (gap.culprit is none or is_settled)
   if is_exposed or not is_passed_up { @uncovered.push(gap.reported()) }
-  if is_passed_up and not is_exposed and need.culprit is none {
-    @passed_up.push(PassedUp { terms: need.demand.margin.terms, finding: gap.finding })
+  if is_passed_up and need.culprit is none {
+    @passed_up.push(PassedUp { margin: need.demand.margin, gap })
   }
 
   if is_passed_up and not (is_exposed and need.culprit is not none) { @add(need) }

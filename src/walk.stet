@@ -19,6 +19,7 @@ import ./linear { Constant, Factor, Linear, Symbol, Term, World }
 import ./memory { Cell, Write }
 import ./merge { Relation }
 import ./reach { Distance, Reach, distances }
+import ./skipping
 import ./state { Place, State, symbols_in, ways }
 import ./summary { Need, Summary, SummaryId }
 import ./symbols { Details, Limit, Operation, Symbols, range_of_kind }

@@ -375,6 +375,10 @@ fn Walk.check_need(
   gap.finding.cause = need.read
   gap.finding.callee_margin = need.demand.margin
   gap.culprit = need.culprit
+  if call.site.is_skippable and edit gap.culprit is some(culprit) {
+    culprit.site.is_skippable = true
+  }
+
   @gaps.push(gap)
 }
 

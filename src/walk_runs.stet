@@ -6,32 +6,61 @@ part of walk
 // No length or 32-bit size comes near this, so it's a sign of an unchecked 64-bit number.
 const huge_shortfall = 1 << 60
 
+pub data Fix { start: Statement, remedy: Remedy }
+
 pub data Run {
-  start: Statement,
   findings: List<Finding>,  // the worst for each read
-  remedy: Remedy,
+  fixes: List<Fix>,         // There's one, unless it's a call whose helpers may skip some reads.
 }
 
 // What's wrong with one read or call.
 data Faults {
-  worst: Finding,  // of those that are reported there
-  all: List<Finding>,
+  worst: Finding,                  // of those that are reported there
+  all: List<Finding>,              // those for a check to rule out there
+  in_helpers: List<Finding> = [],  // the rest of a call's, in parts that may be skipped
 }
 
-// The findings have to be in the order of their steps. A read may have other faults, which are
-// reported `at_calls` of this function. Its check has to rule those out too.
+// The findings have to be one function's, in the order of their steps. A read may have other
+// faults, which are reported `at_calls` of this function. Its check has to rule those out too.
 pub fn runs(
   program: Program,
-  index: Size,
   findings: [Finding],
   at_calls: [Finding],
   checked: [Checked?],
 ) -> List<Run> {
   others = at_calls.group_by(found => found.step)
   reads = findings.chunks_by(found => found.step).map(alike => {
-    Faults { worst: finding.worst_of(alike), all: alike + (others.get(alike[0].step) else []) }
+    all = alike + (others.get(alike[0].step) else [])
+    Faults {
+      worst: finding.worst_of(alike),
+      all: all.filter_map(found => skipping.unskipped(found, program, checked)),
+      in_helpers: skipping.left_to_helpers(alike, program, checked),
+    }
   })
 
+  reads
+    .chunks_by(read => if read.in_helpers.is_empty() { none } else { some(read.worst.step) })
+    .flat_map(chunk => {
+      if chunk[0].in_helpers.is_empty() { return runs_in_place(program, chunk, checked) }
+      [run_into_helpers(program, chunk[0], checked)]
+    })
+}
+
+// Such a call is a run by itself, with a check for each part, and one for what's always read.
+fn run_into_helpers(program: Program, call: Faults, checked: [Checked?]) -> Run {
+  var all = if call.all.is_empty() { List<Run>() } else { runs_in_place(program, [call], checked) }
+  for own in call.in_helpers.chunks_by(found => found.function) {
+    reads = own
+      .chunks_by(found => found.step)
+      .map(alike => Faults { worst: finding.worst_of(alike), all: alike })
+    all.append(runs_in_place(program, reads, checked))
+  }
+
+  Run { findings: [call.worst], fixes: all.flat_map(run => copy run.fixes) }
+}
+
+fn runs_in_place(program: Program, reads: [Faults], checked: [Checked?]) -> List<Run> {
+  index = reads[0].worst.function
   var found = List<Run>(), done = 0
   while done < reads.size {
     var walk = Walk {
@@ -98,11 +127,8 @@ fn Walk.longest_run(edit self, reads: [Faults]) -> Run {
 
   hidden.values.extend(@symbols.private_names.keys())
   findings = reads[..max(count, 1)].map(faults => copy faults.worst)
-  Run {
-    start,
-    findings,
-    remedy: if count == 0 { :split_statement } else { guard.remedy(hidden, @symbols) },
-  }
+  remedy: Remedy = if count == 0 { :split_statement } else { guard.remedy(hidden, @symbols) }
+  Run { findings, fixes: [Fix { start, remedy }] }
 }
 
 // Returns a guard that protects one more read, or none if its needs can't be written at the start.
@@ -153,9 +179,11 @@ fn Walk.margins(edit self, findings: [Finding], edit state: State) -> (List<Line
       callee = @checked[call.function] else panic("only a summary has needs")
       var binding = @bind(call, callee, edit state)
       failed = findings.filter_map(found => copy found.callee_margin)
-      all = callee.summaries[0].needs
-        .filter(need => need.culprit is none)
-        .map(need => copy need.demand.margin)
+      all = callee.summaries[0].needs.filter(need => need.culprit is none).filter_map(need => {
+        shares = callee.shares.get(need.demand.margin) else return need.demand.margin
+        shares.always
+      })
+
       (
         failed.map(margin => binding.value(margin, :int, edit state, edit @symbols)),
         all.map(margin => binding.value(margin, :int, edit state, edit @symbols)),
