@@ -27,6 +27,7 @@ There are none.
 - A run is the uncovered reads in consecutive statements, up to a branch, a loop, or a read whose size isn't known where the run starts. A part that `&&` or `||` may skip is like the body of an `if`: its uncovered reads and calls share no run with those outside it, and their check goes at its start.
 - An unmet need is reported at the outermost call, where one line stands for all the plain reads of that call. But if the read is conditional, or its size is in the record, it's reported in the helper, where the check can be exact. So adding a check to a helper can move the report of another read, into it or out to a call. A check for a read also rules out those of its faults that are reported at a call.
 - A read that `&&` or `||` may skip is reported at a call too, if the caller has no say in it, as in `isValid() && b[20] == 1`. That call is then a run by itself. It gets a fix line in the helper for each such part, after one at the call for what's always read, and all of them are needed.
+- If such a part may have moved a reader on, as in `ok && r.skip(4)`, a later read of it starts a new run, and a helper's is checked in the helper. Within the same statement, the fix says to split it up.
 - Once a function has 1,000 needs, a further conditional read is reported at the call like a plain one, and its condition no longer excuses it. Past 4,000, a need is reported whatever the callers check.
 - If a check needs a name that's hidden where it would go, or a field that's private to another package, the fix gives the check and says which name that is.
 - Where a 64-bit number may overflow a suggested check, the check first requires it to be from 0 to the slice's length, or to 1<<40.

@@ -54,7 +54,9 @@ pub data Compute { into: SlotId, operator: Operator, left: Operand, right: Opera
 pub data Site {
   position: Position,
   text: Text,
-  is_skippable: Bool,  // It's in a Part, or for a finding, a call on the way to it is.
+
+  // It's in a Part. For a finding, so may a call be that leads to it, or that moves what it reads.
+  is_skippable: Bool,
 }
 
 // Uses the bytes `from..to` of a slice that has `length` of them, or with no `to`, all the rest.

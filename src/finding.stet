@@ -40,6 +40,11 @@ pub fn Gap.reported(self) -> Finding {
   }
 }
 
+pub fn Gap.mark_skippable(edit self) {
+  @finding.site.is_skippable = true
+  if edit @culprit is some(culprit) { culprit.site.is_skippable = true }
+}
+
 // Returns the finding to report, of those for one read.
 pub fn worst_of(findings: [Finding]) -> Finding {
   worst = findings.max_by(finding => (finding.fault is :runs_past, finding.shortfall))

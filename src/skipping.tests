@@ -215,3 +215,26 @@ test "that holds where a helper has too many needs to keep their conditions" {
   expect fixes_in(decoder("if len(b) > 0 \{ all(b, len(r.buf), ok) }") + helpers)
     == ["_ = b[: len(b) < 21"]
 }
+
+// The checker can't follow a test of a float.
+const skippers = """
+  var level float64
+  func (r *reader) skip() bool \{ r.buf = r.buf[4:]; return true }
+  func (r *reader) maybe() \{ _ = len(r.buf) > 3 && level > 0 && r.skip() }
+  func (r *reader) after() \{ _ = level > 0 && r.skip(); _ = r.buf[0] }
+  func _(r *reader) \{ if false \{ r.maybe(); r.after() } }
+  """
+
+test "a later read's check doesn't ask for the bytes that a skipped call would have dropped" {
+  skip = each("ok = len(r.buf) > 3 && ok && r.skip()", "r.maybe()")
+  expect fixes_in(decoder("_ = r.buf[1]; {skip}; _ = r.buf[0]") + skippers)
+    == ["_ = r.: len(r.buf) < 2", "_ = r.: len(r.buf) < 1"]
+  expect fixes_in(decoder("_ = b[1]; {skip}; _ = b[2]") + skippers) == ["_ = b[: len(b) < 3"]
+}
+
+test "nor does it in the same statement, or at a helper's call" {
+  expect fixes_in(decoder("_, _ = ok && r.skip(), r.buf[0]") + skippers)
+    == ["r.skip: len(r.buf) < 4", "_, _ =: split"]
+  expect fixes_in(decoder("r.after()") + skippers)
+    == ["r.skip: len(r.buf) < 4", "_ = r.: len(r.buf) < 1"]
+}

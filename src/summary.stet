@@ -61,7 +61,8 @@ pub data Summary {
   exits: List<State>,        // the ways in which it returns
   passed_up: List<PassedUp> = [],
   reach: Reach = Reach {},
-  uses: Set<SummaryId> = Set(),  // the summaries that its own calls were followed through
+  uses: Set<SummaryId> = Set(),       // the summaries that its own calls were followed through
+  has_skippable_write: Bool = false,  // What it leaves in memory may depend on a `&&` or `||`.
 }
 
 // Whether a gap is reported, or else is closed in every call that meets the needs. Outside code

@@ -38,8 +38,10 @@ data Walk {
   uses: Set<SummaryId> = Set(),
   waiting: Map<Label, List<List<State>>> = Map(),  // the paths from each jump ahead
   loop_depth: Int = 0,
-  is_midway: Bool = false,    // It began at a statement, so every variable is like a parameter.
+  is_midway: Bool = false,  // It began at a statement, so every variable is like a parameter.
   is_at_start: Bool = false,  // Nothing has changed since then, so any expression can be a name.
+  has_met_part: Bool = false,  // It has come to a part that `&&` or `||` may skip.
+  skippable_write: Size? = none,  // the first call that changes memory in such a part, however deep
 }
 
 pub fn summarize(
@@ -62,11 +64,13 @@ pub fn summarize(
   var start = State { facts: assumptions }
   for slot in function.parameters { start.values[:slot(slot)] = walk.parameter(slot) }
   ends = walk.follow(0, function.steps.size, [start])
+  if walk.skippable_write is some(step) { skipping.mark_shifted(edit walk.gaps, step) }
   symbols = take walk.symbols
   Summary {
     ..summary.summarize(function, is_exposed, assumptions, walk.gaps, ends, edit symbols),
     reach: walk.reach,
     uses: walk.uses,
+    has_skippable_write: walk.skippable_write is not none,
   }
 }
 
@@ -85,7 +89,8 @@ fn Walk.follow(edit self, from: Size, to: Size, take states: List<State>) -> Lis
     at = next
     next += 1
     match @function.steps[at] {
-      :statement(_) | :skippable(_) => {}
+      :statement(_) => {}
+      :skippable(_) => @has_met_part = true
       :assign(assign) => for edit state in states { @assign(assign, edit state) }
       :compute(compute) => for edit state in states { @compute(compute, edit state) }
       :unknown(slot) => for edit state in states { _ = @set_unknown(slot, edit state) }

@@ -217,6 +217,11 @@ fn Walk.call(edit self, at: Size, call: Call, take states: List<State>) -> List<
 
   if not states.is_empty() { @uses.add(SummaryId { function: call.function, variant }) }
   summary = callee.summaries[variant]
+  may_skip_write = summary.has_skippable_write
+    or (@has_met_part
+      and call.site.is_skippable
+      and summary.exits.any(exit => not exit.writes.is_empty()))
+  if may_skip_write and @skippable_write is none { @skippable_write = at }
   for edit state in states {
     var binding = @bind(call, callee, edit state)
     for need in summary.needs { @check_need(at, call, need, edit binding, edit state) }
@@ -375,10 +380,7 @@ fn Walk.check_need(
   gap.finding.cause = need.read
   gap.finding.callee_margin = need.demand.margin
   gap.culprit = need.culprit
-  if call.site.is_skippable and edit gap.culprit is some(culprit) {
-    culprit.site.is_skippable = true
-  }
-
+  if call.site.is_skippable { gap.mark_skippable() }
   @gaps.push(gap)
 }
 

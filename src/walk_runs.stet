@@ -140,13 +140,17 @@ fn Walk.extended(edit self, guard: Guard, findings: [Finding], edit states: List
 
   // Where a helper may return in several ways, a margin can have a number that only it had checked.
   may_overflow = not has_one_path or is_huge
-  var dead_ends = List<State>()
+  var dead_ends = List<State>(), by_path = Set<List<Linear>>()
   for edit state in states {
     (failed, all) = @margins(findings, edit state)
     if not has_one_path and failed.any(margin => @symbols.range_of(margin).high < 0) {
       dead_ends.push(State { facts: state.facts })
       continue
     }
+
+    // One check for all the paths would ask for the bytes that a skipped call would have dropped.
+    by_path.add(failed)
+    if @skippable_write is not none and by_path.size > 1 { return none }
 
     // If the bounds may have wrapped around, so may those that seem to be covered.
     has_wrapped = is_huge and (all + failed).any(margin => @symbols.unwrapped(margin) != margin)
