@@ -238,3 +238,21 @@ test "nor does it in the same statement, or at a helper's call" {
   expect fixes_in(decoder("r.after()") + skippers)
     == ["r.skip: len(r.buf) < 4", "_ = r.: len(r.buf) < 1"]
 }
+
+test "a check protects the size that it reads, though another run's check does too" {
+  helper = "func item(b []byte, level float64) bool \{ return level > 0 && b[b[0]] == 1 }"
+  expect fixes_in(decoder("item(b, 1)") + helper)
+    == ["b[b[0]: len(b) < 1", "b[b[0]: len(b) < 1 || len(b) < int(b[0])+1"]
+
+  sized = """
+    import "encoding/binary"
+    func last(b []byte, size uint16, _ bool) \{ _ = b[size] }
+
+    """
+
+  expect fixes_in(sized + decoder("last(b, binary.BigEndian.Uint16(b), ok && b[5] == 1)")) == [
+    "last(b: len(b) < 2",
+    "b[5] =: len(b) < 6",
+    "last(b: len(b) < 2 || len(b) < int(binary.BigEndian.Uint16(b))+1",
+  ]
+}

@@ -118,6 +118,7 @@ def main(seed=1, count=300):
         file.write(f"{HARNESS}var decoders = []func({PARAMETERS}) bool{{{names}}}\n")
 
     fixes, before = check(lines), outcomes()
+    random.shuffle(fixes)  # No check may rely on another that goes at the same place.
     checks, unfinished = {}, set()
     for line, column, advice in fixes:
         place, _, test = advice.partition(", reject the record if ")
