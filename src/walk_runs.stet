@@ -13,6 +13,8 @@ pub data Run {
   fixes: List<Fix>,         // There's one, unless it's a call whose helpers may skip some reads.
 }
 
+type ByStep = Map<Size, List<Finding>>
+
 // What's wrong with one read or call.
 data Faults {
   worst: Finding,                  // of those that are reported there
@@ -38,28 +40,43 @@ pub fn runs(
     }
   })
 
+  // These may have a run of their own, though they're in the same statement or part as another's.
+  unchecked = (findings + at_calls.filter(found => found.site.is_skippable))
+    .filter_map(found => skipping.unskipped(found, program, checked))
+    .group_by(found => found.step)
+
   reads
     .chunks_by(read => if read.in_helpers.is_empty() { none } else { some(read.worst.step) })
     .flat_map(chunk => {
-      if chunk[0].in_helpers.is_empty() { return runs_in_place(program, chunk, checked) }
-      [run_into_helpers(program, chunk[0], checked)]
+      if chunk[0].in_helpers.is_empty() { return runs_in_place(program, chunk, unchecked, checked) }
+      [run_into_helpers(program, chunk[0], unchecked, checked)]
     })
 }
 
 // Such a call is a run by itself, with a check for each part, and one for what's always read.
-fn run_into_helpers(program: Program, call: Faults, checked: [Checked?]) -> Run {
-  var all = if call.all.is_empty() { List<Run>() } else { runs_in_place(program, [call], checked) }
+fn run_into_helpers(program: Program, call: Faults, unchecked: ByStep, checked: [Checked?]) -> Run {
+  var all = if call.all.is_empty() {
+    List<Run>()
+  } else {
+    runs_in_place(program, [call], unchecked, checked)
+  }
+
   for own in call.in_helpers.chunks_by(found => found.function) {
     reads = own
       .chunks_by(found => found.step)
       .map(alike => Faults { worst: finding.worst_of(alike), all: alike })
-    all.append(runs_in_place(program, reads, checked))
+    all.append(runs_in_place(program, reads, Map(), checked))
   }
 
   Run { findings: [call.worst], fixes: all.flat_map(run => copy run.fixes) }
 }
 
-fn runs_in_place(program: Program, reads: [Faults], checked: [Checked?]) -> List<Run> {
+fn runs_in_place(
+  program: Program,
+  reads: [Faults],
+  unchecked: ByStep,
+  checked: [Checked?],
+) -> List<Run> {
   index = reads[0].worst.function
   var found = List<Run>(), done = 0
   while done < reads.size {
@@ -72,7 +89,7 @@ fn runs_in_place(program: Program, reads: [Faults], checked: [Checked?]) -> List
       is_midway: true,
     }
 
-    run = walk.longest_run(reads[done..])
+    run = walk.longest_run(reads[done..], unchecked)
     done += run.findings.size
     found.push(run)
   }
@@ -95,11 +112,12 @@ fn Walk.part_around(self, read: Size) -> (Size, Part) {
 }
 
 // The run has at least the first read.
-fn Walk.longest_run(edit self, reads: [Faults]) -> Run {
+fn Walk.longest_run(edit self, reads: [Faults], unchecked: ByStep) -> Run {
   steps = @function.steps
   (first, Part { start, end }) = @part_around(reads[0].worst.step)
   var states: List<State> = [State {}], guard = Guard {}, count = 0
   var hidden = Hidden { built_in: start.hidden }
+  var sizes = Guard {}  // for other runs' reads, whose bytes this check may read too
   @is_at_start = true
   for at in first + 1..end {
     if count == reads.size { break }
@@ -107,6 +125,10 @@ fn Walk.longest_run(edit self, reads: [Faults]) -> Run {
     if at == reads[count].worst.step {
       guard = @extended(guard, reads[count].all, edit states) else break
       count += 1
+    } else if @is_at_start and unchecked.get(at) is some(others) {
+      if @extended(sizes, others, edit states) is some(wider) and not wider.is_hopeless() {
+        sizes = wider
+      }
     }
 
     match steps[at] {
@@ -123,6 +145,11 @@ fn Walk.longest_run(edit self, reads: [Faults]) -> Run {
     has_moved_on =
       steps[at] is :branch(_) | :fork(_) or states.any(state => not state.writes.is_empty())
     if has_moved_on { @is_at_start = false }
+  }
+
+  reads_record = guard.margins.any(margin => @symbols.is_from_record(margin))
+  if reads_record and sizes.add(guard.margins, false, @symbols) {
+    guard = Guard { margins: sizes.margins, may_overflow: sizes.may_overflow or guard.may_overflow }
   }
 
   hidden.values.extend(@symbols.private_names.keys())
