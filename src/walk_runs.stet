@@ -13,13 +13,31 @@ pub data Run {
   fixes: List<Fix>,         // There's one, unless it's a call whose helpers may skip some reads.
 }
 
-type ByStep = Map<Size, List<Finding>>
-
 // What's wrong with one read or call.
 data Faults {
   worst: Finding,                  // of those that are reported there
   all: List<Finding>,              // those for a check to rule out there
   in_helpers: List<Finding> = [],  // the rest of a call's, in parts that may be skipped
+}
+
+// Makes one function's runs. It has to be given the reads in the order of their steps.
+data Planner {
+  program: read Program,
+  index: Size,
+  checked: [Checked?],
+  unchecked: Map<Size, List<Finding>> = Map(),  // what other runs' checks see to, by its step
+  trails: Map<Size, Trail> = Map(),             // by the step that each began at
+}
+
+// A walk from where a check goes. One statement may have many runs, with parts between them, and
+// each goes on from where the last one stopped.
+data Trail {
+  walk: Walk,
+  part: Part,
+  next: Size,
+  hidden: Hidden,
+  states: List<State> = [State {}],
+  earlier: Guard = Guard {},  // for the reads that it has passed, outside the latest run
 }
 
 // The findings have to be one function's, in the order of their steps. A read may have other
@@ -40,56 +58,51 @@ pub fn runs(
     }
   })
 
-  // These may have a run of their own, though they're in the same statement or part as another's.
   unchecked = (findings + at_calls.filter(found => found.site.is_skippable))
     .filter_map(found => skipping.unskipped(found, program, checked))
     .group_by(found => found.step)
 
+  var planner = Planner { program, index: findings[0].function, checked, unchecked }
   reads
     .chunks_by(read => if read.in_helpers.is_empty() { none } else { some(read.worst.step) })
     .flat_map(chunk => {
-      if chunk[0].in_helpers.is_empty() { return runs_in_place(program, chunk, unchecked, checked) }
-      [run_into_helpers(program, chunk[0], unchecked, checked)]
+      if chunk[0].in_helpers.is_empty() { return planner.runs(chunk) }
+      [planner.run_into_helpers(chunk[0])]
     })
 }
 
 // Such a call is a run by itself, with a check for each part, and one for what's always read.
-fn run_into_helpers(program: Program, call: Faults, unchecked: ByStep, checked: [Checked?]) -> Run {
-  var all = if call.all.is_empty() {
-    List<Run>()
-  } else {
-    runs_in_place(program, [call], unchecked, checked)
-  }
-
+fn Planner.run_into_helpers(edit self, call: Faults) -> Run {
+  var all = if call.all.is_empty() { List<Run>() } else { @runs([call]) }
   for own in call.in_helpers.chunks_by(found => found.function) {
     reads = own
       .chunks_by(found => found.step)
       .map(alike => Faults { worst: finding.worst_of(alike), all: alike })
-    all.append(runs_in_place(program, reads, Map(), checked))
+    var helper = Planner { program: @program, index: own[0].function, checked: @checked }
+    all.append(helper.runs(reads))
   }
 
   Run { findings: [call.worst], fixes: all.flat_map(run => copy run.fixes) }
 }
 
-fn runs_in_place(
-  program: Program,
-  reads: [Faults],
-  unchecked: ByStep,
-  checked: [Checked?],
-) -> List<Run> {
-  index = reads[0].worst.function
+fn Planner.runs(edit self, reads: [Faults]) -> List<Run> {
+  function = @program.functions[@index]
   var found = List<Run>(), done = 0
   while done < reads.size {
-    var walk = Walk {
-      program,
-      index,
-      function: program.functions[index],
-      checked,
+    (first, part) = part_around(function, reads[done].worst.step)
+    walk = Walk {
+      program: @program,
+      index: @index,
+      function,
+      checked: @checked,
       symbols: Symbols.new(),
       is_midway: true,
+      is_at_start: true,
     }
 
-    run = walk.longest_run(reads[done..], unchecked)
+    hidden = Hidden { built_in: part.start.hidden }
+    edit trail = @trails.get_or_insert(first, Trail { walk, part, next: first + 1, hidden })
+    run = trail.longest_run(reads[done..], @unchecked)
     done += run.findings.size
     found.push(run)
   }
@@ -99,11 +112,11 @@ fn runs_in_place(
 
 // Finds the step that a read's check goes at. That begins the innermost part that `&&` or `||` may
 // skip along with the read, or else its statement, whose run may go on to any later step.
-fn Walk.part_around(self, read: Size) -> (Size, Part) {
-  for at, step in reverse @function.steps[..read] {
+fn part_around(function: Function, read: Size) -> (Size, Part) {
+  for at, step in reverse function.steps[..read] {
     match step {
       :skippable(own) if read < own.end => return (at, own)
-      :statement(start) => return (at, Part { start, end: @function.steps.size })
+      :statement(start) => return (at, Part { start, end: function.steps.size })
       else => {}
     }
   }
@@ -112,22 +125,18 @@ fn Walk.part_around(self, read: Size) -> (Size, Part) {
 }
 
 // The run has at least the first read.
-fn Walk.longest_run(edit self, reads: [Faults], unchecked: ByStep) -> Run {
-  steps = @function.steps
-  (first, Part { start, end }) = @part_around(reads[0].worst.step)
-  var states: List<State> = [State {}], guard = Guard {}, count = 0
-  var hidden = Hidden { built_in: start.hidden }
-  var sizes = Guard {}  // for other runs' reads, whose bytes this check may read too
-  @is_at_start = true
-  for at in first + 1..end {
-    if count == reads.size { break }
-    if steps[at] is :call(call) { hidden.values.extend(call.hidden) }
+fn Trail.longest_run(edit self, reads: [Faults], unchecked: Map<Size, List<Finding>>) -> Run {
+  steps = @walk.function.steps
+  var guard = Guard {}, count = 0
+  while @next < @part.end and count < reads.size {
+    at = @next
+    if steps[at] is :call(call) { @hidden.values.extend(call.hidden) }
     if at == reads[count].worst.step {
-      guard = @extended(guard, reads[count].all, edit states) else break
+      guard = @walk.extended(guard, reads[count].all, edit @states) else break
       count += 1
-    } else if @is_at_start and unchecked.get(at) is some(others) {
-      if @extended(sizes, others, edit states) is some(wider) and not wider.is_hopeless() {
-        sizes = wider
+    } else if @walk.is_at_start and unchecked.get(at) is some(others) {
+      if @walk.extended(@earlier, others, edit @states) is some(wider) and not wider.is_hopeless() {
+        @earlier = wider
       }
     }
 
@@ -135,27 +144,32 @@ fn Walk.longest_run(edit self, reads: [Faults], unchecked: ByStep) -> Run {
       :statement(next) if next.follows_branch => break
       :skippable(inner) if reads[count].worst.step < inner.end => break
       :repeat(_) | :restart => break
-      :statement(_) => @is_at_start = false
+      :statement(_) => @walk.is_at_start = false
       else => {}
     }
 
-    states = @follow(at, at + 1, states)
+    @states = @walk.follow(at, at + 1, @states.take())
+    @next += 1
 
     // A check can only read the record where the statement would have read the same bytes.
     has_moved_on =
-      steps[at] is :branch(_) | :fork(_) or states.any(state => not state.writes.is_empty())
-    if has_moved_on { @is_at_start = false }
+      steps[at] is :branch(_) | :fork(_) or @states.any(state => not state.writes.is_empty())
+    if has_moved_on { @walk.is_at_start = false }
   }
 
-  reads_record = guard.margins.any(margin => @symbols.is_from_record(margin))
-  if reads_record and sizes.add(guard.margins, false, @symbols) {
-    guard = Guard { margins: sizes.margins, may_overflow: sizes.may_overflow or guard.may_overflow }
-  }
-
-  hidden.values.extend(@symbols.private_names.keys())
   findings = reads[..max(count, 1)].map(faults => copy faults.worst)
-  remedy: Remedy = if count == 0 { :split_statement } else { guard.remedy(hidden, @symbols) }
-  Run { findings, fixes: [Fix { start, remedy }] }
+  remedy: Remedy = if count == 0 { :split_statement } else { @remedy(guard) }
+  Run { findings, fixes: [Fix { start: @part.start, remedy }] }
+}
+
+// A check that reads a size from the record has to protect that read too, whichever run it's in.
+fn Trail.remedy(edit self, guard: Guard) -> Remedy {
+  symbols = @walk.symbols
+  @hidden.values.extend(symbols.private_names.keys())
+  if guard.may_overflow { @earlier.may_overflow = true }
+  is_added = not guard.is_hopeless() and @earlier.add(guard.margins, false, symbols)
+  reads_record = guard.margins.any(margin => symbols.is_from_record(margin))
+  (if is_added and reads_record { @earlier } else { guard }).remedy(@hidden, symbols)
 }
 
 // Returns a guard that protects one more read, or none if its needs can't be written at the start.

@@ -56,10 +56,19 @@ SHAPES = {
     "1,000 interfaces that no type fits": lines(
         1000, lambda i: f"type t{i} struct {{ error }}; func (t{i}) Read(b []byte) {{}}; var v{i} interface {{ Read([]byte); Close() }}"
     ) + "\n" + decoder(1, lines(1000, lambda i: f"v{i}.Read(b)") + "\n_ = b[1]"),
+    "300 conditions in one statement": decoder(
+        0, "_ = []bool{\n" + lines(300, lambda i: f"b[{2 * i}] == 1 && b[{2 * i + 1}] == 1,") + "\n}"
+    ),
+    "a chain of 5,000 helpers that && may skip": "var level float64\nfunc f5000(b []byte) bool { return b[0] == 1 }\n"
+    + lines(5000, lambda i: f"func f{i}(b []byte) bool {{ return level > 0 && f{i + 1}(b[1:]) }}") + "\n" + decoder(5000, "f0(b)"),
     "loops 10 deep": decoder(0, "for len(b) >= 2 { b = b[1+int(b[1]&1):]\n" * 10 + "}" * 10 + "\n_ = b[len(b):][0]"),
 }
 
-READS = {"helpers that call the next twice, 40 deep": "2 uncovered reads", "256 tags, read at 200 offsets": "256 uncovered reads"}
+READS = {
+    "helpers that call the next twice, 40 deep": "2 uncovered reads",
+    "256 tags, read at 200 offsets": "256 uncovered reads",
+    "300 conditions in one statement": "600 uncovered reads",
+}
 
 for name, source in SHAPES.items():
     with open("large.go", "w") as file:
