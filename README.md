@@ -25,6 +25,33 @@ It exits with 0 if every read is covered, 1 if any isn't, and 2 if the code can'
 
 Give it a whole module, with its go.mod, so that it can follow helpers from one package to another. If you name single files, it doesn't look beside them, and warns once for each of their folders that the rest of the package may call their helpers. It reads only what its arguments name, and the standard library's types from your Go installation. If that isn't found, or is outside the system's folders, set GOROOT to what `go env GOROOT` prints.
 
+## Checks after `&&` and `||`
+A part that `&&` or `||` may skip is treated like the body of an `if`, so it gets its own check. For `b[0] == 2 && b[20] == 1`, only records of kind 2 need 21 bytes, and the fix points at `b[20]`:
+
+```
+trip.go:7:18: fix: to protect the read above, before this is evaluated, reject the record if len(b) < 21
+```
+
+Put the opposite of that check in front of the part, joined by `&&`. The part is then false for a short record:
+
+```go
+return b[0] == 2 && len(b) >= 21 && b[20] == 1
+idle := b[0] == 0 || len(b) >= 6 && speed(b) == 0
+```
+
+Or split the condition, to treat a short record as an error:
+
+```go
+if b[0] == 2 {
+	if len(b) < 21 {
+		return false, ErrShort
+	}
+	return b[20] == 1, nil
+}
+```
+
+If the part is in a helper, so is its fix, even where the read is reported at a call. One call may then have several fix lines, and needs them all.
+
 ## Limits
 - **Only reads of bytes are checked.** A number from the record that sizes a buffer, as in `make([]Point, count)`, or indexes a table that isn't of bytes, as in `kinds[b[0]]`, isn't checked. Exit code 0 says nothing of those, though they may panic or use up the memory.
 - **Warnings don't change the exit code.** A helper needn't check for itself because part of its package wasn't given, so the code can be 0 though a file that was left out calls it with no check.
@@ -32,6 +59,7 @@ Give it a whole module, with its go.mod, so that it can follow helpers from one 
 - A type error that's due to a missing package stops the run, and so does a .go link that leads out of the folder. Give that package too, or name that file in place of its folder.
 - Logging is assumed not to undo a check, as it could after `log.SetOutput(r)`.
 - It errs on the side of reporting, so a read that's safe for a reason that it can't follow is reported too. On rare occasions, that happens even after a suggested check is added.
+- A check before a call allows for every branch of the helper that it can't tell apart there, other than the parts that `&&` and `||` skip. So it can ask too much if the helper reads under an `if` that the caller has no say in, or returns one of several slices.
 - A very large decoder takes a while. Go's x86 instruction decoder takes about half a minute.
 
 NOTES.md says what counts as a read, and what else is assumed.
@@ -79,13 +107,14 @@ Across paths and calls:
 - **Merging.** A merged path's facts hold of each run that any of its paths allowed. A value is only kept if all of them have it, and otherwise gets a new unknown. Choosing the paths to merge, and lining up their memory, is only tested.
 - **Loops.** A guess at what holds on every pass is only accepted if each path that comes round again keeps its bounds, steps and last pass, and has stored nothing new. A pass's facts are only those from before the loop, the guess and the ranges of Go's types. Running the passes until a guess is accepted, the values that a pass starts with, and deep or written-out loops are only tested.
 - **A helper's needs.** Each read that a function leaves open is put down to be reported, or else is in range whenever the function's needs are met. If outside code may call the function, it's always put down. A call only passes a need if the caller's facts meet it, in the caller's own terms. Which of the caller's values each of the helper's stands for, what a call returns and changes, and gathering the reports are only tested.
-- **A suggested check** has, as sums, every margin that was asked of it. Choosing those margins, and writing them as Go that compiles there and doesn't overflow, is only tested.
+- **A suggested check** has, as sums, every margin that was asked of it. Choosing those margins and the check's place, so that it asks for nothing that `&&` or `||` skips, is only tested. So is writing them as Go that compiles there and doesn't overflow.
 
 ## What's only tested
 Finding the packages that imports mean, turning Go into steps, the walk that takes each path through the proved steps, finding what a call may run and what outside code may call, the byte counts, the report's words and the warnings. So "on every path" and "a size from the record is never trusted unchecked" are proved a step at a time, and tested as a whole.
 
 - test/real_runs.py has Go note every variable of random decoders as they run. The checker may not have ruled out any of those moments, which shows a false belief even where no read rests on it.
 - test/against_go.py runs random decoders in Go itself, on records that are cut at every length. Each panic has to be one that was reported, and after a suggested check, its run may neither panic nor be reported. Of 200 seeds, none had a panic get past a check. In 15 of them, which is about one check in 5,000, something was still reported in the run's place, for the reasons in NOTES.md.
+- test/skipping.py has Go run random decoders in which only `&&` and `||` can skip a read. With the suggested checks added, each has to reject just the records that it used to panic for.
 - test/counts.py has Go find the least record that each random decoder fits in. For one of a fixed size, the count has to be exactly that, and so does the least check that covers it. For any other, neither may be less, unless the count is said to vary, however the record is handed on.
 - test/first_report.py checks random decoders whole and then a read at a time, so that no read can hide another.
 - test/odd_go.py has Go run what the random decoders lack, such as reads beside calls and the old rule for loop variables. Each panic has to be reported.
@@ -100,5 +129,5 @@ Finding the packages that imports mean, turning Go into steps, the walk that tak
 | integers | What Go's operators give, for the proofs |
 | state, symbols, arithmetic, memory, merge | What one path knows, and how that changes |
 | walk and its parts | Follow a function's branches, loops and calls, and group its uncovered reads |
-| check, summary | Work from helpers up to their callers |
+| check, summary, skipping | Work from helpers up to their callers, and keep apart the needs that `&&` or `\|\|` may skip |
 | reach, conditions, guard, spelling, report | Byte counts and when they apply, suggested checks and the report's words |

@@ -5,6 +5,8 @@ In these random decoders, only && and || can keep a read from happening. So once
 are added, a decoder has to reject exactly the records that it used to panic for.
 - It may not reject a record that it had no trouble with, nor panic for one.
 - It may not panic for any other, or be reported again, unless it was told to split a statement up.
+
+About one seed in 60 has a read that's needlessly reported again, as against_go.py explains.
 """
 import os
 import random
