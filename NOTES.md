@@ -1,7 +1,7 @@
 # Notes
 
 ## Open questions
-There are none.
+- **Should rule 8 cover a helper's `if` too?** It doesn't. A check before a call still asks for the bytes of `if isValid() { _ = b[20] }` in the helper. And if the helper returns `r.buf` only where r isn't nil, and otherwise b, the check for `pick(r, b)[3]` tests both, and so reads `r.buf` of a nil r.
 
 ## Rules that must always hold
 1. A read is called safe only if the checks on every path to it guarantee enough bytes, also after a loop that may be left early.

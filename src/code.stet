@@ -55,7 +55,7 @@ pub data Site {
   position: Position,
   text: Text,
 
-  // It's in a Part. For a finding, so may a call be that leads to it, or that moves what it reads.
+  // It's in a Part. A finding's is also set if a call in a Part leads to it, or moves its bytes.
   is_skippable: Bool,
 }
 

@@ -41,7 +41,7 @@ data Walk {
   is_midway: Bool = false,  // It began at a statement, so every variable is like a parameter.
   is_at_start: Bool = false,  // Nothing has changed since then, so any expression can be a name.
   has_met_part: Bool = false,  // It has come to a part that `&&` or `||` may skip.
-  skippable_write: Size? = none,  // the first call that changes memory in such a part, however deep
+  skippable_write: Size? = none,  // the first call that may skip a change to memory
 }
 
 pub fn summarize(

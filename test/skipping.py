@@ -6,7 +6,7 @@ are added, a decoder has to reject exactly the records that it used to panic for
 - It may not reject a record that it had no trouble with, nor panic for one.
 - It may not panic for any other, or be reported again, unless it was told to split a statement up.
 
-About one seed in 60 has a read that's needlessly reported again, as against_go.py explains.
+Of 100 seeds, 6 had a read that was needlessly reported again, which NOTES.md allows on rare occasions.
 """
 import os
 import random
