@@ -1,7 +1,7 @@
 # Notes
 
 ## Open questions
-- **Should rule 8 cover a helper's `if` too?** It doesn't. A check before a call still asks for the bytes of `if isValid() { _ = b[20] }` in the helper. And if the helper returns `r.buf` only where r isn't nil, and otherwise b, the check for `pick(r, b)[3]` tests both, and so reads `r.buf` of a nil r.
+- **Should a type error in the body of a trusted package's function stop the run?** It doesn't, since those are the insides that `--trust` is there to keep quiet. A syntax error does, and so does an error in its declarations.
 
 ## Rules that must always hold
 1. A read is called safe only if the checks on every path to it guarantee enough bytes, also after a loop that may be left early.
@@ -9,17 +9,19 @@
 3. A size read from the record is never trusted unchecked in a read of bytes, even where arithmetic on it wraps around. A number from the record that sizes a buffer, or indexes a table that isn't of bytes, isn't checked.
 4. What a helper needs is never lost: a caller covers it, or it's reported, itself or at a call that leads to it. Another read's report never hides it.
 5. Adding the suggested check protects its whole run of reads, so that none of them can be out of range.
-6. Code that couldn't be read is an error, and a file or a package that was left out is named in a warning. For the rest of a named file's package, the warning names the folder.
+6. Code that couldn't be read is an error, and a file or a package that was left out is named in a warning. For the rest of a named file's package, the warning names the folder. A dependency's tests, and its files for other systems, get no warning.
 7. A count that isn't said to vary is never less than the reads in the given code can really reach, however they're called. That leaves out a record that's only stored or sent on a channel, and a method that the library finds by itself.
 8. A suggested check never asks a record for the bytes of a read that `&&` or `||` would have skipped for it, and never evaluates what they would have skipped.
 9. The checker reads only what its arguments name, and Go's own library.
+10. A read in a dependency that the given code can reach is covered or reported, unless a warning names its package, or one on the way to it.
+11. The given code is never checked against a cached version other than the one that it requires.
 
 ## Other rules
 - A caller that passes on a value that it knows nothing about needs the largest of the helper's counts. The helper's own line always gives its longest path.
 - A method that's called on a constant gives the same answer as on a variable that holds it.
 - A function that only hands a byte slice to a call that isn't followed gets a line too, for "a varying number of bytes".
 - After a fixed loop, a check for the whole size covers what follows, and a check for one byte fewer is reported.
-- Any function that outside code may call has to check for itself, since it may be given a record of any length. That's one that is exported (even from an internal package, or by `//export` or `//go:linkname`), is used as a value, is deferred or started by `go`, may be called through an interface, is called recursively, or is never called. Every other function is a helper, and its callers may check for it, even if part of its package wasn't given.
+- Any given function that outside code may call has to check for itself, since it may be given a record of any length. That's one that is exported (even from an internal package, or by `//export` or `//go:linkname`), is used as a value, is deferred or started by `go`, may be called through an interface, is called recursively, or is never called. Every other function is a helper, and its callers may check for it, even if part of its package wasn't given.
 - A read is an index or a slice of bytes, of a string or of a byte array, a conversion to an array, or one of encoding/binary's `UintN` and `PutUintN`. A write such as `b[3] = 0` counts too. Making a buffer isn't a read, even if its size is unchecked. Other slices aren't checked, and nor is what any other function that wasn't given needs.
 - Slicing past the length is uncovered even if the capacity allows it, since those bytes aren't the record's. Extending a piece such as `b[:4]` in that way doesn't add to the count.
 - Go may make a read before or after a later call in its statement, as in `f(r.buf[0], r.fill())`, so it has to be covered at both times.
@@ -35,7 +37,11 @@
 - Nothing is assumed about a struct that an exported method is given, so `r.buf[r.at]` needs `r.at` checked for being negative.
 - It's assumed that decoders are built for 64 bits, that no other goroutine changes a record during a check and its read, that `unsafe` isn't used to change a slice, that no slice is longer than 2^48, that a loop ends within 2^56 passes, that readers keep io.Reader's rules, that logging, or another library call such as `flag.Parse()`, doesn't undo a check through something that an earlier call gave it, and that code which wasn't given assigns to no global that the given code never assigns to.
 - A folder's search leaves out _test.go files, testdata, vendor, and names that start with `.` or `_`, which Go doesn't count as part of the code either. Links other than .go files and go.mod, and files that Go wouldn't build on this machine, are left out with a warning. A .go link that leads out of the folder is an error, unless it's given by name. Warnings don't change the exit code.
-- An import leads to the importer's own module first, and never to another copy of that module. If two other modules that were given both have the package, it's left out with a warning. `replace` lines aren't read.
+- An import leads to the importer's own module first, and never to another copy of that module. If two other modules that were given both have the package, it's left out with a warning. Neither is then looked for in a `--deps` folder. A `replace` line is never followed.
+- A `--deps` folder has a package if it has a .go file for it that isn't a test. It's tried as a vendor folder first, and then as a cache. If Go would build none of those files here, the package counts as not found. A link that leads out of the folder is an error. A package there that's also given as a PATH is given code.
+- In a cache, a shorter module is never tried in place of the longest that matches. A `replace` line rules out every version of its module, even if it names just one. A dependency's own go.mod isn't read.
+- A dependency's function is a helper unless code that the given code may lead to uses it as a value, may call it through an interface, defers it, starts it, calls it recursively, or hands its receiver to outside code that may call it. Importing a package leads to its `init` functions, to the calls and reads that start its globals, and to what's marked `//export` or `//go:linkname`.
+- `--trust` has no effect on Go's library, or on a package that isn't found. A trusted package's imports are still read, and are only trusted if `--trust` covers them too.
 - A file that's given by name is checked without the rest of its package. Nothing beside it is looked at. Its folder gets one warning, as it was first spelled, unless that folder is searched too.
 - Unused variables and imports are allowed. Any other type error stops the run, even one that's due to a package that wasn't given. So does an array whose length comes from such a package's keys, as in `[...]int{sd.Last: 1}`.
 - A value that comes from a package that wasn't given may be of any type. A method that's called on it may be any given method of that name, which then has to check for itself, and its `UintN` or `PutUintN` is taken for a byte order's.

@@ -59,7 +59,7 @@ If the part is in a helper, so is its fix, even where the read is reported at a 
 - A type error that's due to a missing package stops the run, and so does a .go link that leads out of the folder. Give that package too, or name that file in place of its folder.
 - Logging is assumed not to undo a check, as it could after `log.SetOutput(r)`.
 - It errs on the side of reporting, so a read that's safe for a reason that it can't follow is reported too. On rare occasions, that happens even after a suggested check is added.
-- A check before a call allows for every branch of the helper that it can't tell apart there, other than the parts that `&&` and `||` skip. So it can ask too much if the helper reads under an `if` that the caller has no say in, or returns one of several slices.
+- A check before a call allows for every branch of the helper that it can't tell apart there, other than the parts that `&&` and `||` skip. So it can ask too much if the helper reads under an `if` that the caller has no say in, or returns one of several slices. It can then read through a nil pointer too: if the helper returns `r.buf` only where r isn't nil, and otherwise b, the check for `pick(r, b)[3]` tests both.
 - A very large decoder takes a while. Go's x86 instruction decoder takes about half a minute.
 
 NOTES.md says what counts as a read, and what else is assumed.
