@@ -152,6 +152,7 @@ pub data Function {
   position: Position,
   folder: Text,      // Functions of one package have the same.
   is_exposed: Bool,  // It may be called from somewhere other than the calls in the program.
+  is_in_dependency: Bool,
   slots: List<Slot>,
   parameters: List<SlotId>,
   results: List<SlotId>,
@@ -174,7 +175,7 @@ pub fn Function.skippable_steps(self) -> List<Bool> {
 }
 
 pub data Program {
-  file_count: Size,
-  functions: List<Function>,
-  warnings: List<Text>,  // These name the code that was left out.
+  file_count: Size,           // This leaves out the dependencies' files.
+  functions: List<Function>,  // The dependencies' come last.
+  warnings: List<Text>,       // These name the code that was left out.
 }

@@ -17,24 +17,40 @@ import (
 	"shortrec/src/golang/usage"
 )
 
-func ReadFiles(files []SourceFile) (Program, error) { return ReadFilesWithRoot(files, "") }
+func ReadFiles(files []SourceFile, find func(Import) (Dependency, error)) (Program, error) {
+	return ReadFilesWithRoot(files, "", find)
+}
 
-func ReadFilesWithRoot(files []SourceFile, goRoot string) (Program, error) {
-	sources := map[string][]byte{}
-	for _, file := range files {
-		sources[file.Path] = file.Contents
+func ReadFilesWithRoot(files []SourceFile, goRoot string, find func(Import) (Dependency, error)) (Program, error) {
+	var stopped error
+	source := load.Read(byPath(files), goRoot, func(name, module string) map[string][]byte {
+		var found Dependency
+		if stopped == nil {
+			found, stopped = find(Import{Path: name, Module: module})
+		}
+		return byPath(found.Files)
+	})
+	if stopped != nil {
+		return Program{}, stopped
 	}
-	source := load.Read(sources, goRoot)
 	if len(source.Errors) > 0 {
 		return Program{}, InvalidGo{Messages: append(source.Warnings, source.Errors...)}
 	}
 
-	program := Program{FileCount: len(source.Files), Warnings: source.Warnings}
+	program := Program{FileCount: source.GivenCount, Warnings: source.Warnings}
 	shared := &whole{Program: source, usage: usage.Find(source), globals: map[types.Object]int{}}
 	for _, function := range shared.usage.Functions {
 		program.Functions = append(program.Functions, shared.lower(function))
 	}
 	return program, nil
+}
+
+func byPath(files []SourceFile) map[string][]byte {
+	sources := map[string][]byte{}
+	for _, file := range files {
+		sources[file.Path] = file.Contents
+	}
+	return sources
 }
 
 // whole is what the lowerings of one program share.
@@ -101,7 +117,8 @@ func (w *whole) lower(function *usage.Function) Function {
 	position := l.position(function.Position)
 	return Function{
 		Name: function.Name, Position: position, Folder: path.Dir(position.File), IsExposed: function.IsExposed,
-		Slots: l.slots, Parameters: l.parameters, Results: results, Steps: l.steps,
+		IsInDependency: l.IsInDependency(function.Position),
+		Slots:          l.slots, Parameters: l.parameters, Results: results, Steps: l.steps,
 	}
 }
 

@@ -1,18 +1,32 @@
 // Reads Go source with go/parser and go/types. go_reader.go answers the port.
+import glue
 import grants
 import ./code { Program }
 
 // A .go file or a go.mod. The .go files of one folder make a package.
 pub data SourceFile { path: Text, contents: List<u8> }
 
+// An import that neither the given code nor the standard library has.
+pub data Import {
+  path: Text,
+  module: Text,  // the importer's own, or "" if it isn't in one that was given
+}
+
+// It has no files if it wasn't found.
+pub data Dependency { files: List<SourceFile> = [] }
+
 // The messages are syntax errors and type errors, after any warnings that may explain them.
 pub data InvalidGo { messages: List<Text> }
 
 pub port GoReader {
   // The standard library's types are read from its source, which comes with the `go` on the PATH.
-  read_files(files: [SourceFile]) readonly -> Program fails InvalidGo
+  read_files(files: [SourceFile], find: fn(Import) -> Dependency fails glue.Stopped) readonly
+    -> Program fails InvalidGo
 
   // This is for a Go that's installed outside the system's folders, where the sandbox can't see it.
-  read_files_with_root(files: [SourceFile], go_root: grants.Readable) readonly -> Program
-    fails InvalidGo
+  read_files_with_root(
+    files: [SourceFile],
+    go_root: grants.Readable,
+    find: fn(Import) -> Dependency fails glue.Stopped,
+  ) readonly -> Program fails InvalidGo
 }

@@ -1,7 +1,7 @@
 import ./check
-import ./go_reader { GoReader, SourceFile }
+import ./go_reader { SourceFile }
 import ./report
-import ./samples { report_lines, uncovered }
+import ./samples { read_alone, report_lines, uncovered }
 
 const helpers = """
   func word(b []byte) uint16 \{ return binary.BigEndian.Uint16(b) }
@@ -162,8 +162,7 @@ fn advice_across_packages(body: Str) -> List<Text> {
     + "}"
 
   files = [("go.mod", Text("module cam")), ("wire/w.go", wire), ("t.go", trip)]
-  program =
-    GoReader.read_files(files.map(((path, text)) => SourceFile { path, contents: concat([text]) }))
+  program = read_alone(files.map(((path, text)) => SourceFile { path, contents: concat([text]) }))
   report.text(program, check.check(program))
     .lines()
     .filter_map(line => if line.starts_with("t.go") { line.cut_text("fix: ").1 } else { none })

@@ -1,4 +1,4 @@
-// shortrec PATH...
+// shortrec [--deps FOLDER]... PATH...
 //
 // Finds the reads in Go decoders that a record which stops short would break.
 import cli
@@ -8,16 +8,20 @@ import settings
 import system
 import ./check
 import ./code { Program }
-import ./go_reader { GoReader, SourceFile }
+import ./go_reader { Dependency, GoReader, Import, SourceFile }
+import ./imports
 import ./report
 
 // Works out how many bytes each Go decoding function needs, and finds the reads that the length
 // checks before them don't cover. Each PATH is a .go file, or a folder to search.
-data Options { paths: Paths }
+data Options {
+  deps: List<cli.File>,  // a vendor folder that has dependencies
+  paths: Paths,
+}
 
 type Paths = List<cli.File> where it.size > 0
 
-Options is cli.Cli { paths as "PATH" }
+Options is cli.Cli { deps as "--deps FOLDER", paths as "PATH" }
 
 // The go command passes over these names too.
 fn is_ignored(path: Str) -> Bool {
@@ -41,12 +45,24 @@ fn prefix_for(folder: Str) -> Text {
   if folder.trim_suffix("/") == "." { "" } else { "{folder.trim_suffix("/")}/" }
 }
 
-fn search(folder: cli.File) -> List<SourceFile> {
+// A link that can't be followed doesn't lead to a folder that was named.
+fn is_one_of(path: Path, folders: [cli.File]) -> Bool {
+  folders.any(folder => io.is_same_file(path, folder.path()) catch _ { false })
+}
+
+fn search(folder: cli.File, deps: [cli.File]) -> List<SourceFile> {
   prefix = prefix_for(folder.text())
-  entries = io.walk(folder.path(), below => not is_ignored(below))
+  entries = io.walk(folder.path(), below => {
+    not is_ignored(below)
+      and not (folder.path().inside(below) is some(path) and is_one_of(path, deps))
+  })
+
   for entry in entries {
     // Only following it would show whether it's to a folder.
-    if entry.stat.kind == :link and not is_ignored(entry.name) and not is_go_file(entry.name) {
+    if entry.stat.kind == :link
+        and not is_ignored(entry.name)
+        and not is_go_file(entry.name)
+        and not is_one_of(entry.path, deps) {
       warn("warning: {prefix}{entry.name} wasn't searched, as it's a link")
     }
   }
@@ -54,6 +70,31 @@ fn search(folder: cli.File) -> List<SourceFile> {
   entries
     .filter(entry => entry.stat.kind != :folder and is_source(entry.name))
     .map(entry => SourceFile { path: "{prefix}{entry.name}", contents: io.read(entry.path) })
+}
+
+// Returns no files if there's no such package.
+fn read_package(folder: cli.File, below: Str) -> List<SourceFile> {
+  package = folder.path().inside(below) else return []
+  if not is_folder(package) { return [] }
+  io.list(package)
+    .filter(
+      entry => entry.stat.kind != :folder and entry.name != "go.mod" and is_source(entry.name)
+    )
+    .map(entry => SourceFile {
+      path: "{prefix_for(folder.text())}{below}/{entry.name}",
+      contents: io.read("{package}/{entry.name}"),
+    })
+}
+
+fn find_dependency(wanted: Import, options: Options) -> Dependency {
+  for folder in options.deps {
+    for below in imports.places(wanted) {
+      files = read_package(folder, below)
+      if not files.is_empty() { return Dependency { files } }
+    }
+  }
+
+  Dependency {}
 }
 
 // Spells a file's folder as the path does.
@@ -92,11 +133,15 @@ fn warn_of_named_files(named: [SourceFile], found: [SourceFile]) {
   }
 }
 
-fn read_program(paths: [cli.File]) -> Program {
+fn read_program(options: Options) -> Program {
+  for folder in options.deps {
+    if not is_folder(folder.path()) { fail io.error(folder.path(), :not_folder) }
+  }
+
   var named = List<SourceFile>(), found = List<SourceFile>()
-  for operand in paths {
+  for operand in options.paths {
     if is_folder(operand.path()) {
-      found.append(search(operand))
+      found.append(search(operand, options.deps))
     } else {
       named.push(SourceFile { path: operand.text(), contents: io.read(operand.path()) })
     }
@@ -104,14 +149,20 @@ fn read_program(paths: [cli.File]) -> Program {
 
   warn_of_named_files(named, found)
   files = named + found
-  go_root = settings.path("GOROOT") else return GoReader.read_files(files)
-  GoReader.read_files_with_root(files, grants.readable(go_root))
+  go_root = settings.path("GOROOT")
+    else return GoReader.read_files(files, wanted => find_dependency(wanted, options))
+
+  GoReader.read_files_with_root(
+    files,
+    grants.readable(go_root),
+    wanted => find_dependency(wanted, options),
+  )
 }
 
 fn warn(message: Str) { Log.line("shortrec: {system.unquoted_line(message)}") }
 
 fn run(options: Options) -> u8 {
-  program = read_program(options.paths) catch go_reader.InvalidGo(invalid) {
+  program = read_program(options) catch go_reader.InvalidGo(invalid) {
     for message in invalid.messages { warn(message) }
     return 2
   }

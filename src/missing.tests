@@ -1,6 +1,7 @@
 // A package that wasn't given may add to what's reported, and may never take away from it.
 import ./check
-import ./go_reader { GoReader, InvalidGo, SourceFile }
+import ./go_reader { InvalidGo, SourceFile }
+import ./samples { read_alone }
 
 const sd = """
   package sd
@@ -23,7 +24,7 @@ fn uncovered_lines(lines: [Text], is_sd_given: Bool) -> Set<Int> {
     files.push(SourceFile { path: "sd/sd.go", contents: concat([sd]) })
   }
 
-  runs = check.check(GoReader.read_files(files)).runs
+  runs = check.check(read_alone(files)).runs
   Set.of(runs.flat_map(run => run.findings.map(finding => Int(finding.site.position.line))))
 }
 

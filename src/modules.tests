@@ -1,7 +1,8 @@
 // What's said of a module mustn't depend on what else is given beside it.
 import ./check
-import ./go_reader { GoReader, SourceFile }
+import ./go_reader { SourceFile }
 import ./report
+import ./samples { read_alone }
 
 fn source(path: Str, text: Str) -> SourceFile { SourceFile { path, contents: concat([text]) } }
 
@@ -17,7 +18,7 @@ fn app_in(folder: Str, name: Str) -> List<SourceFile> {
 }
 
 fn lines_about(folder: Str, files: [SourceFile]) -> List<Text> {
-  program = GoReader.read_files(files)
+  program = read_alone(files)
   report.text(program, check.check(program))
     .lines()
     .filter(line => line.starts_with("{folder}/trip.go:"))
@@ -49,7 +50,7 @@ test "another module's package is used if it can only be that one, and is otherw
   }
 
   expect lines_about("m", files).any(line => line.contains("uncovered")) != is_used
-  warnings = GoReader.read_files(files).warnings
+  warnings = read_alone(files).warnings
   expect warnings.any(warning => warning.contains("example.com/cam/wire")) != is_used
 }
 
@@ -57,12 +58,12 @@ test "a file counts once, however its path is spelled" {
   folder = each("m", "./m", "m/", "m/.", "m/wire/..")
   files =
     app_in("m", "example.com/cam") + app_in(folder, "example.com/cam") + [wire_in("m/wire", 8)]
-  program = GoReader.read_files(files)
+  program = read_alone(files)
   expect program.file_count == 2 and check.check(program).runs.is_empty()
 }
 
 test "an import can't have the checker read outside Go's library" {
   name = each("../src/bytes", "bytes/../../src/bytes")
-  program = GoReader.read_files([source("t.go", "package trip; import _ \"{name}\"")])
+  program = read_alone([source("t.go", "package trip; import _ \"{name}\"")])
   expect program.warnings == ["package {name} wasn't given, so what its functions need isn't known"]
 }

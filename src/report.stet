@@ -14,7 +14,10 @@ pub fn text(program: Program, results: Results) -> Text {
   runs = results.runs.group_by(run => run.findings[0].function)
   for index, function in program.functions {
     checked = results.functions[index] else panic("every function is checked")
-    if needs_line(function, checked) is some(line) { output.add(line) }
+    if not function.is_in_dependency and needs_line(function, checked) is some(line) {
+      output.add(line)
+    }
+
     for run in runs.get(index) else [] {
       for finding in run.findings { output.add(finding_line(finding)) }
       for fix in run.fixes { output.add(fix_line(fix, run.findings.size)) }
@@ -23,7 +26,11 @@ pub fn text(program: Program, results: Results) -> Text {
 
   files = program.file_count.with_noun("file", "files")
   reads = results.runs.sum(run => run.findings.size).with_noun("uncovered read", "uncovered reads")
-  output + "Checked {files}, and found {reads}.\n"
+  inside = results.runs
+    .filter(run => program.functions[run.findings[0].function].is_in_dependency)
+    .sum(run => run.findings.size)
+  share = if inside > 0 { " ({inside} in dependencies)" } else { "" }
+  output + "Checked {files}, and found {reads}{share}.\n"
 }
 
 // Returns none for a function that reads nothing from its caller's bytes.

@@ -1,16 +1,19 @@
 // Helpers for tests that check a few lines of Go.
 import ./check
 import ./code { Program }
-import ./go_reader { GoReader, SourceFile }
+import ./go_reader { Dependency, GoReader, SourceFile }
 import ./report
 
 const imports = ["bytes", "encoding/binary", "errors", "fmt", "io", "math", "time"]
+
+// Finds no dependencies.
+pub fn read_alone(files: [SourceFile]) -> Program { GoReader.read_files(files, _ => Dependency {}) }
 
 // The source's first line is line 1 of t.go. It imports the packages that it names.
 pub fn program_of(source: Str) -> Program {
   used = imports.filter(path => source.contains("{path.cut_last('/').1 else path}."))
   header = "package trip; {used.map(path => "import \"{path}\"; ").join("")}"
-  GoReader.read_files([SourceFile { path: "t.go", contents: concat([header, source]) }])
+  read_alone([SourceFile { path: "t.go", contents: concat([header, source]) }])
 }
 
 const declarations = `type reader struct { buf []byte; at int; err error }; var kept []byte; var marker = []byte("TRIP")`

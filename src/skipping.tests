@@ -1,12 +1,13 @@
 // A part of an expression that `&&` or `||` may skip gets its own checks.
 import ./check
-import ./go_reader { GoReader, SourceFile }
+import ./go_reader { SourceFile }
 import ./report
+import ./samples { read_alone }
 
 // The source starts at line 3 of trip.go.
 fn report_of(source: Str) -> Text {
   contents = concat(["package trip\n\n", source])
-  program = GoReader.read_files([SourceFile { path: "trip.go", contents }])
+  program = read_alone([SourceFile { path: "trip.go", contents }])
   report.text(program, check.check(program))
 }
 

@@ -1,4 +1,4 @@
-// Package load parses and type-checks the given files, with go/parser and go/types.
+// Package load parses and type-checks the given files and their dependencies, with go/parser and go/types.
 package load
 
 import (
@@ -20,10 +20,11 @@ import (
 // Program holds all the given packages, which share one set of type information.
 type Program struct {
 	*types.Info
-	Positions *token.FileSet
-	Files     []*ast.File
-	Errors    []string
-	Warnings  []string
+	Positions  *token.FileSet
+	Files      []*ast.File
+	GivenCount int // The Files after this many are in dependencies.
+	Errors     []string
+	Warnings   []string
 
 	library      *library
 	folders      map[string][]*ast.File
@@ -31,10 +32,14 @@ type Program struct {
 	byImportPath map[string][]string // the folders of the packages that are in modules
 	packages     map[string]*types.Package
 	missing      map[string]string // why each import can't be followed
+
+	find         Finder
+	lookedUp     map[[2]string]string // the folder that it found for each of its arguments
+	dependencies map[string]bool      // by folder
 }
 
 // Read takes each file's contents by its path.
-func Read(sources map[string][]byte, goRoot string) *Program {
+func Read(sources map[string][]byte, goRoot string, find Finder) *Program {
 	p := &Program{
 		Info: &types.Info{
 			Types:      map[ast.Expr]types.TypeAndValue{},
@@ -50,6 +55,9 @@ func Read(sources map[string][]byte, goRoot string) *Program {
 		byImportPath: map[string][]string{},
 		packages:     map[string]*types.Package{},
 		missing:      map[string]string{},
+		find:         find,
+		lookedUp:     map[[2]string]string{},
+		dependencies: map[string]bool{},
 	}
 	library, err := openLibrary(goRoot)
 	if err != nil {
@@ -66,8 +74,10 @@ func Read(sources map[string][]byte, goRoot string) *Program {
 		seen[path.Clean(name)] = sources[name]
 		if path.Base(name) == "go.mod" {
 			p.modules[path.Dir(name)] = modulePath(sources[name])
+		} else if isBuilt(name, sources[name]) {
+			p.Files = append(p.Files, p.parse(name, sources[name]))
 		} else {
-			p.parse(name, sources[name])
+			p.Warnings = append(p.Warnings, name+" wasn't checked, as Go wouldn't build it here")
 		}
 	}
 	if len(p.Errors) > 0 {
@@ -80,6 +90,7 @@ func Read(sources map[string][]byte, goRoot string) *Program {
 	for _, folder := range slices.Sorted(maps.Keys(p.folders)) {
 		p.check(folder)
 	}
+	p.addDependencyFiles()
 	for _, name := range slices.Sorted(maps.Keys(p.missing)) {
 		p.Warnings = append(p.Warnings,
 			fmt.Sprintf("package %s %s, so what its functions need isn't known", name, p.missing[name]))
@@ -87,26 +98,27 @@ func Read(sources map[string][]byte, goRoot string) *Program {
 	return p
 }
 
-func (p *Program) parse(name string, source []byte) {
+func isBuilt(name string, source []byte) bool {
 	system := build.Default
 	system.CgoEnabled = true
 	system.OpenFile = func(string) (io.ReadCloser, error) {
 		return io.NopCloser(bytes.NewReader(source)), nil
 	}
-	if isBuilt, err := system.MatchFile(path.Split(name)); err == nil && !isBuilt {
-		p.Warnings = append(p.Warnings, name+" wasn't checked, as Go wouldn't build it here")
-		return
-	}
+	isMatch, err := system.MatchFile(path.Split(name))
+	return isMatch || err != nil
+}
 
+// parse adds a file to its folder's package, unless it has errors.
+func (p *Program) parse(name string, source []byte) *ast.File {
 	file, err := parser.ParseFile(p.Positions, name, source, parser.SkipObjectResolution|parser.ParseComments)
 	if err != nil {
 		for _, each := range err.(scanner.ErrorList) {
 			p.Errors = append(p.Errors, each.Error())
 		}
-		return
+		return nil
 	}
-	p.Files = append(p.Files, file)
 	p.folders[path.Dir(name)] = append(p.folders[path.Dir(name)], file)
+	return file
 }
 
 // check returns nil for a package that's still being checked, which means an import cycle.
@@ -144,17 +156,30 @@ const notGiven = "the package wasn't given"
 func (p *Program) importPackage(name, importer string) (*types.Package, error) {
 	folders := p.candidates(name, importer)
 	if len(folders) == 1 {
-		if checked := p.check(folders[0]); checked != nil {
-			return checked, nil
-		}
-		return nil, fmt.Errorf("import cycle")
+		return p.importFolder(folders[0])
 	}
 	if standard, err := p.library.importPackage(name); err == nil {
 		return standard, nil
 	}
-	p.missing[name] = "wasn't given"
 	if len(folders) > 1 {
 		p.missing[name] = "was given more than once"
+		return nil, fmt.Errorf(notGiven)
 	}
-	return nil, fmt.Errorf(notGiven)
+
+	errorCount := len(p.Errors)
+	folder := p.findDependency(name, importer)
+	if folder == "" {
+		p.missing[name] = "wasn't given"
+	}
+	if folder == "" || len(p.Errors) > errorCount { // Its syntax errors say all that's needed.
+		return nil, fmt.Errorf(notGiven)
+	}
+	return p.importFolder(folder)
+}
+
+func (p *Program) importFolder(folder string) (*types.Package, error) {
+	if checked := p.check(folder); checked != nil {
+		return checked, nil
+	}
+	return nil, fmt.Errorf("import cycle")
 }

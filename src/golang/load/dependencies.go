@@ -1,0 +1,60 @@
+package load
+
+import (
+	"go/ast"
+	"go/token"
+	"maps"
+	"path"
+	"slices"
+	"strings"
+)
+
+// A Finder returns the contents of a dependency's files by their paths, or none if it isn't found.
+// It takes an import path, and the module that the importer is in, if that was given.
+type Finder func(name, module string) map[string][]byte
+
+// findDependency reads a package when it's first imported, and returns its folder, or "".
+func (p *Program) findDependency(name, importer string) string {
+	root, _ := p.moduleOf(importer)
+	wanted := [2]string{name, p.modules[root]}
+	folder, isKnown := p.lookedUp[wanted]
+	if !isKnown {
+		folder = p.addDependency(p.find(name, p.modules[root]))
+		p.lookedUp[wanted] = folder
+	}
+	return folder
+}
+
+func (p *Program) addDependency(sources map[string][]byte) (folder string) {
+	names := slices.DeleteFunc(slices.Sorted(maps.Keys(sources)), func(name string) bool {
+		return !isBuilt(name, sources[name])
+	})
+	if len(names) == 0 {
+		return ""
+	}
+	folder = path.Dir(names[0])
+	if p.folders[folder] != nil || p.dependencies[folder] { // It was given too, or has been read.
+		return folder
+	}
+	p.dependencies[folder] = true
+	for _, name := range names {
+		p.parse(name, sources[name])
+	}
+	return folder
+}
+
+// addDependencyFiles puts them after the given ones, in order of path.
+func (p *Program) addDependencyFiles() {
+	p.GivenCount = len(p.Files)
+	for folder := range p.dependencies {
+		p.Files = append(p.Files, p.folders[folder]...)
+	}
+	slices.SortFunc(p.Files[p.GivenCount:], func(a, b *ast.File) int {
+		return strings.Compare(p.fileAt(a.Pos()), p.fileAt(b.Pos()))
+	})
+}
+
+func (p *Program) fileAt(at token.Pos) string { return p.Positions.File(at).Name() }
+
+// IsInDependency takes a position in one of the Files.
+func (p *Program) IsInDependency(at token.Pos) bool { return p.dependencies[path.Dir(p.fileAt(at))] }

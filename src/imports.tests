@@ -1,0 +1,135 @@
+// Which copy of a package an import leads to.
+import server/scenarios
+import ./projects { File, go_mod, run_on, trip }
+
+fn wire_in(folder: Str, size: Int) -> File {
+  ("{folder}/wire.go", "package wire; const Size = {size}")
+}
+
+fn sized_by(imported: Str) -> File { trip(imported, `func Body(b []byte) { _ = b[wire.Size:] }`) }
+
+// Gives the size in the copy that was used, or none if it's named in a warning as not found.
+fn size_used(files: [File], arguments: Str) -> Int? {
+  result = run_on(files, arguments)
+  expect result.exit_code == 1
+  size = result.stdout.cut_text("Body needs ").1?.cut(' ').0.to_int()
+  expect result.stderr.contains("so what its functions need isn't known") == (size is none)
+  size
+}
+
+test "an import leads to the given code, and then to the first folder that has it" with scenarios {
+  files: List<File> = [
+    go_mod,
+    sized_by("acme.io/wire"),
+    ("_own/go.mod", "module acme.io/wire"),
+    wire_in("_own", 1),
+    wire_in("_a/acme.io/wire", 2),
+    wire_in("_b/acme.io/wire", 3),
+    ("_c/acme.io/wire/wire_test.go", "not Go"),
+    wire_in("_c/acme.io/wire/below", 4),
+  ]
+
+  (arguments, size) = each(
+    ("--deps _a . _own", some(1)),
+    ("--deps _a --deps _b .", 2),
+    ("--deps _c --deps _b --deps _a .", 3),
+    ("--deps _c .", none),
+    (".", none),
+  )
+
+  expect size_used(files, arguments) == size
+}
+
+test "the standard library comes before any folder" with scenarios {
+  files: List<File> = [
+    trip("crypto/md5", `func Body(b []byte) { _ = b[md5.Size:] }`),
+    ("vendor/crypto/md5/md5.go", "not Go"),
+  ]
+
+  expect size_used(files, "--deps vendor .") == 16
+}
+
+test "a folder doesn't stand in for my own module, or for one that's given twice" with scenarios {
+  stale = [go_mod, sized_by("example.com/cam/wire"), wire_in("vendor/example.com/cam/wire", 2)]
+  expect size_used(stale, "--deps vendor .") is none
+
+  var twice: List<File> = [go_mod, sized_by("acme.io/wire"), wire_in("vendor/acme.io/wire", 2)]
+  for folder in ["a", "b"] {
+    twice.extend([("{folder}/go.mod", "module acme.io/wire"), wire_in(folder, 1)])
+  }
+
+  expect size_used(twice, "--deps vendor .") is none
+}
+
+test "an import can't lead out of the folder" with scenarios {
+  imported = each("../_out/wire", "acme.io/../../_out/wire", "./acme.io/wire")
+  files = [sized_by(imported), wire_in("_out/wire", 1), wire_in("vendor/acme.io/wire", 2)]
+  expect size_used(files, "--deps vendor .") is none
+}
+
+test "only what's imported and built is read, however the folder is spelled" with scenarios {
+  files: List<File> = [
+    go_mod,
+    sized_by("acme.io/wire"),
+    ("third/acme.io/wire/wire.go", `package wire; import "acme.io/bits"; const Size = bits.Word`),
+    ("third/acme.io/wire/wire_test.go", "not Go"),
+    ("third/acme.io/wire/wire_plan9.go", "package wire; const Size = 1"),
+    ("third/acme.io/wire/make.go", "//go:build ignore\n\npackage main"),
+    ("third/acme.io/wire/_draft.go", "not Go"),
+    ("third/acme.io/wire/below/below.go", "not Go"),
+    ("third/acme.io/bits/bits.go", "package bits; const Word = 4"),
+    ("third/acme.io/unused/unused.go", "not Go"),
+  ]
+
+  result = run_on(files, "--deps {each("third", "./third/", "third/acme.io/..")} .")
+  expect result.stderr == "" and result.stdout.starts_with("trip.go:2:6: Body needs 4 bytes")
+  expect result.stdout.ends_with("Checked 1 file, and found 1 uncovered read.\n")
+}
+
+test "a folder that isn't one, or a package that doesn't compile, stops the run" with scenarios {
+  (folder, source, message) = each(
+    ("gone", "const Size = 1", "gone"),
+    ("go.mod", "const Size = 1", "go.mod"),
+    ("vendor", "func F() \{", "vendor/acme.io/wire/wire.go:1:25: expected '}'"),
+    ("vendor", "const Size = 1; func F() \{ g() }", "wire.go:1:42: undefined: g"),
+    ("vendor", `import _ "acme.io/wire"; const Size = 1`, "import cycle"),
+  )
+
+  files = [
+    go_mod,
+    sized_by("acme.io/wire"),
+    ("vendor/acme.io/wire/wire.go", "package wire; {source}"),
+  ]
+  result = run_on(files, "--deps {folder} .")
+  expect result.exit_code == 2 and result.stdout == ""
+  expect result.stderr.lines().size == 1 and result.stderr.contains(message)
+}
+
+const starts_short = `var start []byte; func init() { _ = start[0] }`
+
+test "reports in dependencies come last, by path, with the folder as it was given" with scenarios {
+  files: List<File> = [
+    ("z.go", `package cam; import _ "b.io/b"; func Tag(b []byte) { _ = b[0] }`),
+    ("vendor/b.io/b/b.go", "package b; import _ \"a.io/a\"; {starts_short}"),
+    ("vendor/a.io/a/a.go", "package a; {starts_short}"),
+  ]
+
+  result = run_on(files, "--deps ./vendor/ .")
+  expect result.exit_code == 1
+  expect result.stdout.lines().map(line => line.cut(':').0) == [
+    "z.go",
+    "z.go",
+    "z.go",
+    "./vendor/a.io/a/a.go",
+    "./vendor/a.io/a/a.go",
+    "./vendor/b.io/b/b.go",
+    "./vendor/b.io/b/b.go",
+    "Checked 1 file, and found 3 uncovered reads (2 in dependencies).",
+  ]
+}
+
+test "a package in the folder that's also given is given code" with scenarios {
+  files = [go_mod, trip("acme.io/a", ""), ("vendor/acme.io/a/a.go", "package a; {starts_short}")]
+  result = run_on(files, "--deps vendor . vendor/acme.io/a")
+  expect result.stdout.ends_with("Checked 2 files, and found 1 uncovered read.\n")
+}
