@@ -96,7 +96,17 @@ type jumpTargets struct {
 // A value has an operand for each of its type's parts.
 type value []Operand
 
+// lower gives no steps to a dependency's function that nothing leads to.
 func (w *whole) lower(function *usage.Function) Function {
+	position := w.position(function.Position)
+	lowered := Function{
+		Name: function.Name, Position: position, Folder: path.Dir(position.File),
+		IsExposed: function.IsExposed, IsInDependency: function.IsInDependency,
+	}
+	if !function.IsReached {
+		return lowered
+	}
+
 	l := &lowering{
 		whole: w, names: function.Scope, variables: map[types.Object]place{}, gotos: map[types.Object]int{},
 		early: map[ast.Expr]value{}, sooner: map[ast.Expr]value{},
@@ -113,13 +123,9 @@ func (w *whole) lower(function *usage.Function) Function {
 	}
 	l.firstLocal = len(l.slots)
 	l.statement(function.Body)
-	results := l.finish()
-	position := l.position(function.Position)
-	return Function{
-		Name: function.Name, Position: position, Folder: path.Dir(position.File), IsExposed: function.IsExposed,
-		IsInDependency: l.IsInDependency(function.Position),
-		Slots:          l.slots, Parameters: l.parameters, Results: results, Steps: l.steps,
-	}
+	lowered.Results = l.finish()
+	lowered.Slots, lowered.Parameters, lowered.Steps = l.slots, l.parameters, l.steps
+	return lowered
 }
 
 // finish returns the slots that hold the results.
@@ -186,8 +192,8 @@ func (l *lowering) declareResult(result *types.Var) {
 
 func (l *lowering) emit(step Step) { l.steps = append(l.steps, step) }
 
-func (l *lowering) position(at token.Pos) Position {
-	found := l.Positions.PositionFor(at, false)
+func (w *whole) position(at token.Pos) Position {
+	found := w.Positions.PositionFor(at, false)
 	return Position{File: found.Filename, Line: found.Line, Column: found.Column}
 }
 
@@ -1608,6 +1614,9 @@ func (l *lowering) possibleRead(e *ast.CallExpr) Operand {
 // givenCall lowers a call of one of the program's own functions.
 func (l *lowering) givenCall(index int, e *ast.CallExpr, t types.Type) value {
 	function := l.usage.Functions[index]
+	if !function.IsReached {
+		panic("a function that's called has been reached")
+	}
 	var arguments value
 	for _, variable := range function.Captures {
 		if home := l.variables[variable]; home.address != nil {
@@ -1832,6 +1841,7 @@ func (l *lowering) promise(outcome standard.Outcome, results value, lengths []Op
 // ---- Calls that aren't followed ----
 
 func (l *lowering) handOver(functions []int, pieces, others []Operand) {
+	functions = slices.DeleteFunc(slices.Clone(functions), func(index int) bool { return !l.usage.Functions[index].IsReached })
 	if len(functions) > 0 {
 		l.emit(StepHandOver{HandOver{Functions: functions, Pieces: pieces, Others: others}})
 	}

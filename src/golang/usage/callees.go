@@ -144,11 +144,14 @@ func (u *Usage) implementations(t types.Type, method *types.Func) (found []int) 
 // noteEmbedder keeps a struct that has methods from its fields, and so may be more than each of them.
 func (u *Usage) noteEmbedder(t types.Type) {
 	record, _ := layout.Core(t).(*types.Struct)
+	isEmbedder := false
 	for i := 0; record != nil && i < record.NumFields(); i++ {
-		if record.Field(i).Embedded() {
-			u.embedders = append(u.embedders, t)
-			return
+		if field := record.Field(i); field.Embedded() {
+			isEmbedder, u.embedsUnknown = true, u.embedsUnknown || layout.IsUnknown(field.Type())
 		}
+	}
+	if isEmbedder {
+		u.embedders = append(u.embedders, t)
 	}
 }
 
@@ -210,6 +213,9 @@ func isOpen(t types.Type) bool {
 		return anyOf(t.Len(), func(i int) types.Type { return t.At(i).Type() })
 	case *types.Struct:
 		return anyOf(t.NumFields(), func(i int) types.Type { return t.Field(i).Type() })
+	case *types.Interface:
+		return anyOf(t.NumExplicitMethods(), func(i int) types.Type { return t.ExplicitMethod(i).Type() }) ||
+			anyOf(t.NumEmbeddeds(), t.EmbeddedType)
 	case *types.Signature:
 		return isOpen(t.Params()) || isOpen(t.Results())
 	case *types.Map:

@@ -20,6 +20,10 @@ type Function struct {
 	Captures  []*types.Var // the variables around a literal that it uses
 	IsExposed bool         // It may be run other than by the calls that are followed.
 
+	IsInDependency bool
+	IsReached      bool // It was given, or the given code may lead to it.
+	runsByItself   bool // Importing its package is enough for it to run.
+
 	method   *types.Func        // nil unless it's a method
 	isValue  bool               // The given code uses it as a value.
 	isPublic bool               // Outside code or an interface may make a value of it.
@@ -49,7 +53,8 @@ func (u *Usage) findFunctions(file *ast.File) {
 
 // add takes the name that the function is called by, if it has one.
 func (u *Usage) add(function *Function, name types.Object) {
-	function.IsExposed = true
+	function.IsInDependency = u.source.IsInDependency(function.Position)
+	function.IsExposed = !function.IsInDependency
 	if name != nil {
 		u.IndexOf[name] = len(u.Functions)
 	}
@@ -83,6 +88,7 @@ func (u *Usage) addDeclared(d *ast.FuncDecl) {
 		}
 	}
 	function := &Function{Name: name, Position: d.Name.Pos(), Signature: signature, Body: d.Body, Scope: u.source.Scopes[d.Type]}
+	function.runsByItself = name == "init" || u.inDirectives[d.Name.Name]
 	if signature.Recv() != nil {
 		function.method = u.source.Defs[d.Name].(*types.Func)
 		u.methods[d.Name.Name] = append(u.methods[d.Name.Name], len(u.Functions))
@@ -96,7 +102,12 @@ func (u *Usage) addGlobals(globals *ast.ValueSpec, file *types.Scope) {
 		body.List = append(body.List, &ast.ExprStmt{X: value})
 	}
 	signature := types.NewSignatureType(nil, nil, nil, nil, nil, false)
-	u.add(&Function{Name: globals.Names[0].Name, Position: globals.Pos(), Signature: signature, Body: body, Scope: file}, nil)
+	function := &Function{Name: globals.Names[0].Name, Position: globals.Pos(), Signature: signature, Body: body, Scope: file}
+	function.runsByItself = u.mayCallOrRead(body)
+	for _, name := range globals.Names {
+		u.starts[u.source.Defs[name]] = len(u.Functions)
+	}
+	u.add(function, nil)
 }
 
 func (u *Usage) addLiteral(literal *ast.FuncLit) {
@@ -147,13 +158,16 @@ func (u *Usage) noteDirectives(file *ast.File) {
 	}
 }
 
-// findExposed marks as helpers the functions that are called, and that are used in no other way.
+// findExposed marks as helpers the given functions that are called, and that are used in no other way.
 func (u *Usage) findExposed() {
 	uses := map[types.Object]int{}
 	for name := range u.source.Uses {
 		uses[u.Callee(name)]++
 	}
 	for name, index := range u.IndexOf {
+		if u.Functions[index].IsInDependency {
+			continue
+		}
 		variable, isVariable := name.(*types.Var)
 		isExported := (name.Exported() || u.inDirectives[name.Name()]) && !(isVariable && isLocal(variable))
 		isInInterface := u.Functions[index].Signature.Recv() != nil && u.inInterfaces[name.Name()]

@@ -26,12 +26,15 @@ type Usage struct {
 	inDirectives map[string]bool
 	literalNames map[ast.Expr]types.Object
 	initializers map[types.Object]ast.Expr
+	starts       map[types.Object]int // which of the Functions starts each global
 
 	// These say which of the Functions a call may run.
 	literals  map[*ast.FuncLit]int
 	methods   map[string][]int
 	embedders []types.Type
 	found     map[target][]int
+
+	embedsUnknown bool // An embedder has a field from a package that wasn't given.
 }
 
 func Find(source *load.Program) *Usage {
@@ -47,29 +50,36 @@ func Find(source *load.Program) *Usage {
 		source:       source,
 		captured:     map[types.Object]bool{},
 		initializers: map[types.Object]ast.Expr{},
+		starts:       map[types.Object]int{},
 		called:       map[ast.Expr]bool{},
 		runLate:      map[types.Object]bool{},
 		literals:     map[*ast.FuncLit]int{},
 		methods:      map[string][]int{},
 		found:        map[target][]int{},
 	}
-	for _, file := range source.Files {
-		ast.Inspect(file, u.visit)
-		u.noteDirectives(file)
-	}
+	u.visitFiles(source.Files[source.GivenCount:])
+	clear(u.inInterfaces) // A dependency's interface can only hold a given method that's exported anyway.
+	u.visitFiles(source.Files[:source.GivenCount])
 	for _, file := range source.Files {
 		u.findFunctions(file)
 	}
 	u.findExposed()
+	u.findReached()
 	return u
+}
+
+func (u *Usage) visitFiles(files []*ast.File) {
+	for _, file := range files {
+		ast.Inspect(file, u.visit)
+		u.noteDirectives(file)
+	}
 }
 
 func (u *Usage) visit(node ast.Node) bool {
 	switch n := node.(type) {
 	case *ast.CallExpr:
 		u.called[ast.Unparen(n.Fun)] = true
-		selector, _ := ast.Unparen(n.Fun).(*ast.SelectorExpr)
-		if selection := u.source.Selections[selector]; selection == nil || selection.Kind() == types.MethodVal {
+		if u.isCallByName(n) {
 			u.calls[u.Callee(n.Fun)]++
 		}
 	case *ast.DeferStmt: // Neither of these runs when its checks have just been made.
@@ -118,6 +128,13 @@ func (u *Usage) visit(node ast.Node) bool {
 		}
 	}
 	return true
+}
+
+// isCallByName is false of T.Method(t), which makes a value of the method first.
+func (u *Usage) isCallByName(e *ast.CallExpr) bool {
+	selector, _ := ast.Unparen(e.Fun).(*ast.SelectorExpr)
+	selection := u.source.Selections[selector]
+	return selection == nil || selection.Kind() == types.MethodVal
 }
 
 func (u *Usage) initialize(name *ast.Ident, value ast.Expr) {
