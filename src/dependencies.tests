@@ -258,3 +258,52 @@ test "a dependency's interface doesn't make my own helper check for itself" with
 
   expect run_on(files, "--deps vendor .").exit_code == 0
 }
+
+const with_methods =
+  `import ("encoding/json"; "errors"; "fmt"; "io"; "reflect"; "sort"; "text/template"); `
+    + `type Box []byte; func (x Box) String() string { return string(x[1]) }; `
+    + `func (x Box) Kind() byte { return x[2] }; `
+    + `type Time struct{}; func (*Time) UnmarshalJSON(b []byte) error { _ = b[3]; return nil }; `
+    + `type Rows []byte; func (Rows) Len() int { return 9 }; func (Rows) Less(i, j int) bool { return true }; `
+    + `func (x Rows) Swap(i, j int) { _ = x[4] }; `
+    + `type Fault []byte; func (Fault) Error() string { return "" }; func (x Fault) Unwrap() error { _ = x[5]; return nil }; `
+    + `type Card struct{}; func (Card) Read(b []byte) (int, error) { return int(b[6]), nil }; `
+    + `func Show(v any) { fmt.Print(v) }; func ShowBytes[V ~[]byte](v V) { fmt.Print(v) }; `
+    + `func Load[V any](b []byte, _ func(V)) { json.Unmarshal(b, new(V)) }; `
+
+test "a method checks for itself if the library may call it" with scenarios {
+  (body, reads) = each(
+    (`_ = Box(b).String(); new(Time).UnmarshalJSON(b); fmt.Print(1, "")`, ""),
+    (`var visit func(Box); visit(Box(b))`, ""),
+    (`fmt.Print(Box(b)); Box(b).Kind()`, "x[1]"),
+    (`Show(Box(b))`, "x[1]"),
+    (`ShowBytes(Box(b))`, "x[1]"),
+    (`Load(b, func(Time) {})`, "b[3]"),
+    (`show := fmt.Print; show(map[int][]Box{})`, "x[1]"),
+    (`panic(Box(b))`, "x[1]"),
+    (`var v struct{ At []*Time }; json.Unmarshal(b, &v)`, "b[3]"),
+    (`var v struct{ at []*Time }; json.Unmarshal(b, &v)`, ""),
+    (`sort.Sort(Rows(b))`, "x[4]"),
+    (`errors.Is(Fault(b), io.EOF)`, "x[5]"),
+    (`io.EOF = Fault(b)`, "x[5]"),
+    (`(&io.LimitedReader{R: Card{}, N: 9}).Read(b)`, "b[6]"),
+    (`template.New("").Execute(nil, Box(b))`, "x[1] x[2]"),
+    (`reflect.ValueOf(Box(b)).MethodByName("Kind").Call(nil)`, "x[1] x[2]"),
+  )
+
+  expect reported_inside("{with_methods}func Run(b []byte) \{ {body} }", "d.Run(b)").join(" ")
+    == reads
+}
+
+test "a package that wasn't given may call any exported method of what it gets" with scenarios {
+  (body, reads) = each(
+    (`sd.Register(T{})`, "b[3] b[4]"),
+    (`_ = sd.Config{Body: T{}}`, "b[3] b[4]"),
+    (`sd.Default = T{}`, "b[3] b[4]"),
+    (`sd.Out <- T{}`, "b[3] b[4]"),
+    (`_ = T{}; sd.Log(sd.Level)`, ""),
+  )
+
+  dependency = "import \"acme.io/sd\"; {functions}func Run() \{ {body} }"
+  expect reported_inside(dependency, "d.Run()").join(" ") == reads
+}

@@ -58,3 +58,29 @@ func (p *Program) fileAt(at token.Pos) string { return p.Positions.File(at).Name
 
 // IsInDependency takes a position in one of the Files.
 func (p *Program) IsInDependency(at token.Pos) bool { return p.dependencies[path.Dir(p.fileAt(at))] }
+
+// OutsideInterfaces finds the interfaces in the imported code that isn't followed. Each is the names
+// of its own exported methods, and is listed under each of those.
+func (p *Program) OutsideInterfaces() map[string][][]string {
+	all := map[string][][]string{}
+	for _, file := range p.library.files {
+		for node := range ast.Preorder(file) {
+			if abstract, is := node.(*ast.InterfaceType); is {
+				names := exportedMethods(abstract)
+				for _, name := range names {
+					all[name] = append(all[name], names)
+				}
+			}
+		}
+	}
+	return all
+}
+
+func exportedMethods(abstract *ast.InterfaceType) (names []string) {
+	for _, method := range abstract.Methods.List {
+		if len(method.Names) == 1 && method.Names[0].IsExported() {
+			names = append(names, method.Names[0].Name)
+		}
+	}
+	return names
+}

@@ -20,6 +20,7 @@ type library struct {
 	system    build.Context
 	positions *token.FileSet
 	packages  map[string]*types.Package
+	files     []*ast.File
 }
 
 type importerFunc func(name string) (*types.Package, error)
@@ -50,7 +51,7 @@ func openLibrary(goRoot string) (*library, error) {
 		if _, err := os.ReadDir(filepath.Join(root, "src", "encoding", "binary")); err == nil {
 			system := build.Default
 			system.GOROOT, system.CgoEnabled = root, false
-			return &library{system, token.NewFileSet(), map[string]*types.Package{"unsafe": types.Unsafe}}, nil
+			return &library{system, token.NewFileSet(), map[string]*types.Package{"unsafe": types.Unsafe}, nil}, nil
 		}
 	}
 	return nil, errors.New("can't read Go's standard library: set GOROOT to what `go env GOROOT` prints")
@@ -76,6 +77,7 @@ func (l *library) importPackage(name string) (*types.Package, error) {
 		}
 		files = append(files, file)
 	}
+	l.files = append(l.files, files...)
 
 	// Errors here are about the library's private parts, such as the packages that it vendors.
 	config := types.Config{

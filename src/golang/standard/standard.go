@@ -92,6 +92,12 @@ var CalledBack = strings.Fields(`Error Format GobDecode GobEncode Less MarshalBi
 	Read ReadAt ReadByte ReadFrom Scan String UnmarshalBinary UnmarshalJSON UnmarshalText UnmarshalXML
 	Write WriteAt WriteString WriteTo`)
 
+// CallsAnyMethod reports whether a function finds methods by reflection, whatever their names.
+func CallsAnyMethod(function types.Object) bool { return slices.Contains(reflective, Name(function)) }
+
+var reflective = strings.Fields(`reflect.Method reflect.MethodByName reflect.Methods net/rpc.Register net/rpc.RegisterName
+	text/template.Execute text/template.ExecuteTemplate html/template.Execute html/template.ExecuteTemplate`)
+
 // IsErrorValue reports whether a variable is one of the library's errors, such as io.EOF.
 func IsErrorValue(variable types.Object) bool {
 	return IsLibrary(variable) && (strings.HasPrefix(variable.Name(), "Err") || variable.Name() == "EOF")

@@ -67,6 +67,14 @@ func (u *Usage) Callbacks(e ast.Expr) (found []int) {
 	if _, is := layout.Core(t).(*types.Signature); is {
 		found = slices.Clone(u.Callees(e))
 	}
+	return append(found, u.calledBack(t)...)
+}
+
+// calledBack returns the well-known methods that a value of this type may have.
+func (u *Usage) calledBack(t types.Type) (found []int) {
+	if layout.IsUnknown(t) {
+		return nil
+	}
 	for _, name := range standard.CalledBack {
 		object, _, _ := types.LookupFieldOrMethod(t, false, nil, name)
 		if method, is := object.(*types.Func); is {

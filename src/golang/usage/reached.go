@@ -14,10 +14,16 @@ type tracer struct {
 	*Usage
 	waiting []*Function
 	pending map[types.Object]int // the calls of each function whose names are still to be visited
+
+	outsideInterfaces map[string][][]string
+	isInUse           map[types.Type]bool
+	inUse             []types.Type // those of them that may have methods
+	isHanded          map[handed]bool
+	holders           []handed // those of them that may hold a value of another type
 }
 
 func (u *Usage) findReached() {
-	t := &tracer{Usage: u, pending: map[types.Object]int{}}
+	t := &tracer{Usage: u, pending: map[types.Object]int{}, isInUse: map[types.Type]bool{}, isHanded: map[handed]bool{}}
 	for index, function := range u.Functions {
 		if !function.IsInDependency {
 			t.reach(index)
@@ -25,7 +31,11 @@ func (u *Usage) findReached() {
 			t.expose(index)
 		}
 	}
-	for len(t.waiting) > 0 && u.source.GivenCount < len(u.source.Files) {
+	if u.source.GivenCount == len(u.source.Files) {
+		return
+	}
+	t.outsideInterfaces = u.source.OutsideInterfaces()
+	for len(t.waiting) > 0 {
 		next := t.waiting[0]
 		t.waiting = t.waiting[1:]
 		ast.Inspect(next.Body, t.visit)
@@ -58,6 +68,9 @@ func (t *tracer) exposeMethods(methods []int) {
 }
 
 func (t *tracer) visit(node ast.Node) bool {
+	if e, is := node.(ast.Expr); is {
+		t.noteInUse(t.source.TypeOf(e))
+	}
 	switch n := node.(type) {
 	case *ast.FuncLit:
 		if index, isNamed := t.Literal(n); !isNamed {
@@ -68,6 +81,15 @@ func (t *tracer) visit(node ast.Node) bool {
 		if t.isCallByName(n) {
 			t.pending[t.Callee(n.Fun)]++
 		}
+		t.visitArguments(n)
+	case *ast.CompositeLit:
+		t.visitStore(n, n.Elts...)
+	case *ast.AssignStmt:
+		for _, target := range n.Lhs {
+			t.visitStore(target, n.Rhs...)
+		}
+	case *ast.SendStmt:
+		t.visitStore(n.Chan, n.Value)
 	case *ast.DeferStmt:
 		t.visitLate(n.Call)
 	case *ast.GoStmt:
@@ -87,6 +109,11 @@ func (t *tracer) visitLate(call *ast.CallExpr) {
 }
 
 func (t *tracer) visitName(name types.Object) {
+	isCalled := t.pending[name] > 0
+	if isCalled {
+		t.pending[name]--
+	}
+	t.visitOutsideName(name, isCalled)
 	if index, isGlobal := t.starts[name]; isGlobal {
 		t.expose(index)
 	}
@@ -95,9 +122,7 @@ func (t *tracer) visitName(name types.Object) {
 		return
 	}
 	t.reach(index)
-	if t.pending[name] > 0 {
-		t.pending[name]--
-	} else if function := t.Functions[index]; function.IsInDependency {
+	if function := t.Functions[index]; function.IsInDependency && !isCalled {
 		function.isValue = true
 		t.expose(index)
 	}
