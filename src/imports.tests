@@ -1,5 +1,5 @@
 // Which copy of a package an import leads to.
-import server/scenarios
+import server/scenarios { CommandResult }
 import ./projects { File, go_mod, run_on, trip }
 
 fn wire_in(folder: Str, size: Int) -> File {
@@ -132,4 +132,134 @@ test "a package in the folder that's also given is given code" with scenarios {
   files = [go_mod, trip("acme.io/a", ""), ("vendor/acme.io/a/a.go", "package a; {starts_short}")]
   result = run_on(files, "--deps vendor . vendor/acme.io/a")
   expect result.stdout.ends_with("Checked 2 files, and found 1 uncovered read.\n")
+}
+
+const requires = """
+  module example.com/cam
+
+  go 1.22
+
+  require github.com/Acme/go-mp4 v1.2.0
+
+  require (
+  \texample.com/bits v0.3.0 // indirect
+  )
+
+  """
+
+fn cache() -> List<File> {
+  var files = List<File>()
+  for (version, size) in [("v1.2.0", 8), ("v1.10.0", 4)] {
+    folder = "cache/github.com/!acme/go-mp4@{version}"
+    files.push(
+      ("{folder}/go.mod", "module github.com/Acme/go-mp4\nrequire example.com/bits v0.2.0\n")
+    )
+    time = `func Time(b []byte) uint32 { return bits.Word(b[HeaderSize:]) }`
+    files.push(
+      (
+        "{folder}/box/box.go",
+        "package box; import \"example.com/bits\"; const HeaderSize = {size}; {time}",
+      )
+    )
+  }
+
+  for (version, word) in [
+    ("v0.2.0", "uint32(binary.BigEndian.Uint16(b))"),
+    ("v0.3.0", "binary.BigEndian.Uint32(b)"),
+  ] {
+    source = "package bits\n\nimport \"encoding/binary\"\n\nfunc Word(b []byte) uint32 \{\n\treturn {word}\n}\n"
+    files.push(("cache/example.com/bits@{version}/bits.go", source))
+  }
+
+  files
+}
+
+test "case 5: a cache gives the versions that I require, also to the dependencies" with scenarios {
+  start = "\n\n\nfunc Start(b []byte) uint32 \{\n\tif len(b) < 10 \{\n\t\treturn 0\n\t}\n\treturn box.Time(b)\n}"
+  files = cache() + [("go.mod", requires), trip("github.com/Acme/go-mp4/box", start)]
+  expect run_on(files, "--deps cache .") == CommandResult {
+    exit_code: 1,
+    stdout: """
+      trip.go:5:6: Start needs 12 bytes of b
+      trip.go:9:9: uncovered: box.Time(b) can be 2 bytes short, for binary.BigEndian.Uint32(b) at cache/example.com/bits@v0.3.0/bits.go:6:9
+      trip.go:9:2: fix: to protect the read above, before this statement, reject the record if len(b) < 12
+      Checked 1 file, and found 1 uncovered read.
+
+      """,
+  }
+}
+
+test "case 6: a module that's replaced isn't taken from a cache" with scenarios {
+  last = "\n\n\nfunc Last(b []byte) byte \{\n\tif len(b) < box.HeaderSize \{\n\t\treturn 0\n\t}\n\treturn b[7]\n}"
+  replaces = "{requires}\nreplace github.com/Acme/go-mp4 => ../fork\n"
+  files = cache() + [("go.mod", replaces), trip("github.com/Acme/go-mp4/box", last)]
+  expect run_on(files, "--deps cache .") == CommandResult {
+    exit_code: 1,
+    stdout: """
+      trip.go:5:6: Last needs 8 bytes of b
+      trip.go:9:9: uncovered: b[7] can be 8 bytes short
+      trip.go:9:2: fix: to protect the read above, before this statement, reject the record if len(b) < 8
+      Checked 1 file, and found 1 uncovered read.
+
+      """,
+    stderr: "shortrec: warning: package github.com/Acme/go-mp4/box wasn't given, "
+      + "so what its functions need isn't known\n",
+  }
+}
+
+test "a cached copy is only used if all my module files allow for it" with scenarios {
+  (mine, other, size) = each(
+    ("require acme.io/a v1.0.0", "", some(1)),
+    ("require acme.io/a v1.1.0-RC1", "require acme.io/a v1.1.0-RC1", 2),
+    ("require(\r\n\t\"acme.io/a\" \"v1.0.0\"// indirect\r\n) // done\r\n", "", 1),
+    ("require ()\nexclude (\nacme.io/a v1.1.0-RC1\n)\nrequire acme.io/a v1.0.0", "", 1),
+    (
+      "require acme.io/a v1.0.0\n// replace acme.io/a => ../a",
+      "replace acme.io/b => acme.io/a v1.1.0-RC1",
+      1,
+    ),
+    ("require acme.io/a v1.0.0\nrequire acme.io/a/Sub v1.0.0", "", 3),
+    ("require acme.io/a v1.0.0\nrequire acme.io/a/S v1.0.0", "", 1),
+    ("", "", none),
+    ("require acme.io/a v1.0.1", "", none),
+    ("require acme.io/a v1.0.0", "require acme.io/a v1.1.0-RC1", none),
+    ("require acme.io/a v1.0.0", "replace acme.io/a => ../a", none),
+    (
+      "require acme.io/a v1.0.0\nreplace (\n\tacme.io/a v1.0.0 => acme.io/a v1.1.0-RC1\n)",
+      "",
+      none,
+    ),
+    ("require acme.io/a v1.0.0\nrequire acme.io/a/Sub v1.0.1", "", none),
+    (
+      "require acme.io/a v1.0.0\nrequire acme.io/a/Sub v1.0.0",
+      "replace acme.io/a/Sub => ../a",
+      none,
+    ),
+  )
+
+  files: List<File> = [
+    ("go.mod", "module example.com/cam\n{mine}\n"),
+    ("other/go.mod", "module example.com/other\n{other}\n"),
+    sized_by("acme.io/a/Sub/wire"),
+    wire_in("cache/acme.io/a@v1.0.0/Sub/wire", 1),
+    wire_in("cache/acme.io/a@v1.1.0-!r!c1/Sub/wire", 2),
+    wire_in("cache/acme.io/a/!sub@v1.0.0/wire", 3),
+  ]
+
+  expect size_used(files, "--deps cache .") == size
+}
+
+test "an import can't choose a cached version for itself" with scenarios {
+  files = [go_mod, sized_by("acme.io/a@v1.0.0/wire"), wire_in("cache/acme.io/a@v1.0.0/wire", 1)]
+  expect size_used(files, "--deps cache .") is none
+}
+
+test "a module that I require may be below my own" with scenarios {
+  files: List<File> = [
+    ("go.mod", "module example.com/cam\nrequire example.com/cam/sdk v1.0.0\n"),
+    sized_by("example.com/cam/sdk"),
+    wire_in("deps/example.com/cam/{each("sdk", "sdk@v1.0.0")}", 1),
+  ]
+
+  expect size_used(files, "--deps deps .") == 1
 }

@@ -9,13 +9,13 @@ import system
 import ./check
 import ./code { Program }
 import ./go_reader { Dependency, GoReader, Import, SourceFile }
-import ./imports
+import ./imports { Modules }
 import ./report
 
 // Works out how many bytes each Go decoding function needs, and finds the reads that the length
 // checks before them don't cover. Each PATH is a .go file, or a folder to search.
 data Options {
-  deps: List<cli.File>,  // a vendor folder that has dependencies
+  deps: List<cli.File>,  // a vendor folder or a module cache that has dependencies
   paths: Paths,
 }
 
@@ -30,9 +30,9 @@ fn is_ignored(path: Str) -> Bool {
   })
 }
 
-fn is_go_file(path: Str) -> Bool {
-  path.ends_with(".go") or path == "go.mod" or path.ends_with("/go.mod")
-}
+fn is_module_file(path: Str) -> Bool { path == "go.mod" or path.ends_with("/go.mod") }
+
+fn is_go_file(path: Str) -> Bool { path.ends_with(".go") or is_module_file(path) }
 
 fn is_source(path: Str) -> Bool {
   is_go_file(path) and not path.ends_with("_test.go") and not is_ignored(path)
@@ -78,7 +78,9 @@ fn read_package(folder: cli.File, below: Str) -> List<SourceFile> {
   if not is_folder(package) { return [] }
   io.list(package)
     .filter(
-      entry => entry.stat.kind != :folder and entry.name != "go.mod" and is_source(entry.name)
+      entry => entry.stat.kind != :folder
+        and not is_module_file(entry.name)
+        and is_source(entry.name)
     )
     .map(entry => SourceFile {
       path: "{prefix_for(folder.text())}{below}/{entry.name}",
@@ -86,9 +88,9 @@ fn read_package(folder: cli.File, below: Str) -> List<SourceFile> {
     })
 }
 
-fn find_dependency(wanted: Import, options: Options) -> Dependency {
+fn find_dependency(wanted: Import, modules: Modules, options: Options) -> Dependency {
   for folder in options.deps {
-    for below in imports.places(wanted) {
+    for below in modules.places(wanted) {
       files = read_package(folder, below)
       if not files.is_empty() { return Dependency { files } }
     }
@@ -149,13 +151,18 @@ fn read_program(options: Options) -> Program {
 
   warn_of_named_files(named, found)
   files = named + found
+  var modules = Modules {}
+  for file in files {
+    if is_module_file(file.path) { modules.add(file.contents.utf8_lossy()) }
+  }
+
   go_root = settings.path("GOROOT")
-    else return GoReader.read_files(files, wanted => find_dependency(wanted, options))
+    else return GoReader.read_files(files, wanted => find_dependency(wanted, modules, options))
 
   GoReader.read_files_with_root(
     files,
     grants.readable(go_root),
-    wanted => find_dependency(wanted, options),
+    wanted => find_dependency(wanted, modules, options),
   )
 }
 
