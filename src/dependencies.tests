@@ -307,3 +307,74 @@ test "a package that wasn't given may call any exported method of what it gets" 
   dependency = "import \"acme.io/sd\"; {functions}func Run() \{ {body} }"
   expect reported_inside(dependency, "d.Run()").join(" ") == reads
 }
+
+fn trusted(package: Str) -> Text {
+  "shortrec: warning: package {package} is trusted, so what its functions need isn't known\n"
+}
+
+test "case 4: a trusted package's reads aren't reported or counted" with scenarios {
+  files: List<File> = [go_mod, box, ("wire/trip.go", payload)]
+  expect run_on(files, "--deps vendor --trust github.com/acme .") == CommandResult {
+    stdout: """
+      wire/trip.go:5:6: Payload needs 5 bytes of b, and makes its own checks
+      Checked 1 file, and found 0 uncovered reads.
+
+      """,
+    stderr: trusted("github.com/acme/go-mp4"),
+  }
+}
+
+test "trust goes by whole names, and a trusted package's checks cover nothing" with scenarios {
+  (trust, is_trusted) = each(
+    ("github.com/acme/go-mp4", true),
+    ("github.com/", true),
+    ("acme.io --trust github.com/acme --trust github.com", true),
+    ("github.com/acme/go", false),
+    ("github.com/acme/go-mp4/box", false),
+    ("encoding/binary", false),
+  )
+
+  source =
+    trip("github.com/acme/go-mp4", `func F(b []byte) { if mp4.Check(b) == nil { _ = b[7] } }`)
+  other: File = ("other/other.go", `package other; import _ "github.com/acme/go-mp4"`)
+  result = run_on([go_mod, box, source, other], "--deps vendor --trust {trust} .")
+  expect result.stdout.contains("b[7] can be 8 bytes short") == is_trusted
+  expect result.stderr == if is_trusted { trusted("github.com/acme/go-mp4") } else { "" }
+}
+
+test "the given code is never trusted" with scenarios {
+  files: List<File> = [
+    go_mod,
+    trip("example.com/cam/wire", `func F(b []byte) { wire.Tag(b) }`),
+    ("wire/wire.go", `package wire; func Tag(b []byte) { _ = b[0] }`),
+  ]
+
+  expect run_on(files, "--trust example.com .") == run_on(files, ".")
+}
+
+test "a package behind a trusted one is still checked where my code may lead to it" with scenarios {
+  glue = `package glue; import "acme.io/d"; const Size = 2; func New() d.I { d.Other(nil); return d.T{} }; `
+    + `func Use(v any) { v.(interface{ Height([]byte) }).Height(unchecked) }`
+  (body, read) = each(
+    (`_ = b[glue.Size]`, "b[glue.Size]"),
+    (`glue.New().Speed(b)`, "b[3]"),
+    (`glue.Use(glue.Made)`, "b[4]"),
+  )
+
+  files: List<File> = [
+    ("vendor/acme.io/d/d.go", "package d; {functions}"),
+    ("vendor/acme.io/glue/glue.go", "{glue}; var Made d.T"),
+    trip("acme.io/glue", "func Decode(b []byte) \{ {body} }"),
+  ]
+
+  result = run_on(files, "--deps vendor --trust acme.io/glue .")
+  expect result.stderr == trusted("acme.io/glue")
+  expect result.stdout.contains("uncovered: {read} ")
+    and result.stdout.contains("found 1 uncovered")
+}
+
+test "a trusted package's declarations still have to compile" with scenarios {
+  source = each("func F() \{", "const Size int = missing")
+  files: List<File> = [("vendor/acme.io/d/d.go", "package d; {source}"), trip("acme.io/d", "")]
+  expect run_on(files, "--deps vendor --trust acme.io .").exit_code == 2
+}

@@ -13,7 +13,10 @@ pub data Import {
 }
 
 // It has no files if it wasn't found.
-pub data Dependency { files: List<SourceFile> = [] }
+pub data Dependency {
+  files: List<SourceFile> = [],
+  is_trusted: Bool = false,  // It only lends its names, types and constants.
+}
 
 // The messages are syntax errors and type errors, after any warnings that may explain them.
 pub data InvalidGo { messages: List<Text> }

@@ -1,4 +1,4 @@
-// shortrec [--deps FOLDER]... PATH...
+// shortrec [--deps FOLDER]... [--trust IMPORT]... PATH...
 //
 // Finds the reads in Go decoders that a record which stops short would break.
 import cli
@@ -16,12 +16,15 @@ import ./report
 // checks before them don't cover. Each PATH is a .go file, or a folder to search.
 data Options {
   deps: List<cli.File>,  // a vendor folder or a module cache that has dependencies
+  trust: List<Text>,     // don't look inside the dependencies at or below this import path
   paths: Paths,
 }
 
 type Paths = List<cli.File> where it.size > 0
 
-Options is cli.Cli { deps as "--deps FOLDER", paths as "PATH" }
+Options is cli.Cli {
+  deps as "--deps FOLDER", trust as "--trust IMPORT", paths as "PATH"
+}
 
 // The go command passes over these names too.
 fn is_ignored(path: Str) -> Bool {
@@ -89,10 +92,11 @@ fn read_package(folder: cli.File, below: Str) -> List<SourceFile> {
 }
 
 fn find_dependency(wanted: Import, modules: Modules, options: Options) -> Dependency {
+  is_trusted = options.trust.any(top => imports.is_within(wanted.path, top.trim_suffix("/")))
   for folder in options.deps {
     for below in modules.places(wanted) {
       files = read_package(folder, below)
-      if not files.is_empty() { return Dependency { files } }
+      if not files.is_empty() { return Dependency { files, is_trusted } }
     }
   }
 

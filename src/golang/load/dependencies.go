@@ -3,6 +3,7 @@ package load
 import (
 	"go/ast"
 	"go/token"
+	"go/types"
 	"maps"
 	"path"
 	"slices"
@@ -11,7 +12,7 @@ import (
 
 // A Finder returns the contents of a dependency's files by their paths, or none if it isn't found.
 // It takes an import path, and the module that the importer is in, if that was given.
-type Finder func(name, module string) map[string][]byte
+type Finder func(name, module string) (sources map[string][]byte, isTrusted bool)
 
 // findDependency reads a package when it's first imported, and returns its folder, or "".
 func (p *Program) findDependency(name, importer string) string {
@@ -25,7 +26,7 @@ func (p *Program) findDependency(name, importer string) string {
 	return folder
 }
 
-func (p *Program) addDependency(sources map[string][]byte) (folder string) {
+func (p *Program) addDependency(sources map[string][]byte, isTrusted bool) (folder string) {
 	names := slices.DeleteFunc(slices.Sorted(maps.Keys(sources)), func(name string) bool {
 		return !isBuilt(name, sources[name])
 	})
@@ -36,18 +37,20 @@ func (p *Program) addDependency(sources map[string][]byte) (folder string) {
 	if p.folders[folder] != nil || p.dependencies[folder] { // It was given too, or has been read.
 		return folder
 	}
-	p.dependencies[folder] = true
+	p.dependencies[folder], p.trusted[folder] = true, isTrusted
 	for _, name := range names {
 		p.parse(name, sources[name])
 	}
 	return folder
 }
 
-// addDependencyFiles puts them after the given ones, in order of path.
+// addDependencyFiles puts them after the given ones, in order of path. It leaves out the trusted.
 func (p *Program) addDependencyFiles() {
 	p.GivenCount = len(p.Files)
 	for folder := range p.dependencies {
-		p.Files = append(p.Files, p.folders[folder]...)
+		if !p.trusted[folder] {
+			p.Files = append(p.Files, p.folders[folder]...)
+		}
 	}
 	slices.SortFunc(p.Files[p.GivenCount:], func(a, b *ast.File) int {
 		return strings.Compare(p.fileAt(a.Pos()), p.fileAt(b.Pos()))
@@ -59,11 +62,24 @@ func (p *Program) fileAt(at token.Pos) string { return p.Positions.File(at).Name
 // IsInDependency takes a position in one of the Files.
 func (p *Program) IsInDependency(at token.Pos) bool { return p.dependencies[path.Dir(p.fileAt(at))] }
 
+// IsTrusted reports whether a package only lends its names, types and constants.
+func (p *Program) IsTrusted(checked *types.Package) bool {
+	folder, isFromFolder := strings.CutPrefix(checked.Path(), "./")
+	return isFromFolder && p.trusted[folder]
+}
+
 // OutsideInterfaces finds the interfaces in the imported code that isn't followed. Each is the names
 // of its own exported methods, and is listed under each of those.
 func (p *Program) OutsideInterfaces() map[string][][]string {
+	files := slices.Clone(p.library.files)
+	for folder, isTrusted := range p.trusted {
+		if isTrusted {
+			files = append(files, p.folders[folder]...)
+		}
+	}
+
 	all := map[string][][]string{}
-	for _, file := range p.library.files {
+	for _, file := range files {
 		for node := range ast.Preorder(file) {
 			if abstract, is := node.(*ast.InterfaceType); is {
 				names := exportedMethods(abstract)

@@ -36,6 +36,7 @@ type Program struct {
 	find         Finder
 	lookedUp     map[[2]string]string // the folder that it found for each of its arguments
 	dependencies map[string]bool      // by folder
+	trusted      map[string]bool      // by folder
 }
 
 // Read takes each file's contents by its path.
@@ -58,6 +59,7 @@ func Read(sources map[string][]byte, goRoot string, find Finder) *Program {
 		find:         find,
 		lookedUp:     map[[2]string]string{},
 		dependencies: map[string]bool{},
+		trusted:      map[string]bool{},
 	}
 	library, err := openLibrary(goRoot)
 	if err != nil {
@@ -128,9 +130,10 @@ func (p *Program) check(folder string) *types.Package {
 	}
 	p.packages[folder] = nil
 	config := types.Config{
-		Importer:    importerFunc(func(name string) (*types.Package, error) { return p.importPackage(name, folder) }),
-		Sizes:       sizes,
-		FakeImportC: true,
+		Importer:         importerFunc(func(name string) (*types.Package, error) { return p.importPackage(name, folder) }),
+		Sizes:            sizes,
+		FakeImportC:      true,
+		IgnoreFuncBodies: p.trusted[folder],
 		Error: func(err error) {
 			// An unused name doesn't change what the code does, and a missing package gets a warning.
 			found := err.(types.Error)
@@ -170,6 +173,8 @@ func (p *Program) importPackage(name, importer string) (*types.Package, error) {
 	folder := p.findDependency(name, importer)
 	if folder == "" {
 		p.missing[name] = "wasn't given"
+	} else if p.trusted[folder] {
+		p.missing[name] = "is trusted"
 	}
 	if folder == "" || len(p.Errors) > errorCount { // Its syntax errors say all that's needed.
 		return nil, fmt.Errorf(notGiven)

@@ -15,6 +15,8 @@ func (p *Program) checkSkipped(checked *types.Package, file *ast.File) {
 	mayBeField := map[ast.Node]bool{}
 	ast.Inspect(file, func(node ast.Node) bool {
 		switch n := node.(type) {
+		case *ast.BlockStmt:
+			return !p.IsTrusted(checked)
 		case *ast.SelectorExpr:
 			mayBeField[n.Sel] = true
 		case *ast.KeyValueExpr:

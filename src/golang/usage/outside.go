@@ -9,8 +9,8 @@ import (
 	"shortrec/src/golang/standard"
 )
 
-// Outside code, such as the library, may call the methods of what it's handed, and of what it finds
-// in there. json.Unmarshal does so for each field's UnmarshalJSON.
+// Outside code, which is the library or a package that's trusted or missing, may call the methods of
+// what it's handed, and of what it finds in there. json.Unmarshal does so for each field's UnmarshalJSON.
 
 // A handed type is one that outside code may get a value of.
 type handed struct {
@@ -71,7 +71,9 @@ func (t *tracer) visitOutsideName(name types.Object, isCalled bool) {
 	}
 }
 
-func (t *tracer) isOutside(name types.Object) bool { return standard.IsLibrary(name) }
+func (t *tracer) isOutside(name types.Object) bool {
+	return name != nil && name.Pkg() != nil && (standard.IsLibrary(name) || t.source.IsTrusted(name.Pkg()))
+}
 
 // namedIn returns the named type that this one is or points to, or nil.
 func namedIn(own types.Type) *types.Named {
