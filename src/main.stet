@@ -48,9 +48,8 @@ fn prefix_for(folder: Str) -> Text {
   if folder.trim_suffix("/") == "." { "" } else { "{folder.trim_suffix("/")}/" }
 }
 
-// A link that can't be followed doesn't lead to a folder that was named.
 fn is_one_of(path: Path, folders: [cli.File]) -> Bool {
-  folders.any(folder => io.is_same_file(path, folder.path()) catch _ { false })
+  folders.any(folder => io.is_same_file(path, folder.path()))
 }
 
 fn search(folder: cli.File, deps: [cli.File]) -> List<SourceFile> {
@@ -62,11 +61,10 @@ fn search(folder: cli.File, deps: [cli.File]) -> List<SourceFile> {
 
   for entry in entries {
     // Only following it would show whether it's to a folder.
-    if entry.stat.kind == :link
-        and not is_ignored(entry.name)
-        and not is_go_file(entry.name)
-        and not is_one_of(entry.path, deps) {
-      warn("warning: {prefix}{entry.name} wasn't searched, as it's a link")
+    if entry.stat.kind == :link and not is_ignored(entry.name) and not is_go_file(entry.name) {
+      link = "{prefix}{entry.name}"
+      if deps.any(named => tidied(named.text()) == tidied(link)) { continue }
+      warn("warning: {link} wasn't searched, as it's a link")
     }
   }
 
@@ -80,11 +78,8 @@ fn read_package(folder: cli.File, below: Str) -> List<SourceFile> {
   package = folder.path().inside(below) else return []
   if not is_folder(package) { return [] }
   io.list(package)
-    .filter(
-      entry => entry.stat.kind != :folder
-        and not is_module_file(entry.name)
-        and is_source(entry.name)
-    )
+    .filter(entry => entry.stat.kind != :folder and is_source(entry.name))
+    .filter(entry => not is_module_file(entry.name))
     .map(entry => SourceFile {
       path: "{prefix_for(folder.text())}{below}/{entry.name}",
       contents: io.read("{package}/{entry.name}"),

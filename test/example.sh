@@ -76,3 +76,25 @@ mkdir linked
 ln -s ../../app/wire/wire.go linked/wire.go
 expect_exit 2 "$PROGRAM" linked
 expect_exit 0 "$PROGRAM" linked/wire.go
+
+# A folder of dependencies may be named by a link, or by another path than the search's.
+mkdir -p cam/third/acme.io/wire secret
+echo 'package cam; import "acme.io/wire"; func Kind(b []byte) { wire.Tag(b) }' > cam/trip.go
+echo 'package wire; func Tag(b []byte) { _ = b[0] }' | tee cam/third/acme.io/wire/wire.go > secret/wire.go
+for folder in "$PWD/cam/third" ../elsewhere/cam/third; do
+  expect_exit 1 "$PROGRAM" --deps "$folder" cam
+  grep -qF "for b[0] at $folder/acme.io/wire/wire.go" out
+  grep -qx 'Checked 1 file, and found 1 uncovered read.' out
+done
+mv cam/third third
+ln -s ../third cam/third
+ln -s ../secret cam/other
+expect_exit 1 env GOROOT="$(go env GOROOT)" "$PROGRAM" --deps cam/third cam
+echo "shortrec: warning: cam/other wasn't searched, as it's a link" | diff - err
+
+# No link leads out of it, whether to a file or to a package.
+ln -sf ../../../secret/wire.go third/acme.io/wire/wire.go
+expect_exit 2 "$PROGRAM" --deps third cam
+rm -r third/acme.io/wire
+ln -s ../../secret third/acme.io/wire
+expect_exit 2 "$PROGRAM" --deps third cam
