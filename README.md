@@ -25,6 +25,58 @@ It exits with 0 if every read is covered, 1 if any isn't, and 2 if the code can'
 
 Give it a whole module, with its go.mod, so that it can follow helpers from one package to another. If you name single files, it doesn't look beside them, and warns once for each of their folders that the rest of the package may call their helpers. It reads only what its arguments name, and the standard library's types from your Go installation. If that isn't found, or is outside the system's folders, set GOROOT to what `go env GOROOT` prints.
 
+## Dependencies
+`--deps FOLDER` says where other people's packages are. Take a module that has vendored this one, as vendor/github.com/acme/go-mp4/box.go:
+
+```go
+const HeaderSize = 8
+
+func Body(b []byte) []byte {
+	size := binary.BigEndian.Uint32(b)
+	return b[8:size]
+}
+```
+
+Its own trip.go checks for the header, but nothing checks the size:
+
+```go
+func Payload(b []byte) []byte {
+	if len(b) < mp4.HeaderSize || b[4] == 0 {
+		return nil
+	}
+	return mp4.Body(b)
+}
+```
+
+```
+$ tmp/main --deps vendor .
+trip.go:5:6: Payload needs 5 bytes of b plus a varying number
+vendor/github.com/acme/go-mp4/box.go:9:9: uncovered: b[8:size] can run past the end, by a size from the record, when reached from trip.go:9:9
+vendor/github.com/acme/go-mp4/box.go:9:2: fix: to protect the read above, before this statement, reject the record if int(size) < 8 || len(b) < int(size)
+Checked 1 file, and found 1 uncovered read (1 in dependencies).
+```
+
+A dependency's functions are judged as your own helpers are, even if they're exported, so your checks may cover their reads and theirs yours. One still has to check for itself if it's called through a value or an interface, or is deferred, started or recursive. Only what your code may lead to is reported. Reports inside dependencies come after yours, and make the exit code 1 too.
+
+An import leads to the given code first, then to the standard library, and then to the first FOLDER that has it. A FOLDER may also be a module cache, as in `--deps "$(go env GOMODCACHE)"`. There the version is the one that your go.mod requires, also for the dependencies' own imports. Only the packages that are imported are read, without their tests or their files for other systems, and a search from above doesn't enter FOLDER. The exit code is 2 if FOLDER isn't a folder, or if an imported package doesn't compile.
+
+`--trust IMPORT` is for a dependency whose insides you don't want to hear about. It covers that import path and those below it, and never the given code. Such a package lends only its names, types and constants:
+
+```
+$ tmp/main --deps vendor --trust github.com/acme .
+shortrec: warning: package github.com/acme/go-mp4 is trusted, so what its functions need isn't known
+trip.go:5:6: Payload needs 5 bytes of b, and makes its own checks
+Checked 1 file, and found 0 uncovered reads.
+```
+
+Both options may be repeated. They have these limits:
+- **Trust hides real crashes,** as it does above. That goes for what a trusted package calls in other dependencies, too. Its checks cover nothing, so a read of yours that relies on one is reported. Type errors in its functions' bodies aren't noticed.
+- **A cache needs your go.mod,** and it has to list the indirect requirements too. If the given modules disagree on a version, or one replaces the module, no cached copy is used, and the package is named in a warning as one that wasn't given. To check against a fork, give its folder as a PATH, or vendor it. go.work isn't read.
+- **A vendor folder is taken as it is.** Its versions aren't compared with go.mod, and all the given modules use the first FOLDER that has a package. Check modules one at a time if each has its own.
+- **What your code may lead to goes by types.** A call through an interface may be of any type that fits it, and a function that's used as a value is taken to be called. The library may call the well-known methods, such as `String` and `UnmarshalJSON`, of what it's handed and of that value's fields. If it's handed an `any`, that may be any type in use. Templates, net/rpc, reflect's `Method` and missing packages may call any exported method. So a read may be reported that your code never gets to.
+- What your own callers do with a dependency's values isn't checked, even with the methods that a type of yours embeds. Nor is a dependency's assembly or C.
+- A link that leads out of FOLDER stops the run.
+
 ## Checks after `&&` and `||`
 A part that `&&` or `||` may skip is treated like the body of an `if`, so it gets its own check. For `b[0] == 2 && b[20] == 1`, only records of kind 2 need 21 bytes, and the fix points at `b[20]`:
 
@@ -56,7 +108,7 @@ If the part is in a helper, so is its fix, even where the read is reported at a 
 - **Only reads of bytes are checked.** A number from the record that sizes a buffer, as in `make([]Point, count)`, or indexes a table that isn't of bytes, as in `kinds[b[0]]`, isn't checked. Exit code 0 says nothing of those, though they may panic or use up the memory.
 - **Warnings don't change the exit code.** A helper needn't check for itself because part of its package wasn't given, so the code can be 0 though a file that was left out calls it with no check.
 - Decoders are taken to be built for 64 bits. Where `int` has 32, `int(aUint32)` can be negative, and that isn't reported.
-- A type error that's due to a missing package stops the run, and so does a .go link that leads out of the folder. Give that package too, or name that file in place of its folder.
+- A type error that's due to a missing package stops the run, and so does a .go link that leads out of the folder. Give that package too, as a PATH or by `--deps`, or name that file in place of its folder.
 - Logging is assumed not to undo a check, as it could after `log.SetOutput(r)`.
 - It errs on the side of reporting, so a read that's safe for a reason that it can't follow is reported too. On rare occasions, that happens even after a suggested check is added.
 - A check before a call allows for every branch of the helper that it can't tell apart there, other than the parts that `&&` and `||` skip. So it can ask too much if the helper reads under an `if` that the caller has no say in, or returns one of several slices. It can then read through a nil pointer too: if the helper returns `r.buf` only where r isn't nil, and otherwise b, the check for `pick(r, b)[3]` tests both.
@@ -84,7 +136,7 @@ A count covers the function's own reads, and those of the functions that it call
 - A piece with a fixed end, such as `b[1:9]`, adds nothing beyond that end.
 - A call adds nothing if it can't be of any function that was given, as with a writer from outside.
 
-Which functions a call could be of goes by their types, and not by what's really in a table. A value may be any function of its type that's exported or used as a value. An interface may hold any given type that has its methods. A method of a type from a package that wasn't given may be any method of that name, or any function that's used as a value.
+Which functions a call could be of goes by their types, and not by what's really in a table. A value may be any function of its type that's used as a value, or that the given code exports. An interface may hold any given type that has its methods. A method of a type from a package that wasn't given may be any method of that name, or any function that's used as a value.
 
 A record may also be handed on as a string, in a closure or a receiver, behind a pointer, or in a global. Then the count only varies if one of those functions reads something. That has these limits:
 - It can't tell which record such a function finds in memory. So every count varies whose record is in memory or has gone to other code, even if this call only got a fixed piece.
@@ -109,8 +161,11 @@ Across paths and calls:
 - **A helper's needs.** Each read that a function leaves open is put down to be reported, or else is in range whenever the function's needs are met. If outside code may call the function, it's always put down. A call only passes a need if the caller's facts meet it, in the caller's own terms. Which of the caller's values each of the helper's stands for, what a call returns and changes, and gathering the reports are only tested.
 - **A suggested check** has, as sums, every margin that was asked of it. Choosing those margins and the check's place, so that it asks for nothing that `&&` or `||` skips, is only tested. So is writing them as Go that compiles there and doesn't overflow.
 
+In a module cache:
+- The module that's chosen for an import is the longest match that was required. No other version of it was required, and it wasn't replaced. One is always chosen, unless there's no match or the longest is disputed or replaced. Reading those lines from go.mod, matching a module to an import path, and turning the choice into a folder's name are only tested.
+
 ## What's only tested
-Finding the packages that imports mean, turning Go into steps, the walk that takes each path through the proved steps, finding what a call may run and what outside code may call, the byte counts, the report's words and the warnings. So "on every path" and "a size from the record is never trusted unchecked" are proved a step at a time, and tested as a whole.
+Finding the packages that imports mean, finding what your code may lead to in a dependency, turning Go into steps, the walk that takes each path through the proved steps, finding what a call may run and what outside code may call, the byte counts, the report's words and the warnings. So "on every path" and "a size from the record is never trusted unchecked" are proved a step at a time, and tested as a whole.
 
 - test/real_runs.py has Go note every variable of random decoders as they run. The checker may not have ruled out any of those moments, which shows a false belief even where no read rests on it.
 - test/against_go.py runs random decoders in Go itself, on records that are cut at every length. Each panic has to be one that was reported, and after a suggested check, its run may neither panic nor be reported. Of 200 seeds, none had a panic get past a check. In 15 of them, which is about one check in 5,000, something was still reported in the run's place, for the reasons in NOTES.md.
@@ -118,13 +173,15 @@ Finding the packages that imports mean, turning Go into steps, the walk that tak
 - test/counts.py has Go find the least record that each random decoder fits in. For one of a fixed size, the count has to be exactly that, and so does the least check that covers it. For any other, neither may be less, unless the count is said to vary, however the record is handed on.
 - test/first_report.py checks random decoders whole and then a read at a time, so that no read can hide another.
 - test/odd_go.py has Go run what the random decoders lack, such as reads beside calls and the old rule for loop variables. Each panic has to be reported.
+- test/dependencies.py checks that random helpers get the same reports in a vendor folder as beside their callers. It also has Go run many ways of reaching a dependency's read, each of which has to be reported.
 - src/missing.tests checks that leaving out a package hides no read, and src/modules.tests that a module is never checked against another copy of itself.
-- test/large.py tries very long and deep code.
+- test/large.py tries very long and deep code, and a long chain of dependencies.
 
 ## The code
 | Files in src/ | What they do |
 |-|-|
-| go_reader.go, golang/ | Parse, resolve imports and type-check, find what each call may run, and turn each function into the steps of code.stet |
+| go_reader.go, golang/ | Parse, resolve imports and type-check, find what each call may run and what's reached in dependencies, and turn each function into the steps of code.stet |
+| main, imports | Read the files, and say where an import may be in a vendor folder or a cache |
 | linear, facts, bounds | Sums, what follows from checks, and what a read demands |
 | integers | What Go's operators give, for the proofs |
 | state, symbols, arithmetic, memory, merge | What one path knows, and how that changes |
