@@ -1,20 +1,23 @@
 # Notes
 
 ## Open questions
-- **Should a type error in the body of a trusted package's function stop the run?** It doesn't, since those are the insides that `--trust` is there to keep quiet. A syntax error does, and so does an error in its declarations.
+- **If a helper's read and a call that leads to it both have a `shortrec:accept` comment, should both be listed?** They are, since the call still leaves that read uncovered. So a listed comment may be one that could go, but one with nothing to accept always can.
+- **Should a comment on a call accept the reads of a dependency's function that has to check for itself,** as a recursive one does? It doesn't, since that's no helper. Only `--trust` quiets those.
 
 ## Rules that must always hold
 1. A read is called safe only if the checks on every path to it guarantee enough bytes, also after a loop that may be left early.
 2. Dropping bytes from the front of a slice lowers its known length by exactly that many.
 3. A size read from the record is never trusted unchecked in a read of bytes, even where arithmetic on it wraps around. A number from the record that sizes a buffer, or indexes a table that isn't of bytes, isn't checked.
-4. What a helper needs is never lost: a caller covers it, or it's reported, itself or at a call that leads to it. Another read's report never hides it.
+4. What a helper needs is never lost: a caller covers it, or it's reported or accepted, itself or at a call that leads to it. Another read's report never hides it, and nor does accepting another read, or another call.
 5. Adding the suggested check protects its whole run of reads, so that none of them can be out of range.
 6. Code that couldn't be read is an error, and a file or a package that was left out is named in a warning. For the rest of a named file's package, the warning names the folder. A dependency's tests, and its files for other systems, get no warning.
 7. A count that isn't said to vary is never less than the reads in the given code can really reach, however they're called. That leaves out a record that's only stored or sent on a channel, and a method that the library finds by itself.
 8. A suggested check never asks a record for the bytes of a read that `&&` or `||` would have skipped for it, and never evaluates what they would have skipped.
 9. The checker reads only what its arguments name, and Go's own library.
-10. A read in a dependency that the given code can reach is covered or reported, unless a warning names its package, or one on the way to it.
+10. A read in a dependency that the given code can reach is covered, reported, or accepted at a call in the given code, unless a warning names its package, or one on the way to it.
 11. The given code is never checked against a cached version other than the one that it requires.
+12. Every `shortrec:accept` comment in the given code is either listed or warned about, and code with no such comment is reported as if the feature weren't there.
+13. The "needs" lines are the same with those comments as without them.
 
 ## Other rules
 - A caller that passes on a value that it knows nothing about needs the largest of the helper's counts. The helper's own line always gives its longest path.
@@ -25,7 +28,7 @@
 - A read is an index or a slice of bytes, of a string or of a byte array, a conversion to an array, or one of encoding/binary's `UintN` and `PutUintN`. A write such as `b[3] = 0` counts too. Making a buffer isn't a read, even if its size is unchecked. Other slices aren't checked, and nor is what any other function that wasn't given needs.
 - Slicing past the length is uncovered even if the capacity allows it, since those bytes aren't the record's. Extending a piece such as `b[:4]` in that way doesn't add to the count.
 - Go may make a read before or after a later call in its statement, as in `f(r.buf[0], r.fill())`, so it has to be covered at both times.
-- An earlier read is no check. After an uncovered `b[7]`, `b[0]` is reported too, in the same run. What follows an uncovered `b = b[4:]` is measured from the checks before that. A `recover` is no check either.
+- An earlier read is no check, even if it's accepted. After an uncovered `b[7]`, `b[0]` is reported too, in the same run. What follows an uncovered `b = b[4:]` is measured from the checks before that. A `recover` is no check either.
 - A run is the uncovered reads in consecutive statements, up to a branch, a loop, or a read whose size isn't known where the run starts. A part that `&&` or `||` may skip is like the body of an `if`: its uncovered reads and calls share no run with those outside it, and their check goes at its start.
 - An unmet need is reported at the outermost call, where one line stands for all the plain reads of that call. But if the read is conditional, or its size is in the record, it's reported in the helper, where the check can be exact. So adding a check to a helper can move the report of another read, into it or out to a call. A check for a read also rules out those of its faults that are reported at a call.
 - A read that `&&` or `||` may skip is reported at a call too, if the caller has no say in it, as in `isValid() && b[20] == 1`. That call is then a run by itself. It gets a fix line in the helper for each such part, after one at the call for what's always read, and all of them are needed.
@@ -45,3 +48,6 @@
 - A file that's given by name is checked without the rest of its package. Nothing beside it is looked at. Its folder gets one warning, as it was first spelled, unless that folder is searched too.
 - Unused variables and imports are allowed. Any other type error stops the run, even one that's due to a package that wasn't given. So does an array whose length comes from such a package's keys, as in `[...]int{sd.Last: 1}`.
 - A value that comes from a package that wasn't given may be of any type. A method that's called on it may be any given method of that name, which then has to check for itself, and its `UintN` or `PutUintN` is taken for a byte order's.
+- Whether a `shortrec:accept` comment accepts something goes by the report as it would be with no comments. One that gets a warning changes nothing else.
+- In such a comment, a tab counts as a space. With anything else straight after the word, as in `//shortrec:accepted`, it's an ordinary comment. A file that's left out has none that count.
+- An accepted read doesn't end a run, and no suggested check is sized for it.

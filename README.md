@@ -70,7 +70,7 @@ Checked 1 file, and found 0 uncovered reads.
 ```
 
 Both options may be repeated. They have these limits:
-- **Trust hides real crashes,** as it does above. That goes for what a trusted package calls in other dependencies, too. Its checks cover nothing, so a read of yours that relies on one is reported. Type errors in its functions' bodies aren't noticed.
+- **Trust hides real crashes,** as it does above. That goes for what a trusted package calls in other dependencies, too. Its checks cover nothing, so a read of yours that relies on one is reported. A type error in one of its functions' bodies doesn't stop the run, but a syntax error does, and so does an error in its declarations.
 - **A cache needs your go.mod,** and it has to list the indirect requirements too. If the given modules disagree on a version, or one replaces the module, no cached copy is used, and the package is named in a warning as one that wasn't given. To check against a fork, give its folder as a PATH, or vendor it. go.work isn't read.
 - **A vendor folder is taken as it is.** Its versions aren't compared with go.mod, and all the given modules use the first FOLDER that has a package. Check modules one at a time if each has its own.
 - **What your code may lead to goes by types.** A call through an interface may be of any type that fits it, and a function that's used as a value is taken to be called. The library may call the well-known methods, such as `String` and `UnmarshalJSON`, of what it's handed and of that value's fields. If it's handed an `any`, that may be any type in use. Templates, net/rpc, reflect's `Method` and missing packages may call any exported method. So a read may be reported that your code never gets to.
