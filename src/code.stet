@@ -174,8 +174,12 @@ pub fn Function.skippable_steps(self) -> List<Bool> {
   })
 }
 
+// A `//shortrec:accept` comment. Its reason is "" if it gives none.
+pub data Comment { position: Position, reason: Text }
+
 pub data Program {
   file_count: Size,           // This leaves out the dependencies' files.
   functions: List<Function>,  // The dependencies' come last.
   warnings: List<Text>,       // These name the code that was left out.
+  comments: List<Comment>,    // those in the given code, in order of path and line
 }

@@ -8,6 +8,7 @@ import (
 	"go/token"
 	"go/types"
 	"path"
+	"regexp"
 	"slices"
 	"strings"
 
@@ -37,8 +38,8 @@ func ReadFilesWithRoot(files []SourceFile, goRoot string, find func(Import) (Dep
 		return Program{}, InvalidGo{Messages: append(source.Warnings, source.Errors...)}
 	}
 
-	program := Program{FileCount: source.GivenCount, Warnings: source.Warnings}
 	shared := &whole{Program: source, usage: usage.Find(source), globals: map[types.Object]int{}}
+	program := Program{FileCount: source.GivenCount, Warnings: source.Warnings, Comments: shared.comments()}
 	for _, function := range shared.usage.Functions {
 		program.Functions = append(program.Functions, shared.lower(function))
 	}
@@ -58,6 +59,22 @@ type whole struct {
 	*load.Program
 	usage   *usage.Usage
 	globals map[types.Object]int // the address that stands for each
+}
+
+var acceptComment = regexp.MustCompile(`^//[ \t]*shortrec:accept([ \t].*)?$`)
+
+// comments finds the //shortrec:accept comments in the given files.
+func (w *whole) comments() (all []Comment) {
+	for _, file := range w.Files[:w.GivenCount] {
+		for _, group := range file.Comments {
+			for _, comment := range group.List {
+				if match := acceptComment.FindStringSubmatch(comment.Text); match != nil {
+					all = append(all, Comment{Position: w.position(comment.Slash), Reason: strings.TrimSpace(match[1])})
+				}
+			}
+		}
+	}
+	return all
 }
 
 // A lowering turns one function into steps.
