@@ -1,6 +1,8 @@
 // A `//shortrec:accept` comment accepts the reads and the calls that start on its line.
 import server/scenarios { CommandResult }
+import ./check
 import ./projects { run_on }
+import ./report
 import ./samples { program_of }
 
 fn run_with_box(source: Str, box: Str) -> CommandResult {
@@ -9,6 +11,28 @@ fn run_with_box(source: Str, box: Str) -> CommandResult {
     [("go.mod", go_mod), ("trip.go", source), ("vendor/github.com/acme/go-mp4/box.go", box)],
     "--deps vendor .",
   )
+}
+
+test "case 5: a covered read leaves nothing to accept" with scenarios {
+  source = """
+    package trip
+
+    func Kind(b []byte) byte \{
+    \tif len(b) < 5 \{
+    \t\treturn 0
+    \t}
+    \treturn b[4] //shortrec:accept headers are written whole
+    }
+    """
+
+  expect run_on([("trip.go", source)], ".") == CommandResult {
+    stdout: """
+      trip.go:3:6: Kind needs 5 bytes of b, and makes its own checks
+      Checked 1 file, and found 0 uncovered reads.
+
+      """,
+    stderr: "shortrec: warning: trip.go:7:14: there's nothing to accept here\n",
+  }
 }
 
 test "case 6: it takes a reason, and a string is no comment" with scenarios {
@@ -97,4 +121,93 @@ test "other comments don't count" {
   )
 
   expect reasons_in(other) == []
+}
+
+// A line that ends in `!` gets a comment.
+fn with_comments(source: Str) -> Text { "{source}\n".replace("!\n", "//shortrec:accept safe\n") }
+
+// Gives the number of each line whose comment is warned about.
+fn needless_in(source: Str) -> List<Int> {
+  program = program_of(with_comments(source))
+  report.warnings(program, check.check(program))
+    .map(warning => warning.split(':').get(1)?.to_int() else panic("it has a position"))
+}
+
+test "a helper's read that its callers cover has nothing to accept, though a later one has" {
+  source = """
+    func inner(b []byte) \{
+      _ = b[1] !
+      _ = b[5] !
+    }
+    func outer(b []byte) \{
+      inner(b) !
+      inner(b[4:]) !
+    }
+    func Decode(b []byte) \{ if len(b) >= SIZE \{ outer(b) } }
+    """
+
+  expect needless_in(source.replace("SIZE", "5")) == []
+  expect needless_in(source.replace("SIZE", each("6", "9"))) == [2, 6]
+  expect needless_in(source.replace("SIZE", "10")) == [2, 3, 6, 7]
+}
+
+test "that holds of a helper that's called in a loop" {
+  source = """
+    func item(b []byte) \{
+      _ = b[0] !
+      _ = b[3] !
+    }
+    func items(b []byte, n uint8) \{ for i := range int(n) \{ item(b[4*i:]) } }
+    func Decode(b []byte, n uint8) \{ if len(b) >= 4*int(n)-SHORT \{ items(b, n) } }
+    """
+
+  expect needless_in(source.replace("SHORT", "0")) == [2, 3]
+  expect needless_in(source.replace("SHORT", "3")) == [2]
+  expect needless_in(source.replace("SHORT", "4")) == []
+}
+
+test "a read that's short is found, though its loop's need counts items and not bytes" {
+  source = """
+    func item(b []byte) \{
+      _ = b[0] !
+      _ = b[3] !
+    }
+    func items(b *[64]byte, n uint8) \{ for i := range int(n) \{ item(b[4*i:]) } }
+    func Decode(b *[64]byte) \{ items(b, 17) }
+    """
+
+  expect needless_in(source) == []
+}
+
+test "a call on a branch that no caller takes has nothing to accept" {
+  source = """
+    func sized(b []byte) \{ if len(b) > 0 \{ _ = b[b[0]] } }
+    func either(b []byte, isNew bool) \{
+      if isNew \{
+        sized(b) !
+      } else \{
+        sized(b) !
+      }
+    }
+    func Decode(b []byte) \{ either(b, true) }
+    """
+
+  expect needless_in(source) == [6]
+}
+
+test "a call has what's uncovered however deep it is, but not in a function that checks for itself" {
+  source = """
+    var load func() []byte
+    func first() \{ _ = load()[0] }
+    func middle() \{ first() }
+    func outer() \{ middle() }
+    func Own() \{ outer() }
+    func Decode() \{
+      outer() !
+      Own() !
+      !
+    }
+    """
+
+  expect needless_in(source) == [8, 9]
 }

@@ -1,6 +1,7 @@
 // Checks a whole program, helpers first, so that each one's needs are known at its calls.
 import graph { Graph }
-import ./code { Program }
+import ./accepting
+import ./code { Line, Program }
 import ./conditions { Conditions }
 import ./finding { Finding }
 import ./linear { Linear, Symbol, Term }
@@ -27,14 +28,19 @@ pub fn Checked.reads_elsewhere(self) -> Bool {
   @summaries.any(summary => summary.reach.goes_past_parameters(@symbols))
 }
 
-pub data Results { functions: List<Checked?>, runs: List<Run> }
+pub data Results {
+  functions: List<Checked?>,
+  runs: List<Run>,
+  at_fault: Set<Line> = Set(),  // the lines with something to accept, if there are any comments
+}
 
 pub fn check(program: Program) -> Results {
   var functions = List.filled<Checked?>(program.functions.size, none)
   (order, recursive) = helpers_first(program)
   exposed =
     Set.of(order.filter(index => program.functions[index].is_exposed or recursive.has(index)))
-  for circle in circles(program, order) {
+  all = circles(program, order)
+  for circle in all {
     for index in circle {
       var checked = check_function(program, index, exposed.has(index), functions)
       checked.shares = skipping.shares_of(checked, program, functions)
@@ -44,29 +50,45 @@ pub fn check(program: Program) -> Results {
     close_circle(program, Set.of(circle), edit functions)
   }
 
-  used = exposed.keys().map(function => SummaryId { function, variant: 0 })
-  findings = uncovered_in(functions, used).sorted_by(found => (found.function, found.step))
+  used = in_use(functions, exposed)
+  runs = runs_in(program, functions, used)
+  if program.comments.is_empty() { return Results { functions, runs } }
+
+  var turns = Map<Size, Size>()
+  for turn, index in all.join([]) { turns[index] = turn }
+  at_fault =
+    accepting.lines_at_fault(program, functions, used.sorted_by(id => turns[id.function]), exposed)
+  Results { functions, runs, at_fault }
+}
+
+fn runs_in(program: Program, functions: [Checked?], used: [SummaryId]) -> List<Run> {
+  findings = used
+    .flat_map(id => copy summary_of(id, functions).uncovered)
+    .sorted_by(found => (found.function, found.step))
   behind = behind_calls(program, functions, findings).group_by(found => found.function)
-  runs = findings.chunks_by(found => found.function).flat_map(own => {
+  findings.chunks_by(found => found.function).flat_map(own => {
     walk.runs(program, own, behind.get(own[0].function) else [], functions)
   })
+}
 
-  Results { functions, runs }
+pub fn summary_of(id: SummaryId, functions: [Checked?]) -> read Summary {
+  from functions
+
+  functions[id.function]?.summaries.get(id.variant) else panic("a summary that's used exists")
 }
 
 // Only the summaries that some call from outside may end up in count.
-fn uncovered_in(functions: [Checked?], take waiting: List<SummaryId>) -> List<Finding> {
-  var seen = Set.of(waiting), findings = List<Finding>()
+fn in_use(functions: [Checked?], exposed: Set<Size>) -> List<SummaryId> {
+  var waiting = exposed.keys().map(function => SummaryId { function, variant: 0 })
+  var seen = Set.of(waiting), found = List<SummaryId>()
   while waiting.pop() is some(id) {
-    summary =
-      functions[id.function]?.summaries.get(id.variant) else panic("a summary that's used exists")
-    findings.extend(summary.uncovered)
-    for used in summary.uses {
-      if seen.add(used) { waiting.push(used) }
+    found.push(id)
+    for used in summary_of(id, functions).uses {
+      if seen.add(used.summary) { waiting.push(used.summary) }
     }
   }
 
-  findings
+  found
 }
 
 // Returns the gaps in helpers that the findings at their calls stand for.

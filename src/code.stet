@@ -5,6 +5,10 @@ pub data Position { file: Text, line: Size, column: Size }
 
 pub fn Position.shown(self) -> Text { "{@file}:{@line}:{@column}" }
 
+pub data Line { file: Text, number: Size }
+
+pub fn Position.own_line(self) -> Line { Line { file: @file, number: @line } }
+
 // Every value that's tracked is a whole number of one of these kinds. A slice is an address and a
 // length. A flag is a bool, or says whether an interface such as an error is other than nil.
 pub table Kind | low: i128  | high: i128 {

@@ -2,6 +2,7 @@
 import ./bounds { Fault }
 import ./code { Position, Site }
 import ./linear { Constant, Linear }
+import ./summary { NeedId }
 
 pub data Finding {
   function: Size,
@@ -29,6 +30,7 @@ pub data Gap {
   margin: Linear,
   facts: List<Linear>,
   culprit: Finding? = none,  // as in summary.Need
+  unmet: List<NeedId> = [],  // for a call, the needs that it stands for
 }
 
 pub fn Gap.reported(self) -> Finding {

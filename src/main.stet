@@ -174,13 +174,8 @@ fn run(options: Options) -> u8 {
   }
 
   for warning in program.warnings { warn("warning: {warning}") }
-  for comment in program.comments {
-    if comment.reason == "" {
-      warn("warning: {comment.position.shown()}: nothing is accepted without a reason")
-    }
-  }
-
   results = check.check(program)
+  for warning in report.warnings(program, results) { warn("warning: {warning}") }
   io.write_stdout(report.text(program, results))
   if results.runs.is_empty() { 0 } else { 1 }
 }

@@ -1,4 +1,5 @@
 // Puts the results into words.
+import ./accepting
 import ./check { Checked, Results }
 import ./code { Function, Program }
 import ./finding { Finding }
@@ -31,6 +32,18 @@ pub fn text(program: Program, results: Results) -> Text {
     .sum(run => run.findings.size)
   share = if inside > 0 { " ({inside} in dependencies)" } else { "" }
   output + "Checked {files}, and found {reads}{share}.\n"
+}
+
+// There's one for each comment that accepts nothing.
+pub fn warnings(program: Program, results: Results) -> List<Text> {
+  program.comments.filter_map(comment => {
+    position = comment.position.shown()
+    match accepting.verdict(comment, results.at_fault) {
+      :accepted => none
+      :has_no_reason => "{position}: nothing is accepted without a reason"
+      :has_nothing_to_accept => "{position}: there's nothing to accept here"
+    }
+  })
 }
 
 // Returns none for a function that reads nothing from its caller's bytes.

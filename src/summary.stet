@@ -3,7 +3,7 @@ import ./bounds { Demand }
 import ./code { Function, Site }
 import ./facts
 import ./finding { Finding, Gap, Subject }
-import ./linear { Linear, Symbol, Term, World }
+import ./linear { Constant, Linear, Symbol, Term, World }
 import ./merge
 import ./reach { Reach }
 import ./state { State, symbols_in }
@@ -53,6 +53,21 @@ spec fn counts_passes(world: World, symbols: Symbols) -> Bool {
 pub data PassedUp { margin: Linear, gap: Gap }
 
 pub data SummaryId { function: Size, variant: Size }
+pub data NeedId { summary: SummaryId, index: Size }
+
+// The call at this step was followed through this summary.
+pub data Use { step: Size, summary: SummaryId }
+
+// What became of a read or a call that the function's own checks don't cover.
+pub data Source {
+  step: Size,
+  shortfall: Constant,
+  unmet: List<NeedId>,  // as in a Gap
+  is_reported: Bool,
+  need: Size?,         // the need that it became part of
+  constant: Constant,  // what that need's margin would have, if it had no other source
+  is_to_scale: Bool,   // Each byte that a caller is short by leaves this short by one.
+}
 
 pub data Summary {
   assumptions: List<Linear>,  // It only applies to calls that meet these.
@@ -60,8 +75,9 @@ pub data Summary {
   uncovered: List<Finding>,  // No caller can help with these.
   exits: List<State>,        // the ways in which it returns
   passed_up: List<PassedUp> = [],
+  sources: List<Source> = [],
   reach: Reach = Reach {},
-  uses: Set<SummaryId> = Set(),       // the summaries that its own calls were followed through
+  uses: Set<Use> = Set(),
   has_skippable_write: Bool = false,  // What it leaves in memory may depend on a `&&` or `||`.
 }
 
@@ -141,12 +157,23 @@ fn Summary.take_on(
   }
 
   is_passed_up = @needs.size < max_needs and (gap.culprit is none or is_settled)
-  if is_exposed or not is_passed_up { @uncovered.push(gap.reported()) }
+  is_reported = is_exposed or not is_passed_up
+  if is_reported { @uncovered.push(gap.reported()) }
   if is_passed_up and need.culprit is none {
     @passed_up.push(PassedUp { margin: need.demand.margin, gap })
   }
 
-  if is_passed_up and not (is_exposed and need.culprit is not none) { @add(need) }
+  is_needed = is_passed_up and not (is_exposed and need.culprit is not none)
+  index = if is_needed { some(@add(need)) } else { none }
+  @sources.push(Source {
+    step: gap.finding.step,
+    shortfall: gap.finding.shortfall,
+    unmet: gap.unmet,
+    is_reported,
+    need: index,
+    constant: draft.margin.constant,
+    is_to_scale: draft.is_to_scale(symbols),
+  })
 }
 
 // Getting through a loop shows that the slice had enough bytes for it. Callers have to see to that
@@ -181,8 +208,8 @@ fn Summary.find_alike(self, need: Need) -> Size? {
   })
 }
 
-// Of two needs that are alike, the larger covers both.
-fn Summary.add(edit self, take need: Need) {
+// Of two needs that are alike, the larger covers both. Returns its position.
+fn Summary.add(edit self, take need: Need) -> Size {
   claim identical(@uncovered, old @uncovered)
   claim every world: World {
     if are_met(world, @needs) {
@@ -190,10 +217,15 @@ fn Summary.add(edit self, take need: Need) {
     }
   }
 
-  at = @find_alike(need) else return @needs.push(need)
+  at = @find_alike(need) else {
+    @needs.push(need)
+    return @needs.size - 1
+  }
+
   conditions = need.conditions.filter(fact => @needs[at].conditions.has(fact))
   if need.demand.margin.constant < @needs[at].demand.margin.constant { @needs[at] = need }
   @needs[at].conditions = conditions
+  at
 }
 
 // A need on its way to being worked out, from one gap or from several that are alike.
@@ -275,6 +307,14 @@ fn Draft.absorb(edit self, other: Draft) {
   if @conditions != other.conditions { @has_lost_conditions = true }
   @conditions.retain(fact => other.conditions.has(fact))
   @gap.finding.shortfall = max(@gap.finding.shortfall, other.gap.finding.shortfall)
+  @gap.unmet.extend(other.gap.unmet)
+}
+
+// Allowing for all of a loop's passes may have multiplied or divided the gap's margin.
+fn Draft.is_to_scale(self, symbols: Symbols) -> Bool {
+  @margin.terms == @gap.margin.terms or @gap.margin.terms.any(term => {
+    symbols.details[term.symbol].kind is :length and @margin.terms.has(term)
+  })
 }
 
 fn Draft.need(self, is_skippable: Bool, symbols: Symbols) -> Need {

@@ -21,7 +21,7 @@ import ./merge { Relation }
 import ./reach { Distance, Reach, distances }
 import ./skipping
 import ./state { Place, State, symbols_in, ways }
-import ./summary { Need, Summary, SummaryId }
+import ./summary { Need, NeedId, Summary, SummaryId, Use }
 import ./symbols { Details, Limit, Operation, Symbols, range_of_kind }
 
 // Paths are followed one by one until there are more than this, and are then merged.
@@ -35,7 +35,7 @@ data Walk {
   symbols: Symbols,
   gaps: List<Gap> = [],
   reach: Reach = Reach {},
-  uses: Set<SummaryId> = Set(),
+  uses: Set<Use> = Set(),
   waiting: Map<Label, List<List<State>>> = Map(),  // the paths from each jump ahead
   loop_depth: Int = 0,
   is_midway: Bool = false,  // It began at a statement, so every variable is like a parameter.

@@ -215,7 +215,8 @@ fn Walk.call(edit self, at: Size, call: Call, take states: List<State>) -> List<
     states.all(state => @meets(summary.assumptions, call, callee, state))
   }) else panic("the last summary assumes nothing")
 
-  if not states.is_empty() { @uses.add(SummaryId { function: call.function, variant }) }
+  id = SummaryId { function: call.function, variant }
+  if not states.is_empty() { @uses.add(Use { step: at, summary: id }) }
   summary = callee.summaries[variant]
   may_skip_write = summary.has_skippable_write
     or (@has_met_part
@@ -224,7 +225,10 @@ fn Walk.call(edit self, at: Size, call: Call, take states: List<State>) -> List<
   if may_skip_write and @skippable_write is none { @skippable_write = at }
   for edit state in states {
     var binding = @bind(call, callee, edit state)
-    for need in summary.needs { @check_need(at, call, need, edit binding, edit state) }
+    for index, need in summary.needs {
+      @check_need(at, call, need, NeedId { summary: id, index }, edit binding, edit state)
+    }
+
     @add_reach(summary.reach, edit binding, edit state)
   }
 
@@ -356,6 +360,7 @@ fn Walk.check_need(
   at: Size,
   call: Call,
   need: Need,
+  id: NeedId,
   edit binding: Binding,
   edit state: State,
 ) {
@@ -380,6 +385,7 @@ fn Walk.check_need(
   gap.finding.cause = need.read
   gap.finding.callee_margin = need.demand.margin
   gap.culprit = need.culprit
+  gap.unmet = [id]
   if call.site.is_skippable { gap.mark_skippable() }
   @gaps.push(gap)
 }
