@@ -1,27 +1,44 @@
 // Works out which `//shortrec:accept` comments have something to accept. That's so if a read or a
 // call on the comment's line is behind one of the reports that there would be without any comments.
 import ./check { Checked }
-import ./code { Comment, Function, Line, Program }
+import ./code { Line, Program, Step }
 import ./linear { Constant }
 import ./summary { NeedId, SummaryId }
 
-pub type Verdict = accepted | has_no_reason | has_nothing_to_accept
-
-pub fn verdict(comment: Comment, at_fault: Set<Line>) -> Verdict {
-  if comment.reason == "" { return :has_no_reason }
-  if at_fault.has(comment.position.own_line()) { :accepted } else { :has_nothing_to_accept }
-}
-
-// Returns the lines of the reads that are uncovered, and of the calls that leave them so. It takes
-// the summaries that are in use, each after those that it calls.
-pub fn lines_at_fault(
+// Returns the lines whose comments give a reason and have something to accept. `order` has each
+// function after those that it calls.
+pub fn accepted_lines(
   program: Program,
   checked: [Checked?],
   in_use: [SummaryId],
+  order: [Size],
   exposed: Set<Size>,
 ) -> Set<Line> {
-  behind_reports(program, checked, in_use)
-    .union(ahead_of_reports(program, checked, in_use, exposed))
+  with_reasons = program.comments.filter(comment => comment.reason != "")
+  if with_reasons.is_empty() { return Set() }
+
+  by_function = in_use.group_by(id => id.function)
+  in_order = order.flat_map(function => copy (by_function.get(function) else []))
+  at_fault = behind_reports(program, checked, in_order)
+    .union(ahead_of_reports(program, checked, in_order, exposed))
+  Set.of(with_reasons.map(comment => comment.position.own_line())).intersection(at_fault)
+}
+
+pub fn is_accepted(step: Step, accepted: Set<Line>) -> Bool {
+  not accepted.is_empty() and line_of(step) is some(line) and accepted.has(line)
+}
+
+// Returns none unless it's a read or a call.
+fn line_of(step: Step) -> Line? {
+  match step {
+    :read(read) => read.site.position.own_line()
+    :call(call) => call.site.position.own_line()
+    else => none
+  }
+}
+
+fn line_at(program: Program, id: SummaryId, step: Size) -> Line {
+  line_of(program.functions[id.function].steps[step]) else panic("it's a read or a call")
 }
 
 // Follows each report down to its reads, by how far short each need on the way can be.
@@ -41,7 +58,7 @@ fn behind_reports(program: Program, checked: [Checked?], in_use: [SummaryId]) ->
         if source.is_to_scale { shortfall = min(shortfall, own) }
       }
 
-      lines.add(line_of(program.functions[id.function], source.step))
+      lines.add(line_at(program, id, source.step))
       for need in source.unmet {
         shortfalls[need] = max(shortfalls.get(need) else 0, shortfall)
       }
@@ -63,18 +80,10 @@ fn ahead_of_reports(
   for id in in_use {
     summary = check.summary_of(id, checked)
     calls = summary.uses.keys().filter(used => with_reports.has(used.summary))
-    lines.extend(calls.map(used => line_of(program.functions[id.function], used.step)))
+    lines.extend(calls.map(used => line_at(program, id, used.step)))
     has_reports = not calls.is_empty() or not summary.uncovered.is_empty()
     if has_reports and not exposed.has(id.function) { with_reports.add(id) }
   }
 
   lines
-}
-
-pub fn line_of(function: Function, step: Size) -> Line {
-  match function.steps[step] {
-    :read(read) => read.site.position.own_line()
-    :call(call) => call.site.position.own_line()
-    else => panic("only reads and calls can be at fault")
-  }
 }

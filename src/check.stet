@@ -29,9 +29,9 @@ pub fn Checked.reads_elsewhere(self) -> Bool {
 }
 
 pub data Results {
-  functions: List<Checked?>,
+  functions: List<Checked?>,  // as they'd be without any comments
   runs: List<Run>,
-  at_fault: Set<Line> = Set(),  // the lines with something to accept, if there are any comments
+  accepted: Set<Line>,  // the lines whose comments accept something
 }
 
 pub fn check(program: Program) -> Results {
@@ -41,29 +41,64 @@ pub fn check(program: Program) -> Results {
     Set.of(order.filter(index => program.functions[index].is_exposed or recursive.has(index)))
   all = circles(program, order)
   for circle in all {
-    for index in circle {
-      var checked = check_function(program, index, exposed.has(index), functions)
-      checked.shares = skipping.shares_of(checked, program, functions)
-      functions[index] = checked
-    }
-
-    close_circle(program, Set.of(circle), edit functions)
+    check_circle(program, circle, exposed, Set(), edit functions)
   }
 
-  used = in_use(functions, exposed)
-  runs = runs_in(program, functions, used)
-  if program.comments.is_empty() { return Results { functions, runs } }
+  used = in_use(program, functions, exposed, Set())
+  accepted = accepting.accepted_lines(program, functions, used, all.join([]), exposed)
+  runs = if accepted.is_empty() {
+    runs_in(program, functions, used)
+  } else {
+    again = checked_again(program, all, exposed, accepted, functions)
+    runs_in(program, again, in_use(program, again, exposed, accepted))
+  }
 
-  var turns = Map<Size, Size>()
-  for turn, index in all.join([]) { turns[index] = turn }
-  at_fault =
-    accepting.lines_at_fault(program, functions, used.sorted_by(id => turns[id.function]), exposed)
-  Results { functions, runs, at_fault }
+  Results { functions, runs, accepted }
+}
+
+fn check_circle(
+  program: Program,
+  circle: [Size],
+  exposed: Set<Size>,
+  accepted: Set<Line>,
+  edit functions: List<Checked?>,
+) {
+  for index in circle {
+    var checked = check_function(program, index, exposed.has(index), accepted, functions)
+    checked.shares = skipping.shares_of(checked, program, functions)
+    functions[index] = checked
+  }
+
+  close_circle(program, Set.of(circle), edit functions)
+}
+
+// One need may stand for many reads, so leaving out a report could hide those that aren't accepted.
+// This keeps their needs apart, in each function that has an accepted line or leads to one.
+fn checked_again(
+  program: Program,
+  all: [List<Size>],
+  exposed: Set<Size>,
+  accepted: Set<Line>,
+  take functions: List<Checked?>,
+) -> List<Checked?> {
+  var changed = Set<Size>()
+  for circle in all {
+    has_changed = circle.any(index => program.functions[index].steps.any(step => {
+      (step is :call(call) and changed.has(call.function)) or accepting.is_accepted(step, accepted)
+    }))
+
+    if not has_changed { continue }
+    changed.extend(circle)
+    for index in circle { functions[index] = none }
+    check_circle(program, circle, exposed, accepted, edit functions)
+  }
+
+  functions
 }
 
 fn runs_in(program: Program, functions: [Checked?], used: [SummaryId]) -> List<Run> {
   findings = used
-    .flat_map(id => copy summary_of(id, functions).uncovered)
+    .flat_map(id => summary_of(id, functions).uncovered.filter(found => not found.is_accepted))
     .sorted_by(found => (found.function, found.step))
   behind = behind_calls(program, functions, findings).group_by(found => found.function)
   findings.chunks_by(found => found.function).flat_map(own => {
@@ -77,13 +112,23 @@ pub fn summary_of(id: SummaryId, functions: [Checked?]) -> read Summary {
   functions[id.function]?.summaries.get(id.variant) else panic("a summary that's used exists")
 }
 
-// Only the summaries that some call from outside may end up in count.
-fn in_use(functions: [Checked?], exposed: Set<Size>) -> List<SummaryId> {
+// Only the summaries that some call from outside may end up in count, and not by way of an accepted
+// call.
+fn in_use(
+  program: Program,
+  functions: [Checked?],
+  exposed: Set<Size>,
+  accepted: Set<Line>,
+) -> List<SummaryId> {
   var waiting = exposed.keys().map(function => SummaryId { function, variant: 0 })
   var seen = Set.of(waiting), found = List<SummaryId>()
   while waiting.pop() is some(id) {
     found.push(id)
     for used in summary_of(id, functions).uses {
+      if accepting.is_accepted(program.functions[id.function].steps[used.step], accepted) {
+        continue
+      }
+
       if seen.add(used.summary) { waiting.push(used.summary) }
     }
   }
@@ -181,15 +226,21 @@ fn close_circle(program: Program, circle: Set<Size>, edit functions: List<Checke
 
 // A helper that loops from an offset that it's given can only be shown safe if the offset isn't
 // negative or huge. So it gets a second summary, for the callers that can show that.
-fn check_function(program: Program, index: Size, is_exposed: Bool, done: [Checked?]) -> Checked {
+fn check_function(
+  program: Program,
+  index: Size,
+  is_exposed: Bool,
+  accepted: Set<Line>,
+  done: [Checked?],
+) -> Checked {
   var symbols = Symbols.new()
-  plain = walk.summarize(program, index, is_exposed, [], done, edit symbols)
+  plain = walk.summarize(program, index, is_exposed, [], accepted, done, edit symbols)
   var offsets = possible_offsets(symbols)
   if is_exposed or offsets.is_empty() or loose_ends(plain, symbols) == 0 {
     return Checked { symbols, summaries: [plain] }
   }
 
-  var best = walk.summarize(program, index, false, in_range(offsets), done, edit symbols)
+  var best = walk.summarize(program, index, false, in_range(offsets), accepted, done, edit symbols)
   if loose_ends(best, symbols) >= loose_ends(plain, symbols) {
     return Checked { symbols, summaries: [plain] }
   }
@@ -197,7 +248,7 @@ fn check_function(program: Program, index: Size, is_exposed: Bool, done: [Checke
   for offset in copy offsets {
     fewer = offsets.filter(other => other != offset)
     if fewer.is_empty() { break }
-    summary = walk.summarize(program, index, false, in_range(fewer), done, edit symbols)
+    summary = walk.summarize(program, index, false, in_range(fewer), accepted, done, edit symbols)
     if loose_ends(summary, symbols) <= loose_ends(best, symbols) {
       offsets = fewer
       best = summary

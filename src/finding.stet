@@ -14,14 +14,27 @@ pub data Finding {
   cause: Site? = none,            // for a call, the read that it leads to
   callee_margin: Linear? = none,  // for a call, the need that it doesn't meet
   caller: Position? = none,       // for a read in a helper, a call that doesn't cover it
+  is_accepted: Bool = false,      // by a comment on its read, or on a call on the way there
 }
 
 // What a finding asks for, and where. Two that differ in this can't stand for each other, since the
 // report and its checks have to have both.
-pub data Subject { function: Size, step: Size, fault: Fault, callee_margin: Linear? }
+pub data Subject {
+  function: Size,
+  step: Size,
+  fault: Fault,
+  callee_margin: Linear?,
+  is_accepted: Bool,
+}
 
 pub fn Finding.subject(self) -> Subject {
-  Subject { function: @function, step: @step, fault: @fault, callee_margin: @callee_margin }
+  Subject {
+    function: @function,
+    step: @step,
+    fault: @fault,
+    callee_margin: @callee_margin,
+    is_accepted: @is_accepted,
+  }
 }
 
 // A demand that one path doesn't meet. It's only reported if the callers don't meet it either.
@@ -39,6 +52,7 @@ pub fn Gap.reported(self) -> Finding {
     ..culprit,
     shortfall: min(culprit.shortfall, @finding.shortfall),
     caller: @finding.site.position,
+    is_accepted: @finding.is_accepted,
   }
 }
 

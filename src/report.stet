@@ -1,7 +1,6 @@
 // Puts the results into words.
-import ./accepting
 import ./check { Checked, Results }
-import ./code { Function, Program }
+import ./code { Comment, Function, Program }
 import ./finding { Finding }
 import ./reach { Extent }
 import ./spelling
@@ -25,6 +24,12 @@ pub fn text(program: Program, results: Results) -> Text {
     }
   }
 
+  for comment in program.comments {
+    if is_listed(comment, results) {
+      output.add("{comment.position.shown()}: accepted: {comment.reason}\n")
+    }
+  }
+
   files = program.file_count.with_noun("file", "files")
   reads = results.runs.sum(run => run.findings.size).with_noun("uncovered read", "uncovered reads")
   inside = results.runs
@@ -36,14 +41,19 @@ pub fn text(program: Program, results: Results) -> Text {
 
 // There's one for each comment that accepts nothing.
 pub fn warnings(program: Program, results: Results) -> List<Text> {
-  program.comments.filter_map(comment => {
-    position = comment.position.shown()
-    match accepting.verdict(comment, results.at_fault) {
-      :accepted => none
-      :has_no_reason => "{position}: nothing is accepted without a reason"
-      :has_nothing_to_accept => "{position}: there's nothing to accept here"
+  program.comments.filter(comment => not is_listed(comment, results)).map(comment => {
+    why = if comment.reason == "" {
+      "nothing is accepted without a reason"
+    } else {
+      "there's nothing to accept here"
     }
+
+    "{comment.position.shown()}: {why}"
   })
+}
+
+fn is_listed(comment: Comment, results: Results) -> Bool {
+  results.accepted.has(comment.position.own_line())
 }
 
 // Returns none for a function that reads nothing from its caller's bytes.

@@ -27,6 +27,7 @@ pub data Need {
   // If a caller doesn't meet the need, the call is reported, unless it's this instead. That's for
   // a read that depends on the record, which only the function that makes it can check exactly.
   culprit: Finding?,
+  is_accepted: Bool,  // A comment accepts it, so it's never reported.
 }
 
 pub spec fn all_hold(world: World, conditions: [Linear]) -> Bool {
@@ -159,7 +160,7 @@ fn Summary.take_on(
   is_passed_up = @needs.size < max_needs and (gap.culprit is none or is_settled)
   is_reported = is_exposed or not is_passed_up
   if is_reported { @uncovered.push(gap.reported()) }
-  if is_passed_up and need.culprit is none {
+  if is_passed_up and need.culprit is none and not need.is_accepted {
     @passed_up.push(PassedUp { margin: need.demand.margin, gap })
   }
 
@@ -201,6 +202,7 @@ fn Summary.find_alike(self, need: Need) -> Size? {
 
   @needs.find_last_where(other => {
     other.demand.margin.terms == need.demand.margin.terms
+      and other.is_accepted == need.is_accepted
       and other.culprit?.subject() == need.culprit?.subject()
       and (need.culprit is none
         or @is_crowded()
@@ -325,6 +327,7 @@ fn Draft.need(self, is_skippable: Bool, symbols: Symbols) -> Need {
     conditions: @conditions,
     read: @gap.finding.cause else @gap.finding.site,
     culprit: if is_plain { @gap.culprit } else { @gap.culprit else @gap.finding },
+    is_accepted: @gap.finding.is_accepted,
   }
 }
 

@@ -3,12 +3,13 @@
 part walk_calls, walk_loops, walk_passes, walk_runs
 
 import unicode
+import ./accepting
 import ./arithmetic
 import ./bounds { Demand, Piece }
 import ./check { Checked }
 import ./code {
-  Assign, Branch, Call, Compute, Function, HandOver, Kind, Label, Load, Location, Operand, Part,
-  Program, Read, Site, Slot, SlotId, Statement, Store,
+  Assign, Branch, Call, Compute, Function, HandOver, Kind, Label, Line, Load, Location, Operand,
+  Part, Program, Read, Site, Slot, SlotId, Statement, Store,
 }
 import ./conditions { Conditions, make_one_range, overlap }
 import ./facts { Range }
@@ -49,6 +50,7 @@ pub fn summarize(
   index: Size,
   is_exposed: Bool,
   assumptions: [Linear],
+  accepted: Set<Line>,
   checked: [Checked?],
   edit symbols: Symbols,
 ) -> Summary {
@@ -65,6 +67,12 @@ pub fn summarize(
   for slot in function.parameters { start.values[:slot(slot)] = walk.parameter(slot) }
   ends = walk.follow(0, function.steps.size, [start])
   if walk.skippable_write is some(step) { skipping.mark_shifted(edit walk.gaps, step) }
+  for edit gap in walk.gaps {
+    if accepting.is_accepted(function.steps[gap.finding.step], accepted) {
+      gap.finding.is_accepted = true
+    }
+  }
+
   symbols = take walk.symbols
   Summary {
     ..summary.summarize(function, is_exposed, assumptions, walk.gaps, ends, edit symbols),

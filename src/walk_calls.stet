@@ -384,6 +384,7 @@ fn Walk.check_need(
   var gap = @gap(at, call.site, Demand { fault: need.demand.fault, margin }, reaching)
   gap.finding.cause = need.read
   gap.finding.callee_margin = need.demand.margin
+  gap.finding.is_accepted = need.is_accepted
   gap.culprit = need.culprit
   gap.unmet = [id]
   if call.site.is_skippable { gap.mark_skippable() }

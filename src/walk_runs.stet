@@ -224,7 +224,9 @@ fn Walk.margins(edit self, findings: [Finding], edit state: State) -> (List<Line
       callee = @checked[call.function] else panic("only a summary has needs")
       var binding = @bind(call, callee, edit state)
       failed = findings.filter_map(found => copy found.callee_margin)
-      all = callee.summaries[0].needs.filter(need => need.culprit is none).filter_map(need => {
+      plain =
+        callee.summaries[0].needs.filter(need => need.culprit is none and not need.is_accepted)
+      all = plain.filter_map(need => {
         shares = callee.shares.get(need.demand.margin) else return need.demand.margin
         shares.always
       })
