@@ -150,4 +150,5 @@ def main(seed=1, count=150):
     print(f"{len(stacks)} panics were all reported, and no read hid another in {count} decoders")
 
 
-main(*map(int, sys.argv[1:]))
+if __name__ == "__main__":
+    main(*map(int, sys.argv[1:]))

@@ -16,6 +16,8 @@ def lines(count, line):
     return "\n".join(line(i) for i in range(count))
 
 
+ACCEPT = " //shortrec:accept padded"
+
 SHAPES = {
     "5,000 fields": decoder(5000, lines(5001, lambda i: f"sum ^= int(b[{i}])")),
     "a checksum of 3,000 bytes": decoder(
@@ -61,6 +63,9 @@ SHAPES = {
     ),
     "a chain of 5,000 helpers that && may skip": "var level float64\nfunc f5000(b []byte) bool { return b[0] == 1 }\n"
     + lines(5000, lambda i: f"func f{i}(b []byte) bool {{ return level > 0 && f{i + 1}(b[1:]) }}") + "\n" + decoder(5000, "f0(b)"),
+    "5,000 accepted fields": decoder(0, lines(5000, lambda i: f"sum ^= int(b[{i + 1}]){ACCEPT}") + "\n_ = b[0]"),
+    "a chain of 5,000 helpers that each accept a read": "func f5000(b []byte) { _ = b[0] }\n"
+    + lines(5000, lambda i: f"func f{i}(b []byte) {{ f{i + 1}(b[1:])\n_ = b[9000] }}{ACCEPT}") + "\n" + decoder(5000, "f0(b)"),
     "loops 10 deep": decoder(0, "for len(b) >= 2 { b = b[1+int(b[1]&1):]\n" * 10 + "}" * 10 + "\n_ = b[len(b):][0]"),
 }
 
@@ -79,6 +84,7 @@ for name, source in SHAPES.items():
     assert result.returncode == 1, result.stderr
     assert result.stdout.endswith(f"found {READS.get(name, '1 uncovered read')}.\n"), result.stdout[-2000:]
     assert "can be 1 byte short" in result.stdout, result.stdout[-2000:]
+    assert result.stdout.count(": accepted: ") == source.count(ACCEPT), result.stderr[-2000:]
 
 # Each of 1,000 packages in a cache imports the next, and has a type that the library is handed.
 with open("go.mod", "w") as file:
