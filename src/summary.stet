@@ -39,8 +39,11 @@ pub spec fn is_met(world: World, conditions: [Linear], margin: Linear) -> Bool {
   if all_hold(world, conditions) { world.value(margin) >= 0 }
 }
 
-spec fn are_met(world: World, needs: [Need]) -> Bool {
-  every need in needs { is_met(world, need.conditions, need.demand.margin) }
+// It takes either the needs that are accepted, or the others.
+spec fn are_met(world: World, needs: [Need], is_accepted: Bool) -> Bool {
+  every need in needs {
+    if need.is_accepted == is_accepted { is_met(world, need.conditions, need.demand.margin) }
+  }
 }
 
 // No loop goes round a negative number of times.
@@ -83,11 +86,14 @@ pub data Summary {
 }
 
 // Whether a gap is reported, or else is closed in every call that meets the needs. Outside code
-// meets none.
+// meets none. If the gap isn't accepted, it can't rest on a finding or a need that is.
 pub spec fn Summary.deals_with(self, gap: Gap, is_exposed: Bool, symbols: Symbols) -> Bool {
-  (any found in @uncovered { is_reported_alike(found, gap.culprit else gap.finding) })
+  (any found in @uncovered {
+    is_reported_alike(found, gap.culprit else gap.finding)
+      and found.is_accepted == gap.finding.is_accepted
+  })
     or (not is_exposed and every world: World {
-      if counts_passes(world, symbols) and are_met(world, @needs) {
+      if counts_passes(world, symbols) and are_met(world, @needs, gap.finding.is_accepted) {
         is_met(world, gap.facts, gap.margin)
       }
     })
@@ -197,7 +203,9 @@ fn Summary.is_crowded(self) -> Bool { @needs.size >= max_conditional_needs }
 // there's room, to differ only in their number of bytes.
 fn Summary.find_alike(self, need: Need) -> Size? {
   claim if result is some(at) {
-    at < @needs.size and @needs[at].demand.margin.terms == need.demand.margin.terms
+    at < @needs.size
+      and @needs[at].demand.margin.terms == need.demand.margin.terms
+      and @needs[at].is_accepted == need.is_accepted
   }
 
   @needs.find_last_where(other => {
@@ -213,9 +221,9 @@ fn Summary.find_alike(self, need: Need) -> Size? {
 // Of two needs that are alike, the larger covers both. Returns its position.
 fn Summary.add(edit self, take need: Need) -> Size {
   claim identical(@uncovered, old @uncovered)
-  claim every world: World {
-    if are_met(world, @needs) {
-      are_met(world, old @needs) and is_met(world, old need.conditions, old need.demand.margin)
+  claim every world: World, is_accepted: Bool {
+    if are_met(world, @needs, is_accepted) {
+      are_met(world, old @needs, is_accepted) and are_met(world, [old need], is_accepted)
     }
   }
 
@@ -240,6 +248,7 @@ spec fn is_reported_alike(a: Finding, b: Finding) -> Bool {
 // Whether it's reported where the gap would be, and meeting it closes the gap.
 spec fn Draft.covers(self, gap: Gap, symbols: Symbols) -> Bool {
   is_reported_alike(@gap.culprit else @gap.finding, gap.culprit else gap.finding)
+    and @gap.finding.is_accepted == gap.finding.is_accepted
     and every world: World {
       if counts_passes(world, symbols) and is_met(world, @conditions, @margin) {
         is_met(world, gap.facts, gap.margin)

@@ -373,6 +373,11 @@ fn Walk.check_need(
     }
   }
 
+  // A need that isn't accepted doesn't become so on its way to the caller.
+  claim if succeeds and @gaps.size > (old @gaps).size {
+    @gaps.last()?.finding.is_accepted == need.is_accepted
+  }
+
   own: Linear? = binding.translate(need.demand.margin, edit state, edit @symbols) catch _ { none }
   if own is some(margin) and state.implies(margin, @symbols) { return }
 
