@@ -49,5 +49,5 @@
 - Unused variables and imports are allowed. Any other type error stops the run, even one that's due to a package that wasn't given. So does an array whose length comes from such a package's keys, as in `[...]int{sd.Last: 1}`.
 - A value that comes from a package that wasn't given may be of any type. A method that's called on it may be any given method of that name, which then has to check for itself, and its `UintN` or `PutUintN` is taken for a byte order's.
 - Whether a `shortrec:accept` comment accepts something goes by the report as it would be with no comments. One that gets a warning changes nothing else. Where a function's paths to one read were merged, a report stands for them all, so a comment on a call that's really covered may be listed.
-- In such a comment, a tab counts as a space. With anything else straight after the word, as in `//shortrec:accepted`, it's an ordinary comment. A file that's left out has none that count.
+- In such a comment, a tab counts as a space. With anything else straight after the word, as in `//shortrec:accepted`, it's an ordinary comment.
 - An accepted read doesn't end a run, and no suggested check is sized for it.

@@ -21,9 +21,48 @@ Checked 1 file, and found 3 uncovered reads.
 - **uncovered** is a read, or a call of a helper, that some path reaches without enough bytes guaranteed.
 - **fix** is the check that would protect the run of reads above it, and where it goes.
 
-It exits with 0 if every read is covered, 1 if any isn't, and 2 if the code can't be read or doesn't compile.
+It exits with 0 if every read is covered or accepted, 1 if any is reported, and 2 if the code can't be read or doesn't compile.
 
 Give it a whole module, with its go.mod, so that it can follow helpers from one package to another. If you name single files, it doesn't look beside them, and warns once for each of their folders that the rest of the package may call their helpers. It reads only what its arguments name, and the standard library's types from your Go installation. If that isn't found, or is outside the system's folders, set GOROOT to what `go env GOROOT` prints.
+
+## Accepting a read
+If a read is safe for a reason that the checker can't see, say why in a comment on its line:
+
+```go
+func Fields(b []byte) (byte, byte) {
+	kind := b[0]
+	last := b[7] //shortrec:accept the camera pads these to 8 bytes
+	return kind, last
+}
+```
+
+```
+$ tmp/main .
+trip.go:3:6: Fields needs 8 bytes of b
+trip.go:4:10: uncovered: b[0] can be 1 byte short
+trip.go:4:2: fix: to protect the read above, before this statement, reject the record if len(b) < 1
+trip.go:5:15: accepted: the camera pads these to 8 bytes
+Checked 1 file, and found 1 uncovered read.
+```
+
+Spaces may follow the slashes, and the reason is the rest of the line. The comment accepts each read that starts on its line, which is then reported neither there nor at a call. If a call of a helper starts there, it accepts what that call leaves uncovered, even inside a dependency. The helper's other calls are still reported.
+
+The fix lines, the last line and the exit code go by the reads that are still reported, and the "needs" lines don't change. Each comment that accepts something is listed before the last line. Any other gets a warning, which doesn't change the exit code:
+
+```
+shortrec: warning: trip.go:4:14: nothing is accepted without a reason
+shortrec: warning: trip.go:7:14: there's nothing to accept here
+```
+
+The comment has these limits:
+- **The reason isn't checked,** so an accepted read can still panic.
+- **It takes in the whole line, and whatever its calls lead to.** That includes reads that are added later, as by a dependency's next version. A comment on a helper's read holds for all its callers, also new ones.
+- **It isn't a check.** `b[0]` is still reported after an accepted `b[7]`. And one report of a call stands for many reads, so accepting the one that it names may bring up the next.
+- It goes on the line where the read or the call starts, and not on the line above, or the last line of a long call.
+- A function that has to check for itself keeps its own reports, even if its calls are accepted. That's one of yours that's exported, or any that's deferred, started, recursive, or called through a value or an interface. Put the comment on its read, or if it's in a dependency, use `--trust`.
+- Only `//` comments in the given code count. Those in dependencies, and in files that are left out, are neither listed nor warned about.
+- A listed comment may not be needed. A read's comment and its call's are both listed, and on rare occasions so is one on a covered call, if another call leaves the same read uncovered.
+- A function that has an accepted line, or leads to one, is checked twice. That can double the time and the memory.
 
 ## Dependencies
 `--deps FOLDER` says where other people's packages are. Take a module that has vendored this one, as vendor/github.com/acme/go-mp4/box.go:
@@ -158,14 +197,14 @@ On one path:
 Across paths and calls:
 - **Merging.** A merged path's facts hold of each run that any of its paths allowed. A value is only kept if all of them have it, and otherwise gets a new unknown. Choosing the paths to merge, and lining up their memory, is only tested.
 - **Loops.** A guess at what holds on every pass is only accepted if each path that comes round again keeps its bounds, steps and last pass, and has stored nothing new. A pass's facts are only those from before the loop, the guess and the ranges of Go's types. Running the passes until a guess is accepted, the values that a pass starts with, and deep or written-out loops are only tested.
-- **A helper's needs.** Each read that a function leaves open is put down to be reported, or else is in range whenever the function's needs are met. If outside code may call the function, it's always put down. A call only passes a need if the caller's facts meet it, in the caller's own terms. Which of the caller's values each of the helper's stands for, what a call returns and changes, and gathering the reports are only tested.
+- **A helper's needs.** Each read that a function leaves open is put down to be reported, or else is in range whenever the function's needs are met. If outside code may call the function, it's always put down. A read that isn't marked as accepted never rests on a need or a report that is, and passing a need to a call doesn't change its mark. Marking the right reads, and leaving just those out of the report, is only tested. A call only passes a need if the caller's facts meet it, in the caller's own terms. Which of the caller's values each of the helper's stands for, what a call returns and changes, and gathering the reports are only tested.
 - **A suggested check** has, as sums, every margin that was asked of it. Choosing those margins and the check's place, so that it asks for nothing that `&&` or `||` skips, is only tested. So is writing them as Go that compiles there and doesn't overflow.
 
 In a module cache:
 - The module that's chosen for an import is the longest match that was required. No other version of it was required, and it wasn't replaced. One is always chosen, unless there's no match or the longest is disputed or replaced. Reading those lines from go.mod, matching a module to an import path, and turning the choice into a folder's name are only tested.
 
 ## What's only tested
-Finding the packages that imports mean, finding what your code may lead to in a dependency, turning Go into steps, the walk that takes each path through the proved steps, finding what a call may run and what outside code may call, the byte counts, the report's words and the warnings. So "on every path" and "a size from the record is never trusted unchecked" are proved a step at a time, and tested as a whole.
+Finding the packages that imports mean, finding what your code may lead to in a dependency, turning Go into steps, the walk that takes each path through the proved steps, finding what a call may run and what outside code may call, the byte counts, finding comments and which of them accept something, the report's words and the warnings. So "on every path" and "a size from the record is never trusted unchecked" are proved a step at a time, and tested as a whole.
 
 - test/real_runs.py has Go note every variable of random decoders as they run. The checker may not have ruled out any of those moments, which shows a false belief even where no read rests on it.
 - test/against_go.py runs random decoders in Go itself, on records that are cut at every length. Each panic has to be one that was reported, and after a suggested check, its run may neither panic nor be reported. Of 200 seeds, none had a panic get past a check. In 15 of them, which is about one check in 5,000, something was still reported in the run's place, for the reasons in NOTES.md.
@@ -174,8 +213,9 @@ Finding the packages that imports mean, finding what your code may lead to in a 
 - test/first_report.py checks random decoders whole and then a read at a time, so that no read can hide another.
 - test/odd_go.py has Go run what the random decoders lack, such as reads beside calls and the old rule for loop variables. Each panic has to be reported.
 - test/dependencies.py checks that random helpers get the same reports in a vendor folder as beside their callers. It also has Go run many ways of reaching a dependency's read, each of which has to be reported.
+- test/accepting.py puts comments on random lines. The "needs" lines may not change, each comment has to be listed or warned about, and each of Go's panics has to be reported or accepted. The same lines have to be reported as if the accepted reads weren't there.
 - src/missing.tests checks that leaving out a package hides no read, and src/modules.tests that a module is never checked against another copy of itself.
-- test/large.py tries very long and deep code, and a long chain of dependencies.
+- test/large.py tries very long and deep code, a long chain of dependencies, and thousands of comments.
 
 ## The code
 | Files in src/ | What they do |
@@ -187,4 +227,5 @@ Finding the packages that imports mean, finding what your code may lead to in a 
 | state, symbols, arithmetic, memory, merge | What one path knows, and how that changes |
 | walk and its parts | Follow a function's branches, loops and calls, and group its uncovered reads |
 | check, summary, skipping | Work from helpers up to their callers, and keep apart the needs that `&&` or `\|\|` may skip |
+| accepting | Trace each report to the lines behind it, to tell which comments accept something |
 | reach, conditions, guard, spelling, report | Byte counts and when they apply, suggested checks and the report's words |
