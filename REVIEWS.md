@@ -14,3 +14,53 @@ All are fixed, and each has a test. Here `sd` is a package that wasn't given.
 6. **Three rare forms that panic were called safe:** `for at, b[at] = range`, a pointer to a range loop's variable before Go 1.22, and a conversion to a type parameter that allows several arrays.
 7. **Some suggested checks couldn't be added.** They named another package's private field, called `len` where a variable has that name, tested an inner `b` in place of a closure's, or said `*p.buf` for `(*p).buf`.
 8. **`shortrec . ./trip.go` said that good code didn't compile.**
+
+## 2027-01-09: second review, after `--deps`, `--trust` and `//shortrec:accept`
+I read all the code and its claims. I ran about 80 handwritten corners of Go against Go itself, 45 fresh seeds of against_go.py, and 5 of each other random script. I tried module caches, nested modules, links, Windows line ends, a full disk, and large generated code. I put comments on the reported reads and calls of 28 of Go's packages, and each one did what it should. I also put an uncovered read at the start of the functions in Go's own vendor folder, and ran a program that uses them. All 955 that ran were reported.
+
+### Bugs, worst first
+None is fixed yet.
+
+1. **Code whose go.mod wasn't given is checked against another module's version of a dependency, with no warning.** The cache has github.com/acme/mp4 at v1.0.0, where `HeaderSize` is 8, and at v1.1.0, where it's 4. My go.mod requires v1.1.0, and a nested internal/tools/go.mod requires v1.0.0. internal/wire/a.go has:
+
+   ```go
+   func Kind(b []byte) byte {
+   	if len(b) < mp4.HeaderSize { return 0 }
+   	return b[7]
+   }
+   ```
+
+   - **Right answer:** `b[7]` is reported, as it panics on 4 bytes. Rule 11 says that code is never checked against a cached version other than the one that it requires. `shortrec --deps CACHE internal/wire` does report it, and warns that mp4 wasn't given.
+   - **What it did:** `shortrec --deps CACHE internal` said "Kind needs 8 bytes of b, and makes its own checks", and exited with 0. It does the same if my go.mod replaces mp4.
+   - **The same goes for two copies of a module,** without `--deps`. With a `HeaderSize` of 4 in new/hdr and 8 in old/hdr, `shortrec new/wire old` calls new's read safe, with no warning. NOTES.md says that an import never leads to another copy of the importer's module.
+
+2. **A read is missed if it's the third index of a slice that isn't of bytes.**
+
+   ```go
+   var pool [256]int
+
+   func Points(b []byte) []int {
+   	if len(b) < 2 { return nil }
+   	return pool[:b[1]:b[2]]
+   }
+   ```
+
+   - **Right answer:** Points needs 3 bytes, and `b[2]` is uncovered, by rules 1 and 7. Go panics on 2 bytes with "index out of range [2]". That's a read of the record, so the limit on tables that aren't of bytes doesn't excuse it.
+   - **What it did:** it said "Points needs 2 bytes of b, and makes its own checks", and exited with 0. It also misses `int(b[1])+int(b[2])` and `[4]byte(b)[0]` in that place.
+
+3. **A large table of pointers takes minutes, though it reads nothing.** The file has `type Camera struct{ Lat, Lon, Limit int; Road string }` and `var Cameras = []*Camera{…}`, with 30,000 rows such as `{1, 1, 50, "A1"},`. That's 870 KB.
+   - **Right answer:** exit code 0 in about a second. The same rows as a `[]Camera` take 0.6 s, and Go compiles the file in under a second. The time that the owner has accepted is half a minute, for a very large decoder.
+   - **What it did:** it took 143 s. A like table of 10,000 rows took 11 s, or 41 s if each row calls a small function that returns the pointer.
+
+### For the owner to decide
+I tried each of these. The gaps that earlier tickets settled aren't repeated.
+
+1. **Should a call's comment accept all that the call leads to?** `return b[0] + mp4.Size(b) //shortrec:accept never empty` also accepts Size's `b[40]`, and the listing doesn't say so. The build passes, and a short record still panics.
+2. **Should a recursive function of a dependency be acceptable at its call?** It isn't, as NOTES.md says. The only way to pass the build is `--trust`, which also hides the rest of that package's reads.
+3. **Should a stray copy of a dependency win over the vendored one?** With a copy and its go.mod in old/, `shortrec --deps vendor .` uses old/'s header size, since given code comes first. It called a read safe that the vendored size leaves uncovered, with no warning.
+4. **Should a branch for another system be checked, or warned of?** `if runtime.GOOS == "windows" { return b[20] }` gets no report and no "needs" line on Linux. A file for Windows does get a warning.
+5. **Should a cast by `unsafe` get a warning?** `(*Header)(unsafe.Pointer(&b[0])).B` reads as far as byte 16, and after a check for 1 byte it "makes its own checks". What the library needs outside the byte orders is unreported too, as in `slices.Delete(b, 0, 4)`.
+6. **Is a needless report acceptable for every read through a struct with a generic field?** With `type Trip struct{ Speed sql.Null[int]; buf []byte }`, `t.buf[3]` is reported straight after a check of `len(t.buf) < 4`, and the method loses its "needs" line. With `sql.NullInt64`, both are right.
+7. **Should a test for an empty slice cover `b[0]` after an accepted `b = b[4:]`?** `if len(b) == 0 { return 0 }` doesn't, and `b[0]` is said to be 5 bytes short. The suggested `len(b) < 1` means the same to Go.
+
+Seed 9004 of against_go.py fails with "a check let lines … panic". The suggested `len(r.buf) < int(c[0])+1` reads a `c[0]` that's uncovered, but that was reported too, at a call. The script takes two reads of `c[0]` on one line for the same one. No panic went unreported, so I don't count it as a bug in the checker.
