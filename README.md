@@ -184,24 +184,29 @@ A record may also be handed on as a string, in a closure or a receiver, behind a
 - A record that's only stored, or sent on a channel, for code that the function neither calls nor starts isn't counted.
 
 ## What's proved
-Each length, offset and size is tracked as a sum of unknown numbers, and a path knows facts about them. The proofs show that these steps never rule out a run that can happen. They don't show that a safe read is called safe, which is only tested. Nor do they show that the steps are a true account of the Go code, so a report with no uncovered reads isn't itself a proof.
+The checker turns Go into small steps, and follows each path through them. It tracks every length, offset and size as a sum of unknown numbers, such as `len(b) - size - 4`, and keeps the facts that the path's checks give. The proofs show that the steps below never rule out a run that can happen.
+
+**A report with no uncovered reads isn't itself a proof.** It's only tested that every read in your code is found, that the steps are a true account of the Go code, and that a safe read is called safe.
 
 On one path:
-- A read is only called safe if its bounds are inside the slice for all numbers that pass the path's checks.
-- Dropping bytes from the front lowers the known length by exactly that many, and `b[from:to]` has exactly `to - from`.
+- A read is only called safe if it's inside the slice for all numbers that pass the path's checks.
+- Dropping bytes from the front lowers the known length by exactly that many, and `b[from:to]` has exactly `to - from` bytes.
 - A comparison gives exactly the facts that it states, and neither outcome is ruled out if some numbers would lead to it.
-- Integer arithmetic is only taken for a sum if that's Go's own answer, at every width, even where it wraps around. Any other result gets an unknown whose range holds Go's answer. Arithmetic teaches the path nothing false, even when a caller works out a helper's arithmetic for operands that the helper would have turned away. What Go's answer is comes from src/integers.stet. Sums of lengths and of addresses are taken not to wrap.
-- Giving a long sum an unknown of its own, or putting a loop's number of passes in place of its unknown, leaves the path's facts true. Finding that number is only tested.
-- After a store, a path has forgotten every other value that the store may have landed on, through any pointer. It's assumed that fields of different names or types are apart, and that a new object is apart from the caller's memory and from other new ones. Telling which object a pointer leads into is only tested.
+- Integer arithmetic allows for Go's own answer, at every width and even where it wraps around, and teaches the path nothing false. Go's rules for that are written down in src/integers.stet. Sums of lengths and of addresses are taken not to wrap.
+- The path's facts stay true when a long sum is shortened, or a loop's number of passes is filled in. Finding that number is only tested.
+- After a store, the path forgets every other value that the store may have changed, through any pointer. It's assumed that fields of different names or types don't overlap, and that a new object overlaps neither the caller's memory nor another new one. Telling which object a pointer leads into is only tested.
 
 Across paths and calls:
-- **Merging.** A merged path's facts hold of each run that any of its paths allowed. A value is only kept if all of them have it, and otherwise gets a new unknown. Choosing the paths to merge, and lining up their memory, is only tested.
-- **Loops.** A guess at what holds on every pass is only accepted if each path that comes round again keeps its bounds, steps and last pass, and has stored nothing new. A pass's facts are only those from before the loop, the guess and the ranges of Go's types. Running the passes until a guess is accepted, the values that a pass starts with, and deep or written-out loops are only tested.
-- **A helper's needs.** Each read that a function leaves open is put down to be reported, or else is in range whenever the function's needs are met. If outside code may call the function, it's always put down. A read that isn't marked as accepted never rests on a need or a report that is, and passing a need to a call doesn't change its mark. Marking the right reads, and leaving just those out of the report, is only tested. A call only passes a need if the caller's facts meet it, in the caller's own terms. Which of the caller's values each of the helper's stands for, what a call returns and changes, and gathering the reports are only tested.
-- **A suggested check** has, as sums, every margin that was asked of it. Choosing those margins and the check's place, so that it asks for nothing that `&&` or `||` skips, is only tested. So is writing them as Go that compiles there and doesn't overflow.
+- **Merging.** When paths are merged, a fact or a value is only kept if it holds on all of them. Choosing the paths to merge, and lining up their memory, is only tested.
+- **Loops.** The checker guesses what holds on every pass, and only accepts a guess that no pass can break. A pass knows only that guess, the facts from before the loop, and the ranges of Go's types. Running the passes until a guess is accepted, and the values that a pass starts with, are only tested. So are loops more than four deep, and short ones that are followed a pass at a time.
+- **A helper's needs.** Each read that a function doesn't cover is either noted for the report, or is safe whenever its callers meet its needs. If outside code may call the function, it's always noted. Some helpers also assume that an offset isn't negative or huge, and it's only tested that a call is held to that.
+- **Calls.** A call only counts as meeting a need if the caller's facts guarantee it. Handing an unmet need on to the next caller, at the right size, is only tested. So are matching the caller's values to the helper's, what a call returns and changes, and gathering the noted reads into the report.
+- **Accepted reads.** In a helper's needs, a read that isn't accepted is never left to a need or a report that is. Telling which reads and calls a comment accepts, and leaving just those out of the report, is only tested.
+- **A suggested check** demands every bound that was put into it. Choosing those bounds and the check's place, so that it protects its run and asks for nothing that `&&` or `||` skips, is only tested. So is writing it as Go that compiles there and doesn't overflow.
 
 In a module cache:
-- The module that's chosen for an import is the longest match that was required. No other version of it was required, and it wasn't replaced. One is always chosen, unless there's no match or the longest is disputed or replaced. Reading those lines from go.mod, matching a module to an import path, and turning the choice into a folder's name are only tested.
+- An import gets the longest matching module that a given go.mod requires, at that version. It gets none if the given go.mod files disagree on that version, or one of them replaces the module. Reading go.mod, matching a module to an import path, and naming the folder are only tested.
+- **That needn't be the version that the importing code requires.** If its own go.mod wasn't given, another module's version is used, with no warning. So always give the go.mod of the code that you check.
 
 ## What's only tested
 Finding the packages that imports mean, finding what your code may lead to in a dependency, turning Go into steps, the walk that takes each path through the proved steps, finding what a call may run and what outside code may call, the byte counts, finding comments and which of them accept something, the report's words and the warnings. So "on every path" and "a size from the record is never trusted unchecked" are proved a step at a time, and tested as a whole.
