@@ -64,3 +64,88 @@ I tried each of these. The gaps that earlier tickets settled aren't repeated.
 7. **Should a test for an empty slice cover `b[0]` after an accepted `b = b[4:]`?** `if len(b) == 0 { return 0 }` doesn't, and `b[0]` is said to be 5 bytes short. The suggested `len(b) < 1` means the same to Go.
 
 Seed 9004 of against_go.py fails with "a check let lines … panic". The suggested `len(r.buf) < int(c[0])+1` reads a `c[0]` that's uncovered, but that was reported too, at a call. The script takes two reads of `c[0]` on one line for the same one. No panic went unreported, so I don't count it as a bug in the checker.
+
+## 2027-01-09: third review, of what the second left
+I read the code again, mostly for where its account of Go could be wrong. The second review's bugs and questions still stand, and aren't repeated. I tried:
+- **Code that's wrongly taken for dead.** I put an uncovered read in the blocks of Go's own test programs and of about 60 standard packages, and ran them. Of some 35,000 places in blocks that ran, all but 16 were reported. Those 16 come straight after a panic, or break an assumption in NOTES.md.
+- **The order of evaluation,** in 342 statements where a call changes a value beside it, against Go itself.
+- **1,004 of Go's test programs as dependencies,** with and without `--trust`. None crashed the checker. Five stop with exit code 2 and "undefined: cgo.Incomplete", a name that's meant for cgo's own output.
+- About 100 handwritten reads and their suggested checks, cgo, a pipe, empty files, about 40 large generated files, and all of Go's cmd module with its vendor folder.
+
+### Bugs, worst first
+None is fixed yet.
+
+1. **A check outlives a library method that replaces the checked value.** That's a method with a pointer receiver, called on a `json.RawMessage`, a `net.IP` or a `slog.Level`.
+
+   ```go
+   func Last(m json.RawMessage, b []byte) byte {
+   	if len(m) < 8 { return 0 }
+   	m.UnmarshalJSON(b)
+   	return m[7]
+   }
+
+   func Port(text, b []byte) byte {
+   	var ip net.IP
+   	if ip.UnmarshalText(text) != nil || ip == nil { return 0 }
+   	return b[7]
+   }
+   ```
+
+   - **Right answer:** both reads are uncovered, by rule 1. Go panics in Last if b is `{}`, and in Port if text is `10.0.0.1` and b is empty. Written as `(&ip).UnmarshalText(text)`, Port's read is reported.
+   - **What it did:** it said "Last needs 8 bytes of m, and makes its own checks", gave Port no line at all, and exited with 0.
+
+2. **Reads are missed after a slice whose end is a call that moves its start.**
+
+   ```go
+   type reader struct { buf []byte; pos int }
+
+   func (r *reader) advance(n int) int { r.pos += n; return r.pos }
+
+   func Speed(b []byte) byte {
+   	if len(b) < 4 { return 0 }
+   	r := &reader{buf: b}
+   	if string(r.buf[r.pos:r.advance(4)]) != "GPS " { return 0 }
+   	return b[20]
+   }
+   ```
+
+   - **Right answer:** Speed needs 21 bytes, and `b[20]` is uncovered, by rules 1 and 7. Go's compiler takes `r.pos` before the call, so it panics on the record `GPS `. NOTES.md says that a read beside a later call has to be covered both before and after it.
+   - **What it did:** it said "Speed needs 4 bytes of b, and makes its own checks", and exited with 0. A read is also missed after `b[:r.n:r.grow()]`, and after such a slice of a string or of ints.
+
+3. **The suggested check for a size that's capped by `min` throws away good records.**
+
+   ```go
+   func Name(b []byte) []byte {
+   	if len(b) < 1 { return nil }
+   	return b[1 : 1+min(int(b[0]), 32)]
+   }
+   ```
+
+   - **Right answer:** a check that lets whole records through, such as `len(b) < 1+min(int(b[0]), 32)`, or the advice to split the statement up. With the size in a variable n, it does suggest `len(b) < n+1`. The owner called it a fault when the check for `&&` threw away good records, and README.md only allows that before a helper's call.
+   - **What it did:** it said to "reject the record if len(b) < int(b[0])+1 || len(b) < 33". That rejects the whole record `{3, 'c', 'a', 'm'}`, and one of 33 bytes that starts with 200. Name decodes both.
+
+4. **A function gets no count if it reads through a pointer that it has put in a variable.**
+
+   ```go
+   type Rec struct{ buf []byte }
+   type Trip struct{ rec *Rec }
+
+   func (t *Trip) Kind() byte {
+   	r := t.rec
+   	if len(r.buf) < 8 { return 0 }
+   	return r.buf[7]
+   }
+   ```
+
+   - **Right answer:** "Trip.Kind needs 8 bytes of t.rec.buf, and makes its own checks", as it says when r is written out. SPEC.md asks for each decoding function's bytes, and README.md's limits of the counts don't have this.
+   - **What it did:** Kind got no line, and nor did a function that only calls it. If it also reads `b[1]` of a parameter, its line only says "needs 2 bytes of b". The same happens with the address of a field, as in `r := &t.inner`, and for `recs[0][7]` of a `[][]byte`. An uncovered read there is still reported.
+
+5. **A large map with string keys takes minutes, though it reads nothing.** The file has `var T = map[string]string{…}`, with 150,000 rows such as `"k1": "v1",`. That's 3 MB, and has no pointers, unlike the second review's table.
+   - **Right answer:** exit code 0 in a few seconds. The same rows with `int` keys take 1.4 s, and Go compiles the file in 3.4 s.
+   - **What it did:** it took 220 s. 100,000 rows took 73 s, and 50,000 took 17 s. Other runs shared the machine.
+
+### For the owner to decide
+1. **Should a package of yours that's named vendor be checked, or warned of?** internal/vendor/garmin.go has `return b[7]` with no check, and `shortrec .` exits with 0 and says nothing of it. NOTES.md says that Go doesn't count such a folder, but Go does count the files that are directly in it, and `go list ./...` lists the package.
+2. **Should a short read from a file be reported?** After `b := make([]byte, 16); r.Read(b)`, `binary.BigEndian.Uint32(b[12:])` is called safe. It can't panic, but a file that stops short is decoded from zeros, or from the last record if the buffer is reused.
+3. **Should a division by a record's length be reported?** `sum / len(b)` panics on an empty record, and gets no report. For `b[i%len(b)]`, the suggested check itself divides by `len(b)` first.
+4. **Should a count be given in terms of the record's own length?** For `half := b[:len(b)/2]` and then `b[0] + half[7]`, it says "needs max((len(b) / 2), 1) bytes of b". The least record that works has 16.
