@@ -1,3 +1,5 @@
+import server/scenarios { CommandResult }
+import ./projects { run_on }
 import ./samples { report_lines, uncovered, uncovered_in }
 
 test "encoding/binary needs as many bytes as its number has" {
@@ -193,4 +195,92 @@ test "a read is found beside a name from a package that wasn't given" {
 
   expect uncovered(`import "example.com/sd"; func Decode(b []byte, r *reader) {` + body + "}").size
     == 1
+}
+
+test "a library method that replaces a value undoes its check" with scenarios {
+  source = """
+    package trip
+
+    import (
+    \t"encoding/json"
+    \t"net"
+    )
+
+    func Last(m json.RawMessage, b []byte) byte \{
+    \tif len(m) < 8 \{
+    \t\treturn 0
+    \t}
+    \tm.UnmarshalJSON(b)
+    \treturn m[7]
+    }
+
+    func Port(text, b []byte) byte \{
+    \tvar ip net.IP
+    \tif ip.UnmarshalText(text) != nil || ip == nil \{
+    \t\treturn 0
+    \t}
+    \treturn b[7]
+    }
+    """
+
+  expect run_on([("trip.go", source)], ".") == CommandResult {
+    exit_code: 1,
+    stdout: """
+      trip.go:13:9: uncovered: m[7] can be 8 bytes short
+      trip.go:13:2: fix: to protect the read above, before this statement, reject the record if len(m) < 8
+      trip.go:16:6: Port needs 8 bytes of b
+      trip.go:21:9: uncovered: b[7] can be 8 bytes short
+      trip.go:21:2: fix: to protect the read above, before this statement, reject the record if len(b) < 8
+      Checked 1 file, and found 2 uncovered reads.
+
+      """,
+  }
+}
+
+test "one that can't change the value leaves its check standing" with scenarios {
+  source = """
+    package trip
+
+    import (
+    \t"encoding/json"
+    \t"net"
+    )
+
+    func Host(ip net.IP) (string, byte) \{
+    \tif len(ip) < 4 \{
+    \t\treturn "", 0
+    \t}
+    \tname := ip.String()
+    \treturn name, ip[3]
+    }
+
+    func Port(text, b []byte) byte \{
+    \tif len(b) < 8 \{
+    \t\treturn 0
+    \t}
+    \tvar ip net.IP
+    \tif ip.UnmarshalText(text) != nil || ip == nil \{
+    \t\treturn 0
+    \t}
+    \treturn b[7]
+    }
+
+    func Last(b []byte) byte \{
+    \tvar m json.RawMessage
+    \tm.UnmarshalJSON(b)
+    \tif len(m) < 8 \{
+    \t\treturn 0
+    \t}
+    \treturn m[7]
+    }
+    """
+
+  expect run_on([("trip.go", source)], ".") == CommandResult {
+    stdout: """
+      trip.go:8:6: Host needs 4 bytes of ip, and makes its own checks
+      trip.go:16:6: Port needs 8 bytes of b, and makes its own checks
+      Checked 1 file, and found 0 uncovered reads.
+
+      """,
+  }
 }
