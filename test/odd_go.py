@@ -9,6 +9,7 @@ import re
 import subprocess
 
 PRELUDE = """package main
+import ("encoding/json"; "fmt"; "go/scanner"; "log/slog"; "net"; "time")
 type reader struct { buf []byte; text string; at int }
 type pair struct { a, b int }
 func (r *reader) fill() int { r.buf, r.text, r.at = make([]byte, 8), "12345678", 0; return 0 }
@@ -68,7 +69,39 @@ def loop_variables():
                 yield f"var one [1]byte; var first *int; at := 0; for {header} {{ {body} }}; _ = one[{index}]"
 
 
-bodies = [*orders(), *assignments(), *conversions(), *loop_variables()]
+# A type, a value of it, a method that changes that, and a test that's only true afterward.
+CHANGES = [
+    ("json.RawMessage", 'json.RawMessage("12345678")', "UnmarshalJSON", '[]byte("1")', "len(X) < 8"),
+    ("net.IP", "net.IP(nil)", "UnmarshalText", '[]byte("10.0.0.1")', "X != nil"),
+    ("slog.Level", "slog.LevelInfo", "UnmarshalText", '[]byte("WARN")', "X != 0"),
+    ("net.Buffers", "net.Buffers{b}", "Read", "make([]byte, 9)", "len(X) == 0"),
+    ("scanner.ErrorList", "scanner.ErrorList{nil}", "Reset", "", "len(X) == 0"),
+    ("time.Time", "time.Time{}", "UnmarshalText", '[]byte("2027-01-09T00:00:00Z")', "X != (time.Time{})"),
+]
+
+# How a value is kept, the name that it's changed by, and the name that it's tested by.
+HOMES = [
+    ("var v T", "v", "v"), ("var v T; p := &v", "p", "v"), ("var v T; p := &v", "(*p)", "v"),
+    ("var h struct { v T }", "h.v", "h.v"), ("h := new(struct { v T }); g := h", "g.v", "h.v"),
+    ("s := make([]T, 1)", "s[0]", "s[0]"), ("", "global#", "global#"),
+]
+
+
+def library_methods():
+    """Go takes a receiver's address by itself, so a call may change a value that it only names."""
+    for kind, start, method, argument, test in CHANGES:
+        for home, receiver, name in HOMES:
+            for call in ["X.M(A)", "(X.M)(A)", "f := X.M; f(A)", "func() { X.M(A) }()", "func() { defer X.M(A) }()"]:
+                call = re.sub("[XMA]", lambda found: {"X": receiver, "M": method, "A": argument}[found[0]], call)
+                read = f"if {test.replace('X', name)} {{ _ = b[9] }}"
+                yield f"{home.replace('T', kind)}; {name} = {start}; {call}; {read} }}; var global# {kind}; func _() {{"
+    for core in ["[]byte", "int"]:  # The library only declares this method.
+        yield (f"kept# = b; show#(*new(own#)); _ = kept#[:len(b)] }}; type own# {core}; var kept# []byte; "
+               f"func (own#) String() string {{ kept# = nil; return `` }}; "
+               f"func show#[T interface {{ ~{core}; fmt.Stringer }}](t T) {{ _ = t.String()")
+
+
+bodies = [*orders(), *assignments(), *conversions(), *loop_variables(), *library_methods()]
 lines, cases = PRELUDE.split("\n"), {}
 for body in bodies:
     line = len(lines) + 1
