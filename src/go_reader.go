@@ -1783,6 +1783,12 @@ func (l *lowering) libraryCall(callee types.Object, e *ast.CallExpr, t types.Typ
 	var lengths []Operand
 	var values []value
 	isInert, writesBytes := true, false
+	var replaced *place
+	if l.replacesReceiver(e.Fun) {
+		receiver := l.place(inputs[0])
+		l.escape(l.load(receiver))
+		replaced, inputs, writesBytes = &receiver, inputs[1:], layout.IsBytes(receiver.t)
+	}
 	for _, input := range inputs {
 		isInert = isInert && standard.IsInert(l.TypeOf(input))
 		if layout.IsBytes(l.TypeOf(input)) {
@@ -1800,10 +1806,23 @@ func (l *lowering) libraryCall(callee types.Object, e *ast.CallExpr, t types.Typ
 	} else if writesBytes && !standard.LeavesBytesAlone(callee) {
 		l.overwriteBytes()
 	}
+	if replaced != nil {
+		l.store(*replaced, l.unknown(replaced.t))
+	}
 
 	results := l.unknown(t)
 	l.promise(standard.OutcomeOf(callee), results, lengths)
 	return results
+}
+
+// replacesReceiver reports whether Go hands a library method the address of a value that's inert
+// itself, as it does for m.UnmarshalJSON.
+func (l *lowering) replacesReceiver(method ast.Expr) bool {
+	selection := l.selection(method)
+	if selection == nil || !usage.TakesAddress(selection) {
+		return false
+	}
+	return standard.IsInert(selection.Recv()) && !standard.IsInert(types.NewPointer(selection.Recv()))
 }
 
 func (l *lowering) overwriteBytes() { l.overwrite("", layout.ElementContents(types.Typ[types.Byte])) }

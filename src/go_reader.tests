@@ -284,3 +284,14 @@ test "one that can't change the value leaves its check standing" with scenarios 
       """,
   }
 }
+
+test "it undoes no check on anything else, and its receiver is only read once" {
+  source = """
+    import "net"
+    func Decode(b []byte, r *reader, all []net.IP) \{
+      if len(r.buf) > 0 \{ all[b[0]].UnmarshalText(nil); _ = r.buf[0] }
+    }
+    """
+
+  expect uncovered(source) == ["b[0] by 1"]
+}

@@ -121,6 +121,9 @@ func IsInert(t types.Type) bool {
 	if named, is := types.Unalias(t).(*types.Named); is && !IsLibrary(named.Obj()) && named.NumMethods() > 0 {
 		return false
 	}
+	if parameter, is := types.Unalias(t).(*types.TypeParam); is && types.NewMethodSet(parameter).Len() > 0 {
+		return false
+	}
 	switch core := layout.Core(t).(type) {
 	case *types.Basic:
 		return core.Kind() != types.UnsafePointer && core.Kind() != types.Invalid

@@ -117,10 +117,8 @@ func (u *Usage) visit(node ast.Node) bool {
 		if u.IsOnUnknownValue(n) { // That value may be of any type, as if it were an interface.
 			u.inInterfaces[n.Sel.Name] = true
 		}
-		if selection := u.source.Selections[n]; selection != nil && selection.Kind() == types.MethodVal {
-			if TakesPointer(selection.Obj()) && layout.Pointee(selection.Recv()) == nil {
-				u.Addressed[u.root(n.X)] = true
-			}
+		if selection := u.source.Selections[n]; selection != nil && TakesAddress(selection) {
+			u.Addressed[u.root(n.X)] = true
 		}
 	case *ast.BranchStmt:
 		if n.Tok == token.GOTO && u.source.Uses[n.Label].Pos() < n.Pos() {
@@ -189,8 +187,13 @@ func (u *Usage) generic(e ast.Expr) types.Object {
 	return nil
 }
 
-func TakesPointer(method types.Object) bool {
+func takesPointer(method types.Object) bool {
 	return layout.Pointee(method.Type().(*types.Signature).Recv().Type()) != nil
+}
+
+// TakesAddress reports whether x.Method stands for (&x).Method.
+func TakesAddress(selection *types.Selection) bool {
+	return selection.Kind() == types.MethodVal && takesPointer(selection.Obj()) && layout.Pointee(selection.Recv()) == nil
 }
 
 // root returns the variable that e is, or is a field of. If there's none, it returns nil.
