@@ -295,3 +295,41 @@ test "it undoes no check on anything else, and its receiver is only read once" {
 
   expect uncovered(source) == ["b[0] by 1"]
 }
+
+test "a slice's start may be taken before a call in its end" with scenarios {
+  source = """
+    package trip
+
+    type reader struct \{
+    \tbuf []byte
+    \tpos int
+    }
+
+    func (r *reader) advance(n int) int \{
+    \tr.pos += n
+    \treturn r.pos
+    }
+
+    func Speed(b []byte) byte \{
+    \tif len(b) < 4 \{
+    \t\treturn 0
+    \t}
+    \tr := &reader\{buf: b}
+    \tif string(r.buf[r.pos:r.advance(4)]) != "GPS " \{
+    \t\treturn 0
+    \t}
+    \treturn b[20]
+    }
+    """
+
+  expect run_on([("trip.go", source)], ".") == CommandResult {
+    exit_code: 1,
+    stdout: """
+      trip.go:13:6: Speed needs 21 bytes of b
+      trip.go:21:9: uncovered: b[20] can be 17 bytes short
+      trip.go:21:2: fix: to protect the read above, before this statement, reject the record if len(b) < 21
+      Checked 1 file, and found 1 uncovered read.
+
+      """,
+  }
+}
