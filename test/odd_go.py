@@ -13,7 +13,8 @@ import ("encoding/json"; "fmt"; "go/scanner"; "log/slog"; "net"; "time")
 type reader struct { buf []byte; text string; at int }
 type pair struct { a, b int }
 func (r *reader) fill() int { r.buf, r.text, r.at = make([]byte, 8), "12345678", 0; return 0 }
-func (r *reader) drain() int { r.buf, r.text, r.at = nil, "", 9; return 0 }"""
+func (r *reader) drain() int { r.buf, r.text, r.at = nil, "", 9; return 0 }
+func (r *reader) move(to int) int { r.at = to; return 4 }"""
 
 HARNESS = """package main
 import ("fmt"; "runtime"; "strings")
@@ -42,6 +43,32 @@ def orders():
         for around in AROUND:
             yield f"{before}func(any, int) {{}}({around.replace('X', 'r.buf[0]')}, {call})"
             yield f"{before}_, _ = {around.replace('X', 'r.buf[0]')}, {call}"
+
+
+# V is a number that the calls change: from 1 to 2 by FIRST, and to 3 by SECOND. Both return 4.
+NUMBERS = [
+    ("r.at = 1", "r.at", "r.move(N)"),
+    ("r.at = 1; move := r.move", "r.at", "move(N)"),
+    ("r.at = 1; p := &r.at", "*p", "r.move(N)"),
+    ("at := 1; move := func(to int) int { at = to; return 4 }", "at", "move(N)"),
+    ("at := 1; move := func(to int) int { at = to; return 4 }", "at&7", "move(N)"),
+    ("b[0] = 1; move := func(to int) int { b[0] = byte(to); return 4 }", "b[0]", "move(N)"),
+]
+SIZED = [
+    *(f"{whole}[{bounds}]" for whole in ["make([]byte, 4)", "make([]int, 4)", "new([4]byte)"]
+      for bounds in ["V:FIRST", ":V:FIRST", "V:FIRST:SECOND", "V:V:FIRST", "0*FIRST:V:SECOND", "int(V)+0*FIRST:SECOND"]),
+    '"1234"[V:FIRST]', "make([]byte, V, FIRST)", "make([]byte, min(int(V), FIRST))", "make([]byte, int(V)+0*FIRST)",
+]
+
+
+def sizes():
+    """Whichever moment Go takes a number at, the checker has to allow for the length that comes of it."""
+    for start, number, call in NUMBERS:
+        for sized in SIZED:
+            sized = sized.replace("V", number).replace("FIRST", call.replace("N", "2")).replace("SECOND", call.replace("N", "3"))
+            for size in [1, 2, 3]:
+                yield f"if len(b) < 4 {{ return }}; {start}; if len({sized}) == {size} {{ _ = b[9] }}"
+    yield "r.fill(); _ = make([]int, 256)[int(r.buf[0])+r.drain():r.fill()]"  # It's only short between the calls.
 
 
 def assignments():
@@ -101,7 +128,7 @@ def library_methods():
                f"func show#[T interface {{ ~{core}; fmt.Stringer }}](t T) {{ _ = t.String()")
 
 
-bodies = [*orders(), *assignments(), *conversions(), *loop_variables(), *library_methods()]
+bodies = [*orders(), *sizes(), *assignments(), *conversions(), *loop_variables(), *library_methods()]
 lines, cases = PRELUDE.split("\n"), {}
 for body in bodies:
     line = len(lines) + 1
