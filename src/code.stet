@@ -130,6 +130,7 @@ pub type Step =
   | statement(Statement)
   | skippable(Part)
   | assign(Assign)
+  | may_assign(Assign)  // The slot may also keep its value.
   | compute(Compute)
   | unknown(SlotId)   // The slot gets any value of its kind.
   | release(SlotId)   // This slot and all later ones have gone out of scope.

@@ -87,9 +87,9 @@ type lowering struct {
 	firstLocal int // the first slot after the parameters and the results
 	steps      []Step
 	variables  map[types.Object]place
-	early      map[ast.Expr]value // what evaluateEarly has done
-	sooner     map[ast.Expr]value // a read's operands, as they were before a later call
-	previewed  ast.Expr           // the read whose operands are being put there
+	early      map[ast.Expr]value   // what evaluateEarly has done
+	sooner     map[ast.Expr][]value // a read's operands, as they were before later calls
+	previewed  ast.Expr             // the read or the slice whose operands are being taken sooner
 
 	hasLateCode    bool // Something may run after a return.
 	iteratorDepth  int
@@ -126,7 +126,7 @@ func (w *whole) lower(function *usage.Function) Function {
 
 	l := &lowering{
 		whole: w, names: function.Scope, variables: map[types.Object]place{}, gotos: map[types.Object]int{},
-		early: map[ast.Expr]value{}, sooner: map[ast.Expr]value{},
+		early: map[ast.Expr]value{}, sooner: map[ast.Expr][]value{},
 	}
 	l.exit = l.label()
 	for _, variable := range function.Captures {
@@ -1199,14 +1199,19 @@ func (l *lowering) index(e *ast.IndexExpr) place {
 }
 
 func (l *lowering) slice(e *ast.SliceExpr) value {
+	l.evaluateEarly(e.X, e.Low)
+	low := l.boundBefore(e, e.Low, e.High, e.Max)
+	l.evaluateEarly(e.X, e.Low, e.High)
+	high := l.boundBefore(e, e.High, e.Max)
 	l.evaluateEarly(e.X, e.Low, e.High, e.Max)
+
 	address, length := l.sequence(e.X)
 	from, to, end := number(0), Operand(nil), length
 	if e.Low != nil {
-		from = l.integer(e.Low)
+		from = l.bound(e.Low, low)
 	}
 	if e.High != nil {
-		end = l.integer(e.High)
+		end = l.bound(e.High, high)
 		to = end
 	}
 
@@ -1219,6 +1224,25 @@ func (l *lowering) slice(e *ast.SliceExpr) value {
 		l.read(e, length, end, l.integer(e.Max))
 	}
 	return value{address, piece}
+}
+
+// boundBefore takes a slice's bound before the calls in its later ones, as Go's compiler does unless
+// it's a plain name. It returns nil if they can't change it.
+func (l *lowering) boundBefore(slice, bound ast.Expr, later ...ast.Expr) (sooner Operand) {
+	hasEffects := func(e ast.Expr) bool { return e != nil && l.spell(e) == "" }
+	if bound != nil && slices.ContainsFunc(later, hasEffects) && l.preview(slice, func() { sooner = l.integer(bound) }) {
+		return sooner
+	}
+	return nil
+}
+
+// bound gives what a slice's bound is now, or else what it was sooner.
+func (l *lowering) bound(e ast.Expr, sooner Operand) Operand {
+	now := l.integer(e)
+	if slot, isSlot := now.(OperandSlot); isSlot && sooner != nil {
+		l.emit(StepMayAssign{Assign{Into: slot.Value, From: sooner}})
+	}
+	return now
 }
 
 // ---- Expressions ----
@@ -1382,33 +1406,39 @@ func (l *lowering) hasGivenCall(e ast.Expr) bool {
 // previewBefore notes the operands of the reads that stand before a call, and returns the other reads.
 // Go may make those before the call after all, as it does in a map's literal.
 func (l *lowering) previewBefore(call ast.Expr, reads []ast.Expr) (others []ast.Expr) {
-	isLoad := func(step Step) bool { _, is := step.(StepLoad); return is }
 	for _, read := range reads {
 		if read.End() > call.Pos() {
 			others = append(others, read)
-			continue
-		}
-		start := len(l.steps)
-		l.previewed = read
-		l.place(read)
-		l.previewed = nil
-		if !slices.ContainsFunc(l.steps[start:], isLoad) { // No call can change them.
-			l.steps = l.steps[:start]
+		} else if !l.preview(read, func() { l.place(read) }) {
 			delete(l.sooner, read)
 		}
 	}
 	return others
 }
 
+// preview lowers operands of e ahead of their turn, and makes none of their reads. If no call could
+// change them, it takes its steps back and returns false.
+func (l *lowering) preview(e ast.Expr, lower func()) bool {
+	start := len(l.steps)
+	l.previewed = e
+	lower()
+	l.previewed = nil
+	hasLoad := slices.ContainsFunc(l.steps[start:], func(step Step) bool { _, is := step.(StepLoad); return is })
+	if !hasLoad {
+		l.steps = l.steps[:start]
+	}
+	return hasLoad
+}
+
 // atEitherTime makes a read with the operands that it has now, or with those that were noted sooner.
 func (l *lowering) atEitherTime(e ast.Expr, operands value, read func(value)) {
 	if l.previewed != nil {
 		if l.previewed == e {
-			l.sooner[e] = operands
+			l.sooner[e] = append(l.sooner[e], operands)
 		}
 		return
 	}
-	if sooner, is := l.sooner[e]; is {
+	for _, sooner := range l.sooner[e] {
 		operands = l.snapshot(operands)
 		either := func(ifTrue, ifFalse int) { l.emit(StepFork{ifTrue}); l.emit(StepJump{ifFalse}) }
 		l.choose(either, func() {}, func() {

@@ -333,3 +333,10 @@ test "a slice's start may be taken before a call in its end" with scenarios {
       """,
   }
 }
+
+test "such a slice has to be covered at both times, but a call that changes nothing costs nothing" {
+  helpers = ` }; func (r *reader) back() int { r.at = 0; return 4 }; func four() int { return 4`
+  expect uncovered_in(`if len(b) > 3 { r.at = 5; _ = b[r.at:r.back()] }` + helpers)
+    == ["b[r.at:r.back()] ends_before"]
+  expect uncovered_in(`if len(b) > 3 { r.at = 0; _ = b[r.at:four()][3]; r.back() }` + helpers) == []
+}

@@ -27,6 +27,7 @@ import ./symbols { Details, Limit, Operation, Symbols, range_of_kind }
 
 // Paths are followed one by one until there are more than this, and are then merged.
 const max_paths = 8
+const max_paths_in_expression = 4 * max_paths
 
 data Walk {
   program: read Program,
@@ -100,6 +101,7 @@ fn Walk.follow(edit self, from: Size, to: Size, take states: List<State>) -> Lis
       :statement(_) => {}
       :skippable(_) => @has_met_part = true
       :assign(assign) => for edit state in states { @assign(assign, edit state) }
+      :may_assign(assign) => states = @may_assign(assign, states)
       :compute(compute) => for edit state in states { @compute(compute, edit state) }
       :unknown(slot) => for edit state in states { _ = @set_unknown(slot, edit state) }
       :release(first) => for edit state in states { state.release(first) }
@@ -159,7 +161,7 @@ fn Walk.arrive(
   for source in take sources { all.append(source) }
   merge.thin(
     all,
-    if is_meeting { max_paths } else { 4 * max_paths },
+    if is_meeting { max_paths } else { max_paths_in_expression },
     @function.slots,
     edit @symbols,
   )
@@ -172,6 +174,19 @@ fn Walk.send(edit self, label: Label, take states: List<State>) {
 fn Walk.assign(edit self, assign: Assign, edit state: State) {
   state.values[:slot(assign.into)] =
     @stored(assign.from, @function.slots[assign.into].kind, edit state)
+}
+
+// A path only parts in two if that would change the slot.
+fn Walk.may_assign(edit self, assign: Assign, take states: List<State>) -> List<State> {
+  var changed = List<State>()
+  for edit state in states {
+    if @value(assign.from, edit state) == @slot_value(assign.into, edit state) { continue }
+    var other = copy state
+    @assign(assign, edit other)
+    changed.push(other)
+  }
+
+  merge.thin(states + changed, max_paths_in_expression, @function.slots, edit @symbols)
 }
 
 fn Walk.compute(edit self, compute: Compute, edit state: State) {
