@@ -263,3 +263,67 @@ test "a module that I require may be below my own" with scenarios {
 
   expect size_used(files, "--deps deps .") == 1
 }
+
+const kind = """
+  package wire
+
+  import "IMPORT"
+
+  func Kind(b []byte) byte \{
+  \tif len(b) < NAME.HeaderSize \{
+  \t\treturn 0
+  \t}
+  \treturn b[7]
+  }
+  """
+
+test "code with no go.mod doesn't get the version that another module requires" with scenarios {
+  files: List<File> = [
+    ("go.mod", "module example.com/cam\n\ngo 1.22\n\nrequire github.com/acme/mp4 v1.1.0\n"),
+    ("cache/github.com/acme/mp4@v1.0.0/h.go", "package mp4\n\nconst HeaderSize = 8\n"),
+    ("cache/github.com/acme/mp4@v1.1.0/h.go", "package mp4\n\nconst HeaderSize = 4\n"),
+    (
+      "internal/tools/go.mod",
+      "module example.com/cam/internal/tools\n\ngo 1.22\n\nrequire github.com/acme/mp4 v1.0.0\n",
+    ),
+    ("internal/wire/a.go", kind.replace("IMPORT", "github.com/acme/mp4").replace("NAME", "mp4")),
+  ]
+
+  expect run_on(files, "--deps cache internal") == CommandResult {
+    exit_code: 1,
+    stdout: """
+      internal/wire/a.go:5:6: Kind needs 8 bytes of b
+      internal/wire/a.go:9:9: uncovered: b[7] can be 8 bytes short
+      internal/wire/a.go:9:2: fix: to protect the read above, before this statement, reject the record if len(b) < 8
+      Checked 1 file, and found 1 uncovered read.
+
+      """,
+    stderr: "shortrec: warning: package github.com/acme/mp4 wasn't given, "
+      + "so what its functions need isn't known\n",
+  }
+}
+
+test "nor does it get a package from what may be another copy of its module" with scenarios {
+  var files = List<File>()
+  for (folder, size) in [("new", 4), ("old", 8)] {
+    files.extend([
+      ("{folder}/go.mod", go_mod.1),
+      ("{folder}/hdr/h.go", "package hdr\n\nconst HeaderSize = {size}\n"),
+      ("{folder}/wire/a.go", kind.replace("IMPORT", "example.com/cam/hdr").replace("NAME", "hdr")),
+    ])
+  }
+
+  expect run_on(files, "new/wire old") == CommandResult {
+    exit_code: 1,
+    stdout: """
+      new/wire/a.go:5:6: Kind needs 8 bytes of b
+      new/wire/a.go:9:9: uncovered: b[7] can be 8 bytes short
+      new/wire/a.go:9:2: fix: to protect the read above, before this statement, reject the record if len(b) < 8
+      old/wire/a.go:5:6: Kind needs 8 bytes of b, and makes its own checks
+      Checked 3 files, and found 1 uncovered read.
+
+      """,
+    stderr: "shortrec: warning: package example.com/cam/hdr wasn't given, "
+      + "so what its functions need isn't known\n",
+  }
+}
