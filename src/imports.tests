@@ -327,3 +327,53 @@ test "nor does it get a package from what may be another copy of its module" wit
       + "so what its functions need isn't known\n",
   }
 }
+
+// Only my own choice has a size of 4. The other module's has 8, and may come before or after mine.
+test "my code gets its own choice of a package or none, whatever else is given" with scenarios {
+  (other, other_name) = (each("a", "z"), each("example.com/cam", "example.com/tools"))
+  wanted = each("acme.io/wire", "example.com/cam/wire")
+  by_way_of = each("", "vendored.io/box", "cached.io/box")
+  is_shared = each(false, true)
+  (mine, is_required) = each(("m/app", true), ("m", true), ("m", false))
+
+  imported = if by_way_of == "" { wanted } else { by_way_of }
+  box = "package wire; import inner \"{wanted}\"; const Size = inner.Size"
+  requires_box = "require cached.io/box v1.0.0"
+  files: List<File> = [
+    (
+      "m/go.mod",
+      "{go_mod.1}{requires_box}\n{if is_required { "require acme.io/wire v1.1.0" } else { "" }}",
+    ),
+    ("m/app/trip.go", sized_by(imported).1),
+    wire_in("m/wire", 4),
+    ("{other}/go.mod", "module {other_name}\n{requires_box}\nrequire acme.io/wire v1.0.0"),
+    ("{other}/use.go", "package other; import _ \"{if is_shared { imported } else { "io" }}\""),
+    wire_in("{other}/wire", 8),
+    wire_in("deps/acme.io/wire@v1.0.0", 8),
+    wire_in("deps/acme.io/wire@v1.1.0", 4),
+    ("deps/vendored.io/box/box.go", box),
+    ("deps/cached.io/box@v1.0.0/box.go", box),
+  ]
+
+  expect size_used(files, "--deps deps {mine} {other}") is none | some(4)
+
+  // Beside nothing else, it gets just what its go.mod leads to.
+  is_found = mine == "m" and (is_required or wanted == "example.com/cam/wire")
+  expect size_used(files, "--deps deps {mine}") == if is_found { some(4) } else { none }
+}
+
+test "a vendor folder serves code with no go.mod, though another module has the package"
+    with scenarios {
+  files: List<File> = [
+    ("app/trip.go", sized_by("acme.io/box").1),
+    (
+      "vendor/acme.io/box/box.go",
+      `package wire; import inner "acme.io/wire"; const Size = inner.Size`,
+    ),
+    wire_in("vendor/acme.io/wire", 2),
+    ("fork/go.mod", "module acme.io/wire"),
+    wire_in("fork", 1),
+  ]
+
+  expect size_used(files, "--deps vendor app {each("", "fork")}".trim()) == 2
+}
