@@ -24,10 +24,10 @@ func ReadFiles(files []SourceFile, find func(Import) (Dependency, error)) (Progr
 
 func ReadFilesWithRoot(files []SourceFile, goRoot string, find func(Import) (Dependency, error)) (Program, error) {
 	var stopped error
-	source := load.Read(byPath(files), goRoot, func(name, module string) (map[string][]byte, bool) {
+	source := load.Read(byPath(files), goRoot, func(name, module, moduleFile string) (map[string][]byte, bool) {
 		var found Dependency
 		if stopped == nil {
-			found, stopped = find(Import{Path: name, Module: module})
+			found, stopped = find(Import{Path: name, Module: module, ModuleFile: moduleFile})
 		}
 		return byPath(found.Files), found.IsTrusted
 	})

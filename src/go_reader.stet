@@ -9,7 +9,11 @@ pub data SourceFile { path: Text, contents: List<u8> }
 // An import that neither the given code nor the standard library has.
 pub data Import {
   path: Text,
-  module: Text,  // the importer's own, or "" if it isn't in one that was given
+
+  // The given module whose code has the import, or leads to the dependency that has it. Both are ""
+  // if that code's go.mod wasn't given.
+  module: Text,
+  module_file: Text,
 }
 
 // It has no files if it wasn't found.

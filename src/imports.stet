@@ -4,12 +4,12 @@ import ./go_reader { Import }
 // Whether an import path is this one or below it, by whole names.
 pub fn is_within(path: Str, top: Str) -> Bool { path == top or path.starts_with(top + "/") }
 
-pub data Requirement { module: Text, version: Text }
+pub data Requirement { module: Text, version: Text, file: Text }
 
 // What all the given module files say, taken together.
 pub data Modules { required: List<Requirement> = [], replaced: List<Text> = [] }
 
-pub fn Modules.add(edit self, go_mod: Str) {
+pub fn Modules.add(edit self, file: Str, go_mod: Str) {
   var block = ""
   for whole in go_mod.lines() {
     line = whole.cut_text("//").0.trim()
@@ -19,7 +19,7 @@ pub fn Modules.add(edit self, go_mod: Str) {
       block = ""
     } else {
       match "{block} {line}".words().map(word => Text(word.trim_chars(quotes))) {
-        ["require", module, version] => @required.push(Requirement { module, version })
+        ["require", module, version] => @required.push(Requirement { module, version, file })
         ["replace", module, ..] => @replaced.push(module)
         else => {}
       }
@@ -29,26 +29,34 @@ pub fn Modules.add(edit self, go_mod: Str) {
 
 const quotes = ascii_set("\"`")
 
-// Returns the module in a cache that an import has to come from, or none if no copy will do.
-fn Modules.cached(self, path: Str) -> Requirement? {
-  // The harm that must never happen: a module of mine asks for something other than this copy.
+// Returns the module in a cache that an import has to come from, or none if no copy will do. It's
+// for the code whose go.mod is this file.
+fn Modules.cached(self, path: Str, file: Str) -> Requirement? {
+  // The harm that must never happen: code gets a version that its own go.mod didn't choose, or that
+  // another of my modules disputes.
   claim if result is some(used) {
-    @required.has(used) and not @replaced.has(used.module) and every other in @required {
-      if other.module == used.module { other.version == used.version }
-    }
+    @required.has(used)
+      and used.file == file
+      and not @replaced.has(used.module)
+      and every other in @required {
+        if other.module == used.module { other.version == used.version }
+      }
   }
 
   claim if result is some(used) {
     is_within(path, used.module) and every other in @required {
-      if is_within(path, other.module) { other.module.size <= used.module.size }
+      if other.file == file and is_within(path, other.module) {
+        other.module.size <= used.module.size
+      }
     }
   }
 
   // Only a doubt about the longest match keeps a required module from being used.
   claim every own in @required {
-    if result is none and is_within(path, own.module) {
+    if result is none and own.file == file and is_within(path, own.module) {
       any doubted in @required {
-        is_within(path, doubted.module)
+        doubted.file == file
+          and is_within(path, doubted.module)
           and doubted.module.size >= own.module.size
           and (@replaced.has(doubted.module) or any other in @required {
             other.module == doubted.module and other.version != doubted.version
@@ -57,10 +65,15 @@ fn Modules.cached(self, path: Str) -> Requirement? {
     }
   }
 
-  longest = try @required.filter(own => is_within(path, own.module)).max_by(own => own.module.size)
+  longest = try @matching(path, file).max_by(own => own.module.size)
   is_disputed =
     @required.any(own => own.module == longest.module and own.version != longest.version)
   if is_disputed or @replaced.has(longest.module) { none } else { longest }
+}
+
+// Returns the modules that a go.mod requires and that may have this package.
+fn Modules.matching(self, path: Str, file: Str) -> List<Requirement> {
+  @required.filter(own => own.file == file and is_within(path, own.module))
 }
 
 // A cache may be on a disk that can't tell capitals from small letters.
@@ -74,12 +87,11 @@ pub fn Modules.places(self, wanted: Import) -> List<Text> {
   if wanted.path.contains("@") { return [] }
 
   // A folder could only have another copy of the importer's own module.
-  is_in_inner_module = @required.any(
-    own => is_within(wanted.path, own.module) and own.module.size > wanted.module.size
-  )
+  is_in_inner_module =
+    @matching(wanted.path, wanted.module_file).any(own => own.module.size > wanted.module.size)
   if is_within(wanted.path, wanted.module) and not is_in_inner_module { return [] }
 
-  used = @cached(wanted.path) else return [wanted.path]
+  used = @cached(wanted.path, wanted.module_file) else return [wanted.path]
   below = wanted.path.trim_prefix(used.module)
   [wanted.path, "{escaped(used.module)}@{escaped(used.version)}{below}"]
 }

@@ -332,27 +332,28 @@ test "nor does it get a package from what may be another copy of its module" wit
 test "my code gets its own choice of a package or none, whatever else is given" with scenarios {
   (other, other_name) = (each("a", "z"), each("example.com/cam", "example.com/tools"))
   wanted = each("acme.io/wire", "example.com/cam/wire")
-  by_way_of = each("", "vendored.io/box", "cached.io/box")
+  by_way_of = each("", "vendored.io/wire", "cached.io/wire")
   is_shared = each(false, true)
   (mine, is_required) = each(("m/app", true), ("m", true), ("m", false))
 
   imported = if by_way_of == "" { wanted } else { by_way_of }
-  box = "package wire; import inner \"{wanted}\"; const Size = inner.Size"
-  requires_box = "require cached.io/box v1.0.0"
+  size = if by_way_of == "" { "Size" } else { "Size()" }
+  box = "package wire; import inner \"{wanted}\"; func Size() int \{ return inner.Size }"
+  requires_box = "require cached.io/wire v1.0.0"
   files: List<File> = [
     (
       "m/go.mod",
       "{go_mod.1}{requires_box}\n{if is_required { "require acme.io/wire v1.1.0" } else { "" }}",
     ),
-    ("m/app/trip.go", sized_by(imported).1),
+    ("m/app/trip.go", sized_by(imported).1.replace("Size", size)),
     wire_in("m/wire", 4),
     ("{other}/go.mod", "module {other_name}\n{requires_box}\nrequire acme.io/wire v1.0.0"),
-    ("{other}/use.go", "package other; import _ \"{if is_shared { imported } else { "io" }}\""),
+    ("{other}/use.go", "package other; import _ \"{if is_shared { imported } else { "unsafe" }}\""),
     wire_in("{other}/wire", 8),
     wire_in("deps/acme.io/wire@v1.0.0", 8),
     wire_in("deps/acme.io/wire@v1.1.0", 4),
-    ("deps/vendored.io/box/box.go", box),
-    ("deps/cached.io/box@v1.0.0/box.go", box),
+    ("deps/vendored.io/wire/box.go", box),
+    ("deps/cached.io/wire@v1.0.0/box.go", box),
   ]
 
   expect size_used(files, "--deps deps {mine} {other}") is none | some(4)

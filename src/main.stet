@@ -152,7 +152,7 @@ fn read_program(options: Options) -> Program {
   files = named + found
   var modules = Modules {}
   for file in files {
-    if is_module_file(file.path) { modules.add(file.contents.utf8_lossy()) }
+    if is_module_file(file.path) { modules.add(file.path, file.contents.utf8_lossy()) }
   }
 
   go_root = settings.path("GOROOT")

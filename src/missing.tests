@@ -16,6 +16,7 @@ const sd = """
 fn uncovered_lines(lines: [Text], is_sd_given: Bool) -> Set<Int> {
   header = `package trip; import ("encoding/binary"; "unsafe"; "example.com/sd"); `
   var files: List<SourceFile> = [
+    SourceFile { path: "go.mod", contents: concat(["module example.com/cam"]) },
     SourceFile { path: "t.go", contents: concat([header, lines.join("\n")]) },
   ]
 

@@ -11,16 +11,15 @@ import (
 )
 
 // A Finder returns the contents of a dependency's files by their paths, or none if it isn't found.
-// It takes an import path, and the module that the importer is in, if that was given.
-type Finder func(name, module string) (sources map[string][]byte, isTrusted bool)
+// It takes an import path, and the name and the go.mod of the module that it's for, if that was given.
+type Finder func(name, module, moduleFile string) (sources map[string][]byte, isTrusted bool)
 
 // findDependency reads a package when it's first imported, and returns its folder, or "".
-func (p *Program) findDependency(name, importer string) string {
-	root, _ := p.moduleOf(importer)
-	wanted := [2]string{name, p.modules[root]}
+func (p *Program) findDependency(name string, own module) string {
+	wanted := [2]string{name, own.file}
 	folder, isKnown := p.lookedUp[wanted]
 	if !isKnown {
-		folder = p.addDependency(p.find(name, p.modules[root]))
+		folder = p.addDependency(p.find(name, own.name, own.file))
 		p.lookedUp[wanted] = folder
 	}
 	return folder
@@ -44,11 +43,12 @@ func (p *Program) addDependency(sources map[string][]byte, isTrusted bool) (fold
 	return folder
 }
 
-// addDependencyFiles puts them after the given ones, in order of path. It leaves out the trusted.
+// addDependencyFiles puts them after the given ones, in order of path. It leaves out the trusted,
+// and those that no import led to in the end.
 func (p *Program) addDependencyFiles() {
 	p.GivenCount = len(p.Files)
 	for folder := range p.dependencies {
-		if !p.trusted[folder] {
+		if !p.trusted[folder] && p.packages[folder] != nil {
 			p.Files = append(p.Files, p.folders[folder]...)
 		}
 	}

@@ -28,8 +28,9 @@ type Program struct {
 
 	library      *library
 	folders      map[string][]*ast.File
-	modules      map[string]string   // from a folder to the module that its go.mod names
-	byImportPath map[string][]string // the folders of the packages that are in modules
+	modules      map[string]module         // by the folder of its go.mod
+	byImportPath map[string][]string       // the folders of the packages that are in modules
+	destinations map[[2]string]destination // by the importer's folder and the import path
 	packages     map[string]*types.Package
 	missing      map[string]string // why each import can't be followed
 
@@ -52,7 +53,8 @@ func Read(sources map[string][]byte, goRoot string, find Finder) *Program {
 		},
 		Positions:    token.NewFileSet(),
 		folders:      map[string][]*ast.File{},
-		modules:      map[string]string{},
+		modules:      map[string]module{},
+		destinations: map[[2]string]destination{},
 		byImportPath: map[string][]string{},
 		packages:     map[string]*types.Package{},
 		missing:      map[string]string{},
@@ -75,21 +77,25 @@ func Read(sources map[string][]byte, goRoot string, find Finder) *Program {
 		}
 		seen[path.Clean(name)] = sources[name]
 		if path.Base(name) == "go.mod" {
-			p.modules[path.Dir(name)] = modulePath(sources[name])
+			p.modules[path.Dir(name)] = module{modulePath(sources[name]), name}
 		} else if isBuilt(name, sources[name]) {
 			p.Files = append(p.Files, p.parse(name, sources[name]))
 		} else {
 			p.Warnings = append(p.Warnings, name+" wasn't checked, as Go wouldn't build it here")
 		}
 	}
-	if len(p.Errors) > 0 {
+	given := slices.Sorted(maps.Keys(p.folders))
+	if len(p.Errors) == 0 {
+		p.findImportPaths()
+		p.followImports(given)
+	}
+	if len(p.Errors) > 0 { // Syntax errors say all that's needed.
 		return p
 	}
 	if len(p.Files) == 0 {
 		p.Errors = []string{"there are no Go files to check"}
 	}
-	p.findImportPaths()
-	for _, folder := range slices.Sorted(maps.Keys(p.folders)) {
+	for _, folder := range given {
 		p.check(folder)
 	}
 	p.addDependencyFiles()
@@ -157,29 +163,21 @@ func (p *Program) check(folder string) *types.Package {
 const notGiven = "the package wasn't given"
 
 func (p *Program) importPackage(name, importer string) (*types.Package, error) {
-	folders := p.candidates(name, importer)
-	if len(folders) == 1 {
-		return p.importFolder(folders[0])
+	to := p.destinations[[2]string{importer, name}]
+	if p.trusted[to.folder] {
+		p.missing[name] = "is trusted"
+	}
+	if to.folder != "" {
+		return p.importFolder(to.folder)
 	}
 	if standard, err := p.library.importPackage(name); err == nil {
 		return standard, nil
 	}
-	if len(folders) > 1 {
+	p.missing[name] = "wasn't given"
+	if to.hasSeveral {
 		p.missing[name] = "was given more than once"
-		return nil, fmt.Errorf(notGiven)
 	}
-
-	errorCount := len(p.Errors)
-	folder := p.findDependency(name, importer)
-	if folder == "" {
-		p.missing[name] = "wasn't given"
-	} else if p.trusted[folder] {
-		p.missing[name] = "is trusted"
-	}
-	if folder == "" || len(p.Errors) > errorCount { // Its syntax errors say all that's needed.
-		return nil, fmt.Errorf(notGiven)
-	}
-	return p.importFolder(folder)
+	return nil, fmt.Errorf(notGiven)
 }
 
 func (p *Program) importFolder(folder string) (*types.Package, error) {
