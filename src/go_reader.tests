@@ -340,3 +340,29 @@ test "such a slice has to be covered at both times, but a call that changes noth
     == ["b[r.at:r.back()] ends_before"]
   expect uncovered_in(`if len(b) > 3 { r.at = 0; _ = b[r.at:four()][3]; r.back() }` + helpers) == []
 }
+
+test "a read is found in the third index of a slice that isn't of bytes" with scenarios {
+  source = """
+    package trip
+
+    var pool [256]int
+
+    func Points(b []byte) []int \{
+    \tif len(b) < 2 \{
+    \t\treturn nil
+    \t}
+    \treturn pool[:b[1]:b[2]]
+    }
+    """
+
+  expect run_on([("trip.go", source)], ".") == CommandResult {
+    exit_code: 1,
+    stdout: """
+      trip.go:5:6: Points needs 3 bytes of b
+      trip.go:9:20: uncovered: b[2] can be 1 byte short
+      trip.go:9:2: fix: to protect the read above, before this statement, reject the record if len(b) < 3
+      Checked 1 file, and found 1 uncovered read.
+
+      """,
+  }
+}
