@@ -2,7 +2,8 @@
 """Compares the checker with Go itself, on the corners of the language that random decoders miss.
 
 Each case is one line, which Go runs under its old rules for loop variables and under its new ones.
-If that panics for a read that's out of range, the line has to be reported.
+If that panics for a read that's out of range, the line has to be reported. If it has b[9], that's the
+read, and no other report will do.
 """
 import os
 import re
@@ -71,6 +72,39 @@ def sizes():
     yield "r.fill(); _ = make([]int, 256)[int(r.buf[0])+r.drain():r.fill()]"  # It's only short between the calls.
 
 
+# Each X is an operand that Go evaluates, for every kind of expression and statement that has one.
+OPERANDS = [
+    *(f"_ = {whole}[{bounds}]" for whole in ["b", "[]int{0}", "new([1]byte)", "new([1]int)", "[][]byte{b}", "[]struct{}{{}}"]
+      for bounds in ["X", "X:X", ":X:X", "X:X:X"]),
+    '_ = "a"[X]', '_ = "a"[X:X]', "_ = map[int]int{X: X}[X]", "_ = []int{X}[:]", "_ = [1]int{X}", "_ = pair{X, X}.a",
+    "_ = &pair{a: X}", "_ = []*pair{{X, X}}", "_ = *[]*int{new(int)}[X]", "_ = &[]int{0}[X]", "_ = -X + ^X", "_ = X << X",
+    "_ = X < X", "_ = !(X == 0 && X == 1 || X == 0)", "_ = float64(X) * float64(X)", "_ = complex(float64(X), float64(X))",
+    "_ = string(rune(X)) + string(rune(X))", "_ = []rune(string(rune(X)))", "_ = any(X) == any(X)", "_, _ = any(X).(int)",
+    "_ = []error{nil}[X] == nil", "_ = nil == []error{nil}[X]", "_ = [1]int([]int{X})", "_ = make([]int, X, X)",
+    "_ = make([]byte, X, X)", "_ = make(map[int]int, X)", "_ = make(chan int, X)", "_ = append([]int{X}, X, X)",
+    "_ = append([]int{X}, []int{X}...)", "copy([]int{X}, []int{X})", "_ = len([]int{X}) + cap([]int{X})", "_ = min(X, X, X)",
+    "_ = max(float64(X), float64(X))", "clear([]int{X})", "delete(map[int]int{}, X)", "panic(X)", "fmt.Sprint(X, X)",
+    "_ = time.Duration(X).Round(time.Duration(X))", "[]net.IP{nil}[X].UnmarshalText(make([]byte, X))", "[]*reader{r}[X].move(X)",
+    "_ = []*reader{r}[X].move", "(*reader).move([]*reader{r}[X], X)", "[]func(...int){func(...int) {}}[X](X, X)",
+    "f := func(int, ...int) {}; f(X, X)", "defer []func(int){func(int) {}}[X](X)", "go []func(int){func(int) {}}[X](X)",
+    "var _, _ = X, X", "s := []int{0}; s[X], s[X] = X, X", "s := []int{0}; s[X] += X", "s := []int{0}; s[X]++",
+    "m := map[int]int{}; m[X] = X", "c := []chan int{make(chan int, 1)}; c[X] <- X; <-c[X]", "close([]chan int{make(chan int)}[X])",
+    "c := []chan int{nil}; select { case c[X] <- X: case <-c[X]: default: }", "if _ = X; X == 1 {} else if X == 0 {}",
+    "for _ = X; X == 0 && r.at == 0; r.at += 1 + X {}", "for range make([]int, X) {}", "s := []int{0}; for s[X], s[X] = range []int{X} {}",
+    "for range (map[int]int{X: 0}) {}", "switch _ = X; X { case 1 + X, 2 + X: }", "switch { case X == 1, X == 2: }",
+    "switch _ = X; any(X).(type) {}", "func() (int, int) { return X, X }()",
+]
+
+
+def operands():
+    """One operand at a time reads past the end, and the rest are 0."""
+    for statement in OPERANDS:
+        first, *rest = statement.split("X")
+        for chosen in range(len(rest)):
+            filled = "".join(("int(b[9])" if at == chosen else "zero") + text for at, text in enumerate(rest))
+            yield f"if len(b) < 4 {{ return }}; zero := 0; _ = zero; {first}{filled}"
+
+
 def assignments():
     """The targets' indexes are worked out before any of them is stored to."""
     for targets in ["at, b[at]", "r.at, b[r.at]", "*p, b[at]"]:
@@ -128,7 +162,7 @@ def library_methods():
                f"func show#[T interface {{ ~{core}; fmt.Stringer }}](t T) {{ _ = t.String()")
 
 
-bodies = [*orders(), *sizes(), *assignments(), *conversions(), *loop_variables(), *library_methods()]
+bodies = [*orders(), *sizes(), *operands(), *assignments(), *conversions(), *loop_variables(), *library_methods()]
 lines, cases = PRELUDE.split("\n"), {}
 for body in bodies:
     line = len(lines) + 1
@@ -149,8 +183,10 @@ for version in ["1.21", "1.23"]:
     assert result.returncode == 1, result.stderr
 
     panicked = {int(line) for line in run.stdout.split()}
-    reported = {int(line) for line in re.findall(r"^cases.go:(\d+):\d+: uncovered", result.stdout, re.M)}
+    reads = re.findall(r"^cases.go:(\d+):\d+: uncovered: (.*?) can ", result.stdout, re.M)
+    reported = {int(line) for line, read in reads if read == "b[9]" or "b[9]" not in lines[int(line) - 1]}
     missed = [cases[line] for line in sorted(panicked - reported)]
     assert not missed, f"these {len(missed)} panic in Go {version}, and weren't reported:\n" + "\n".join(missed)
+    assert all(line in panicked for line in cases if "int(b[9])" in cases[line]), "an operand wasn't evaluated"
     assert len(panicked) > len(cases) / 3, "too few cases panicked to show anything"
     print(f"Go {version}: {len(panicked)} of {len(cases)} cases panicked, and all were reported")
