@@ -1217,6 +1217,9 @@ func (l *lowering) slice(e *ast.SliceExpr) value {
 
 	address = l.advance(address, from, layout.Element(l.TypeOf(e.X)))
 	if !layout.MayBeBytes(l.TypeOf(e.X)) {
+		if e.Max != nil { // It may have reads of its own.
+			l.integer(e.Max)
+		}
 		return value{address, l.compute(KindLength, OperatorSubtract, end, from)}
 	}
 	piece := l.read(e, length, from, to)
