@@ -1,5 +1,7 @@
+import server/scenarios { CommandResult }
 import ./check
 import ./go_reader { SourceFile }
+import ./projects { run_on }
 import ./report
 import ./samples { read_alone, report_lines, uncovered }
 
@@ -212,4 +214,39 @@ test "a suggested check compiles and protects its run, or else says which name i
 test "a check may use a variable that's named len, so long as it doesn't call len" {
   expect checks_for("var name [16]byte; len := uint8(n); if n > 0 \{ _ = name[:len] }")
     == ["16 < int(len)"]
+}
+
+test "a check goes by the capped size" with scenarios {
+  source = """
+    package trip
+
+    func Name(b []byte) []byte \{
+    \tif len(b) < 1 \{
+    \t\treturn nil
+    \t}
+    \treturn b[1 : 1+min(int(b[0]), 32)]
+    }
+
+    func Road(b []byte) []byte \{
+    \tif len(b) < 1 \{
+    \t\treturn nil
+    \t}
+    \tif len(b) < min(int(b[0]), 32)+1 \{
+    \t\treturn nil
+    \t}
+    \treturn b[1 : 1+min(int(b[0]), 32)]
+    }
+    """
+
+  expect run_on([("trip.go", source)], ".") == CommandResult {
+    exit_code: 1,
+    stdout: """
+      trip.go:3:6: Name needs 33 bytes of b plus a varying number
+      trip.go:7:9: uncovered: b[1:1 + min(int(b[0]), 32)] can be 32 bytes short
+      trip.go:7:2: fix: to protect the read above, before this statement, reject the record if len(b) < min(int(b[0]), 32)+1
+      trip.go:10:6: Road needs 33 bytes of b plus a varying number, and makes its own checks
+      Checked 1 file, and found 1 uncovered read.
+
+      """,
+  }
 }
