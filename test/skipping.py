@@ -1,5 +1,5 @@
 #!/usr/bin/env python3
-"""Has Go judge the checks that are suggested around && and ||: skipping.py [SEED [DECODERS]].
+"""Has Go judge the checks that are suggested around &&, || and capped sizes: skipping.py [SEED [DECODERS]].
 
 In these random decoders, only && and || can keep a read from happening. So once the suggested checks
 are added, a decoder has to reject exactly the records that it used to panic for.
@@ -52,6 +52,9 @@ PRELUDE = """package main
 type reader struct { buf []byte }
 func (r *reader) skip() bool { r.buf = r.buf[2:]; return true }
 func both(a, b bool) bool { return a == b }
+func least(a, b int) int { if a < b { return a }; return b }
+func most(a, b int) int { return max(a, b) }
+func clamped(n int) int { if n < 2 { return 2 }; return min(n, 7) }
 func reject() bool { panic("rejected") }""".split("\n")
 
 PARAMETERS = "b []byte, kind byte, level float64, r, q *reader"
@@ -93,6 +96,25 @@ def decoder(number):
     return function(inner, []) + function(outer, [inner]) + main
 
 
+def size(depth=2):
+    if depth == 0:
+        return pick("4*int(b[0])", "int(b[1]*5)", "int(kind)*6", "int(kind)", "len(b)", "len(r.buf)", "int(min(b[2], 1))*9")
+    inner = lambda: size(random.randrange(depth))
+    either = lambda: pick(inner, inner, str(random.randrange(1, 9)))
+    return pick(
+        *[lambda: f"min({inner()}, {either()})"] * 8, *[lambda: f"max({either()}, {inner()})"] * 4,
+        lambda: f"min({either()}, {inner()}, {either()})", lambda: f"{inner()} + {either()}",
+        lambda: f"{pick('least', 'most')}({inner()}, {either()})", lambda: pick(f"clamped({inner()})", "copy(make([]byte, 5), r.buf)"),
+    )
+
+
+def capped_decoder(number):
+    """It makes all its reads, but how far they go depends on the least or the most of several sizes."""
+    forms = ["_ = b[{}]", "_ = b[:{}]", "_ = b[1:1+{}]", "_ = b[{}:]", "_ = r.buf[{}:{}]", "_ = b[len(b)-({}):]", "{{ n := {}; _ = b[n] }}"]
+    body = [pick(*forms).format(size(), size()) for _ in range(random.randint(1, 2))]
+    return [f"func Decode{number}({PARAMETERS}) (ok bool) {{", f"if len(b) < {pick(0, 3)} {{ return }}", *body, "return", "}"]
+
+
 def check(lines):
     """Returns each fix as its line, its column and its advice."""
     with open("decoders.go", "w") as file:
@@ -109,8 +131,7 @@ def outcomes():
     return result.stdout.split()
 
 
-def main(seed=1, count=300):
-    random.seed(seed)
+def compare(decoder, count):
     lines, owners = list(PRELUDE), [None] * len(PRELUDE)
     for number in range(count):
         lines += decoder(number)
@@ -127,7 +148,7 @@ def main(seed=1, count=300):
         if test:
             added = f"if {test} {{ reject() }}; " if place.endswith("statement") else f"(!({test}) || reject()) && "
             checks[line, column] = checks.get((line, column), "") + added
-        elif advice.startswith("split"):
+        elif advice.startswith("split") or advice.startswith("no length check") and "." not in before[owners[line - 1]]:
             unfinished.add(owners[line - 1])
     for (line, column), added in sorted(checks.items(), reverse=True):
         lines[line - 1] = lines[line - 1][: column - 1] + added + lines[line - 1][column - 1 :]
@@ -144,6 +165,12 @@ def main(seed=1, count=300):
         assert not sources, f"with their checks, {len(sources)} of {count} decoders {harm}, such as:\n{min(sources, key=len)}"
     assert len(checks) > count and len(unfinished) < count / 4, "too few checks were suggested to show anything"
     print(f"{len(checks)} checks rejected only what would have panicked, and {len(unfinished)} decoders need splitting up")
+
+
+def main(seed=1, count=300):
+    random.seed(seed)
+    compare(decoder, count)
+    compare(capped_decoder, count)
 
 
 main(*map(int, sys.argv[1:]))
