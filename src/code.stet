@@ -54,6 +54,15 @@ pub type Operand = slot(SlotId) | constant(Int)
 pub data Assign { into: SlotId, from: Operand }
 pub data Compute { into: SlotId, operator: Operator, left: Operand, right: Operand }
 
+// `into` gets the lesser operand, or the greater.
+pub data Choice {
+  into: SlotId,
+  is_max: Bool,
+  left: Operand,
+  right: Operand,
+  is_written: Bool,  // It's a call of `min` or `max`, and not what `copy` returns.
+}
+
 // A piece of the source.
 pub data Site {
   position: Position,
@@ -132,6 +141,7 @@ pub type Step =
   | assign(Assign)
   | may_assign(Assign)  // The slot may also keep its value.
   | compute(Compute)
+  | choose(Choice)
   | unknown(SlotId)   // The slot gets any value of its kind.
   | release(SlotId)   // This slot and all later ones have gone out of scope.
   | allocate(SlotId)  // The slot gets the address of a new object.

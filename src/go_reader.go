@@ -1772,13 +1772,13 @@ func (l *lowering) builtin(name string, e *ast.CallExpr, t types.Type) value {
 		l.overwrite("", layout.ElementContents(layout.Element(t)))
 		return value{l.unknownPart(KindAddress), l.compute(KindLength, OperatorAdd, before, added)}
 	case name == "copy" && layout.Element(first) != nil:
-		count := l.extreme(KindInt, false, length(0), length(1))
+		count := l.extreme(name, KindInt, length(0), length(1))
 		l.overwrite("", layout.ElementContents(layout.Element(first)))
 		return value{count}
 	case (name == "min" || name == "max") && layout.NumberKind(t) != "":
 		best := l.integer(e.Args[0])
 		for _, next := range e.Args[1:] {
-			best = l.extreme(Kind(layout.NumberKind(t)), name == "max", best, l.integer(next))
+			best = l.extreme(name, Kind(layout.NumberKind(t)), best, l.integer(next))
 		}
 		return l.snapshot(value{best})
 	}
@@ -1792,15 +1792,11 @@ func (l *lowering) builtin(name string, e *ast.CallExpr, t types.Type) value {
 	return nil
 }
 
-func (l *lowering) extreme(kind Kind, isMax bool, a, b Operand) Operand {
-	result := value{l.slot(kind, "")}
-	test := func(ifTrue, ifFalse int) { l.branch(ComparisonLess, a, b, ifTrue, ifFalse) }
-	takeA, takeB := func() { l.assign(result, value{a}) }, func() { l.assign(result, value{b}) }
-	if isMax {
-		takeA, takeB = takeB, takeA
-	}
-	l.choose(test, takeA, takeB)
-	return result[0]
+// extreme gives what min, max or copy returns.
+func (l *lowering) extreme(builtin string, kind Kind, a, b Operand) Operand {
+	result := l.slot(kind, "")
+	l.emit(StepChoose{Choice{Into: slotOf(result), IsMax: builtin == "max", Left: a, Right: b, IsWritten: builtin != "copy"}})
+	return result
 }
 
 func (l *lowering) libraryCall(callee types.Object, e *ast.CallExpr, t types.Type) value {

@@ -110,10 +110,13 @@ fn limits_for(margin: Linear, symbols: Symbols) -> List<Linear> {
   wide.flat_map(term => [linear.of_symbol(term.symbol), room.minus(linear.of_symbol(term.symbol))])
 }
 
-// A uint64 may turn negative as an int, so `len(b) - size` is compared without converting it.
+// A uint64 may turn negative as an int, so `len(b) - size` is compared without converting it. One
+// that's capped can't, and gets no limits that would keep the other side from being negative.
 fn is_unsigned_limit(margin: Linear, symbols: Symbols) -> Bool {
-  (_, right) = spelling.sides(margin)
-  right.as_symbol() is some(symbol) and symbols.details[symbol].kind is :uint64
+  (left, right) = spelling.sides(margin)
+  right.as_symbol() is some(symbol)
+    and symbols.details[symbol].kind is :uint64
+    and (symbols.range_of(left).low >= 0 or not wide_terms(right, symbols).is_empty())
 }
 
 pub fn Guard.remedy(self, hidden: Hidden, symbols: Symbols) -> Remedy {

@@ -1,5 +1,6 @@
 // Writes sums as Go expressions of type int. Each function returns none if a symbol has no name.
-import ./code { Operator }
+import ./code { Kind, Operator }
+import ./extremes { Extreme }
 import ./linear { Linear, Symbol }
 import ./symbols { Operation, Symbols }
 
@@ -74,8 +75,9 @@ fn int_text(symbol: Symbol, symbols: Symbols) -> Text? {
 pub fn own_text(symbol: Symbol, symbols: Symbols) -> Text? {
   if symbols.names.get(symbol) is some(name) { return name }
   details = symbols.details[symbol]
-  :computed(operation) = details.origin else return none
   if details.depth > max_depth_shown or details.kind is :length | :address { return none }
+  if details.origin is :extreme(extreme) { return extreme_text(extreme, details.kind, symbols) }
+  :computed(operation) = details.origin else return none
 
   // Go works out constants as it compiles, and refuses those that overflow or divide by zero.
   if operation.right.as_constant() is some(number) {
@@ -118,6 +120,23 @@ fn operand_text(sum: Linear, operation: Operation, may_keep_type: Bool, symbols:
   } else {
     "{operation.kind}({text})"
   }
+}
+
+fn extreme_text(extreme: Extreme, kind: Kind, symbols: Symbols) -> Text? {
+  if not extreme.is_written { return none }
+  left = try argument_text(extreme.left, extreme.right, kind, symbols)
+  right = try argument_text(extreme.right, extreme.left, kind, symbols)
+  "{if extreme.is_max { "max" } else { "min" }}({left}, {right})"
+}
+
+fn argument_text(sum: Linear, other: Linear, kind: Kind, symbols: Symbols) -> Text? {
+  if kind is :int or sum.terms.is_empty() { return sum_text(sum, symbols) }
+  if sum.as_symbol() is some(symbol) and symbols.details[symbol].kind == kind {
+    text = try own_text(symbol, symbols)
+    return if other.terms.is_empty() { text } else { "{kind}({text})" }
+  }
+
+  "{kind}({try sum_text(sum, symbols)})"
 }
 
 table sign(operator: Operator) -> Str {

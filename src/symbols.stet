@@ -2,6 +2,7 @@
 // of the function's paths.
 import ./arithmetic { stands_for }
 import ./code { Kind, Operator, SlotId }
+import ./extremes { Extreme }
 import ./facts { Range, fits }
 import ./linear { Constant, Factor, Linear, Symbol, World }
 import ./memory { Cell }
@@ -13,6 +14,7 @@ pub type Origin =
   | loaded(Cell)         // what was in memory when the function was called
   | allocated            // the address of a new object
   | computed(Operation)  // a result that isn't a sum, or may have wrapped around
+  | extreme(Extreme)     // only while a check is worked out
   | passes               // how many times a loop has gone round
   | unknown
 

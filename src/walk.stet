@@ -8,10 +8,11 @@ import ./arithmetic
 import ./bounds { Demand, Piece }
 import ./check { Checked }
 import ./code {
-  Assign, Branch, Call, Compute, Function, HandOver, Kind, Label, Line, Load, Location, Operand,
-  Part, Program, Read, Site, Slot, SlotId, Statement, Store,
+  Assign, Branch, Call, Choice, Comparison, Compute, Function, HandOver, Kind, Label, Line, Load,
+  Location, Operand, Part, Program, Read, Site, Slot, SlotId, Statement, Store,
 }
 import ./conditions { Conditions, make_one_range, overlap }
+import ./extremes { Extreme }
 import ./facts { Range }
 import ./finding { Finding, Gap }
 import ./guard { Guard, Hidden, Remedy }
@@ -103,6 +104,7 @@ fn Walk.follow(edit self, from: Size, to: Size, take states: List<State>) -> Lis
       :assign(assign) => for edit state in states { @assign(assign, edit state) }
       :may_assign(assign) => states = @may_assign(assign, states)
       :compute(compute) => for edit state in states { @compute(compute, edit state) }
+      :choose(choice) => states = @choose(choice, states)
       :unknown(slot) => for edit state in states { _ = @set_unknown(slot, edit state) }
       :release(first) => for edit state in states { state.release(first) }
       :allocate(slot) => for edit state in states {
@@ -238,17 +240,69 @@ fn Walk.store(edit self, store: Store, edit state: State) {
 
 fn Walk.branch(edit self, branch: Branch, take states: List<State>) {
   for (outcome, label) in [(true, branch.if_true), (false, branch.if_false)] {
-    var taken = List<State>()
-    for edit state in states {
-      left = @value(branch.left, edit state)
-      right = @value(branch.right, edit state)
-      for conditions in ways(branch.comparison, left, right, outcome) {
-        if state.assuming(conditions, @symbols) is some(next) { taken.push(next) }
-      }
-    }
-
-    @send(label, taken)
+    @send(label, @paths_where(branch.comparison, branch.left, branch.right, outcome, edit states))
   }
+}
+
+fn Walk.paths_where(
+  edit self,
+  comparison: Comparison,
+  left: Operand,
+  right: Operand,
+  outcome: Bool,
+  edit states: List<State>,
+) -> List<State> {
+  var taken = List<State>()
+  for edit state in states {
+    for conditions in ways(
+      comparison,
+      @value(left, edit state),
+      @value(right, edit state),
+      outcome,
+    ) {
+      if state.assuming(conditions, @symbols) is some(next) { taken.push(next) }
+    }
+  }
+
+  taken
+}
+
+fn Walk.choose(edit self, choice: Choice, take states: List<State>) -> List<State> {
+  if @is_midway {
+    for edit state in states { @choose_by_symbol(choice, edit state) }
+    return states
+  }
+
+  all = @paths_of(choice, edit states)
+  if all.size <= max_paths_in_expression { return all }
+
+  // If the two new paths were merged, a check on `min(size, 32)` wouldn't cover its next use.
+  var fewer = merge.thin(states, max_paths, @function.slots, edit @symbols)
+  @paths_of(choice, edit fewer)
+}
+
+fn Walk.paths_of(edit self, choice: Choice, edit states: List<State>) -> List<State> {
+  var all = List<State>()
+  for is_less in [true, false] {
+    var taken = @paths_where(:less, choice.left, choice.right, is_less, edit states)
+    from = if is_less == choice.is_max { choice.right } else { choice.left }
+    for edit state in taken { @assign(Assign { into: choice.into, from }, edit state) }
+    all.append(taken)
+  }
+
+  all
+}
+
+fn Walk.choose_by_symbol(edit self, choice: Choice, edit state: State) {
+  extreme = Extreme {
+    is_max: choice.is_max,
+    left: @value(choice.left, edit state),
+    right: @value(choice.right, edit state),
+    is_written: choice.is_written,
+  }
+
+  state.values[:slot(choice.into)] =
+    extreme.value(@function.slots[choice.into].kind, edit state, edit @symbols)
 }
 
 fn Walk.value(edit self, operand: Operand, edit state: State) -> Linear {

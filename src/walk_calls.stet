@@ -75,7 +75,7 @@ fn Binding.value_of(edit self, symbol: Symbol, edit state: State, edit symbols: 
       right = @translate(operation.right, edit state, edit symbols)
       arithmetic.compute(Operation { ..operation, left, right }, edit state, edit symbols)
     }
-    :computed(_) | :passes | :unknown => {
+    :computed(_) | :extreme(_) | :passes | :unknown => {
       whole =
         details.slice.map(slice => @translate(linear.of_symbol(slice), edit state, edit symbols))
       slice = if whole is some(length) { symbols.slice_behind(length) } else { none }
@@ -238,13 +238,28 @@ fn Walk.call(edit self, at: Size, call: Call, take states: List<State>) -> List<
 
   var returned = List<State>()
   for edit state in states {
+    var ends = List<State>()
     for exit in summary.exits {
       binding = @bind(call, callee, edit state)
-      if @leave_by(exit, call, binding, copy state) is some(after) { returned.push(after) }
+      if @leave_by(exit, call, binding, copy state) is some(after) { ends.push(after) }
     }
+
+    if @is_midway { @unite_capped_results(call, edit ends) }
+    returned.append(ends)
   }
 
   returned
+}
+
+// A check mustn't ask for both a size and the cap that a helper puts on it.
+fn Walk.unite_capped_results(edit self, call: Call, edit ends: List<State>) {
+  for slot in call.results {
+    kind = @function.slots[slot].kind
+    if kind is :flag | :address | :length { continue }
+    values = ends.map(end => copy end.values[:slot(slot)])
+    capped = extremes.of_results(ends, values, kind, edit @symbols) else continue
+    for edit end in ends { end.values[:slot(slot)] = capped }
+  }
 }
 
 fn Walk.meets(edit self, assumptions: [Linear], call: Call, callee: Checked, state: State) -> Bool {

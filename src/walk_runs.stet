@@ -196,10 +196,11 @@ fn Walk.extended(edit self, guard: Guard, findings: [Finding], edit states: List
     // If the bounds may have wrapped around, so may those that seem to be covered.
     has_wrapped = is_huge and (all + failed).any(margin => @symbols.unwrapped(margin) != margin)
     margins = if has_wrapped { all + failed } else { failed }
-    if not wider.add(margins.map(margin => @symbols.unwrapped(margin)), may_overflow, @symbols) {
-      return none
-    }
+    sums = margins.map(margin => @symbols.unwrapped(margin))
+    plain = sums.flat_map(sum => extremes.spelled_out(sum, @symbols))
 
+    // A number may also be huge once it's out of the `min` that had capped it.
+    if not wider.add(plain, may_overflow or plain != sums, @symbols) { return none }
     if has_wrapped and not wider.rule_out_wrapping(margins, @symbols) { return none }
   }
 

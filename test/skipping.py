@@ -5,6 +5,7 @@ In these random decoders, only && and || can keep a read from happening. So once
 are added, a decoder has to reject exactly the records that it used to panic for.
 - It may not reject a record that it had no trouble with, nor panic for one.
 - It may not panic for any other, or be reported again, unless it was told to split a statement up.
+  One that caps more than three sizes may be reported again, since its paths may be merged.
 
 Of 100 seeds, 6 had a read that was needlessly reported again, which NOTES.md allows on rare occasions.
 """
@@ -13,6 +14,7 @@ import random
 import re
 import subprocess
 import sys
+from collections import Counter
 
 HARNESS = """package main
 
@@ -57,6 +59,7 @@ func most(a, b int) int { return max(a, b) }
 func clamped(n int) int { if n < 2 { return 2 }; return min(n, 7) }
 func reject() bool { panic("rejected") }""".split("\n")
 
+CAP = r"(min|max|least|most|clamped|copy)\("
 PARAMETERS = "b []byte, kind byte, level float64, r, q *reader"
 
 
@@ -102,7 +105,7 @@ def size(depth=2):
     inner = lambda: size(random.randrange(depth))
     either = lambda: pick(inner, inner, str(random.randrange(1, 9)))
     return pick(
-        *[lambda: f"min({inner()}, {either()})"] * 8, *[lambda: f"max({either()}, {inner()})"] * 4,
+        *[lambda: f"min({inner()}, {either()})"] * 10, *[lambda: f"max({either()}, {inner()})"] * 6,
         lambda: f"min({either()}, {inner()}, {either()})", lambda: f"{inner()} + {either()}",
         lambda: f"{pick('least', 'most')}({inner()}, {either()})", lambda: pick(f"clamped({inner()})", "copy(make([]byte, 5), r.buf)"),
     )
@@ -112,7 +115,7 @@ def capped_decoder(number):
     """It makes all its reads, but how far they go depends on the least or the most of several sizes."""
     forms = ["_ = b[{}]", "_ = b[:{}]", "_ = b[1:1+{}]", "_ = b[{}:]", "_ = r.buf[{}:{}]", "_ = b[len(b)-({}):]", "{{ n := {}; _ = b[n] }}"]
     body = [pick(*forms).format(size(), size()) for _ in range(random.randint(1, 2))]
-    return [f"func Decode{number}({PARAMETERS}) (ok bool) {{", f"if len(b) < {pick(0, 3)} {{ return }}", *body, "return", "}"]
+    return [f"func Decode{number}({PARAMETERS}) (ok bool) {{", f"if len(b) < {pick(0, 3)} {{ reject() }}", *body, "return", "}"]
 
 
 def check(lines):
@@ -140,7 +143,7 @@ def compare(decoder, count):
     with open("harness.go", "w") as file:
         file.write(f"{HARNESS}var decoders = []func({PARAMETERS}) bool{{{names}}}\n")
 
-    fixes, before = check(lines), outcomes()
+    originals, fixes, before = list(lines), check(lines), outcomes()
     random.shuffle(fixes)  # No check may rely on another that goes at the same place.
     checks, unfinished = {}, set()
     for line, column, advice in fixes:
@@ -150,16 +153,20 @@ def compare(decoder, count):
             checks[line, column] = checks.get((line, column), "") + added
         elif advice.startswith("split") or advice.startswith("no length check") and "." not in before[owners[line - 1]]:
             unfinished.add(owners[line - 1])
+            caps = set(re.findall(CAP, lines[line - 1]))
+            assert not (advice.startswith("split") and caps and caps <= {"min", "max"}), f"there's a check for {lines[line - 1]}"
     for (line, column), added in sorted(checks.items(), reverse=True):
         lines[line - 1] = lines[line - 1][: column - 1] + added + lines[line - 1][column - 1 :]
     reported, after = {owners[line - 1] for line, _, _ in check(lines)}, outcomes()
 
     changes = [set(zip(*both)) for both in zip(before, after)]
+    choices = Counter(owner for line, owner in zip(originals, owners) for _ in re.findall(CAP, line))
+    merged = {number for number in range(count) if choices[number] > 3}
     for harm, numbers in {
         "reject a good record": {number for number in range(count) if (".", "r") in changes[number]},
         "panic for a good record": {number for number in range(count) if (".", "p") in changes[number]},
         "still panic": {number for number in range(count) if "p" in after[number]} - unfinished,
-        "are still reported": reported - unfinished,
+        "are still reported": reported - unfinished - merged,
     }.items():
         sources = ["\n".join(line for line, owner in zip(lines, owners) if owner == number) for number in numbers]
         assert not sources, f"with their checks, {len(sources)} of {count} decoders {harm}, such as:\n{min(sources, key=len)}"
