@@ -503,3 +503,50 @@ test "comments are listed in order of path and line, and only count in their own
     "Checked 2 files, and found 1 uncovered read.",
   ]
 }
+
+test "a read that can't fail isn't reported after an accepted drop" with scenarios {
+  source = """
+    package trip
+
+    func Body(b []byte) []byte \{
+    \tb = b[4:] //shortrec:accept the tag is always there
+    \treturn b[:min(len(b), 10)]
+    }
+
+    func All(b []byte) []byte \{
+    \tb = b[4:] //shortrec:accept the tag is always there
+    \treturn b[:]
+    }
+
+    func First(b []byte) byte \{
+    \tb = b[4:] //shortrec:accept the tag is always there
+    \tif len(b) == 0 \{
+    \t\treturn 0
+    \t}
+    \treturn b[0]
+    }
+
+    func Kind(b []byte) byte \{
+    \tb = b[4:] //shortrec:accept the tag is always there
+    \treturn b[0]
+    }
+    """
+
+  expect run_on([("trip.go", source)], ".") == CommandResult {
+    exit_code: 1,
+    stdout: """
+      trip.go:3:6: Body needs 14 bytes of b
+      trip.go:8:6: All needs 4 bytes of b
+      trip.go:13:6: First needs 5 bytes of b
+      trip.go:21:6: Kind needs 5 bytes of b
+      trip.go:23:9: uncovered: b[0] can be 5 bytes short
+      trip.go:23:2: fix: to protect the read above, before this statement, reject the record if len(b) < 1
+      trip.go:4:12: accepted: the tag is always there
+      trip.go:9:12: accepted: the tag is always there
+      trip.go:14:12: accepted: the tag is always there
+      trip.go:22:12: accepted: the tag is always there
+      Checked 1 file, and found 1 uncovered read.
+
+      """,
+  }
+}
