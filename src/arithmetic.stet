@@ -72,6 +72,7 @@ pub spec fn stays_true(
 ) -> Bool {
   if later.are_right_in(world) {
     earlier.are_right_in(world)
+      and (if facts.fits(world, later.ranges) { facts.fits(world, earlier.ranges) })
       and if passes(world, before.facts, earlier.ranges) {
         passes(world, after.facts, later.ranges)
       }
@@ -89,6 +90,14 @@ pub fn compute(operation: Operation, edit state: State, edit symbols: Symbols) -
           and passes(world, old state.facts, old symbols.ranges)
           and has_typed_operands(world, operation) {
         world.value(result) == wrap(exact_in(world, operation), operation.kind)
+      }
+    }
+  }
+
+  claim if succeeds and not result.terms.is_empty() and operation.kind is not :length | :address {
+    every world: World {
+      if symbols.are_right_in(world) and passes(world, old state.facts, old symbols.ranges) {
+        world.value(result) == stands_for(world, operation)
       }
     }
   }
@@ -135,6 +144,17 @@ pub fn compute(operation: Operation, edit state: State, edit symbols: Symbols) -
   }
 
   result
+}
+
+// Teaches a path what it can now tell of an operation that was worked out when it knew less.
+pub fn compute_again(operation: Operation, edit state: State, edit symbols: Symbols) {
+  claim every world: World { stays_true(world, old state, old symbols, state, symbols) }
+
+  if operation.kind is :length | :address { return }
+  result = compute(operation, edit state, edit symbols)
+  symbol = symbols.result_of(operation) else return
+  if result.terms.is_empty() { return }
+  state.learn_within(result.minus(linear.of_symbol(symbol)), Range { low: 0, high: 0 }, symbols)
 }
 
 // A check may have been made on `size + 2` before it was known to fit, and it's still of use.
@@ -302,7 +322,7 @@ fn symbol_for(operation: Operation, edit symbols: Symbols) -> Linear {
   claim every world: World {
     if symbols.are_right_in(world) {
       (old symbols).are_right_in(world)
-        and (if facts.fits(world, old symbols.ranges) { facts.fits(world, symbols.ranges) })
+        and facts.fits(world, old symbols.ranges) == facts.fits(world, symbols.ranges)
         and (if succeeds { world.value(result) == stands_for(world, operation) })
     }
   }

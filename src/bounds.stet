@@ -23,7 +23,7 @@ pub spec fn is_inside(world: World, piece: Piece) -> Bool {
   0 <= world.value(piece.from) <= end <= length
 }
 
-spec fn are_met(world: World, demands: [Demand]) -> Bool {
+pub spec fn are_met(world: World, demands: [Demand]) -> Bool {
   every demand in demands { world.value(demand.margin) >= 0 }
 }
 

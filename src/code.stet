@@ -74,7 +74,14 @@ pub data Site {
 
 // Uses the bytes `from..to` of a slice that has `length` of them, or with no `to`, all the rest.
 // `into` gets the length of that piece.
-pub data Read { site: Site, into: SlotId, length: Operand, from: Operand, to: Operand? }
+pub data Read {
+  site: Site,
+  into: SlotId,
+  length: Operand,
+  from: Operand,
+  to: Operand?,
+  sizes: List<SlotId>,  // the lengths that it names, as in `out[:len(b)]`, which are never negative
+}
 
 // A part of a value in memory. The fields are those of memory.Cell.
 pub data Location { base: Operand, offset: Size, field: Text, kind: Kind, byte_order: Text }
@@ -89,7 +96,8 @@ pub data Call {
   arguments: List<Operand>,
   texts: List<Text>,  // Go for each argument, as in a Slot
   results: List<SlotId>,
-  hidden: List<Text>,  // a closure's variables whose names mean something else at this call
+  sizes: List<SlotId>,  // as in a Read
+  hidden: List<Text>,   // a closure's variables whose names mean something else at this call
 }
 
 // A call that isn't followed, since it's deferred, started by `go`, or made through a value or an

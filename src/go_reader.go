@@ -1169,8 +1169,48 @@ func (l *lowering) integer(e ast.Expr) Operand {
 // read returns the length of the piece that's read. If to is nil, that's all the rest.
 func (l *lowering) read(e ast.Expr, length, from, to Operand) Operand {
 	piece := l.slot(KindLength, "")
-	l.emit(StepRead{Read{Site: l.site(e), Into: slotOf(piece), Length: length, From: from, To: to}})
+	l.emit(StepRead{Read{Site: l.site(e), Into: slotOf(piece), Length: length, From: from, To: to, Sizes: l.sizesIn(e)}})
 	return piece
+}
+
+// sizesIn returns the slots of the lengths that a read or a call names, also by a variable that
+// always holds one.
+func (l *lowering) sizesIn(e ast.Expr) (slots []int) {
+	ast.Inspect(e, func(node ast.Node) bool {
+		var size value
+		if name, is := node.(*ast.Ident); is && l.isSize(l.usage.FixedValue(l.Uses[name])) {
+			size = l.variables[l.Uses[name]].parts
+		} else if call, is := node.(*ast.CallExpr); is && l.isSize(call) {
+			size = l.early[call]
+		}
+		for _, part := range size {
+			if slot, is := part.(OperandSlot); is && slot.Value >= l.firstLocal {
+				slots = append(slots, slot.Value)
+			}
+		}
+		_, isLiteral := node.(*ast.FuncLit)
+		return !isLiteral
+	})
+	return slots
+}
+
+// isSize reports whether e is a call of len or copy, or the least of those and some constants.
+func (l *lowering) isSize(e ast.Expr) bool {
+	call, is := ast.Unparen(e).(*ast.CallExpr)
+	if !is {
+		return false
+	}
+	mayBeNegative := func(argument ast.Expr) bool {
+		known := l.Types[argument].Value
+		return !l.isSize(argument) && (known == nil || known.Kind() != constant.Int || constant.Sign(known) < 0)
+	}
+	switch l.usage.Callee(call.Fun) {
+	case types.Universe.Lookup("len"), types.Universe.Lookup("copy"):
+		return true
+	case types.Universe.Lookup("min"):
+		return !slices.ContainsFunc(call.Args, mayBeNegative)
+	}
+	return false
 }
 
 // advance returns the address of an element.
@@ -1685,7 +1725,7 @@ func (l *lowering) givenCall(index int, e *ast.CallExpr, t types.Type) value {
 		declared = function.Signature.Results().At(0).Type()
 	}
 	results := l.slotsFor(declared, "")
-	call := Call{Site: l.site(e), Function: index, Arguments: arguments, Results: slotsOf(results)}
+	call := Call{Site: l.site(e), Function: index, Arguments: arguments, Results: slotsOf(results), Sizes: l.sizesIn(e)}
 	for _, argument := range arguments {
 		text := ""
 		if slot, is := argument.(OperandSlot); is {

@@ -146,7 +146,8 @@ test "a suggested check can't be passed by overflowing it" {
 }
 
 test "a read that only fails because of an earlier one says so" {
-  expect checks_for("b = b[4:]; if n > 0 \{ _ = b[0:] }") == [
+  size = `size := func(b []byte) int { return len(b) }`
+  expect checks_for("{size}; c := b[4:]; if n > 0 \{ _ = b[:size(c)] }") == [
     "len(b) < 4",
     "fix: no check is missing here, so start with the uncovered reads that lead to this one",
   ]

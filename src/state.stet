@@ -205,6 +205,11 @@ fn without(symbol: Symbol, sum: Linear, zero: Linear) -> Linear {
   linear.combine(1, sum, -sum.factor_of(symbol), zero)
 }
 
+// Leaves out the slots that may hold anything.
+pub fn State.values_in(self, slots: [SlotId]) -> List<Linear> {
+  slots.filter_map(slot => copy @values.get(:slot(slot)))
+}
+
 pub fn State.release(edit self, first: SlotId) {
   @values.retain((place, _) => not (place is :slot(slot) and slot >= first))
 }

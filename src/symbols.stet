@@ -99,6 +99,10 @@ pub fn Symbols.shared(edit self, take details: Details, range: Range) -> Linear 
     }
   }
 
+  claim every world: World {
+    if fits(world, @ranges) { fits(world, old @ranges) }
+  }
+
   if @by_origin.get(details.origin) is some(symbol) { return linear.of_symbol(symbol) }
   @by_origin[details.origin] = @ranges.size
   @add(details, range)

@@ -17,6 +17,7 @@ import ./facts { Range }
 import ./finding { Finding, Gap }
 import ./guard { Guard, Hidden, Remedy }
 import ./integers { is_of_kind }
+import ./lengths
 import ./linear { Constant, Factor, Linear, Symbol, Term, World }
 import ./memory { Cell, Write }
 import ./merge { Relation }
@@ -254,17 +255,37 @@ fn Walk.paths_where(
 ) -> List<State> {
   var taken = List<State>()
   for edit state in states {
-    for conditions in ways(
-      comparison,
-      @value(left, edit state),
-      @value(right, edit state),
-      outcome,
-    ) {
+    for conditions in @ways(comparison, left, right, outcome, edit state) {
       if state.assuming(conditions, @symbols) is some(next) { taken.push(next) }
     }
   }
 
   taken
+}
+
+fn Walk.ways(
+  edit self,
+  comparison: Comparison,
+  left: Operand,
+  right: Operand,
+  outcome: Bool,
+  edit state: State,
+) -> List<List<Linear>> {
+  (a, b) = (@value(left, edit state), @value(right, edit state))
+
+  // `len(b) != 0` is the same as `len(b) > 0`, even after an uncovered read has shortened b.
+  if comparison is :equal and not outcome {
+    if b == linear.constant(0) and @is_length(left, a, state) { return ways(:less, b, a, true) }
+    if a == linear.constant(0) and @is_length(right, b, state) { return ways(:less, a, b, true) }
+  }
+
+  ways(comparison, a, b, outcome)
+}
+
+fn Walk.is_length(self, operand: Operand, value: Linear, state: State) -> Bool {
+  if operand is :slot(slot) and @function.slots[slot].kind is :length { return true }
+  @symbols.slice_behind(value) is not none
+    and state.values.any((place, own) => own == value and place.kind(@function.slots) is :length)
 }
 
 fn Walk.choose(edit self, choice: Choice, take states: List<State>) -> List<State> {
@@ -333,7 +354,10 @@ fn Walk.set_unknown(edit self, slot: SlotId, edit state: State) -> Linear {
 // be covered by checks.
 fn Walk.read(edit self, at: Size, read: Read, edit state: State) {
   piece = @piece(read, edit state)
-  for demand in piece.unmet(state, @symbols) { @gaps.push(@gap(at, read.site, demand, state)) }
+  for demand in lengths.unmet(piece, state.values_in(read.sizes), state, edit @symbols) {
+    @gaps.push(@gap(at, read.site, demand, state))
+  }
+
   for demand in piece.demands() {
     for distance in distances(demand.margin, state.facts, @symbols) {
       @reach.add(distance, state.conditions(@symbols), @symbols)

@@ -199,6 +199,7 @@ const safe_for_any_length = [
   "if len(S) != 0 \{ at(S, LAST) }",
   "for i := range len(S) / 3 \{ _ = S[3*i+2+LAST] }",
   "if size := uint64(n); size <= uint64(len(S)) \{ _ = S[:size+LAST] }",
+  "var out [8]byte; k := min(len(S), 8); _ = out[:k+LAST]",
   "upTo(S, LAST)",
   "upTo(S, len(S)/2+LAST)",
   "var out [8]byte; upTo(out[:], min(len(S), 8)+LAST)",
@@ -231,6 +232,13 @@ test "what's safe for a slice of any length is safe after an uncovered drop" {
 test "an uncovered drop is still no check, for the rest of the slice or for the whole" {
   expect uncovered_in("c := b[4:]; _ = len(c) / 2; _ = c[:]; _ = c[0]; _ = b[3]; _ = b[len(b)-4:]")
     == ["b[4:] by 4", "c[0] by 5", "b[3] by 4", "b[len(b) - 4:] starts_before"]
+  expect uncovered_in("if len(b) == 2 \{ b = b[4:]; _ = b[:]; _ = b[0] }")
+    == ["b[4:] by 2", "b[0] by 3"]
   expect uncovered(`func f(b, c []byte) { _ = b[0] }; func F(b []byte) { f(b, b[4:]) }`)
     == ["b[4:] by 4", "f(b, b[4:]) by 1"]
+}
+
+test "a read of the whole may name the length of what's left" {
+  expect uncovered_in("c := b[4:]; _ = b[:len(c)]; _ = b[:len(b)-len(c)]; _ = b[len(b)-len(c)]")
+    == ["b[4:] by 4", "b[len(b) - len(c)] by 5"]
 }

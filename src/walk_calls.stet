@@ -135,6 +135,12 @@ fn starts_in_capitals(name: Str) -> Bool {
   name.char_list().first() is some(first) and unicode.is_upper(first)
 }
 
+fn Binding.lengths_in(self, sum: Linear) -> List<Linear> {
+  sum.terms
+    .filter(term => @callee_symbols.details.get(term.symbol)?.kind == :length)
+    .map(term => linear.of_symbol(term.symbol))
+}
+
 fn Binding.cell(edit self, cell: Cell, edit state: State, edit symbols: Symbols) -> Cell {
   claim @keeps(old self)
 
@@ -379,10 +385,15 @@ fn Walk.check_need(
   edit binding: Binding,
   edit state: State,
 ) {
-  // The harm that must never happen: a call leaves no gap, though its helper can run short.
+  // The harm that must never happen: a call leaves no gap, though its helper can run short. A
+  // run has Go's own answer for each operation, and no negative length.
   claim if succeeds and @gaps.size == (old @gaps).size {
     every caller: World, callee: World {
-      if binding.links(caller, callee) and facts.passes(caller, state.facts, @symbols.ranges) {
+      if binding.links(caller, callee)
+          and facts.passes(caller, state.facts, @symbols.ranges)
+          and @symbols.are_right_in(caller)
+          and summary.all_hold(caller, state.values_in(call.sizes))
+          and summary.all_hold(callee, binding.lengths_in(need.demand.margin)) {
         summary.is_met(callee, need.conditions, need.demand.margin)
       }
     }
@@ -396,9 +407,14 @@ fn Walk.check_need(
   own: Linear? = binding.translate(need.demand.margin, edit state, edit @symbols) catch _ { none }
   if own is some(margin) and state.implies(margin, @symbols) { return }
 
+  own_lengths = binding.facts(binding.lengths_in(need.demand.margin), edit state, edit @symbols)
   conditions = binding.facts(need.conditions, edit state, edit @symbols)
   reaching = State { facts: state.facts }.assuming(conditions, @symbols) else return
-  if own is some(margin) and reaching.implies(margin, @symbols) { return }
+  if own is some(margin) {
+    if reaching.implies(margin, @symbols) { return }
+    known = own_lengths + state.values_in(call.sizes)
+    if lengths.follows(margin, known, reaching.facts, edit @symbols) { return }
+  }
 
   margin = own else @symbols.unknown(:int)
   var gap = @gap(at, call.site, Demand { fault: need.demand.fault, margin }, reaching)

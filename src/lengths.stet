@@ -1,0 +1,102 @@
+// After an uncovered `b = b[4:]`, the sum for b's length may seem negative, though no length is.
+// A path doesn't learn that, or the drop would count as a check for all that follows. It's only
+// used to tell that one read can't fail, as `b[:]` can't.
+import ./arithmetic
+import ./bounds { Demand, Piece, are_met }
+import ./facts { passes }
+import ./linear { Linear, Symbol, World }
+import ./state { State }
+import ./summary { all_hold }
+import ./symbols { Symbols }
+
+// A checksum's long chain of operations would only cost time.
+const max_depth = 8
+
+// Returns the demands of a read that can fail. The sizes are the lengths that it names.
+pub fn unmet(piece: Piece, sizes: [Linear], state: State, edit symbols: Symbols) -> List<Demand> {
+  // The harm that must never happen: a run passes every check, and then a read that was called safe
+  // goes outside its slice. If it isn't called safe, meeting what's returned makes it so.
+  claim if succeeds {
+    every world: World {
+      if symbols.are_right_in(world)
+          and passes(world, state.facts, symbols.ranges)
+          and all_hold(world, sizes)
+          and world.value(piece.slice_length) >= 0
+          and are_met(world, result) {
+        bounds.is_inside(world, piece)
+      }
+    }
+  }
+
+  lengths = sizes + [piece.slice_length]
+  doubted = piece.unmet(state, symbols)
+  var left = List<Demand>()
+  for at, demand in doubted {
+    invariant every world: World {
+      if symbols.are_right_in(world) and facts.fits(world, symbols.ranges) {
+        facts.fits(world, old symbols.ranges)
+          and if are_met(world, left)
+              and all_hold(world, state.facts)
+              and all_hold(world, lengths) {
+                are_met(world, doubted[..at])
+              }
+      }
+    }
+
+    if not follows(demand.margin, lengths, state.facts, edit symbols) { left.push(demand) }
+  }
+
+  left
+}
+
+// Whether a margin that the facts leave in doubt is at least zero, given that these lengths are.
+pub fn follows(margin: Linear, lengths: [Linear], known: [Linear], edit symbols: Symbols) -> Bool {
+  claim if succeeds {
+    every world: World {
+      if symbols.are_right_in(world) and facts.fits(world, symbols.ranges) {
+        (old symbols).are_right_in(world)
+          and facts.fits(world, old symbols.ranges)
+          and if result and all_hold(world, known) and all_hold(world, lengths) {
+            world.value(margin) >= 0
+          }
+      }
+    }
+  }
+
+  if lengths.all(length => symbols.range_of(length).low >= 0) { return false }
+  path = State { facts: known }
+  is_news = lengths.any(length => not path.implies(length, symbols))
+
+  // A drop that always fails mustn't hide what follows it.
+  var trial = path.assuming(lengths, symbols)
+    else return facts.plainly_implies(lengths, margin, symbols.ranges)
+  spec assumed = trial
+
+  // `len(b) / 4` was worked out as if the length might be negative, whatever was checked later.
+  for symbol in with_operands(facts.linked_symbols(trial.facts, margin).keys(), symbols) {
+    invariant every world: World {
+      arithmetic.stays_true(world, assumed, old symbols, trial, symbols)
+    }
+
+    :computed(operation) = copy symbols.details[symbol].origin else continue
+    if is_news or lengths.has(operation.left) {
+      arithmetic.compute_again(operation, edit trial, edit symbols)
+    }
+  }
+
+  trial.implies(margin, symbols)
+}
+
+// Returns these symbols and those that they were worked out from, the earliest first.
+fn with_operands(take waiting: List<Symbol>, symbols: Symbols) -> List<Symbol> {
+  var found = Set<Symbol>()
+  while waiting.pop() is some(symbol) {
+    details = symbols.details[symbol]
+    if details.depth > max_depth or not found.add(symbol) { continue }
+    if details.origin is :computed(operation) {
+      waiting.extend((operation.left.terms + operation.right.terms).map(term => term.symbol))
+    }
+  }
+
+  found.into_list().sorted()
+}
