@@ -100,7 +100,8 @@ fn without(term: Term, margin: Linear, symbols: Symbols) -> List<Linear>? {
   if extreme.is_max and term.factor < 0 { return [right, left] }
   if not extreme.is_max and term.factor > 0 { return [left, right] }
 
-  // Either would do, so they can only be told apart if one never holds.
+  // Either would do, which is only plain if one always holds or never does.
+  if symbols.range_of(left).low >= 0 or symbols.range_of(right).low >= 0 { return [] }
   if symbols.range_of(left).high < 0 { return [right] }
   if symbols.range_of(right).high < 0 { return [left] }
   none

@@ -269,6 +269,7 @@ test "a cap only stays in a check where it spares some record" {
       "_ = b[:min(size, uint64(len(r.buf)))]",
       "uint64(len(b)) < uint64(min(uint64(size), uint64(len(r.buf))))",
     ),
+    ("", "at += copy(b[at:], marker); _ = b[at:]", "at < 0 || len(b) < at"),
     ("", "_ = b[:max(n, 4)]", "len(b) < 4 || len(b) < n"),
     ("", "_ = b[min(len(b), 4)]", "len(b) < 5"),
     ("", "_ = b[:min(len(b), 16)][3]", "len(b) < 4"),
