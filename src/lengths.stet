@@ -1,5 +1,6 @@
 // After an uncovered `b = b[4:]`, the sum for b's length may seem negative, though no length is.
-// A path doesn't learn that, or the drop would count as a check for all that follows. It's only
+// After `b = b[n:]`, it may also seem so huge that `len(b) - 1` wraps around.
+// A path doesn't learn better, or the drop would count as a check for all that follows. It's only
 // used to tell that one read can't fail, as `b[:]` can't.
 import ./arithmetic
 import ./bounds { Demand, Piece, are_met }
@@ -12,6 +13,24 @@ import ./symbols { Symbols }
 // A checksum's long chain of operations would only cost time.
 const max_depth = 8
 
+// No slice comes near this, even one that's several others put together.
+const max_length = 1 << 56
+
+pub spec fn are_possible(world: World, lengths: [Linear]) -> Bool {
+  every length in lengths { 0 <= world.value(length) <= max_length }
+}
+
+// Returns the facts that hold of any slices' lengths.
+pub fn limits_of(lengths: [Linear]) -> List<Linear> {
+  claim if succeeds {
+    every world: World {
+      if are_possible(world, lengths) { all_hold(world, result) }
+    }
+  }
+
+  lengths + lengths.map(length => linear.constant(max_length).minus(length))
+}
+
 // Returns the demands of a read that can fail. The sizes are the lengths that it names.
 pub fn unmet(piece: Piece, sizes: [Linear], state: State, edit symbols: Symbols) -> List<Demand> {
   // The harm that must never happen: a run passes every check, and then a read that was called safe
@@ -20,56 +39,55 @@ pub fn unmet(piece: Piece, sizes: [Linear], state: State, edit symbols: Symbols)
     every world: World {
       if symbols.are_right_in(world)
           and passes(world, state.facts, symbols.ranges)
-          and all_hold(world, sizes)
-          and world.value(piece.slice_length) >= 0
+          and are_possible(world, sizes + [piece.slice_length])
           and are_met(world, result) {
         bounds.is_inside(world, piece)
       }
     }
   }
 
-  lengths = sizes + [piece.slice_length]
   doubted = piece.unmet(state, symbols)
+  if doubted.is_empty() { return [] }
+
+  limits = limits_of(sizes + [piece.slice_length])
   var left = List<Demand>()
   for at, demand in doubted {
     invariant every world: World {
       if symbols.are_right_in(world) and facts.fits(world, symbols.ranges) {
         facts.fits(world, old symbols.ranges)
-          and if are_met(world, left)
-              and all_hold(world, state.facts)
-              and all_hold(world, lengths) {
-                are_met(world, doubted[..at])
-              }
+          and if are_met(world, left) and all_hold(world, state.facts) and all_hold(world, limits) {
+            are_met(world, doubted[..at])
+          }
       }
     }
 
-    if not follows(demand.margin, lengths, state.facts, edit symbols) { left.push(demand) }
+    if not follows(demand.margin, limits, state.facts, edit symbols) { left.push(demand) }
   }
 
   left
 }
 
-// Whether a margin that the facts leave in doubt is at least zero, given that these lengths are.
-pub fn follows(margin: Linear, lengths: [Linear], known: [Linear], edit symbols: Symbols) -> Bool {
+// Whether a margin that the facts leave in doubt is at least zero, given these limits on lengths.
+pub fn follows(margin: Linear, limits: [Linear], known: [Linear], edit symbols: Symbols) -> Bool {
   claim if succeeds {
     every world: World {
       if symbols.are_right_in(world) and facts.fits(world, symbols.ranges) {
         (old symbols).are_right_in(world)
           and facts.fits(world, old symbols.ranges)
-          and if result and all_hold(world, known) and all_hold(world, lengths) {
+          and if result and all_hold(world, known) and all_hold(world, limits) {
             world.value(margin) >= 0
           }
       }
     }
   }
 
-  if lengths.all(length => symbols.range_of(length).low >= 0) { return false }
+  if limits.all(limit => symbols.range_of(limit).low >= 0) { return false }
   path = State { facts: known }
-  is_news = lengths.any(length => not path.implies(length, symbols))
+  is_news = limits.any(limit => not path.implies(limit, symbols))
 
   // A drop that always fails mustn't hide what follows it.
-  var trial = path.assuming(lengths, symbols)
-    else return facts.plainly_implies(lengths, margin, symbols.ranges)
+  var trial =
+    path.assuming(limits, symbols) else return facts.plainly_implies(limits, margin, symbols.ranges)
   spec assumed = trial
 
   // `len(b) / 4` was worked out as if the length might be negative, whatever was checked later.
@@ -79,7 +97,7 @@ pub fn follows(margin: Linear, lengths: [Linear], known: [Linear], edit symbols:
     }
 
     :computed(operation) = copy symbols.details[symbol].origin else continue
-    if is_news or lengths.has(operation.left) {
+    if is_news or limits.has(operation.left) {
       arithmetic.compute_again(operation, edit trial, edit symbols)
     }
   }

@@ -209,6 +209,7 @@ test "what's safe for a slice of any length is safe after an uncovered drop" {
   (drop, slice) = each(
     ("b = b[4:]", "b"),
     ("c := b[:n]", "c"),
+    ("b = b[n:]", "b"),
     ("s := string(b)[uint8(n):]", "s"),
     ("r.skip(2)", "r.buf"),
   )

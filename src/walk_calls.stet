@@ -386,14 +386,14 @@ fn Walk.check_need(
   edit state: State,
 ) {
   // The harm that must never happen: a call leaves no gap, though its helper can run short. A
-  // run has Go's own answer for each operation, and no negative length.
+  // run has Go's own answer for each operation, and no impossible length.
   claim if succeeds and @gaps.size == (old @gaps).size {
     every caller: World, callee: World {
       if binding.links(caller, callee)
           and facts.passes(caller, state.facts, @symbols.ranges)
           and @symbols.are_right_in(caller)
-          and summary.all_hold(caller, state.values_in(call.sizes))
-          and summary.all_hold(callee, binding.lengths_in(need.demand.margin)) {
+          and lengths.are_possible(caller, state.values_in(call.sizes))
+          and lengths.are_possible(callee, binding.lengths_in(need.demand.margin)) {
         summary.is_met(callee, need.conditions, need.demand.margin)
       }
     }
@@ -407,13 +407,14 @@ fn Walk.check_need(
   own: Linear? = binding.translate(need.demand.margin, edit state, edit @symbols) catch _ { none }
   if own is some(margin) and state.implies(margin, @symbols) { return }
 
-  own_lengths = binding.facts(binding.lengths_in(need.demand.margin), edit state, edit @symbols)
+  callee_limits = lengths.limits_of(binding.lengths_in(need.demand.margin))
+  own_limits = binding.facts(callee_limits, edit state, edit @symbols)
   conditions = binding.facts(need.conditions, edit state, edit @symbols)
   reaching = State { facts: state.facts }.assuming(conditions, @symbols) else return
   if own is some(margin) {
     if reaching.implies(margin, @symbols) { return }
-    known = own_lengths + state.values_in(call.sizes)
-    if lengths.follows(margin, known, reaching.facts, edit @symbols) { return }
+    limits = own_limits + lengths.limits_of(state.values_in(call.sizes))
+    if lengths.follows(margin, limits, reaching.facts, edit @symbols) { return }
   }
 
   margin = own else @symbols.unknown(:int)
