@@ -293,3 +293,15 @@ test "the check for a capped size is believed, however many paths lead to it" {
   fields = List.filled_by(20, at => field.replace("AT", "{at}")).join("")
   expect uncovered(source_of("if len(r.buf) < 20 \{ return }; {fields}")) == []
 }
+
+test "a helper's capped read is checked there, though its caller can't see the size" {
+  size = each("int(uint8(len(map[int]int\{})))", "int(b[0])")
+  source = """
+    func name(b []byte) []byte \{ size := {size}; return b[:min(size, 32)] }
+    func Decode(b []byte) \{ if len(b) > 0 \{ name(b) } }
+    """
+
+  expect report_lines(source, "fix: ") == [
+    "fix: to protect the read above, before this statement, reject the record if len(b) < min(size, 32)",
+  ]
+}
