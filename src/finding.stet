@@ -44,6 +44,19 @@ pub data Gap {
   facts: List<Linear>,
   culprit: Finding? = none,  // as in summary.Need
   unmet: List<NeedId> = [],  // for a call, the needs that it stands for
+  is_capped: Bool = false,   // It may rest on a `min` that no caller can work out.
+}
+
+// Returns what the paths after a step need different amounts for.
+pub fn uneven_after(step: Size, gaps: [Gap]) -> Set<Subject> {
+  var margins = Map<Subject, Set<Linear>>()
+  for gap in gaps {
+    if gap.finding.step > step {
+      margins.get_or_insert(gap.finding.subject(), Set()).add(gap.margin)
+    }
+  }
+
+  Set.of(margins.filter((_, own) => own.size > 1).keys())
 }
 
 pub fn Gap.reported(self) -> Finding {

@@ -20,14 +20,9 @@ pub data Shares {
 // In `_ = isValid() && r.skip(4); _ = r.buf[0]`, the last read only needs 5 bytes if nothing is
 // skipped. So a read whose paths need different amounts after such a call is skippable too.
 pub fn mark_shifted(edit gaps: List<Gap>, skippable_write: Size) {
-  var margins = Map<finding.Subject, Set<Linear>>()
-  for gap in gaps {
-    margins.get_or_insert(gap.finding.subject(), Set()).add(gap.margin)
-  }
-
+  uneven = finding.uneven_after(skippable_write, gaps)
   for edit gap in gaps {
-    is_uneven = margins[gap.finding.subject()].size > 1
-    if is_uneven and gap.finding.step > skippable_write { gap.mark_skippable() }
+    if uneven.has(gap.finding.subject()) { gap.mark_skippable() }
   }
 }
 

@@ -329,7 +329,8 @@ fn Draft.is_to_scale(self, symbols: Symbols) -> Bool {
 }
 
 fn Draft.need(self, is_skippable: Bool, symbols: Symbols) -> Need {
-  is_always_needed = @conditions.is_empty() and not (is_skippable and @has_lost_conditions)
+  is_always_needed =
+    @conditions.is_empty() and not @gap.is_capped and not (is_skippable and @has_lost_conditions)
   is_plain = is_always_needed and symbols.is_input(@margin) and not symbols.is_from_record(@margin)
   Need {
     demand: Demand { fault: @gap.finding.fault, margin: @margin },

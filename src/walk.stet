@@ -46,6 +46,7 @@ data Walk {
   is_at_start: Bool = false,  // Nothing has changed since then, so any expression can be a name.
   has_met_part: Bool = false,  // It has come to a part that `&&` or `||` may skip.
   skippable_write: Size? = none,  // the first call that may skip a change to memory
+  unseen_cap: Size? = none,  // the first `min` that the callers can't work out
 }
 
 pub fn summarize(
@@ -70,7 +71,9 @@ pub fn summarize(
   for slot in function.parameters { start.values[:slot(slot)] = walk.parameter(slot) }
   ends = walk.follow(0, function.steps.size, [start])
   if walk.skippable_write is some(step) { skipping.mark_shifted(edit walk.gaps, step) }
+  capped = walk.unseen_cap.map(step => finding.uneven_after(step, walk.gaps)) else Set()
   for edit gap in walk.gaps {
+    gap.is_capped = capped.has(gap.finding.subject())
     if accepting.is_accepted(function.steps[gap.finding.step], accepted) {
       gap.finding.is_accepted = true
     }
@@ -105,7 +108,7 @@ fn Walk.follow(edit self, from: Size, to: Size, take states: List<State>) -> Lis
       :assign(assign) => for edit state in states { @assign(assign, edit state) }
       :may_assign(assign) => states = @may_assign(assign, states)
       :compute(compute) => for edit state in states { @compute(compute, edit state) }
-      :choose(choice) => states = @choose(choice, states)
+      :choose(choice) => states = @choose(at, choice, states)
       :unknown(slot) => for edit state in states { _ = @set_unknown(slot, edit state) }
       :release(first) => for edit state in states { state.release(first) }
       :allocate(slot) => for edit state in states {
@@ -288,10 +291,17 @@ fn Walk.is_length(self, operand: Operand, value: Linear, state: State) -> Bool {
     and state.values.any((place, own) => own == value and place.kind(@function.slots) is :length)
 }
 
-fn Walk.choose(edit self, choice: Choice, take states: List<State>) -> List<State> {
+fn Walk.choose(edit self, at: Size, choice: Choice, take states: List<State>) -> List<State> {
   if @is_midway {
     for edit state in states { @choose_by_symbol(choice, edit state) }
     return states
+  }
+
+  if not choice.is_max and @unseen_cap is none {
+    for edit state in states {
+      difference = @value(choice.left, edit state).minus(@value(choice.right, edit state))
+      if not @symbols.is_input(difference) { @unseen_cap = at }
+    }
   }
 
   all = @paths_of(choice, edit states)
