@@ -8,9 +8,10 @@ import ./facts { passes }
 import ./linear { Linear, Symbol, World }
 import ./state { State }
 import ./summary { all_hold }
-import ./symbols { Symbols }
+import ./symbols { Operation, Symbols }
 
-// A checksum's long chain of operations would only cost time.
+// Only the latest few operations are worked out again, and not a checksum's long chain of them.
+const max_operations = 6
 const max_depth = 8
 
 // No slice comes near this, even one that's several others put together.
@@ -81,7 +82,30 @@ pub fn follows(margin: Linear, limits: [Linear], known: [Linear], edit symbols: 
     }
   }
 
-  if limits.all(limit => symbols.range_of(limit).low >= 0) { return false }
+  open = limits.filter(limit => symbols.range_of(limit).low < 0)
+  if open.is_empty() { return false }
+  prove every world: World {
+    if all_hold(world, limits) { all_hold(world, open) }
+  }
+
+  // Most such reads are safe whatever the path knows, and its facts would only be in the way.
+  if follows_from(margin, open, [], edit symbols) { return true }
+  not known.is_empty() and follows_from(margin, open, known, edit symbols)
+}
+
+fn follows_from(margin: Linear, limits: [Linear], known: [Linear], edit symbols: Symbols) -> Bool {
+  claim if succeeds {
+    every world: World {
+      if symbols.are_right_in(world) and facts.fits(world, symbols.ranges) {
+        (old symbols).are_right_in(world)
+          and facts.fits(world, old symbols.ranges)
+          and if result and all_hold(world, known) and all_hold(world, limits) {
+            world.value(margin) >= 0
+          }
+      }
+    }
+  }
+
   path = State { facts: known }
   is_news = limits.any(limit => not path.implies(limit, symbols))
 
@@ -91,12 +115,12 @@ pub fn follows(margin: Linear, limits: [Linear], known: [Linear], edit symbols: 
   spec assumed = trial
 
   // `len(b) / 4` was worked out as if the length might be negative, whatever was checked later.
-  for symbol in with_operands(facts.linked_symbols(trial.facts, margin).keys(), symbols) {
+  behind = operations_behind(facts.linked_symbols(trial.facts, margin).keys(), symbols)
+  for operation in behind.last_items(max_operations) {
     invariant every world: World {
       arithmetic.stays_true(world, assumed, old symbols, trial, symbols)
     }
 
-    :computed(operation) = copy symbols.details[symbol].origin else continue
     if is_news or limits.has(operation.left) {
       arithmetic.compute_again(operation, edit trial, edit symbols)
     }
@@ -105,16 +129,15 @@ pub fn follows(margin: Linear, limits: [Linear], known: [Linear], edit symbols: 
   trial.implies(margin, symbols)
 }
 
-// Returns these symbols and those that they were worked out from, the earliest first.
-fn with_operands(take waiting: List<Symbol>, symbols: Symbols) -> List<Symbol> {
-  var found = Set<Symbol>()
+// Returns the operations that these symbols come from, the earliest first.
+fn operations_behind(take waiting: List<Symbol>, symbols: Symbols) -> List<Operation> {
+  var found = Map<Symbol, Operation>()
   while waiting.pop() is some(symbol) {
-    details = symbols.details[symbol]
-    if details.depth > max_depth or not found.add(symbol) { continue }
-    if details.origin is :computed(operation) {
-      waiting.extend((operation.left.terms + operation.right.terms).map(term => term.symbol))
-    }
+    :computed(operation) = symbols.details[symbol].origin else continue
+    if symbols.details[symbol].depth > max_depth or found.has(symbol) { continue }
+    found[symbol] = operation
+    waiting.extend((operation.left.terms + operation.right.terms).map(term => term.symbol))
   }
 
-  found.into_list().sorted()
+  found.keys().sorted().map(symbol => copy found[symbol])
 }

@@ -66,6 +66,15 @@ SHAPES = {
     "5,000 accepted fields": decoder(0, lines(5000, lambda i: f"sum ^= int(b[{i + 1}]){ACCEPT}") + "\n_ = b[0]"),
     "a chain of 5,000 helpers that each accept a read": "func f5000(b []byte) { _ = b[0] }\n"
     + lines(5000, lambda i: f"func f{i}(b []byte) {{ f{i + 1}(b[1:])\n_ = b[9000] }}{ACCEPT}") + "\n" + decoder(5000, "f0(b)"),
+    "500 slices whose end moves their start": "type reader struct { at int }\n"
+    + "func (r *reader) move(n int) int { r.at += n; return r.at }\n"
+    + decoder(2000, "r := &reader{}\n" + lines(500, lambda _: "_ = b[r.at:r.move(4)]") + "\n_ = b[r.at]"),
+    "1,000 capped sizes": decoder(1000, lines(1000, lambda i: f"_ = b[min(int(b[{i}])+900, 1000)]")),
+    "a size that's capped 200 times": decoder(256, lines(200, lambda i: f"sum = max(min(sum, int(b[{i}])), int(b[{i + 1}]))") + "\n_ = b[sum+1]"),
+    "2,000 accepted drops": decoder(0, lines(2000, lambda _: f"b = b[4:]{ACCEPT}\n_ = b[:]") + "\nif len(b) != 0 { _ = b[1] }"),
+    "50 accepted drops, each with its half": decoder(
+        0, lines(50, lambda _: f"b = b[4:]{ACCEPT}\n_ = b[:len(b)/2]") + "\n_ = b[len(b)]"
+    ),
     "loops 10 deep": decoder(0, "for len(b) >= 2 { b = b[1+int(b[1]&1):]\n" * 10 + "}" * 10 + "\n_ = b[len(b):][0]"),
 }
 
@@ -73,6 +82,7 @@ READS = {
     "helpers that call the next twice, 40 deep": "2 uncovered reads",
     "256 tags, read at 200 offsets": "256 uncovered reads",
     "300 conditions in one statement": "600 uncovered reads",
+    "1,000 capped sizes": "1,000 uncovered reads",
 }
 
 for name, source in SHAPES.items():
