@@ -1,8 +1,7 @@
 # Notes
 
 ## Open questions
-- **If a helper's read and a call that leads to it both have a `shortrec:accept` comment, should both be listed?** They are, since the call still leaves that read uncovered. So a listed comment may be one that could go, but one with nothing to accept always can.
-- **Should a comment on a call accept the reads of a dependency's function that has to check for itself,** as a recursive one does? It doesn't, since that's no helper. Only `--trust` quiets those.
+None.
 
 ## Rules that must always hold
 1. A read is called safe only if the checks on every path to it guarantee enough bytes, also after a loop that may be left early.
@@ -15,7 +14,7 @@
 8. A suggested check never asks a record for the bytes of a read that `&&` or `||` would have skipped for it, and never evaluates what they would have skipped.
 9. The checker reads only what its arguments name, and Go's own library.
 10. A read in a dependency that the given code can reach is covered, reported, or accepted at a call in the given code, unless a warning names its package, or one on the way to it.
-11. The given code is never checked against a cached version other than the one that it requires.
+11. The given code is never checked against another module's choice of version, or against another copy of itself.
 12. Every `shortrec:accept` comment in the given code is either listed or warned about, and code with no such comment is reported as if the feature weren't there.
 13. The "needs" lines are the same with those comments as without them.
 
@@ -27,10 +26,13 @@
 - Any given function that outside code may call has to check for itself, since it may be given a record of any length. That's one that is exported (even from an internal package, or by `//export` or `//go:linkname`), is used as a value, is deferred or started by `go`, may be called through an interface, is called recursively, or is never called. Every other function is a helper, and its callers may check for it, even if part of its package wasn't given.
 - A read is an index or a slice of bytes, of a string or of a byte array, a conversion to an array, or one of encoding/binary's `UintN` and `PutUintN`. A write such as `b[3] = 0` counts too. Making a buffer isn't a read, even if its size is unchecked. Other slices aren't checked, and nor is what any other function that wasn't given needs.
 - Slicing past the length is uncovered even if the capacity allows it, since those bytes aren't the record's. Extending a piece such as `b[:4]` in that way doesn't add to the count.
-- Go may make a read before or after a later call in its statement, as in `f(r.buf[0], r.fill())`, so it has to be covered at both times.
+- Go may make a read before or after a later call in its statement, as in `f(r.buf[0], r.fill())`, so it has to be covered at both times. The same goes for a slice's bound and a call in a later bound, as in `r.buf[r.pos:r.advance(4)]`, whose piece may have either length.
+- A library method with a pointer receiver may replace the value that it's called on, whether or not `&` is written.
 - An earlier read is no check, even if it's accepted. After an uncovered `b[7]`, `b[0]` is reported too, in the same run. What follows an uncovered `b = b[4:]` is measured from the checks before that. A `recover` is no check either.
+- A read that could only fail for a length that no slice has isn't reported, as with `b[:]` or `b[:len(b)/2]` after an uncovered drop. That goes for its own slice's length, and those that it names by `len` or `copy`, directly or through a variable that never changes. A length that isn't 0 is at least 1.
+- A suggested check goes by a size as `min` or `max` gives it, unless plain comparisons ask for just the same. If `copy` or a helper caps the size, or an operand can't be written there, the read starts a new run, or the fix says to split the statement up. The count allows for the largest size.
 - A run is the uncovered reads in consecutive statements, up to a branch, a loop, or a read whose size isn't known where the run starts. A part that `&&` or `||` may skip is like the body of an `if`: its uncovered reads and calls share no run with those outside it, and their check goes at its start.
-- An unmet need is reported at the outermost call, where one line stands for all the plain reads of that call. But if the read is conditional, or its size is in the record, it's reported in the helper, where the check can be exact. So adding a check to a helper can move the report of another read, into it or out to a call. A check for a read also rules out those of its faults that are reported at a call.
+- An unmet need is reported at the outermost call, where one line stands for all the plain reads of that call. But if the read is conditional, or its size is in the record or capped by `min`, it's reported in the helper, where the check can be exact. So adding a check to a helper can move the report of another read, into it or out to a call. A check for a read also rules out those of its faults that are reported at a call.
 - A read that `&&` or `||` may skip is reported at a call too, if the caller has no say in it, as in `isValid() && b[20] == 1`. That call is then a run by itself. It gets a fix line in the helper for each such part, after one at the call for what's always read, and all of them are needed.
 - If such a part may have moved a reader on, as in `ok && r.skip(4)`, a later read of it starts a new run, and a helper's is checked in the helper. Within the same statement, the fix says to split it up.
 - Once a function has 1,000 needs, a further conditional read is reported at the call like a plain one, and its condition no longer excuses it. Past 4,000, a need is reported whatever the callers check.
@@ -39,10 +41,11 @@
 - Paths are merged when there are many, and loops more than four deep forget the checks outside them. That can cause needless reports, but never hides one. On rare occasions, a read is needlessly reported even after its suggested check is added, for that reason or as an earlier read is still uncovered. That's acceptable, and so is taking about half a minute on a very large decoder.
 - Nothing is assumed about a struct that an exported method is given, so `r.buf[r.at]` needs `r.at` checked for being negative.
 - It's assumed that decoders are built for 64 bits, that no other goroutine changes a record during a check and its read, that `unsafe` isn't used to change a slice, that no slice is longer than 2^48, that a loop ends within 2^56 passes, that readers keep io.Reader's rules, that logging, or another library call such as `flag.Parse()`, doesn't undo a check through something that an earlier call gave it, and that code which wasn't given assigns to no global that the given code never assigns to.
-- A folder's search leaves out _test.go files, testdata, vendor, and names that start with `.` or `_`, which Go doesn't count as part of the code either. Links other than .go files and go.mod, and files that Go wouldn't build on this machine, are left out with a warning. A .go link that leads out of the folder is an error, unless it's given by name. Warnings don't change the exit code.
+- A folder's search leaves out _test.go files, testdata, vendor, and names that start with `.` or `_`, with no warning. Links other than .go files and go.mod, and files that Go wouldn't build on this machine, are left out with a warning. A .go link that leads out of the folder is an error, unless it's given by name. Warnings don't change the exit code.
 - An import leads to the importer's own module first, and never to another copy of that module. If two other modules that were given both have the package, it's left out with a warning. Neither is then looked for in a `--deps` folder. A `replace` line is never followed.
 - A `--deps` folder has a package if it has a .go file for it that isn't a test. It's tried as a vendor folder first, and then as a cache. If Go would build none of those files here, the package counts as not found. A link that leads out of the folder is an error. A package there that's also given as a PATH is given code.
-- In a cache, a shorter module is never tried in place of the longest that matches. A `replace` line rules out every version of its module, even if it names just one. A dependency's own go.mod isn't read.
+- A dependency's import is looked up for each given module that leads to it, and for the code that has no go.mod. Unless they all find the same package, it's left out with a warning.
+- In a cache, a shorter module is never tried in place of the longest that matches in the code's own go.mod. A `replace` line rules out every version of its module, even if it names just one. A dependency's own go.mod isn't read.
 - A dependency's function is a helper unless code that the given code may lead to uses it as a value, may call it through an interface, defers it, starts it, calls it recursively, or hands its receiver to outside code that may call it. Importing a package leads to its `init` functions, to the calls and reads that start its globals, and to what's marked `//export` or `//go:linkname`.
 - `--trust` has no effect on Go's library, or on a package that isn't found. A trusted package's imports are still read, and are only trusted if `--trust` covers them too.
 - A file that's given by name is checked without the rest of its package. Nothing beside it is looked at. Its folder gets one warning, as it was first spelled, unless that folder is searched too.

@@ -19,7 +19,7 @@ All are fixed, and each has a test. Here `sd` is a package that wasn't given.
 I read all the code and its claims. I ran about 80 handwritten corners of Go against Go itself, 45 fresh seeds of against_go.py, and 5 of each other random script. I tried module caches, nested modules, links, Windows line ends, a full disk, and large generated code. I put comments on the reported reads and calls of 28 of Go's packages, and each one did what it should. I also put an uncovered read at the start of the functions in Go's own vendor folder, and ran a program that uses them. All 955 that ran were reported.
 
 ### Bugs, worst first
-None is fixed yet.
+The first two are fixed, and each has a test. The owner settled the third as it stands.
 
 1. **Code whose go.mod wasn't given is checked against another module's version of a dependency, with no warning.** The cache has github.com/acme/mp4 at v1.0.0, where `HeaderSize` is 8, and at v1.1.0, where it's 4. My go.mod requires v1.1.0, and a nested internal/tools/go.mod requires v1.0.0. internal/wire/a.go has:
 
@@ -53,7 +53,7 @@ None is fixed yet.
    - **What it did:** it took 143 s. A like table of 10,000 rows took 11 s, or 41 s if each row calls a small function that returns the pointer.
 
 ### For the owner to decide
-I tried each of these. The gaps that earlier tickets settled aren't repeated.
+I tried each of these. The gaps that earlier tickets settled aren't repeated. The seventh has since been fixed. The rest are settled as they stand, and are in README.md's limits.
 
 1. **Should a call's comment accept all that the call leads to?** `return b[0] + mp4.Size(b) //shortrec:accept never empty` also accepts Size's `b[40]`, and the listing doesn't say so. The build passes, and a short record still panics.
 2. **Should a recursive function of a dependency be acceptable at its call?** It isn't, as NOTES.md says. The only way to pass the build is `--trust`, which also hides the rest of that package's reads.
@@ -73,7 +73,7 @@ I read the code again, mostly for where its account of Go could be wrong. The se
 - About 100 handwritten reads and their suggested checks, cgo, a pipe, empty files, about 40 large generated files, and all of Go's cmd module with its vendor folder.
 
 ### Bugs, worst first
-None is fixed yet.
+The first three are fixed, and each has a test. The owner settled the last two as they stand.
 
 1. **A check outlives a library method that replaces the checked value.** That's a method with a pointer receiver, called on a `json.RawMessage`, a `net.IP` or a `slog.Level`.
 
@@ -145,6 +145,8 @@ None is fixed yet.
    - **What it did:** it took 220 s. 100,000 rows took 73 s, and 50,000 took 17 s. Other runs shared the machine.
 
 ### For the owner to decide
+These are settled as they stand, and are in README.md's limits.
+
 1. **Should a package of yours that's named vendor be checked, or warned of?** internal/vendor/garmin.go has `return b[7]` with no check, and `shortrec .` exits with 0 and says nothing of it. NOTES.md says that Go doesn't count such a folder, but Go does count the files that are directly in it, and `go list ./...` lists the package.
 2. **Should a short read from a file be reported?** After `b := make([]byte, 16); r.Read(b)`, `binary.BigEndian.Uint32(b[12:])` is called safe. It can't panic, but a file that stops short is decoded from zeros, or from the last record if the buffer is reused.
 3. **Should a division by a record's length be reported?** `sum / len(b)` panics on an empty record, and gets no report. For `b[i%len(b)]`, the suggested check itself divides by `len(b)` first.
