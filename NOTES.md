@@ -6,51 +6,62 @@ None.
 ## Rules that must always hold
 1. A read is called safe only if the checks on every path to it guarantee enough bytes, also after a loop that may be left early.
 2. Dropping bytes from the front of a slice lowers its known length by exactly that many.
-3. A size read from the record is never trusted unchecked in a read of bytes, even where arithmetic on it wraps around. A number from the record that sizes a buffer, or indexes a table that isn't of bytes, isn't checked.
-4. What a helper needs is never lost: a caller covers it, or it's reported or accepted, itself or at a call that leads to it. Another read's report never hides it, and nor does accepting another read, or another call.
+3. A size read from the record is never trusted unchecked in a read of bytes, even where arithmetic on it wraps around.
+4. What a helper needs is never lost: a caller covers it, or it's reported or accepted, itself or at a call that leads to it. Another read's report never hides it, and nor does accepting another read, or another call. That goes for each read in a dependency that the given code can reach too, unless a warning names its package, or one on the way to it.
 5. Adding the suggested check protects its whole run of reads, so that none of them can be out of range.
-6. Code that couldn't be read is an error, and a file or a package that was left out is named in a warning. For the rest of a named file's package, the warning names the folder. A dependency's tests, and its files for other systems, get no warning.
+6. A suggested check never asks a record for the bytes of a read that `&&` or `||` would have skipped for it, and never evaluates what they would have skipped.
 7. A count that isn't said to vary is never less than the reads in the given code can really reach, however they're called. That leaves out a record that's only stored or sent on a channel, and a method that the library finds by itself.
-8. A suggested check never asks a record for the bytes of a read that `&&` or `||` would have skipped for it, and never evaluates what they would have skipped.
+8. Code that couldn't be read is an error, and a file or a package that was left out is named in a warning. For the rest of a named file's package, the warning names the folder. A dependency's tests, and its files for other systems, get no warning.
 9. The checker reads only what its arguments name, and Go's own library.
-10. A read in a dependency that the given code can reach is covered, reported, or accepted at a call in the given code, unless a warning names its package, or one on the way to it.
-11. The given code is never checked against another module's choice of version, or against another copy of itself.
-12. Every `shortrec:accept` comment in the given code is either listed or warned about, and code with no such comment is reported as if the feature weren't there.
-13. The "needs" lines are the same with those comments as without them.
+10. The given code is never checked against another module's choice of version, or against another copy of itself.
+11. Every `shortrec:accept` comment in the given code is either listed or warned about, and none of them changes a "needs" line.
 
 ## Other rules
-- A caller that passes on a value that it knows nothing about needs the largest of the helper's counts. The helper's own line always gives its longest path.
-- A method that's called on a constant gives the same answer as on a variable that holds it.
-- A function that only hands a byte slice to a call that isn't followed gets a line too, for "a varying number of bytes".
-- After a fixed loop, a check for the whole size covers what follows, and a check for one byte fewer is reported.
-- Any given function that outside code may call has to check for itself, since it may be given a record of any length. That's one that is exported (even from an internal package, or by `//export` or `//go:linkname`), is used as a value, is deferred or started by `go`, may be called through an interface, is called recursively, or is never called. Every other function is a helper, and its callers may check for it, even if part of its package wasn't given.
-- A read is an index or a slice of bytes, of a string or of a byte array, a conversion to an array, or one of encoding/binary's `UintN` and `PutUintN`. A write such as `b[3] = 0` counts too. Making a buffer isn't a read, even if its size is unchecked. Other slices aren't checked, and nor is what any other function that wasn't given needs.
+
+### Reads and checks
+- A read is an index or a slice of bytes, of a string or of a byte array, a conversion to an array, or one of encoding/binary's `UintN` and `PutUintN`. A write such as `b[3] = 0` counts too.
 - Slicing past the length is uncovered even if the capacity allows it, since those bytes aren't the record's. Extending a piece such as `b[:4]` in that way doesn't add to the count.
 - Go may make a read before or after a later call in its statement, as in `f(r.buf[0], r.fill())`, so it has to be covered at both times. The same goes for a slice's bound and a call in a later bound, as in `r.buf[r.pos:r.advance(4)]`, whose piece may have either length.
+- An earlier read is no check, and nor is a `recover`. After an uncovered `b[7]`, `b[0]` is reported too, and what follows an uncovered `b = b[4:]` is measured from the checks before that.
+- A read that could only fail for a length that no slice has isn't reported, as with `b[:]` after an uncovered drop. That goes for its own slice's length, and those that it names by `len` or `copy`, directly or through a variable that never changes. A length that isn't 0 is at least 1.
+- After a fixed loop, a check for the whole size covers what follows, and a check for one byte fewer is reported.
 - A library method with a pointer receiver may replace the value that it's called on, whether or not `&` is written.
-- An earlier read is no check, even if it's accepted. After an uncovered `b[7]`, `b[0]` is reported too, in the same run. What follows an uncovered `b = b[4:]` is measured from the checks before that. A `recover` is no check either.
-- A read that could only fail for a length that no slice has isn't reported, as with `b[:]` or `b[:len(b)/2]` after an uncovered drop. That goes for its own slice's length, and those that it names by `len` or `copy`, directly or through a variable that never changes. A length that isn't 0 is at least 1.
-- A suggested check goes by a size as `min` or `max` gives it, unless plain comparisons ask for just the same. If `copy` or a helper caps the size, or an operand can't be written there, the read starts a new run, or the fix says to split the statement up. The count allows for the largest size.
-- A run is the uncovered reads in consecutive statements, up to a branch, a loop, or a read whose size isn't known where the run starts. A part that `&&` or `||` may skip is like the body of an `if`: its uncovered reads and calls share no run with those outside it, and their check goes at its start.
-- An unmet need is reported at the outermost call, where one line stands for all the plain reads of that call. But if the read is conditional, or its size is in the record or capped by `min`, it's reported in the helper, where the check can be exact. So adding a check to a helper can move the report of another read, into it or out to a call. A check for a read also rules out those of its faults that are reported at a call.
-- A read that `&&` or `||` may skip is reported at a call too, if the caller has no say in it, as in `isValid() && b[20] == 1`. That call is then a run by itself. It gets a fix line in the helper for each such part, after one at the call for what's always read, and all of them are needed.
-- If such a part may have moved a reader on, as in `ok && r.skip(4)`, a later read of it starts a new run, and a helper's is checked in the helper. Within the same statement, the fix says to split it up.
-- Once a function has 1,000 needs, a further conditional read is reported at the call like a plain one, and its condition no longer excuses it. Past 4,000, a need is reported whatever the callers check.
-- If a check needs a name that's hidden where it would go, or a field that's private to another package, the fix gives the check and says which name that is.
-- Where a 64-bit number may overflow a suggested check, the check first requires it to be from 0 to the slice's length, or to 1<<40.
-- Paths are merged when there are many, and loops more than four deep forget the checks outside them. That can cause needless reports, but never hides one. On rare occasions, a read is needlessly reported even after its suggested check is added, for that reason or as an earlier read is still uncovered. That's acceptable, and so is taking about half a minute on a very large decoder.
 - Nothing is assumed about a struct that an exported method is given, so `r.buf[r.at]` needs `r.at` checked for being negative.
-- It's assumed that decoders are built for 64 bits, that no other goroutine changes a record during a check and its read, that `unsafe` isn't used to change a slice, that no slice is longer than 2^48, that a loop ends within 2^56 passes, that readers keep io.Reader's rules, that logging, or another library call such as `flag.Parse()`, doesn't undo a check through something that an earlier call gave it, and that code which wasn't given assigns to no global that the given code never assigns to.
-- A folder's search leaves out _test.go files, testdata, vendor, and names that start with `.` or `_`, with no warning. Links other than .go files and go.mod, and files that Go wouldn't build on this machine, are left out with a warning. A .go link that leads out of the folder is an error, unless it's given by name. Warnings don't change the exit code.
-- An import leads to the importer's own module first, and never to another copy of that module. If two other modules that were given both have the package, it's left out with a warning. Neither is then looked for in a `--deps` folder. A `replace` line is never followed.
-- A `--deps` folder has a package if it has a .go file for it that isn't a test. It's tried as a vendor folder first, and then as a cache. If Go would build none of those files here, the package counts as not found. A link that leads out of the folder is an error. A package there that's also given as a PATH is given code.
-- A dependency's import is looked up for each given module that leads to it, and for the code that has no go.mod. Unless they all find the same package, it's left out with a warning.
-- In a cache, a shorter module is never tried in place of the longest that matches in the code's own go.mod. A `replace` line rules out every version of its module, even if it names just one. A dependency's own go.mod isn't read.
-- A dependency's function is a helper unless code that the given code may lead to uses it as a value, may call it through an interface, defers it, starts it, calls it recursively, or hands its receiver to outside code that may call it. Importing a package leads to its `init` functions, to the calls and reads that start its globals, and to what's marked `//export` or `//go:linkname`.
-- `--trust` has no effect on Go's library, or on a package that isn't found. A trusted package's imports are still read, and are only trusted if `--trust` covers them too.
-- A file that's given by name is checked without the rest of its package. Nothing beside it is looked at. Its folder gets one warning, as it was first spelled, unless that folder is searched too.
-- Unused variables and imports are allowed. Any other type error stops the run, even one that's due to a package that wasn't given. So does an array whose length comes from such a package's keys, as in `[...]int{sd.Last: 1}`.
+- A method that's called on a constant gives the same answer as on a variable that holds it.
 - A value that comes from a package that wasn't given may be of any type. A method that's called on it may be any given method of that name, which then has to check for itself, and its `UintN` or `PutUintN` is taken for a byte order's.
-- Whether a `shortrec:accept` comment accepts something goes by the report as it would be with no comments. One that gets a warning changes nothing else. Where a function's paths to one read were merged, a report stands for them all, so a comment on a call that's really covered may be listed.
-- In such a comment, a tab counts as a space. With anything else straight after the word, as in `//shortrec:accepted`, it's an ordinary comment.
-- An accepted read doesn't end a run, and no suggested check is sized for it.
+- It's assumed that no other goroutine changes a record during a check and its read, that `unsafe` isn't used to change a slice, that no slice is longer than 2^48, that a loop ends within 2^56 passes, that readers keep io.Reader's rules, that a library call such as `flag.Parse()` doesn't undo a check through something that an earlier call gave it, and that code which wasn't given assigns to no global that the given code never assigns to.
+
+### Helpers
+- A function has to check for itself if it's used as a value, may be called through an interface, is deferred, is started by `go` or is called recursively. So does a given one that's exported (even from an internal package, or by `//export` or `//go:linkname`) or is never called, and a dependency's method whose receiver is handed to outside code that may call it. For a dependency, only the code that the given code may lead to has a say in that. Every other function is a helper, and its callers may check for it.
+- Importing a dependency leads to its `init` functions, to the calls and reads that start its globals, and to what's marked `//export` or `//go:linkname`.
+- A need that no caller meets is reported at the outermost call, where one line stands for all the plain reads of that call. But if the read is conditional, or its size is in the record or capped by `min`, it's reported in the helper, where the check can be exact. So adding a check to a helper can move the report of another read, into it or out to a call. A read that `&&` or `||` may skip is still reported at the call if the caller has no say in it, as in `isValid() && b[20] == 1`.
+- Once a function has 1,000 needs, a further conditional read is reported at the call like a plain one, and its condition no longer excuses it. Past 4,000, a need is reported whatever the callers check.
+- A function that only hands a byte slice to a call that isn't followed gets a "needs" line too, for "a varying number of bytes".
+
+### Runs and suggested checks
+- A run is the uncovered reads in consecutive statements. It ends at a branch, at a loop, and at a read whose size isn't known where the run starts.
+  - A part that `&&` or `||` may skip shares no run with what's outside it. If the part may have moved a reader on, as in `ok && r.skip(4)`, a later read of that reader starts a new run, and a helper's is checked in the helper. Within the same statement, the fix says to split it up.
+  - A call that's reported for such a part in its helper is a run by itself. It gets a fix line at the call for what's always read, and then one in the helper for each part.
+  - An accepted read doesn't end a run, and no check is sized for it.
+- A check for a read also rules out those of its faults that are reported at a call.
+- A check goes by a size as `min` or `max` gives it, unless plain comparisons ask for just the same. If `copy` or a helper caps the size, or an operand can't be written there, the read starts a new run, or the fix says to split the statement up. The count allows for the largest size.
+- If a check needs a name that's hidden where it would go, or a field that's private to another package, the fix gives the check and says which name that is.
+- Where a 64-bit number may overflow a check, the check first requires it to be from 0 to the slice's length, or to 1<<40.
+- Paths are merged when there are many, and loops more than four deep forget the checks outside them. That can cause needless reports, but never hides one. On rare occasions, a read is needlessly reported even after its suggested check is added, for that reason or as an earlier read is still uncovered.
+
+### Accept comments
+- In a `shortrec:accept` comment, a tab counts as a space. With anything else straight after the word, as in `//shortrec:accepted`, it's an ordinary comment.
+- Whether a comment accepts something goes by the report as it would be with no comments. One that gets a warning changes nothing else. Where a function's paths to one read were merged, a report stands for them all, so a comment on a call that's really covered may be listed.
+
+### Files and imports
+- A folder's search leaves out _test.go files, testdata, vendor, and names that start with `.` or `_`, with no warning. Links other than .go files and go.mod, and files that Go wouldn't build on this machine, are left out with a warning.
+- A named file's folder gets its one warning as it was first spelled, and gets none if that folder is searched too.
+- Unused variables and imports are allowed, and any other type error stops the run. So does an array whose length comes from the keys of a package that wasn't given, as in `[...]int{sd.Last: 1}`.
+- An import leads to the first of these that has its package. A `replace` line is never followed.
+  1. The importer's own module.
+  2. Another given module, unless it's a copy of the importer's. If two of them have the package, it's left out with a warning.
+  3. Go's library.
+  4. Each `--deps` folder in turn, as a vendor folder and then as a cache, unless the package belongs to the importer's own module or was given twice. A folder has a package if it has a .go file for it that isn't a test. If Go would build none of those files here, the package counts as not found. A package there that's also given as a PATH is given code.
+- In a cache, a shorter module is never tried in place of the longest that matches in the code's own go.mod. A `replace` line rules out every version of its module, even if it names just one.
+- A dependency's own go.mod isn't read. Its imports are looked up for each given module that leads to it, and for the code that has no go.mod. Unless they all find the same package, it's left out with a warning.
+- `--trust` has no effect on Go's library, or on a package that isn't found. A trusted package's imports are still read, and are only trusted if `--trust` covers them too.
