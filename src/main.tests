@@ -1,4 +1,5 @@
 import server/scenarios { CommandResult, run_command }
+import ./projects { File, run_on }
 
 const header_reader = """
   package trip
@@ -186,4 +187,41 @@ test "the exit code is 0 only if every read is covered" with scenarios {
 
     expect run_command("").exit_code == 2
   })
+}
+
+test "a search leaves out what Go would, and only warns of a file for another system"
+    with scenarios {
+  old = "package trip\n\nfunc Old(b []byte) byte \{ return b[9] }\n"
+  kind = """
+    package trip
+
+    func Kind(b []byte) byte \{
+    \tif len(b) == 0 \{
+    \t\treturn 0
+    \t}
+    \treturn b[0]
+    }
+    """
+
+  folder: List<File> = [
+    ("trip.go", kind),
+    ("trip_test.go", old),
+    ("testdata/old.go", old),
+    ("_draft.go", old),
+    ("trip_plan9.go", old),
+  ]
+
+  expect run_on(folder, ".") == CommandResult {
+    stdout: """
+      trip.go:3:6: Kind needs 1 byte of b, and makes its own checks
+      Checked 1 file, and found 0 uncovered reads.
+
+      """,
+    stderr: "shortrec: warning: trip_plan9.go wasn't checked, as Go wouldn't build it here\n",
+  }
+}
+
+test "a folder with no Go in it is an error" with scenarios {
+  expect run_on([("docs/format.txt", "A trip record has a 13-byte header.\n")], "docs")
+    == CommandResult { exit_code: 2, stderr: "shortrec: there are no Go files to check\n" }
 }
