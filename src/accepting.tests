@@ -1,9 +1,9 @@
 // A `//shortrec:accept` comment accepts the reads and the calls that start on its line.
 import server/scenarios { CommandResult }
 import ./check
-import ./projects { File, run_on }
+import ./projects { run_on }
 import ./report
-import ./samples { program_of }
+import ./samples { File, program_of, report_of }
 
 fn run_with_box(source: Str, box: Str) -> CommandResult {
   go_mod = "module cam\n\ngo 1.23\n\nrequire github.com/acme/go-mp4 v1.0.0\n"
@@ -346,9 +346,8 @@ test "a call has what's uncovered however deep it is, but not in a function that
 }
 
 // Gives the report's lines without their file's name, and leaves out the counts.
-fn report_of(source: Str) -> List<Text> {
-  program = program_of(with_comments(source))
-  report.text(program, check.check(program)).lines().filter_map(line => {
+fn lines_of(source: Str) -> List<Text> {
+  report_of(program_of(with_comments(source))).lines().filter_map(line => {
     if line.contains(" needs ") { return none }
     (try line.strip_prefix("t.go:")).replace("to protect the read above, ", "")
   })
@@ -365,7 +364,7 @@ test "an accepted read doesn't hide the others that its call stood for" {
     func Enough(b []byte) \{ if len(b) >= 5 \{ middle(b) } }
     """
 
-  expect report_of(source) == [
+  expect lines_of(source) == [
     "6:24: uncovered: middle(b) can be 5 bytes short, for b[3] at t.go:3:7",
     "6:24: fix: before this statement, reject the record if len(b) < 5",
     "2:13: accepted: safe",
@@ -382,9 +381,9 @@ test "nor does an accepted call hide another of the same read" {
     func Decode(b []byte) \{ both(b) }
     """
 
-  expect report_of(source).size == 3
-  expect report_of(source)[0].contains("uncovered: b[b[0]] can be 255 bytes short")
-  expect report_of(source.replace("sized(b)\n", "sized(b) !\n"))
+  expect lines_of(source).size == 3
+  expect lines_of(source)[0].contains("uncovered: b[b[0]] can be 255 bytes short")
+  expect lines_of(source.replace("sized(b)\n", "sized(b) !\n"))
     == ["3:12: accepted: safe", "4:12: accepted: safe"]
 }
 
@@ -398,8 +397,8 @@ test "a report that no caller could prevent stays until every call on the way is
     func B() \{ outer() }
     """
 
-  expect report_of(source)[0].starts_with("2:20: uncovered: load()[0]")
-  expect report_of("{source} !") == ["5:22: accepted: safe", "6:22: accepted: safe"]
+  expect lines_of(source)[0].starts_with("2:20: uncovered: load()[0]")
+  expect lines_of("{source} !") == ["5:22: accepted: safe", "6:22: accepted: safe"]
 }
 
 test "a call's comment leaves the report of a function that checks for itself" {
@@ -408,7 +407,7 @@ test "a call's comment leaves the report of a function that checks for itself" {
     func Decode(b []byte) \{ Kind(b) } !
     """
 
-  expect report_of(source) == [
+  expect lines_of(source) == [
     "1:41: uncovered: b[4] can be 5 bytes short",
     "1:37: fix: before this statement, reject the record if len(b) < 5",
     "2:35: accepted: safe",
@@ -421,7 +420,7 @@ test "a read and a call that leads to it are both listed" {
     func Decode(b []byte) \{ kind(b) } !
     """
 
-  expect report_of(source) == ["1:48: accepted: safe", "2:35: accepted: safe"]
+  expect lines_of(source) == ["1:48: accepted: safe", "2:35: accepted: safe"]
 }
 
 test "a read goes by the line that it starts on, and an accepted one is no check" {
@@ -435,7 +434,7 @@ test "a read goes by the line that it starts on, and an accepted one is no check
     """
 
   expect needless_in(source) == [5]
-  expect report_of(source) == [
+  expect lines_of(source) == [
     "4:7: uncovered: b[2] can be 3 bytes short",
     "4:3: fix: before this statement, reject the record if len(b) < 3",
     "2:10: accepted: safe",
@@ -451,7 +450,7 @@ test "an accepted read neither ends a run nor sizes its check" {
     }
     """
 
-  expect report_of(source)[2]
+  expect lines_of(source)[2]
     == "2:3: fix: to protect the 2 reads above, before this statement, reject the record if len(b) < 3"
 }
 
@@ -465,7 +464,7 @@ test "a part that && may skip gets no fix once it's accepted" {
     func Decode(b []byte) \{ mixed(b) }
     """
 
-  expect report_of(source) == [
+  expect lines_of(source) == [
     "6:25: uncovered: mixed(b) can be 4 bytes short, for b[3] at t.go:3:7",
     "6:25: fix: before this statement, reject the record if len(b) < 4",
     "4:32: accepted: safe",
@@ -481,7 +480,7 @@ test "what follows an accepted loop is still reported at the call" {
     func Decode(b []byte) \{ last(b) }
     """
 
-  expect report_of(source)[0]
+  expect lines_of(source)[0]
     == "5:25: uncovered: last(b) can be 7 bytes short, for b[0] at t.go:3:7"
 }
 

@@ -1,6 +1,7 @@
 // A dependency's functions are judged as helpers are, and only if my code may lead to them.
 import server/scenarios { CommandResult }
-import ./projects { File, go_mod, run_on, trip }
+import ./projects { go_mod, run_on, trip }
+import ./samples { File }
 
 const box_source = """
   package mp4

@@ -1,9 +1,6 @@
 import server/scenarios { CommandResult }
-import ./check
-import ./go_reader { SourceFile }
 import ./projects { run_on }
-import ./report
-import ./samples { read_alone, report_lines, uncovered }
+import ./samples { read_alone, report_lines, report_of, uncovered }
 
 const helpers = """
   func word(b []byte) uint16 \{ return binary.BigEndian.Uint16(b) }
@@ -164,9 +161,7 @@ fn advice_across_packages(body: Str) -> List<Text> {
     + body
     + "}"
 
-  files = [("go.mod", Text("module cam")), ("wire/w.go", wire), ("t.go", trip)]
-  program = read_alone(files.map(((path, text)) => SourceFile { path, contents: concat([text]) }))
-  report.text(program, check.check(program))
+  report_of(read_alone([("go.mod", "module cam"), ("wire/w.go", wire), ("t.go", trip)]))
     .lines()
     .filter_map(line => if line.starts_with("t.go") { line.cut_text("fix: ").1 } else { none })
     .map(advice => Text(advice))

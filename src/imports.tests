@@ -1,6 +1,7 @@
 // Which copy of a package an import leads to.
 import server/scenarios { CommandResult }
-import ./projects { File, go_mod, run_on, trip }
+import ./projects { go_mod, run_on, trip }
+import ./samples { File, findings_of, read_alone, report_of }
 
 fn wire_in(folder: Str, size: Int) -> File {
   ("{folder}/wire.go", "package wire; const Size = {size}")
@@ -377,4 +378,61 @@ test "a vendor folder serves code with no go.mod, though another module has the 
   ]
 
   expect size_used(files, "--deps vendor app {each("", "fork")}".trim()) == 2
+}
+
+// Its read is only covered if the size is at least 8.
+fn app_in(folder: Str, name: Str) -> List<File> {
+  decoder = `package trip; import "example.com/cam/wire"; `
+    + `func Speed(b []byte) { if len(b) >= wire.Size { _ = b[7] } }`
+  [("{folder}/go.mod", "module {name}"), ("{folder}/trip.go", decoder)]
+}
+
+fn lines_about(folder: Str, files: [File]) -> List<Text> {
+  report_of(read_alone(files))
+    .lines()
+    .filter(line => line.starts_with("{folder}/trip.go:"))
+    .map(line => Text(line))
+}
+
+test "a module's imports lead to its own packages, whatever else is given" {
+  own = each("m", ".", "../m", "/m")
+  other = each("a", "z", "..", "/", "{own}/backup", "{own}/wire/backup")
+  (name, wire) =
+    each(("example.com/cam", "/wire"), ("example.com", "/cam/wire"), ("example.com/cam/wire", ""))
+
+  alone = app_in(own, "example.com/cam") + [wire_in("{own}/wire", 4)]
+  beside = [("{other}/go.mod", "module {name}"), wire_in("{other}{wire}", 8)]
+  expect lines_about(own, alone).any(line => line.contains("b[7] can be 4 bytes short"))
+  expect lines_about(own, alone + beside) == lines_about(own, alone)
+}
+
+test "another module's package is used if it can only be that one, and is otherwise named" {
+  (name, libraries, is_used) = each(
+    ("example.com/app", 1, true),
+    ("example.com/app", 2, false),
+    ("example.com/cam", 1, false),  // It's another copy of the module itself.
+  )
+
+  var files = app_in("m", name)
+  for at in 0..libraries {
+    files.extend([("{at}/go.mod", "module example.com/cam"), wire_in("{at}/wire", 8)])
+  }
+
+  expect lines_about("m", files).any(line => line.contains("uncovered")) != is_used
+  warnings = read_alone(files).warnings
+  expect warnings.any(warning => warning.contains("example.com/cam/wire")) != is_used
+}
+
+test "a file counts once, however its path is spelled" {
+  folder = each("m", "./m", "m/", "m/.", "m/wire/..")
+  files =
+    app_in("m", "example.com/cam") + app_in(folder, "example.com/cam") + [wire_in("m/wire", 8)]
+  program = read_alone(files)
+  expect program.file_count == 2 and findings_of(program).is_empty()
+}
+
+test "an import can't have the checker read outside Go's library" {
+  name = each("../src/bytes", "bytes/../../src/bytes")
+  program = read_alone([("t.go", "package trip; import _ \"{name}\"")])
+  expect program.warnings == ["package {name} wasn't given, so what its functions need isn't known"]
 }

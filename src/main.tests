@@ -1,5 +1,6 @@
-import server/scenarios { CommandResult, run_command }
-import ./projects { File, run_on }
+import server/scenarios { CommandResult }
+import ./projects { run_on }
+import ./samples { File }
 
 const header_reader = """
   package trip
@@ -7,7 +8,7 @@ const header_reader = """
   func Speed(b []byte) \{ if len(b) >= wire.HeaderSize \{ _ = b[7] } }
   """
 
-const files = [
+const files: List<File> = [
   ("app/go.mod", "module example.com/cam\n"),
   ("app/wire/wire.go", "package wire\nfunc Tag(b []byte) \{ _ = b[0] }\n"),
   ("app/wire/wire_test.go", "not Go"),
@@ -61,47 +62,37 @@ const files = [
   ),
 ]
 
-fn with_tool(scene: fn()) {
-  scenarios.run(main, autostart: false, files: files.map(x => (x.0, x.1.bytes)), scene)
-}
-
 test "a folder's packages are read together, without its tests" with scenarios {
-  with_tool(() => {
-    expect run_command("app") == CommandResult {
-      exit_code: 1,
-      stdout: """
-        app/trip/trip.go:3:23: uncovered: wire.Tag(b[:0]) can be 1 byte short, for b[0] at app/wire/wire.go:2:26
-        app/trip/trip.go:3:23: fix: no length check can protect the read above, as the bounds themselves are wrong
-        app/wire/wire.go:2:6: Tag needs 1 byte of b
-        app/wire/wire.go:2:26: uncovered: b[0] can be 1 byte short
-        app/wire/wire.go:2:22: fix: to protect the read above, before this statement, reject the record if len(b) < 1
-        Checked 2 files, and found 2 uncovered reads.
+  expect run_on(files, "app") == CommandResult {
+    exit_code: 1,
+    stdout: """
+      app/trip/trip.go:3:23: uncovered: wire.Tag(b[:0]) can be 1 byte short, for b[0] at app/wire/wire.go:2:26
+      app/trip/trip.go:3:23: fix: no length check can protect the read above, as the bounds themselves are wrong
+      app/wire/wire.go:2:6: Tag needs 1 byte of b
+      app/wire/wire.go:2:26: uncovered: b[0] can be 1 byte short
+      app/wire/wire.go:2:22: fix: to protect the read above, before this statement, reject the record if len(b) < 1
+      Checked 2 files, and found 2 uncovered reads.
 
-        """,
-    }
-  })
+      """,
+  }
 }
 
 test "code that can't be read is never called clean" with scenarios {
-  with_tool(() => {
-    for (path, message) in [
-      ("gone.go", "no such file or folder"),
-      ("syntax.go", "syntax.go:2:9: expected ')'"),
-      ("types.go", "types.go:3:16: cannot use"),
-      ("unused.go", "unused.go:2:13: cannot use"),
-      ("missing.go", "missing.go:2:13: cannot use"),
-      ("other", "other/plan9.go wasn't checked"),
-    ] {
-      result = run_command(path)
-      expect result.exit_code == 2 and result.stdout == "" and result.stderr.contains(message)
-    }
-  })
+  for (path, message) in [
+    ("gone.go", "no such file or folder"),
+    ("syntax.go", "syntax.go:2:9: expected ')'"),
+    ("types.go", "types.go:3:16: cannot use"),
+    ("unused.go", "unused.go:2:13: cannot use"),
+    ("missing.go", "missing.go:2:13: cannot use"),
+    ("other", "other/plan9.go wasn't checked"),
+  ] {
+    result = run_on(files, path)
+    expect result.exit_code == 2 and result.stdout == "" and result.stderr.contains(message)
+  }
 }
 
 test "a package that wasn't given is named" with scenarios {
-  with_tool(() => {
-    expect run_command("app/trip").stderr.contains("package example.com/cam/wire wasn't given")
-  })
+  expect run_on(files, "app/trip").stderr.contains("package example.com/cam/wire wasn't given")
 }
 
 fn only_named(folder: Str) -> Text {
@@ -110,83 +101,69 @@ fn only_named(folder: Str) -> Text {
 }
 
 test "so is the folder of a file that's given by name" with scenarios {
-  with_tool(() => {
-    helper = run_command("split/a.go")
-    expect helper.exit_code == 0 and helper.stderr == only_named("split")
+  helper = run_on(files, "split/a.go")
+  expect helper.exit_code == 0 and helper.stderr == only_named("split")
 
-    caller = run_command("split/b.go")
-    expect caller.exit_code == 2 and caller.stderr.starts_with(only_named("split"))
-    expect run_command("bodies.go").stderr.starts_with(only_named("."))
-  })
+  caller = run_on(files, "split/b.go")
+  expect caller.exit_code == 2 and caller.stderr.starts_with(only_named("split"))
+  expect run_on(files, "bodies.go").stderr.starts_with(only_named("."))
 }
 
 test "each such folder is named once, as it was first spelled" with scenarios {
-  with_tool(() => {
-    for (paths, folders) in [
-      ("split/a.go split/b.go", "split"),
-      ("./split/a.go split//b.go split/go.mod", "./split"),
-      ("split/a.go safe/safe.go safe/../split/b.go", "split safe"),
-      ("safe split/a.go", "split"),
-      ("copies copies/new/_extra/extra.go", "copies/new/_extra"),
-    ] {
-      expect run_command(paths).stderr == folders.words().map(folder => only_named(folder)).join("")
-    }
+  for (paths, folders) in [
+    ("split/a.go split/b.go", "split"),
+    ("./split/a.go split//b.go split/go.mod", "./split"),
+    ("split/a.go safe/safe.go safe/../split/b.go", "split safe"),
+    ("safe split/a.go", "split"),
+    ("copies copies/new/_extra/extra.go", "copies/new/_extra"),
+  ] {
+    expect run_on(files, paths).stderr == folders.words().map(folder => only_named(folder)).join("")
+  }
 
-    expect run_command("split/go.mod safe").stderr == ""
-  })
+  expect run_on(files, "split/go.mod safe").stderr == ""
 }
 
 test "a folder that's searched gets no warning, though its files are named too" with scenarios {
-  with_tool(() => {
-    for paths in ["split", "split/a.go split/", "split ./split/b.go", "app app/wire/wire.go"] {
-      result = run_command(paths)
-      expect result.exit_code == 1 and result.stderr == ""
-    }
-  })
+  for paths in ["split", "split/a.go split/", "split ./split/b.go", "app app/wire/wire.go"] {
+    result = run_on(files, paths)
+    expect result.exit_code == 1 and result.stderr == ""
+  }
 }
 
 expect folder_of("/trip.go") == "/" and tidied("/wire") != tidied("wire")
 expect tidied("../../wire") != tidied("wire")
 
 test "a module isn't checked against another copy of itself" with scenarios {
-  with_tool(() => {
-    result = run_command("copies")
-    expect result.exit_code == 1 and result.stdout.contains("copies/new/trip.go:3:59: uncovered")
-  })
+  result = run_on(files, "copies")
+  expect result.exit_code == 1 and result.stdout.contains("copies/new/trip.go:3:59: uncovered")
 }
 
 test "a file that's given twice is checked once" with scenarios {
-  with_tool(() => { expect run_command("safe ./safe/safe.go").exit_code == 0 })
+  expect run_on(files, "safe ./safe/safe.go").exit_code == 0
 }
 
 test "what may be bytes from such a package is still checked" with scenarios {
-  with_tool(() => {
-    result = run_command("foreign.go")
-    expect result.exit_code == 1 and result.stdout.contains("uncovered: b[0]")
-  })
+  result = run_on(files, "foreign.go")
+  expect result.exit_code == 1 and result.stdout.contains("uncovered: b[0]")
 }
 
 test "a type from such a package may be an interface" with scenarios {
-  with_tool(() => {
-    output = run_command("bodies.go").stdout
-    expect output.contains("Read needs 4 bytes of b plus a varying number,")
-    expect output.contains("Save needs 4 bytes of b,")
-  })
+  output = run_on(files, "bodies.go").stdout
+  expect output.contains("Read needs 4 bytes of b plus a varying number,")
+  expect output.contains("Save needs 4 bytes of b,")
 }
 
 test "the exit code is 0 only if every read is covered" with scenarios {
-  with_tool(() => {
-    expect run_command("safe/safe.go") == CommandResult {
-      stdout: """
-        safe/safe.go:2:6: Tag needs 1 byte of b, and makes its own checks
-        Checked 1 file, and found 0 uncovered reads.
+  expect run_on(files, "safe/safe.go") == CommandResult {
+    stdout: """
+      safe/safe.go:2:6: Tag needs 1 byte of b, and makes its own checks
+      Checked 1 file, and found 0 uncovered reads.
 
-        """,
-      stderr: only_named("safe"),
-    }
+      """,
+    stderr: only_named("safe"),
+  }
 
-    expect run_command("").exit_code == 2
-  })
+  expect run_on(files, "").exit_code == 2
 }
 
 test "a search leaves out what Go would, and only warns of a file for another system"

@@ -1,7 +1,6 @@
 // A package that wasn't given may add to what's reported, and may never take away from it.
-import ./check
-import ./go_reader { InvalidGo, SourceFile }
-import ./samples { read_alone }
+import ./go_reader { InvalidGo }
+import ./samples { File, findings_of, read_alone }
 
 const sd = """
   package sd
@@ -13,20 +12,17 @@ const sd = """
   """
 
 // Gives the lines of t.go that have an uncovered read. The first of these is line 1.
-fn uncovered_lines(lines: [Text], is_sd_given: Bool) -> Set<Int> {
+fn reported_beside_sd(lines: [Text], is_sd_given: Bool) -> Set<Int> {
   header = `package trip; import ("encoding/binary"; "unsafe"; "example.com/sd"); `
-  var files: List<SourceFile> = [
-    SourceFile { path: "go.mod", contents: concat(["module example.com/cam"]) },
-    SourceFile { path: "t.go", contents: concat([header, lines.join("\n")]) },
+  var files: List<File> = [
+    ("go.mod", "module example.com/cam"),
+    ("t.go", header + lines.join("\n")),
   ]
-
   if is_sd_given {
-    files.push(SourceFile { path: "sd/go.mod", contents: concat(["module example.com/sd"]) })
-    files.push(SourceFile { path: "sd/sd.go", contents: concat([sd]) })
+    files.extend([("sd/go.mod", "module example.com/sd"), ("sd/sd.go", sd)])
   }
 
-  runs = check.check(read_alone(files)).runs
-  Set.of(runs.flat_map(run => run.findings.map(finding => Int(finding.site.position.line))))
+  Set.of(findings_of(read_alone(files)).map(finding => Int(finding.site.position.line)))
 }
 
 // Each panics if b has just 4 bytes. Its helpers' other calls are all covered.
@@ -40,7 +36,7 @@ fn decoder(id: Int, body: Str) -> Text {
 fn expect_each_reported(bodies: [Text]) {
   lines = List.filled_by(bodies.size, at => decoder(at, bodies[at]))
   for is_sd_given in [true, false] {
-    found = uncovered_lines(lines, is_sd_given)
+    found = reported_beside_sd(lines, is_sd_given)
     missed = List.filled_by(bodies.size, at => at).filter(at => not found.has(at + 1))
     expect missed.map(at => copy bodies[at]) == []
   }
@@ -106,12 +102,12 @@ test "a missing package's values and sizes may undo a check" {
 test "what can't be a read isn't taken for one" {
   body = `_ = sd.Order.Uint64("key"); _ = sd.Uint64(b); _ = (*[8]byte)(unsafe.Pointer(sd.At))`
   lines = [decoder(0, body)]
-  expect uncovered_lines(lines, false).is_empty()
+  expect reported_beside_sd(lines, false).is_empty()
 }
 
 test "an array whose length rests on a missing package may be refused, but is never guessed at" {
   body = each(`_ = b[len([...]int{sd.Last: 1})]`, `type id [sd.Size]byte; _ = id(b)`)
   lines = [decoder(0, body)]
-  expect uncovered_lines(lines, true).size == 1
-  expect uncovered_lines(lines, false) fails InvalidGo { .. }
+  expect reported_beside_sd(lines, true).size == 1
+  expect reported_beside_sd(lines, false) fails InvalidGo { .. }
 }

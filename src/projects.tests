@@ -1,8 +1,7 @@
-// Helpers for tests that run the command on a module with dependencies.
+// Helpers for tests that run the command on a simulated disk.
 import server/scenarios { CommandResult, run_command }
 import ./main
-
-pub type File = (Text, Text)
+import ./samples { File }
 
 pub const go_mod: File = ("go.mod", "module example.com/cam\n\ngo 1.22\n")
 

@@ -1,19 +1,31 @@
-// Helpers for tests that check a few lines of Go.
+// Helpers for tests that check a few lines of Go, without running the command.
 import ./check
 import ./code { Program }
+import ./finding { Finding }
 import ./go_reader { Dependency, GoReader, SourceFile }
 import ./report
+
+// A path and its contents.
+pub type File = (Text, Text)
 
 const imports = ["bytes", "encoding/binary", "errors", "fmt", "io", "math", "time"]
 
 // Finds no dependencies.
-pub fn read_alone(files: [SourceFile]) -> Program { GoReader.read_files(files, _ => Dependency {}) }
+pub fn read_alone(files: [File]) -> Program {
+  sources = files.map(((path, text)) => SourceFile { path, contents: concat([text]) })
+  GoReader.read_files(sources, _ => Dependency {})
+}
 
 // The source's first line is line 1 of t.go. It imports the packages that it names.
 pub fn program_of(source: Str) -> Program {
   used = imports.filter(path => source.contains("{path.cut_last('/').1 else path}."))
-  header = "package trip; {used.map(path => "import \"{path}\"; ").join("")}"
-  read_alone([SourceFile { path: "t.go", contents: concat([header, source]) }])
+  read_alone([("t.go", "package trip; {used.map(path => "import \"{path}\"; ").join("")}{source}")])
+}
+
+pub fn report_of(program: Program) -> Text { report.text(program, check.check(program)) }
+
+pub fn findings_of(program: Program) -> List<Finding> {
+  check.check(program).runs.flat_map(run => copy run.findings)
 }
 
 const declarations = `type reader struct { buf []byte; at int; err error }; var kept []byte; var marker = []byte("TRIP")`
@@ -24,28 +36,23 @@ pub fn uncovered_in(body: Str) -> List<Text> {
 }
 
 pub fn uncovered(source: Str) -> List<Text> {
-  check.check(program_of("{source}\n{declarations}")).runs
-    .flat_map(run => copy run.findings)
-    .map(finding => {
-      match finding.fault {
-        :runs_past if finding.shortfall < 1 << 20 => "{finding.site.text} by {finding.shortfall}"
-        else => "{finding.site.text} {finding.fault}"
-      }
-    })
+  findings_of(program_of("{source}\n{declarations}")).map(finding => {
+    match finding.fault {
+      :runs_past if finding.shortfall < 1 << 20 => "{finding.site.text} by {finding.shortfall}"
+      else => "{finding.site.text} {finding.fault}"
+    }
+  })
 }
 
 // Gives the number of the line that each uncovered read is reported at.
 pub fn uncovered_lines(source: Str) -> List<Int> {
-  check.check(program_of(source)).runs
-    .flat_map(run => run.findings.map(finding => Int(finding.site.position.line)))
+  findings_of(program_of(source)).map(finding => Int(finding.site.position.line))
 }
 
 // Gives the lines of the report that have this text, without their positions.
 pub fn report_lines(source: Str, wanted: Str) -> List<Text> {
-  program = program_of("{source}\n{declarations}")
-  lines = report.text(program, check.check(program))
+  report_of(program_of("{source}\n{declarations}"))
     .lines()
     .filter(line => line.contains(wanted))
-    .map(line => Text(line))
-  lines.map(line => Text(line.cut(' ').1 else line))
+    .map(line => Text(line.cut(' ').1 else line))
 }

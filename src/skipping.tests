@@ -1,14 +1,9 @@
 // A part of an expression that `&&` or `||` may skip gets its own checks.
-import ./check
-import ./go_reader { SourceFile }
-import ./report
-import ./samples { read_alone }
+import ./samples { read_alone, report_of }
 
 // The source starts at line 3 of trip.go.
-fn report_of(source: Str) -> Text {
-  contents = concat(["package trip\n\n", source])
-  program = read_alone([SourceFile { path: "trip.go", contents }])
-  report.text(program, check.check(program))
+fn trip_report(source: Str) -> Text {
+  report_of(read_alone([("trip.go", "package trip\n\n{source}")]))
 }
 
 test "a record of another kind isn't asked for the bytes that && skips" {
@@ -24,7 +19,7 @@ test "a record of another kind isn't asked for the bytes that && skips" {
     }
     """
 
-  expect report_of(source) == """
+  expect trip_report(source) == """
     trip.go:3:6: HasFix needs 21 bytes of b
     trip.go:7:18: uncovered: b[20] can be 20 bytes short
     trip.go:7:18: fix: to protect the read above, before this is evaluated, reject the record if len(b) < 21
@@ -42,7 +37,7 @@ test "a check doesn't come before the test for nil" {
     }
     """
 
-  expect report_of(source) == """
+  expect trip_report(source) == """
     trip.go:5:6: Stopped needs 4 bytes of r.buf
     trip.go:6:21: uncovered: r.buf[3] can be 4 bytes short
     trip.go:6:21: fix: to protect the read above, before this is evaluated, reject the record if len(r.buf) < 4
@@ -62,7 +57,7 @@ test "reads only share a run within one part" {
     }
     """
 
-  expect report_of(source) == """
+  expect trip_report(source) == """
     trip.go:3:6: Parked needs 21 bytes of b
     trip.go:4:13: uncovered: b[0] can be 1 byte short
     trip.go:5:5: uncovered: b[1] can be 2 bytes short
@@ -94,7 +89,7 @@ test "a helper's call in a part is checked there" {
     }
     """
 
-  expect report_of(source) == """
+  expect trip_report(source) == """
     trip.go:5:6: speed needs 6 bytes of b, and relies on its callers for len(b) >= 6
     trip.go:9:6: Idle needs 6 bytes of b
     trip.go:13:23: uncovered: speed(b) can be 5 bytes short, for binary.BigEndian.Uint16(b[4:]) at trip.go:6:9
@@ -118,7 +113,7 @@ test "so is a part within a helper" {
     }
     """
 
-  expect report_of(source) == """
+  expect trip_report(source) == """
     trip.go:3:6: hasFix needs 21 bytes of b, and relies on its callers for len(b) >= 1, and in some cases more
     trip.go:4:22: uncovered: b[20] can be 20 bytes short, when reached from trip.go:11:9
     trip.go:4:22: fix: to protect the read above, before this is evaluated, reject the record if len(b) < 21
@@ -138,7 +133,7 @@ test "a check in the condition covers the part after it" {
     }
     """
 
-  expect report_of(source) == """
+  expect trip_report(source) == """
     trip.go:3:6: HasFix needs 21 bytes of b, and makes its own checks
     Checked 1 file, and found 0 uncovered reads.
 
@@ -148,7 +143,7 @@ test "a check in the condition covers the part after it" {
 // Gives each fix as the first few characters at its place, and its check or else its first word.
 fn fixes_in(source: Str) -> List<Text> {
   lines = "package trip\n\n{source}".lines().map(line => Text(line))
-  report_of(source).lines().filter_map(line => {
+  trip_report(source).lines().filter_map(line => {
     (position, some(advice)) = line.cut_text(": fix: ") else return none
     [_, row, column] = position.split(':').list() else panic("a position has three parts")
     code = lines[(try row.to_int()) - 1][(try column.to_int()) - 1..]
@@ -185,7 +180,7 @@ const unforeseen = """
   """
 
 test "a part's read that's reported at a call is still checked in its helper" {
-  expect report_of(decoder("tail(b)") + unforeseen).lines()[1..3] == [
+  expect trip_report(decoder("tail(b)") + unforeseen).lines()[1..3] == [
     "trip.go:3:45: uncovered: tail(b) can be 21 bytes short, for b[20] at trip.go:5:46",
     "trip.go:5:46: fix: to protect the read above, before this is evaluated, reject the record if len(b) < 21",
   ]
