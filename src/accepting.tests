@@ -13,7 +13,7 @@ fn run_with_box(source: Str, box: Str) -> CommandResult {
   )
 }
 
-test "case 1: a comment accepts each read on its line" with scenarios {
+test "a comment accepts each read on its line" with scenarios {
   source = """
     package trip
 
@@ -32,7 +32,7 @@ test "case 1: a comment accepts each read on its line" with scenarios {
   }
 }
 
-test "case 2: the fix goes by the reads that are still reported" with scenarios {
+test "the fix goes by the reads that are still reported" with scenarios {
   source = """
     package trip
 
@@ -58,7 +58,7 @@ test "case 2: the fix goes by the reads that are still reported" with scenarios 
   }
 }
 
-test "case 3: a helper's read isn't reported at its calls" with scenarios {
+test "a helper's read isn't reported at its calls" with scenarios {
   source = """
     package trip
 
@@ -83,7 +83,7 @@ test "case 3: a helper's read isn't reported at its calls" with scenarios {
   }
 }
 
-test "case 4: a comment on one call leaves the others" with scenarios {
+test "a comment on one call leaves the others" with scenarios {
   source = """
     package trip
 
@@ -113,7 +113,7 @@ test "case 4: a comment on one call leaves the others" with scenarios {
   }
 }
 
-test "case 5: a covered read leaves nothing to accept" with scenarios {
+test "a covered read leaves nothing to accept" with scenarios {
   source = """
     package trip
 
@@ -135,7 +135,7 @@ test "case 5: a covered read leaves nothing to accept" with scenarios {
   }
 }
 
-test "case 6: it takes a reason, and a string is no comment" with scenarios {
+test "a comment needs a reason, and a string is no comment" with scenarios {
   source = """
     package trip
 
@@ -164,7 +164,7 @@ test "case 6: it takes a reason, and a string is no comment" with scenarios {
   }
 }
 
-test "case 7: a call's comment reaches into a dependency" with scenarios {
+test "a call's comment reaches into a dependency" with scenarios {
   source = """
     package trip
 
@@ -197,7 +197,7 @@ test "case 7: a call's comment reaches into a dependency" with scenarios {
   }
 }
 
-test "case 8: a dependency's comments are ignored" with scenarios {
+test "a dependency's comments are ignored" with scenarios {
   source = """
     package trip
 

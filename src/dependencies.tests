@@ -34,7 +34,7 @@ const box_source = """
 
 const box: File = ("vendor/github.com/acme/go-mp4/box.go", box_source)
 
-test "case 1: its constants and checks count for me" with scenarios {
+test "a dependency's constants and checks count for me" with scenarios {
   source = """
     package cam
 
@@ -81,7 +81,7 @@ test "case 1: its constants and checks count for me" with scenarios {
   }
 }
 
-test "case 2: a plain need is reported at my call" with scenarios {
+test "a plain need is reported at my call" with scenarios {
   source = """
     package cam
 
@@ -120,7 +120,7 @@ const payload = """
   }
   """
 
-test "case 3: a read that's sized by the record is reported inside it" with scenarios {
+test "a read that's sized by the record is reported inside the dependency" with scenarios {
   source = "{payload}\n\nfunc Flags(b []byte) byte \{\n\treturn b[0]\n}"
   expect run_on([go_mod, box, ("wire/trip.go", source)], "--deps vendor .") == CommandResult {
     exit_code: 1,
@@ -137,7 +137,7 @@ test "case 3: a read that's sized by the record is reported inside it" with scen
   }
 }
 
-test "case 7: a method behind an interface checks for itself" with scenarios {
+test "a method behind an interface checks for itself" with scenarios {
   gps = """
     package gps
 
@@ -175,7 +175,7 @@ test "case 7: a method behind an interface checks for itself" with scenarios {
   }
 }
 
-test "case 8: a package that doesn't compile stops the run" with scenarios {
+test "a package that doesn't compile stops the run" with scenarios {
   cut_short: File = (box.0, box_source.cut_text("\treturn b[8:size]").0)
   result = run_on([go_mod, cut_short, ("wire/trip.go", payload)], "--deps vendor .")
   expect result.exit_code == 2 and result.stdout == "" and result.stderr.contains(box.0)
@@ -313,7 +313,7 @@ fn trusted(package: Str) -> Text {
   "shortrec: warning: package {package} is trusted, so what its functions need isn't known\n"
 }
 
-test "case 4: a trusted package's reads aren't reported or counted" with scenarios {
+test "a trusted package's reads aren't reported or counted" with scenarios {
   files: List<File> = [go_mod, box, ("wire/trip.go", payload)]
   expect run_on(files, "--deps vendor --trust github.com/acme .") == CommandResult {
     stdout: """

@@ -175,7 +175,7 @@ fn cache() -> List<File> {
   files
 }
 
-test "case 5: a cache gives the versions that I require, also to the dependencies" with scenarios {
+test "a cache gives the versions that I require, also to the dependencies" with scenarios {
   start = "\n\n\nfunc Start(b []byte) uint32 \{\n\tif len(b) < 10 \{\n\t\treturn 0\n\t}\n\treturn box.Time(b)\n}"
   files = cache() + [("go.mod", requires), trip("github.com/Acme/go-mp4/box", start)]
   expect run_on(files, "--deps cache .") == CommandResult {
@@ -190,7 +190,7 @@ test "case 5: a cache gives the versions that I require, also to the dependencie
   }
 }
 
-test "case 6: a module that's replaced isn't taken from a cache" with scenarios {
+test "a module that's replaced isn't taken from a cache" with scenarios {
   last = "\n\n\nfunc Last(b []byte) byte \{\n\tif len(b) < box.HeaderSize \{\n\t\treturn 0\n\t}\n\treturn b[7]\n}"
   replaces = "{requires}\nreplace github.com/Acme/go-mp4 => ../fork\n"
   files = cache() + [("go.mod", replaces), trip("github.com/Acme/go-mp4/box", last)]

@@ -56,3 +56,21 @@ pub fn report_lines(source: Str, wanted: Str) -> List<Text> {
     .filter(line => line.contains(wanted))
     .map(line => Text(line.cut(' ').1 else line))
 }
+
+const helpers = """
+  func word(b []byte) uint16 \{ return binary.BigEndian.Uint16(b) }
+  func (r *reader) next(n int) []byte \{ taken := r.buf[:n]; r.buf = r.buf[n:]; return taken }
+  func skip(b []byte) []byte \{ if len(b) < 4 \{ return nil }; return b[4:] }
+  func callAll() \{ word(make([]byte, 2)); new(reader).next(0) }
+  """
+
+// Gives a decoder with this body, which may call the helpers above.
+pub fn with_helpers(body: Str) -> Text {
+  "func Decode(b []byte, at, n int, r *reader) \{\n{body}\n}\n{helpers}"
+}
+
+// Gives the check for each run in such a decoder, or the whole fix if it has no check.
+pub fn checks_for(body: Str) -> List<Text> {
+  report_lines(with_helpers(body), "fix: ")
+    .map(line => Text(line.cut_text("record if ").1 else line))
+}
