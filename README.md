@@ -226,7 +226,7 @@ Finding the packages that imports mean, finding what your code may lead to in a 
 - test/odd_go.py has Go run what the random decoders lack, such as reads and bounds beside calls, a read in each kind of operand, library methods that change their receivers, and the old rule for loop variables. Each panic has to be reported.
 - test/dependencies.py checks that random helpers get the same reports in a vendor folder as beside their callers. It also has Go run many ways of reaching a dependency's read, each of which has to be reported.
 - test/accepting.py puts comments on random lines. The "needs" lines may not change, each comment has to be listed or warned about, and each of Go's panics has to be reported or accepted. The same lines have to be reported as if the accepted reads weren't there.
-- src/missing.tests checks that leaving out a package hides no read, and src/modules.tests and src/imports.tests that code is never checked against another copy of itself, or another module's version.
+- src/missing.tests checks that leaving out a package hides no read, and src/imports.tests that code is never checked against another copy of itself, or another module's version.
 - test/large.py tries very long and deep code, a long chain of dependencies, and thousands of comments.
 
 ## The code

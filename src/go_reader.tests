@@ -64,13 +64,13 @@ test "a field is read after the calls in its statement" {
 }
 
 test "it may also be read before them, so a later call doesn't cover it" {
-  fill = ` }; func (r *reader) fill() int { r.buf, name = make([]byte, 8), "12345678"; return 0`
-  read = each(
-    `_ = map[byte]int{r.buf[0]: 1}, r.fill()`,
-    `_ = first([]byte(name), r.fill()), 0 }; func first(b []byte, _ int) byte { return b[0]`,
+  fill = `var name string; func (r *reader) fill() int { r.buf, name = make([]byte, 8), "12345678"; return 0 }; `
+  (body, helper) = each(
+    (`_, _ = map[byte]int{r.buf[0]: 1}, r.fill()`, ""),
+    (`_, _ = first([]byte(name), r.fill()), 0`, `func first(b []byte, _ int) byte { return b[0] }`),
   )
 
-  expect uncovered_in("_, " + read + fill + ` }; var name string; func _() {`).size == 1
+  expect uncovered_in(body, beside: fill + helper).size == 1
 }
 
 test "a range loop finds both its targets before it stores to either" {
@@ -89,7 +89,7 @@ test "a range loop's variable may be shared by its passes, as it was before Go 1
 }
 
 test "a conversion to one of several arrays needs the longest" {
-  expect uncovered_in(`}; func Id[T [4]byte | [8]byte](b []byte) { _ = T(b)`) == ["T(b) by 8"]
+  expect uncovered(`func Id[T [4]byte | [8]byte](b []byte) { _ = T(b) }`) == ["T(b) by 8"]
 }
 
 test "a read is found wherever it's written" {
@@ -108,12 +108,19 @@ test "a read is found wherever it's written" {
     "var all func(func([]byte) bool); for b := range all \{ _ = b[0] }",
     "_ = float32(-b[0]) / 2",
     "b[0]++",
-    "}; var _ = 1; var b []byte; var first = b[0]; func other() \{",
-    "}; func Generic[T ~[]byte | ~string](b T) \{ _ = b[0]",
-    "}; func Generic[T any](b []T) \{ _ = b[0]",
   )
 
   expect uncovered_in(body) == ["b[0] by 1"]
+}
+
+test "so is one that starts a global, or is in a generic function" {
+  source = each(
+    `var _ = 1; var b []byte; var first = b[0]`,
+    `func Generic[T ~[]byte | ~string](b T) { _ = b[0] }`,
+    `func Generic[T any](b []T) { _ = b[0] }`,
+  )
+
+  expect uncovered(source) == ["b[0] by 1"]
 }
 
 test "a byte order can't hide behind a variable or an interface" {
@@ -126,16 +133,16 @@ test "a byte order that's one of the program's own may undo a check" {
   body =
     `var o interface{ Uint16([]byte) uint16 }; if len(r.buf) > 1 { o.Uint16(r.buf); _ = r.buf[0] }`
   expect uncovered_in(body) == []
-  with_method = body + ` }; func (r *reader) Uint16([]byte) uint16 { CHANGE; return 0`
-  expect uncovered_in(with_method.replace("CHANGE", "r.at++")) == []
-  expect uncovered_in(with_method.replace("CHANGE", each("r.buf = nil", "fmt.Sscan(`x`, r)")))
-    == ["r.buf[0] by 1"]
+  method = `func (r *reader) Uint16([]byte) uint16 { CHANGE; return 0 }`
+  expect uncovered_in(body, beside: method.replace("CHANGE", "r.at++")) == []
+  change = each("r.buf = nil", "fmt.Sscan(`x`, r)")
+  expect uncovered_in(body, beside: method.replace("CHANGE", change)) == ["r.buf[0] by 1"]
 }
 
 test "a conversion is a copy if a type parameter may be a string" {
-  body = `}; func Generic[T TYPES](t T, b []byte) { if len(t) > 0 && len(b) > 0 { c := []byte(t); c[0] = 0; _ = b[t[0]] }`
-  expect uncovered_in(body.replace("TYPES", "~[]byte")) == []
-  expect uncovered_in(body.replace("TYPES", "~string | ~[]byte")) == ["b[t[0]] by 255"]
+  source = `func Generic[T TYPES](t T, b []byte) { if len(t) > 0 && len(b) > 0 { c := []byte(t); c[0] = 0; _ = b[t[0]] } }`
+  expect uncovered(source.replace("TYPES", "~[]byte")) == []
+  expect uncovered(source.replace("TYPES", "~string | ~[]byte")) == ["b[t[0]] by 255"]
 }
 
 test "a closure that changes a slice undoes its check" {
@@ -150,7 +157,7 @@ test "a select makes the calls of the cases that it doesn't choose" {
 }
 
 test "a type parameter that may be an array has no fixed length" {
-  expect uncovered_in(`}; func Generic[T ~[4]byte | ~[]byte](b T) { _ = b[3]`) == ["b[3] by 4"]
+  expect uncovered(`func Generic[T ~[4]byte | ~[]byte](b T) { _ = b[3] }`) == ["b[3] by 4"]
 }
 
 test "a constant gives the same answer as a variable that holds it, wherever it's used" {
@@ -186,15 +193,18 @@ test "a constant gives the same answer as a variable that holds it, wherever it'
 }
 
 test "a read is found beside a name from a package that wasn't given" {
-  body = each(
-    `_ = make(sd.Points, binary.BigEndian.Uint16(b))`,
-    `_ = map[sd.Tag]func([]byte){sd.Speed: func(b []byte) { _ = b[7] }}`,
-    `if len(b) > 3 { for _, b = range sd.All {}; _ = b[3] }`,
-    `if len(b) > 3 { r.kind(b) }; sd.Must(r).kind(b) }; func (*reader) kind(b []byte) { _ = b[3]`,
+  (body, helper) = each(
+    (`_ = make(sd.Points, binary.BigEndian.Uint16(b))`, ""),
+    (`_ = map[sd.Tag]func([]byte){sd.Speed: func(b []byte) { _ = b[7] }}`, ""),
+    (`if len(b) > 3 { for _, b = range sd.All {}; _ = b[3] }`, ""),
+    (
+      `if len(b) > 3 { r.kind(b) }; sd.Must(r).kind(b)`,
+      `func (*reader) kind(b []byte) { _ = b[3] }`,
+    ),
   )
 
-  expect uncovered(`import "example.com/sd"; func Decode(b []byte, r *reader) {` + body + "}").size
-    == 1
+  decoder = "func Decode(b []byte, r *reader) \{ {body} }"
+  expect uncovered("import \"example.com/sd\"; {decoder}; {helper}").size == 1
 }
 
 test "a library method that replaces a value undoes its check" with scenarios {
@@ -335,10 +345,13 @@ test "a slice's start may be taken before a call in its end" with scenarios {
 }
 
 test "such a slice has to be covered at both times, but a call that changes nothing costs nothing" {
-  helpers = ` }; func (r *reader) back() int { r.at = 0; return 4 }; func four() int { return 4`
-  expect uncovered_in(`if len(b) > 3 { r.at = 5; _ = b[r.at:r.back()] }` + helpers)
+  helpers = `func (r *reader) back() int { r.at = 0; return 4 }; func four() int { return 4 }`
+  expect uncovered_in(`if len(b) > 3 { r.at = 5; _ = b[r.at:r.back()] }`, beside: helpers)
     == ["b[r.at:r.back()] ends_before"]
-  expect uncovered_in(`if len(b) > 3 { r.at = 0; _ = b[r.at:four()][3]; r.back() }` + helpers) == []
+  expect uncovered_in(
+    `if len(b) > 3 { r.at = 0; _ = b[r.at:four()][3]; r.back() }`,
+    beside: helpers,
+  ) == []
 }
 
 test "a read is found in the third index of a slice that isn't of bytes" with scenarios {

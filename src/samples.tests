@@ -30,9 +30,10 @@ pub fn findings_of(program: Program) -> List<Finding> {
 
 const declarations = `type reader struct { buf []byte; at int; err error }; var kept []byte; var marker = []byte("TRIP")`
 
-// Gives each uncovered read in a function's body, with how far short it can be.
-pub fn uncovered_in(body: Str) -> List<Text> {
-  uncovered("func Decode(b []byte, n int, flag bool, r, other *reader) \{\n{body}\n}")
+// Gives each uncovered read in a function's body, with how far short it can be. Any declarations
+// that the body needs go `beside` the function.
+pub fn uncovered_in(body: Str, beside: Str = "") -> List<Text> {
+  uncovered("func Decode(b []byte, n int, flag bool, r, other *reader) \{\n{body}\n}; {beside}")
 }
 
 pub fn uncovered(source: Str) -> List<Text> {
