@@ -1,5 +1,6 @@
-// A Go program, as the checker sees it. go_reader.go turns each function into a list of small steps
-// on numbered slots, and leaves out whatever can't affect a length.
+// A Go program, as the checker sees it. golang/lower turns each function into a list of small steps
+// on numbered slots, and leaves out whatever can't affect a length. Its steps.go mirrors these
+// types.
 
 pub data Position { file: Text, line: Size, column: Size }
 
