@@ -1,0 +1,236 @@
+package lower
+
+import (
+	"cmp"
+	"go/ast"
+	"go/token"
+	"go/types"
+	"slices"
+	"strings"
+
+	"shortrec/src/golang/layout"
+	"shortrec/src/golang/standard"
+)
+
+// A place is where a value is kept: at an address if it has one, or else in its parts.
+type place struct {
+	t       types.Type
+	text    string
+	parts   value
+	address Operand
+	field   string
+}
+
+func (l *lowering) place(e ast.Expr) place {
+	t := l.TypeOf(e)
+	if !l.isVariable(e) {
+		return place{t: t, parts: l.expression(e)}
+	}
+	switch e := ast.Unparen(e).(type) {
+	case *ast.Ident:
+		if index, isFunction := l.usage.IndexOf[l.Uses[e]]; isFunction {
+			l.bindCaptures(index)
+		}
+		return l.variable(l.ObjectOf(e), t, e.Name)
+	case *ast.StarExpr:
+		target := l.follow(l.place(e.X))
+		target.text = l.spell(e)
+		return target
+	case *ast.IndexExpr:
+		return l.index(e)
+	case *ast.SelectorExpr:
+		if selection := l.Selections[e]; selection != nil && selection.Kind() == types.FieldVal {
+			return l.fields(l.place(e.X), selection.Index())
+		}
+		if l.Selections[e] == nil && l.Uses[e.Sel] != nil {
+			return l.variable(l.Uses[e.Sel], t, l.spell(e))
+		}
+		l.bindReceiver(e, l.expression(e.X))
+		if width, _ := standard.Width(l.usage.Callee(e)); width > 0 { // Its calls can't be followed.
+			l.read(e, l.unknownPart(KindLength), number(0), number(width))
+		}
+		return l.somewhere(t, "")
+	}
+	return place{t: t, parts: l.expression(e)}
+}
+
+func (l *lowering) somewhere(t types.Type, field string) place {
+	return place{t: t, address: l.unknownPart(KindAddress), field: field}
+}
+
+func (l *lowering) variable(object types.Object, t types.Type, text string) place {
+	if home, is := l.variables[object]; is {
+		return home
+	}
+	if _, is := object.(*types.Var); !is {
+		return place{t: t, parts: l.unknown(t)}
+	}
+	if fixed := l.fixedValue(object); fixed != nil {
+		return place{t: t, parts: fixed}
+	}
+	if l.globals[object] == 0 {
+		l.globals[object] = (len(l.globals) + 1) << 32
+	}
+	return place{t: t, text: text, address: number(l.globals[object])}
+}
+
+// fixedValue knows that a global such as ErrShort isn't nil, and how long a table or a marker is.
+func (l *lowering) fixedValue(global types.Object) value {
+	t, start := global.Type(), l.usage.FixedValue(global)
+	call, _ := start.(*ast.CallExpr)
+	isNewError := call != nil && standard.OutcomeOf(l.usage.Callee(call.Fun)) == standard.NewError
+	if layout.IsInterface(t) && (isNewError || standard.IsErrorValue(global) && !l.usage.Assigned[global]) {
+		return value{number(1)}
+	}
+	if _, isSlice := layout.Core(t).(*types.Slice); !isSlice || !layout.IsBytes(t) {
+		return nil
+	}
+	if literal, is := start.(*ast.CompositeLit); is && !slices.ContainsFunc(literal.Elts, l.isVariable) {
+		return value{l.unknownPart(KindAddress), number(len(literal.Elts))}
+	}
+	if call != nil && l.Types[call.Fun].IsType() && !l.isVariable(call.Args[0]) {
+		return l.conversion(call, t)
+	}
+	return nil
+}
+
+func (l *lowering) isVariable(e ast.Expr) bool { return l.Types[e].Value == nil }
+
+// follow returns what the pointer in a place points to.
+func (l *lowering) follow(pointer place) place {
+	if layout.Pointee(pointer.t) == nil {
+		return l.somewhere(nil, "")
+	}
+	return place{t: layout.Pointee(pointer.t), address: l.snapshot(l.load(pointer))[0]}
+}
+
+// fields selects each field in turn, through pointers where it has to.
+func (l *lowering) fields(p place, path []int) place {
+	for _, index := range path {
+		text := selectable(p)
+		if layout.Pointee(p.t) != nil {
+			p = l.follow(p)
+		}
+		record := layout.Core(p.t).(*types.Struct)
+		field, offset := record.Field(index), layout.Offset(record, index)
+		switch {
+		case layout.IsGeneric(p.t):
+			p = l.somewhere(field.Type(), field.Name())
+		case p.address != nil:
+			p = place{t: field.Type(), address: l.plus(p.address, number(offset)), field: field.Name()}
+		default:
+			p = place{t: field.Type(), parts: p.parts[offset:][:len(layout.Parts(field.Type()))]}
+		}
+		if text != "" {
+			p.text = text + "." + field.Name()
+		}
+	}
+	return p
+}
+
+// selectable returns a place's text as it goes before a field's name. Go follows one pointer by itself.
+func selectable(p place) string {
+	target, isFollowed := strings.CutPrefix(p.text, "*")
+	if isFollowed && (layout.Pointee(p.t) != nil || strings.ContainsAny(target[:1], "*&")) {
+		return "(" + p.text + ")"
+	}
+	return target
+}
+
+func (p place) location(offset int, part layout.Part) Location {
+	return Location{Base: p.address, Offset: offset, Field: cmp.Or(part.Field, p.field), Kind: Kind(part.Kind)}
+}
+
+func (l *lowering) load(from place) value {
+	if from.address == nil {
+		return from.parts
+	}
+	v := l.slotsFor(from.t, from.text)
+	for i, part := range layout.Parts(from.t) {
+		l.emit(StepLoad{Into: slotOf(v[i]), From: from.location(i, part)})
+	}
+	return v
+}
+
+// initialize stores in a place that's new, so that nothing else can lead to it yet.
+func (l *lowering) initialize(to place, v value) {
+	if to.address == nil {
+		l.assign(to.parts, v)
+		return
+	}
+	for i, part := range layout.Parts(to.t) {
+		l.emit(StepStore{Into: to.location(i, part), From: v[i]})
+	}
+}
+
+func (l *lowering) store(to place, v value) {
+	// A variable that's in slots can only be seen through slices of its arrays.
+	contents := layout.Contents(to.t)
+	if len(contents) != len(v) && (to.address != nil || layout.HoldsArray(to.t)) {
+		l.overwrite(to.field, contents)
+	}
+	l.initialize(to, v)
+}
+
+// overwrite stores unknown values at an unknown address.
+func (l *lowering) overwrite(field string, contents []layout.Part) {
+	for _, part := range contents {
+		if part.Kind == "" {
+			l.emit(StepForget{})
+		} else {
+			l.emit(StepStore{Into: l.somewhere(nil, field).location(0, part), From: l.unknownPart(Kind(part.Kind))})
+		}
+	}
+}
+
+func (l *lowering) addressOf(e ast.Expr) value {
+	if literal, is := ast.Unparen(e).(*ast.CompositeLit); is {
+		return l.newObject(l.TypeOf(e), l.expression(literal))
+	}
+	return value{l.pointerTo(l.place(e))}
+}
+
+func (l *lowering) pointerTo(target place) Operand {
+	if target.address == nil {
+		return l.unknownPart(KindAddress)
+	}
+	text := ""
+	if target.text != "" {
+		text = "&" + target.text
+	}
+	pointer := value{l.slot(KindAddress, text)}
+	l.assign(pointer, value{target.address})
+	return pointer[0]
+}
+
+func (l *lowering) newObject(t types.Type, v value) value {
+	object := place{t: t, address: l.allocate()}
+	l.initialize(object, v)
+	return value{object.address}
+}
+
+// spell returns an expression's text, or "" if a check couldn't safely evaluate it again.
+func (l *lowering) spell(e ast.Expr) string {
+	hasEffects := false
+	ast.Inspect(e, func(node ast.Node) bool {
+		switch n := node.(type) {
+		case *ast.CallExpr:
+			hasEffects = hasEffects || !l.isPure(n)
+		case *ast.UnaryExpr:
+			hasEffects = hasEffects || n.Op == token.ARROW
+		case *ast.FuncLit, *ast.CompositeLit:
+			hasEffects = true
+		}
+		return !hasEffects
+	})
+	if hasEffects {
+		return ""
+	}
+	return types.ExprString(e)
+}
+
+func (l *lowering) isPure(e *ast.CallExpr) bool {
+	callee := l.usage.Callee(e.Fun)
+	width, isWrite := standard.Width(callee)
+	return l.Types[e.Fun].IsType() || callee == types.Universe.Lookup("len") || width > 0 && !isWrite
+}
