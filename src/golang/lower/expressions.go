@@ -197,7 +197,9 @@ func (l *lowering) conversion(e *ast.CallExpr, to types.Type) value {
 	case l.isConversionToArray(e):
 		_, length := l.sequence(operand)
 		size := number(int(layout.LongestArray(to).Len()))
-		l.atEitherTime(e, value{length}, func(v value) { l.read(e, v[0], number(0), size) })
+		if v := l.atEitherTime(use{e: e}, value{length}); !l.isAhead() {
+			l.read(e, v[0], number(0), size)
+		}
 		return nil
 	case mayCopy(from, to) && !layout.IsInterface(to) && !l.Types[operand].IsNil():
 		// This makes a copy, whose length is only the same if it has bytes and not runes.

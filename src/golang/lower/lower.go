@@ -46,9 +46,10 @@ type lowering struct {
 	firstLocal int // the first slot after the parameters and the results
 	steps      []Step
 	variables  map[types.Object]place
-	early      map[ast.Expr]value   // what evaluateEarly has done
-	sooner     map[ast.Expr][]value // a read's operands, as they were before later calls
-	previewed  ast.Expr             // the read or the slice whose operands are being taken sooner
+
+	early  map[ast.Expr]value // what evaluateEarly has done
+	sooner map[use][]value    // what takeSooner has noted
+	ahead  use                // what takeSooner is lowering, if anything
 
 	hasLateCode    bool // Something may run after a return.
 	iteratorDepth  int
@@ -74,7 +75,7 @@ func (w *whole) lower(function *usage.Function) Function {
 
 	l := &lowering{
 		whole: w, names: function.Scope, variables: map[types.Object]place{}, gotos: map[types.Object]int{},
-		early: map[ast.Expr]value{}, sooner: map[ast.Expr][]value{},
+		early: map[ast.Expr]value{}, sooner: map[use][]value{},
 	}
 	l.exit = l.label()
 	for _, variable := range function.Captures {

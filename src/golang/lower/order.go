@@ -9,23 +9,18 @@ import (
 	"shortrec/src/golang/layout"
 )
 
-// boundBefore takes a slice's bound before the calls in its later ones, as Go's compiler does unless
-// it's a plain name. It returns nil if they can't change it.
-func (l *lowering) boundBefore(slice, bound ast.Expr, later ...ast.Expr) (sooner Operand) {
-	hasEffects := func(e ast.Expr) bool { return e != nil && l.spell(e) == "" }
-	if bound != nil && slices.ContainsFunc(later, hasEffects) && l.preview(slice, func() { sooner = l.integer(bound) }) {
-		return sooner
-	}
-	return nil
-}
+// Go only promises that a statement's calls are made in order. It leaves open when the other operands
+// are taken, which matters if a call changes one of them. So a statement is lowered in three stages:
+//
+//  1. evaluateEarly lowers its calls, and what else Go's compiler does ahead of the rest.
+//  2. Before such a call, takeSooner notes the operands of each use that stands ahead of it.
+//  3. The rest is lowered. A use then gets its operands from atEitherTime, as they are now or were sooner.
 
-// bound gives what a slice's bound is now, or else what it was sooner.
-func (l *lowering) bound(e ast.Expr, sooner Operand) Operand {
-	now := l.integer(e)
-	if slot, isSlot := now.(OperandSlot); isSlot && sooner != nil {
-		l.emit(StepMayAssign{Into: slot.Value, From: sooner})
-	}
-	return now
+// A use is a read, as in `f(r.buf[0], r.fill())`, or a slice's bound, as in `r.buf[r.at:r.advance(4)]`.
+// One expression may be both.
+type use struct {
+	e       ast.Expr
+	isBound bool
 }
 
 // evaluateEarly does the calls, slicing and logic in a statement before the rest, as Go's compiler
@@ -57,8 +52,8 @@ func (l *lowering) evaluateEarly(list ...ast.Expr) {
 			return true
 		}
 		e := node.(ast.Expr)
-		if _, isDone := l.early[e]; !isDone && len(reads) > 0 && l.hasGivenCall(e) {
-			reads = l.previewBefore(e, reads)
+		if _, isDone := l.early[e]; !isDone && len(reads) > 0 && l.hasFollowedCall(e) {
+			reads = l.takeReadsBefore(e, reads)
 		}
 		l.early[e] = l.expression(e)
 		return false
@@ -76,10 +71,10 @@ func (l *lowering) isConversionFromString(e *ast.CallExpr) bool {
 }
 
 // Only a call that's followed can make a read seem safer than it was.
-func (l *lowering) hasGivenCall(e ast.Expr) bool {
+func (l *lowering) hasFollowedCall(e ast.Expr) bool {
 	for node := range ast.Preorder(e) {
 		if call, is := node.(*ast.CallExpr); is {
-			if _, isGiven := l.usage.IndexOf[l.usage.Callee(call.Fun)]; isGiven {
+			if _, isFollowed := l.usage.IndexOf[l.usage.Callee(call.Fun)]; isFollowed {
 				return true
 			}
 		}
@@ -87,51 +82,83 @@ func (l *lowering) hasGivenCall(e ast.Expr) bool {
 	return false
 }
 
-// previewBefore notes the operands of the reads that stand before a call, and returns the other reads.
-// Go may make those before the call after all, as it does in a map's literal.
-func (l *lowering) previewBefore(call ast.Expr, reads []ast.Expr) (others []ast.Expr) {
+// takeReadsBefore takes the reads that stand before a call sooner, and returns the others. Go may make
+// those before the call after all, as it does in a map's literal.
+func (l *lowering) takeReadsBefore(call ast.Expr, reads []ast.Expr) (others []ast.Expr) {
 	for _, read := range reads {
 		if read.End() > call.Pos() {
 			others = append(others, read)
-		} else if !l.preview(read, func() { l.place(read) }) {
-			delete(l.sooner, read)
+		} else {
+			l.takeSooner(use{e: read})
 		}
 	}
 	return others
 }
 
-// preview lowers operands of e ahead of their turn, and makes none of their reads. If no call could
-// change them, it takes its steps back and returns false.
-func (l *lowering) preview(e ast.Expr, lower func()) bool {
-	start := len(l.steps)
-	l.previewed = e
-	lower()
-	l.previewed = nil
-	hasLoad := slices.ContainsFunc(l.steps[start:], func(step Step) bool { _, is := step.(StepLoad); return is })
-	if !hasLoad {
-		l.steps = l.steps[:start]
+// evaluateSliceEarly is evaluateEarly for a slice's operands. Go's compiler takes each bound that isn't a
+// plain name after its own calls, and before those of the next, so this goes one bound at a time. Each
+// round starts again from the first operand: that repeats no call, but it lets the reads in the earlier
+// operands be taken before this bound's calls too.
+func (l *lowering) evaluateSliceEarly(e *ast.SliceExpr) {
+	operands := []ast.Expr{e.X, e.Low, e.High, e.Max}
+	for i := 1; i < len(operands); i++ {
+		l.evaluateEarly(operands[:i+1]...)
+		if operands[i] != nil && slices.ContainsFunc(operands[i+1:], l.hasEffects) {
+			l.takeSooner(use{e: operands[i], isBound: true})
+		}
 	}
-	return hasLoad
 }
 
-// atEitherTime makes a read with the operands that it has now, or with those that were noted sooner.
-func (l *lowering) atEitherTime(e ast.Expr, operands value, read func(value)) {
-	if l.previewed != nil {
-		if l.previewed == e {
-			l.sooner[e] = append(l.sooner[e], operands)
+// takeSooner lowers a use ahead of its turn, so that atEitherTime notes its operands. A call can only
+// change what's in memory, so if they load nothing, it takes its steps back.
+func (l *lowering) takeSooner(u use) {
+	start := len(l.steps)
+	l.ahead = u
+	if u.isBound {
+		l.bound(u.e)
+	} else {
+		l.place(u.e)
+	}
+	l.ahead = use{}
+	if !slices.ContainsFunc(l.steps[start:], func(step Step) bool { _, is := step.(StepLoad); return is }) {
+		l.steps = l.steps[:start]
+		delete(l.sooner, u)
+	}
+}
+
+// isAhead reports whether a use is being taken sooner. Its reads wait for their turn.
+func (l *lowering) isAhead() bool { return l.ahead.e != nil }
+
+// atEitherTime takes the operands that a use has now, and returns some that may also be as they were sooner.
+func (l *lowering) atEitherTime(u use, operands value) value {
+	if l.isAhead() {
+		if l.ahead == u {
+			l.sooner[u] = append(l.sooner[u], operands)
 		}
-		return
+		return operands
 	}
-	for _, sooner := range l.sooner[e] {
-		operands = l.snapshot(operands)
-		either := func(ifTrue, ifFalse int) { l.emit(StepFork{ifTrue}); l.emit(StepJump{ifFalse}) }
-		l.choose(either, func() {}, func() {
-			for i, operand := range operands {
-				if _, isSlot := operand.(OperandSlot); isSlot {
-					l.assign(operands[i:i+1], sooner[i:i+1])
-				}
+	for _, sooner := range l.sooner[u] {
+		if !u.isBound {
+			operands = l.eitherValue(operands, sooner)
+		} else if slot, isSlot := operands[0].(OperandSlot); isSlot {
+			// A bound is a number by itself, so a path only has to part if that has changed.
+			l.emit(StepMayAssign{Into: slot.Value, From: sooner[0]})
+		}
+	}
+	return operands
+}
+
+// eitherValue parts each path in two, and gives all of now on one and all of sooner on the other. A read's
+// length is never paired with an index from another moment.
+func (l *lowering) eitherValue(now, sooner value) value {
+	chosen := l.snapshot(now)
+	fork := func(ifTrue, ifFalse int) { l.emit(StepFork{ifTrue}); l.emit(StepJump{ifFalse}) }
+	l.choose(fork, func() {}, func() {
+		for i, operand := range chosen {
+			if _, isSlot := operand.(OperandSlot); isSlot {
+				l.assign(chosen[i:i+1], sooner[i:i+1])
 			}
-		})
-	}
-	read(operands)
+		}
+	})
+	return chosen
 }

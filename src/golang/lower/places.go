@@ -211,22 +211,29 @@ func (l *lowering) newObject(t types.Type, v value) value {
 
 // spell returns an expression's text, or "" if a check couldn't safely evaluate it again.
 func (l *lowering) spell(e ast.Expr) string {
-	hasEffects := false
-	ast.Inspect(e, func(node ast.Node) bool {
-		switch n := node.(type) {
-		case *ast.CallExpr:
-			hasEffects = hasEffects || !l.isPure(n)
-		case *ast.UnaryExpr:
-			hasEffects = hasEffects || n.Op == token.ARROW
-		case *ast.FuncLit, *ast.CompositeLit:
-			hasEffects = true
-		}
-		return !hasEffects
-	})
-	if hasEffects {
+	if l.hasEffects(e) {
 		return ""
 	}
 	return types.ExprString(e)
+}
+
+// hasEffects reports whether evaluating e, which may be nil, may change something or make something new.
+func (l *lowering) hasEffects(e ast.Expr) (has bool) {
+	if e == nil {
+		return false
+	}
+	ast.Inspect(e, func(node ast.Node) bool {
+		switch n := node.(type) {
+		case *ast.CallExpr:
+			has = has || !l.isPure(n)
+		case *ast.UnaryExpr:
+			has = has || n.Op == token.ARROW
+		case *ast.FuncLit, *ast.CompositeLit:
+			has = true
+		}
+		return !has
+	})
+	return has
 }
 
 func (l *lowering) isPure(e *ast.CallExpr) bool {

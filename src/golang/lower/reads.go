@@ -98,25 +98,22 @@ func (l *lowering) index(e *ast.IndexExpr) place {
 	address, length := l.sequence(e.X)
 	at := l.integer(e.Index)
 	if layout.MayBeBytes(container) {
-		l.atEitherTime(e, value{length, at}, func(v value) { l.read(e, v[0], v[1], l.plus(v[1], number(1))) })
+		if v := l.atEitherTime(use{e: e}, value{length, at}); !l.isAhead() {
+			l.read(e, v[0], v[1], l.plus(v[1], number(1)))
+		}
 	}
 	return place{t: t, text: l.spell(e), address: l.advance(address, at, t), field: layout.ElementField}
 }
 
 func (l *lowering) slice(e *ast.SliceExpr) value {
-	l.evaluateEarly(e.X, e.Low)
-	low := l.boundBefore(e, e.Low, e.High, e.Max)
-	l.evaluateEarly(e.X, e.Low, e.High)
-	high := l.boundBefore(e, e.High, e.Max)
-	l.evaluateEarly(e.X, e.Low, e.High, e.Max)
-
+	l.evaluateSliceEarly(e)
 	address, length := l.sequence(e.X)
 	from, to, end := number(0), Operand(nil), length
 	if e.Low != nil {
-		from = l.bound(e.Low, low)
+		from = l.bound(e.Low)
 	}
 	if e.High != nil {
-		end = l.bound(e.High, high)
+		end = l.bound(e.High)
 		to = end
 	}
 
@@ -132,4 +129,9 @@ func (l *lowering) slice(e *ast.SliceExpr) value {
 		l.read(e, length, end, l.integer(e.Max))
 	}
 	return value{address, piece}
+}
+
+// bound lowers a slice's start or end.
+func (l *lowering) bound(e ast.Expr) Operand {
+	return l.atEitherTime(use{e: e, isBound: true}, value{l.integer(e)})[0]
 }
