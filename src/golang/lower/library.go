@@ -9,49 +9,76 @@ import (
 	"shortrec/src/golang/usage"
 )
 
+// What a library function is handed, by its receiver and its arguments.
+type inputs struct {
+	lengths []Operand // of the byte slices and strings
+
+	hasWritableBytes bool
+	reachesMemory    bool // One of them isn't inert, so the function may change anything.
+}
+
 func (l *lowering) libraryCall(callee types.Object, e *ast.CallExpr, t types.Type) value {
-	inputs := e.Args
+	var receiver ast.Expr
 	if l.selection(e.Fun) != nil {
-		inputs = append([]ast.Expr{ast.Unparen(e.Fun).(*ast.SelectorExpr).X}, inputs...)
+		receiver = ast.Unparen(e.Fun).(*ast.SelectorExpr).X
 	}
 	if width, isWrite := standard.Width(callee); width > 0 {
-		l.expression(inputs[0])
-		return l.byteOrderCall(e, t, width, isWrite, l.TypeOf(inputs[0]))
+		l.expression(receiver)
+		return l.byteOrderCall(e, t, width, isWrite, l.TypeOf(receiver))
 	}
 
-	var lengths []Operand
-	var values []value
-	isInert, writesBytes := true, false
-	var replaced *place
+	in := &inputs{}
 	if l.replacesReceiver(e.Fun) {
-		receiver := l.place(inputs[0])
-		l.escape(l.load(receiver))
-		replaced, inputs, writesBytes = &receiver, inputs[1:], layout.IsBytes(receiver.t)
-	}
-	for _, input := range inputs {
-		isInert = isInert && standard.IsInert(l.TypeOf(input))
-		if layout.IsBytes(l.TypeOf(input)) {
-			address, length := l.sequence(input)
-			lengths, values = append(lengths, length), append(values, value{address, length})
-			l.escape(value{length})
-			writesBytes = writesBytes || !layout.IsString(l.TypeOf(input))
-		} else {
-			values = append(values, l.evaluateAll(input)...)
-		}
-	}
-	l.handOverCall(e, values[len(values)-len(e.Args):])
-	if !isInert {
-		l.emit(StepForget{})
-	} else if writesBytes && !standard.LeavesBytesAlone(callee) {
-		l.overwriteBytes()
-	}
-	if replaced != nil {
-		l.store(*replaced, l.unknown(replaced.t))
+		target := l.passAddress(receiver, in)
+		l.runLibrary(callee, e, in)
+		l.store(target, l.unknown(target.t))
+	} else {
+		l.pass(receiver, in)
+		l.runLibrary(callee, e, in)
 	}
 
 	results := l.unknown(t)
-	l.promise(standard.OutcomeOf(callee), results, lengths)
+	l.promise(standard.OutcomeOf(callee), results, in.lengths)
 	return results
+}
+
+// pass lowers one input of a library call, unless it's nil.
+func (l *lowering) pass(e ast.Expr, in *inputs) value {
+	if e == nil {
+		return nil
+	}
+	t := l.TypeOf(e)
+	in.reachesMemory = in.reachesMemory || !standard.IsInert(t)
+	if !layout.IsBytes(t) {
+		return l.evaluateAll(e)[0]
+	}
+	address, length := l.sequence(e)
+	l.escape(value{length})
+	in.lengths = append(in.lengths, length)
+	in.hasWritableBytes = in.hasWritableBytes || !layout.IsString(t)
+	return value{address, length}
+}
+
+// passAddress lowers a receiver that the call may replace, and returns its place.
+func (l *lowering) passAddress(e ast.Expr, in *inputs) place {
+	target := l.place(e)
+	l.escape(l.load(target))
+	in.hasWritableBytes = in.hasWritableBytes || layout.IsBytes(target.t)
+	return target
+}
+
+// runLibrary passes a call's arguments after its receiver, and forgets what the call may change through them.
+func (l *lowering) runLibrary(callee types.Object, e *ast.CallExpr, in *inputs) {
+	var arguments []value
+	for _, argument := range e.Args {
+		arguments = append(arguments, l.pass(argument, in))
+	}
+	l.handOverCall(e, arguments)
+	if in.reachesMemory {
+		l.emit(StepForget{})
+	} else if in.hasWritableBytes && !standard.LeavesBytesAlone(callee) {
+		l.overwriteBytes()
+	}
 }
 
 // replacesReceiver reports whether Go hands a library method the address of a value that's inert
