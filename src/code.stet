@@ -44,7 +44,7 @@ pub type Operator =
 
 pub type SlotId = Size
 
-// A variable, a part of one, or a value in the middle of an expression.
+// A variable, one of its numbers, or a value in the middle of an expression.
 pub data Slot {
   kind: Kind,
   text: Text,  // Go for its value (or for a length, its slice), unless that would have effects.
@@ -84,7 +84,7 @@ pub data Read {
   sizes: List<SlotId>,  // the lengths that it names, as in `out[:len(b)]`, which are never negative
 }
 
-// A part of a value in memory. The fields are those of memory.Cell.
+// One number of a value in memory. The fields are those of memory.Cell.
 pub data Location { base: Operand, offset: Size, field: Text, kind: Kind, byte_order: Text }
 
 pub data Load { into: SlotId, from: Location }

@@ -73,14 +73,14 @@ pub fn Conditions.differs_in_one_sum(self, other: Conditions) -> Bool {
 
 // Whether together they leave no hole, and tie no sum to another, so that plain facts can say it
 // all.
-pub fn make_one_range(take parts: List<Conditions>, symbols: Symbols) -> Bool {
-  while parts.pop() is some(last) {
-    if parts.is_empty() { return last.allowed.all((_, ranges) => ranges.size == 1) }
-    at = parts.find_last_where(
-      part => part.includes(last) or last.includes(part) or part.differs_in_one_sum(last)
+pub fn make_one_range(take cases: List<Conditions>, symbols: Symbols) -> Bool {
+  while cases.pop() is some(last) {
+    if cases.is_empty() { return last.allowed.all((_, ranges) => ranges.size == 1) }
+    at = cases.find_last_where(
+      other => other.includes(last) or last.includes(other) or other.differs_in_one_sum(last)
     ) else return false
-    joined = parts.remove(at).either(last, symbols)
-    parts.push(joined)
+    joined = cases.remove(at).either(last, symbols)
+    cases.push(joined)
   }
 
   true

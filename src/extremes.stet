@@ -8,7 +8,7 @@ import ./state { State }
 import ./symbols { Details, Symbols }
 
 // A margin could double for each `min` in it.
-const max_parts = 16
+const max_margins = 16
 
 pub data Extreme {
   is_max: Bool,
@@ -79,13 +79,13 @@ pub fn of_results(ends: [State], values: [Linear], kind: Kind, edit symbols: Sym
 pub fn spelled_out(margin: Linear, symbols: Symbols) -> List<Linear> {
   var waiting: List<Linear> = [margin], done = List<Linear>()
   while waiting.pop() is some(next) {
-    if next.terms.filter_map(term => without(term, next, symbols)).first() is some(parts) {
-      waiting.extend(parts.reversed())
+    if next.terms.filter_map(term => without(term, next, symbols)).first() is some(margins) {
+      waiting.extend(margins.reversed())
     } else {
       done.push(next)
     }
 
-    if waiting.size + done.size > max_parts { return [margin] }
+    if waiting.size + done.size > max_margins { return [margin] }
   }
 
   done

@@ -1,4 +1,5 @@
-// A call of a function that was given is followed through its summary.
+// A call by name, of a function in the given code or in a dependency, is followed through its
+// summary.
 part of walk
 
 // Puts one call's values in place of the callee's symbols.

@@ -7,8 +7,8 @@ import (
 	"slices"
 )
 
-// A Part is one tracked number. A slice has two, and a struct has those of all its fields.
-type Part struct {
+// A Scalar is one tracked number. A slice has two, and a struct has those of all its fields.
+type Scalar struct {
 	Kind  string // a case of Kind, in code.stet
 	Path  string // leads to it from the whole value, as in ".header.size"
 	Field string // the last name in the path, if there's one
@@ -16,12 +16,12 @@ type Part struct {
 	Of types.Type // for a length, its slice or string
 }
 
-func (p Part) IsLike(other Part) bool {
-	return p.Kind == other.Kind || p.Kind+"64" == other.Kind || p.Kind == other.Kind+"64"
+func (s Scalar) IsLike(other Scalar) bool {
+	return s.Kind == other.Kind || s.Kind+"64" == other.Kind || s.Kind == other.Kind+"64"
 }
 
-// IsOfBytes reports whether the part is the length of something whose reads are checked.
-func (p Part) IsOfBytes() bool { return p.Of != nil && MayBeBytes(p.Of) }
+// IsOfBytes reports whether the scalar is the length of something whose reads are checked.
+func (s Scalar) IsOfBytes() bool { return s.Of != nil && MayBeBytes(s.Of) }
 
 var numberKinds = map[types.BasicKind]string{
 	types.Int: "int", types.Int8: "int8", types.Int16: "int16", types.Int32: "int32", types.Int64: "int64",
@@ -40,74 +40,74 @@ func NumberKind(t types.Type) string {
 	return ""
 }
 
-// Parts is empty for what isn't tracked, such as a float, a map or an array.
-func Parts(t types.Type) []Part {
+// Scalars is empty for what isn't tracked, such as a float, a map or an array.
+func Scalars(t types.Type) []Scalar {
 	switch core := Core(t).(type) {
 	case *types.Basic:
 		switch {
 		case core.Info()&types.IsInteger != 0:
-			return []Part{{Kind: NumberKind(t)}}
+			return []Scalar{{Kind: NumberKind(t)}}
 		case core.Info()&types.IsBoolean != 0:
-			return []Part{{Kind: "flag"}}
+			return []Scalar{{Kind: "flag"}}
 		case core.Info()&types.IsString != 0:
-			return []Part{{Kind: "address"}, {Kind: "length", Of: t}}
+			return []Scalar{{Kind: "address"}, {Kind: "length", Of: t}}
 		}
 	case *types.Slice:
-		return []Part{{Kind: "address"}, {Kind: "length", Of: t}}
+		return []Scalar{{Kind: "address"}, {Kind: "length", Of: t}}
 	case *types.Pointer:
-		return []Part{{Kind: "address"}}
+		return []Scalar{{Kind: "address"}}
 	case *types.Interface:
-		return []Part{{Kind: "flag"}}
+		return []Scalar{{Kind: "flag"}}
 	case *types.Tuple:
-		var parts []Part
+		var scalars []Scalar
 		for i := range core.Len() {
-			parts = append(parts, Parts(core.At(i).Type())...)
+			scalars = append(scalars, Scalars(core.At(i).Type())...)
 		}
-		return parts
+		return scalars
 	case *types.Struct:
 		if !IsGeneric(t) {
-			return fieldParts(core, Parts)
+			return fieldScalars(core, Scalars)
 		}
 	}
 	return nil
 }
 
-func fieldParts(record *types.Struct, partsOf func(types.Type) []Part) (parts []Part) {
+func fieldScalars(record *types.Struct, scalarsOf func(types.Type) []Scalar) (scalars []Scalar) {
 	for i := range record.NumFields() {
 		field := record.Field(i)
-		for _, part := range partsOf(field.Type()) {
-			part.Path = "." + field.Name() + part.Path
-			part.Field = cmp.Or(part.Field, field.Name())
-			parts = append(parts, part)
+		for _, scalar := range scalarsOf(field.Type()) {
+			scalar.Path = "." + field.Name() + scalar.Path
+			scalar.Field = cmp.Or(scalar.Field, field.Name())
+			scalars = append(scalars, scalar)
 		}
 	}
-	return parts
+	return scalars
 }
 
 // ElementField is the field name that all elements of slices and arrays share.
 const ElementField = "[]"
 
-// Contents lists all that a store of the type overwrites, even in arrays and generic structs. A part
+// Contents lists all that a store of the type overwrites, even in arrays and generic structs. A scalar
 // has no Kind if its type is unknown.
-func Contents(t types.Type) []Part {
+func Contents(t types.Type) []Scalar {
 	switch core := Core(t).(type) {
 	case *types.Struct:
-		return fieldParts(core, Contents)
+		return fieldScalars(core, Contents)
 	case *types.Array:
 		return ElementContents(core.Elem())
 	}
 	if IsUnknown(t) {
-		return []Part{{}}
+		return []Scalar{{}}
 	}
-	return Parts(t)
+	return Scalars(t)
 }
 
-func ElementContents(element types.Type) []Part {
-	parts := Contents(element)
-	for i := range parts {
-		parts[i].Field = cmp.Or(parts[i].Field, ElementField)
+func ElementContents(element types.Type) []Scalar {
+	scalars := Contents(element)
+	for i := range scalars {
+		scalars[i].Field = cmp.Or(scalars[i].Field, ElementField)
 	}
-	return parts
+	return scalars
 }
 
 func HoldsArray(t types.Type) bool {
@@ -122,10 +122,10 @@ func HoldsArray(t types.Type) bool {
 	return is
 }
 
-// Offset counts the parts that come before a struct's field.
+// Offset counts the scalars that come before a struct's field.
 func Offset(record *types.Struct, field int) (offset int) {
 	for i := range field {
-		offset += len(Parts(record.Field(i).Type()))
+		offset += len(Scalars(record.Field(i).Type()))
 	}
 	return offset
 }

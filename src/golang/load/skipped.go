@@ -29,7 +29,7 @@ func (p *Program) checkSkipped(checked *types.Package, file *ast.File) {
 		}
 
 		if p.isUntouched(e) {
-			if err := types.CheckExpr(p.Positions, checked, e.Pos(), e, p.Info); err != nil && !mayTakeInParts(e, err) {
+			if err := types.CheckExpr(p.Positions, checked, e.Pos(), e, p.Info); err != nil && !mayCheckOperands(e, err) {
 				p.Errors = append(p.Errors, err.Error())
 				return false
 			}
@@ -42,9 +42,9 @@ func (p *Program) checkSkipped(checked *types.Package, file *ast.File) {
 	})
 }
 
-// mayTakeInParts reports whether an error only comes from the missing package, and e's parts can each
-// be checked by themselves. Those of a function's body can't, as they need its declarations.
-func mayTakeInParts(e ast.Expr, err error) bool {
+// mayCheckOperands reports whether an error only comes from the missing package, and e's operands can
+// each be checked by themselves. Those of a function's body can't, as they need its declarations.
+func mayCheckOperands(e ast.Expr, err error) bool {
 	if literal, is := e.(*ast.CompositeLit); is && literal.Type == nil {
 		return true
 	}
@@ -60,8 +60,8 @@ func mayTakeInParts(e ast.Expr, err error) bool {
 func (p *Program) isUntouched(e ast.Expr) bool {
 	hasName, isTouched := false, false
 	ast.Inspect(e, func(node ast.Node) bool {
-		if part, is := node.(ast.Expr); is && !isTouched {
-			_, isTouched = p.Types[part]
+		if inner, is := node.(ast.Expr); is && !isTouched {
+			_, isTouched = p.Types[inner]
 		}
 		if name, is := node.(*ast.Ident); is && name.Name != "_" {
 			_, isDefined := p.Defs[name]

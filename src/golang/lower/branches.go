@@ -22,14 +22,14 @@ func (l *lowering) label() int {
 	return l.labelCount
 }
 
-// choose runs whenTrue or whenFalse, as test jumps to its first label or its second. It's for a part
-// of an expression.
+// choose runs whenTrue or whenFalse, as test jumps to its first label or its second. It's for a
+// choice in the middle of an expression.
 func (l *lowering) choose(test func(ifTrue, ifFalse int), whenTrue, whenFalse func()) {
-	l.emit(StepRejoin{l.part(test, whenTrue, whenFalse)})
+	l.emit(StepRejoin{l.arms(test, whenTrue, whenFalse)})
 }
 
-// part does all but the last step of a choice, and returns the label at which its paths meet.
-func (l *lowering) part(test func(ifTrue, ifFalse int), whenTrue, whenFalse func()) int {
+// arms does all but the last step of a choice, and returns the label at which its paths meet.
+func (l *lowering) arms(test func(ifTrue, ifFalse int), whenTrue, whenFalse func()) int {
 	ifTrue, ifFalse, end := l.label(), l.label(), l.label()
 	test(ifTrue, ifFalse)
 	l.emit(StepLabel{ifTrue})
@@ -43,8 +43,8 @@ func (l *lowering) part(test func(ifTrue, ifFalse int), whenTrue, whenFalse func
 func (l *lowering) ifStatement(s *ast.IfStmt) {
 	l.header(s.Init, s.Cond)
 	test := func(ifTrue, ifFalse int) { l.condition(s.Cond, ifTrue, ifFalse) }
-	end := l.part(test, func() { l.statement(s.Body) }, func() {
-		l.markPart(s.Else, true)
+	end := l.arms(test, func() { l.statement(s.Body) }, func() {
+		l.markInside(s.Else, true)
 		l.statement(s.Else)
 	})
 	l.emit(StepLabel{end})
@@ -77,7 +77,7 @@ func (l *lowering) condition(e ast.Expr, ifTrue, ifFalse int) {
 	}
 }
 
-// skippable lowers the right side of && or ||.
+// skippable lowers a part that may be skipped, which is the right side of && or ||.
 func (l *lowering) skippable(e ast.Expr, ifTrue, ifFalse int) {
 	first := len(l.steps)
 	l.emit(StepSkippable{})
@@ -175,7 +175,7 @@ func (l *lowering) switchStatement(s *ast.SwitchStmt) {
 			otherwise = bodies[i]
 		}
 		for _, each := range clause.(*ast.CaseClause).List {
-			l.markPart(each, true)
+			l.markInside(each, true)
 			next := l.label()
 			if s.Tag == nil {
 				l.condition(each, bodies[i], next)
@@ -217,7 +217,7 @@ func (l *lowering) typeSwitch(s *ast.TypeSwitchStmt) {
 func (l *lowering) selectStatement(s *ast.SelectStmt) {
 	l.emit(StepForget{}) // The calls in every case are made, whichever is chosen.
 	l.anyClause(l.takeName(), s.Body.List, false, func(clause ast.Stmt) []ast.Stmt {
-		l.markPart(clause, true)
+		l.markInside(clause, true)
 		l.statement(clause.(*ast.CommClause).Comm)
 		return clause.(*ast.CommClause).Body
 	})
@@ -267,7 +267,7 @@ func (l *lowering) labeled(s *ast.LabeledStmt) {
 		l.emit(StepRestart{})
 	}
 	l.ownName = name
-	l.markPart(s.Stmt, true)
+	l.markInside(s.Stmt, true)
 	l.statement(s.Stmt)
 }
 

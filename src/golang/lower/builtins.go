@@ -21,7 +21,7 @@ func (l *lowering) builtin(name string, e *ast.CallExpr, t types.Type) value {
 	case name == "len":
 		return l.snapshot(value{length(0)})
 	case name == "cap" && layout.Element(first) != nil:
-		capacity := l.unknownPart(KindLength)
+		capacity := l.unknownScalar(KindLength)
 		l.assumeOrdered(length(0), capacity)
 		return value{capacity}
 	case name == "new" && l.Types[e.Args[0]].IsType():
@@ -29,7 +29,7 @@ func (l *lowering) builtin(name string, e *ast.CallExpr, t types.Type) value {
 	case name == "make" && layout.Element(t) != nil:
 		size := l.integer(e.Args[1])
 		l.evaluateAll(e.Args[2:]...)
-		l.assumeOrdered(number(0), size, l.unknownPart(KindLength))
+		l.assumeOrdered(number(0), size, l.unknownScalar(KindLength))
 		return value{l.allocate(), l.compute(KindLength, OperatorConvert, size, number(0))}
 	case name == "append" && layout.Element(t) != nil:
 		before, added := length(0), number(len(e.Args)-1)
@@ -39,7 +39,7 @@ func (l *lowering) builtin(name string, e *ast.CallExpr, t types.Type) value {
 			l.evaluateAll(e.Args[1:]...)
 		}
 		l.overwrite("", layout.ElementContents(layout.Element(t)))
-		return value{l.unknownPart(KindAddress), l.compute(KindLength, OperatorAdd, before, added)}
+		return value{l.unknownScalar(KindAddress), l.compute(KindLength, OperatorAdd, before, added)}
 	case name == "copy" && layout.Element(first) != nil:
 		count := l.extreme(name, KindInt, length(0), length(1))
 		l.overwrite("", layout.ElementContents(layout.Element(first)))

@@ -12,8 +12,8 @@ import (
 func (l *lowering) call(e *ast.CallExpr, t types.Type) value {
 	l.evaluateEarly(operandsOf(e)...)
 	callee := l.usage.Callee(e.Fun)
-	if index, isGiven := l.usage.IndexOf[callee]; isGiven && !l.isMethodExpression(e.Fun) {
-		return l.givenCall(index, e, t)
+	if index, isFollowed := l.usage.IndexOf[callee]; isFollowed && !l.isMethodExpression(e.Fun) {
+		return l.followedCall(index, e, t)
 	}
 	if _, isTuple := l.TypeOf(firstArgument(e)).(*types.Tuple); isTuple {
 		return l.unknownCall(e, t)
@@ -47,8 +47,8 @@ func (l *lowering) isMethodExpression(e ast.Expr) bool {
 	return l.selection(e) != nil && l.selection(e).Kind() == types.MethodExpr
 }
 
-// givenCall lowers a call of one of the program's own functions.
-func (l *lowering) givenCall(index int, e *ast.CallExpr, t types.Type) value {
+// followedCall lowers a call by name of a function that has steps, in the given code or in a dependency.
+func (l *lowering) followedCall(index int, e *ast.CallExpr, t types.Type) value {
 	function := l.usage.Functions[index]
 	if !function.IsReached {
 		panic("a function that's called has been reached")
@@ -58,7 +58,7 @@ func (l *lowering) givenCall(index int, e *ast.CallExpr, t types.Type) value {
 		if home := l.variables[variable]; home.address != nil {
 			arguments = append(arguments, l.pointerTo(home))
 		} else {
-			arguments = append(arguments, home.parts...)
+			arguments = append(arguments, home.scalars...)
 		}
 	}
 	if receiver := function.Signature.Recv(); receiver != nil {
@@ -116,10 +116,10 @@ func (l *lowering) arguments(e *ast.CallExpr, signature *types.Signature) value 
 	}
 	extra := number(count - fixed)
 	if count == 1 && layout.IsUnknown(l.TypeOf(e.Args[0])) { // It may be a call that has several results.
-		count, extra = max(fixed, 1), l.unknownPart(KindLength)
+		count, extra = max(fixed, 1), l.unknownScalar(KindLength)
 	}
 	wanted = append(wanted[:fixed], slices.Repeat([]types.Type{layout.Element(wanted[fixed])}, count-fixed)...)
 	values := l.valuesAs(e.Args, wanted)
 	l.escape(slices.Concat(values[fixed:]...))
-	return append(slices.Concat(values[:fixed]...), l.unknownPart(KindAddress), extra)
+	return append(slices.Concat(values[:fixed]...), l.unknownScalar(KindAddress), extra)
 }

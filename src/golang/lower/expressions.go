@@ -25,7 +25,7 @@ func (l *lowering) expression(e ast.Expr) value {
 	}
 
 	v := l.evaluate(e, t)
-	if len(v) != len(layout.Parts(t)) {
+	if len(v) != len(layout.Scalars(t)) {
 		return l.unknown(t)
 	}
 	return v
@@ -88,7 +88,7 @@ func (l *lowering) contents(e *ast.CompositeLit, t types.Type) value {
 		return v
 	}
 	if l.HasUnknownKey(e) {
-		return value{l.allocate(), l.unknownPart(KindLength)}
+		return value{l.allocate(), l.unknownScalar(KindLength)}
 	}
 	return value{l.allocate(), number(size)}
 }
@@ -136,7 +136,7 @@ func (l *lowering) unary(e *ast.UnaryExpr, t types.Type) value {
 
 func (l *lowering) constant(known constant.Value, t types.Type) value {
 	if layout.IsString(t) && known.Kind() == constant.String {
-		return value{l.unknownPart(KindAddress), number(len(constant.StringVal(known)))}
+		return value{l.unknownScalar(KindAddress), number(len(constant.StringVal(known)))}
 	}
 	if known.Kind() == constant.Bool && constant.BoolVal(known) {
 		return value{number(1)}
@@ -162,7 +162,7 @@ func (l *lowering) operate(t types.Type, operator token.Token, left, right value
 		return value{l.compute(Kind(kind), operators[operator], left[0], right[0])}
 	}
 	if layout.IsString(t) && len(left) == 2 && len(right) == 2 {
-		return value{l.unknownPart(KindAddress), l.compute(KindLength, OperatorAdd, left[1], right[1])}
+		return value{l.unknownScalar(KindAddress), l.compute(KindLength, OperatorAdd, left[1], right[1])}
 	}
 	return l.unknown(t)
 }
@@ -180,7 +180,7 @@ func (l *lowering) convert(v value, from, to types.Type) value {
 		l.escape(v)
 		return value{number(1)}
 	}
-	isAlike := slices.EqualFunc(layout.Parts(from), layout.Parts(to), layout.Part.IsLike)
+	isAlike := slices.EqualFunc(layout.Scalars(from), layout.Scalars(to), layout.Scalar.IsLike)
 	if isAlike && layout.IsInterface(from) == layout.IsInterface(to) {
 		return v
 	}
@@ -204,7 +204,7 @@ func (l *lowering) conversion(e *ast.CallExpr, to types.Type) value {
 	case mayCopy(from, to) && !layout.IsInterface(to) && !l.Types[operand].IsNil():
 		// This makes a copy, whose length is only the same if it has bytes and not runes.
 		if _, length := l.sequence(operand); layout.IsBytes(from) && layout.IsBytes(to) {
-			return value{l.unknownPart(KindAddress), length}
+			return value{l.unknownScalar(KindAddress), length}
 		}
 		return nil
 	}

@@ -107,7 +107,7 @@ func (l *lowering) byteOrderCall(e *ast.CallExpr, t types.Type, width int, isWri
 		return nil
 	}
 	if !standard.IsInert(order) { // The order is a variable, so the same bytes may give another number.
-		address = l.unknownPart(KindAddress)
+		address = l.unknownScalar(KindAddress)
 	}
 	kind := Kind(layout.NumberKind(t))
 	result := l.slot(kind, l.spell(e))

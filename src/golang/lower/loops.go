@@ -33,7 +33,7 @@ func (l *lowering) forStatement(s *ast.ForStmt) {
 	l.statement(s.Init)
 	begin := func(goOn, end int) {
 		if s.Cond != nil {
-			l.markPart(s.Cond, true)
+			l.markInside(s.Cond, true)
 			l.condition(s.Cond, goOn, end)
 		}
 	}
@@ -42,7 +42,7 @@ func (l *lowering) forStatement(s *ast.ForStmt) {
 		targets = first.Lhs
 	}
 	l.loop(name, targets, begin, s.Body, func() {
-		l.markPart(s.Post, true)
+		l.markInside(s.Post, true)
 		l.statement(s.Post)
 	})
 }
@@ -80,14 +80,14 @@ func (l *lowering) rangeStatement(s *ast.RangeStmt) {
 			l.emit(StepLabel{inside})
 			key = index
 		}
-		l.markPart(s.Key, true)
+		l.markInside(s.Key, true)
 		l.declareNew(targets...)
 		l.scope(func() { l.receive(targets, key) })
 	}
 	advance := func() {
 		step := number(1)
 		if layout.IsString(t) { // A character has up to 4 bytes.
-			step = l.plus(step, l.compute(KindUint8, OperatorBitAnd, l.unknownPart(KindUint8), number(3)))
+			step = l.plus(step, l.compute(KindUint8, OperatorBitAnd, l.unknownScalar(KindUint8), number(3)))
 		}
 		l.assign(index, value{l.compute(kind, OperatorAdd, index[0], step)})
 	}

@@ -128,7 +128,7 @@ func parametersOf(signature *types.Signature) []*types.Var {
 func (l *lowering) declareParameter(parameter *types.Var) {
 	passed := l.slotsFor(parameter.Type(), parameter.Name())
 	l.parameters = append(l.parameters, slotsOf(passed)...)
-	l.variables[parameter] = place{t: parameter.Type(), parts: passed, text: parameter.Name()}
+	l.variables[parameter] = place{t: parameter.Type(), scalars: passed, text: parameter.Name()}
 	if l.usage.IsInMemory(parameter) {
 		l.declare(parameter)
 		l.initialize(l.variables[parameter], passed)

@@ -141,14 +141,14 @@ func (l *lowering) atEitherTime(u use, operands value) value {
 		if !u.isBound {
 			operands = l.eitherValue(operands, sooner)
 		} else if slot, isSlot := operands[0].(OperandSlot); isSlot {
-			// A bound is a number by itself, so a path only has to part if that has changed.
+			// A bound is a number by itself, so a path only has to split if that has changed.
 			l.emit(StepMayAssign{Into: slot.Value, From: sooner[0]})
 		}
 	}
 	return operands
 }
 
-// eitherValue parts each path in two, and gives all of now on one and all of sooner on the other. A read's
+// eitherValue splits each path in two, and gives all of now on one and all of sooner on the other. A read's
 // length is never paired with an index from another moment.
 func (l *lowering) eitherValue(now, sooner value) value {
 	chosen := l.snapshot(now)

@@ -12,11 +12,11 @@ import (
 	"shortrec/src/golang/standard"
 )
 
-// A place is where a value is kept: at an address if it has one, or else in its parts.
+// A place is where a value is kept: at an address if it has one, or else in its scalars.
 type place struct {
 	t       types.Type
 	text    string
-	parts   value
+	scalars value
 	address Operand
 	field   string
 }
@@ -24,7 +24,7 @@ type place struct {
 func (l *lowering) place(e ast.Expr) place {
 	t := l.TypeOf(e)
 	if !l.isVariable(e) {
-		return place{t: t, parts: l.expression(e)}
+		return place{t: t, scalars: l.expression(e)}
 	}
 	switch e := ast.Unparen(e).(type) {
 	case *ast.Ident:
@@ -47,15 +47,15 @@ func (l *lowering) place(e ast.Expr) place {
 		}
 		l.bindReceiver(e, l.expression(e.X))
 		if width, _ := standard.Width(l.usage.Callee(e)); width > 0 { // Its calls can't be followed.
-			l.read(e, l.unknownPart(KindLength), number(0), number(width))
+			l.read(e, l.unknownScalar(KindLength), number(0), number(width))
 		}
 		return l.somewhere(t, "")
 	}
-	return place{t: t, parts: l.expression(e)}
+	return place{t: t, scalars: l.expression(e)}
 }
 
 func (l *lowering) somewhere(t types.Type, field string) place {
-	return place{t: t, address: l.unknownPart(KindAddress), field: field}
+	return place{t: t, address: l.unknownScalar(KindAddress), field: field}
 }
 
 func (l *lowering) variable(object types.Object, t types.Type, text string) place {
@@ -63,10 +63,10 @@ func (l *lowering) variable(object types.Object, t types.Type, text string) plac
 		return home
 	}
 	if _, is := object.(*types.Var); !is {
-		return place{t: t, parts: l.unknown(t)}
+		return place{t: t, scalars: l.unknown(t)}
 	}
 	if fixed := l.fixedValue(object); fixed != nil {
-		return place{t: t, parts: fixed}
+		return place{t: t, scalars: fixed}
 	}
 	if l.globals[object] == 0 {
 		l.globals[object] = (len(l.globals) + 1) << 32
@@ -86,7 +86,7 @@ func (l *lowering) fixedValue(global types.Object) value {
 		return nil
 	}
 	if literal, is := start.(*ast.CompositeLit); is && !slices.ContainsFunc(literal.Elts, l.isVariable) {
-		return value{l.unknownPart(KindAddress), number(len(literal.Elts))}
+		return value{l.unknownScalar(KindAddress), number(len(literal.Elts))}
 	}
 	if call != nil && l.Types[call.Fun].IsType() && !l.isVariable(call.Args[0]) {
 		return l.conversion(call, t)
@@ -119,7 +119,7 @@ func (l *lowering) fields(p place, path []int) place {
 		case p.address != nil:
 			p = place{t: field.Type(), address: l.plus(p.address, number(offset)), field: field.Name()}
 		default:
-			p = place{t: field.Type(), parts: p.parts[offset:][:len(layout.Parts(field.Type()))]}
+			p = place{t: field.Type(), scalars: p.scalars[offset:][:len(layout.Scalars(field.Type()))]}
 		}
 		if text != "" {
 			p.text = text + "." + field.Name()
@@ -137,17 +137,17 @@ func selectable(p place) string {
 	return target
 }
 
-func (p place) location(offset int, part layout.Part) Location {
-	return Location{Base: p.address, Offset: offset, Field: cmp.Or(part.Field, p.field), Kind: Kind(part.Kind)}
+func (p place) location(offset int, scalar layout.Scalar) Location {
+	return Location{Base: p.address, Offset: offset, Field: cmp.Or(scalar.Field, p.field), Kind: Kind(scalar.Kind)}
 }
 
 func (l *lowering) load(from place) value {
 	if from.address == nil {
-		return from.parts
+		return from.scalars
 	}
 	v := l.slotsFor(from.t, from.text)
-	for i, part := range layout.Parts(from.t) {
-		l.emit(StepLoad{Into: slotOf(v[i]), From: from.location(i, part)})
+	for i, scalar := range layout.Scalars(from.t) {
+		l.emit(StepLoad{Into: slotOf(v[i]), From: from.location(i, scalar)})
 	}
 	return v
 }
@@ -155,11 +155,11 @@ func (l *lowering) load(from place) value {
 // initialize stores in a place that's new, so that nothing else can lead to it yet.
 func (l *lowering) initialize(to place, v value) {
 	if to.address == nil {
-		l.assign(to.parts, v)
+		l.assign(to.scalars, v)
 		return
 	}
-	for i, part := range layout.Parts(to.t) {
-		l.emit(StepStore{Into: to.location(i, part), From: v[i]})
+	for i, scalar := range layout.Scalars(to.t) {
+		l.emit(StepStore{Into: to.location(i, scalar), From: v[i]})
 	}
 }
 
@@ -173,12 +173,12 @@ func (l *lowering) store(to place, v value) {
 }
 
 // overwrite stores unknown values at an unknown address.
-func (l *lowering) overwrite(field string, contents []layout.Part) {
-	for _, part := range contents {
-		if part.Kind == "" {
+func (l *lowering) overwrite(field string, contents []layout.Scalar) {
+	for _, scalar := range contents {
+		if scalar.Kind == "" {
 			l.emit(StepForget{})
 		} else {
-			l.emit(StepStore{Into: l.somewhere(nil, field).location(0, part), From: l.unknownPart(Kind(part.Kind))})
+			l.emit(StepStore{Into: l.somewhere(nil, field).location(0, scalar), From: l.unknownScalar(Kind(scalar.Kind))})
 		}
 	}
 }
@@ -192,7 +192,7 @@ func (l *lowering) addressOf(e ast.Expr) value {
 
 func (l *lowering) pointerTo(target place) Operand {
 	if target.address == nil {
-		return l.unknownPart(KindAddress)
+		return l.unknownScalar(KindAddress)
 	}
 	text := ""
 	if target.text != "" {

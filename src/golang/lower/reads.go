@@ -16,10 +16,10 @@ func (l *lowering) sequence(e ast.Expr) (address, length Operand) {
 
 func (l *lowering) asSequence(v value, t types.Type) (address, length Operand) {
 	if array := layout.Array(t); array != nil {
-		return l.unknownPart(KindAddress), number(int(array.Len()))
+		return l.unknownScalar(KindAddress), number(int(array.Len()))
 	}
 	if layout.Element(t) == nil {
-		return l.unknownPart(KindAddress), l.unknownPart(KindLength)
+		return l.unknownScalar(KindAddress), l.unknownScalar(KindLength)
 	}
 	return v[0], v[1]
 }
@@ -28,7 +28,7 @@ func (l *lowering) integer(e ast.Expr) Operand {
 	if v := l.expression(e); layout.NumberKind(l.TypeOf(e)) != "" {
 		return v[0]
 	}
-	return l.unknownPart(KindInt)
+	return l.unknownScalar(KindInt)
 }
 
 // read returns the length of the piece that's read. If to is nil, that's all the rest.
@@ -44,12 +44,12 @@ func (l *lowering) sizesIn(e ast.Expr) (slots []int) {
 	ast.Inspect(e, func(node ast.Node) bool {
 		var size value
 		if name, is := node.(*ast.Ident); is && l.isSize(l.usage.FixedValue(l.Uses[name])) {
-			size = l.variables[l.Uses[name]].parts
+			size = l.variables[l.Uses[name]].scalars
 		} else if call, is := node.(*ast.CallExpr); is && l.isSize(call) {
 			size = l.early[call]
 		}
-		for _, part := range size {
-			if slot, is := part.(OperandSlot); is && slot.Value >= l.firstLocal {
+		for _, operand := range size {
+			if slot, is := operand.(OperandSlot); is && slot.Value >= l.firstLocal {
 				slots = append(slots, slot.Value)
 			}
 		}
@@ -80,9 +80,9 @@ func (l *lowering) isSize(e ast.Expr) bool {
 
 // advance returns the address of an element.
 func (l *lowering) advance(address, index Operand, element types.Type) Operand {
-	size := len(layout.Parts(element))
+	size := len(layout.Scalars(element))
 	if size == 0 {
-		return l.unknownPart(KindAddress)
+		return l.unknownScalar(KindAddress)
 	}
 	return l.plus(address, l.compute(KindAddress, OperatorMultiply, index, number(size)))
 }
@@ -92,7 +92,7 @@ func (l *lowering) index(e *ast.IndexExpr) place {
 	isByPosition := layout.NumberKind(l.TypeOf(e.Index)) != "" || layout.IsUnknown(l.TypeOf(e.Index))
 	if layout.Element(container) == nil && !(layout.IsUnknown(container) && isByPosition) {
 		l.evaluateAll(e.X, e.Index)
-		return place{t: t, parts: l.unknown(t)}
+		return place{t: t, scalars: l.unknown(t)}
 	}
 
 	address, length := l.sequence(e.X)

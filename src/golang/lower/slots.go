@@ -9,7 +9,7 @@ import (
 	"shortrec/src/golang/layout"
 )
 
-// A value has an operand for each of its type's parts.
+// A value has an operand for each of its type's scalars.
 type value []Operand
 
 func (l *lowering) emit(step Step) { l.steps = append(l.steps, step) }
@@ -28,8 +28,8 @@ func number(n int) Operand { return OperandConstant{n} }
 func slotOf(operand Operand) int { return operand.(OperandSlot).Value }
 
 func slotsOf(v value) (ids []int) {
-	for _, part := range v {
-		ids = append(ids, slotOf(part))
+	for _, operand := range v {
+		ids = append(ids, slotOf(operand))
 	}
 	return ids
 }
@@ -41,30 +41,30 @@ func (l *lowering) slot(kind Kind, text string) Operand {
 }
 
 func (l *lowering) slotsFor(t types.Type, text string) (v value) {
-	for _, part := range layout.Parts(t) {
+	for _, scalar := range layout.Scalars(t) {
 		if text == "" {
-			part.Path = ""
+			scalar.Path = ""
 		}
-		v = append(v, l.slot(Kind(part.Kind), text+part.Path))
+		v = append(v, l.slot(Kind(scalar.Kind), text+scalar.Path))
 	}
 	return v
 }
 
 func (l *lowering) unknown(t types.Type) value {
 	v := l.slotsFor(t, "")
-	for _, part := range v {
-		l.emit(StepUnknown{slotOf(part)})
+	for _, operand := range v {
+		l.emit(StepUnknown{slotOf(operand)})
 	}
 	return v
 }
 
-func (l *lowering) unknownPart(kind Kind) Operand {
-	part := l.slot(kind, "")
-	l.emit(StepUnknown{slotOf(part)})
-	return part
+func (l *lowering) unknownScalar(kind Kind) Operand {
+	operand := l.slot(kind, "")
+	l.emit(StepUnknown{slotOf(operand)})
+	return operand
 }
 
-func zero(t types.Type) value { return slices.Repeat(value{number(0)}, len(layout.Parts(t))) }
+func zero(t types.Type) value { return slices.Repeat(value{number(0)}, len(layout.Scalars(t))) }
 
 func (l *lowering) assign(to, from value) {
 	for i := range to {
@@ -75,8 +75,8 @@ func (l *lowering) assign(to, from value) {
 // snapshot copies a value, so that assigning to the variables that it came from won't change it.
 func (l *lowering) snapshot(v value) value {
 	copied := slices.Clone(v)
-	for i, part := range v {
-		if slot, is := part.(OperandSlot); is {
+	for i, operand := range v {
+		if slot, is := operand.(OperandSlot); is {
 			copied[i] = l.slot(l.slots[slot.Value].Kind, l.slots[slot.Value].Text)
 			l.assign(copied[i:i+1], v[i:i+1])
 		}
@@ -95,8 +95,8 @@ func (l *lowering) plus(a, b Operand) Operand { return l.compute(KindAddress, Op
 
 // escape says that a value is handed to something that isn't followed, such as a map or the library.
 func (l *lowering) escape(v value) {
-	for _, part := range v {
-		if slot, is := part.(OperandSlot); is && l.slots[slot.Value].Kind == KindLength {
+	for _, operand := range v {
+		if slot, is := operand.(OperandSlot); is && l.slots[slot.Value].Kind == KindLength {
 			l.emit(StepEscape{slot.Value})
 		}
 	}
@@ -125,7 +125,7 @@ func (l *lowering) declare(variable types.Object) {
 		l.emit(StepAllocate{slotOf(address)})
 		l.variables[variable] = l.inMemory(variable, address)
 	} else {
-		l.variables[variable] = place{t: t, text: name, parts: l.slotsFor(t, name)}
+		l.variables[variable] = place{t: t, text: name, scalars: l.slotsFor(t, name)}
 	}
 }
 

@@ -24,10 +24,10 @@ func (l *lowering) statements(list []ast.Stmt) {
 	}
 }
 
-// markPart marks where a part of a statement starts, if there's such a part.
-func (l *lowering) markPart(part ast.Node, followsBranch bool) {
-	if part != nil {
-		l.mark(part.Pos(), false, followsBranch)
+// markInside marks where something inside a statement starts, such as a condition or a clause. It may be nil.
+func (l *lowering) markInside(inner ast.Node, followsBranch bool) {
+	if inner != nil {
+		l.mark(inner.Pos(), false, followsBranch)
 	}
 }
 
@@ -58,7 +58,7 @@ func isHidden(object types.Object, scope *types.Scope, at token.Pos) bool {
 func (l *lowering) header(first ast.Stmt, next ast.Node) {
 	if first != nil {
 		l.statement(first)
-		l.markPart(next, false)
+		l.markInside(next, false)
 	}
 }
 
@@ -180,7 +180,7 @@ func (l *lowering) valuesAs(sources []ast.Expr, wanted []types.Type) (values []v
 				values = append(values, l.unknown(t))
 				continue
 			}
-			size := len(layout.Parts(tuple.At(i).Type()))
+			size := len(layout.Scalars(tuple.At(i).Type()))
 			values, all = append(values, l.convert(all[:size], tuple.At(i).Type(), t)), all[size:]
 		}
 		return values

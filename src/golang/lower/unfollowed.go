@@ -36,7 +36,7 @@ func (l *lowering) possibleRead(e *ast.CallExpr) Operand {
 		function = ast.Unparen(pointer.X)
 	}
 	if array, is := function.(*ast.ArrayType); is && array.Len != nil {
-		return l.unknownPart(KindLength)
+		return l.unknownScalar(KindLength)
 	}
 	if method, is := function.(*ast.SelectorExpr); is && l.usage.IsOnUnknownValue(method) {
 		if width := standard.WidthByName(method.Sel.Name, len(e.Args)); width > 0 {
@@ -76,8 +76,8 @@ func (l *lowering) handOverCall(e *ast.CallExpr, arguments []value) {
 func (l *lowering) unseen(functions []int, hidden func(*types.Signature) []*types.Var) []Operand {
 	for _, function := range functions {
 		for _, parameter := range hidden(l.usage.Functions[function].Signature) {
-			if slices.ContainsFunc(layout.Parts(parameter.Type()), layout.Part.IsOfBytes) {
-				return []Operand{l.unknownPart(KindLength)}
+			if slices.ContainsFunc(layout.Scalars(parameter.Type()), layout.Scalar.IsOfBytes) {
+				return []Operand{l.unknownScalar(KindLength)}
 			}
 		}
 	}
@@ -90,7 +90,7 @@ func (l *lowering) bindCaptures(function int) {
 	var lengths []Operand
 	for _, variable := range captures {
 		if home := l.variables[variable]; home.address == nil { // It has to load any other.
-			bytes, texts := lengthsIn(home.parts, home.t)
+			bytes, texts := lengthsIn(home.scalars, home.t)
 			lengths = slices.Concat(lengths, bytes, texts)
 		}
 	}
@@ -101,7 +101,7 @@ func (l *lowering) bindCaptures(function int) {
 
 // bindReceiver does the same for a method's value.
 func (l *lowering) bindReceiver(method *ast.SelectorExpr, receiver value) {
-	if index, isGiven := l.usage.IndexOf[l.usage.Callee(method)]; isGiven && !l.isMethodExpression(method) {
+	if index, isFollowed := l.usage.IndexOf[l.usage.Callee(method)]; isFollowed && !l.isMethodExpression(method) {
 		bytes, texts := lengthsIn(receiver, l.TypeOf(method.X))
 		l.handOver([]int{index}, nil, append(bytes, texts...))
 	}
@@ -109,10 +109,10 @@ func (l *lowering) bindReceiver(method *ast.SelectorExpr, receiver value) {
 
 // lengthsIn returns the lengths of a value's byte slices, and those of its strings.
 func lengthsIn(v value, t types.Type) (bytes, texts []Operand) {
-	for i, part := range layout.Parts(t) {
-		if part.IsOfBytes() && layout.IsString(part.Of) {
+	for i, scalar := range layout.Scalars(t) {
+		if scalar.IsOfBytes() && layout.IsString(scalar.Of) {
 			texts = append(texts, v[i])
-		} else if part.IsOfBytes() {
+		} else if scalar.IsOfBytes() {
 			bytes = append(bytes, v[i])
 		}
 	}

@@ -46,8 +46,8 @@ func WidthByName(method string, argumentCount int) int {
 func fitsByteOrder(method *types.Func, name string) bool {
 	var kinds []string
 	for _, tuple := range []*types.Tuple{method.Signature().Params(), method.Signature().Results()} {
-		for _, part := range layout.Parts(tuple) {
-			kinds = append(kinds, part.Kind)
+		for _, scalar := range layout.Scalars(tuple) {
+			kinds = append(kinds, scalar.Kind)
 		}
 	}
 	return slices.Equal(kinds, []string{"address", "length", strings.ToLower(name)})

@@ -202,11 +202,11 @@ func areAlike(a, b *types.Tuple, skipped int) bool {
 	return true
 }
 
-// isOpen reports whether a type has a part that may stand for another type.
+// isOpen reports whether a type, or any that it's made of, may stand for another type.
 func isOpen(t types.Type) bool {
-	anyOf := func(count int, part func(int) types.Type) bool {
+	anyOf := func(count int, inner func(int) types.Type) bool {
 		for i := range count {
-			if isOpen(part(i)) {
+			if isOpen(inner(i)) {
 				return true
 			}
 		}

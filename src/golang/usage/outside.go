@@ -96,8 +96,8 @@ func (t *tracer) noteInUse(own types.Type) {
 	switch {
 	case types.IsInterface(own):
 	case isNamed && t.isOutside(named.Obj()): // What's stored in its fields is there for its methods.
-		for _, part := range partsOf(own, false) {
-			t.handOut(handed{t: part})
+		for _, inner := range typesIn(own, false) {
+			t.handOut(handed{t: inner})
 		}
 	case isNamed || isStruct:
 		t.inUse = append(t.inUse, own)
@@ -105,8 +105,8 @@ func (t *tracer) noteInUse(own types.Type) {
 			t.handOutIfHeld(own, holder)
 		}
 	}
-	for _, part := range partsOf(own, !isNamed || !t.isOutside(named.Obj())) {
-		t.noteInUse(part)
+	for _, inner := range typesIn(own, !isNamed || !t.isOutside(named.Obj())) {
+		t.noteInUse(inner)
 	}
 
 	// Generic code can make a value of any type that it's given.
@@ -143,8 +143,8 @@ func (t *tracer) handOut(value handed) {
 			}
 		}
 	}
-	for _, part := range partsOf(value.t, false) {
-		t.handOut(handed{part, value.callsAny})
+	for _, inner := range typesIn(value.t, false) {
+		t.handOut(handed{inner, value.callsAny})
 	}
 }
 
@@ -161,28 +161,28 @@ func (t *tracer) isKnownOutside(name string, methods *types.MethodSet) bool {
 	return slices.Contains(standard.CalledBack, name) || slices.ContainsFunc(t.outsideInterfaces[name], fits)
 }
 
-// partsOf returns the types of the values that can be got from one of this type. Reflection can't
+// typesIn returns the types of the values that can be got from one of this type. Reflection can't
 // call the methods of a private field.
-func partsOf(own types.Type, withPrivate bool) (parts []types.Type) {
+func typesIn(own types.Type, withPrivate bool) (inner []types.Type) {
 	switch core := own.Underlying().(type) {
 	case *types.Struct:
 		for i := range core.NumFields() {
 			if field := core.Field(i); withPrivate || field.Exported() || field.Embedded() {
-				parts = append(parts, field.Type())
+				inner = append(inner, field.Type())
 			}
 		}
 	case *types.Tuple:
 		for i := range core.Len() {
-			parts = append(parts, core.At(i).Type())
+			inner = append(inner, core.At(i).Type())
 		}
 	case *types.Signature:
 		if core.Results().Len() > 0 {
-			parts = append(parts, core.Results())
+			inner = append(inner, core.Results())
 		}
 	case *types.Map:
-		parts = append(parts, core.Key(), core.Elem())
+		inner = append(inner, core.Key(), core.Elem())
 	case interface{ Elem() types.Type }:
-		parts = append(parts, core.Elem())
+		inner = append(inner, core.Elem())
 	}
-	return parts
+	return inner
 }
