@@ -14,9 +14,12 @@ import (
 // It takes an import path, and the name and the go.mod of the module that it's for, if that was given.
 type Finder func(name, module, moduleFile string) (sources map[string][]byte, isTrusted bool)
 
+// A lookup is an import path that the Finder was asked for, and the go.mod that it went by.
+type lookup struct{ name, moduleFile string }
+
 // findDependency reads a package when it's first imported, and returns its folder, or "".
 func (p *Program) findDependency(name string, own module) string {
-	wanted := [2]string{name, own.file}
+	wanted := lookup{name, own.file}
 	folder, isKnown := p.lookedUp[wanted]
 	if !isKnown {
 		folder = p.addDependency(p.find(name, own.name, own.file))
@@ -64,8 +67,8 @@ func (p *Program) IsInDependency(at token.Pos) bool { return p.dependencies[path
 
 // IsTrusted reports whether a package only lends its names, types and constants.
 func (p *Program) IsTrusted(checked *types.Package) bool {
-	folder, isFromFolder := strings.CutPrefix(checked.Path(), "./")
-	return isFromFolder && p.trusted[folder]
+	folder, hasFolder := folderOf(checked)
+	return hasFolder && p.trusted[folder]
 }
 
 // OutsideInterfaces finds the interfaces in the imported code that isn't followed. Each is the names

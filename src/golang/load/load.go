@@ -28,16 +28,16 @@ type Program struct {
 
 	library      *library
 	folders      map[string][]*ast.File
-	modules      map[string]module         // by the folder of its go.mod
-	byImportPath map[string][]string       // the folders of the packages that are in modules
-	destinations map[[2]string]destination // by the importer's folder and the import path
+	modules      map[string]module   // by the folder of its go.mod
+	byImportPath map[string][]string // the folders of the packages that are in modules
+	destinations map[importIn]destination
 	packages     map[string]*types.Package
-	missing      map[string]string // why each import can't be followed
+	unfollowed   map[string]string // why each import isn't followed: it's missing, ambiguous or trusted
 
 	find         Finder
-	lookedUp     map[[2]string]string // the folder that it found for each of its arguments
-	dependencies map[string]bool      // by folder
-	trusted      map[string]bool      // by folder
+	lookedUp     map[lookup]string // the folder that it found
+	dependencies map[string]bool   // by folder
+	trusted      map[string]bool   // by folder
 }
 
 // Read takes each file's contents by its path.
@@ -54,12 +54,12 @@ func Read(sources map[string][]byte, goRoot string, find Finder) *Program {
 		Positions:    token.NewFileSet(),
 		folders:      map[string][]*ast.File{},
 		modules:      map[string]module{},
-		destinations: map[[2]string]destination{},
+		destinations: map[importIn]destination{},
 		byImportPath: map[string][]string{},
 		packages:     map[string]*types.Package{},
-		missing:      map[string]string{},
+		unfollowed:   map[string]string{},
 		find:         find,
-		lookedUp:     map[[2]string]string{},
+		lookedUp:     map[lookup]string{},
 		dependencies: map[string]bool{},
 		trusted:      map[string]bool{},
 	}
@@ -99,9 +99,9 @@ func Read(sources map[string][]byte, goRoot string, find Finder) *Program {
 		p.check(folder)
 	}
 	p.addDependencyFiles()
-	for _, name := range slices.Sorted(maps.Keys(p.missing)) {
+	for _, name := range slices.Sorted(maps.Keys(p.unfollowed)) {
 		p.Warnings = append(p.Warnings,
-			fmt.Sprintf("package %s %s, so what its functions need isn't known", name, p.missing[name]))
+			fmt.Sprintf("package %s %s, so what its functions need isn't known", name, p.unfollowed[name]))
 	}
 	return p
 }
@@ -129,6 +129,21 @@ func (p *Program) parse(name string, source []byte) *ast.File {
 	return file
 }
 
+// A package that's read from a folder has this and the folder for its path. That keeps one whose folder
+// is named bytes from passing for the standard package.
+const folderPrefix = "./"
+
+// folderOf returns the folder of a given package or a dependency, or false for one of Go's library.
+func folderOf(checked *types.Package) (string, bool) {
+	return strings.CutPrefix(checked.Path(), folderPrefix)
+}
+
+// IsLibrary reports whether a package is one of Go's own.
+func IsLibrary(checked *types.Package) bool {
+	_, hasFolder := folderOf(checked)
+	return !hasFolder
+}
+
 // check returns nil for a package that's still being checked, which means an import cycle.
 func (p *Program) check(folder string) *types.Package {
 	if checked, isKnown := p.packages[folder]; isKnown {
@@ -150,8 +165,7 @@ func (p *Program) check(folder string) *types.Package {
 			}
 		},
 	}
-	// The prefix keeps a folder that's named bytes from passing for the standard package.
-	p.packages[folder], _ = config.Check("./"+folder, p.Positions, p.folders[folder], p.Info)
+	p.packages[folder], _ = config.Check(folderPrefix+folder, p.Positions, p.folders[folder], p.Info)
 	for _, file := range p.folders[folder] {
 		if len(p.Errors) == 0 {
 			p.checkSkipped(p.packages[folder], file)
@@ -163,9 +177,9 @@ func (p *Program) check(folder string) *types.Package {
 const notGiven = "the package wasn't given"
 
 func (p *Program) importPackage(name, importer string) (*types.Package, error) {
-	to := p.destinations[[2]string{importer, name}]
+	to := p.destinations[importIn{importer, name}]
 	if p.trusted[to.folder] {
-		p.missing[name] = "is trusted"
+		p.unfollowed[name] = "is trusted"
 	}
 	if to.folder != "" {
 		return p.importFolder(to.folder)
@@ -173,9 +187,9 @@ func (p *Program) importPackage(name, importer string) (*types.Package, error) {
 	if standard, err := p.library.importPackage(name); err == nil {
 		return standard, nil
 	}
-	p.missing[name] = "wasn't given"
+	p.unfollowed[name] = "wasn't given"
 	if to.hasSeveral {
-		p.missing[name] = "was given more than once"
+		p.unfollowed[name] = "was given more than once"
 	}
 	return nil, fmt.Errorf(notGiven)
 }

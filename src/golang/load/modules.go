@@ -39,6 +39,9 @@ func (p *Program) findImportPaths() {
 	}
 }
 
+// An importIn is an import path in the package that's in a folder.
+type importIn struct{ folder, name string }
+
 // A destination is where an import leads. With no folder, that's to the library or else nowhere.
 type destination struct {
 	folder     string
@@ -47,16 +50,17 @@ type destination struct {
 
 // followImports finds the destinations for the given folders, and reads the dependencies on the way.
 func (p *Program) followImports(given []string) {
-	isDone := map[[2]string]bool{}
+	type visit struct{ folder, root string } // A dependency is visited once for each module that leads to it.
+	isDone := map[visit]bool{}
 	var follow func(folder, root string)
 	follow = func(folder, root string) {
-		isDone[[2]string{folder, root}] = true
+		isDone[visit{folder, root}] = true
 		for _, file := range p.folders[folder] {
 			for _, spec := range file.Imports {
 				name, _ := strconv.Unquote(spec.Path.Value)
 				to := p.destinationOf(name, root)
 				p.settle(folder, name, to)
-				if p.dependencies[to.folder] && !isDone[[2]string{to.folder, root}] {
+				if p.dependencies[to.folder] && !isDone[visit{to.folder, root}] {
 					follow(to.folder, root)
 				}
 			}
@@ -71,10 +75,10 @@ func (p *Program) followImports(given []string) {
 // settle notes where one module would have an import lead. A dependency is only checked once, so its
 // import leads nowhere unless all the modules that use it agree.
 func (p *Program) settle(importer, name string, to destination) {
-	if other, isKnown := p.destinations[[2]string{importer, name}]; isKnown && other != to {
+	if other, isKnown := p.destinations[importIn{importer, name}]; isKnown && other != to {
 		to = destination{hasSeveral: other.hasSeveral || other.folder != "" && to.folder != ""}
 	}
-	p.destinations[[2]string{importer, name}] = to
+	p.destinations[importIn{importer, name}] = to
 }
 
 // destinationOf goes by the module at root, also for an import in one of its dependencies.

@@ -7,6 +7,7 @@ import (
 	"strings"
 
 	"shortrec/src/golang/layout"
+	"shortrec/src/golang/load"
 )
 
 // Name gives a function or a method as package.Name, with no receiver.
@@ -103,9 +104,9 @@ func IsErrorValue(variable types.Object) bool {
 	return IsLibrary(variable) && (strings.HasPrefix(variable.Name(), "Err") || variable.Name() == "EOF")
 }
 
-// IsLibrary relies on package load, which starts the path of each given package with "./".
+// IsLibrary reports whether Go's library declares a name.
 func IsLibrary(object types.Object) bool {
-	return object != nil && object.Pkg() != nil && !strings.HasPrefix(object.Pkg().Path(), "./")
+	return object != nil && object.Pkg() != nil && load.IsLibrary(object.Pkg())
 }
 
 // LeavesBytesAlone reports whether a function only reads the byte slices that it's given.
