@@ -9,16 +9,16 @@ import (
 	"shortrec/src/golang/lower"
 )
 
-func ReadFiles(files []SourceFile, find func(Import) (Dependency, error)) (Program, error) {
-	return ReadFilesWithRoot(files, "", find)
+func ReadFiles(files []SourceFile, modules []Module, find func(Import) (Dependency, error)) (Program, error) {
+	return ReadFilesWithRoot(files, modules, "", find)
 }
 
-func ReadFilesWithRoot(files []SourceFile, goRoot string, find func(Import) (Dependency, error)) (Program, error) {
+func ReadFilesWithRoot(files []SourceFile, modules []Module, goRoot string, find func(Import) (Dependency, error)) (Program, error) {
 	var stopped error
-	source := load.Read(byPath(files), goRoot, func(name, module, moduleFile string) (map[string][]byte, bool) {
+	source := load.Read(byPath(files), each(modules, module), goRoot, func(name, moduleFile string) (map[string][]byte, bool) {
 		var found Dependency
 		if stopped == nil {
-			found, stopped = find(Import{Path: name, Module: module, ModuleFile: moduleFile})
+			found, stopped = find(Import{Path: name, ModuleFile: moduleFile})
 		}
 		return byPath(found.Files), found.IsTrusted
 	})
@@ -44,6 +44,8 @@ func byPath(files []SourceFile) map[string][]byte {
 	}
 	return sources
 }
+
+func module(m Module) load.Module { return load.Module(m) }
 
 // The rest copies package lower's types into those that stet generates. It names no field of theirs, so
 // that a field which is added to code.stet stops the build until it's filled in here.

@@ -3,16 +3,22 @@ import glue
 import grants
 import ./code { Program }
 
-// A .go file or a go.mod. The .go files of one folder make a package.
+// The files of one folder make a package.
 pub data SourceFile { path: Text, contents: List<u8> }
 
-// An import that neither the given code nor the standard library has.
+// What imports.stet has read in a go.mod that was given.
+pub data Module {
+  file: Text,
+  name: Text,            // It's "" if the file has no `module` line.
+  requires: List<Text>,  // the names of other modules
+}
+
+// An import that has to be looked for in the folders of dependencies.
 pub data Import {
   path: Text,
 
-  // The given module whose code has the import, or leads to the dependency that has it. Both are ""
-  // if that code's go.mod wasn't given.
-  module: Text,
+  // The go.mod of the given code that has the import, or leads to the dependency that has it. It's
+  // "" if that code's go.mod wasn't given.
   module_file: Text,
 }
 
@@ -27,12 +33,16 @@ pub data InvalidGo { messages: List<Text> }
 
 pub port GoReader {
   // The standard library's types are read from its source, which comes with the `go` on the PATH.
-  read_files(files: [SourceFile], find: fn(Import) -> Dependency fails glue.Stopped) readonly
-    -> Program fails InvalidGo
+  read_files(
+    files: [SourceFile],
+    modules: [Module],
+    find: fn(Import) -> Dependency fails glue.Stopped,
+  ) readonly -> Program fails InvalidGo
 
   // This is for a Go that's installed outside the system's folders, where the sandbox can't see it.
   read_files_with_root(
     files: [SourceFile],
+    modules: [Module],
     go_root: grants.Readable,
     find: fn(Import) -> Dependency fails glue.Stopped,
   ) readonly -> Program fails InvalidGo

@@ -1,5 +1,9 @@
-// Says where an import may be in a folder of dependencies.
-import ./go_reader { Import }
+// Reads the given go.mod files, and says where an import may be in a folder of dependencies. It's
+// golang/load/modules.go that decides whether an import is looked for there at all.
+import unicode
+import ./go_reader { Import, Module, SourceFile }
+
+pub fn is_module_file(path: Str) -> Bool { path == "go.mod" or path.ends_with("/go.mod") }
 
 // Whether an import path is this one or below it, by whole names.
 pub fn is_within(path: Str, top: Str) -> Bool { path == top or path.starts_with(top + "/") }
@@ -7,9 +11,25 @@ pub fn is_within(path: Str, top: Str) -> Bool { path == top or path.starts_with(
 pub data Requirement { module: Text, version: Text, file: Text }
 
 // What all the given module files say, taken together.
-pub data Modules { required: List<Requirement> = [], replaced: List<Text> = [] }
+pub data Modules {
+  given: List<Module> = [],
+  required: List<Requirement> = [],
+  replaced: List<Text> = [],
+}
 
-pub fn Modules.add(edit self, file: Str, go_mod: Str) {
+// Takes the go.mod files out of the list, and reads them.
+pub fn take_modules(edit files: List<SourceFile>) -> Modules {
+  var modules = Modules {}
+  for file in files {
+    if is_module_file(file.path) { modules.add(file.path, file.contents.utf8_lossy()) }
+  }
+
+  files.retain(file => not is_module_file(file.path))
+  modules
+}
+
+fn Modules.add(edit self, file: Str, go_mod: Str) {
+  first = @required.size
   var block = ""
   for whole in go_mod.lines() {
     line = whole.cut_text("//").0.trim()
@@ -25,6 +45,17 @@ pub fn Modules.add(edit self, file: Str, go_mod: Str) {
       }
     }
   }
+
+  requires = @required[first..].map(own => copy own.module)
+  @given.push(Module { file, name: name_in(go_mod), requires })
+}
+
+fn name_in(go_mod: Str) -> Text {
+  for line in go_mod.split('\n') {
+    if unicode.words(line) is ["module", name, ..] { return name.trim_chars("\"") }
+  }
+
+  ""
 }
 
 const quotes = ascii_set("\"`")
@@ -85,11 +116,6 @@ fn escaped(name: Str) -> Text {
 pub fn Modules.places(self, wanted: Import) -> List<Text> {
   // That would let an import choose its own version.
   if wanted.path.contains("@") { return [] }
-
-  // A folder could only have another copy of the importer's own module.
-  is_in_inner_module =
-    @matching(wanted.path, wanted.module_file).any(own => own.module.size > wanted.module.size)
-  if is_within(wanted.path, wanted.module) and not is_in_inner_module { return [] }
 
   used = @cached(wanted.path, wanted.module_file) else return [wanted.path]
   below = wanted.path.trim_prefix(used.module)

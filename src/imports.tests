@@ -255,6 +255,16 @@ test "an import can't choose a cached version for itself" with scenarios {
   expect size_used(files, "--deps cache .") is none
 }
 
+test "a module is named by the first `module` line of its go.mod" {
+  go_mod_text = each(
+    "module example.com/cam",
+    "// module other\r\n\tmodule  \"example.com/cam\" // mine\r\nmodule other\r\n",
+  )
+
+  expect name_in(go_mod_text) == "example.com/cam"
+  expect name_in(each("go 1.22\nmodule\n", "\u{feff}module example.com/cam")) == ""
+}
+
 test "a module that I require may be below my own" with scenarios {
   files: List<File> = [
     ("go.mod", "module example.com/cam\nrequire example.com/cam/sdk v1.0.0\n"),

@@ -9,7 +9,7 @@ import system
 import ./check
 import ./code { Program }
 import ./go_reader { Dependency, GoReader, Import, SourceFile }
-import ./imports { Modules }
+import ./imports { Modules, is_module_file }
 import ./report
 
 // Works out how many bytes each Go decoding function needs, and finds the reads that the length
@@ -32,8 +32,6 @@ fn is_ignored(path: Str) -> Bool {
     name.starts_with(".") or name.starts_with("_") or name == "testdata" or name == "vendor"
   })
 }
-
-fn is_module_file(path: Str) -> Bool { path == "go.mod" or path.ends_with("/go.mod") }
 
 fn is_go_file(path: Str) -> Bool { path.ends_with(".go") or is_module_file(path) }
 
@@ -149,17 +147,17 @@ fn read_program(options: Options) -> Program {
   }
 
   warn_of_named_files(named, found)
-  files = named + found
-  var modules = Modules {}
-  for file in files {
-    if is_module_file(file.path) { modules.add(file.path, file.contents.utf8_lossy()) }
-  }
-
-  go_root = settings.path("GOROOT")
-    else return GoReader.read_files(files, wanted => find_dependency(wanted, modules, options))
+  var files = named + found
+  modules = imports.take_modules(edit files)
+  go_root = settings.path("GOROOT") else return GoReader.read_files(
+    files,
+    modules.given,
+    wanted => find_dependency(wanted, modules, options),
+  )
 
   GoReader.read_files_with_root(
     files,
+    modules.given,
     grants.readable(go_root),
     wanted => find_dependency(wanted, modules, options),
   )

@@ -3,22 +3,24 @@ import ./check
 import ./code { Program }
 import ./finding { Finding }
 import ./go_reader { Dependency, GoReader, SourceFile }
+import ./imports
 import ./report
 
 // A path and its contents.
 pub type File = (Text, Text)
 
-const imports = ["bytes", "encoding/binary", "errors", "fmt", "io", "math", "time"]
+const packages = ["bytes", "encoding/binary", "errors", "fmt", "io", "math", "time"]
 
 // Finds no dependencies.
 pub fn read_alone(files: [File]) -> Program {
-  sources = files.map(((path, text)) => SourceFile { path, contents: concat([text]) })
-  GoReader.read_files(sources, _ => Dependency {})
+  var sources = files.map(((path, text)) => SourceFile { path, contents: concat([text]) })
+  modules = imports.take_modules(edit sources)
+  GoReader.read_files(sources, modules.given, _ => Dependency {})
 }
 
 // The source's first line is line 1 of t.go. It imports the packages that it names.
 pub fn program_of(source: Str) -> Program {
-  used = imports.filter(path => source.contains("{path.cut_last('/').1 else path}."))
+  used = packages.filter(path => source.contains("{path.cut_last('/').1 else path}."))
   read_alone([("t.go", "package trip; {used.map(path => "import \"{path}\"; ").join("")}{source}")])
 }
 

@@ -11,18 +11,18 @@ import (
 )
 
 // A Finder returns the contents of a dependency's files by their paths, or none if it isn't found.
-// It takes an import path, and the name and the go.mod of the module that it's for, if that was given.
-type Finder func(name, module, moduleFile string) (sources map[string][]byte, isTrusted bool)
+// It takes an import path, and the go.mod of the module that it's for, if that was given.
+type Finder func(name, moduleFile string) (sources map[string][]byte, isTrusted bool)
 
 // A lookup is an import path that the Finder was asked for, and the go.mod that it went by.
 type lookup struct{ name, moduleFile string }
 
 // findDependency reads a package when it's first imported, and returns its folder, or "".
-func (p *Program) findDependency(name string, own module) string {
-	wanted := lookup{name, own.file}
+func (p *Program) findDependency(name string, own Module) string {
+	wanted := lookup{name, own.File}
 	folder, isKnown := p.lookedUp[wanted]
 	if !isKnown {
-		folder = p.addDependency(p.find(name, own.name, own.file))
+		folder = p.addDependency(p.find(name, own.File))
 		p.lookedUp[wanted] = folder
 	}
 	return folder

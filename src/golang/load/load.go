@@ -28,7 +28,7 @@ type Program struct {
 
 	library      *library
 	folders      map[string][]*ast.File
-	modules      map[string]module   // by the folder of its go.mod
+	modules      map[string]Module   // by the folder of its go.mod
 	byImportPath map[string][]string // the folders of the packages that are in modules
 	destinations map[importIn]destination
 	packages     map[string]*types.Package
@@ -40,8 +40,8 @@ type Program struct {
 	trusted      map[string]bool   // by folder
 }
 
-// Read takes each file's contents by its path.
-func Read(sources map[string][]byte, goRoot string, find Finder) *Program {
+// Read takes each .go file's contents by its path.
+func Read(sources map[string][]byte, modules []Module, goRoot string, find Finder) *Program {
 	p := &Program{
 		Info: &types.Info{
 			Types:      map[ast.Expr]types.TypeAndValue{},
@@ -53,7 +53,7 @@ func Read(sources map[string][]byte, goRoot string, find Finder) *Program {
 		},
 		Positions:    token.NewFileSet(),
 		folders:      map[string][]*ast.File{},
-		modules:      map[string]module{},
+		modules:      map[string]Module{},
 		destinations: map[importIn]destination{},
 		byImportPath: map[string][]string{},
 		packages:     map[string]*types.Package{},
@@ -76,9 +76,7 @@ func Read(sources map[string][]byte, goRoot string, find Finder) *Program {
 			continue // It was given twice, as a.go and ./a.go.
 		}
 		seen[path.Clean(name)] = sources[name]
-		if path.Base(name) == "go.mod" {
-			p.modules[path.Dir(name)] = module{modulePath(sources[name]), name}
-		} else if isBuilt(name, sources[name]) {
+		if isBuilt(name, sources[name]) {
 			p.Files = append(p.Files, p.parse(name, sources[name]))
 		} else {
 			p.Warnings = append(p.Warnings, name+" wasn't checked, as Go wouldn't build it here")
@@ -86,7 +84,7 @@ func Read(sources map[string][]byte, goRoot string, find Finder) *Program {
 	}
 	given := slices.Sorted(maps.Keys(p.folders))
 	if len(p.Errors) == 0 {
-		p.findImportPaths()
+		p.addModules(modules)
 		p.followImports(given)
 	}
 	if len(p.Errors) > 0 { // Syntax errors say all that's needed.

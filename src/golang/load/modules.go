@@ -2,26 +2,28 @@ package load
 
 import (
 	"path"
+	"slices"
 	"strconv"
 	"strings"
 )
 
-// A module has the name that its go.mod gives it, and that file's path.
-type module struct{ name, file string }
+// A Module is what imports.stet has read in a go.mod. Code with no go.mod has the zero Module.
+type Module struct {
+	File, Name string
+	Requires   []string
+}
 
-func modulePath(goMod []byte) string {
-	for _, line := range strings.Split(string(goMod), "\n") {
-		if words := strings.Fields(line); len(words) >= 2 && words[0] == "module" {
-			return strings.Trim(words[1], `"`)
-		}
-	}
-	return ""
+// owns reports whether an import path is in this module, and not in one that it requires below its own name.
+func (m Module) owns(name string) bool {
+	isWithin := func(top string) bool { return name == top || strings.HasPrefix(name, top+"/") }
+	isInner := func(required string) bool { return len(required) > len(m.Name) && isWithin(required) }
+	return isWithin(m.Name) && !slices.ContainsFunc(m.Requires, isInner)
 }
 
 // moduleOf returns the folder of the nearest go.mod that was given, and the way down from there. If
 // there's none, the root is "".
 func (p *Program) moduleOf(folder string) (root, below string) {
-	for root = folder; p.modules[root].name == ""; root = path.Dir(root) {
+	for root = folder; p.modules[root].Name == ""; root = path.Dir(root) {
 		if root == path.Dir(root) || path.Base(root) == ".." {
 			return "", ""
 		}
@@ -30,10 +32,15 @@ func (p *Program) moduleOf(folder string) (root, below string) {
 	return root, below
 }
 
-func (p *Program) findImportPaths() {
+// addModules gives an import path to each given folder that's in a module.
+func (p *Program) addModules(modules []Module) {
+	byFile := func(a, b Module) int { return strings.Compare(a.File, b.File) }
+	for _, module := range slices.SortedFunc(slices.Values(modules), byFile) {
+		p.modules[path.Dir(module.File)] = module
+	}
 	for folder := range p.folders {
 		if root, below := p.moduleOf(folder); root != "" {
-			name := path.Join(p.modules[root].name, below)
+			name := path.Join(p.modules[root].Name, below)
 			p.byImportPath[name] = append(p.byImportPath[name], folder)
 		}
 	}
@@ -81,9 +88,14 @@ func (p *Program) settle(importer, name string, to destination) {
 	p.destinations[importIn{importer, name}] = to
 }
 
-// destinationOf goes by the module at root, also for an import in one of its dependencies.
+// destinationOf says where an import leads: to the given code, to the library, or to a folder of
+// dependencies. It goes by the module at root, also for an import in one of its dependencies.
+//
+// It never leads to another copy of that module. One may have been given too, as with a backup, and
+// givenFolders leaves that out. One may also be among the dependencies, so they aren't searched for a
+// package that the module owns.
 func (p *Program) destinationOf(name, root string) destination {
-	folders := p.candidates(name, root)
+	folders := p.givenFolders(name, root)
 	if len(folders) == 1 {
 		return destination{folder: folders[0]}
 	}
@@ -93,12 +105,15 @@ func (p *Program) destinationOf(name, root string) destination {
 	if len(folders) > 1 {
 		return destination{hasSeveral: true}
 	}
+	if p.modules[root].owns(name) {
+		return destination{}
+	}
 	return destination{folder: p.findDependency(name, p.modules[root])}
 }
 
-// candidates returns the given folders that an import may mean in the module at own. The same module
-// may have been given twice, as with a backup, and each copy only imports from itself.
-func (p *Program) candidates(name, own string) (folders []string) {
+// givenFolders returns those that an import may mean in the module at own. That's its own package, or
+// else those of the modules that have other names.
+func (p *Program) givenFolders(name, own string) (folders []string) {
 	if own == "" { // Any given module may be another copy of this code.
 		return nil
 	}
@@ -107,7 +122,7 @@ func (p *Program) candidates(name, own string) (folders []string) {
 		if root == own {
 			return []string{folder}
 		}
-		if p.modules[root].name != p.modules[own].name {
+		if p.modules[root].Name != p.modules[own].Name {
 			folders = append(folders, folder)
 		}
 	}
