@@ -65,18 +65,13 @@ pub data Choice {
 }
 
 // A piece of the source.
-pub data Site {
-  position: Position,
-  text: Text,
-
-  // It's in a Part. A finding's is also set if a call in a Part leads to it, or moves its bytes.
-  is_skippable: Bool,
-}
+pub data Site { position: Position, text: Text }
 
 // Uses the bytes `from..to` of a slice that has `length` of them, or with no `to`, all the rest.
 // `into` gets the length of that piece.
 pub data Read {
   site: Site,
+  is_in_part: Bool,
   into: SlotId,
   length: Operand,
   from: Operand,
@@ -93,6 +88,7 @@ pub data Store { into: Location, from: Operand }
 // `function` is a position in the program's list. There's an argument for each of its parameters.
 pub data Call {
   site: Site,
+  is_in_part: Bool,
   function: Size,
   arguments: List<Operand>,
   texts: List<Text>,  // Go for each argument, as in a Slot
@@ -184,7 +180,7 @@ pub data Function {
 }
 
 // Says for each step whether a jump passes over it.
-pub fn Function.skippable_steps(self) -> List<Bool> {
+pub fn Function.conditional_steps(self) -> List<Bool> {
   var ahead = Set<Label>()
   @steps.map(step => {
     match step {

@@ -15,6 +15,10 @@ pub data Finding {
   callee_margin: Linear? = none,  // for a call, the need that it doesn't meet
   caller: Position? = none,       // for a read in a helper, a call that doesn't cover it
   is_accepted: Bool = false,      // by a comment on its read, or on a call on the way there
+
+  // `&&` or `||` may spare a record these bytes. The step is in a part, or a call in one leads to
+  // it or moves its slice on.
+  is_skippable: Bool = false,
 }
 
 // What a finding asks for, and where. Two that differ in this can't stand for each other, since the
@@ -70,8 +74,8 @@ pub fn Gap.reported(self) -> Finding {
 }
 
 pub fn Gap.mark_skippable(edit self) {
-  @finding.site.is_skippable = true
-  if edit @culprit is some(culprit) { culprit.site.is_skippable = true }
+  @finding.is_skippable = true
+  if edit @culprit is some(culprit) { culprit.is_skippable = true }
 }
 
 // Returns the finding to report, of those for one read.

@@ -86,9 +86,10 @@ func step(lowered lower.Step) Step {
 	case lower.StepEscape:
 		return StepEscape{s.Slot}
 	case lower.StepRead:
-		return StepRead{Read{site(s.Site), s.Into, operand(s.Length), operand(s.From), operand(s.To), s.Sizes}}
+		return StepRead{Read{site(s.Site), s.IsInPart, s.Into, operand(s.Length), operand(s.From), operand(s.To), s.Sizes}}
 	case lower.StepCall:
-		return StepCall{Call{site(s.Site), s.Function, each(s.Arguments, operand), s.Texts, s.Results, s.Sizes, s.Hidden}}
+		arguments := each(s.Arguments, operand)
+		return StepCall{Call{site(s.Site), s.IsInPart, s.Function, arguments, s.Texts, s.Results, s.Sizes, s.Hidden}}
 	case lower.StepHandOver:
 		return StepHandOver{HandOver{s.Functions, each(s.Pieces, operand), each(s.Others, operand)}}
 	case lower.StepMayRun:
@@ -132,7 +133,7 @@ func location(l lower.Location) Location {
 	return Location{operand(l.Base), l.Offset, l.Field, Kind(l.Kind), l.ByteOrder}
 }
 
-func site(s lower.Site) Site { return Site{Position(s.Position), s.Text, s.IsSkippable} }
+func site(s lower.Site) Site { return Site{Position(s.Position), s.Text} }
 
 func slot(s lower.Slot) Slot { return Slot{Kind(s.Kind), s.Text} }
 

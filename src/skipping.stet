@@ -44,11 +44,11 @@ pub fn shares_of(own: Checked, program: Program, checked: [Checked?]) -> Map<Lin
 fn Shares.add(edit self, passed: PassedUp, own: Checked, program: Program, checked: [Checked?]) {
   gap = passed.gap
   found = gap.culprit else gap.finding
-  if found.site.is_skippable or shares_behind(found, program, checked) is not none {
+  if found.is_skippable or shares_behind(found, program, checked) is not none {
     @skippable.push(Share { margin: passed.margin, finding: found })
   }
 
-  if found.site.is_skippable { return }
+  if found.is_skippable { return }
   rest = unskipped(found, program, checked) else return
   fewer = gap.margin.shifted(found.shortfall - rest.shortfall)
   settled = summary.for_all_passes(fewer, gap.facts, own.symbols) catch _ { none }
@@ -93,9 +93,7 @@ pub fn left_to_helpers(call: [Finding], program: Program, checked: [Checked?]) -
   // Many calls may lead to one read, and the one that's furthest short stands for them all.
   while waiting.pop(is_further_short) is some(found) {
     if not seen.add(found.subject()) { continue }
-    if found.site.is_skippable and unskipped(found, program, checked) is some(own) {
-      left.push(own)
-    }
+    if found.is_skippable and unskipped(found, program, checked) is some(own) { left.push(own) }
 
     for next in unmet(found, program, checked) { waiting.push(next, is_further_short) }
   }

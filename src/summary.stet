@@ -119,7 +119,7 @@ pub fn summarize(
     exits: exits(function, ends, edit symbols),
   }
 
-  skippable = function.skippable_steps()
+  conditional = function.conditional_steps()
   all = drafts(gaps, assumptions, symbols)
   for at, draft in all {
     invariant every gap in gaps {
@@ -128,7 +128,7 @@ pub fn summarize(
       }
     }
 
-    summary.take_on(draft, is_exposed, skippable[draft.gap.finding.step], symbols)
+    summary.take_on(draft, is_exposed, conditional[draft.gap.finding.step], symbols)
   }
 
   summary
@@ -139,7 +139,7 @@ fn Summary.take_on(
   edit self,
   take draft: Draft,
   is_exposed: Bool,
-  is_skippable: Bool,
+  is_conditional: Bool,
   symbols: Symbols,
 ) {
   claim if succeeds {
@@ -152,7 +152,7 @@ fn Summary.take_on(
 
   draft.conditions.retain(fact => not @asks_for(fact, symbols))
   gap = draft.gap
-  var need = draft.need(is_skippable, symbols)
+  var need = draft.need(is_conditional, symbols)
   is_settled = symbols.is_input(need.demand.margin)
 
   // A plain need asks for more than a conditional one, but any number of them merge into one.
@@ -328,9 +328,9 @@ fn Draft.is_to_scale(self, symbols: Symbols) -> Bool {
   })
 }
 
-fn Draft.need(self, is_skippable: Bool, symbols: Symbols) -> Need {
+fn Draft.need(self, is_conditional: Bool, symbols: Symbols) -> Need {
   is_always_needed =
-    @conditions.is_empty() and not @gap.is_capped and not (is_skippable and @has_lost_conditions)
+    @conditions.is_empty() and not @gap.is_capped and not (is_conditional and @has_lost_conditions)
   is_plain = is_always_needed and symbols.is_input(@margin) and not symbols.is_from_record(@margin)
   Need {
     demand: Demand { fault: @gap.finding.fault, margin: @margin },

@@ -365,7 +365,9 @@ fn Walk.set_unknown(edit self, slot: SlotId, edit state: State) -> Linear {
 fn Walk.read(edit self, at: Size, read: Read, edit state: State) {
   piece = @piece(read, edit state)
   for demand in lengths.unmet(piece, state.values_in(read.sizes), state, edit @symbols) {
-    @gaps.push(@gap(at, read.site, demand, state))
+    var gap = @gap(at, read.site, demand, state)
+    if read.is_in_part { gap.mark_skippable() }
+    @gaps.push(gap)
   }
 
   for demand in piece.demands() {

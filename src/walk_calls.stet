@@ -226,9 +226,7 @@ fn Walk.call(edit self, at: Size, call: Call, take states: List<State>) -> List<
   if not states.is_empty() { @uses.add(Use { step: at, summary: id }) }
   summary = callee.summaries[variant]
   may_skip_write = summary.has_skippable_write
-    or (@has_met_part
-      and call.site.is_skippable
-      and summary.exits.any(exit => not exit.writes.is_empty()))
+    or (@has_met_part and call.is_in_part and summary.exits.any(exit => not exit.writes.is_empty()))
   if may_skip_write and @skippable_write is none { @skippable_write = at }
   for edit state in states {
     var binding = @bind(call, callee, edit state)
@@ -425,7 +423,7 @@ fn Walk.check_need(
   gap.finding.is_accepted = need.is_accepted
   gap.culprit = need.culprit
   gap.unmet = [id]
-  if call.site.is_skippable { gap.mark_skippable() }
+  if call.is_in_part { gap.mark_skippable() }
   @gaps.push(gap)
 }
 

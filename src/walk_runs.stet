@@ -58,7 +58,7 @@ pub fn runs(
     }
   })
 
-  unchecked = (findings + at_calls.filter(found => found.site.is_skippable))
+  unchecked = (findings + at_calls.filter(found => found.is_skippable))
     .filter_map(found => skipping.unskipped(found, program, checked))
     .group_by(found => found.step)
 

@@ -71,7 +71,10 @@ func (l *lowering) followedCall(index int, e *ast.CallExpr, t types.Type) value 
 		declared = function.Signature.Results().At(0).Type()
 	}
 	results := l.slotsFor(declared, "")
-	call := StepCall{Site: l.site(e), Function: index, Arguments: arguments, Results: slotsOf(results), Sizes: l.sizesIn(e)}
+	call := StepCall{
+		Site: l.site(e), IsInPart: l.skippableDepth > 0, Function: index,
+		Arguments: arguments, Results: slotsOf(results), Sizes: l.sizesIn(e),
+	}
 	for _, argument := range arguments {
 		text := ""
 		if slot, is := argument.(OperandSlot); is {

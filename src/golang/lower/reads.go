@@ -34,7 +34,10 @@ func (l *lowering) integer(e ast.Expr) Operand {
 // read returns the length of the piece that's read. If to is nil, that's all the rest.
 func (l *lowering) read(e ast.Expr, length, from, to Operand) Operand {
 	piece := l.slot(KindLength, "")
-	l.emit(StepRead{Site: l.site(e), Into: slotOf(piece), Length: length, From: from, To: to, Sizes: l.sizesIn(e)})
+	l.emit(StepRead{
+		Site: l.site(e), IsInPart: l.skippableDepth > 0, Into: slotOf(piece),
+		Length: length, From: from, To: to, Sizes: l.sizesIn(e),
+	})
 	return piece
 }
 

@@ -20,7 +20,7 @@ func (w *whole) position(at token.Pos) Position {
 }
 
 func (l *lowering) site(e ast.Expr) Site {
-	return Site{Position: l.position(e.Pos()), Text: types.ExprString(e), IsSkippable: l.skippableDepth > 0}
+	return Site{Position: l.position(e.Pos()), Text: types.ExprString(e)}
 }
 
 func number(n int) Operand { return OperandConstant{n} }

@@ -24,9 +24,8 @@ type Comment struct {
 }
 
 type Site struct {
-	Position    Position
-	Text        string
-	IsSkippable bool
+	Position Position
+	Text     string
 }
 
 type Slot struct {
@@ -131,12 +130,14 @@ type (
 	StepEscape struct{ Slot int }
 	StepRead   struct {
 		Site             Site
+		IsInPart         bool
 		Into             int
 		Length, From, To Operand
 		Sizes            []int
 	}
 	StepCall struct {
 		Site           Site
+		IsInPart       bool
 		Function       int
 		Arguments      []Operand
 		Texts          []string
