@@ -51,8 +51,18 @@ pub data Gap {
   is_capped: Bool = false,   // It may rest on a `min` that no caller can work out.
 }
 
-// Returns what the paths after a step need different amounts for.
-pub fn uneven_after(step: Size, gaps: [Gap]) -> Set<Subject> {
+// Why the paths after a step may need different amounts for one read. A check at the helper's call
+// would have to ask for the most of them, so such a read is checked in the helper.
+pub type Unevenness =
+  // In `_ = isValid() && r.skip(4); _ = r.buf[0]`, the last read only needs 5 bytes if nothing is
+  // skipped.
+  | skippable_write
+
+  // The step is a `min` that no caller can work out.
+  | unseen_cap
+
+// Marks the gaps after a step that its paths need different amounts for.
+pub fn mark_uneven(edit gaps: List<Gap>, step: Size, cause: Unevenness) {
   var margins = Map<Subject, Set<Linear>>()
   for gap in gaps {
     if gap.finding.step > step {
@@ -60,7 +70,13 @@ pub fn uneven_after(step: Size, gaps: [Gap]) -> Set<Subject> {
     }
   }
 
-  Set.of(margins.filter((_, own) => own.size > 1).keys())
+  for edit gap in gaps {
+    if not (margins.get(gap.finding.subject()) is some(own) and own.size > 1) { continue }
+    match cause {
+      :skippable_write => gap.mark_skippable()
+      :unseen_cap => gap.is_capped = true
+    }
+  }
 }
 
 pub fn Gap.reported(self) -> Finding {

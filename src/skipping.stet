@@ -4,7 +4,7 @@
 // helper.
 import ./check { Checked }
 import ./code { Program }
-import ./finding { Finding, Gap }
+import ./finding { Finding }
 import ./linear { Constant, Linear }
 import ./summary { PassedUp }
 
@@ -15,15 +15,6 @@ pub data Share { margin: Linear, finding: Finding }
 pub data Shares {
   always: Linear? = none,       // what's needed whatever is skipped
   skippable: List<Share> = [],  // These may be skipped, or lead to a read that may be.
-}
-
-// In `_ = isValid() && r.skip(4); _ = r.buf[0]`, the last read only needs 5 bytes if nothing is
-// skipped. So a read whose paths need different amounts after such a call is skippable too.
-pub fn mark_shifted(edit gaps: List<Gap>, skippable_write: Size) {
-  uneven = finding.uneven_after(skippable_write, gaps)
-  for edit gap in gaps {
-    if uneven.has(gap.finding.subject()) { gap.mark_skippable() }
-  }
 }
 
 // Splits each of a function's plain needs that stands for a read that may be skipped.

@@ -14,7 +14,7 @@ import ./code {
 import ./conditions { Conditions, make_one_range, overlap }
 import ./extremes { Extreme }
 import ./facts { Range }
-import ./finding { Finding, Gap }
+import ./finding { Finding, Gap, Unevenness }
 import ./guard { Guard, Hidden, Remedy }
 import ./integers { is_of_kind }
 import ./lengths
@@ -45,8 +45,7 @@ data Walk {
   is_midway: Bool = false,  // It began at a statement, so every variable is like a parameter.
   is_at_start: Bool = false,  // Nothing has changed since then, so any expression can be a name.
   has_met_part: Bool = false,  // It has come to a part that `&&` or `||` may skip.
-  skippable_write: Size? = none,  // the first call that may skip a change to memory
-  unseen_cap: Size? = none,  // the first `min` that the callers can't work out
+  first_uneven: Map<Unevenness, Size> = Map(),  // the first step that it has met of each kind
 }
 
 pub fn summarize(
@@ -70,10 +69,8 @@ pub fn summarize(
   var start = State { facts: assumptions }
   for slot in function.parameters { start.values[:slot(slot)] = walk.parameter(slot) }
   ends = walk.follow(0, function.steps.size, [start])
-  if walk.skippable_write is some(step) { skipping.mark_shifted(edit walk.gaps, step) }
-  capped = walk.unseen_cap.map(step => finding.uneven_after(step, walk.gaps)) else Set()
+  for cause, step in walk.first_uneven { finding.mark_uneven(edit walk.gaps, step, cause) }
   for edit gap in walk.gaps {
-    gap.is_capped = capped.has(gap.finding.subject())
     if accepting.is_accepted(function.steps[gap.finding.step], accepted) {
       gap.finding.is_accepted = true
     }
@@ -84,7 +81,7 @@ pub fn summarize(
     ..summary.summarize(function, is_exposed, assumptions, walk.gaps, ends, edit symbols),
     reach: walk.reach,
     uses: walk.uses,
-    has_skippable_write: walk.skippable_write is not none,
+    has_skippable_write: walk.first_uneven.has(:skippable_write),
   }
 }
 
@@ -171,6 +168,10 @@ fn Walk.arrive(
     @function.slots,
     edit @symbols,
   )
+}
+
+fn Walk.note_uneven(edit self, at: Size, cause: Unevenness) {
+  if not @first_uneven.has(cause) { @first_uneven[cause] = at }
 }
 
 fn Walk.send(edit self, label: Label, take states: List<State>) {
@@ -297,10 +298,10 @@ fn Walk.choose(edit self, at: Size, choice: Choice, take states: List<State>) ->
     return states
   }
 
-  if not choice.is_max and @unseen_cap is none {
+  if not choice.is_max and not @first_uneven.has(:unseen_cap) {
     for edit state in states {
       difference = @value(choice.left, edit state).minus(@value(choice.right, edit state))
-      if not @symbols.is_input(difference) { @unseen_cap = at }
+      if not @symbols.is_input(difference) { @note_uneven(at, :unseen_cap) }
     }
   }
 

@@ -227,7 +227,7 @@ fn Walk.call(edit self, at: Size, call: Call, take states: List<State>) -> List<
   summary = callee.summaries[variant]
   may_skip_write = summary.has_skippable_write
     or (@has_met_part and call.is_in_part and summary.exits.any(exit => not exit.writes.is_empty()))
-  if may_skip_write and @skippable_write is none { @skippable_write = at }
+  if may_skip_write { @note_uneven(at, :skippable_write) }
   for edit state in states {
     var binding = @bind(call, callee, edit state)
     for index, need in summary.needs {

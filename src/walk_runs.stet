@@ -191,7 +191,7 @@ fn Walk.extended(edit self, guard: Guard, findings: [Finding], edit states: List
 
     // One check for all the paths would ask for the bytes that a skipped call would have dropped.
     by_path.add(failed)
-    if @skippable_write is not none and by_path.size > 1 { return none }
+    if by_path.size > 1 and @first_uneven.has(:skippable_write) { return none }
 
     // If the bounds may have wrapped around, so may those that seem to be covered.
     has_wrapped = is_huge and (all + failed).any(margin => @symbols.unwrapped(margin) != margin)
