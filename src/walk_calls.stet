@@ -201,22 +201,39 @@ fn Walk.bind(edit self, call: Call, callee: Checked, edit state: State) -> Bindi
 
 // Returns the paths that come back from the call.
 fn Walk.call(edit self, at: Size, call: Call, take states: List<State>) -> List<State> {
-  // There's no summary yet in a recursion, and then the callee has to do its own checks.
   callee = @checked[call.function] else {
-    for edit state in states {
-      for argument in call.arguments {
-        if argument is :slot(slot) and @function.slots[slot].kind is :length {
-          @symbols.escape(@value(argument, edit state))
-        }
-      }
-
-      @reach.add(:stray, state.conditions(@symbols), @symbols)
-      memory.forget(edit state)
-      for slot in call.results { _ = @set_unknown(slot, edit state) }
-    }
-
+    for edit state in states { @recurse(call, edit state) }
     return states
   }
+
+  variant = @enter(at, call, callee, edit states)
+  var returned = List<State>()
+  for edit state in states {
+    var ends = @returns(call, callee, variant, edit state)
+    if @is_midway { @unite_capped_results(call, edit ends) }
+    returned.append(ends)
+  }
+
+  returned
+}
+
+// There's no summary yet in a recursion, and then the callee has to do its own checks.
+fn Walk.recurse(edit self, call: Call, edit state: State) {
+  for argument in call.arguments {
+    if argument is :slot(slot) and @function.slots[slot].kind is :length {
+      @symbols.escape(@value(argument, edit state))
+    }
+  }
+
+  @reach.add(:stray, state.conditions(@symbols), @symbols)
+  memory.forget(edit state)
+  for slot in call.results { _ = @set_unknown(slot, edit state) }
+}
+
+// Holds the paths to the callee's needs, and counts its reads. Returns which of its summaries
+// applies.
+fn Walk.enter(edit self, at: Size, call: Call, callee: Checked, edit states: List<State>) -> Size {
+  from callee
 
   variant = callee.summaries.find_where(summary => {
     states.all(state => @meets(summary.assumptions, call, callee, state))
@@ -225,9 +242,7 @@ fn Walk.call(edit self, at: Size, call: Call, take states: List<State>) -> List<
   id = SummaryId { function: call.function, variant }
   if not states.is_empty() { @uses.add(Use { step: at, summary: id }) }
   summary = callee.summaries[variant]
-  may_skip_write = summary.has_skippable_write
-    or (@has_met_part and call.is_in_part and summary.exits.any(exit => not exit.writes.is_empty()))
-  if may_skip_write { @note_uneven(at, :skippable_write) }
+  if @may_skip_write(call, summary) { @note_uneven(at, :skippable_write) }
   for edit state in states {
     var binding = @bind(call, callee, edit state)
     for index, need in summary.needs {
@@ -237,23 +252,38 @@ fn Walk.call(edit self, at: Size, call: Call, take states: List<State>) -> List<
     @add_reach(summary.reach, edit binding, edit state)
   }
 
+  // Each exit multiplies the paths.
   if summary.exits.size > 1 {
-    states = merge.thin(states, max_paths, @function.slots, edit @symbols)
+    states = merge.thin(states.take(), max_paths, @function.slots, edit @symbols)
   }
 
-  var returned = List<State>()
-  for edit state in states {
-    var ends = List<State>()
-    for exit in summary.exits {
-      binding = @bind(call, callee, edit state)
-      if @leave_by(exit, call, binding, copy state) is some(after) { ends.push(after) }
-    }
+  variant
+}
 
-    if @is_midway { @unite_capped_results(call, edit ends) }
-    returned.append(ends)
+// Whether `&&` or `||` decides what the call leaves in memory. A walk that begins inside a part has
+// no path that skips that one.
+fn Walk.may_skip_write(self, call: Call, summary: Summary) -> Bool {
+  summary.has_skippable_write
+    or (@has_met_part and call.is_in_part and summary.exits.any(exit => not exit.writes.is_empty()))
+}
+
+// Returns a path for each way in which the call can end on this one.
+fn Walk.returns(
+  edit self,
+  call: Call,
+  callee: Checked,
+  variant: Size,
+  edit state: State,
+) -> List<State> {
+  from callee
+
+  var ends = List<State>()
+  for exit in callee.summaries[variant].exits {
+    binding = @bind(call, callee, edit state)
+    if @leave_by(exit, call, binding, copy state) is some(after) { ends.push(after) }
   }
 
-  returned
+  ends
 }
 
 // A check mustn't ask for both a size and the cap that a helper puts on it.
