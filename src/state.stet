@@ -7,8 +7,6 @@ import ./memory { Cell, Write }
 import ./spelling
 import ./symbols { Symbols }
 
-const max_stored_terms = 8
-
 pub type Place = slot(SlotId) | cell(Cell)
 
 pub fn Place.kind(self, slots: [Slot]) -> Kind {
@@ -120,8 +118,7 @@ pub fn State.learn_within(edit self, sum: Linear, range: Range, symbols: Symbols
   @learn(linear.constant(range.high).minus(sum), symbols)
 }
 
-// After each sized field, an offset has one more term, and the work grows as the cube of that. So a
-// long sum is given a symbol of its own, which takes its place in all that the path knows.
+// Gives a long sum a symbol of its own, which takes its place in all that the path knows.
 pub fn State.shortened(edit self, take sum: Linear, kind: Kind, edit symbols: Symbols) -> Linear {
   // With the sum's number for its symbol, the facts stay true and the values stay as they were.
   claim if succeeds {
@@ -132,8 +129,6 @@ pub fn State.shortened(edit self, take sum: Linear, kind: Kind, edit symbols: Sy
       }
     }
   }
-
-  if sum.terms.size <= max_stored_terms { return sum }
 
   // A new object's symbol marks the addresses that are in it, so it mustn't spread to other values.
   object = Linear {

@@ -31,20 +31,26 @@ import ./symbols { Details, Limit, Operation, Symbols, range_of_kind }
 const max_paths = 8
 const max_paths_in_expression = 4 * max_paths
 
+// After each sized field, an offset has one more term, and the work grows as the cube of that.
+const max_stored_terms = 8
+
+// What a slot holds on a path that hasn't set it.
+type Unset = unknown | parameter
+
 data Walk {
   program: read Program,
   index: Size,
   function: read Function,
   checked: [Checked?],
   symbols: Symbols,
+  unset_slots: Unset,
+  max_terms: Int,  // A longer sum is shortened when it's stored.
   gaps: List<Gap> = [],
   reach: Reach = Reach {},
   uses: Set<Use> = Set(),
   waiting: Map<Label, List<List<State>>> = Map(),  // the paths from each jump ahead
   loop_depth: Int = 0,
-  is_midway: Bool = false,  // It began at a statement, so every variable is like a parameter.
-  is_at_start: Bool = false,  // Nothing has changed since then, so any expression can be a name.
-  has_met_part: Bool = false,  // It has come to a part that `&&` or `||` may skip.
+  has_met_part: Bool = false,                   // It has come to a part that `&&` or `||` may skip.
   first_uneven: Map<Unevenness, Size> = Map(),  // the first step that it has met of each kind
 }
 
@@ -64,6 +70,8 @@ pub fn summarize(
     function,
     checked,
     symbols: replace(edit symbols, Symbols.new()),
+    unset_slots: :unknown,
+    max_terms: max_stored_terms,
   }
 
   var start = State { facts: assumptions }
@@ -216,8 +224,7 @@ fn Walk.load(edit self, load: Load, edit state: State) {
   cell = @cell(load.from, edit state)
   value = memory.load(cell, edit state, edit @symbols)
   text = @function.slots[load.into].text
-  if is_entry_value(cell, value, @symbols)
-      and (@is_at_start or is_lasting_name(text, cell, @symbols)) {
+  if is_entry_value(cell, value, @symbols) and is_lasting_name(text, cell, @symbols) {
     @symbols.name(value, text)
   }
 
@@ -293,11 +300,6 @@ fn Walk.is_length(self, operand: Operand, value: Linear, state: State) -> Bool {
 }
 
 fn Walk.choose(edit self, at: Size, choice: Choice, take states: List<State>) -> List<State> {
-  if @is_midway {
-    for edit state in states { @choose_by_symbol(choice, edit state) }
-    return states
-  }
-
   if not choice.is_max and not @first_uneven.has(:unseen_cap) {
     for edit state in states {
       difference = @value(choice.left, edit state).minus(@value(choice.right, edit state))
@@ -325,18 +327,6 @@ fn Walk.paths_of(edit self, choice: Choice, edit states: List<State>) -> List<St
   all
 }
 
-fn Walk.choose_by_symbol(edit self, choice: Choice, edit state: State) {
-  extreme = Extreme {
-    is_max: choice.is_max,
-    left: @value(choice.left, edit state),
-    right: @value(choice.right, edit state),
-    is_written: choice.is_written,
-  }
-
-  state.values[:slot(choice.into)] =
-    extreme.value(@function.slots[choice.into].kind, edit state, edit @symbols)
-}
-
 fn Walk.value(edit self, operand: Operand, edit state: State) -> Linear {
   match operand {
     :constant(number) => linear.constant(number)
@@ -346,13 +336,15 @@ fn Walk.value(edit self, operand: Operand, edit state: State) -> Linear {
 
 fn Walk.stored(edit self, operand: Operand, kind: Kind, edit state: State) -> Linear {
   value = @value(operand, edit state)
-  if @is_midway { value } else { state.shortened(value, kind, edit @symbols) }
+  if value.terms.size <= @max_terms { value } else { state.shortened(value, kind, edit @symbols) }
 }
 
 fn Walk.slot_value(edit self, slot: SlotId, edit state: State) -> Linear {
   if state.values.get(:slot(slot)) is some(known) { return known }
-  if @is_midway { return @parameter(slot) }
-  @set_unknown(slot, edit state)
+  match @unset_slots {
+    :unknown => @set_unknown(slot, edit state)
+    :parameter => @parameter(slot)
+  }
 }
 
 fn Walk.set_unknown(edit self, slot: SlotId, edit state: State) -> Linear {

@@ -201,19 +201,14 @@ fn Walk.bind(edit self, call: Call, callee: Checked, edit state: State) -> Bindi
 
 // Returns the paths that come back from the call.
 fn Walk.call(edit self, at: Size, call: Call, take states: List<State>) -> List<State> {
-  callee = @checked[call.function] else {
+  if @checked[call.function] is none {
     for edit state in states { @recurse(call, edit state) }
     return states
   }
 
-  variant = @enter(at, call, callee, edit states)
+  variant = @enter(at, call, edit states)
   var returned = List<State>()
-  for edit state in states {
-    var ends = @returns(call, callee, variant, edit state)
-    if @is_midway { @unite_capped_results(call, edit ends) }
-    returned.append(ends)
-  }
-
+  for edit state in states { returned.append(@returns(call, variant, edit state)) }
   returned
 }
 
@@ -232,9 +227,8 @@ fn Walk.recurse(edit self, call: Call, edit state: State) {
 
 // Holds the paths to the callee's needs, and counts its reads. Returns which of its summaries
 // applies.
-fn Walk.enter(edit self, at: Size, call: Call, callee: Checked, edit states: List<State>) -> Size {
-  from callee
-
+fn Walk.enter(edit self, at: Size, call: Call, edit states: List<State>) -> Size {
+  callee = @checked[call.function] else panic("the callee has been checked")
   variant = callee.summaries.find_where(summary => {
     states.all(state => @meets(summary.assumptions, call, callee, state))
   }) else panic("the last summary assumes nothing")
@@ -268,15 +262,8 @@ fn Walk.may_skip_write(self, call: Call, summary: Summary) -> Bool {
 }
 
 // Returns a path for each way in which the call can end on this one.
-fn Walk.returns(
-  edit self,
-  call: Call,
-  callee: Checked,
-  variant: Size,
-  edit state: State,
-) -> List<State> {
-  from callee
-
+fn Walk.returns(edit self, call: Call, variant: Size, edit state: State) -> List<State> {
+  callee = @checked[call.function] else panic("the callee has been checked")
   var ends = List<State>()
   for exit in callee.summaries[variant].exits {
     binding = @bind(call, callee, edit state)
@@ -284,17 +271,6 @@ fn Walk.returns(
   }
 
   ends
-}
-
-// A check mustn't ask for both a size and the cap that a helper puts on it.
-fn Walk.unite_capped_results(edit self, call: Call, edit ends: List<State>) {
-  for slot in call.results {
-    kind = @function.slots[slot].kind
-    if kind is :flag | :address | :length { continue }
-    values = ends.map(end => copy end.values[:slot(slot)])
-    capped = extremes.of_results(ends, values, kind, edit @symbols) else continue
-    for edit end in ends { end.values[:slot(slot)] = capped }
-  }
 }
 
 fn Walk.meets(edit self, assumptions: [Linear], call: Call, callee: Checked, state: State) -> Bool {

@@ -36,6 +36,7 @@ data Trail {
   part: Part,
   next: Size,
   hidden: Hidden,
+  is_at_start: Bool = true,  // Nothing has changed since then, so any expression can be a name.
   states: List<State> = [State {}],
   earlier: Guard = Guard {},  // for the reads that it has passed, outside the latest run
 }
@@ -90,18 +91,7 @@ fn Planner.runs(edit self, reads: [Faults]) -> List<Run> {
   var found = List<Run>(), done = 0
   while done < reads.size {
     (first, part) = part_around(function, reads[done].worst.step)
-    walk = Walk {
-      program: @program,
-      index: @index,
-      function,
-      checked: @checked,
-      symbols: Symbols.new(),
-      is_midway: true,
-      is_at_start: true,
-    }
-
-    hidden = Hidden { built_in: part.start.hidden }
-    edit trail = @trails.get_or_insert(first, Trail { walk, part, next: first + 1, hidden })
+    edit trail = @trails.get_or_insert(first, Trail.new(@program, @index, @checked, first, part))
     run = trail.longest_run(reads[done..], @unchecked)
     done += run.findings.size
     found.push(run)
@@ -124,6 +114,24 @@ fn part_around(function: Function, read: Size) -> (Size, Part) {
   panic("a read is in a statement")
 }
 
+// The check goes at step `first`. It can only use the variables that are there, so each of those is
+// like a parameter, and no sum is shortened to a symbol that has no name.
+fn Trail.new(program: Program, index: Size, checked: [Checked?], first: Size, part: Part) -> Trail {
+  from program, checked
+
+  walk = Walk {
+    program,
+    index,
+    function: program.functions[index],
+    checked,
+    symbols: Symbols.new(),
+    unset_slots: :parameter,
+    max_terms: Int.max_value(),
+  }
+
+  Trail { walk, part, next: first + 1, hidden: Hidden { built_in: part.start.hidden } }
+}
+
 // The run has at least the first read.
 fn Trail.longest_run(edit self, reads: [Faults], unchecked: Map<Size, List<Finding>>) -> Run {
   steps = @walk.function.steps
@@ -134,7 +142,7 @@ fn Trail.longest_run(edit self, reads: [Faults], unchecked: Map<Size, List<Findi
     if at == reads[count].worst.step {
       guard = @walk.extended(guard, reads[count].all, edit @states) else break
       count += 1
-    } else if @walk.is_at_start and unchecked.get(at) is some(others) {
+    } else if @is_at_start and unchecked.get(at) is some(others) {
       if @walk.extended(@earlier, others, edit @states) is some(wider) and not wider.is_hopeless() {
         @earlier = wider
       }
@@ -144,22 +152,80 @@ fn Trail.longest_run(edit self, reads: [Faults], unchecked: Map<Size, List<Findi
       :statement(next) if next.follows_branch => break
       :skippable(inner) if reads[count].worst.step < inner.end => break
       :repeat(_) | :restart => break
-      :statement(_) => @walk.is_at_start = false
       else => {}
     }
 
-    @states = @walk.follow(at, at + 1, @states.take())
-    @next += 1
-
-    // A check can only read the record where the statement would have read the same bytes.
-    has_moved_on =
-      steps[at] is :branch(_) | :fork(_) or @states.any(state => not state.writes.is_empty())
-    if has_moved_on { @walk.is_at_start = false }
+    @advance()
   }
 
   findings = reads[..max(count, 1)].map(faults => copy faults.worst)
   remedy: Remedy = if count == 0 { :split_statement } else { @remedy(guard) }
   Run { findings, fixes: [Fix { start: @part.start, remedy }] }
+}
+
+// Takes the next step as the walk would, unless a check needs something else of it.
+fn Trail.advance(edit self) {
+  at = @next
+  step = @walk.function.steps[at]
+  match step {
+    :choose(choice) => for edit state in @states { choose(choice, edit @walk, edit state) }
+    :load(load) if @is_at_start => for edit state in @states {
+      load_by_name(load, edit @walk, edit state)
+    }
+    :call(call) => @call(at, call)
+    else => @states = @walk.follow(at, at + 1, @states.take())
+  }
+
+  @next += 1
+
+  // A check can only read the record where the statement would have read the same bytes.
+  has_moved_on = step is :statement(_) | :branch(_) | :fork(_)
+    or @states.any(state => not state.writes.is_empty())
+  if has_moved_on { @is_at_start = false }
+}
+
+// One check has to do for both outcomes of a `min` or a `max`, so the path doesn't split.
+fn choose(choice: Choice, edit walk: Walk, edit state: State) {
+  extreme = Extreme {
+    is_max: choice.is_max,
+    left: walk.value(choice.left, edit state),
+    right: walk.value(choice.right, edit state),
+    is_written: choice.is_written,
+  }
+
+  state.values[:slot(choice.into)] =
+    extreme.value(walk.function.slots[choice.into].kind, edit state, edit walk.symbols)
+}
+
+// The check would load the same value by the same words, even if they're `b[at]`.
+fn load_by_name(load: Load, edit walk: Walk, edit state: State) {
+  cell = walk.cell(load.from, edit state)
+  walk.load(load, edit state)
+  value = state.values[:slot(load.into)]
+  if is_entry_value(cell, value, walk.symbols) {
+    walk.symbols.name(value, walk.function.slots[load.into].text)
+  }
+}
+
+fn Trail.call(edit self, at: Size, call: Call) {
+  var callers = @states.take()
+  variant = @walk.enter(at, call, edit callers)
+  for edit state in callers {
+    var ends = @walk.returns(call, variant, edit state)
+    unite_capped_results(call, edit @walk, edit ends)
+    @states.append(ends)
+  }
+}
+
+// A check mustn't ask for both a size and the cap that a helper puts on it.
+fn unite_capped_results(call: Call, edit walk: Walk, edit ends: List<State>) {
+  for slot in call.results {
+    kind = walk.function.slots[slot].kind
+    if kind is :flag | :address | :length { continue }
+    values = ends.map(end => copy end.values[:slot(slot)])
+    capped = extremes.of_results(ends, values, kind, edit walk.symbols) else continue
+    for edit end in ends { end.values[:slot(slot)] = capped }
+  }
 }
 
 // A check that reads a size from the record has to protect that read too, whichever run it's in.
