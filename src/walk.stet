@@ -9,7 +9,7 @@ import ./bounds { Demand, Piece }
 import ./check { Checked }
 import ./code {
   Assign, Branch, Call, Choice, Comparison, Compute, Function, HandOver, Kind, Label, Line, Load,
-  Location, Operand, Part, Program, Read, Site, Slot, SlotId, Statement, Store,
+  Location, Operand, Part, Program, Read, Site, Slot, SlotId, Statement, Step, Store,
 }
 import ./conditions { Conditions, make_one_range, overlap }
 import ./extremes { Extreme }

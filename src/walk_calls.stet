@@ -199,6 +199,13 @@ fn Walk.bind(edit self, call: Call, callee: Checked, edit state: State) -> Bindi
   }
 }
 
+// Puts some of a callee's margins in the caller's terms.
+fn Walk.translated(edit self, call: Call, margins: [Linear], edit state: State) -> List<Linear> {
+  callee = @checked[call.function] else panic("the callee has been checked")
+  var binding = @bind(call, callee, edit state)
+  margins.map(margin => binding.value(margin, :int, edit state, edit @symbols))
+}
+
 // Returns the paths that come back from the call.
 fn Walk.call(edit self, at: Size, call: Call, take states: List<State>) -> List<State> {
   if @checked[call.function] is none {

@@ -33,8 +33,9 @@ data Planner {
 // each goes on from where the last one stopped.
 data Trail {
   walk: Walk,
-  part: Part,
+  start: Statement,
   next: Size,
+  end: Size,  // No run goes on to this step.
   hidden: Hidden,
   is_at_start: Bool = true,  // Nothing has changed since then, so any expression can be a name.
   states: List<State> = [State {}],
@@ -90,8 +91,8 @@ fn Planner.runs(edit self, reads: [Faults]) -> List<Run> {
   function = @program.functions[@index]
   var found = List<Run>(), done = 0
   while done < reads.size {
-    (first, part) = part_around(function, reads[done].worst.step)
-    edit trail = @trails.get_or_insert(first, Trail.new(@program, @index, @checked, first, part))
+    first = check_step(function, reads[done].worst.step)
+    edit trail = @trails.get_or_insert(first, Trail.new(@program, @index, @checked, first))
     run = trail.longest_run(reads[done..], @unchecked)
     done += run.findings.size
     found.push(run)
@@ -101,58 +102,52 @@ fn Planner.runs(edit self, reads: [Faults]) -> List<Run> {
 }
 
 // Finds the step that a read's check goes at. That begins the innermost part that `&&` or `||` may
-// skip along with the read, or else its statement, whose run may go on to any later step.
-fn part_around(function: Function, read: Size) -> (Size, Part) {
-  for at, step in reverse function.steps[..read] {
-    match step {
-      :skippable(own) if read < own.end => return (at, own)
-      :statement(start) => return (at, Part { start, end: function.steps.size })
-      else => {}
-    }
-  }
+// skip along with the read, or else its statement.
+fn check_step(function: Function, read: Size) -> Size {
+  at = function.steps[..read].find_last_where(step => {
+    step is :statement(_) or (step is :skippable(part) and read < part.end)
+  })
 
-  panic("a read is in a statement")
+  at else panic("a read is in a statement")
 }
 
 // The check goes at step `first`. It can only use the variables that are there, so each of those is
 // like a parameter, and no sum is shortened to a symbol that has no name.
-fn Trail.new(program: Program, index: Size, checked: [Checked?], first: Size, part: Part) -> Trail {
+fn Trail.new(program: Program, index: Size, checked: [Checked?], first: Size) -> Trail {
   from program, checked
+
+  function = program.functions[index]
+  (start, end) = match function.steps[first] {
+    :statement(start) => (start, function.steps.size)
+    :skippable(part) => (part.start, part.end)
+    else => panic("a check goes at a statement or a part")
+  }
 
   walk = Walk {
     program,
     index,
-    function: program.functions[index],
+    function,
     checked,
     symbols: Symbols.new(),
     unset_slots: :parameter,
     max_terms: Int.max_value(),
   }
 
-  Trail { walk, part, next: first + 1, hidden: Hidden { built_in: part.start.hidden } }
+  Trail { walk, start, next: first + 1, end, hidden: Hidden { built_in: start.hidden } }
 }
 
 // The run has at least the first read.
 fn Trail.longest_run(edit self, reads: [Faults], unchecked: Map<Size, List<Finding>>) -> Run {
-  steps = @walk.function.steps
   var guard = Guard {}, count = 0
-  while @next < @part.end and count < reads.size {
-    at = @next
-    if steps[at] is :call(call) { @hidden.values.extend(call.hidden) }
-    if at == reads[count].worst.step {
-      guard = @walk.extended(guard, reads[count].all, edit @states) else break
+  while @next < @end and count < reads.size {
+    step = @walk.function.steps[@next]
+    if ends_run(step, reads[count].worst.step) { break }
+    if step is :call(call) { @hidden.values.extend(call.hidden) }
+    if @next == reads[count].worst.step {
+      guard = @extended(guard, reads[count].all) else break
       count += 1
-    } else if @is_at_start and unchecked.get(at) is some(others) {
-      if @walk.extended(@earlier, others, edit @states) is some(wider) and not wider.is_hopeless() {
-        @earlier = wider
-      }
-    }
-
-    match steps[at] {
-      :statement(next) if next.follows_branch => break
-      :skippable(inner) if reads[count].worst.step < inner.end => break
-      :repeat(_) | :restart => break
-      else => {}
+    } else if unchecked.get(@next) is some(others) {
+      @pass(others)
     }
 
     @advance()
@@ -160,7 +155,24 @@ fn Trail.longest_run(edit self, reads: [Faults], unchecked: Map<Size, List<Findi
 
   findings = reads[..max(count, 1)].map(faults => copy faults.worst)
   remedy: Remedy = if count == 0 { :split_statement } else { @remedy(guard) }
-  Run { findings, fixes: [Fix { start: @part.start, remedy }] }
+  Run { findings, fixes: [Fix { start: @start, remedy }] }
+}
+
+// Whether a check from before this step would be wrong for the next uncovered read, which may not
+// be made just once after it.
+fn ends_run(step: Step, next_read: Size) -> Bool {
+  match step {
+    :statement(next) => next.follows_branch
+    :skippable(part) => next_read < part.end
+    :repeat(_) | :restart => true
+    else => false
+  }
+}
+
+// Notes a read that's in another run, in case this one's check has to make it too.
+fn Trail.pass(edit self, findings: [Finding]) {
+  if not @is_at_start { return }
+  if @extended(@earlier, findings) is some(wider) and not wider.is_hopeless() { @earlier = wider }
 }
 
 // Takes the next step as the walk would, unless a check needs something else of it.
@@ -239,39 +251,9 @@ fn Trail.remedy(edit self, guard: Guard) -> Remedy {
 }
 
 // Returns a guard that protects one more read, or none if its needs can't be written at the start.
-fn Walk.extended(edit self, guard: Guard, findings: [Finding], edit states: List<State>) -> Guard? {
+fn Trail.extended(edit self, guard: Guard, findings: [Finding]) -> Guard? {
   var wider = copy guard
-
-  has_one_path = states.size == 1
-  is_huge = findings.any(found => found.shortfall > huge_shortfall)
-
-  // Where a helper may return in several ways, a margin can have a number that only it had checked.
-  may_overflow = not has_one_path or is_huge
-  var dead_ends = List<State>(), by_path = Set<List<Linear>>()
-  for edit state in states {
-    (failed, all) = @margins(findings, edit state)
-    if not has_one_path and failed.any(margin => @symbols.range_of(margin).high < 0) {
-      dead_ends.push(State { facts: state.facts })
-      continue
-    }
-
-    // One check for all the paths would ask for the bytes that a skipped call would have dropped.
-    by_path.add(failed)
-    if by_path.size > 1 and @first_uneven.has(:skippable_write) { return none }
-
-    // If the bounds may have wrapped around, so may those that seem to be covered.
-    has_wrapped = is_huge and (all + failed).any(margin => @symbols.unwrapped(margin) != margin)
-    margins = if has_wrapped { all + failed } else { failed }
-    sums = margins.map(margin => @symbols.unwrapped(margin))
-    plain = sums.flat_map(sum => extremes.spelled_out(sum, @symbols))
-
-    // A number may also be huge once it's out of the `min` that had capped it.
-    if not wider.add(plain, may_overflow or plain != sums, @symbols) { return none }
-    if has_wrapped and not wider.rule_out_wrapping(margins, @symbols) { return none }
-  }
-
-  // A path that always fails, as when a helper returns nil, has to be one that the check rules out.
-  if dead_ends.any(state => state.assuming(wider.margins, @symbols) is not none) { return none }
+  if not @cover_paths(findings, edit wider) { return none }
 
   // A read that no length would help is a run by itself, so that it doesn't spoil the others'
   // check.
@@ -279,30 +261,84 @@ fn Walk.extended(edit self, guard: Guard, findings: [Finding], edit states: List
   wider
 }
 
-// Returns the margins that a step's findings are about, and then all of that step's margins.
-fn Walk.margins(edit self, findings: [Finding], edit state: State) -> (List<Linear>, List<Linear>) {
-  match @function.steps[findings[0].step] {
+// Adds what a read needs on each path. Returns false if one check can't do for them all.
+fn Trail.cover_paths(edit self, findings: [Finding], edit guard: Guard) -> Bool {
+  has_several_paths = @states.size != 1
+  is_huge = findings.any(found => found.shortfall > huge_shortfall)
+  var dead_ends = List<State>(), by_path = Set<List<Linear>>()
+  for edit state in @states {
+    margins = margins_of(findings, edit @walk, edit state)
+    if has_several_paths and margins.always_fail(@walk.symbols) {
+      dead_ends.push(State { facts: state.facts })
+      continue
+    }
+
+    // One check for all the paths would ask for the bytes that a skipped call would have dropped.
+    by_path.add(margins.failed)
+    if by_path.size > 1 and @walk.first_uneven.has(:skippable_write) { return false }
+    if not margins.add_to(edit guard, is_huge, has_several_paths, @walk.symbols) { return false }
+  }
+
+  // A path that always fails, as when a helper returns nil, has to be one that the check rules out.
+  dead_ends.all(state => state.assuming(guard.margins, @walk.symbols) is none)
+}
+
+// What a read or a call needs on one path.
+data Margins {
+  failed: List<Linear>,  // those that its findings are about
+  all: List<Linear>,
+}
+
+fn margins_of(findings: [Finding], edit walk: Walk, edit state: State) -> Margins {
+  match walk.function.steps[findings[0].step] {
     :read(read) => {
-      demands = @piece(read, edit state).demands()
+      demands = walk.piece(read, edit state).demands()
       failed = demands.filter(demand => findings.any(found => found.fault == demand.fault))
-      (failed.map(demand => copy demand.margin), demands.map(demand => copy demand.margin))
+      Margins {
+        failed: failed.map(demand => copy demand.margin),
+        all: demands.map(demand => copy demand.margin),
+      }
     }
     :call(call) => {
-      callee = @checked[call.function] else panic("only a summary has needs")
-      var binding = @bind(call, callee, edit state)
+      callee = walk.checked[call.function] else panic("only a summary has needs")
       failed = findings.filter_map(found => copy found.callee_margin)
-      plain =
-        callee.summaries[0].needs.filter(need => need.culprit is none and not need.is_accepted)
-      all = plain.filter_map(need => {
-        shares = callee.shares.get(need.demand.margin) else return need.demand.margin
-        shares.always
-      })
-
-      (
-        failed.map(margin => binding.value(margin, :int, edit state, edit @symbols)),
-        all.map(margin => binding.value(margin, :int, edit state, edit @symbols)),
-      )
+      own = walk.translated(call, failed + always_needed(callee), edit state)
+      Margins { failed: own[..failed.size], all: own[failed.size..] }
     }
     else => panic("only reads and calls have findings")
   }
+}
+
+// Returns the margins of a helper's plain needs, without what `&&` or `||` may skip.
+fn always_needed(callee: Checked) -> List<Linear> {
+  plain = callee.summaries[0].needs.filter(need => need.culprit is none and not need.is_accepted)
+  plain.filter_map(need => {
+    shares = callee.shares.get(need.demand.margin) else return need.demand.margin
+    shares.always
+  })
+}
+
+fn Margins.always_fail(self, symbols: Symbols) -> Bool {
+  @failed.any(margin => symbols.range_of(margin).high < 0)
+}
+
+// Returns false if they can't be written at the start.
+fn Margins.add_to(
+  self,
+  edit guard: Guard,
+  is_huge: Bool,
+  has_several_paths: Bool,
+  symbols: Symbols,
+) -> Bool {
+  // If the bounds may have wrapped around, so may those that seem to be covered.
+  has_wrapped = is_huge and (@all + @failed).any(margin => symbols.unwrapped(margin) != margin)
+  margins = if has_wrapped { @all + @failed } else { @failed }
+  sums = margins.map(margin => symbols.unwrapped(margin))
+  plain = sums.flat_map(sum => extremes.spelled_out(sum, symbols))
+
+  // Where a helper may return in several ways, a margin can have a number that only it had checked.
+  // A number may also be huge once it's out of the `min` that had capped it.
+  may_overflow = is_huge or has_several_paths or plain != sums
+  if not guard.add(plain, may_overflow, symbols) { return false }
+  not has_wrapped or guard.rule_out_wrapping(margins, symbols)
 }
