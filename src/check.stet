@@ -5,10 +5,11 @@ import ./code { Line, Program }
 import ./conditions { Conditions }
 import ./finding { Finding }
 import ./linear { Linear, Symbol, Term }
+import ./runs { Run }
 import ./skipping { Shares }
 import ./summary { Summary, SummaryId }
 import ./symbols { Symbols }
-import ./walk { Run }
+import ./walk
 
 // Far more than any length, and small enough that arithmetic on it doesn't wrap around.
 const max_offset = 1 << 50
@@ -102,7 +103,7 @@ fn runs_in(program: Program, functions: [Checked?], used: [SummaryId]) -> List<R
     .sorted_by(found => (found.function, found.step))
   behind = behind_calls(program, functions, findings).group_by(found => found.function)
   findings.chunks_by(found => found.function).flat_map(own => {
-    walk.runs(program, own, behind.get(own[0].function) else [], functions)
+    runs.plan(program, own, behind.get(own[0].function) else [], functions)
   })
 }
 

@@ -1,7 +1,7 @@
 // Works out what follows from the checks on one path. A fact is a sum that's known to be at least
 // zero, so passing `len(b) >= 4` gives the fact `length - 4`. Every verdict on a read comes from
 // here.
-import ./linear { Constant, Factor, Linear, Symbol, Term, TooLarge, World }
+import ./linear { Constant, Linear, Symbol, Term, TooLarge, World }
 
 // What a symbol can be on any path, as its Go type has it. `ranges[symbol]` is that symbol's.
 pub data Range { low: Constant, high: Constant }

@@ -5,7 +5,7 @@ type Samples = List<Sample> where it.size <= 5
 const small_ranges = [Range { low: -2, high: 4 }; 3]
 const wide_ranges = [Range { low: 0, high: 1 << 48 }; 3]
 
-fn sum(x: Factor, y: Factor, z: Factor, constant: Constant) -> Linear {
+fn sum(x: linear.Factor, y: linear.Factor, z: linear.Factor, constant: Constant) -> Linear {
   pair = linear.combine(x, linear.of_symbol(0), y, linear.of_symbol(1))
   linear.combine(1, pair, z, linear.of_symbol(2)).shifted(constant)
 }

@@ -3,8 +3,8 @@ import ./check { Checked, Results }
 import ./code { Comment, Function, Program }
 import ./finding { Finding }
 import ./reach { Extent }
+import ./runs { Fix }
 import ./spelling
-import ./walk { Fix }
 
 // Past this, a shortfall only reflects how large a type is.
 const max_shown_shortfall = 1 << 20

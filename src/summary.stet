@@ -3,7 +3,7 @@ import ./bounds { Demand }
 import ./code { Function, Site }
 import ./facts
 import ./finding { Finding, Gap, Subject }
-import ./linear { Constant, Linear, Symbol, Term, World }
+import ./linear { Constant, Linear, Symbol, World }
 import ./merge
 import ./reach { Reach }
 import ./state { State, symbols_in }

@@ -1,6 +1,6 @@
 // Follows every path through a function, and finds the reads that the checks before them don't
-// cover.
-part walk_calls, walk_loops, walk_passes, walk_runs
+// cover. trail.stet has a walk take most of its steps too, when it works out a check.
+part walk_calls, walk_loops, walk_passes
 
 import unicode
 import ./accepting
@@ -9,20 +9,17 @@ import ./bounds { Demand, Piece }
 import ./check { Checked }
 import ./code {
   Assign, Branch, Call, Choice, Comparison, Compute, Function, HandOver, Kind, Label, Line, Load,
-  Location, Operand, Part, Program, Read, Site, Slot, SlotId, Statement, Step, Store,
+  Location, Operand, Program, Read, Site, Slot, SlotId, Store,
 }
-import ./conditions { Conditions, make_one_range, overlap }
-import ./extremes { Extreme }
+import ./conditions { make_one_range, overlap }
 import ./facts { Range }
 import ./finding { Finding, Gap, Unevenness }
-import ./guard { Guard, Hidden, Remedy }
 import ./integers { is_of_kind }
 import ./lengths
 import ./linear { Constant, Factor, Linear, Symbol, Term, World }
 import ./memory { Cell, Write }
 import ./merge { Relation }
 import ./reach { Distance, Reach, distances }
-import ./skipping
 import ./state { Place, State, symbols_in, ways }
 import ./summary { Need, NeedId, Summary, SummaryId, Use }
 import ./symbols { Details, Limit, Operation, Symbols, range_of_kind }
@@ -35,9 +32,9 @@ const max_paths_in_expression = 4 * max_paths
 const max_stored_terms = 8
 
 // What a slot holds on a path that hasn't set it.
-type Unset = unknown | parameter
+pub type Unset = unknown | parameter
 
-data Walk {
+pub data Walk {
   program: read Program,
   index: Size,
   function: read Function,
@@ -102,7 +99,7 @@ fn Walk.parameter(edit self, slot: SlotId) -> Linear {
 }
 
 // Takes the paths that reach step `from`, and returns those that go on to step `to`.
-fn Walk.follow(edit self, from: Size, to: Size, take states: List<State>) -> List<State> {
+pub fn Walk.follow(edit self, from: Size, to: Size, take states: List<State>) -> List<State> {
   var next = from
   while next < to {
     at = next
@@ -215,12 +212,12 @@ fn Walk.compute(edit self, compute: Compute, edit state: State) {
   state.values[:slot(compute.into)] = arithmetic.compute(operation, edit state, edit @symbols)
 }
 
-fn Walk.cell(edit self, location: Location, edit state: State) -> Cell {
+pub fn Walk.cell(edit self, location: Location, edit state: State) -> Cell {
   address = @value(location.base, edit state).shifted(location.offset)
   Cell { address, field: location.field, kind: location.kind, byte_order: location.byte_order }
 }
 
-fn Walk.load(edit self, load: Load, edit state: State) {
+pub fn Walk.load(edit self, load: Load, edit state: State) {
   cell = @cell(load.from, edit state)
   value = memory.load(cell, edit state, edit @symbols)
   text = @function.slots[load.into].text
@@ -239,7 +236,7 @@ fn is_lasting_name(text: Str, cell: Cell, symbols: Symbols) -> Bool {
   text == pointee(pointer) or text.starts_with(field_prefix(pointer))
 }
 
-fn is_entry_value(cell: Cell, value: Linear, symbols: Symbols) -> Bool {
+pub fn is_entry_value(cell: Cell, value: Linear, symbols: Symbols) -> Bool {
   value.as_symbol() is some(symbol) and symbols.details[symbol].origin == :loaded(cell)
 }
 
@@ -327,7 +324,7 @@ fn Walk.paths_of(edit self, choice: Choice, edit states: List<State>) -> List<St
   all
 }
 
-fn Walk.value(edit self, operand: Operand, edit state: State) -> Linear {
+pub fn Walk.value(edit self, operand: Operand, edit state: State) -> Linear {
   match operand {
     :constant(number) => linear.constant(number)
     :slot(slot) => @slot_value(slot, edit state)
@@ -372,7 +369,7 @@ fn Walk.read(edit self, at: Size, read: Read, edit state: State) {
   state.values[:slot(read.into)] = piece.length()
 }
 
-fn Walk.piece(edit self, read: Read, edit state: State) -> Piece {
+pub fn Walk.piece(edit self, read: Read, edit state: State) -> Piece {
   Piece {
     slice_length: @value(read.length, edit state),
     from: @value(read.from, edit state),

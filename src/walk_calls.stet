@@ -200,7 +200,12 @@ fn Walk.bind(edit self, call: Call, callee: Checked, edit state: State) -> Bindi
 }
 
 // Puts some of a callee's margins in the caller's terms.
-fn Walk.translated(edit self, call: Call, margins: [Linear], edit state: State) -> List<Linear> {
+pub fn Walk.translated(
+  edit self,
+  call: Call,
+  margins: [Linear],
+  edit state: State,
+) -> List<Linear> {
   callee = @checked[call.function] else panic("the callee has been checked")
   var binding = @bind(call, callee, edit state)
   margins.map(margin => binding.value(margin, :int, edit state, edit @symbols))
@@ -234,7 +239,7 @@ fn Walk.recurse(edit self, call: Call, edit state: State) {
 
 // Holds the paths to the callee's needs, and counts its reads. Returns which of its summaries
 // applies.
-fn Walk.enter(edit self, at: Size, call: Call, edit states: List<State>) -> Size {
+pub fn Walk.enter(edit self, at: Size, call: Call, edit states: List<State>) -> Size {
   callee = @checked[call.function] else panic("the callee has been checked")
   variant = callee.summaries.find_where(summary => {
     states.all(state => @meets(summary.assumptions, call, callee, state))
@@ -269,7 +274,7 @@ fn Walk.may_skip_write(self, call: Call, summary: Summary) -> Bool {
 }
 
 // Returns a path for each way in which the call can end on this one.
-fn Walk.returns(edit self, call: Call, variant: Size, edit state: State) -> List<State> {
+pub fn Walk.returns(edit self, call: Call, variant: Size, edit state: State) -> List<State> {
   callee = @checked[call.function] else panic("the callee has been checked")
   var ends = List<State>()
   for exit in callee.summaries[variant].exits {
