@@ -59,7 +59,7 @@ fn behind_reports(program: Program, checked: [Checked?], in_use: [SummaryId]) ->
       }
 
       lines.add(line_at(program, id, source.step))
-      for need in source.unmet {
+      for need in source.callee_needs {
         shortfalls[need] = max(shortfalls.get(need) else 0, shortfall)
       }
     }

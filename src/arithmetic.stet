@@ -104,7 +104,9 @@ pub fn compute(operation: Operation, edit state: State, edit symbols: Symbols) -
 
   proof stands_for_answer(operation)
   plain = exact_result(operation, edit state, edit symbols) catch _ { none }
-  if plain is some(sum) and is_manageable(sum) and fits(sum, operation.kind, state, symbols) {
+  if plain is some(sum)
+      and is_manageable(sum)
+      and stays_in_kind(sum, operation.kind, state, symbols) {
     if operation.kind is not :length | :address {
       tie_to_earlier(operation, sum, edit state, symbols)
     }
@@ -174,7 +176,7 @@ fn wrapped(number: Constant, kind: Kind) -> Linear {
   linear.constant(Constant(kind.low + (number - kind.low).floor_mod(kind.high - kind.low + 1)))
 }
 
-fn fits(sum: Linear, kind: Kind, state: State, symbols: Symbols) -> Bool {
+fn stays_in_kind(sum: Linear, kind: Kind, state: State, symbols: Symbols) -> Bool {
   if kind is :length | :address { return true }  // These aren't Go's own arithmetic.
   range = range_of_kind(kind)
   state.implies(sum.shifted(-range.low), symbols)

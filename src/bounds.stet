@@ -23,13 +23,13 @@ pub spec fn is_inside(world: World, piece: Piece) -> Bool {
   0 <= world.value(piece.from) <= end <= length
 }
 
-pub spec fn are_met(world: World, demands: [Demand]) -> Bool {
+pub spec fn meets_demands(world: World, demands: [Demand]) -> Bool {
   every demand in demands { world.value(demand.margin) >= 0 }
 }
 
 pub fn Piece.demands(self) -> List<Demand> {
   claim if succeeds {
-    every world: World { is_inside(world, self) == are_met(world, result) }
+    every world: World { is_inside(world, self) == meets_demands(world, result) }
   }
 
   start = Demand { fault: :starts_before, margin: @from }
@@ -57,28 +57,28 @@ pub fn Piece.length(self) -> Linear {
 }
 
 // Returns the demands that a path's checks don't guarantee.
-pub fn Piece.unmet(self, state: State, symbols: Symbols) -> List<Demand> {
+pub fn Piece.doubted_demands(self, state: State, symbols: Symbols) -> List<Demand> {
   // The harm that must never happen: a run passes every check, and then a read that was called safe
   // goes outside its slice. If it isn't called safe, meeting what's returned makes it so.
   claim if succeeds {
     every world: World {
-      if passes(world, state.facts, symbols.ranges) and are_met(world, result) {
+      if passes(world, state.facts, symbols.ranges) and meets_demands(world, result) {
         is_inside(world, self)
       }
     }
   }
 
   demands = @demands()
-  var unmet = List<Demand>()
+  var doubted = List<Demand>()
   for at, demand in demands {
     invariant every world: World {
-      if passes(world, state.facts, symbols.ranges) and are_met(world, unmet) {
-        are_met(world, demands[..at])
+      if passes(world, state.facts, symbols.ranges) and meets_demands(world, doubted) {
+        meets_demands(world, demands[..at])
       }
     }
 
-    if not state.implies(demand.margin, symbols) { unmet.push(demand) }
+    if not state.implies(demand.margin, symbols) { doubted.push(demand) }
   }
 
-  unmet
+  doubted
 }

@@ -262,8 +262,8 @@ fn check_function(
 fn possible_offsets(symbols: Symbols) -> List<Symbol> {
   var offsets = List<Symbol>()
   for symbol, details in symbols.details {
-    is_given = details.origin is :parameter(_) | :loaded(_) and not details.is_from_record
-    if is_given and details.kind is :int | :int64 | :uint64 { offsets.push(symbol) }
+    is_passed_in = details.origin is :parameter(_) | :loaded(_) and not details.is_from_record
+    if is_passed_in and details.kind is :int | :int64 | :uint64 { offsets.push(symbol) }
   }
 
   copy offsets.first_items(max_offsets)

@@ -79,7 +79,8 @@ pub fn of_results(ends: [State], values: [Linear], kind: Kind, edit symbols: Sym
 pub fn spelled_out(margin: Linear, symbols: Symbols) -> List<Linear> {
   var waiting: List<Linear> = [margin], done = List<Linear>()
   while waiting.pop() is some(next) {
-    if next.terms.filter_map(term => without(term, next, symbols)).first() is some(margins) {
+    if next.terms.filter_map(term => margins_in_place_of(term, next, symbols)).first()
+        is some(margins) {
       waiting.extend(margins.reversed())
     } else {
       done.push(next)
@@ -92,7 +93,7 @@ pub fn spelled_out(margin: Linear, symbols: Symbols) -> List<Linear> {
 }
 
 // Returns none unless the term is a `min` or a `max` that the margin can do without.
-fn without(term: Term, margin: Linear, symbols: Symbols) -> List<Linear>? {
+fn margins_in_place_of(term: Term, margin: Linear, symbols: Symbols) -> List<Linear>? {
   :extreme(extreme) = symbols.details[term.symbol].origin else return none
   rest = linear.combine(1, margin, -term.factor, linear.of_symbol(term.symbol))
   left = linear.combine(1, rest, term.factor, extreme.left)

@@ -86,12 +86,12 @@ pub fn is_weaker(fact: Linear, other: Linear, ranges: [Range]) -> Bool {
 data Row { weight: Weight, sum: Linear }
 type Weight = Int where 0 <= it <= 1 << 24
 
-spec fn holds(world: World, row: Row, target: Linear) -> Bool {
+spec fn row_holds(world: World, row: Row, target: Linear) -> Bool {
   row.weight * world.value(target) + world.value(row.sum) >= 0
 }
 
-spec fn all_hold(world: World, rows: [Row], target: Linear) -> Bool {
-  every row in rows { holds(world, row, target) }
+spec fn rows_hold(world: World, rows: [Row], target: Linear) -> Bool {
+  every row in rows { row_holds(world, row, target) }
 }
 
 // Returns a number that the sum is never below, by Fourier-Motzkin elimination.
@@ -112,7 +112,7 @@ pub fn lowest(facts: [Linear], sum: Linear, ranges: [Range]) -> Constant {
 fn first_rows(facts: [Linear], sum: Linear) -> List<Row> {
   claim if succeeds {
     every world: World {
-      if every fact in facts { world.value(fact) >= 0 } { all_hold(world, result, sum) }
+      if every fact in facts { world.value(fact) >= 0 } { rows_hold(world, result, sum) }
     }
   }
 
@@ -149,7 +149,7 @@ pub fn linked_symbols(facts: [Linear], sum: Linear) -> Set<Symbol> {
 // Reads the answer off the rows that have no symbols left.
 fn best_bound(rows: [Row]) -> Constant {
   claim every world: World, target: Linear {
-    if all_hold(world, rows, target) and world.value(target) >= -(1 << 100) {
+    if rows_hold(world, rows, target) and world.value(target) >= -(1 << 100) {
       world.value(target) >= result
     }
   }
@@ -185,8 +185,8 @@ fn cheapest_symbol(rows: [Row]) -> Symbol? {
 fn eliminate(take rows: List<Row>, symbol: Symbol, ranges: [Range]) -> List<Row> {
   claim if succeeds {
     every world: World, target: Linear {
-      if fits(world, ranges) and all_hold(world, old rows, target) {
-        all_hold(world, result, target)
+      if fits(world, ranges) and rows_hold(world, old rows, target) {
+        rows_hold(world, result, target)
       }
     }
   }
@@ -199,7 +199,9 @@ fn eliminate(take rows: List<Row>, symbol: Symbol, ranges: [Range]) -> List<Row>
   var kept = rows.into_filtered(row => row.sum.factor_of(symbol) == 0)
   for lower in below {
     invariant every world: World, target: Linear {
-      if fits(world, ranges) and all_hold(world, old rows, target) { all_hold(world, kept, target) }
+      if fits(world, ranges) and rows_hold(world, old rows, target) {
+        rows_hold(world, kept, target)
+      }
     }
 
     for upper in above {
@@ -227,8 +229,8 @@ fn keep(edit rows: List<Row>, row: Row) {
 fn cancel(lower: Row, upper: Row, symbol: Symbol) -> Row {
   claim if succeeds {
     every world: World, target: Linear {
-      if holds(world, lower, target) and holds(world, upper, target) {
-        holds(world, result, target)
+      if row_holds(world, lower, target) and row_holds(world, upper, target) {
+        row_holds(world, result, target)
       }
     }
   }
@@ -250,7 +252,7 @@ pub fn tightened(fact: Linear) -> Linear {
 // `n - 1 >= 0`, which says more.
 fn reduced(row: Row) -> Row {
   claim every world: World, target: Linear {
-    holds(world, row, target) == holds(world, result, target)
+    row_holds(world, row, target) == row_holds(world, result, target)
   }
 
   claim if row.weight == 0 { result.weight == 0 }

@@ -46,9 +46,9 @@ pub data Gap {
   finding: Finding,
   margin: Linear,
   facts: List<Linear>,
-  culprit: Finding? = none,  // as in summary.Need
-  unmet: List<NeedId> = [],  // for a call, the needs that it stands for
-  is_capped: Bool = false,   // It may rest on a `min` that no caller can work out.
+  culprit: Finding? = none,         // as in summary.Need
+  callee_needs: List<NeedId> = [],  // for a call, the needs that it stands for
+  is_capped: Bool = false,          // It may rest on a `min` that no caller can work out.
 }
 
 // Why the paths after a step may need different amounts for one read. A check at the helper's call

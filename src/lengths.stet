@@ -3,7 +3,7 @@
 // A path doesn't learn better, or the drop would count as a check for all that follows. It's only
 // used to tell that one read can't fail, as `b[:]` can't.
 import ./arithmetic
-import ./bounds { Demand, Piece, are_met }
+import ./bounds { Demand, Piece, meets_demands }
 import ./facts { passes }
 import ./linear { Linear, Symbol, World }
 import ./state { State }
@@ -33,7 +33,12 @@ pub fn limits_of(lengths: [Linear]) -> List<Linear> {
 }
 
 // Returns the demands of a read that can fail. The sizes are the lengths that it names.
-pub fn unmet(piece: Piece, sizes: [Linear], state: State, edit symbols: Symbols) -> List<Demand> {
+pub fn failing_demands(
+  piece: Piece,
+  sizes: [Linear],
+  state: State,
+  edit symbols: Symbols,
+) -> List<Demand> {
   // The harm that must never happen: a run passes every check, and then a read that was called safe
   // goes outside its slice. If it isn't called safe, meeting what's returned makes it so.
   claim if succeeds {
@@ -41,13 +46,13 @@ pub fn unmet(piece: Piece, sizes: [Linear], state: State, edit symbols: Symbols)
       if symbols.are_right_in(world)
           and passes(world, state.facts, symbols.ranges)
           and are_possible(world, sizes + [piece.slice_length])
-          and are_met(world, result) {
+          and meets_demands(world, result) {
         bounds.is_inside(world, piece)
       }
     }
   }
 
-  doubted = piece.unmet(state, symbols)
+  doubted = piece.doubted_demands(state, symbols)
   if doubted.is_empty() { return [] }
 
   limits = limits_of(sizes + [piece.slice_length])
@@ -56,9 +61,11 @@ pub fn unmet(piece: Piece, sizes: [Linear], state: State, edit symbols: Symbols)
     invariant every world: World {
       if symbols.are_right_in(world) and facts.fits(world, symbols.ranges) {
         facts.fits(world, old symbols.ranges)
-          and if are_met(world, left) and all_hold(world, state.facts) and all_hold(world, limits) {
-            are_met(world, doubted[..at])
-          }
+          and if meets_demands(world, left)
+              and all_hold(world, state.facts)
+              and all_hold(world, limits) {
+                meets_demands(world, doubted[..at])
+              }
       }
     }
 

@@ -41,7 +41,7 @@ pub spec fn hits(world: World, write: Write, cell: Cell, symbols: Symbols) -> Bo
 
 spec fn is_apart(a: Linear, b: Linear, symbols: Symbols) -> Bool {
   object = object_at(a, symbols) else return false
-  is_given(b, symbols) or (object_at(b, symbols) is some(other) and other != object)
+  is_from_caller(b, symbols) or (object_at(b, symbols) is some(other) and other != object)
 }
 
 spec fn object_at(address: Linear, symbols: Symbols) -> Symbol? {
@@ -50,7 +50,7 @@ spec fn object_at(address: Linear, symbols: Symbols) -> Symbol? {
   )?.symbol
 }
 
-spec fn is_given(address: Linear, symbols: Symbols) -> Bool {
+spec fn is_from_caller(address: Linear, symbols: Symbols) -> Bool {
   every term in address.terms {
     symbols.details.get(term.symbol) is some(own) and own.is_input
   }
@@ -60,7 +60,7 @@ spec fn is_given(address: Linear, symbols: Symbols) -> Bool {
 pub spec fn is_lost(world: World, cell: Cell, state: State, symbols: Symbols) -> Bool {
   not state.values.has(:cell(cell))
     and (state.has_forgotten
-      or not is_given(cell.address, symbols)
+      or not is_from_caller(cell.address, symbols)
       or any write in state.writes { hits(world, write, cell, symbols) })
 }
 

@@ -78,7 +78,8 @@ fn is_further_short(a: Finding, b: Finding) -> Bool { a.shortfall > b.shortfall 
 // Returns what a call leaves uncovered in the parts that its helpers may skip, in the order of the
 // functions and their steps.
 pub fn left_to_helpers(call: [Finding], program: Program, checked: [Checked?]) -> List<Finding> {
-  var waiting = Heap.of(call.flat_map(found => unmet(found, program, checked)), is_further_short)
+  var waiting =
+    Heap.of(call.flat_map(found => short_shares(found, program, checked)), is_further_short)
   var seen = Set<finding.Subject>(), left = List<Finding>()
 
   // Many calls may lead to one read, and the one that's furthest short stands for them all.
@@ -86,13 +87,14 @@ pub fn left_to_helpers(call: [Finding], program: Program, checked: [Checked?]) -
     if not seen.add(found.subject()) { continue }
     if found.is_skippable and unskipped(found, program, checked) is some(own) { left.push(own) }
 
-    for next in unmet(found, program, checked) { waiting.push(next, is_further_short) }
+    for next in short_shares(found, program, checked) { waiting.push(next, is_further_short) }
   }
 
   left.sorted_by(found => (found.function, found.step))
 }
 
-fn unmet(call: Finding, program: Program, checked: [Checked?]) -> List<Finding> {
+// Returns the reads in parts of its helper that a call leaves uncovered.
+fn short_shares(call: Finding, program: Program, checked: [Checked?]) -> List<Finding> {
   shares = shares_behind(call, program, checked) else return []
   shares.skippable.filter_map(share => {
     shortfall = min(share.finding.shortfall, shortfall_of(share.margin, call))

@@ -176,7 +176,7 @@ pub fn State.pin(edit self, unknown: Linear, symbols: Symbols) {
   if @highest(unknown, symbols) != number { return }
 
   zero = unknown.shifted(-number)
-  for _, edit value in @values { value = without(symbol, value, zero) }
+  for _, edit value in @values { value = substituted(symbol, value, zero) }
   about = @facts.filter(fact => fact.factor_of(symbol) != 0)
   @facts.retain(fact => fact.factor_of(symbol) == 0)
   for fact in about {
@@ -185,12 +185,12 @@ pub fn State.pin(edit self, unknown: Linear, symbols: Symbols) {
     }
 
     // A bound that's this far off only comes from the range of a type.
-    if fact.constant.abs() < spelling.far { @learn(without(symbol, fact, zero), symbols) }
+    if fact.constant.abs() < spelling.far { @learn(substituted(symbol, fact, zero), symbols) }
   }
 }
 
 // Cancels a symbol with a multiple of something that's zero, in which its factor is one.
-fn without(symbol: Symbol, sum: Linear, zero: Linear) -> Linear {
+fn substituted(symbol: Symbol, sum: Linear, zero: Linear) -> Linear {
   claim if succeeds {
     every world: World {
       if world.value(zero) == 0 { world.value(result) == world.value(sum) }

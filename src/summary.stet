@@ -35,14 +35,14 @@ pub spec fn all_hold(world: World, conditions: [Linear]) -> Bool {
 }
 
 // Whether a run that gets to a read, as it does if the conditions hold, has enough bytes for it.
-pub spec fn is_met(world: World, conditions: [Linear], margin: Linear) -> Bool {
+pub spec fn has_enough(world: World, conditions: [Linear], margin: Linear) -> Bool {
   if all_hold(world, conditions) { world.value(margin) >= 0 }
 }
 
 // It takes either the needs that are accepted, or the others.
-spec fn are_met(world: World, needs: [Need], is_accepted: Bool) -> Bool {
+spec fn meets_needs(world: World, needs: [Need], is_accepted: Bool) -> Bool {
   every need in needs {
-    if need.is_accepted == is_accepted { is_met(world, need.conditions, need.demand.margin) }
+    if need.is_accepted == is_accepted { has_enough(world, need.conditions, need.demand.margin) }
   }
 }
 
@@ -66,7 +66,7 @@ pub data Use { step: Size, summary: SummaryId }
 pub data Source {
   step: Size,
   shortfall: Constant,
-  unmet: List<NeedId>,  // as in a Gap
+  callee_needs: List<NeedId>,  // as in a Gap
   is_reported: Bool,
   need: Size?,         // the need that it became part of
   constant: Constant,  // what that need's margin would have, if it had no other source
@@ -93,8 +93,8 @@ pub spec fn Summary.deals_with(self, gap: Gap, is_exposed: Bool, symbols: Symbol
       and found.is_accepted == gap.finding.is_accepted
   })
     or (not is_exposed and every world: World {
-      if counts_passes(world, symbols) and are_met(world, @needs, gap.finding.is_accepted) {
-        is_met(world, gap.facts, gap.margin)
+      if counts_passes(world, symbols) and meets_needs(world, @needs, gap.finding.is_accepted) {
+        has_enough(world, gap.facts, gap.margin)
       }
     })
 }
@@ -175,7 +175,7 @@ fn Summary.take_on(
   @sources.push(Source {
     step: gap.finding.step,
     shortfall: gap.finding.shortfall,
-    unmet: gap.unmet,
+    callee_needs: gap.callee_needs,
     is_reported,
     need: index,
     constant: draft.margin.constant,
@@ -222,8 +222,8 @@ fn Summary.find_alike(self, need: Need) -> Size? {
 fn Summary.add(edit self, take need: Need) -> Size {
   claim identical(@uncovered, old @uncovered)
   claim every world: World, is_accepted: Bool {
-    if are_met(world, @needs, is_accepted) {
-      are_met(world, old @needs, is_accepted) and are_met(world, [old need], is_accepted)
+    if meets_needs(world, @needs, is_accepted) {
+      meets_needs(world, old @needs, is_accepted) and meets_needs(world, [old need], is_accepted)
     }
   }
 
@@ -250,8 +250,8 @@ spec fn Draft.covers(self, gap: Gap, symbols: Symbols) -> Bool {
   is_reported_alike(@gap.culprit else @gap.finding, gap.culprit else gap.finding)
     and @gap.finding.is_accepted == gap.finding.is_accepted
     and every world: World {
-      if counts_passes(world, symbols) and is_met(world, @conditions, @margin) {
-        is_met(world, gap.facts, gap.margin)
+      if counts_passes(world, symbols) and has_enough(world, @conditions, @margin) {
+        has_enough(world, gap.facts, gap.margin)
       }
     }
 }
@@ -318,7 +318,7 @@ fn Draft.absorb(edit self, other: Draft) {
   if @conditions != other.conditions { @has_lost_conditions = true }
   @conditions.retain(fact => other.conditions.has(fact))
   @gap.finding.shortfall = max(@gap.finding.shortfall, other.gap.finding.shortfall)
-  @gap.unmet.extend(other.gap.unmet)
+  @gap.callee_needs.extend(other.gap.callee_needs)
 }
 
 // Allowing for all of a loop's passes may have multiplied or divided the gap's margin.

@@ -354,7 +354,7 @@ fn Walk.set_unknown(edit self, slot: SlotId, edit state: State) -> Linear {
 // be covered by checks.
 fn Walk.read(edit self, at: Size, read: Read, edit state: State) {
   piece = @piece(read, edit state)
-  for demand in lengths.unmet(piece, state.values_in(read.sizes), state, edit @symbols) {
+  for demand in lengths.failing_demands(piece, state.values_in(read.sizes), state, edit @symbols) {
     var gap = @gap(at, read.site, demand, state)
     if read.is_in_part { gap.mark_skippable() }
     @gaps.push(gap)

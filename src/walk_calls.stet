@@ -411,7 +411,7 @@ fn Walk.check_need(
           and @symbols.are_right_in(caller)
           and lengths.are_possible(caller, state.values_in(call.sizes))
           and lengths.are_possible(callee, binding.lengths_in(need.demand.margin)) {
-        summary.is_met(callee, need.conditions, need.demand.margin)
+        summary.has_enough(callee, need.conditions, need.demand.margin)
       }
     }
   }
@@ -440,7 +440,7 @@ fn Walk.check_need(
   gap.finding.callee_margin = need.demand.margin
   gap.finding.is_accepted = need.is_accepted
   gap.culprit = need.culprit
-  gap.unmet = [id]
+  gap.callee_needs = [id]
   if call.is_in_part { gap.mark_skippable() }
   @gaps.push(gap)
 }
