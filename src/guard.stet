@@ -1,5 +1,6 @@
 // Builds the length check that protects a run of reads.
 import ./facts { passes }
+import ./huge
 import ./linear { Linear, Term, World }
 import ./spelling
 import ./symbols { Symbols }
@@ -84,7 +85,7 @@ pub fn Guard.rule_out_wrapping(edit self, margins: [Linear], symbols: Symbols) -
 }
 
 fn wide_terms(margin: Linear, symbols: Symbols) -> List<Term> {
-  margin.terms.filter(term => symbols.ranges[term.symbol].high > 1 << 56)
+  margin.terms.filter(term => symbols.ranges[term.symbol].high > huge.number)
 }
 
 // `len(b) < at+size` overflows if either is huge, so each is first kept from 0 to the length. One

@@ -2,6 +2,7 @@
 import ./code { Slot }
 import ./conditions { Conditions }
 import ./facts { passes }
+import ./huge
 import ./linear { Constant, Linear, Symbol, Term, World }
 import ./memory { Cell }
 import ./state { Place, State, symbols_in }
@@ -98,7 +99,7 @@ fn likely_sizes(places: [Place], slots: [Slot]) -> List<Place> {
 
 // A bound on a pair that's this low only comes from the ranges of their types.
 pub fn is_pointless(relation: Relation, low: Constant) -> Bool {
-  relation.places().size == 2 and low < -(1 << 40)
+  relation.places().size == 2 and low < -huge.bound
 }
 
 pub spec fn are_bounds(world: World, lows: Map<Relation, Constant>, state: State) -> Bool {

@@ -2,6 +2,7 @@
 import ./check { Checked, Results }
 import ./code { Comment, Function, Program }
 import ./finding { Finding }
+import ./huge
 import ./reach { Extent }
 import ./runs { Fix }
 import ./spelling
@@ -88,7 +89,7 @@ fn who_checks(checked: Checked) -> Text {
   plain = margins
     .map(margin => checked.symbols.unwrapped(margin))
     .filter(
-      margin => checked.symbols.range_of(margin).low < 0 and margin.constant.abs() < spelling.far
+      margin => checked.symbols.range_of(margin).low < 0 and margin.constant.abs() < huge.bound
     )
   requirements =
     Set.of(plain.filter_map(margin => spelling.requirement(margin, checked.symbols))).into_list()

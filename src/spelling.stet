@@ -7,7 +7,8 @@ import ./symbols { Operation, Symbols }
 // Deeper expressions would be too long to read.
 const max_depth_shown = 8
 
-// A terabyte, which is further than any offset in a record.
+// The limit that a suggested check puts on a number that has no other. It's a terabyte, which is
+// further than any offset in a record.
 pub const far = 1 << 40
 
 pub fn sum_text(sum: Linear, symbols: Symbols) -> Text? {

@@ -2,9 +2,9 @@
 import ./code { Comparison, Kind, Slot, SlotId }
 import ./conditions { Conditions }
 import ./facts { Range, passes }
+import ./huge
 import ./linear { Constant, Linear, Symbol, World }
 import ./memory { Cell, Write }
-import ./spelling
 import ./symbols { Symbols }
 
 pub type Place = slot(SlotId) | cell(Cell)
@@ -185,7 +185,7 @@ pub fn State.pin(edit self, unknown: Linear, symbols: Symbols) {
     }
 
     // A bound that's this far off only comes from the range of a type.
-    if fact.constant.abs() < spelling.far { @learn(substituted(symbol, fact, zero), symbols) }
+    if fact.constant.abs() < huge.bound { @learn(substituted(symbol, fact, zero), symbols) }
   }
 }
 

@@ -3,6 +3,7 @@ import ./bounds { Demand }
 import ./code { Function, Site }
 import ./facts
 import ./finding { Finding, Gap, Subject }
+import ./huge
 import ./linear { Constant, Linear, Symbol, World }
 import ./merge
 import ./reach { Reach }
@@ -370,7 +371,7 @@ pub fn for_all_passes(margin: Linear, known: [Linear], symbols: Symbols) -> Line
 // Whether a fact limits the passes by what the caller gives, and not by the slice or a type's
 // range.
 fn is_loop_limit(fact: Linear, passes: Symbol, margin: Linear, symbols: Symbols) -> Bool {
-  fact.factor_of(passes) < 0 and fact.constant.abs() < 1 << 30 and fact.terms.all(term => {
+  fact.factor_of(passes) < 0 and fact.constant.abs() < huge.loop_limit and fact.terms.all(term => {
     details = symbols.details[term.symbol]
     is_known = details.is_input or (details.origin is :passes and term.symbol <= passes)
     is_known and not (details.kind is :length and margin.factor_of(term.symbol) > 0)

@@ -38,10 +38,16 @@ pub data Details {
   depth: Size = 0,         // how many operations lead to it
   is_from_record: Bool = false,
 
-  // These are only used to word the report.
-  unwrapped: Linear? = none,  // what a 64-bit result is, unless it wraps around
-  slice: Symbol? = none,  // for a length, the length of the caller's slice that it's left over from
-  is_stray: Bool = false,  // for a length, that it may be of any slice that has escaped
+  // What a 64-bit result is, unless it wraps around. No fact rests on it, but the counts and the
+  // suggested checks go by it, and so does the choice of how to follow a loop.
+  unwrapped: Linear? = none,
+
+  // For a length, the length of the caller's slice that it's left over from. Besides the counts,
+  // Walk.is_length and Summary.asks_for go by it, so it bears on which reads are reported.
+  slice: Symbol? = none,
+
+  // For a length, that it may be of any slice that has escaped. Only the counts go by it.
+  is_stray: Bool = false,
 }
 
 pub type Symbols {

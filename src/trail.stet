@@ -5,14 +5,12 @@ import ./code { Call, Choice, Load, Program, Statement, Step }
 import ./extremes { Extreme }
 import ./finding { Finding }
 import ./guard { Guard, Hidden, Remedy }
+import ./huge
 import ./linear { Linear }
 import ./runs { Faults, Fix, Run }
 import ./state { State }
 import ./symbols { Symbols }
 import ./walk { Walk, is_entry_value }
-
-// No length or 32-bit size comes near this, so it's a sign of an unchecked 64-bit number.
-const huge_shortfall = 1 << 60
 
 // A walk from where a check goes. One statement may have many runs, with parts between them, and
 // each goes on from where the last one stopped.
@@ -180,7 +178,7 @@ fn Trail.extended(edit self, guard: Guard, findings: [Finding]) -> Guard? {
 // Adds what a read needs on each path. Returns false if one check can't do for them all.
 fn Trail.cover_paths(edit self, findings: [Finding], edit guard: Guard) -> Bool {
   has_several_paths = @states.size != 1
-  is_huge = findings.any(found => found.shortfall > huge_shortfall)
+  is_huge = findings.any(found => found.shortfall > huge.shortfall)
   var dead_ends = List<State>(), by_path = Set<List<Linear>>()
   for edit state in @states {
     margins = margins_of(findings, edit @walk, edit state)
