@@ -13,24 +13,21 @@ With those whose reads can be taken out without changing anything else:
 Of 100 seeds, 4 had a comment that was needlessly listed, for the reason that NOTES.md gives. That's
 about one comment in 8,000. The rest holds for any seed, or there's a bug.
 """
-import os
 import random
 import re
-import subprocess
 import sys
 
-import against_go
-import first_report
-from decoders import HARNESS, decoders
+import tagged
+from decoders import MAIN, decoders
+from harness import panics, run_checker, write
 
 COMMENT = " //shortrec:accept it's fine"
 
 
 def check(lines, marked):
     """Returns the "needs" lines, and the numbers of the lines that are reported and listed."""
-    with open("decoders.go", "w") as file:
-        file.writelines(f"{line}{COMMENT * (number in marked)}\n" for number, line in enumerate(lines, 1))
-    result = subprocess.run([os.environ["PROGRAM"], "decoders.go"], capture_output=True, text=True)
+    write("decoders.go", *(line + COMMENT * (number in marked) for number, line in enumerate(lines, 1)))
+    result = run_checker("decoders.go")
     numbers = lambda kind, text: [int(line) for line in re.findall(rf"decoders.go:(\d+):\d+: {kind}", text)]
     reported, listed = numbers("uncovered", result.stdout), numbers("accepted: it's fine", result.stdout)
     assert result.returncode == (1 if reported else 0), result.stderr
@@ -40,11 +37,9 @@ def check(lines, marked):
 
 
 def compare_with_go(seed):
-    with open("harness.go", "w") as file:
-        file.write(HARNESS)
     lines = decoders(40)
     needs, before, _ = check(lines, set())
-    stacks = against_go.panics()
+    stacks = panics(MAIN)
     everywhere = range(1, len(lines) + 1)
     for marked in [{n for n in everywhere if random.random() < share} for share in (0.1, 0.5, 1)] + [before]:
         own_needs, reported, listed = check(lines, marked)
@@ -61,7 +56,7 @@ def is_read(line):
 
 
 def is_call(line):
-    return line.startswith(tuple(first_report.HELPERS))
+    return line.startswith(tuple(tagged.HELPERS))
 
 
 def copied(lines):
@@ -84,8 +79,8 @@ def without(lines, places):
 
 
 def compare_with_fewer_reads(seed, count=100):
-    wholes = [first_report.decoder() for _ in range(count)]
-    places = first_report.write(wholes)
+    wholes = [tagged.decoder() for _ in range(count)]
+    places = tagged.write_copies(wholes)
     with open("decoders.go") as file:
         lines = file.read().splitlines()
     own = lambda number: wholes[places[number][0]][places[number][1]]
@@ -93,11 +88,11 @@ def compare_with_fewer_reads(seed, count=100):
     _, reported, listed = check(lines, set(marked))
 
     taken_out = [{places[n][1] for n in marked if places[n][0] == owner} for owner in range(count)]
-    rest = first_report.reported(list(map(without, wholes, taken_out)))
+    rest = tagged.reported(list(map(without, wholes, taken_out)))
     wanted = {places.index((owner, at)) for owner, found in enumerate(rest) for at in found}
     assert reported == wanted, f"seed {seed}: the reports differ at lines {sorted(reported ^ wanted)}"
 
-    singles = first_report.reported([alone(wholes[places[n][0]], places[n][1]) for n in marked])
+    singles = tagged.reported([alone(wholes[places[n][0]], places[n][1]) for n in marked])
     wanted = {number for number, found in zip(marked, singles) if found}
     assert wanted <= listed, f"seed {seed}: the comments at lines {sorted(wanted - listed)} accepted nothing"
     assert listed <= wanted, f"seed {seed}: the comments at lines {sorted(listed - wanted)} were needlessly listed"

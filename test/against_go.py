@@ -7,61 +7,48 @@ Each round checks the decoders, and then runs them on records that are cut at ev
 - Nor may they be reported again.
 Later rounds weaken some of those checks by one byte, to get decoders that are only just wrong.
 
-The first two hold for any seed, or there's a bug. For about one seed in 13, which is one check in
-5,000, something is still reported in a run's place, for one of the reasons that NOTES.md gives.
+The first two hold for any seed, or there's a bug, unless this script takes two reads with the same
+text on one line for the same one, as it does for seed 9004. For about one seed in 13, which is one check
+in 5,000, something is still reported in a run's place, for one of the reasons that NOTES.md gives.
 """
 import multiprocessing
 import os
 import random
 import re
-import subprocess
 import sys
 
-from decoders import HARNESS, decoders
+from decoders import MAIN, decoders
+from harness import add_checks, code_for, entries, panics, run_checker, write
 
 REJECT = 'panic("rejected")'
 FOLDER = os.getcwd()
 
 
 def check(lines):
-    """Returns each run as its position, its reads and the code to add. A read is its line and its text.
+    """Returns each run as its fix, its reads and the code to add. A read is its line and its text.
 
     Also returns, for each of those that's a call, the read that it's reported for.
     """
-    with open("decoders.go", "w") as file:
-        file.write("\n".join(lines) + "\n")
-    result = subprocess.run([os.environ["PROGRAM"], "decoders.go"], capture_output=True, text=True)
-    assert result.returncode in (0, 1), result.stderr
+    write("decoders.go", *lines)
     runs, reads, causes = [], [], {}
-    for line, column, kind, rest in re.findall(r"^decoders.go:(\d+):(\d+): (uncovered|fix): (.*)", result.stdout, re.M):
-        if kind == "uncovered":
-            reads.append((int(line), rest.split(" can ")[0]))
-            if cause := re.search(r", for (.*?) at decoders.go:(\d+)", rest):
+    for entry in entries(run_checker("decoders.go").stdout, "uncovered", "fix"):
+        if entry.kind == "uncovered":
+            reads.append((entry.line, entry.text.split(" can ")[0]))
+            if cause := re.search(r", for (.*?) at decoders.go:(\d+)", entry.text):
                 causes[reads[-1]] = (int(cause[2]), cause[1])
         else:
-            place, _, test = rest.partition(", reject the record if ")
-            fix = ""
-            if place.endswith("before this statement"):
-                fix = f"if {test} {{ {REJECT} }}; "
-            elif test and lines[int(line) - 1][: int(column) - 1].endswith(("&& ", "|| ")):
-                fix = f"(!({test}) || reject()) && "
-            runs.append(((int(line), int(column)), reads, fix))
+            # There's no place for a check in a loop's header, unless it's in a part.
+            is_in_part = lines[entry.line - 1][: entry.column - 1].endswith(("&& ", "|| "))
+            has_place = is_in_part or "before this statement" in entry.text
+            runs.append((entry, reads, code_for(entry, REJECT) if has_place else ""))
             reads = []
     return runs, causes
-
-
-def panics():
-    result = subprocess.run(["go", "run", "decoders.go", "harness.go"], capture_output=True, text=True)
-    assert result.returncode == 0, result.stderr
-    return [[int(line) for line in stack.split()] for stack in result.stdout.splitlines()]
 
 
 def compare(seed, count=60):
     os.makedirs(f"{FOLDER}/{seed}", exist_ok=True)
     os.chdir(f"{FOLDER}/{seed}")
     random.seed(seed)
-    with open("harness.go", "w") as file:
-        file.write(HARNESS)
     lines = decoders(count) + [f"func reject() bool {{ {REJECT} }}"]
     protected, panic_count, fix_count = set(), 0, 0
     unprotected, reported = set(), set()
@@ -72,21 +59,16 @@ def compare(seed, count=60):
         protected -= {call for call, cause in causes.items() if cause in reported - protected}
         reported = {read for _, reads, _ in runs for read in reads}
         unprotected |= reported & protected
-        for stack in panics():
+        for stack in panics(MAIN):
             assert {line for line, _ in reported} & set(stack), f"seed {seed}: the panic at lines {stack} wasn't reported"
             assert {line for line, _ in reported - protected} & set(stack), f"seed {seed}: a check let lines {stack} panic"
             panic_count += 1
 
-        # A check goes on its statement's own line, so that the numbers of the lines stay the same.
-        protected, checks = set(), {}
-        for position, reads, fix in runs:
-            if fix:
-                checks[position] = checks.get(position, "") + fix
-                protected.update(reads)
-                fix_count += 1
-        protected -= {read for _, reads, fix in runs if not fix for read in reads}
-        for (line, column), added in sorted(checks.items(), reverse=True):
-            lines[line - 1] = lines[line - 1][: column - 1] + added + lines[line - 1][column - 1 :]
+        checks = [(fix, code) for fix, _, code in runs if code]
+        add_checks(lines, checks)
+        fix_count += len(checks)
+        protected = {read for _, reads, code in runs if code for read in reads}
+        protected -= {read for _, reads, code in runs if not code for read in reads}
         if round >= 2:
             protected = set()
             weaken = lambda found: f" < -1+{found[1]}" if random.random() < 0.1 else found[0]

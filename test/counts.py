@@ -7,13 +7,13 @@ and a check for one byte fewer has to be reported. For any other decoder, a coun
 to vary can't be too small, and nor can a check that's said to cover it. That goes for the count of
 one that hands its record on too, however the function that reads it is called.
 """
-import os
 import random
 import re
-import subprocess
 import sys
 
-HARNESS = """package main
+from harness import entries, pick, run_checker, run_decoders, write
+
+MAIN = """package main
 
 import ("fmt"; "math/rand")
 
@@ -68,11 +68,6 @@ func work(b []byte, done chan any) { defer func() { done <- recover() }(); _ = b
 var table, cursors, steps = []func([]byte){far}, []func(*cursor){farIn}, []func(){farKept}
 var kept []byte
 """
-
-
-def pick(*choices):
-    choice = random.choice(choices)
-    return choice() if callable(choice) else choice
 
 
 def field():
@@ -174,32 +169,27 @@ def decoders(count, body):
     return lines
 
 
-def write(lines, sizes):
+def write_checked(lines, sizes):
     checked = [line.replace("CHECK", f"if len(b) < {size} {{ return }}") for line, size in zip(lines, sizes)]
-    with open("decoders.go", "w") as file:
-        file.write("package main; " + SHARED + "\n".join(checked) + RECEIVERS)
+    write("decoders.go", "package main; " + SHARED + "\n".join(checked) + RECEIVERS.rstrip())
 
 
 def real_sizes(lines):
-    write(lines, [0] * len(lines))
+    write_checked(lines, [0] * len(lines))
     names = ", ".join(f"Decode{i}" for i in range(len(lines)))
-    with open("harness.go", "w") as file:
-        file.write(f"{HARNESS}var decoders = []func([]byte, int, bool){{{names}}}\n")
-    result = subprocess.run(["go", "run", "decoders.go", "harness.go"], capture_output=True, text=True, timeout=100)
-    assert result.returncode == 0, result.stderr
-    return [int(size) for size in result.stdout.split()]
+    printed = run_decoders(f"{MAIN}var decoders = []func([]byte, int, bool){{{names}}}", timeout=100)
+    return [int(size) for size in printed.split()]
 
 
 def check(lines, sizes):
     """Returns for each decoder what it's said to need, and whether a read is reported."""
     # A helper that's never called has to check for itself, which isn't the point here.
     never_run = lambda i: f"; func _() {{ if false {{ inner{i}(nil, 0, true); middle{i}(nil, 0, true) }} }}"
-    write([line + never_run(i) for i, line in enumerate(lines)], sizes)
-    result = subprocess.run([os.environ["PROGRAM"], "decoders.go"], capture_output=True, text=True)
-    assert result.returncode in (0, 1), result.stderr
-    needs = dict(re.findall(r"Decode(\d+) needs ([^,\n]*)", result.stdout))
-    reported = set(re.findall(r"^decoders.go:(\d+):\d+: uncovered", result.stdout, re.M))
-    return [(needs.get(str(i), ""), str(i + 1) in reported) for i in range(len(lines))]
+    write_checked([line + never_run(i) for i, line in enumerate(lines)], sizes)
+    report = run_checker("decoders.go").stdout
+    needs = dict(re.findall(r"Decode(\d+) needs ([^,\n]*)", report))
+    reported = {entry.line for entry in entries(report, "uncovered")}
+    return [(needs.get(str(i), ""), i + 1 in reported) for i in range(len(lines))]
 
 
 def main(seed=1, count=200):

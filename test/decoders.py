@@ -1,28 +1,15 @@
 """Random decoders, and a Go program that runs them on records that are cut at every length."""
 import random
 
-HARNESS = """package main
+from harness import pick
 
-import ("fmt"; "math"; "math/rand"; "runtime"; "strings")
+# It needs harness.TRY beside it.
+MAIN = """package main
 
-// try prints the lines of decoders.go that were running at a panic, once for each stack.
-func try(seen map[string]bool, run func()) {
-	defer func() {
-		if _, is := recover().(runtime.Error); !is { return }
-		callers := make([]uintptr, 64)
-		frames, stack := runtime.CallersFrames(callers[:runtime.Callers(0, callers)]), ""
-		for frame, more := frames.Next(); more; frame, more = frames.Next() {
-			if strings.HasSuffix(frame.File, "decoders.go") { stack += fmt.Sprint(" ", frame.Line) }
-		}
-		if !seen[stack] { fmt.Println(stack) }
-		seen[stack] = true
-	}()
-	fuel = 100
-	run()
-}
+import ("math"; "math/rand")
 
 func main() {
-	random, seen := rand.New(rand.NewSource(1)), map[string]bool{}
+	random := rand.New(rand.NewSource(1))
 	bytes := []byte{0, 0, 0, 0, 1, 1, 2, 3, 4, 7, 128, 254, 255}
 	numbers := []int{0, 0, 1, 2, 3, 5, 9, -1, -4, math.MaxInt, math.MaxInt - 3, math.MinInt}
 	record := func(size int) []byte {
@@ -39,7 +26,8 @@ func main() {
 			if i%7 < 4 { r.buf = record(random.Intn(30)) }
 			q := r
 			if random.Intn(2) == 0 { q = &reader{buf: record(random.Intn(30))} }
-			try(seen, func() { decode(b, numbers[random.Intn(len(numbers))], r, q) })
+			fuel = 100
+			try(func() { decode(b, numbers[random.Intn(len(numbers))], r, q) })
 		}
 	}
 }
@@ -58,11 +46,6 @@ taken := r.buf[:n]
 r.buf = r.buf[n:]
 return taken
 }""".split("\n")
-
-
-def pick(*choices):
-    choice = random.choice(choices)
-    return choice() if callable(choice) else choice
 
 
 def small():

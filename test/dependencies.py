@@ -5,25 +5,17 @@
 - Go runs many ways of reaching a dependency's read without calling it by name. Each one panics, and
   has to be reported. A function beside it that nothing leads to mustn't be.
 """
-import os
 import random
 import re
-import subprocess
 import sys
 
 from decoders import PRELUDE, function
-
-
-def write(files):
-    for path, text in files.items():
-        os.makedirs(os.path.dirname(path), exist_ok=True)
-        with open(path, "w") as file:
-            file.write(text + "\n")
+from harness import run_checker, run_go, write
 
 
 def check(*arguments):
-    result = subprocess.run([os.environ["PROGRAM"], *arguments], capture_output=True, text=True)
-    assert result.returncode in (0, 1) and not result.stderr, result.stderr
+    result = run_checker(*arguments)
+    assert not result.stderr, result.stderr
     return result.stdout
 
 
@@ -43,12 +35,10 @@ def compare(seed, count=40):
                 helpers += helper
 
     start = 'import "encoding/binary"'
-    write({
-        f"{seed}/own/a.go": f"package cam; {start}\n" + "\n".join(callers),
-        f"{seed}/own/b.go": f"package cam; {start}\n" + "\n".join(helpers),
-        f"{seed}/split/a.go": f'package cam; {start}; import . "acme.io/d"\n' + exported(callers),
-        f"{seed}/split/vendor/acme.io/d/b.go": f"package d; {start}\n" + exported(helpers),
-    })
+    write(f"{seed}/own/a.go", f"package cam; {start}", *callers)
+    write(f"{seed}/own/b.go", f"package cam; {start}", *helpers)
+    write(f"{seed}/split/a.go", f'package cam; {start}; import . "acme.io/d"', exported(callers))
+    write(f"{seed}/split/vendor/acme.io/d/b.go", f"package d; {start}", exported(helpers))
 
     def lines(report):
         plain = re.sub(r"\S*/([ab]\.go)| \(\d+ in dependencies\)|Checked \d+ files?", r"\1", report)
@@ -97,7 +87,7 @@ WAYS = [
      "type T struct{}; func (T) Open(string) (fs.File, error) { return file{}, nil }", 'fs.Stat(d.T{}, "a")'),
 ]
 
-HARNESS = """package main
+MAIN = """package main
 import ("fmt"; "runtime"; "strings"; IMPORTS)
 func try(run func()) {
 	defer func() { failure, is := recover().(runtime.Error); fmt.Println(is && strings.Contains(failure.Error(), "out of range")) }()
@@ -116,19 +106,17 @@ def try_ways():
     """Go builds them as one module. The checker gets one caller at a time, so that none can help another."""
     for i, (dependency, own) in enumerate(WAYS):
         source = dependency.replace("SHORT", "_ = kept[0]") + "\nvar kept []byte; func Unused() { _ = kept[1] }"
-        write({
-            f"ways/acme.io/d{i}/d.go": with_imports("d", source),
-            f"ways/acme.io/own{i}/own.go": with_imports(f"own{i}", f"func Run() {{ {own} }}", f'import "acme.io/d{i}"; '),
-        })
+        write(f"ways/acme.io/d{i}/d.go", with_imports("d", source))
+        write(f"ways/acme.io/own{i}/own.go", with_imports(f"own{i}", f"func Run() {{ {own} }}", f'import "acme.io/d{i}"; '))
         report = check("--deps", "ways", f"ways/acme.io/own{i}")
         assert "kept[0]" in report and "kept[1]" not in report, f"{dependency}\n{own}\n{report}"
 
     imports = "; ".join(f'"acme.io/own{i}"' for i in range(len(WAYS)))
     calls = "; ".join(f"try(own{i}.Run)" for i in range(len(WAYS)))
-    main = HARNESS.replace("IMPORTS", imports).replace("CALLS", calls)
-    write({"ways/acme.io/go.mod": "module acme.io\ngo 1.23", "ways/acme.io/main.go": main})
-    run = subprocess.run(["go", "run", "."], cwd="ways/acme.io", capture_output=True, text=True)
-    assert run.stdout.split() == ["true"] * len(WAYS), run.stdout + run.stderr
+    write("ways/acme.io/go.mod", "module acme.io", "go 1.23")
+    write("ways/acme.io/main.go", MAIN.replace("IMPORTS", imports).replace("CALLS", calls))
+    printed = run_go(".", folder="ways/acme.io")
+    assert printed.split() == ["true"] * len(WAYS), printed
     print(f"{len(WAYS)} ways to a read all panicked, and were reported")
 
 

@@ -6,32 +6,15 @@ once for each read, with the others left out.
 - If Go finds that the one read can run past the end, it's reported, itself or at a call on the way.
 - The whole decoder is reported at just the lines where one of its reads is.
 """
-import os
 import random
-import re
-import subprocess
 import sys
 
-HARNESS = """package main
+from harness import panics
+from tagged import decoder, reported, write_copies
 
-import ("fmt"; "math/rand"; "runtime"; "strings")
+MAIN = """package main
 
-var seen = map[string]bool{}
-
-// try prints the lines of decoders.go that were running at a panic, once for each stack.
-func try(run func()) {
-	defer func() {
-		if recover() == nil { return }
-		callers := make([]uintptr, 64)
-		frames, stack := runtime.CallersFrames(callers[:runtime.Callers(0, callers)]), ""
-		for frame, more := frames.Next(); more; frame, more = frames.Next() {
-			if strings.HasSuffix(frame.File, "decoders.go") { stack += fmt.Sprint(" ", frame.Line) }
-		}
-		if !seen[stack] { fmt.Println(stack) }
-		seen[stack] = true
-	}()
-	run()
-}
+import "math/rand"
 
 func main() {
 	random := rand.New(rand.NewSource(1))
@@ -45,83 +28,13 @@ func main() {
 }
 """
 
-# Each @ stands for the number of a copy of the decoder, and so keeps its helpers' names apart.
-HELPERS = ["word@", "left@", "right@", "middle@", "outer@"]
 
-
-def pick(*choices):
-    choice = random.choice(choices)
-    return choice() if callable(choice) else choice
-
-
-def read():
-    return f"_ = b[{pick(3, 4, 4, 4, '3+int(b[0])', '3+int(kind)')}]"
-
-
-def call(helpers):
-    return f"{random.choice(helpers)}({pick('b', 'b', 'b[1:]')}, {pick('kind', 'kind', 'b[0]', 1)})"
-
-
-def statement(helpers):
-    simple = lambda: call(helpers) if helpers and random.random() < 0.6 else read()
-    tag = pick("b[0]", "b[0]", "kind")
-    return pick(
-        lambda: [simple()],
-        lambda: [simple()],
-        lambda: [f"if {tag} {pick('==', '!=', '>')} 1 {{", simple(), "}"],
-        lambda: [f"if {tag} == 1 {{", simple(), "} else {", simple(), "}"],
-        lambda: [f"switch {tag} {{", "case 1:", simple(), "case 2, 0:", simple(), "case 3:", simple(), "}"],
-        lambda: [f"for range {pick(2, tag)} {{", simple(), "}"],
-    )
-
-
-def decoder():
-    """Its check covers the tags and the reslicing, so that only a line with a read can be at fault."""
-    body = lambda helpers: [line for _ in range(random.randint(1, 2)) for line in statement(helpers)]
-    left = body(HELPERS[:1])
-    bodies = [[read()], left, pick(left, body(HELPERS[:1])), body(HELPERS[:3]), body(HELPERS[1:4])]
-    lines = []
-    for name, own in zip(HELPERS, bodies):
-        lines += [f"func {name}(b []byte, kind byte) {{", *own, "}"]
-    never_run = "; ".join(f"{name}(nil, 0)" for name in HELPERS)
-    check = pick("", "", " || b[0] == 2 && len(b) < 6", " || kind == 1 && len(b) < 5")
-    return lines + [
-        f"func Decode@(b []byte, kind byte) {{ if false {{ {never_run} }}",
-        f"if len(b) < 4{check} {{ return }}",
-        f"outer@(b, {pick('kind', 'b[0]')})",
-        "}",
-    ]
-
-
-def write(copies):
-    """Returns for each line of the file its copy, and its place in that."""
-    places, lines = [None, None], ["package main"]
-    for number, copy in enumerate(copies):
-        places += [(number, at) for at in range(len(copy))]
-        lines += [line.replace("@", str(number)) for line in copy]
-    with open("decoders.go", "w") as file:
-        file.write("\n".join(lines) + "\n")
-    return places
-
-
-def reported(copies):
-    places, found = write(copies), [set() for _ in copies]
-    result = subprocess.run([os.environ["PROGRAM"], "decoders.go"], capture_output=True, text=True)
-    assert result.returncode in (0, 1), result.stderr
-    for line in re.findall(r"^decoders.go:(\d+):\d+: uncovered", result.stdout, re.M):
-        number, at = places[int(line)]
-        found[number].add(at)
-    return found
-
-
-def panics(copies):
-    places = write(copies)
+def panics_in(copies):
+    """Returns for each panic its copy, and the places in that on its stack."""
+    places = write_copies(copies)
     names = ", ".join(f"Decode{number}" for number in range(len(copies)))
-    with open("harness.go", "w") as file:
-        file.write(f"{HARNESS}var decoders = []func([]byte, byte){{{names}}}\n")
-    result = subprocess.run(["go", "run", "decoders.go", "harness.go"], capture_output=True, text=True, timeout=100)
-    assert result.returncode == 0, result.stderr
-    stacks = [[places[int(line)] for line in stack.split()] for stack in result.stdout.splitlines()]
+    main = f"{MAIN}var decoders = []func([]byte, byte){{{names}}}"
+    stacks = [[places[line] for line in stack] for stack in panics(main, timeout=100)]
     return [(stack[0][0], {at for _, at in stack}) for stack in stacks]
 
 
@@ -133,7 +46,7 @@ def main(seed=1, count=150):
         singles += [["" if at in reads and at != kept else line for at, line in enumerate(lines)] for kept in reads]
         owners += [owner] * len(reads)
 
-    alone, stacks = reported(singles), panics(singles)
+    alone, stacks = reported(singles), panics_in(singles)
     for number, stack in stacks:
         assert stack & alone[number], f"the panic at lines {stack}, from 0, wasn't reported:\n" + "\n".join(singles[number])
 
@@ -150,5 +63,4 @@ def main(seed=1, count=150):
     print(f"{len(stacks)} panics were all reported, and no read hid another in {count} decoders")
 
 
-if __name__ == "__main__":
-    main(*map(int, sys.argv[1:]))
+main(*map(int, sys.argv[1:]))

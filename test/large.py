@@ -3,13 +3,13 @@
 
 Each is safe but for its last reads, which are one byte short. There's one, unless READS has more.
 """
-import os
-import subprocess
 import time
+
+from harness import run_checker, write
 
 
 def decoder(length, body):
-    return f"func Decode(b []byte) (sum int) {{\nif len(b) < {length} {{ return }}\n{body}\nreturn\n}}\n"
+    return f"func Decode(b []byte) (sum int) {{\nif len(b) < {length} {{ return }}\n{body}\nreturn\n}}"
 
 
 def lines(count, line):
@@ -85,29 +85,30 @@ READS = {
     "1,000 capped sizes": "1,000 uncovered reads",
 }
 
-for name, source in SHAPES.items():
-    with open("large.go", "w") as file:
-        file.write("package trip\n" + source)
+
+def check(name, *arguments):
     start = time.monotonic()
-    result = subprocess.run([os.environ["PROGRAM"], "large.go"], capture_output=True, text=True, timeout=60)
+    result = run_checker(*arguments, exit_codes=[1], timeout=60)
     print(f"{name}: {time.monotonic() - start:.1f} s")
-    assert result.returncode == 1, result.stderr
+    return result
+
+
+for name, source in SHAPES.items():
+    write("large.go", "package trip", source)
+    result = check(name, "large.go")
     assert result.stdout.endswith(f"found {READS.get(name, '1 uncovered read')}.\n"), result.stdout[-2000:]
     assert "can be 1 byte short" in result.stdout, result.stdout[-2000:]
     assert result.stdout.count(": accepted: ") == source.count(ACCEPT), result.stderr[-2000:]
 
 # Each of 1,000 packages in a cache imports the next, and has a type that the library is handed.
-with open("go.mod", "w") as file:
-    file.write("module cam\n" + lines(1001, lambda i: f"require acme.io/P{i} v1.0.0"))
+write("go.mod", "module cam", lines(1001, lambda i: f"require acme.io/P{i} v1.0.0"))
 for i in range(1001):
-    os.makedirs(f"cache/acme.io/!p{i}@v1.0.0")
     body = "next.F(b[1:]); var v interface{} = T(b); fmt.Print(v)" if i < 1000 else "_ = b[0]"
-    with open(f"cache/acme.io/!p{i}@v1.0.0/p.go", "w") as file:
-        file.write(f'package p; import ("fmt"; next "{f"acme.io/P{i + 1}" if i < 1000 else "io"}")\n'
-                   f'type T []byte; func (T) String() string {{ return "" }}; func F(b []byte) {{ {body} }}\n')
-with open("large.go", "w") as file:
-    file.write('package trip; import "acme.io/P0"\n' + decoder(1000, "p.F(b)"))
-start = time.monotonic()
-result = subprocess.run([os.environ["PROGRAM"], "--deps", "cache", "."], capture_output=True, text=True, timeout=60)
-print(f"a chain of 1,000 dependencies: {time.monotonic() - start:.1f} s")
+    write(
+        f"cache/acme.io/!p{i}@v1.0.0/p.go",
+        f'package p; import ("fmt"; next "{f"acme.io/P{i + 1}" if i < 1000 else "io"}")',
+        f'type T []byte; func (T) String() string {{ return "" }}; func F(b []byte) {{ {body} }}',
+    )
+write("large.go", 'package trip; import "acme.io/P0"', decoder(1000, "p.F(b)"))
+result = check("a chain of 1,000 dependencies", "--deps", "cache", ".")
 assert "p.F(b) can be 1 byte short" in result.stdout and result.stdout.endswith("1 uncovered read.\n"), result

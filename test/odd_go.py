@@ -7,7 +7,8 @@ read, and no other report will do.
 """
 import os
 import re
-import subprocess
+
+from harness import entries, run_checker, run_go, write
 
 PRELUDE = """package main
 import ("encoding/json"; "fmt"; "go/scanner"; "log/slog"; "net"; "time")
@@ -17,7 +18,7 @@ func (r *reader) fill() int { r.buf, r.text, r.at = make([]byte, 8), "12345678",
 func (r *reader) drain() int { r.buf, r.text, r.at = nil, "", 9; return 0 }
 func (r *reader) move(to int) int { r.at = to; return 4 }"""
 
-HARNESS = """package main
+MAIN = """package main
 import ("fmt"; "runtime"; "strings")
 func try(line int, run func(*reader, []byte, uint8)) {
 	defer func() {
@@ -173,18 +174,12 @@ lines.append("var cases = map[int]func(*reader, []byte, uint8){" + ", ".join(f"{
 os.makedirs("odd", exist_ok=True)
 os.chdir("odd")
 for version in ["1.21", "1.23"]:
-    files = {"cases.go": "\n".join(lines), "harness.go": HARNESS, "go.mod": f"module odd\ngo {version}"}
-    for name, text in files.items():
-        with open(name, "w") as file:
-            file.write(text + "\n")
-    run = subprocess.run(["go", "run", "."], capture_output=True, text=True)
-    assert run.returncode == 0, run.stderr
-    result = subprocess.run([os.environ["PROGRAM"], "."], capture_output=True, text=True)
-    assert result.returncode == 1, result.stderr
-
-    panicked = {int(line) for line in run.stdout.split()}
-    reads = re.findall(r"^cases.go:(\d+):\d+: uncovered: (.*?) can ", result.stdout, re.M)
-    reported = {int(line) for line, read in reads if read == "b[9]" or "b[9]" not in lines[int(line) - 1]}
+    write("cases.go", *lines)
+    write("harness.go", MAIN)
+    write("go.mod", "module odd", f"go {version}")
+    panicked = {int(line) for line in run_go(".").split()}
+    reads = entries(run_checker(".", exit_codes=[1]).stdout, "uncovered", path="cases.go")
+    reported = {read.line for read in reads if read.text.startswith("b[9] can ") or "b[9]" not in lines[read.line - 1]}
     missed = [cases[line] for line in sorted(panicked - reported)]
     assert not missed, f"these {len(missed)} panic in Go {version}, and weren't reported:\n" + "\n".join(missed)
     assert all(line in panicked for line in cases if "int(b[9])" in cases[line]), "an operand wasn't evaluated"

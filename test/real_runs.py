@@ -6,13 +6,12 @@ and notes all their variables at many points. For some of those moments, a read 
 then put at that point, behind a test that every variable is just what it was. Each has to be
 reported, whatever merges, loops, stores, calls and wrapping came before it.
 """
-import os
 import random
 import re
-import subprocess
 import sys
 
-from decoders import HARNESS, condition, decoders, named_slice, pick, simple
+from decoders import MAIN, condition, decoders, named_slice, simple
+from harness import TRY, entries, pick, run_checker, run_decoders, write
 
 NUMBERS = ["n", "at", "int(size)", "int(wide)", "len(b)", "len(c)", "len(r.buf)", "len(q.buf)", "r.at", "q.at"]
 FLAGS = ["ok", "r.failed", "c == nil"]
@@ -87,21 +86,13 @@ def with_points(lines):
     return marked + HELPERS
 
 
-def write(name, text):
-    with open(name, "w") as file:
-        file.write(text + "\n")
-
-
 def moments(lines):
     """Returns the values that Go saw at each point, by its position among the lines."""
     values = ", ".join(NUMBERS + [f"flag({each})" for each in FLAGS] + [f"first({each})" for each in SLICES])
-    write("decoders.go", "\n".join(line or f"note({point}, {values})" for point, line in enumerate(lines)))
-    write("harness.go", HARNESS.replace("decode(b,", "decode(nil, b,"))
-    write("notes.go", NOTES)
-    result = subprocess.run(["go", "run", "decoders.go", "harness.go", "notes.go"], capture_output=True, text=True)
-    assert result.returncode == 0, result.stderr
+    write("decoders.go", *(line or f"note({point}, {values})" for point, line in enumerate(lines)))
+    printed = run_decoders(MAIN.replace("decode(b,", "decode(nil, b,"), TRY, NOTES)
     seen = {}
-    for point, numbers in re.findall(r"^at (\d+) \[(.*)\]", result.stdout, re.M):
+    for point, numbers in re.findall(r"^at (\d+) \[(.*)\]", printed, re.M):
         seen.setdefault(int(point), []).append([int(number) for number in numbers.split()])
     return seen
 
@@ -124,11 +115,9 @@ def compare(seed, count=40):
         choices = seen.get(point, [])
         probed += [line] if line else map(probe, random.sample(choices, min(len(choices), 6)))
 
-    os.makedirs("probed", exist_ok=True)
-    write("probed/decoders.go", "\n".join(probed))
-    result = subprocess.run([os.environ["PROGRAM"], "probed"], capture_output=True, text=True)
-    assert result.returncode == 1, result.stderr
-    reported = {int(line) for line in re.findall(r"^probed/decoders.go:(\d+):\d+: uncovered: none\[", result.stdout, re.M)}
+    write("probed/decoders.go", *probed)
+    reads = entries(run_checker("probed", exit_codes=[1]).stdout, "uncovered", path="probed/decoders.go")
+    reported = {read.line for read in reads if read.text.startswith("none[")}
     probes = {number + 1 for number, line in enumerate(probed) if "none[" in line}
     assert len(probes) > 10 * count, "too few points were reached to show anything"
     assert probes <= reported, f"seed {seed}: real runs were ruled out at lines {sorted(probes - reported)} of probed/decoders.go"

@@ -9,14 +9,14 @@ are added, a decoder has to reject exactly the records that it used to panic for
 
 Of 100 seeds, 6 had a read that was needlessly reported again, which NOTES.md allows on rare occasions.
 """
-import os
 import random
 import re
-import subprocess
 import sys
 from collections import Counter
 
-HARNESS = """package main
+from harness import add_checks, code_for, entries, pick, run_checker, run_decoders, write
+
+MAIN = """package main
 
 import ("fmt"; "math/rand"; "runtime")
 
@@ -61,11 +61,6 @@ func reject() bool { panic("rejected") }""".split("\n")
 
 CAP = r"(min|max|least|most|clamped|copy)\("
 PARAMETERS = "b []byte, kind byte, level float64, r, q *reader"
-
-
-def pick(*choices):
-    choice = random.choice(choices)
-    return choice() if callable(choice) else choice
 
 
 def operand(helpers):
@@ -119,19 +114,9 @@ def capped_decoder(number):
 
 
 def check(lines):
-    """Returns each fix as its line, its column and its advice."""
-    with open("decoders.go", "w") as file:
-        file.write("\n".join(lines) + "\n")
-    result = subprocess.run([os.environ["PROGRAM"], "decoders.go"], capture_output=True, text=True)
-    assert result.returncode in (0, 1), result.stderr
-    fixes = re.findall(r"^decoders.go:(\d+):(\d+): fix: (.*)", result.stdout, re.M)
-    return [(int(line), int(column), advice) for line, column, advice in fixes]
-
-
-def outcomes():
-    result = subprocess.run(["go", "run", "decoders.go", "harness.go"], capture_output=True, text=True)
-    assert result.returncode == 0, result.stderr
-    return result.stdout.split()
+    """Returns the fixes."""
+    write("decoders.go", *lines)
+    return entries(run_checker("decoders.go").stdout, "fix")
 
 
 def compare(decoder, count):
@@ -140,24 +125,21 @@ def compare(decoder, count):
         lines += decoder(number)
         owners += [number] * (len(lines) - len(owners))
     names = ", ".join(f"Decode{number}" for number in range(count))
-    with open("harness.go", "w") as file:
-        file.write(f"{HARNESS}var decoders = []func({PARAMETERS}) bool{{{names}}}\n")
+    outcomes = lambda: run_decoders(f"{MAIN}var decoders = []func({PARAMETERS}) bool{{{names}}}").split()
 
     originals, fixes, before = list(lines), check(lines), outcomes()
     random.shuffle(fixes)  # No check may rely on another that goes at the same place.
-    checks, unfinished = {}, set()
-    for line, column, advice in fixes:
-        place, _, test = advice.partition(", reject the record if ")
-        if test:
-            added = f"if {test} {{ reject() }}; " if place.endswith("statement") else f"(!({test}) || reject()) && "
-            checks[line, column] = checks.get((line, column), "") + added
-        elif advice.startswith("split") or advice.startswith("no length check") and "." not in before[owners[line - 1]]:
-            unfinished.add(owners[line - 1])
-            caps = set(re.findall(CAP, lines[line - 1]))
-            assert not (advice.startswith("split") and caps and caps <= {"min", "max"}), f"there's a check for {lines[line - 1]}"
-    for (line, column), added in sorted(checks.items(), reverse=True):
-        lines[line - 1] = lines[line - 1][: column - 1] + added + lines[line - 1][column - 1 :]
-    reported, after = {owners[line - 1] for line, _, _ in check(lines)}, outcomes()
+    checks, unfinished = [], set()
+    for fix in fixes:
+        line, owner = lines[fix.line - 1], owners[fix.line - 1]
+        if code := code_for(fix):
+            checks.append((fix, code))
+        elif fix.text.startswith("split") or fix.text.startswith("no length check") and "." not in before[owner]:
+            unfinished.add(owner)
+            caps = set(re.findall(CAP, line))
+            assert not (fix.text.startswith("split") and caps and caps <= {"min", "max"}), f"there's a check for {line}"
+    check_count = add_checks(lines, checks)
+    reported, after = {owners[fix.line - 1] for fix in check(lines)}, outcomes()
 
     changes = [set(zip(*both)) for both in zip(before, after)]
     choices = Counter(owner for line, owner in zip(originals, owners) for _ in re.findall(CAP, line))
@@ -170,8 +152,8 @@ def compare(decoder, count):
     }.items():
         sources = ["\n".join(line for line, owner in zip(lines, owners) if owner == number) for number in numbers]
         assert not sources, f"with their checks, {len(sources)} of {count} decoders {harm}, such as:\n{min(sources, key=len)}"
-    assert len(checks) > count and len(unfinished) < count / 4, "too few checks were suggested to show anything"
-    print(f"{len(checks)} checks rejected only what would have panicked, and {len(unfinished)} decoders need splitting up")
+    assert check_count > count and len(unfinished) < count / 4, "too few checks were suggested to show anything"
+    print(f"{check_count} checks rejected only what would have panicked, and {len(unfinished)} decoders need splitting up")
 
 
 def main(seed=1, count=300):
