@@ -5,7 +5,9 @@ In these random decoders, only && and || can keep a read from happening. So once
 are added, a decoder has to reject exactly the records that it used to panic for.
 - It may not reject a record that it had no trouble with, nor panic for one.
 - It may not panic for any other, or be reported again, unless it was told to split a statement up.
-  One that caps more than three sizes may be reported again, since its paths may be merged.
+
+Those with capped sizes have two more excuses. One that caps more than three sizes may be reported again,
+since its paths may be merged. One that no record gets through may be told that no length check can help.
 
 Of 100 seeds, 6 had a read that was needlessly reported again, which NOTES.md allows on rare occasions.
 """
@@ -119,7 +121,7 @@ def check(lines):
     return entries(run_checker("decoders.go").stdout, "fix")
 
 
-def compare(decoder, count):
+def compare(decoder, count, may_have_wrong_bounds):
     lines, owners = list(PRELUDE), [None] * len(PRELUDE)
     for number in range(count):
         lines += decoder(number)
@@ -132,9 +134,10 @@ def compare(decoder, count):
     checks, unfinished = [], set()
     for fix in fixes:
         line, owner = lines[fix.line - 1], owners[fix.line - 1]
+        is_hopeless = fix.text.startswith("no length check") and "." not in before[owner]
         if code := code_for(fix):
             checks.append((fix, code))
-        elif fix.text.startswith("split") or fix.text.startswith("no length check") and "." not in before[owner]:
+        elif fix.text.startswith("split") or may_have_wrong_bounds and is_hopeless:
             unfinished.add(owner)
             caps = set(re.findall(CAP, line))
             assert not (fix.text.startswith("split") and caps and caps <= {"min", "max"}), f"there's a check for {line}"
@@ -158,8 +161,8 @@ def compare(decoder, count):
 
 def main(seed=1, count=300):
     random.seed(seed)
-    compare(decoder, count)
-    compare(capped_decoder, count)
+    compare(decoder, count, may_have_wrong_bounds=False)
+    compare(capped_decoder, count, may_have_wrong_bounds=True)
 
 
 main(*map(int, sys.argv[1:]))
