@@ -72,6 +72,14 @@ func Scalars(t types.Type) []Scalar {
 	return nil
 }
 
+// Count returns how many Scalars a type has. Most expressions are integers, which need no list for that.
+func Count(t types.Type) int {
+	if NumberKind(t) != "" {
+		return 1
+	}
+	return len(Scalars(t))
+}
+
 func fieldScalars(record *types.Struct, scalarsOf func(types.Type) []Scalar) (scalars []Scalar) {
 	for i := range record.NumFields() {
 		field := record.Field(i)
@@ -125,7 +133,7 @@ func HoldsArray(t types.Type) bool {
 // Offset counts the scalars that come before a struct's field.
 func Offset(record *types.Struct, field int) (offset int) {
 	for i := range field {
-		offset += len(Scalars(record.Field(i).Type()))
+		offset += Count(record.Field(i).Type())
 	}
 	return offset
 }

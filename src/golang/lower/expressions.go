@@ -25,7 +25,7 @@ func (l *lowering) expression(e ast.Expr) value {
 	}
 
 	v := l.evaluate(e, t)
-	if len(v) != len(layout.Scalars(t)) {
+	if len(v) != layout.Count(t) {
 		return l.unknown(t)
 	}
 	return v

@@ -18,6 +18,7 @@ import (
 )
 
 // Functions gives the steps of each function in turn. A call names its callee by its place in this order.
+// The next function's Slots and Steps take the place of this one's, so copy them before going on.
 func Functions(source *load.Program) iter.Seq[Function] {
 	return func(yield func(Function) bool) {
 		w := &whole{Program: source, usage: usage.Find(source), globals: map[types.Object]int{}}
@@ -34,17 +35,19 @@ type whole struct {
 	*load.Program
 	usage   *usage.Usage
 	globals map[types.Object]int // the address that stands for each
+
+	// Those of the function that's being lowered. Each function uses the last one's memory.
+	slots []Slot
+	steps []Step
 }
 
 // A lowering turns one function into steps.
 type lowering struct {
 	*whole
 	names      *types.Scope
-	slots      []Slot
 	parameters []int
 	results    []place
 	firstLocal int // the first slot after the parameters and the results
-	steps      []Step
 	variables  map[types.Object]place
 
 	early  map[ast.Expr]value // what evaluateEarly has done
@@ -73,6 +76,7 @@ func (w *whole) lower(function *usage.Function) Function {
 		return lowered
 	}
 
+	w.slots, w.steps = w.slots[:0], w.steps[:0]
 	l := &lowering{
 		whole: w, names: function.Scope, variables: map[types.Object]place{}, gotos: map[types.Object]int{},
 		early: map[ast.Expr]value{}, sooner: map[use][]value{},

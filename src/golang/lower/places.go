@@ -119,7 +119,7 @@ func (l *lowering) fields(p place, path []int) place {
 		case p.address != nil:
 			p = place{t: field.Type(), address: l.plus(p.address, number(offset)), field: field.Name()}
 		default:
-			p = place{t: field.Type(), scalars: p.scalars[offset:][:len(layout.Scalars(field.Type()))]}
+			p = place{t: field.Type(), scalars: p.scalars[offset:][:layout.Count(field.Type())]}
 		}
 		if text != "" {
 			p.text = text + "." + field.Name()

@@ -83,7 +83,7 @@ func (l *lowering) isSize(e ast.Expr) bool {
 
 // advance returns the address of an element.
 func (l *lowering) advance(address, index Operand, element types.Type) Operand {
-	size := len(layout.Scalars(element))
+	size := layout.Count(element)
 	if size == 0 {
 		return l.unknownScalar(KindAddress)
 	}

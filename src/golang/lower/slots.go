@@ -12,7 +12,15 @@ import (
 // A value has an operand for each of its type's scalars.
 type value []Operand
 
-func (l *lowering) emit(step Step) { l.steps = append(l.steps, step) }
+func (l *lowering) emit(step Step) { l.steps = push(l.steps, step) }
+
+// push is like append, but doubles even a long list, which saves copying a large function many times.
+func push[T any](list []T, item T) []T {
+	if len(list) == cap(list) {
+		list = slices.Grow(list, len(list))
+	}
+	return append(list, item)
+}
 
 func (w *whole) position(at token.Pos) Position {
 	found := w.Positions.PositionFor(at, false)
@@ -36,7 +44,7 @@ func slotsOf(v value) (ids []int) {
 
 // slot adds a slot, which holds an unknown value until it's assigned.
 func (l *lowering) slot(kind Kind, text string) Operand {
-	l.slots = append(l.slots, Slot{Kind: kind, Text: text})
+	l.slots = push(l.slots, Slot{Kind: kind, Text: text})
 	return OperandSlot{len(l.slots) - 1}
 }
 
@@ -64,7 +72,7 @@ func (l *lowering) unknownScalar(kind Kind) Operand {
 	return operand
 }
 
-func zero(t types.Type) value { return slices.Repeat(value{number(0)}, len(layout.Scalars(t))) }
+func zero(t types.Type) value { return slices.Repeat(value{number(0)}, layout.Count(t)) }
 
 func (l *lowering) assign(to, from value) {
 	for i := range to {

@@ -180,7 +180,7 @@ func (l *lowering) valuesAs(sources []ast.Expr, wanted []types.Type) (values []v
 				values = append(values, l.unknown(t))
 				continue
 			}
-			size := len(layout.Scalars(tuple.At(i).Type()))
+			size := layout.Count(tuple.At(i).Type())
 			values, all = append(values, l.convert(all[:size], tuple.At(i).Type(), t)), all[size:]
 		}
 		return values
