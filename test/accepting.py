@@ -10,7 +10,7 @@ With those whose reads can be taken out without changing anything else:
 - The same lines are reported as if the accepted reads, and those behind accepted calls, had been taken out.
 - A comment is listed just if something is reported when only the reads behind its line are left in.
 
-Of 100 seeds, 4 had a comment that was needlessly listed, for the reason that NOTES.md gives. That's
+Of 100 seeds, 4 had a comment that was needlessly listed, for the reason that README.md gives. That's
 about one comment in 8,000. The rest holds for any seed, or there's a bug.
 """
 import random

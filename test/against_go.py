@@ -9,7 +9,7 @@ Later rounds weaken some of those checks by one byte, to get decoders that are o
 
 The first two hold for any seed, or there's a bug, unless this script takes two reads with the same
 text on one line for the same one, as it does for seed 9004. For about one seed in 13, which is one check
-in 5,000, something is still reported in a run's place, for one of the reasons that NOTES.md gives.
+in 5,000, something is still reported in a run's place, for one of the reasons that README.md gives.
 """
 import multiprocessing
 import os

@@ -9,7 +9,7 @@ are added, a decoder has to reject exactly the records that it used to panic for
 Those with capped sizes have two more excuses. One that caps more than three sizes may be reported again,
 since its paths may be merged. One that no record gets through may be told that no length check can help.
 
-Of 100 seeds, 6 had a read that was needlessly reported again, which NOTES.md allows on rare occasions.
+Of 100 seeds, 6 had a read that was needlessly reported again, which README.md allows on rare occasions.
 """
 import random
 import re
