@@ -11,7 +11,7 @@ pub data Finding {
   fault: Fault,
   shortfall: Constant,  // how far below zero the margin may be
   is_sized_by_record: Bool,
-  cause: Site? = none,            // for a call, the read that it leads to
+  cause: Cause? = none,           // for a call, the read that it leads to
   callee_margin: Linear? = none,  // for a call, the need that it doesn't meet
   caller: Position? = none,       // for a read in a helper, a call that doesn't cover it
   is_accepted: Bool = false,      // by a comment on its read, or on a call on the way there
@@ -19,6 +19,13 @@ pub data Finding {
   // `&&` or `||` may spare a record these bytes. The step is in a part, or a call in one leads to
   // it or moves its slice on.
   is_skippable: Bool = false,
+}
+
+// The read behind a need or a finding, as it was first found.
+pub data Cause { site: Site, is_skippable: Bool }
+
+pub fn Finding.first_cause(self) -> Cause {
+  @cause else Cause { site: @site, is_skippable: @is_skippable }
 }
 
 // What a finding asks for, and where. Two that differ in this can't stand for each other, since the

@@ -106,7 +106,7 @@ fn who_checks(checked: Checked) -> Text {
 fn finding_line(finding: Finding) -> Text {
   var line = "{finding.site.position.shown()}: uncovered: {finding.site.text} {problem(finding)}"
   if finding.is_sized_by_record { line.add(", by a size from the record") }
-  if finding.cause is some(read) { line.add(", for {read.text} at {read.position.shown()}") }
+  if finding.cause?.site is some(read) { line.add(", for {read.text} at {read.position.shown()}") }
   if finding.caller is some(call) { line.add(", when reached from {call.shown()}") }
   line + "\n"
 }

@@ -1,8 +1,8 @@
 // What a function's callers have to know about it, in terms of its own symbols.
 import ./bounds { Demand }
-import ./code { Function, Site }
+import ./code { Function }
 import ./facts
-import ./finding { Finding, Gap, Subject }
+import ./finding { Cause, Finding, Gap, Subject }
 import ./huge
 import ./linear { Constant, Linear, Symbol, World }
 import ./merge
@@ -23,7 +23,7 @@ const max_exit_facts = 32
 pub data Need {
   demand: Demand,
   conditions: List<Linear>,  // The read only happens if these hold.
-  read: Site,
+  read: Cause,
 
   // If a caller doesn't meet the need, the call is reported, unless it's this instead. That's for
   // a read that depends on the record, which only the function that makes it can check exactly.
@@ -336,7 +336,7 @@ fn Draft.need(self, is_conditional: Bool, symbols: Symbols) -> Need {
   Need {
     demand: Demand { fault: @gap.finding.fault, margin: @margin },
     conditions: @conditions,
-    read: @gap.finding.cause else @gap.finding.site,
+    read: @gap.finding.first_cause(),
     culprit: if is_plain { @gap.culprit } else { @gap.culprit else @gap.finding },
     is_accepted: @gap.finding.is_accepted,
   }
